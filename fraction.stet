@@ -1,0 +1,120 @@
+// Exact fractions of any size.
+
+import big { Integer }
+
+// It's kept in lowest terms, so `==` compares values.
+pub type Fraction { pub readonly numerator: Integer, pub readonly denominator: Integer }
+  claim @denominator.value() > 0
+
+Fraction is Equal
+
+// Whether the fraction equals top / bottom, for a bottom that isn't 0.
+pub spec fn Fraction.is_ratio(self, top: Int, bottom: Int) -> Bool {
+  @top() * bottom == top * @bottom()
+}
+
+pub spec fn Fraction.top(self) -> Int { @numerator.value() }
+pub spec fn Fraction.bottom(self) -> Int { @denominator.value() }
+
+pub fn Fraction.whole(n: Int) -> Fraction {
+  claim result.top() == n and result.bottom() == 1
+
+  Fraction { numerator: Integer.from_int(n), denominator: Integer.from_int(1) }
+}
+
+// Returns none if the denominator is 0.
+pub fn Fraction.of(numerator: Integer, denominator: Integer) -> Fraction? {
+  claim (result is none) == (denominator.value() == 0)
+  claim if result is some(ratio) { ratio.is_ratio(numerator.value(), denominator.value()) }
+
+  if denominator.is_zero() { return none }
+  if denominator.negative { return reduced(numerator.neg(), denominator.neg()) }
+  reduced(numerator, denominator)
+}
+
+fn reduced(take numerator: Integer, take denominator: Integer) -> Fraction {
+  proved require denominator.value() > 0
+  claim result.is_ratio((old numerator).value(), (old denominator).value())
+
+  if denominator.to_int() == 1 { return Fraction { numerator, denominator } }
+
+  common = numerator.magnitude.gcd(denominator.magnitude).to_integer()
+  Fraction {
+    numerator: exact_quotient(numerator, common),
+    denominator: exact_quotient(denominator, common),
+  }
+}
+
+// The library's gcd isn't proved, so this checks that it divides.
+fn exact_quotient(multiple: Integer, divisor: Integer) -> Integer {
+  claim result.value() * divisor.value() == multiple.value()
+
+  division = multiple.div_rem_floor(divisor) else panic("a common divisor isn't 0")
+  if not division.remainder.is_zero() { panic("a common divisor leaves no remainder") }
+  division.quotient
+}
+
+pub fn Fraction.plus(self, other: Fraction) -> Fraction {
+  claim result.is_ratio(
+    @top() * other.bottom() + other.top() * @bottom(),
+    @bottom() * other.bottom(),
+  )
+
+  numerator = @numerator.mul(other.denominator).add(other.numerator.mul(@denominator))
+  reduced(numerator, @denominator.mul(other.denominator))
+}
+
+pub fn Fraction.times(self, other: Fraction) -> Fraction {
+  claim result.is_ratio(@top() * other.top(), @bottom() * other.bottom())
+
+  reduced(@numerator.mul(other.numerator), @denominator.mul(other.denominator))
+}
+
+pub fn Fraction.negated(self) -> Fraction {
+  claim result.is_ratio(-@top(), @bottom())
+
+  Fraction { numerator: @numerator.neg(), denominator: @denominator }
+}
+
+// Returns none for 0.
+pub fn Fraction.reciprocal(self) -> Fraction? {
+  claim (result is none) == (@top() == 0)
+  claim if result is some(inverse) { inverse.is_ratio(@bottom(), @top()) }
+
+  Fraction.of(@denominator, @numerator)
+}
+
+pub fn Fraction.pow(self, exponent: Size) -> Fraction {
+  claim result.is_ratio(big.power(@top(), exponent), big.power(@bottom(), exponent))
+
+  Fraction { numerator: @numerator.pow(exponent), denominator: @denominator.pow(exponent) }
+}
+
+// Returns -1, 0 or 1 as this fraction is less than, equal to or greater than the other.
+pub fn Fraction.compare(self, other: Fraction) -> Int {
+  spec difference = @top() * other.bottom() - other.top() * @bottom()
+  claim result == if difference < 0 { -1 } else if difference == 0 { 0 } else { 1 }
+
+  if @is_whole() and other.is_whole() { return @numerator.compare(other.numerator) }
+  @numerator.mul(other.denominator).compare(other.numerator.mul(@denominator))
+}
+
+pub fn Fraction.is_zero(self) -> Bool { @numerator.is_zero() }
+pub fn Fraction.is_negative(self) -> Bool { @numerator.negative }
+pub fn Fraction.is_positive(self) -> Bool { not @is_negative() and not @is_zero() }
+pub fn Fraction.is_whole(self) -> Bool { @denominator.to_int() == 1 }
+pub fn Fraction.is_even(self) -> Bool { @is_whole() and not @numerator.magnitude.is_odd() }
+
+// Returns none unless it's a whole number that fits.
+pub fn Fraction.to_int(self) -> Int? {
+  if @is_whole() { @numerator.to_int() } else { none }
+}
+
+// Returns the nearest float, or none if that would be infinite.
+pub fn Fraction.to_float(self) -> F64? { @numerator.divide_to_float(@denominator) }
+
+pub Fraction is Shown {
+  fn text(self) -> Text {
+    if @is_whole() { "{@numerator}" } else { "{@numerator}/{@denominator}" }
+  }
+}
