@@ -3,6 +3,9 @@
 import ./fraction { Fraction }
 import ./printing
 
+// Trees are walked by recursion, so the stack limits how deep they can be.
+pub const max_nesting = 2_500
+
 // `ln_abs` is the logarithm of the absolute value, which lets the integral of 1/x hold on both
 // sides of 0.
 pub type Function = exp | ln | ln_abs | sin | cos
@@ -46,7 +49,13 @@ pub fn Expression.over(take self, take other: Expression) -> Expression {
   @times(other.pow(whole(-1)))
 }
 
-pub fn Expression.negated(take self) -> Expression { :product([whole(-1), self]) }
+pub fn Expression.negated(take self) -> Expression {
+  match take self {
+    :product(factors) => :product([whole(-1)] + factors)
+    only => :product([whole(-1), only])
+  }
+}
+
 pub fn Expression.pow(take self, take exponent: Expression) -> Expression { :power(self, exponent) }
 pub fn Expression.exp(take self) -> Expression { :call(:exp, self) }
 pub fn Expression.ln(take self) -> Expression { :call(:ln, self) }

@@ -1,0 +1,206 @@
+// The tests' own calculus, which calls none of the package's. It works out a formula's value and
+// its slope at a point by the chain rule, in floats that carry a bound on their rounding error.
+
+import ./expression { Expression, Function }
+
+pub type Point = Map<Text, F64>
+
+// A formula is `unsure` where rounding or overflow hides whether it has a value, or what that is.
+pub type NoValue = undefined | unsure
+
+// A number that's within `error` of `middle`.
+pub data Ball { middle: F64, error: F64 }
+pub data Sample { value: Ball, slope: Ball }
+
+fn exactly(middle: F64) -> Ball { Ball { middle, error: 0.0 } }
+
+fn rounded(middle: F64, error: F64) -> Ball {
+  if not (middle.abs() < 1e200 and error < 1e200) { fail NoValue.unsure }
+  Ball { middle, error: error + middle.abs() * 1e-15 + 1e-200 }
+}
+
+// Sums and products of short binary fractions aren't rounded, so n + 1 is exactly 0 at n = -1.
+fn exact_if_short(middle: F64, error: F64) -> Ball {
+  is_short = middle.abs() < 65536.0 and (middle * 256.0).floor() == middle * 256.0
+  if error == 0.0 and is_short { exactly(middle) } else { rounded(middle, error) }
+}
+
+fn Ball.plus(self, other: Ball) -> Ball {
+  exact_if_short(@middle + other.middle, @error + other.error)
+}
+
+fn Ball.times(self, other: Ball) -> Ball {
+  error = @middle.abs() * other.error + other.middle.abs() * @error + @error * other.error
+  exact_if_short(@middle * other.middle, error)
+}
+
+// Returns -1, 0 or 1.
+pub fn Ball.sign(self) -> Int {
+  if self == exactly(0.0) { return 0 }
+  if @middle.abs() <= 1000.0 * @error { fail NoValue.unsure }
+  if @middle < 0.0 { -1 } else { 1 }
+}
+
+// Applies a function that only rises, or only falls, across the ball.
+fn Ball.through(self, f: fn(F64) -> F64) -> Ball {
+  middle = f(@middle)
+  if middle.abs() < 1e-150 and @middle != 1.0 { fail NoValue.unsure }
+  error = (f(@middle + @error) - middle).abs() + (f(@middle - @error) - middle).abs()
+  rounded(middle, error)
+}
+
+fn Ball.pow(self, exponent: Ball) -> Ball {
+  sign = @sign()
+  if exponent == exactly(0.0) { return exactly(1.0) }
+  if sign == 0 {
+    return if exponent.sign() > 0 { self } else { fail NoValue.undefined }
+  }
+
+  if exponent.error == 0.0 and exponent.middle.floor() == exponent.middle {
+    power = @through(base => base.pow(exponent.middle))
+    is_exact = @error == 0.0 and (exponent.middle > 0.0 or [0.5, 1.0, 2.0].has(@middle.abs()))
+    return if is_exact { exact_if_short(power.middle, 0.0) } else { power }
+  }
+
+  if sign > 0 { return apply(:exp, exponent.times(apply(:ln, self))) }
+
+  _ = exponent.plus(exactly(-exponent.middle.round())).sign()  // It may be whole after all.
+  fail NoValue.undefined
+}
+
+fn apply(function: Function, argument: Ball) -> Ball {
+  match function {
+    :exp => argument.through(n => n.exp())
+    :ln if argument.sign() < 0 => fail NoValue.undefined
+    :ln | :ln_abs => {
+      if argument.sign() == 0 { fail NoValue.undefined }
+      if argument == exactly(1.0) { exactly(0.0) } else { argument.through(n => n.abs().ln()) }
+    }
+    :sin if argument == exactly(0.0) => argument
+    :sin => rounded(argument.middle.sin(), argument.error)
+    :cos => rounded(argument.middle.cos(), argument.error)
+  }
+}
+
+fn constant(value: Ball) -> Sample { Sample { value, slope: exactly(0.0) } }
+
+pub fn sample(formula: Expression, variable: Str, point: Point) -> Sample fails NoValue {
+  match formula {
+    :number(number) => {
+      top = number.numerator.to_float() else fail NoValue.unsure
+      bottom = number.denominator.to_float() else fail NoValue.unsure
+      constant(exact_if_short(top / bottom, 0.0))
+    }
+    :symbol(name) => {
+      value = exact_if_short(point.get(name) else panic("no value for {name}"), 0.0)
+      Sample { value, slope: exactly(if name == variable { 1.0 } else { 0.0 }) }
+    }
+    :sum(terms) => {
+      var total = constant(exactly(0.0))
+      for term in terms {
+        next = sample(term, variable, point)
+        total = Sample { value: total.value.plus(next.value), slope: total.slope.plus(next.slope) }
+      }
+
+      total
+    }
+    :product(factors) => {
+      var total = constant(exactly(1.0))
+      for factor in factors {
+        next = sample(factor, variable, point)
+        slope = total.slope.times(next.value).plus(total.value.times(next.slope))
+        total = Sample { value: total.value.times(next.value), slope }
+      }
+
+      total
+    }
+    :power(base, exponent) => {
+      sample_power(sample(base, variable, point), sample(exponent, variable, point))
+    }
+    :call(function, argument) => {
+      inner = sample(argument, variable, point)
+      value = apply(function, inner.value)
+      outer_slope = match function {
+        :exp => value
+        :ln | :ln_abs => inner.value.pow(exactly(-1.0))
+        :sin => apply(:cos, inner.value)
+        :cos => apply(:sin, inner.value).times(exactly(-1.0))
+      }
+
+      Sample { value, slope: outer_slope.times(inner.slope) }
+    }
+    // An antiderivative may have any value at one point.
+    :integral(integrand, name) => {
+      if name != variable { panic("a mark in {name} is in a formula in {variable}") }
+      Sample { value: exactly(0.75), slope: sample(integrand, variable, point).value }
+    }
+  }
+}
+
+fn sample_power(base: Sample, exponent: Sample) -> Sample {
+  value = base.value.pow(exponent.value)
+  var slope = exactly(0.0)
+  if base.slope != exactly(0.0) and exponent.value != exactly(0.0) {
+    lower = base.value.pow(exponent.value.plus(exactly(-1.0))) catch _ { fail NoValue.unsure }
+    slope = exponent.value.times(lower).times(base.slope)
+  }
+
+  if exponent.slope != exactly(0.0) {
+    if base.value.sign() <= 0 { fail NoValue.unsure }
+    slope = slope.plus(value.times(apply(:ln, base.value)).times(exponent.slope))
+  }
+
+  Sample { value, slope }
+}
+
+pub data Disagreement { description: Text }
+
+// Wherever `expected` has a value, the part of `actual` that's picked has to have the same one.
+// Returns how many points showed that to six digits.
+pub fn count_agreements(
+  expected: Expression,
+  actual: Expression,
+  variable: Str,
+  points: [Point],
+  pick: fn(Sample) -> Ball,
+) -> Int fails Disagreement {
+  var count = 0
+  for point in points {
+    wanted = (sample(expected, variable, point) catch _ { continue }).value
+    found = pick(sample(actual, variable, point) catch e {
+      if e == :unsure { continue }
+      fail Disagreement { description: "{actual} has no value at {point}, but {expected} has" }
+    })
+
+    error = 4.0 * (wanted.error + found.error)
+    if (wanted.middle - found.middle).abs() > error {
+      fail Disagreement { description: "{actual} gives {found} at {point}, {expected} {wanted}" }
+    }
+
+    if error <= 1e-6 * (1.0 + wanted.middle.abs()) { count += 1 }
+  }
+
+  count
+}
+
+pub fn count_equal_values(expected: Expression, actual: Expression, points: [Point]) -> Int {
+  count_agreements(expected, actual, "x", points, found => found.value)
+}
+
+pub fn count_equal_slopes(
+  slope: Expression,
+  formula: Expression,
+  variable: Str,
+  points: [Point],
+) -> Int {
+  count_agreements(slope, formula, variable, points, found => found.slope)
+}
+
+test "the model notices a wrong slope, and a formula that only holds on one side of 0" {
+  x = Expression.symbol("x")
+  points = [Point.of_pairs([("x", 0.3)]), Point.of_pairs([("x", -0.3)])]
+  reciprocal = x.pow(expression.whole(-1))
+  expect count_equal_slopes(reciprocal, :call(:ln_abs, x), "x", points) == 2
+  expect count_equal_slopes(reciprocal, x.ln(), "x", points) fails Disagreement { .. }
+  expect count_equal_slopes(x.sin(), x.cos(), "x", points) fails Disagreement { .. }
+}

@@ -1,0 +1,52 @@
+// Random formulas in x, with the parameters a and b, and points to try them at.
+
+import random { Rng }
+import ./expression { Expression, Function, whole }
+import ./model { Point }
+
+pub fn constant(edit rng: Rng) -> Expression {
+  match rng.below(8) {
+    0 => :symbol("a")
+    1 => :symbol("b")
+    2 => whole(rng.below(7) - 3).over(whole(rng.below(2) + 2))
+    3 => whole(rng.below(4) - 3)
+    else => whole(rng.below(3) + 1)
+  }
+}
+
+pub fn formula(edit rng: Rng, depth: Int) -> Expression {
+  if depth == 0 {
+    return if rng.below(4) == 0 { constant(edit rng) } else { :symbol("x") }
+  }
+
+  first = formula(edit rng, depth - 1)
+  second = formula(edit rng, rng.below(depth))
+  match rng.below(14) {
+    0 => first.plus(second)
+    1 => first.minus(second)
+    2 => first.plus(constant(edit rng))
+    3 | 4 | 5 => first.times(second)
+    6 => constant(edit rng).times(first)
+    7 => second.over(first)
+    8 | 9 => first.pow(constant(edit rng))
+    10 => second.pow(first)
+    else => :call(Function.all[rng.below(Function.all.size)], first)
+  }
+}
+
+// Most parameters get the values at which rules break down, such as 0, 1 and -1.
+pub fn points(edit rng: Rng) -> List<Point> {
+  var chosen = List<Point>()
+  for index in 0..24 {
+    x = if index < 4 { awkward_value(edit rng) } else { rng.float() * 6.0 - 3.0 }
+    chosen.push(Point.of_pairs([("x", x), ("a", parameter(edit rng)), ("b", parameter(edit rng))]))
+  }
+
+  chosen
+}
+
+fn parameter(edit rng: Rng) -> F64 {
+  if rng.below(4) == 0 { rng.float() * 6.0 - 3.0 } else { awkward_value(edit rng) }
+}
+
+fn awkward_value(edit rng: Rng) -> F64 { [0.0, 0.0, 1.0, -1.0, 2.0, -2.0, 0.5, -0.5][rng.below(8)] }
