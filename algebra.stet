@@ -1,0 +1,239 @@
+// Builds simplified trees from simplified parts. In one, sums and products are flat and sorted,
+// like terms and like bases are merged, and a product's number comes first.
+//
+// Every rewrite keeps the value wherever there was one. It may give a value to more points, as
+// x/x = 1 does, but never to fewer, so (x^2)^(1/2) and ln(x*y) stay as they are.
+
+import ./expression { Expression, Function, whole }
+import ./fraction { Fraction }
+import ./order
+import ./signs
+
+pub const zero = whole(0)
+pub const one = whole(1)
+pub const minus_one = whole(-1)
+
+// A power of a number is left as a power, which is just as exact, if it would be longer than this.
+const max_folded_bits = 65_536
+
+pub fn simplify(formula: Expression) -> Expression {
+  if formula is :integral(integrand, variable) { return :integral(simplify(integrand), variable) }
+  rebuilt(formula, part => simplify(part))
+}
+
+// Changes each of the formula's direct parts, and simplifies the result. A mark stays as it is.
+pub fn rebuilt(formula: Expression, change: fn(Expression) -> Expression) -> Expression {
+  match formula {
+    :number(_) | :symbol(_) | :integral(_, _) => formula
+    :sum(terms) => sum(terms.map(term => change(term)))
+    :product(factors) => product(factors.map(factor => change(factor)))
+    :power(base, exponent) => power(change(base), change(exponent))
+    :call(function, argument) => call(function, change(argument))
+  }
+}
+
+pub fn terms_of(take formula: Expression) -> List<Expression> {
+  match take formula {
+    :sum(terms) => terms
+    only => [only]
+  }
+}
+
+pub fn factors_of(take formula: Expression) -> List<Expression> {
+  match take formula {
+    :product(factors) => factors
+    only => [only]
+  }
+}
+
+// A factor that isn't a power is its own base, with the exponent 1.
+pub fn base_of(factor: Expression) -> read Expression {
+  if factor is :power(base, _) { base } else { factor }
+}
+
+pub fn exponent_of(factor: Expression) -> read Expression {
+  if factor is :power(_, exponent) { exponent } else { one }
+}
+
+// Splits a term into its number and its other factors.
+pub fn split_number(take term: Expression) -> (Fraction, List<Expression>) {
+  var factors = factors_of(term)
+  if factors[0] is :number(_) and factors.remove(0) is :number(number) { return (number, factors) }
+  (Fraction.whole(1), factors)
+}
+
+// A sum that merges like terms as they're added, so it's never larger than its result.
+pub type RunningSum { numbers: Map<List<Expression>, Fraction> }
+
+pub fn RunningSum.new() -> RunningSum { RunningSum { numbers: Map() } }
+
+pub fn RunningSum.add(edit self, take formula: Expression) {
+  for term in take terms_of(formula) {
+    (number, factors) = split_number(term)
+    if edit @numbers.get(factors) is some(total) {
+      total = total.plus(number)
+    } else {
+      @numbers[factors] = number
+    }
+  }
+}
+
+pub fn RunningSum.total(take self) -> Expression {
+  var entries = @numbers.entry_list()
+  entries.retain(entry => not entry.value.is_zero())
+  entries.sort_with((a, b) => order.of_factor_lists(a.key, b.key) < 0)
+
+  var terms = entries.map(entry => joined(entry.value, entry.key))
+  match terms.size {
+    0 => zero
+    1 => terms.remove(0)
+    else => :sum(terms)
+  }
+}
+
+pub fn sum(take terms: List<Expression>) -> Expression {
+  var running = RunningSum.new()
+  for term in take terms { running.add(term) }
+  running.total()
+}
+
+// Multiplies each of the formula's terms by the factor.
+pub fn distribute(factor: Expression, formula: Expression) -> Expression {
+  sum(terms_of(formula).map(term => product([factor, term])))
+}
+
+pub fn negative(formula: Expression) -> Expression { distribute(minus_one, formula) }
+
+pub fn quotient(take dividend: Expression, take divisor: Expression) -> Expression {
+  product([dividend, power(divisor, minus_one)])
+}
+
+pub fn product(take parts: List<Expression>) -> Expression {
+  var number = Fraction.whole(1), factors = List<Expression>()
+  for part in take parts {
+    for factor in take factors_of(part) {
+      if factor is :number(next) { number = number.times(next) } else { factors.push(factor) }
+    }
+  }
+
+  if number.is_zero() { return zero }
+
+  factors.sort_with((a, b) => order.of_factors(a, b) < 0)
+  if any at in 1..factors.size { can_merge(factors[at - 1], factors[at]) } {
+    // What a merge gives may be a number or a product, or have a new base.
+    return product(merged(factors) + [:number(number)])
+  }
+
+  if factors is [:sum(_)] and number.to_int() != 1 {
+    return distribute(:number(number), factors[0])
+  }
+
+  joined(number, factors)
+}
+
+fn can_merge(a: Expression, b: Expression) -> Bool {
+  (a is :call(:exp, _) and b is :call(:exp, _)) or base_of(a) == base_of(b)
+}
+
+// Merges neighbors in a sorted list of factors.
+fn merged(factors: [Expression]) -> List<Expression> {
+  var kept = List<Expression>()
+  for factor in factors {
+    if kept.last() is some(last) and can_merge(last, factor) {
+      kept[kept.size - 1] = if (last, factor) is (:call(:exp, a), :call(:exp, b)) {
+        call(:exp, sum([a, b]))
+      } else {
+        power(base_of(factor), sum([exponent_of(last), exponent_of(factor)]))
+      }
+    } else {
+      kept.push(factor)
+    }
+  }
+
+  kept
+}
+
+fn joined(take number: Fraction, take factors: List<Expression>) -> Expression {
+  if number.to_int() != 1 or factors.is_empty() { factors.insert(0, :number(number)) }
+  if factors.size == 1 { factors.remove(0) } else { :product(factors) }
+}
+
+pub fn power(take base: Expression, take exponent: Expression) -> Expression {
+  if exponent == zero or base == one { return one }
+  if exponent == one { return base }
+
+  is_whole = exponent is :number(number) and number.is_whole()
+  match base {
+    :number(number) if exponent is :number(times) and folded(number, times) is some(value) => {
+      :number(value)
+    }
+    :call(:exp, argument) => call(:exp, product([argument, exponent]))
+    :power(root, inner) if is_whole or powers_multiply(root, inner) => {
+      power(root, product([inner, exponent]))
+    }
+    :product(factors) if is_whole => product(factors.map(factor => power(factor, exponent)))
+    :product(factors) if factors[0] is :number(number) and number.is_positive() => {
+      product([power(factors[0], exponent), power(product(factors[1..]), exponent)])
+    }
+    else => :power(base, exponent)
+  }
+}
+
+// Whether (root^inner)^e is root^(inner*e) for every e. An even power would hide the root's sign.
+fn powers_multiply(root: Expression, inner: Expression) -> Bool {
+  (inner is :number(number) and not number.is_even()) or signs.is_positive(root)
+}
+
+fn folded(base: Fraction, exponent: Fraction) -> Fraction? {
+  if base.is_zero() {
+    return if exponent.is_positive() { base } else { none }
+  }
+
+  if not exponent.is_whole() { return none }
+  if base.to_int() == -1 {
+    return Fraction.whole(if exponent.is_even() { 1 } else { -1 })
+  }
+
+  times = try exponent.to_int()
+  bits = max(base.numerator.magnitude.bit_length(), base.denominator.magnitude.bit_length())
+  if times != -1 and i128(bits) * i128(times).abs() > max_folded_bits { return none }
+  if times < 0 { (try base.reciprocal()).pow(-times) } else { base.pow(times) }
+}
+
+pub fn call(function: Function, take argument: Expression) -> Expression {
+  match function {
+    :exp => exponential(argument)
+    :ln | :ln_abs if argument == one => zero
+    :ln | :ln_abs if argument is :call(:exp, inner) => inner
+    :ln_abs if signs.is_never_negative(argument) => :call(:ln, argument)
+    :sin if argument == zero => zero
+    :cos if argument == zero => one
+    :sin if starts_negative(argument) => negative(call(:sin, negative(argument)))
+    :cos if starts_negative(argument) => call(:cos, negative(argument))
+    else => :call(function, argument)
+  }
+}
+
+// exp(2*ln(x) + y) is x^2*exp(y).
+fn exponential(take argument: Expression) -> Expression {
+  var powers = List<Expression>(), others = List<Expression>()
+  for term in take terms_of(argument) {
+    match term {
+      :call(:ln, base) => powers.push(base)
+      :product([:number(number), :call(:ln, base)]) => powers.push(power(base, :number(number)))
+      else => others.push(term)
+    }
+  }
+
+  rest = sum(others)
+  if rest != zero { powers.push(:call(:exp, rest)) }
+  product(powers)
+}
+
+fn starts_negative(formula: Expression) -> Bool {
+  match formula {
+    :number(number) => number.is_negative()
+    :sum(parts) | :product(parts) => parts[0] is not :sum(_) and starts_negative(parts[0])
+    else => false
+  }
+}

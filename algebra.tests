@@ -1,0 +1,40 @@
+import random
+import ./model
+import ./parser { parse }
+import ./samples
+
+fn simplified(text: Str) -> Text { "{simplify(parse(text))}" }
+
+test simplified {
+  "1 + x + x*x + x/2 - 1/3"           => "x^2 + 3*x/2 + 2/3"
+  "2*(x + 1) - (x - 3)"               => "x + 5"
+  "sin(x)*x*b*a/x^3"                  => "a*b*sin(x)/x^2"
+  "sqrt(x + 1)*2*sqrt(x + 1)"         => "2*x + 2"
+  "exp(x)^2*exp(y)/exp(x)"            => "exp(x + y)"
+  "exp(2*ln(x)) + ln(exp(y)) + ln(1)" => "x^2 + y"
+  "sin(-x) + cos(1 - x) + cos(0)"     => "-sin(x) + cos(x - 1) + 1"
+  "ln|x^2 + 1| + ln|x|"               => "ln(x^2 + 1) + ln|x|"
+  "(-2*x/3)^(-3)"                     => "-27/(8*x^3)"
+  "sqrt(x^2) + sqrt(x)^2"             => "x + (x^2)^(1/2)"
+  "1/0 + 0^0"                         => "1/0 + 1"
+  "2^(10^30)*(-1)^(10^30 + 1)"        => "-2^1000000000000000000000000000000"
+}
+
+expect simplify(:sum([])) == zero and simplify(:product([])) == one
+
+test "simplifying keeps every value, and once is enough" (seed: u64) {
+  var rng = random.new(seed)
+  for _ in 0..20 {
+    formula = samples.formula(edit rng, 4)
+    simple = simplify(formula)
+    expect model.count_equal_values(formula, simple, samples.points(edit rng)) succeeds
+    expect simplify(simple) == simple
+  }
+}
+
+test "the order of terms and factors makes no difference" (seed: u64) {
+  var rng = random.new(seed)
+  parts = List.filled_by(4, _ => samples.formula(edit rng, 2))
+  expect simplify(:sum(parts)) == simplify(:sum(parts.reversed()))
+  expect simplify(:product(parts)) == simplify(:product(parts.reversed()))
+}
