@@ -46,6 +46,19 @@ pub fn factors_of(take formula: Expression) -> List<Expression> {
   }
 }
 
+// Returns the product of the factors that pass the test, and the product of the others.
+pub fn partition_factors(
+  formula: Expression,
+  passes: fn(Expression) -> Bool,
+) -> (Expression, Expression) {
+  var passed = List<Expression>(), others = List<Expression>()
+  for factor in take factors_of(formula) {
+    if passes(factor) { passed.push(factor) } else { others.push(factor) }
+  }
+
+  (product(passed), product(others))
+}
+
 // A factor that isn't a power is its own base, with the exponent 1.
 pub fn base_of(factor: Expression) -> read Expression {
   if factor is :power(base, _) { base } else { factor }
@@ -230,7 +243,8 @@ fn exponential(take argument: Expression) -> Expression {
   product(powers)
 }
 
-fn starts_negative(formula: Expression) -> Bool {
+// Whether it is written with a minus sign in front.
+pub fn starts_negative(formula: Expression) -> Bool {
   match formula {
     :number(number) => number.is_negative()
     :sum(parts) | :product(parts) => parts[0] is not :sum(_) and starts_negative(parts[0])

@@ -76,6 +76,29 @@ pub fn Expression.mentions(self, variable: Str) -> Bool {
   @has_part(part => part is :symbol(name) | :integral(_, name) and name == variable)
 }
 
+// Returns the name of each symbol and each mark's variable, with repeats.
+pub fn Expression.names(self) -> List<Text> {
+  match self {
+    :number(_) => []
+    :symbol(name) => [name]
+    :sum(parts) | :product(parts) => parts.flat_map(part => part.names())
+    :power(base, exponent) => base.names() + exponent.names()
+    :call(_, argument) => argument.names()
+    :integral(integrand, name) => integrand.names() + [name]
+  }
+}
+
+// Returns the marked integrals in the tree, apart from any that are inside another.
+pub fn Expression.marks(self) -> List<Expression> {
+  match self {
+    :number(_) | :symbol(_) => []
+    :sum(parts) | :product(parts) => parts.flat_map(part => part.marks())
+    :power(base, exponent) => base.marks() + exponent.marks()
+    :call(_, argument) => argument.marks()
+    :integral(_, _) => [self]
+  }
+}
+
 // Works out the value in floating point, given a value for each symbol. Returns none if a symbol
 // is missing, if there's a marked integral, or if some part has no real value or overflows.
 pub fn Expression.value_at(self, values: Map<Text, F64>) -> F64? {

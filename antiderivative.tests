@@ -1,0 +1,119 @@
+import random { Rng }
+import ./model { Point }
+import ./samples
+
+// Integrates the text, checks the answer against the model, and prints it.
+fn integrated(text: Str) -> Text {
+  var rng = random.new(1)
+  formula = parse(text)
+  answer = integrate(formula, "x")
+  _ = check_answer(formula, answer, samples.points(edit rng) + samples.points(edit rng))
+  "{answer}"
+}
+
+// Returns how many points confirmed the answer.
+fn check_answer(formula: Expression, answer: Answer, points: [Point]) -> Int {
+  expect answer.formula == answer.derivation.result
+  expect answer.derivation.integrand == simplify(formula)
+  check_steps(answer.derivation, points)
+  model.count_equal_slopes(formula, answer.formula, "x", allowed(points, answer.conditions))
+}
+
+fn check_steps(derivation: Derivation, points: [Point]) {
+  variable = derivation.variable
+  usable = allowed(points, derivation.all_conditions()).map(point => {
+    var renamed = copy point
+    renamed[variable] = point.get("x") else panic("every point has an x")
+    renamed
+  })
+
+  _ = model.count_equal_slopes(derivation.integrand, derivation.result, variable, usable)
+  for condition in derivation.conditions {
+    expect condition is :nonzero(formula) | :positive(formula) and not formula.mentions(variable)
+  }
+
+  for step in derivation.steps { check_steps(step, points) }
+}
+
+fn allowed(points: [Point], conditions: [Condition]) -> List<Point> {
+  points.filter(point => conditions.all(condition => surely_holds(condition, point) catch _ {
+    false
+  }))
+}
+
+fn surely_holds(condition: Condition, point: Point) -> Bool {
+  match condition {
+    :nonzero(formula) => model.sample(formula, "x", point).value.sign() != 0
+    :positive(formula) => model.sample(formula, "x", point).value.sign() > 0
+  }
+}
+
+// Tables, sums and constant factors.
+test integrated {
+  "0"                   => "0"
+  "a + 1"               => "x*(a + 1)"
+  "3*x^2 - x/2 + 5"     => "x^3 - x^2/4 + 5*x"
+  "1/x + 1/x^2"         => "-1/x + ln|x|"
+  "1/(3 - 2*x)"         => "-ln|-2*x + 3|/2"
+  "sqrt(2*x + 1)"       => "(2*x + 1)^(3/2)/3"
+  "exp(-x) + 2^x"       => "2^x/ln(2) - exp(-x)"
+  "2^x*exp(x)"          => "2^x*exp(x)/(ln(2) + 1)"
+  "ln(x)"               => "x*ln(x) - x"
+  "ln|x|"               => "x*ln|x| - x"
+  "sin(2*x) + cos(x/3)" => "3*sin(x/3) - cos(2*x)/2"
+  "1/cos(x)^2"          => "sin(x)/cos(x)"
+  "1/sin(x)^2"          => "-cos(x)/sin(x)"
+  "1/cos(x)"            => "ln|(sin(x) + 1)/cos(x)|"
+  "1/sin(x)"            => "ln|sin(x)/(cos(x) + 1)|"
+}
+
+// Conditions are stated, unless they're plainly true.
+test integrated {
+  "x^a"                   => "x^(a + 1)/(a + 1), if a + 1 != 0"
+  "a^x"                   => "a^x/ln(a), if a > 0 and a - 1 != 0"
+  "sin(a*b*x) + exp(a*x)" => "-cos(a*b*x)/(a*b) + exp(a*x)/a, if a != 0 and b != 0"
+  "exp((a^2 + 1)*x)"      => "exp(x*(a^2 + 1))/(a^2 + 1)"
+  "(1/2)^x"               => "(1/2)^x/ln(1/2)"
+  "cos(sin(1)*x)"         => "sin(x*sin(1))/sin(1)"
+}
+
+// What defeats the rules is marked, and the rest is still integrated.
+test integrated {
+  "x + 3*exp(x^2)" => "x^2/2 + 3*integral(exp(x^2), x)"
+  "x^x"            => "integral(x^x, x)"
+  "(-2)^x"         => "integral((-2)^x, x)"
+  "1/(x^2 + 1)"    => "integral(1/(x^2 + 1), x)"
+}
+
+// A rule isn't used if its condition could never hold.
+test integrated {
+  "2^x*(1/2)^x"                  => "integral((1/2)^x*2^x, x)"
+  "(-2)^x*exp(x)"                => "integral((-2)^x*exp(x), x)"
+  "x^(sqrt(4) - 3)"              => "integral(x^(4^(1/2) - 3), x)"
+  "cos(x*(a*(b + 1) - a*b - a))" => "integral(cos(x*(-a*b + a*(b + 1) - a)), x)"
+}
+
+test "an answer lists what it left unsolved" {
+  answer = integrate(parse("sin(t)/t + x"), "t")
+  expect not answer.is_complete()
+    and answer.unsolved() == [parse("integral(sin(t)/t, t)")].map(simplify)
+  expect integrate(parse("sin(t)/t"), "x").is_complete()
+}
+
+test "a condition can be tested at a point" {
+  conditions = integrate(symbol("a").pow(symbol("x")), "x").conditions
+  for (a, expected) in [(2.0, [true, true]), (1.0, [true, false]), (0.0, [false, true])] {
+    expect conditions.filter_map(condition => condition.holds_at(Point.of_pairs([("a", a)])))
+      == expected
+  }
+
+  expect conditions[0].holds_at(Point()) is none
+}
+
+test "every answer and every step differentiates back" (seed: u64) {
+  var rng = random.new(seed)
+  for _ in 0..10 {
+    formula = samples.formula(edit rng, 2 + rng.below(2))
+    _ = check_answer(formula, integrate(formula, "x"), samples.points(edit rng))
+  }
+}

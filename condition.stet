@@ -1,0 +1,81 @@
+// What a rule has to assume about the parameters.
+
+import ./algebra { minus_one, negative, sum }
+import ./expression { Expression }
+import ./signs
+
+// Each says that its formula has a value, and what kind. It never mentions the variable.
+pub type Condition = nonzero(Expression) | positive(Expression)
+
+pub Condition is Shown {
+  fn text(self) -> Text {
+    match self {
+      :nonzero(formula) => "{formula} != 0"
+      :positive(formula) => "{formula} > 0"
+    }
+  }
+}
+
+// Tests the condition in floating point. Returns none if its formula has no value there.
+pub fn Condition.holds_at(self, values: Map<Text, F64>) -> Bool? {
+  match self {
+    :nonzero(formula) => (try formula.value_at(values)) != 0.0
+    :positive(formula) => (try formula.value_at(values)) > 0.0
+  }
+}
+
+// Returns the conditions under which a rule may divide by a constant, leaving out those that are
+// plainly true. Returns none if one is plainly false.
+pub fn to_divide_by(divisor: Expression) -> List<Condition>? {
+  if signs.is_positive(divisor) { return [] }
+
+  match divisor {
+    :number(number) => if number.is_zero() { none } else { [] }
+    :product(factors) => {
+      var conditions = List<Condition>()
+      for factor in factors { conditions += try to_divide_by(factor) }
+      conditions
+    }
+    :power(base, _) => to_divide_by(base)
+    // Differentiating a^x brings in ln(a), which the caller's formula didn't need to have a value.
+    :call(:ln, argument) => {
+      (try to_be_positive(argument)) + (try to_divide_by(sum([argument, minus_one])))
+    }
+    // Pi is irrational, so no fraction is a root of these. The simplifier has removed sin(0).
+    :call(:sin | :cos, :number(_)) => []
+    :sum(terms) if seems_to_cancel(terms) => none
+    :sum(_) if algebra.starts_negative(divisor) => to_divide_by(negative(divisor))
+    else => [:nonzero(divisor)]
+  }
+}
+
+// A sum such as ln(2) + ln(1/2) is 0, though the simplifier can't tell, and an answer that divided
+// by it would never apply. So this tries it with arbitrary parameters. Floats can't settle the
+// matter, but a wrong guess only costs a rule, or states a condition that's never met.
+fn seems_to_cancel(terms: [Expression]) -> Bool {
+  var values = Map<Text, F64>()
+  for name in terms.flat_map(term => term.names()) {
+    _ = values.get_or_insert(name, F64(values.size + 3).ln())
+  }
+
+  var total = 0.0, size = 0.0
+  for term in terms {
+    value = term.value_at(values) else return false
+    total += value
+    size += value.abs()
+  }
+
+  total.abs() < size * 1e-13
+}
+
+pub fn to_be_positive(formula: Expression) -> List<Condition>? {
+  if signs.is_positive(formula) { return [] }
+  if signs.is_never_negative(negative(formula)) { return none }
+  [:positive(formula)]
+}
+
+// Returns the words that follow a formula, as in ", if a > 0 and a - 1 != 0".
+pub fn clause(conditions: [Condition]) -> Text {
+  if conditions.is_empty() { return "" }
+  ", if {Set.of(conditions).map(each => "{each}").join(" and ")}"
+}
