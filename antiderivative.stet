@@ -14,7 +14,7 @@ import ./derivative
 import ./expression
 import ./fraction
 import ./parser
-import ./search
+import ./search { Search }
 
 pub type Condition = condition.Condition
 pub type Derivation = derivation.Derivation
@@ -25,6 +25,9 @@ pub type Function = expression.Function
 pub type ParseError = scan.ParseError
 pub type Reason = derivation.Reason
 pub type Rule = derivation.Rule
+pub type TooLarge = search.TooLarge
+
+pub const default_max_steps = 2_000
 
 // Wherever the input has a value and the conditions hold, the formula's derivative has that value.
 pub data Answer {
@@ -32,6 +35,7 @@ pub data Answer {
   formula: Expression,
   conditions: List<Condition>,
   derivation: Derivation,
+  steps_used: Size,
 }
 
 pub fn Answer.is_complete(self) -> Bool { @unsolved().is_empty() }
@@ -44,9 +48,21 @@ pub Answer is Shown {
 }
 
 // Integrates with respect to the variable. Every other symbol is a real parameter.
-pub fn integrate(formula: Expression, variable: Str) -> Answer {
-  steps = search.solve(simplify(formula), variable)
-  Answer { formula: steps.result, conditions: steps.all_conditions(), derivation: steps }
+//
+// `max_steps` limits the search, including its dead ends. Splitting sums, moving constants, looking
+// in the table and integrating a polynomial need no search, and take no steps.
+pub fn integrate(formula: Expression, variable: Str, max_steps: Size = default_max_steps) -> Answer
+    fails TooLarge {
+  claim if succeeds { result.steps_used <= max_steps }
+
+  var solver = Search.new(max_steps)
+  root = solver.solve(simplify(formula), variable)
+  Answer {
+    formula: root.result,
+    conditions: root.all_conditions(),
+    derivation: root,
+    steps_used: solver.budget.used,
+  }
 }
 
 pub fn differentiate(formula: Expression, variable: Str) -> Expression {

@@ -93,6 +93,22 @@ test integrated {
   "cos(x*(a*(b + 1) - a*b - a))" => "integral(cos(x*(-a*b + a*(b + 1) - a)), x)"
 }
 
+// Multiplying out.
+test integrated {
+  "(x^2 + 1)^2"    => "x^5/5 + 2*x^3/3 + x"
+  "(a*x + b)^2"    => "a^2*x^3/3 + a*b*x^2 + b^2*x"
+  "(x + 1)^2/x"    => "x^2/2 + 2*x + ln|x|"
+  "(sin(x) + x)/x" => "x + integral(sin(x)/x, x)"
+  "(x + 1)*x^x"    => "integral(x^x*(x + 1), x)"
+}
+
+test "a part that the budget can't pay for is marked, and says why" {
+  answer = integrate(parse("(x^2 + 1)^99999/x + (x + 1)/x"), "x")
+  expect "{answer}" == "x + ln|x| + integral((x^2 + 1)^99999/x, x)"
+  expect answer.derivation.steps.any(step => step.rule == :unsolved(:out_of_steps))
+  expect integrate(parse("x^x"), "x").derivation.rule == :unsolved(:no_rule)
+}
+
 test "an answer lists what it left unsolved" {
   answer = integrate(parse("sin(t)/t + x"), "t")
   expect not answer.is_complete()
@@ -116,4 +132,12 @@ test "every answer and every step differentiates back" (seed: u64) {
     formula = samples.formula(edit rng, 2 + rng.below(2))
     _ = check_answer(formula, integrate(formula, "x"), samples.points(edit rng))
   }
+}
+
+test "an answer is still right when the steps run out" (seed: u64, max_steps: u8) {
+  var rng = random.new(seed)
+  formula = samples.formula(edit rng, 3)
+  answer = integrate(formula, "x", max_steps % 32)
+  expect answer.steps_used <= max_steps % 32
+  _ = check_answer(formula, answer, samples.points(edit rng))
 }

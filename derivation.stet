@@ -20,6 +20,7 @@ pub table Entry    | text: Str {
 // Why a part was left. None of these means that it has no antiderivative.
 pub table Reason | text: Str {
   no_rule        | "no rule that was tried worked"
+  out_of_steps   | "out of steps"
 }
 
 pub type Rule =
@@ -29,6 +30,7 @@ pub type Rule =
   // Its step integrates the rest.
   | constant_factor(Expression)
   | lookup(Entry)
+  | multiply_out
   // The result is a marked integral.
   | unsolved(Reason)
 
@@ -39,6 +41,7 @@ pub Rule is Shown {
       :sum => "sum"
       :constant_factor(factor) => "constant factor {factor}"
       :lookup(entry) => entry.text
+      :multiply_out => "multiply out"
       :unsolved(reason) => "unsolved, {reason.text}"
     }
   }

@@ -1,0 +1,107 @@
+// Checks polynomials exactly, against plain lists of coefficients.
+
+import big { Integer }
+import random { Rng }
+import ./antiderivative { Expression, TooLarge, integrate, parse, ratio, symbol, whole }
+
+// Each coefficient is over the same denominator, and the constant term comes first.
+data Dense { numerators: List<Integer>, denominator: Integer }
+
+const unit = Integer.from_int(1)
+
+fn constant(n: Integer) -> Dense { Dense { numerators: [n], denominator: unit } }
+
+fn added(a: Dense, b: Dense) -> Dense {
+  var numerators = List.filled(max(a.numerators.size, b.numerators.size), Integer.from_int(0))
+  for i, n in a.numerators { numerators[i] = n.mul(b.denominator) }
+  for i, n in b.numerators { numerators[i] = numerators[i].add(n.mul(a.denominator)) }
+  Dense { numerators, denominator: a.denominator.mul(b.denominator) }
+}
+
+fn multiplied(a: Dense, b: Dense) -> Dense {
+  var numerators = List.filled(a.numerators.size + b.numerators.size - 1, Integer.from_int(0))
+  for i, m in a.numerators {
+    for j, n in b.numerators { numerators[i + j] = numerators[i + j].add(m.mul(n)) }
+  }
+
+  Dense { numerators, denominator: a.denominator.mul(b.denominator) }
+}
+
+// Every parameter gets the same value.
+fn dense(formula: Expression, parameter: Int) -> Dense {
+  match formula {
+    :number(number) => Dense { numerators: [number.numerator], denominator: number.denominator }
+    :symbol(name) if name == "x" => Dense {
+      numerators: [Integer.from_int(0), unit],
+      denominator: unit,
+    }
+    :symbol(_) => constant(Integer.from_int(parameter))
+    :sum(terms) => {
+      var total = constant(Integer.from_int(0))
+      for term in terms { total = added(total, dense(term, parameter)) }
+      total
+    }
+    :product(factors) => {
+      var total = constant(unit)
+      for factor in factors { total = multiplied(total, dense(factor, parameter)) }
+      total
+    }
+    :power(base, :number(exponent)) if exponent.to_int() is some(times) and times >= 0 => {
+      factor = dense(base, parameter)
+      var total = constant(unit)
+      for _ in 0..times { total = multiplied(total, factor) }
+      total
+    }
+    else => panic("{formula} isn't a polynomial")
+  }
+}
+
+fn check_exactly(formula: Expression) {
+  answer = integrate(formula, "x", max_steps: 0)
+  expect answer.is_complete() and answer.conditions.is_empty()
+
+  for parameter in [0, -3] {
+    found = dense(answer.formula, parameter)
+    slopes = List.filled_by(found.numerators.size - 1, i => found.numerators[i + 1].mul_int(-i - 1))
+    difference = added(dense(formula, parameter), Dense { ..found, numerators: slopes })
+    expect difference.numerators.all(n => n.is_zero())
+  }
+}
+
+fn polynomial(edit rng: Rng, depth: Int) -> Expression {
+  match if depth == 0 { rng.below(4) } else { 4 + rng.below(5) } {
+    0 => ratio(rng.below(9) - 4, rng.below(3) + 1)
+    1 => symbol(if rng.below(2) == 0 { "a" } else { "u" })
+    2 | 3 => symbol("x")
+    4 | 5 => :sum(List.filled_by(2 + rng.below(2), _ => polynomial(edit rng, rng.below(depth))))
+    6 | 7 => :product(List.filled_by(2, _ => polynomial(edit rng, depth - 1)))
+    else => polynomial(edit rng, depth - 1).pow(whole(rng.below(4)))
+  }
+}
+
+test "any polynomial is integrated exactly, with no steps and no conditions" (seed: u64) {
+  var rng = random.new(seed)
+  for _ in 0..3 { check_exactly(polynomial(edit rng, 4)) }
+}
+
+test "large and awkward polynomials are integrated exactly" {
+  check_exactly(
+    parse(
+      each(
+        "(x^2 + 1)^40",
+        "(a*x + 1)^5",
+        "(x^2 + 0.3*x - 2)^12*(x - 1)^3",
+        "x*(x + 1) - x^2 - x",
+        "((x + 1)^2 - x^2 - 2*x)^3*x",
+        "(123456789012345678901234567890*x^2 + 0.7)^3",
+      )
+    )
+  )
+}
+
+test "a huge power isn't multiplied out unless it has to be" {
+  expect "{integrate(parse("x^(10^20)"), "x", 0)}"
+    == "x^100000000000000000001/100000000000000000001"
+  expect "{integrate(parse("(2*x + 1)^9999999"), "x", 0)}" == "(2*x + 1)^10000000/20000000"
+  expect integrate(parse(each("(x^2 + 1)^1000001", "(x^2 + 1)^(10^30)")), "x") fails TooLarge {}
+}
