@@ -55,7 +55,7 @@ pub fn integrate(formula: Expression, variable: Str, max_steps: Size = default_m
     fails TooLarge {
   claim if succeeds { result.steps_used <= max_steps }
 
-  var solver = Search.new(max_steps)
+  var solver = Search.new(max_steps, Set.of(formula.names() + [variable]))
   root = solver.solve(simplify(formula), variable)
   Answer {
     formula: root.result,

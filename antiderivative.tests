@@ -102,6 +102,40 @@ test integrated {
   "(x + 1)*x^x"    => "integral(x^x*(x + 1), x)"
 }
 
+// Substitution.
+test integrated {
+  "2*x*cos(x^2)"           => "sin(x^2)"
+  "x/(x^2 + 1)"            => "ln(x^2 + 1)/2"
+  "(x + 1)*exp(x^2 + 2*x)" => "exp(x^2 + 2*x)/2"
+  "(6*x + 3)/(x^2 + x)^2"  => "-3/(x^2 + x)"
+  "sin(x)/cos(x)"          => "-ln|cos(x)|"
+  "ln(x)^3/x"              => "ln(x)^4/4"
+  "1/(x*ln(x)*ln(ln(x)))"  => "ln|ln(ln(x))|"
+  "exp(x)*exp(exp(x))"     => "exp(exp(x))"
+  "exp(2*x)/(exp(x) + 1)"  => "exp(x) - ln(exp(x) + 1) + 1"
+  "exp(1/x)/x^2"           => "-exp(1/x)"
+  "x*sqrt(x + 1)"          => "2*(x + 1)^(5/2)/5 - 2*(x + 1)^(3/2)/3"
+  "x^3*sqrt(x^2 + 1)"      => "(x^2 + 1)^(5/2)/5 - (x^2 + 1)^(3/2)/3"
+  "1/(x + sqrt(x))"        => "2*ln(x^(1/2) + 1)"
+  "sin(x)^3"               => "cos(x)^3/3 - cos(x)"
+  "sin(x)^2*cos(x)^3"      => "-sin(x)^5/5 + sin(x)^3/3"
+  "x*exp(a*x^2)"           => "exp(a*x^2)/(2*a), if a != 0"
+  "x^(a - 1)*cos(x^a)"     => "sin(x^a)/a, if a != 0"
+  "x*(x^2 + 1)^5"          => "(x^2 + 1)^6/12"
+  "x*(x + 1)^2"            => "x^4/4 + 2*x^3/3 + x^2/2"
+  "x*(x + 1)^9999998"      => "(x + 1)^10000000/10000000 - (x + 1)^9999999/9999999"
+}
+
+test "a new variable isn't one of the caller's names" {
+  answer = integrate(parse("u*cos(u^2 + w)"), "u")
+  expect "{answer}" == "sin(u^2 + w)/2" and "{answer.derivation.rule}" == "substitute u2 = u^2 + w"
+}
+
+test "substitutions that only shuffle the integrand don't use up the budget" {
+  answer = integrate(parse(each("exp(x)/(x + 1)", "1/(x*(x + 1)*(x + 2))", "exp(x)*sin(1/x)")), "x")
+  expect answer.derivation.rule == :unsolved(:no_rule) and answer.steps_used < 20
+}
+
 test "a part that the budget can't pay for is marked, and says why" {
   answer = integrate(parse("(x^2 + 1)^99999/x + (x + 1)/x"), "x")
   expect "{answer}" == "x + ln|x| + integral((x^2 + 1)^99999/x, x)"

@@ -31,6 +31,8 @@ pub type Rule =
   | constant_factor(Expression)
   | lookup(Entry)
   | multiply_out
+  // It holds a new variable, and the inner function that this stands for in its step.
+  | substitution(Text, Expression)
   // The result is a marked integral.
   | unsolved(Reason)
 
@@ -42,6 +44,7 @@ pub Rule is Shown {
       :constant_factor(factor) => "constant factor {factor}"
       :lookup(entry) => entry.text
       :multiply_out => "multiply out"
+      :substitution(variable, inner) => "substitute {variable} = {inner}"
       :unsolved(reason) => "unsolved, {reason.text}"
     }
   }

@@ -62,6 +62,23 @@ pub fn Expression.ln(take self) -> Expression { :call(:ln, self) }
 pub fn Expression.sin(take self) -> Expression { :call(:sin, self) }
 pub fn Expression.cos(take self) -> Expression { :call(:cos, self) }
 
+// Returns the direct parts of the tree, in order.
+pub fn Expression.parts(self) -> List<read Expression> {
+  match self {
+    :number(_) | :symbol(_) => []
+    :sum(parts) | :product(parts) => {
+      var borrowed = List<read Expression>()
+      for part in parts { borrowed.push(part) }
+      borrowed
+    }
+    :power(base, exponent) => [base, exponent]
+    :call(_, inner) | :integral(inner, _) => [inner]
+  }
+}
+
+// Counts the tree's nodes.
+pub fn Expression.size(self) -> Int { 1 + @parts().sum(part => part.size()) }
+
 // Returns true if the test passes for the whole tree, or for any part of it.
 pub fn Expression.has_part(self, matches: fn(Expression) -> Bool) -> Bool {
   matches(self) or match self {

@@ -18,7 +18,7 @@ pub fn of_factor_lists(a: [Expression], b: [Expression]) -> Int {
   b.size - a.size
 }
 
-fn of_trees(a: Expression, b: Expression) -> Int {
+pub fn of_trees(a: Expression, b: Expression) -> Int {
   match a {
     :number(first) if b is :number(second) => first.compare(second)
     :symbol(first) if b is :symbol(second) => of_names(first, second)

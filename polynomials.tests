@@ -90,6 +90,9 @@ test "large and awkward polynomials are integrated exactly" {
       each(
         "(x^2 + 1)^40",
         "(a*x + 1)^5",
+        "x*(a*x^2 + 1)^25",
+        "(x + 1)^25*(2*x + u)^24",
+        "x^3*(x^2 - 3)^21",
         "(x^2 + 0.3*x - 2)^12*(x - 1)^3",
         "x*(x + 1) - x^2 - x",
         "((x + 1)^2 - x^2 - 2*x)^3*x",

@@ -6,6 +6,15 @@ import ./derivation { Derivation, Reason, Rule }
 import ./expansion
 import ./expression { Expression }
 import ./lookup
+import ./order
+import ./substitution { Substitution }
+
+// Trying a rule takes a step, and one more for each this many nodes in the integrand. So the budget
+// still bounds the work when formulas grow.
+const nodes_per_step = 100
+
+// Up to this power, x*(x + 1)^n is multiplied out. Above it, the answer is in powers of x + 1.
+const max_plain_exponent = 20
 
 // A polynomial's answer wouldn't fit in memory.
 pub data TooLarge {}
@@ -20,10 +29,11 @@ pub type Search {
   pub readonly budget: Budget,
   // The integrals that rules are being tried on, as marks, with the outermost first.
   pending: List<Expression>,
+  input_names: Set<Text>,
 }
 
-pub fn Search.new(max_steps: Size) -> Search {
-  Search { budget: Budget.new(max_steps), pending: [] }
+pub fn Search.new(max_steps: Size, take input_names: Set<Text>) -> Search {
+  Search { budget: Budget.new(max_steps), pending: [], input_names }
 }
 
 // Takes a simplified integrand.
@@ -62,6 +72,33 @@ fn Search.solve_polynomial(edit self, integrand: Expression, variable: Str) -> D
     return step
   }
 
+  change = @polynomial_substitution(integrand, variable)
+    else return @solve_multiplied_out(integrand, variable)
+
+  step = if expansion.has_sum(change.integrand, change.variable) {
+    @solve_multiplied_out(change.integrand, change.variable)
+  } else {
+    @solve(change.integrand, change.variable)
+  }
+
+  substituted(integrand, variable, change, step)
+}
+
+// Looks for a way to keep the highest power of a sum whole.
+fn Search.polynomial_substitution(self, integrand: Expression, variable: Str) -> Substitution? {
+  var powers = algebra.factors_of(integrand).filter(factor => factor is :power(:sum(_), _))
+  powers.sort_with((a, b) => order.of_trees(algebra.exponent_of(a), algebra.exponent_of(b)) > 0)
+  [:power(inner, exponent), ..] = powers else return none
+
+  change = try substitution.attempt(integrand, variable, inner, @new_variable())
+  is_worth_it = not expansion.has_sum(change.integrand, change.variable)
+    or order.of_trees(exponent, expression.whole(max_plain_exponent)) > 0
+  is_usable =
+    change.conditions.is_empty() and expansion.is_polynomial(change.integrand, change.variable)
+  if is_worth_it and is_usable { change } else { none }
+}
+
+fn Search.solve_multiplied_out(edit self, integrand: Expression, variable: Str) -> Derivation {
   var unlimited = Budget.new(Size.max_items())
   expanded = expansion.multiply_out(integrand, variable, edit unlimited) else fail TooLarge {}
   @solve_rewritten(:multiply_out, integrand, expanded, variable)
@@ -92,13 +129,14 @@ fn Search.search(edit self, integrand: Expression, variable: Str) -> Derivation 
 }
 
 // They're tried in this order.
-type Method = multiply_out
+type Method = substitution | multiply_out
 
 // Returns the first derivation that leaves nothing unsolved, or else one that solves some terms.
 fn Search.try_methods(edit self, integrand: Expression, variable: Str) -> Derivation? {
   var partial: Derivation? = none
   for method in Method.all {
     attempt = match method {
+      :substitution => @by_substitution(integrand, variable)
       :multiply_out => @by_multiplying_out(integrand, variable)
     }
 
@@ -113,6 +151,63 @@ fn Search.try_methods(edit self, integrand: Expression, variable: Str) -> Deriva
 }
 
 fn Search.is_solved(self, step: Derivation) -> Bool { step.result.marks().is_empty() }
+
+fn Search.pay_for_rule(edit self, integrand: Expression) -> Bool {
+  @budget.spend(1 + integrand.size() / nodes_per_step)
+}
+
+// Tries the substitutions that make the integrand easier, starting with the one that does so most.
+fn Search.by_substitution(edit self, integrand: Expression, variable: Str) -> Derivation? {
+  new_variable = @new_variable()
+  difficulty = substitution.difficulty(integrand, variable)
+  var changes = List<Substitution>()
+  for inner in substitution.candidates(integrand, variable) {
+    if not @pay_for_rule(integrand) { break }
+
+    change = substitution.attempt(integrand, variable, inner, new_variable) else continue
+    if substitution.difficulty(change.integrand, new_variable) < difficulty { changes.push(change) }
+  }
+
+  changes.sort_by(change => substitution.difficulty(change.integrand, new_variable))
+  for change in changes {
+    step = @solve(change.integrand, new_variable)
+    if step.result.marks().is_empty() { return substituted(integrand, variable, change, step) }
+  }
+
+  none
+}
+
+fn Search.new_variable(self) -> Text {
+  var number = 0
+  loop {
+    name = match number {
+      0 => "u"
+      1 => "w"
+      else => "u{number}"
+    }
+
+    is_taken =
+      @input_names.has(name) or @pending.any(mark => mark is :integral(_, used) and used == name)
+    if not is_taken { return name }
+    number += 1
+  }
+}
+
+fn substituted(
+  integrand: Expression,
+  variable: Str,
+  change: Substitution,
+  take step: Derivation,
+) -> Derivation {
+  Derivation {
+    rule: :substitution(change.variable, change.inner),
+    integrand,
+    variable,
+    result: change.undo(step.result),
+    conditions: change.conditions,
+    steps: [step],
+  }
+}
 
 fn Search.by_multiplying_out(edit self, integrand: Expression, variable: Str) -> Derivation? {
   if not expansion.has_sum(integrand, variable) { return none }

@@ -1,0 +1,168 @@
+// Spots an inner function beside its own derivative, and rewrites the integral in terms of it.
+
+import ./algebra {
+  base_of, exponent_of, factors_of, minus_one, negative, one, power, product, quotient, sum,
+}
+import ./condition { Condition }
+import ./derivative
+import ./expansion
+import ./expression { Expression, whole }
+import ./factoring
+import ./signs
+
+// The new variable stands for `inner`, and `integrand` is written in it.
+pub data Substitution {
+  variable: Text,
+  inner: Expression,
+  integrand: Expression,
+  conditions: List<Condition>,
+}
+
+// Returns the inner functions that are worth trying.
+pub fn candidates(integrand: Expression, variable: Str) -> List<Expression> {
+  var found = Set<Expression>()
+  for factor in factors_of(integrand) {
+    if base_of(factor) is :call(function, argument) and function != :exp {
+      found.add(base_of(factor))
+
+      // An odd power of a sine is the derivative of the cosine, times a polynomial in it.
+      if function is :sin | :cos and factor is :power(_, _) {
+        found.add(:call(if function == :sin { :cos } else { :sin }, argument))
+      }
+    }
+
+    add_inner_parts(factor, variable, edit found)
+  }
+
+  found.keys()
+}
+
+fn add_inner_parts(formula: Expression, variable: Str, edit found: Set<Expression>) {
+  // The table copes with a linear part, unless it's under a power or a logarithm.
+  for at, part in formula.parts() {
+    if not part.mentions(variable) or part is :symbol(_) { continue }
+
+    is_enclosed = at == 0 and formula is :power(_, _) | :call(:ln | :ln_abs, _)
+    if is_enclosed or derivative.linear_slope(part, variable) is none { found.add(part) }
+    add_inner_parts(part, variable, edit found)
+  }
+}
+
+// Divides the integrand by the inner function's derivative. Returns none if what's left can't be
+// written in terms of the inner function alone.
+pub fn attempt(
+  integrand: Expression,
+  variable: Str,
+  inner: Expression,
+  new_variable: Str,
+) -> Substitution? {
+  above = split_factors(integrand, inner)
+  below = split_factors(derivative.of(inner, variable), inner)
+
+  var conditions = List<Condition>()
+  for factor in below {
+    if not factor.mentions(variable) {
+      conditions += try condition.to_divide_by(factor)
+    } else if may_vanish(factor) and not above.any(each => base_of(each) == base_of(factor)) {
+      return none  // Dividing by it would give the answer a gap that the integrand doesn't have.
+    }
+  }
+
+  renaming = try Renaming.of(inner, variable, new_variable)
+  rewritten = renaming.apply(product(above + below.map(factor => power(factor, minus_one))))
+  if rewritten.mentions(variable) { return none }
+
+  conditions = Set.of(conditions + renaming.conditions).keys()
+  Substitution { variable: new_variable, inner, integrand: rewritten, conditions }
+}
+
+// The inner function is kept whole, so that it can still be recognized.
+fn split_factors(formula: Expression, inner: Expression) -> List<Expression> {
+  factors_of(formula).flat_map(factor => {
+    if base_of(factor) == inner { List.filled(1, factor) } else { factoring.split(factor) }
+  })
+}
+
+fn may_vanish(factor: Expression) -> Bool {
+  is_denominator = exponent_of(factor) is :number(exponent) and exponent.is_negative()
+  not is_denominator and not signs.is_positive(factor)
+}
+
+// If u = a*core + b, then `core` can be replaced by `core_value`, which is (u - b)/a.
+type Renaming {
+  inner: Expression,
+  symbol: Expression,
+  core: Expression,
+  core_value: Expression,
+  conditions: List<Condition>,
+}
+
+fn Renaming.of(inner: Expression, variable: Str, new_variable: Str) -> Renaming? {
+  symbol = Expression.symbol(new_variable)
+  terms = algebra.terms_of(inner)
+  offset = sum(terms.filter(term => not term.mentions(variable)))
+  varying = sum(terms.filter(term => term.mentions(variable)))
+  (core, scale) = algebra.partition_factors(varying, factor => factor.mentions(variable))
+  core_value = quotient(sum([symbol, negative(offset)]), scale)
+  Renaming { inner, symbol, core, core_value, conditions: try condition.to_divide_by(scale) }
+}
+
+fn Renaming.apply(self, formula: Expression) -> Expression {
+  if formula == @inner { return @symbol }
+  if whole_power_of(@core, formula) is some(exponent) { return power(@core_value, exponent) }
+
+  // The square of a sine is 1 minus the square of the cosine, and the other way around.
+  if formula is :power(:call(:sin | :cos, angle), :number(exponent))
+      and exponent.is_even()
+      and @core is :call(:sin | :cos, core_angle)
+      and angle == core_angle {
+    square = sum([one, negative(power(@core_value, whole(2)))])
+    return power(square, quotient(:number(exponent), whole(2)))
+  }
+
+  algebra.rebuilt(formula, part => @apply(part))
+}
+
+// Returns n if the formula is core^n and n is whole, as x^6 is (x^2)^3 and exp(2*x) is exp(x)^2.
+fn whole_power_of(core: Expression, formula: Expression) -> Expression? {
+  ratio = if core is :call(:exp, unit) and formula is :call(:exp, multiple) {
+    quotient(multiple, unit)
+  } else if base_of(core) == base_of(formula) {
+    if formula == core { one } else { quotient(exponent_of(formula), exponent_of(core)) }
+  } else {
+    return none
+  }
+
+  if ratio is :number(number) and number.is_whole() { ratio } else { none }
+}
+
+// Puts the inner function back in place of the new variable.
+pub fn Substitution.undo(self, formula: Expression) -> Expression {
+  if formula is :symbol(name) and name == @variable { return @inner }
+  algebra.rebuilt(formula, part => @undo(part))
+}
+
+// A substitution has to lower this, or two of them could undo each other forever. It counts the
+// parts that aren't polynomial, twice if more than the variable is inside, and then all the parts.
+pub fn difficulty(formula: Expression, variable: Str) -> (Int, Int) {
+  if not formula.mentions(variable) { return (0, 0) }
+
+  parts = formula.parts().filter(part => part.mentions(variable))
+  is_awkward = formula is :call(_, _)
+    or (formula is :power(_, exponent) and not expansion.is_natural(exponent))
+
+  var awkward = 0, size = 1
+  if is_awkward {
+    awkward = if parts is [:symbol(_)] { 1 } else { 2 }
+  }
+
+  for part in parts {
+    (part_awkward, part_size) = difficulty(part, variable)
+    awkward += part_awkward
+    size += part_size
+  }
+
+  // A constant factor makes no difference, since it's moved outside.
+  if formula is :product(_) and parts.size == 1 { size -= 1 }
+  (awkward, size)
+}
