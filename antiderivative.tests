@@ -126,6 +126,54 @@ test integrated {
   "x*(x + 1)^9999998"      => "(x + 1)^10000000/10000000 - (x + 1)^9999999/9999999"
 }
 
+// Integration by parts.
+test integrated {
+  "x*exp(x)"          => "x*exp(x) - exp(x)"
+  "x^2*sin(x)"        => "-x^2*cos(x) + 2*x*sin(x) + 2*cos(x)"
+  "(x^2 + 1)*exp(-x)" => "-2*x*exp(-x) - (x^2 + 1)*exp(-x) - 2*exp(-x)"
+  "x*ln(x)"           => "x^2*ln(x)/2 - x^2/4"
+  "ln(x)^2"           => "x*ln(x)^2 - 2*x*ln(x) + 2*x"
+  "x^a*ln(x)"         => "x^(a + 1)*ln(x)/(a + 1) - x^(a + 1)/(a + 1)^2, if a + 1 != 0"
+  "x/cos(x)^2"        => "x*sin(x)/cos(x) + ln|cos(x)|"
+  "x^3*exp(x^2)"      => "x^2*exp(x^2)/2 - exp(x^2)/2"
+  "cos(sqrt(x))"      => "2*x^(1/2)*sin(x^(1/2)) + 2*cos(x^(1/2))"
+}
+
+// The problem comes around again.
+test integrated {
+  "exp(x)*sin(x)"     => "exp(x)*sin(x)/2 - exp(x)*cos(x)/2"
+  "sin(ln(x))"        => "x*sin(ln(x))/2 - x*cos(ln(x))/2"
+  "x*exp(x)*cos(x)"   => "x*exp(x)*sin(x)/2 + x*exp(x)*cos(x)/2 - exp(x)*sin(x)/2"
+  "exp(a*x)*cos(b*x)" => "a*exp(a*x)*cos(b*x)/(a^2 + b^2) + b*exp(a*x)*sin(b*x)/(a^2 + b^2), if a != 0"
+  // Here it comes around as I = I, which says nothing.
+  "ln(cos(x))"        => "integral(ln(cos(x)), x)"
+  "x*sin(x)/cos(x)"   => "integral(x*sin(x)/cos(x), x)"
+}
+
+test "the derivation shows where the problem came around" {
+  expect "{integrate(parse("exp(x)*sin(x)"), "x").derivation}" == """
+    integral(exp(x)*sin(x), x) = exp(x)*sin(x)/2 - exp(x)*cos(x)/2  [solve for the integral, dividing by 2]
+      integral(exp(x)*sin(x), x) = exp(x)*sin(x) - exp(x)*cos(x) - integral(exp(x)*sin(x), x)  [by parts, differentiating sin(x) and integrating exp(x)]
+        integral(exp(x), x) = exp(x)  [table, exponential]
+        integral(exp(x)*cos(x), x) = exp(x)*cos(x) + integral(exp(x)*sin(x), x)  [by parts, differentiating cos(x) and integrating exp(x)]
+          integral(exp(x), x) = exp(x)  [table, exponential]
+          integral(-exp(x)*sin(x), x) = -integral(exp(x)*sin(x), x)  [constant factor -1]
+            integral(exp(x)*sin(x), x)  [came around again]
+    """
+}
+
+test "exactly the steps that an answer used are enough, and one fewer isn't" {
+  formula = parse("x^5*exp(x)")
+  expect integrate(formula, "x").steps_used == 5
+  expect integrate(formula, "x", max_steps: 5).is_complete()
+  expect integrate(formula, "x", max_steps: 4).derivation.rule == :unsolved(:out_of_steps)
+}
+
+test "a chain of rules ends before the stack does, whatever the budget" {
+  answer = integrate(parse("x^1000000*exp(x)"), "x", max_steps: 1_000_000_000)
+  expect answer.derivation.rule == :unsolved(:too_deep)
+}
+
 test "a new variable isn't one of the caller's names" {
   answer = integrate(parse("u*cos(u^2 + w)"), "u")
   expect "{answer}" == "sin(u^2 + w)/2" and "{answer.derivation.rule}" == "substitute u2 = u^2 + w"

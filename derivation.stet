@@ -21,6 +21,7 @@ pub table Entry    | text: Str {
 pub table Reason | text: Str {
   no_rule        | "no rule that was tried worked"
   out_of_steps   | "out of steps"
+  too_deep       | "the rules were nested too deeply"
 }
 
 pub type Rule =
@@ -33,6 +34,12 @@ pub type Rule =
   | multiply_out
   // It holds a new variable, and the inner function that this stands for in its step.
   | substitution(Text, Expression)
+  // It holds u and dv. Its first step integrates dv to get v, and its second integrates v*du.
+  | by_parts(Expression, Expression)
+  // A step further up is already working on this integral, so the result is its mark.
+  | came_around
+  // Its step says that I = A + k*I. It holds 1 - k, which A is divided by.
+  | solve_for_integral(Expression)
   // The result is a marked integral.
   | unsolved(Reason)
 
@@ -45,6 +52,9 @@ pub Rule is Shown {
       :lookup(entry) => entry.text
       :multiply_out => "multiply out"
       :substitution(variable, inner) => "substitute {variable} = {inner}"
+      :by_parts(u, dv) => "by parts, differentiating {u} and integrating {dv}"
+      :came_around => "came around again"
+      :solve_for_integral(divisor) => "solve for the integral, dividing by {divisor}"
       :unsolved(reason) => "unsolved, {reason.text}"
     }
   }

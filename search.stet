@@ -2,6 +2,8 @@
 
 import ./algebra { distribute, product, sum }
 import ./budget { Budget }
+import ./by_parts
+import ./derivative
 import ./derivation { Derivation, Reason, Rule }
 import ./expansion
 import ./expression { Expression }
@@ -12,6 +14,9 @@ import ./substitution { Substitution }
 // Trying a rule takes a step, and one more for each this many nodes in the integrand. So the budget
 // still bounds the work when formulas grow.
 const nodes_per_step = 100
+
+// Rules call each other by recursion, so the stack limits how deeply they nest.
+const max_pending = 500
 
 // Up to this power, x*(x + 1)^n is multiplied out. Above it, the answer is in powers of x + 1.
 const max_plain_exponent = 20
@@ -30,6 +35,8 @@ pub type Search {
   // The integrals that rules are being tried on, as marks, with the outermost first.
   pending: List<Expression>,
   input_names: Set<Text>,
+  // How many times `pending` has been full.
+  depth_refusals: Int = 0,
 }
 
 pub fn Search.new(max_steps: Size, take input_names: Set<Text>) -> Search {
@@ -119,17 +126,29 @@ fn Search.search(edit self, integrand: Expression, variable: Str) -> Derivation 
   // The rules would take a mark that came with the input for one of their own.
   if not integrand.marks().is_empty() { return unsolved(integrand, variable, :no_rule) }
 
-  refusals = @budget.refusals
-  @pending.push(:integral(integrand, variable))
+  mark = Expression.integral(integrand, variable)
+  if @pending.has(mark) {
+    return Derivation { rule: :came_around, integrand, variable, result: mark }
+  }
+
+  if @pending.size == max_pending {
+    @depth_refusals += 1
+    return unsolved(integrand, variable, :too_deep)
+  }
+
+  step_refusals = @budget.refusals
+  depth_refusals = @depth_refusals
+  @pending.push(mark)
   found = @try_methods(integrand, variable)
   _ = @pending.pop()
 
-  reason: Reason = if @budget.refusals > refusals { :out_of_steps } else { :no_rule }
-  found else unsolved(integrand, variable, reason)
+  if take found is some(step) { return step }
+  if @budget.refusals > step_refusals { return unsolved(integrand, variable, :out_of_steps) }
+  unsolved(integrand, variable, if @depth_refusals > depth_refusals { :too_deep } else { :no_rule })
 }
 
 // They're tried in this order.
-type Method = substitution | multiply_out
+type Method = substitution | by_parts | multiply_out
 
 // Returns the first derivation that leaves nothing unsolved, or else one that solves some terms.
 fn Search.try_methods(edit self, integrand: Expression, variable: Str) -> Derivation? {
@@ -137,10 +156,11 @@ fn Search.try_methods(edit self, integrand: Expression, variable: Str) -> Deriva
   for method in Method.all {
     attempt = match method {
       :substitution => @by_substitution(integrand, variable)
+      :by_parts => @by_parts(integrand, variable)
       :multiply_out => @by_multiplying_out(integrand, variable)
     }
 
-    step = attempt else continue
+    step = by_parts.solve_for_integral(attempt else continue) else continue
     if @is_solved(step) { return step }
     if partial is none and algebra.terms_of(step.result).any(term => term.marks().is_empty()) {
       partial = step
@@ -150,7 +170,10 @@ fn Search.try_methods(edit self, integrand: Expression, variable: Str) -> Deriva
   partial
 }
 
-fn Search.is_solved(self, step: Derivation) -> Bool { step.result.marks().is_empty() }
+// An integral that came around counts as solved, since the step that began it will solve for it.
+fn Search.is_solved(self, step: Derivation) -> Bool {
+  step.result.marks().all(mark => @pending.has(mark))
+}
 
 fn Search.pay_for_rule(edit self, integrand: Expression) -> Bool {
   @budget.spend(1 + integrand.size() / nodes_per_step)
@@ -207,6 +230,28 @@ fn substituted(
     conditions: change.conditions,
     steps: [step],
   }
+}
+
+fn Search.by_parts(edit self, integrand: Expression, variable: Str) -> Derivation? {
+  split = try by_parts.choose(integrand, variable)
+  if not @pay_for_rule(integrand) { return none }
+
+  first = @solve(split.dv, variable)
+  if not first.result.marks().is_empty() { return none }
+
+  // Differentiating a product of sums over and over would make a term for each subset of them.
+  var du = derivative.of(split.u, variable)
+  is_linear_power = derivative.linear_slope(algebra.base_of(split.u), variable) is not none
+  if expansion.is_polynomial(split.u, variable) and not is_linear_power {
+    du = try expansion.multiply_out(du, variable, edit @budget)
+  }
+
+  second = @solve(product([first.result, du]), variable)
+  if not @is_solved(second) { return none }
+
+  result = sum([distribute(split.u, first.result), algebra.negative(second.result)])
+  rule = Rule.by_parts(split.u, split.dv)
+  Derivation { rule, integrand, variable, result, steps: [first, second] }
 }
 
 fn Search.by_multiplying_out(edit self, integrand: Expression, variable: Str) -> Derivation? {
