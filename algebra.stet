@@ -68,6 +68,10 @@ pub fn exponent_of(factor: Expression) -> read Expression {
   if factor is :power(_, exponent) { exponent } else { one }
 }
 
+pub fn is_denominator(factor: Expression) -> Bool {
+  factor is :power(_, :number(exponent)) and exponent.is_negative()
+}
+
 // Splits a term into its number and its other factors.
 pub fn split_number(take term: Expression) -> (Fraction, List<Expression>) {
   var factors = factors_of(term)

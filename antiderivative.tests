@@ -139,6 +139,17 @@ test integrated {
   "cos(sqrt(x))"      => "2*x^(1/2)*sin(x^(1/2)) + 2*cos(x^(1/2))"
 }
 
+// Products of sines and cosines.
+test integrated {
+  "sin(x)^2"          => "x/2 - sin(2*x)/4"
+  "cos(x)^4"          => "3*x/8 + sin(2*x)/4 + sin(4*x)/32"
+  "sin(2*x)*cos(3*x)" => "cos(x)/2 - cos(5*x)/10"
+  "sin(a*x)*sin(x)"   => "sin(a*x - x)/(2*(a - 1)) - sin(a*x + x)/(2*(a + 1)), if a + 1 != 0 and a - 1 != 0"
+  "x*cos(x)^2"        => "x^2/4 + x*sin(2*x)/4 + cos(2*x)/8"
+  "sin(x)^2/cos(x)^2" => "-x + sin(x)/cos(x)"
+  "cos(x)^2/sin(x)"   => "ln|sin(x)/(cos(x) + 1)| + cos(x)"
+}
+
 // The problem comes around again.
 test integrated {
   "exp(x)*sin(x)"     => "exp(x)*sin(x)/2 - exp(x)*cos(x)/2"

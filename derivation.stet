@@ -32,6 +32,8 @@ pub type Rule =
   | constant_factor(Expression)
   | lookup(Entry)
   | multiply_out
+  | pythagoras
+  | product_to_sum
   // It holds a new variable, and the inner function that this stands for in its step.
   | substitution(Text, Expression)
   // It holds u and dv. Its first step integrates dv to get v, and its second integrates v*du.
@@ -51,6 +53,8 @@ pub Rule is Shown {
       :constant_factor(factor) => "constant factor {factor}"
       :lookup(entry) => entry.text
       :multiply_out => "multiply out"
+      :pythagoras => "sin^2 + cos^2 = 1"
+      :product_to_sum => "product of sines and cosines to a sum"
       :substitution(variable, inner) => "substitute {variable} = {inner}"
       :by_parts(u, dv) => "by parts, differentiating {u} and integrating {dv}"
       :came_around => "came around again"

@@ -10,6 +10,7 @@ import ./expression { Expression }
 import ./lookup
 import ./order
 import ./substitution { Substitution }
+import ./trigonometry
 
 // Trying a rule takes a step, and one more for each this many nodes in the integrand. So the budget
 // still bounds the work when formulas grow.
@@ -148,7 +149,7 @@ fn Search.search(edit self, integrand: Expression, variable: Str) -> Derivation 
 }
 
 // They're tried in this order.
-type Method = substitution | by_parts | multiply_out
+type Method = substitution | pythagoras | product_to_sum | by_parts | multiply_out
 
 // Returns the first derivation that leaves nothing unsolved, or else one that solves some terms.
 fn Search.try_methods(edit self, integrand: Expression, variable: Str) -> Derivation? {
@@ -156,6 +157,8 @@ fn Search.try_methods(edit self, integrand: Expression, variable: Str) -> Deriva
   for method in Method.all {
     attempt = match method {
       :substitution => @by_substitution(integrand, variable)
+      :pythagoras => @by_pythagoras(integrand, variable)
+      :product_to_sum => @by_product_to_sum(integrand, variable)
       :by_parts => @by_parts(integrand, variable)
       :multiply_out => @by_multiplying_out(integrand, variable)
     }
@@ -230,6 +233,18 @@ fn substituted(
     conditions: change.conditions,
     steps: [step],
   }
+}
+
+fn Search.by_pythagoras(edit self, integrand: Expression, variable: Str) -> Derivation? {
+  rewritten = try trigonometry.by_pythagoras(integrand)
+  if not @pay_for_rule(integrand) { return none }
+
+  @solve_rewritten(:pythagoras, integrand, rewritten, variable)
+}
+
+fn Search.by_product_to_sum(edit self, integrand: Expression, variable: Str) -> Derivation? {
+  rewritten = try trigonometry.product_to_sum(integrand, edit @budget)
+  @solve_rewritten(:product_to_sum, integrand, rewritten, variable)
 }
 
 fn Search.by_parts(edit self, integrand: Expression, variable: Str) -> Derivation? {

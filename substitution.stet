@@ -84,8 +84,7 @@ fn split_factors(formula: Expression, inner: Expression) -> List<Expression> {
 }
 
 fn may_vanish(factor: Expression) -> Bool {
-  is_denominator = exponent_of(factor) is :number(exponent) and exponent.is_negative()
-  not is_denominator and not signs.is_positive(factor)
+  not algebra.is_denominator(factor) and not signs.is_positive(factor)
 }
 
 // If u = a*core + b, then `core` can be replaced by `core_value`, which is (u - b)/a.
