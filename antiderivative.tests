@@ -234,3 +234,25 @@ test "an answer is still right when the steps run out" (seed: u64, max_steps: u8
   expect answer.steps_used <= max_steps % 32
   _ = check_answer(formula, answer, samples.points(edit rng))
 }
+
+test "every answer to an exercise differentiates back" (seed: u64) {
+  var rng = random.new(seed)
+  for _ in 0..5 {
+    formula = samples.exercise(edit rng)
+    _ = check_answer(formula, integrate(formula, "x"), samples.points(edit rng))
+  }
+}
+
+// Marking everything as unsolved, or stating conditions that never hold, would pass the tests
+// above.
+test "most exercises are solved, under conditions that the model can confirm them in" {
+  var rng = random.new(7), confirmed = 0
+  for _ in 0..200 {
+    formula = samples.exercise(edit rng)
+    answer = integrate(formula, "x")
+    points = check_answer(formula, answer, samples.points(edit rng))
+    if answer.is_complete() and points > 0 { confirmed += 1 }
+  }
+
+  expect confirmed >= 110
+}

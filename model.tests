@@ -115,7 +115,11 @@ pub fn sample(formula: Expression, variable: Str, point: Point) -> Sample fails 
       total
     }
     :power(base, exponent) => {
-      sample_power(sample(base, variable, point), sample(exponent, variable, point))
+      root = sample(base, variable, point)
+
+      // x^x has a value at 0 and at -1, but not on both sides of them, so it has no slope there.
+      if exponent.names().has(variable) and root.value.sign() <= 0 { fail NoValue.unsure }
+      sample_power(root, sample(exponent, variable, point))
     }
     :call(function, argument) => {
       inner = sample(argument, variable, point)
@@ -146,7 +150,6 @@ fn sample_power(base: Sample, exponent: Sample) -> Sample {
   }
 
   if exponent.slope != exactly(0.0) {
-    if base.value.sign() <= 0 { fail NoValue.unsure }
     slope = slope.plus(value.times(apply(:ln, base.value)).times(exponent.slope))
   }
 

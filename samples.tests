@@ -1,6 +1,8 @@
 // Random formulas in x, with the parameters a and b, and points to try them at.
 
 import random { Rng }
+import ./algebra
+import ./derivative
 import ./expression { Expression, Function, whole }
 import ./model { Point }
 
@@ -50,3 +52,31 @@ fn parameter(edit rng: Rng) -> F64 {
 }
 
 fn awkward_value(edit rng: Rng) -> F64 { [0.0, 0.0, 1.0, -1.0, 2.0, -2.0, 0.5, -0.5][rng.below(8)] }
+
+// A product of the factors that textbooks use, in one inner function and beside its derivative.
+// The rules can solve most of these, which isn't so for `formula`.
+pub fn exercise(edit rng: Rng) -> Expression {
+  inner = if rng.below(2) == 0 {
+    Expression.symbol("x")
+  } else {
+    formula(edit rng, 1 + rng.below(2))
+  }
+
+  var factors = List.filled_by(1 + rng.below(3), _ => textbook_factor(edit rng, inner))
+  factors.push(derivative.of(algebra.simplify(inner), "x"))
+  :product(factors)
+}
+
+fn textbook_factor(edit rng: Rng, inner: Expression) -> Expression {
+  var argument = copy inner
+  if rng.below(3) == 0 { argument = constant(edit rng).times(argument) }
+  if rng.below(4) == 0 { argument = argument.plus(constant(edit rng)) }
+
+  base: Expression = match rng.below(9) {
+    0 | 1 | 2 => argument
+    3 => constant(edit rng).pow(argument)
+    else => :call(Function.all[rng.below(Function.all.size)], argument)
+  }
+
+  if rng.below(2) == 0 { base } else { base.pow(constant(edit rng)) }
+}
