@@ -185,6 +185,16 @@ test "a chain of rules ends before the stack does, whatever the budget" {
   expect answer.derivation.rule == :unsolved(:too_deep)
 }
 
+test "a dead end is only explored once" {
+  answer = integrate(parse("x/sin(x)"), "x")
+  expect answer.derivation.rule == :unsolved(:no_rule) and answer.steps_used < 300
+}
+
+test "a large and hopeless term doesn't take the steps that a small one needs" {
+  answer = integrate(parse("x^2*ln(x)*ln(x + 3)^3 + x*exp(x)"), "x", max_steps: 50)
+  expect "{answer}" == "x*exp(x) - exp(x) + integral(x^2*ln(x)*ln(x + 3)^3, x)"
+}
+
 test "a new variable isn't one of the caller's names" {
   answer = integrate(parse("u*cos(u^2 + w)"), "u")
   expect "{answer}" == "sin(u^2 + w)/2" and "{answer.derivation.rule}" == "substitute u2 = u^2 + w"

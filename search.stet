@@ -35,6 +35,9 @@ pub type Search {
   pub readonly budget: Budget,
   // The integrals that rules are being tried on, as marks, with the outermost first.
   pending: List<Expression>,
+  // The integrals that no rule finished. Whether one does can depend on what's pending, so these
+  // are forgotten when nothing is.
+  dead_ends: Set<Expression> = Set(),
   input_names: Set<Text>,
   // How many times `pending` has been full.
   depth_refusals: Int = 0,
@@ -52,8 +55,9 @@ pub fn Search.solve(edit self, integrand: Expression, variable: Str) -> Derivati
   }
 
   if integrand is :sum(terms) {
+    // Small terms go first, so that they aren't left without steps by a large and hopeless one.
     var steps = List<Derivation>()
-    for term in terms { steps.push(@solve(term, variable)) }
+    for term in terms.sorted_by(term => term.size()) { steps.push(@solve(term, variable)) }
     result = sum(steps.map(step => step.result))
     return Derivation { rule: :sum, integrand, variable, result, steps }
   }
@@ -132,6 +136,7 @@ fn Search.search(edit self, integrand: Expression, variable: Str) -> Derivation 
     return Derivation { rule: :came_around, integrand, variable, result: mark }
   }
 
+  if @dead_ends.has(mark) { return unsolved(integrand, variable, :no_rule) }
   if @pending.size == max_pending {
     @depth_refusals += 1
     return unsolved(integrand, variable, :too_deep)
@@ -143,9 +148,18 @@ fn Search.search(edit self, integrand: Expression, variable: Str) -> Derivation 
   found = @try_methods(integrand, variable)
   _ = @pending.pop()
 
-  if take found is some(step) { return step }
-  if @budget.refusals > step_refusals { return unsolved(integrand, variable, :out_of_steps) }
-  unsolved(integrand, variable, if @depth_refusals > depth_refusals { :too_deep } else { :no_rule })
+  reason: Reason = if @budget.refusals > step_refusals {
+    :out_of_steps
+  } else if @depth_refusals > depth_refusals {
+    :too_deep
+  } else {
+    :no_rule
+  }
+
+  step = found else unsolved(integrand, variable, reason)
+  if reason == :no_rule and not @is_solved(step) { @dead_ends.add(mark) }
+  if @pending.is_empty() { @dead_ends.clear() }
+  step
 }
 
 // They're tried in this order.
