@@ -195,6 +195,12 @@ test "a large and hopeless term doesn't take the steps that a small one needs" {
   expect "{answer}" == "x*exp(x) - exp(x) + integral(x^2*ln(x)*ln(x + 3)^3, x)"
 }
 
+test "a deeply nested integrand is charged for its size" {
+  var formula = symbol("x")
+  for _ in 0..300 { formula = formula.plus(whole(2)).ln() }
+  expect integrate(formula, "x").derivation.rule == :unsolved(:out_of_steps)
+}
+
 test "a new variable isn't one of the caller's names" {
   answer = integrate(parse("u*cos(u^2 + w)"), "u")
   expect "{answer}" == "sin(u^2 + w)/2" and "{answer.derivation.rule}" == "substitute u2 = u^2 + w"

@@ -12,9 +12,10 @@ import ./order
 import ./substitution { Substitution }
 import ./trigonometry
 
-// Trying a rule takes a step, and one more for each this many nodes in the integrand. So the budget
-// still bounds the work when formulas grow.
-const nodes_per_step = 100
+// Taking on an integrand takes a step, and so does each substitution that's tried on it. Each takes
+// one more for every this many nodes that its derivative could have, so the budget still bounds
+// the work when formulas are large.
+const nodes_per_step = 250
 
 // Rules call each other by recursion, so the stack limits how deeply they nest.
 const max_pending = 500
@@ -142,6 +143,8 @@ fn Search.search(edit self, integrand: Expression, variable: Str) -> Derivation 
     return unsolved(integrand, variable, :too_deep)
   }
 
+  if not @pay_for(integrand) { return unsolved(integrand, variable, :out_of_steps) }
+
   step_refusals = @budget.refusals
   depth_refusals = @depth_refusals
   @pending.push(mark)
@@ -192,8 +195,8 @@ fn Search.is_solved(self, step: Derivation) -> Bool {
   step.result.marks().all(mark => @pending.has(mark))
 }
 
-fn Search.pay_for_rule(edit self, integrand: Expression) -> Bool {
-  @budget.spend(1 + integrand.size() / nodes_per_step)
+fn Search.pay_for(edit self, integrand: Expression) -> Bool {
+  @budget.spend(1 + derivative.estimated_size(integrand) / nodes_per_step)
 }
 
 // Tries the substitutions that make the integrand easier, starting with the one that does so most.
@@ -202,7 +205,7 @@ fn Search.by_substitution(edit self, integrand: Expression, variable: Str) -> De
   difficulty = substitution.difficulty(integrand, variable)
   var changes = List<Substitution>()
   for inner in substitution.candidates(integrand, variable) {
-    if not @pay_for_rule(integrand) { break }
+    if not @pay_for(integrand) { break }
 
     change = substitution.attempt(integrand, variable, inner, new_variable) else continue
     if substitution.difficulty(change.integrand, new_variable) < difficulty { changes.push(change) }
@@ -251,8 +254,6 @@ fn substituted(
 
 fn Search.by_pythagoras(edit self, integrand: Expression, variable: Str) -> Derivation? {
   rewritten = try trigonometry.by_pythagoras(integrand)
-  if not @pay_for_rule(integrand) { return none }
-
   @solve_rewritten(:pythagoras, integrand, rewritten, variable)
 }
 
@@ -263,8 +264,6 @@ fn Search.by_product_to_sum(edit self, integrand: Expression, variable: Str) -> 
 
 fn Search.by_parts(edit self, integrand: Expression, variable: Str) -> Derivation? {
   split = try by_parts.choose(integrand, variable)
-  if not @pay_for_rule(integrand) { return none }
-
   first = @solve(split.dv, variable)
   if not first.result.marks().is_empty() { return none }
 
