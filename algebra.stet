@@ -96,11 +96,14 @@ pub fn RunningSum.add(edit self, take formula: Expression) {
 }
 
 pub fn RunningSum.total(take self) -> Expression {
-  var entries = @numbers.entry_list()
-  entries.retain(entry => not entry.value.is_zero())
-  entries.sort_with((a, b) => order.of_factor_lists(a.key, b.key) < 0)
+  var entries = List<(List<Expression>, Fraction)>()
+  for factors, number in take @numbers {
+    if not number.is_zero() { entries.push((factors, number)) }
+  }
 
-  var terms = entries.map(entry => joined(entry.value, entry.key))
+  entries.sort_with((a, b) => order.of_factor_lists(a.0, b.0) < 0)
+  var terms = List<Expression>()
+  for (factors, number) in take entries { terms.push(joined(number, factors)) }
   match terms.size {
     0 => zero
     1 => terms.remove(0)
@@ -125,6 +128,7 @@ pub fn quotient(take dividend: Expression, take divisor: Expression) -> Expressi
   product([dividend, power(divisor, minus_one)])
 }
 
+// allow(may-not-terminate): each merge makes the tree smaller, and other calls get smaller parts.
 pub fn product(take parts: List<Expression>) -> Expression {
   var number = Fraction.whole(1), factors = List<Expression>()
   for part in take parts {
@@ -188,9 +192,10 @@ pub fn power(take base: Expression, take exponent: Expression) -> Expression {
     :power(root, inner) if is_whole or powers_multiply(root, inner) => {
       power(root, product([inner, exponent]))
     }
-    :product(factors) if is_whole => product(factors.map(factor => power(factor, exponent)))
+    :product(factors) if is_whole =>
+      product(factors.map(factor => power(copy factor, copy exponent)))
     :product(factors) if factors[0] is :number(number) and number.is_positive() => {
-      product([power(factors[0], exponent), power(product(factors[1..]), exponent)])
+      product([power(factors[0], copy exponent), power(product(copy factors[1..]), exponent)])
     }
     else => :power(base, exponent)
   }

@@ -26,6 +26,7 @@ pub fn Condition.holds_at(self, values: Map<Text, F64>) -> Bool? {
 
 // Returns the conditions under which a rule may divide by a constant, leaving out those that are
 // plainly true. Returns none if one is plainly false.
+// allow(may-not-terminate): each call has a part of the divisor, or its sum with the sign fixed.
 pub fn to_divide_by(divisor: Expression) -> List<Condition>? {
   if signs.is_positive(divisor) { return [] }
 
@@ -39,7 +40,7 @@ pub fn to_divide_by(divisor: Expression) -> List<Condition>? {
     :power(base, _) => to_divide_by(base)
     // Differentiating a^x brings in ln(a), which the caller's formula didn't need to have a value.
     :call(:ln, argument) => {
-      (try to_be_positive(argument)) + (try to_divide_by(sum([argument, minus_one])))
+      (try to_be_positive(argument)) + (try to_divide_by(sum([copy argument, copy minus_one])))
     }
     // Pi is irrational, so no fraction is a root of these. The simplifier has removed sin(0).
     :call(:sin | :cos, :number(_)) => []

@@ -61,7 +61,7 @@ pub fn has_sum(formula: Expression, variable: Str) -> Bool {
   }
 }
 
-fn multiplied(first: Expression, second: Expression, edit budget: Budget) -> Expression? {
+fn multiplied(take first: Expression, second: Expression, edit budget: Budget) -> Expression? {
   left = terms_of(first)
   right = terms_of(second)
   if not budget.spend(left.size * right.size) { return none }

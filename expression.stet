@@ -3,9 +3,6 @@
 import ./fraction { Fraction }
 import ./printing
 
-// Trees are walked by recursion, so the stack limits how deep they can be.
-pub const max_nesting = 2_500
-
 // `ln_abs` is the logarithm of the absolute value, which lets the integral of 1/x hold on both
 // sides of 0.
 pub type Function = exp | ln | ln_abs | sin | cos
@@ -77,6 +74,7 @@ pub fn Expression.parts(self) -> List<read Expression> {
 }
 
 // Counts the tree's nodes.
+// allow(may-not-terminate): it walks the tree.
 pub fn Expression.size(self) -> Int { 1 + @parts().sum(part => part.size()) }
 
 // Returns true if the test passes for the whole tree, or for any part of it.

@@ -4,6 +4,7 @@
 import ./algebra { base_of, exponent_of }
 import ./expression { Expression }
 
+// allow(may-not-terminate): it walks the trees.
 pub fn of_factors(a: Expression, b: Expression) -> Int {
   by_base = of_trees(base_of(a), base_of(b))
   if by_base != 0 { by_base } else { of_trees(exponent_of(b), exponent_of(a)) }

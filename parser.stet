@@ -5,6 +5,9 @@ import scan { Scanner }
 import ./expression { Expression, Function, whole }
 import ./fraction { Fraction }
 
+// Parsing is recursive, so text from outside mustn't be able to use up the stack.
+const max_nesting = 2_500
+
 const digits = ascii_set("0123456789")
 const name_bytes = ascii_set_where(c => c is 'a'..='z' | 'A'..='Z' | '0'..='9' | '_')
 
@@ -18,6 +21,7 @@ pub fn parse(text: Str) -> Expression fails scan.ParseError {
   formula
 }
 
+// allow(deep-input): a polynomial in Horner's form nests as deep as its degree, and a test reaches the limit.
 fn parse_sum(edit input: Scanner) -> Expression {
   var terms: List<Expression> = [parse_product(edit input)]
   loop {
@@ -46,7 +50,7 @@ fn parse_product(edit input: Scanner) -> Expression {
 
 // -x^2 is -(x^2), and a^b^c is a^(b^c).
 fn parse_power(edit input: Scanner) -> Expression {
-  max_depth expression.max_nesting
+  max_depth max_nesting
 
   if input.eat_token("-") { return parse_power(edit input).negated() }
 

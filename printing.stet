@@ -2,6 +2,7 @@
 
 import ./expression { Expression }
 
+// allow(may-not-terminate): it walks the tree.
 pub fn text_of(formula: Expression) -> Text {
   match formula {
     :number(number) => "{number}"

@@ -3,6 +3,7 @@
 import ./expression { Expression }
 import ./fraction { Fraction }
 
+// allow(may-not-terminate): it walks the tree.
 pub fn is_positive(formula: Expression) -> Bool {
   match formula {
     :number(number) => number.is_positive()

@@ -37,6 +37,7 @@ pub fn candidates(integrand: Expression, variable: Str) -> List<Expression> {
   found.keys()
 }
 
+// allow(may-not-terminate): it walks the tree.
 fn add_inner_parts(formula: Expression, variable: Str, edit found: Set<Expression>) {
   // The table copes with a linear part, unless it's under a power or a logarithm.
   for at, part in formula.parts() {
@@ -107,15 +108,15 @@ fn Renaming.of(inner: Expression, variable: Str, new_variable: Str) -> Renaming?
 }
 
 fn Renaming.apply(self, formula: Expression) -> Expression {
-  if formula == @inner { return @symbol }
-  if whole_power_of(@core, formula) is some(exponent) { return power(@core_value, exponent) }
+  if formula == @inner { return copy @symbol }
+  if whole_power_of(@core, formula) is some(exponent) { return power(copy @core_value, exponent) }
 
   // The square of a sine is 1 minus the square of the cosine, and the other way around.
   if formula is :power(:call(:sin | :cos, angle), :number(exponent))
       and exponent.is_even()
       and @core is :call(:sin | :cos, core_angle)
       and angle == core_angle {
-    square = sum([one, negative(power(@core_value, whole(2)))])
+    square = sum([one, negative(power(copy @core_value, whole(2)))])
     return power(square, quotient(:number(exponent), whole(2)))
   }
 
@@ -137,12 +138,13 @@ fn whole_power_of(core: Expression, formula: Expression) -> Expression? {
 
 // Puts the inner function back in place of the new variable.
 pub fn Substitution.undo(self, formula: Expression) -> Expression {
-  if formula is :symbol(name) and name == @variable { return @inner }
+  if formula is :symbol(name) and name == @variable { return copy @inner }
   algebra.rebuilt(formula, part => @undo(part))
 }
 
 // A substitution has to lower this, or two of them could undo each other forever. It counts the
 // parts that aren't polynomial, twice if more than the variable is inside, and then all the parts.
+// allow(may-not-terminate): it walks the tree.
 pub fn difficulty(formula: Expression, variable: Str) -> (Int, Int) {
   if not formula.mentions(variable) { return (0, 0) }
 
