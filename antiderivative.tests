@@ -218,6 +218,13 @@ test "a part that the budget can't pay for is marked, and says why" {
   expect integrate(parse("x^x"), "x").derivation.rule == :unsolved(:no_rule)
 }
 
+test "an answer with a mark can be differentiated, or integrated again" {
+  first = integrate(parse("x + exp(x^2)"), "x").formula
+  expect differentiate(first, "x") == simplify(parse("x + exp(x^2)"))
+  expect "{integrate(first, "x")}" == "x^3/6 + integral(integral(exp(x^2), x), x)"
+  expect "{integrate(first, "y")}" == "y*(x^2/2 + integral(exp(x^2), x))"
+}
+
 test "an answer lists what it left unsolved" {
   answer = integrate(parse("sin(t)/t + x"), "t")
   expect not answer.is_complete()

@@ -1,0 +1,53 @@
+// Runs large inputs through an optimized build, as a user of the package would.
+
+import antiderivative { Expression, differentiate, integrate, parse, simplify, symbol, whole }
+
+data Failed { what: Text }
+
+fn check(holds: Bool, what: Str) {
+  if not holds { fail Failed { what } }
+}
+
+// A polynomial's value is quick to find exactly, without multiplying it out.
+fn exact_value(formula: Expression, x: Int) -> Expression { simplify(replaced(formula, whole(x))) }
+
+fn replaced(formula: Expression, value: Expression) -> Expression {
+  match formula {
+    :symbol(_) => copy value
+    :sum(terms) => :sum(terms.map(term => replaced(term, value)))
+    :product(factors) => :product(factors.map(factor => replaced(factor, value)))
+    :power(base, exponent) => replaced(base, value).pow(copy exponent)
+    else => copy formula
+  }
+}
+
+fn check_polynomial(name: Str, formula: Expression) {
+  answer = integrate(formula, "x", max_steps: 0)
+  check(answer.is_complete() and answer.conditions.is_empty(), "{name} is complete")
+  slope = differentiate(answer.formula, "x")
+  for x in [-1, 1, 2] {
+    check(exact_value(slope, x) == exact_value(formula, x), "{name} at {x}")
+  }
+}
+
+fn main() {
+  x = symbol("x")
+  check_polynomial(
+    "20,000 terms",
+    :sum(List.filled_by(20_000, n => whole(n + 3).times(x.pow(whole(n))))),
+  )
+  check_polynomial("a binomial", parse("(x^2 + 1)^5000"))
+  check_polynomial("a trinomial", parse("(x^2 + x/2 + 1)^300"))
+
+  var horner = copy x
+  for n in 1..=1_000 { horner = horner.times(x).plus(whole(n)) }
+  check_polynomial("Horner's form", horner)
+
+  // This takes as many nested rules as the search allows.
+  formula = simplify(parse("x^500*exp(x)"))
+  check(differentiate(integrate(formula, "x").formula, "x") == formula, "500 rounds of parts")
+
+  var nested = copy x
+  for _ in 0..2_000 { nested = nested.sin() }
+  check(not integrate(nested, "x").is_complete(), "a deep formula is marked")
+}
