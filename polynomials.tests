@@ -52,6 +52,13 @@ fn dense(formula: Expression, parameter: Int) -> Dense {
       for _ in 0..times { total = multiplied(total, factor) }
       total
     }
+    // An answer may divide by a constant that's never 0, such as a^2 + 1.
+    :power(base, :number(exponent))
+        if exponent.to_int() is some(times) and not base.mentions("x") => {
+      divisor = dense(base.pow(whole(-times)), parameter)
+      expect not divisor.numerators[0].is_zero()
+      Dense { numerators: [divisor.denominator], denominator: divisor.numerators[0] }
+    }
     else => panic("{formula} isn't a polynomial")
   }
 }
@@ -90,6 +97,7 @@ test "large and awkward polynomials are integrated exactly" {
       each(
         "(x^2 + 1)^40",
         "(a*x + 1)^5",
+        "((a^2 + 0.5)*x + 1)^3",
         "x*(a*x^2 + 1)^25",
         "(x + 1)^25*(2*x + u)^24",
         "x^3*(x^2 - 3)^21",
