@@ -152,13 +152,15 @@ test integrated {
 
 // The problem comes around again.
 test integrated {
-  "exp(x)*sin(x)"     => "exp(x)*sin(x)/2 - exp(x)*cos(x)/2"
-  "sin(ln(x))"        => "x*sin(ln(x))/2 - x*cos(ln(x))/2"
-  "x*exp(x)*cos(x)"   => "x*exp(x)*sin(x)/2 + x*exp(x)*cos(x)/2 - exp(x)*sin(x)/2"
-  "exp(a*x)*cos(b*x)" => "a*exp(a*x)*cos(b*x)/(a^2 + b^2) + b*exp(a*x)*sin(b*x)/(a^2 + b^2), if a != 0"
+  "exp(x)*sin(x)"         => "exp(x)*sin(x)/2 - exp(x)*cos(x)/2"
+  "sin(ln(x))"            => "x*sin(ln(x))/2 - x*cos(ln(x))/2"
+  "x*exp(x)*cos(x)"       => "x*exp(x)*sin(x)/2 + x*exp(x)*cos(x)/2 - exp(x)*sin(x)/2"
+  "exp(a*x)*cos(b*x)"     => "a*exp(a*x)*cos(b*x)/(a^2 + b^2) + b*exp(a*x)*sin(b*x)/(a^2 + b^2), if a != 0"
+  "exp(x)*sin((a + 2)*x)" => "-(a + 2)*exp(x)*cos(x*(a + 2))/((a + 2)^2 + 1) + exp(x)*sin(x*(a + 2))/((a + 2)^2 + 1)"
+  "exp(x)*sin(a*x + 2*x)" => "-(a + 2)*exp(x)*cos(a*x + 2*x)/((a + 2)^2 + 1) + exp(x)*sin(a*x + 2*x)/((a + 2)^2 + 1)"
   // Here it comes around as I = I, which says nothing.
-  "ln(cos(x))"        => "integral(ln(cos(x)), x)"
-  "x*sin(x)/cos(x)"   => "integral(x*sin(x)/cos(x), x)"
+  "ln(cos(x))"            => "integral(ln(cos(x)), x)"
+  "x*sin(x)/cos(x)"       => "integral(x*sin(x)/cos(x), x)"
 }
 
 test "the derivation shows where the problem came around" {

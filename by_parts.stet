@@ -61,7 +61,10 @@ pub fn solve_for_integral(take step: Derivation) -> Derivation? {
     if mark == own { multiples.push(multiple) } else { known.push(term) }
   }
 
-  divisor = sum([one, negative(sum(multiples))])
+  // Factoring shows (a + 2)*(-a - 2) to be minus a square, which then needs no condition.
+  factored =
+    multiples.map(k => product(algebra.factors_of(k).flat_map(each => factoring.split(each))))
+  divisor = sum([one, negative(sum(factored))])
   conditions = try condition.to_divide_by(divisor)
   scale = product(factoring.split(divisor).map(factor => power(factor, minus_one)))
   Derivation {
