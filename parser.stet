@@ -21,7 +21,7 @@ pub fn parse(text: Str) -> Expression fails scan.ParseError {
   formula
 }
 
-// allow(deep-input): a polynomial in Horner's form nests as deep as its degree, and a test reaches the limit.
+// allow(deep-input): Horner's form nests as deep as its degree, and a test reaches the limit.
 fn parse_sum(edit input: Scanner) -> Expression {
   var terms: List<Expression> = [parse_product(edit input)]
   loop {

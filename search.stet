@@ -49,7 +49,7 @@ pub fn Search.new(max_steps: Size, take input_names: Set<Text>) -> Search {
 }
 
 // Takes a simplified integrand.
-// allow(may-not-terminate): the rules nest at most `max_pending` deep, and all else shrinks the tree.
+// allow(may-not-terminate): rules nest at most `max_pending` deep, and all else shrinks the tree.
 pub fn Search.solve(edit self, integrand: Expression, variable: Str) -> Derivation {
   if not integrand.mentions(variable) {
     result = product([integrand, :symbol(variable)])
