@@ -82,6 +82,45 @@ fn apply(function: Function, argument: Ball) -> Ball {
   }
 }
 
+// Unlike `sample`, this has an answer at a corner, as sqrt(x^2) has at 0.
+pub fn value_of(formula: Expression, variable: Str, point: Point) -> Ball fails NoValue {
+  match formula {
+    :number(_) | :symbol(_) | :integral(_, _) => sample(formula, variable, point).value
+    :sum(terms) => {
+      var total = exactly(0.0)
+      for term in terms { total = total.plus(value_of(term, variable, point)) }
+      total
+    }
+    :product(factors) => {
+      var total = exactly(1.0)
+      for factor in factors { total = total.times(value_of(factor, variable, point)) }
+      total
+    }
+    :power(base, exponent) => {
+      root = value_of(base, variable, point)
+      check_base(root, exponent, variable)
+      root.pow(value_of(exponent, variable, point))
+    }
+    :call(function, argument) => apply(function, value_of(argument, variable, point))
+  }
+}
+
+// x^x has a value at 0 and at -1, but not on both sides of them, so it has no slope there.
+fn check_base(base: Ball, exponent: Expression, variable: Str) {
+  if exponent.names().has(variable) and base.sign() <= 0 { fail NoValue.unsure }
+}
+
+// Whether the formula has a value at the point, and just to each side of it.
+pub fn is_inside_domain(formula: Expression, variable: Str, point: Point) -> Bool {
+  [0.0, -1.0 / 256.0, 1.0 / 256.0, -1e-7, 1e-7].all(offset => {
+    var moved = copy point
+    moved[variable] += offset
+    _ = value_of(formula, variable, moved) catch e { return e == :unsure and offset.abs() == 1e-7 }
+
+    true
+  })
+}
+
 fn constant(value: Ball) -> Sample { Sample { value, slope: exactly(0.0) } }
 
 pub fn sample(formula: Expression, variable: Str, point: Point) -> Sample fails NoValue {
@@ -116,9 +155,7 @@ pub fn sample(formula: Expression, variable: Str, point: Point) -> Sample fails 
     }
     :power(base, exponent) => {
       root = sample(base, variable, point)
-
-      // x^x has a value at 0 and at -1, but not on both sides of them, so it has no slope there.
-      if exponent.names().has(variable) and root.value.sign() <= 0 { fail NoValue.unsure }
+      check_base(root.value, exponent, variable)
       sample_power(root, sample(exponent, variable, point))
     }
     :call(function, argument) => {
@@ -136,7 +173,7 @@ pub fn sample(formula: Expression, variable: Str, point: Point) -> Sample fails 
     // An antiderivative may have any value at one point.
     :integral(integrand, name) => {
       if name != variable { panic("a mark in {name} is in a formula in {variable}") }
-      Sample { value: exactly(0.75), slope: sample(integrand, variable, point).value }
+      Sample { value: exactly(0.75), slope: value_of(integrand, variable, point) }
     }
   }
 }
@@ -158,22 +195,22 @@ fn sample_power(base: Sample, exponent: Sample) -> Sample {
 
 pub data Disagreement { description: Text }
 
-// Wherever `expected` has a value, the part of `actual` that's picked has to have the same one.
+// Wherever `expected` has a value, what's measured of `actual` has to have the same one.
 // Returns how many points showed that to six digits.
-pub fn count_agreements(
+fn count_agreements(
   expected: Expression,
   actual: Expression,
   variable: Str,
   points: [Point],
-  pick: fn(Sample) -> Ball,
+  measure: fn(Point) -> Ball fails NoValue,
 ) -> Int fails Disagreement {
   var count = 0
   for point in points {
-    wanted = (sample(expected, variable, point) catch _ { continue }).value
-    found = pick(sample(actual, variable, point) catch e {
+    wanted = value_of(expected, variable, point) catch _ { continue }
+    found = measure(point) catch e {
       if e == :unsure { continue }
       fail Disagreement { description: "{actual} has no value at {point}, but {expected} has" }
-    })
+    }
 
     error = 4.0 * (wanted.error + found.error)
     if (wanted.middle - found.middle).abs() > error {
@@ -186,17 +223,35 @@ pub fn count_agreements(
   count
 }
 
-pub fn count_equal_values(expected: Expression, actual: Expression, points: [Point]) -> Int {
-  count_agreements(expected, actual, "x", points, found => found.value)
+pub fn count_equal_values(
+  expected: Expression,
+  actual: Expression,
+  points: [Point],
+  variable: Str = "x",
+) -> Int {
+  count_agreements(expected, actual, variable, points, point => value_of(actual, variable, point))
 }
 
+// At a corner the chain rule finds no slope, but the formula still has to have a value.
 pub fn count_equal_slopes(
   slope: Expression,
   formula: Expression,
   variable: Str,
   points: [Point],
 ) -> Int {
-  count_agreements(slope, formula, variable, points, found => found.slope)
+  usable = points.filter(point => {
+    is_smooth(slope, variable, point) or is_inside_domain(slope, variable, point)
+  })
+
+  count_agreements(slope, formula, variable, usable, point => {
+    _ = value_of(formula, variable, point)
+    sample(formula, variable, point).slope
+  })
+}
+
+fn is_smooth(formula: Expression, variable: Str, point: Point) -> Bool {
+  _ = sample(formula, variable, point) catch _ { return false }
+  true
 }
 
 test "the model notices a wrong slope, and a formula that only holds on one side of 0" {
@@ -206,4 +261,16 @@ test "the model notices a wrong slope, and a formula that only holds on one side
   expect count_equal_slopes(reciprocal, :call(:ln_abs, x), "x", points) == 2
   expect count_equal_slopes(reciprocal, x.ln(), "x", points) fails Disagreement { .. }
   expect count_equal_slopes(x.sin(), x.cos(), "x", points) fails Disagreement { .. }
+}
+
+test "the model notices a gap at a corner, and tells a corner from an end" {
+  x = Expression.symbol("x")
+  at_zero = Point.of_pairs([("x", 0.0)])
+  half = expression.whole(1).over(expression.whole(2))
+  corner = x.times(x).pow(half)
+  expect is_inside_domain(corner, "x", at_zero) and not is_inside_domain(x.pow(half), "x", at_zero)
+  expect count_equal_values(corner, x.times(x).over(corner), [at_zero]) fails Disagreement { .. }
+  expect count_equal_slopes(corner, corner.times(x).plus(x.over(x)), "x", [
+    at_zero,
+  ]) fails Disagreement { .. }
 }
