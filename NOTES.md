@@ -18,9 +18,10 @@
 - The derivation starts from the simplified input. Simplifying may give a value to more points, as `x/x = 1` does, but never to fewer.
 - Conditions are enough, but not always needed: `exp(a*x)*sin(x)` states `a != 0`, because a step on the way divided by `a`.
 - A rule isn't used if it would divide by a constant that seems to be 0 for all parameters, such as `ln(2) + ln(1/2)`.
-- Splitting sums, moving constants and looking in the table take no steps. Taking on any other integrand takes one, and so does each substitution that's tried, each product of two terms and each use of a product-to-sum identity. A large integrand takes more.
+- Splitting sums, moving constants and looking in the table take no steps. Taking on any other integrand takes one, and so does each substitution that's tried, each product of two terms, each use of a product-to-sum identity and each look for a gap at a corner. A large integrand takes more.
 - The terms of a sum share the budget, and the smallest go first. The derivation lists them in that order.
 - A substitution or an integration by parts is only kept if it's finished. Multiplying out, or an identity, is kept if it solves at least one term.
+- An answer isn't kept if its derivative may have a gap at a corner, as `sqrt(x^2)` has at 0. So `x*sqrt(sqrt(x^2) + 1)` stays marked, though a substitution gives a formula that's right at every other point.
 - Rules nest at most 500 deep, whatever the budget, so `x^501*exp(x)` is marked as `too_deep`.
 - Text may nest 2,500 deep. A tree that's built directly has no limit but the stack, and one that's too deep for that panics.
 - `x*(x + 1)^n` is multiplied out up to n = 20. Above that, the answer is in powers of `x + 1`.

@@ -7,7 +7,8 @@ fn integrated(text: Str) -> Text {
   var rng = random.new(1)
   formula = parse(text)
   answer = integrate(formula, "x")
-  _ = check_answer(formula, answer, samples.points(edit rng) + samples.points(edit rng))
+  points = samples.points(edit rng) + samples.points(edit rng) + samples.corner_points()
+  _ = check_answer(formula, answer, points)
   "{answer}"
 }
 
@@ -16,7 +17,16 @@ fn check_answer(formula: Expression, answer: Answer, points: [Point]) -> Int {
   expect answer.formula == answer.derivation.result
   expect answer.derivation.integrand == simplify(formula)
   check_steps(answer.derivation, points)
-  model.count_equal_slopes(formula, answer.formula, "x", allowed(points, answer.conditions))
+
+  usable = allowed(points, answer.conditions)
+  check_round_trip(formula, answer.formula, "x", usable)
+  model.count_equal_slopes(formula, answer.formula, "x", usable)
+}
+
+// The model finds no slope at a corner, but what `differentiate` returns must have a value there.
+fn check_round_trip(integrand: Expression, result: Expression, variable: Str, points: [Point]) {
+  inside = points.filter(point => model.is_inside_domain(integrand, variable, point))
+  _ = model.count_equal_values(integrand, differentiate(result, variable), inside, variable)
 }
 
 fn check_steps(derivation: Derivation, points: [Point]) {
@@ -28,6 +38,7 @@ fn check_steps(derivation: Derivation, points: [Point]) {
   })
 
   _ = model.count_equal_slopes(derivation.integrand, derivation.result, variable, usable)
+  check_round_trip(derivation.integrand, derivation.result, variable, usable)
   for condition in derivation.conditions {
     expect condition is :nonzero(formula) | :positive(formula) and not formula.mentions(variable)
   }
@@ -163,6 +174,24 @@ test integrated {
   "x*sin(x)/cos(x)"       => "integral(x*sin(x)/cos(x), x)"
 }
 
+// An answer with a corner isn't kept if its derivative would have a gap there.
+test integrated {
+  "x*(sqrt(x^2) + 1)^2"                  => "x^4/4 + x^2/2 + 2*(x^2)^(3/2)/3"
+  "x*sqrt(sqrt(x^2) + 1)"                => "integral(x*((x^2)^(1/2) + 1)^(1/2), x)"
+  "x*cos(sqrt(x^2))"                     => "(x^2)^(1/2)*sin((x^2)^(1/2)) + cos((x^2)^(1/2))"
+  "2*x*sqrt(x^2 + a)*exp(sqrt(x^2 + a))" => "2*(a + x^2)*exp((a + x^2)^(1/2)) - 4*(a + x^2)^(1/2)*exp((a + x^2)^(1/2)) + 4*exp((a + x^2)^(1/2))"
+}
+
+// A gap does no harm if the integrand has it too, or if its domain ends there.
+test integrated {
+  "x/sqrt(x^2)"                   => "(x^2)^(1/2)"
+  "x*(x^2)^a"                     => "(x^2)^(a + 1)/(2*(a + 1)), if a + 1 != 0"
+  "1/(sqrt(x) + 1)"               => "2*x^(1/2) - 2*ln(x^(1/2) + 1) + 2"
+  "cos(x)/(sqrt(sin(x)) + 1)"     => "-2*ln(sin(x)^(1/2) + 1) + 2*sin(x)^(1/2) + 2"
+  "x/(sqrt(1 - x^2) + 1)"         => "-(-x^2 + 1)^(1/2) + ln((-x^2 + 1)^(1/2) + 1) - 1"
+  "exp(x)/(sqrt(exp(x) - 1) + 1)" => "2*(exp(x) - 1)^(1/2) - 2*ln((exp(x) - 1)^(1/2) + 1) + 2"
+}
+
 test "the derivation shows where the problem came around" {
   expect "{integrate(parse("exp(x)*sin(x)"), "x").derivation}" == """
     integral(exp(x)*sin(x), x) = exp(x)*sin(x)/2 - exp(x)*cos(x)/2  [solve for the integral, dividing by 2]
@@ -265,6 +294,15 @@ test "every answer to an exercise differentiates back" (seed: u64) {
   for _ in 0..5 {
     formula = samples.exercise(edit rng)
     _ = check_answer(formula, integrate(formula, "x"), samples.points(edit rng))
+  }
+}
+
+test "an answer differentiates back at a corner" (seed: u64) {
+  var rng = random.new(seed)
+  for _ in 0..3 {
+    formula = samples.exercise_with_corner(edit rng)
+    inside = samples.corner_points().filter(point => model.is_inside_domain(formula, "x", point))
+    _ = check_answer(formula, integrate(formula, "x"), inside)
   }
 }
 

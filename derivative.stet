@@ -13,8 +13,8 @@ pub fn of(formula: Expression, variable: Str) -> Expression {
     :product(factors) => {
       var terms = List<Expression>()
       for at, factor in factors {
-        others = product(factors[..at] + factors[at + 1..])
-        terms.push(product([others, of(factor, variable)]))
+        // It's all one product, or a number would be multiplied into a sum that could still cancel.
+        terms.push(product(factors[..at] + factors[at + 1..] + [of(factor, variable)]))
       }
 
       sum(terms)

@@ -110,8 +110,16 @@ fn check_base(base: Ball, exponent: Expression, variable: Str) {
   if exponent.names().has(variable) and base.sign() <= 0 { fail NoValue.unsure }
 }
 
-// Whether the formula has a value at the point, and just to each side of it.
+// Whether the formula has a value at the point without relying on 0^0, and just to each side of it.
 pub fn is_inside_domain(formula: Expression, variable: Str, point: Point) -> Bool {
+  is_zero_to_zero = formula.has_part(part => {
+    part is :power(base, exponent)
+      and may_be_zero(base, variable, point)
+      and may_be_zero(exponent, variable, point)
+  })
+
+  if is_zero_to_zero { return false }
+
   [0.0, -1.0 / 256.0, 1.0 / 256.0, -1e-7, 1e-7].all(offset => {
     var moved = copy point
     moved[variable] += offset
@@ -119,6 +127,10 @@ pub fn is_inside_domain(formula: Expression, variable: Str, point: Point) -> Boo
 
     true
   })
+}
+
+fn may_be_zero(formula: Expression, variable: Str, point: Point) -> Bool {
+  (value_of(formula, variable, point).sign() catch _ { 0 }) == 0
 }
 
 fn constant(value: Ball) -> Sample { Sample { value, slope: exactly(0.0) } }

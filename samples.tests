@@ -5,6 +5,7 @@ import ./algebra
 import ./derivative
 import ./expression { Expression, Function, whole }
 import ./model { Point }
+import ./parser { parse }
 
 pub fn constant(edit rng: Rng) -> Expression {
   match rng.below(8) {
@@ -47,6 +48,18 @@ pub fn points(edit rng: Rng) -> List<Point> {
   chosen
 }
 
+// These are where the exercises have their corners.
+pub fn corner_points() -> List<Point> {
+  var chosen = List<Point>()
+  for x in [-1.0, 0.0, 1.0] {
+    for (a, b) in [(0.0, 0.5), (0.0, 2.0), (1.0, 0.75)] {
+      chosen.push(Point.of_pairs([("x", x), ("a", a), ("b", b)]))
+    }
+  }
+
+  chosen
+}
+
 fn parameter(edit rng: Rng) -> F64 {
   if rng.below(4) == 0 { rng.float() * 6.0 - 3.0 } else { awkward_value(edit rng) }
 }
@@ -64,6 +77,20 @@ pub fn exercise(edit rng: Rng) -> Expression {
 
   var factors = List.filled_by(1 + rng.below(3), _ => textbook_factor(edit rng, inner))
   factors.push(derivative.of(algebra.simplify(inner), "x"))
+  :product(factors)
+}
+
+// An exercise in a root of something that touches 0 without crossing it, as sqrt(x^2) is.
+pub fn exercise_with_corner(edit rng: Rng) -> Expression {
+  bases = [
+    "x^2", "x^4", "(x - 1)^2", "x^2 + a", "x^2 + 2*x + 1", "sin(x)^2", "ln(x)^2", "x^3 + x^2",
+  ]
+  exponents = ["1/2", "1/2", "1/3", "2/3", "3/2", "b"]
+  base = parse(bases[rng.below(bases.size)])
+  root = base.pow(parse(exponents[rng.below(exponents.size)]))
+
+  var factors = List.filled_by(1 + rng.below(2), _ => textbook_factor(edit rng, root))
+  factors.push(derivative.of(algebra.simplify(base), "x"))
   :product(factors)
 }
 

@@ -3,6 +3,7 @@
 import ./algebra { distribute, product, sum }
 import ./budget { Budget }
 import ./by_parts
+import ./corners
 import ./derivative
 import ./derivation { Derivation, Reason, Rule }
 import ./expansion
@@ -182,6 +183,7 @@ fn Search.try_methods(edit self, integrand: Expression, variable: Str) -> Deriva
     }
 
     step = by_parts.solve_for_integral(attempt else continue) else continue
+    if not @rules_out_gaps(step) { continue }
     if @is_solved(step) { return step }
     if partial is none and algebra.terms_of(step.result).any(term => term.marks().is_empty()) {
       partial = step
@@ -196,8 +198,15 @@ fn Search.is_solved(self, step: Derivation) -> Bool {
   step.result.marks().all(mark => @pending.has(mark))
 }
 
-fn Search.pay_for(edit self, integrand: Expression) -> Bool {
-  @budget.spend(1 + derivative.estimated_size(integrand) / nodes_per_step)
+// An answer isn't kept unless its derivative has a value wherever the integrand has one.
+fn Search.rules_out_gaps(edit self, step: Derivation) -> Bool {
+  if not corners.may_have_corner(step.result, step.variable) { return true }
+  @pay_for(step.result) and not corners.leaves_gap(step.result, step.integrand, step.variable)
+}
+
+// Pays for differentiating the formula.
+fn Search.pay_for(edit self, formula: Expression) -> Bool {
+  @budget.spend(1 + derivative.estimated_size(formula) / nodes_per_step)
 }
 
 // Tries the substitutions that make the integrand easier, starting with the one that does so most.
