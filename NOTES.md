@@ -3,6 +3,7 @@
 ## Open questions
 - **Should the derivative match at every single point?** SPEC.md says "wherever the stated conditions hold". Conditions are only about parameters, so this is taken to mean open intervals on which the input has a value. It leaves out their ends, and points that rely on 0^0: `ln(x^(x^2))` has a value at 0, but its answer holds `ln(x)`.
 - **What should a polynomial give if its answer can't fit in memory?** SPEC.md says that they're always integrated. One that needs a sum multiplied out to a power above 1,000,000 fails with `TooLarge`. Below that there's no limit, so a smaller one can still use up the machine's memory.
+- **How far should an exponent that's too long to work out be followed?** One whose shape shows it to be a natural number, as `2^70000 - 1` does, makes a polynomial like any other. Where the shape doesn't tell, as with `2^70000/3` or `3^70000 - 2^70000`, the usual rules are tried, within the budget and perhaps with a condition on that number. If they don't finish, the call fails with `TooLarge`, so that no polynomial comes back marked. An exponent with a root or a function in it, such as `sqrt(4)`, never makes a polynomial.
 - **Should the cases that a condition rules out get answers of their own?** They don't: `x^n` gives one formula, for `n + 1 != 0`. Integrate again with the parameter's value to get the other.
 
 ## What must always hold

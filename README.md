@@ -43,7 +43,7 @@ To try your own formulas, build the demo with `stet build demo/main.stet -o tmp/
 ## What an answer means
 Numbers are real. On any open interval where your formula has a value, and for parameters that meet the conditions, the answer has a value too, and its derivative is your formula. So 1/x gives `ln|x|`, which holds on both sides of 0. For this promise, a power with the variable in its exponent needs a positive base, and a point that relies on 0^0 doesn't count.
 
-Polynomials are always integrated completely, with no conditions, even with a budget of 0. Their time and memory grow with the answer: `(x^2 + 1)^10000` takes under a second and 150 MB. `integrate` only fails, with `TooLarge`, if it would have to multiply out a power above 1,000,000, whose answer would fill more than 80 GB. The budget doesn't limit polynomials, so check their degree if they come from strangers.
+Polynomials are always integrated completely, with no conditions, even with a budget of 0. Their time and memory grow with the answer: `(x^2 + 1)^10000` takes under a second and 150 MB. `integrate` only fails, with `TooLarge`, if it would have to multiply out a power above 1,000,000, whose answer would fill more than 80 GB, or if it can't finish what may be a polynomial because an exponent such as `2^70000/2` is too long to work out. The budget doesn't limit polynomials, so check their degree if they come from strangers.
 
 There are no partial fractions or inverse trigonometric functions, so `1/(x^2 + 1)` and `1/(x^2 - 1)` stay marked.
 

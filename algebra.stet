@@ -183,7 +183,7 @@ pub fn power(take base: Expression, take exponent: Expression) -> Expression {
   if exponent == zero or base == one { return one }
   if exponent == one { return base }
 
-  is_whole = exponent is :number(number) and number.is_whole()
+  is_whole = signs.is_whole(exponent)
   match base {
     :number(number) if exponent is :number(times) and folded(number, times) is some(value) => {
       :number(value)

@@ -18,7 +18,7 @@ pub data Split { u: Expression, dv: Expression }
 // polynomial, or brings the integrand back.
 pub fn choose(integrand: Expression, variable: Str) -> Split? {
   logarithms = split_by(integrand, factor => {
-    base_of(factor) is :call(:ln | :ln_abs, _) and expansion.is_natural(exponent_of(factor))
+    base_of(factor) is :call(:ln | :ln_abs, _) and expansion.is_plain_natural(exponent_of(factor))
   })
 
   if logarithms.u != one { return logarithms }

@@ -5,21 +5,44 @@ import ./algebra { RunningSum, one, product, terms_of }
 import ./budget { Budget }
 import ./expression { Expression }
 import ./fraction { Fraction }
+import ./signs
 
 // The binomial coefficients of a higher power would alone fill more than 80 GB.
 pub const max_exponent = 1_000_000
 
 // Whether a simplified tree is a polynomial in the variable. Its coefficients may be any constants.
 pub fn is_polynomial(formula: Expression, variable: Str) -> Bool {
+  is_polynomial_if(formula, variable, exponent => signs.is_natural(exponent))
+}
+
+// This also passes an exponent such as 2^70000/2, which would have to be worked out to tell.
+pub fn may_be_polynomial(formula: Expression, variable: Str) -> Bool {
+  is_polynomial_if(formula, variable, exponent => {
+    if exponent is :number(_) { return is_plain_natural(exponent) }
+    is_arithmetic(exponent) and not signs.is_never_negative(algebra.negative(exponent))
+  })
+}
+
+fn is_polynomial_if(formula: Expression, variable: Str, is_degree: fn(Expression) -> Bool) -> Bool {
   match formula {
     :symbol(_) => true
-    :sum(parts) | :product(parts) => parts.all(part => is_polynomial(part, variable))
-    :power(base, exponent) if is_natural(exponent) => is_polynomial(base, variable)
+    :sum(parts) | :product(parts) => parts.all(part => is_polynomial_if(part, variable, is_degree))
+    :power(base, exponent) if is_degree(exponent) => is_polynomial_if(base, variable, is_degree)
     else => not formula.mentions(variable)
   }
 }
 
-pub fn is_natural(exponent: Expression) -> Bool {
+// Whether it's made of numbers alone, with no root and no plain division by 0.
+fn is_arithmetic(formula: Expression) -> Bool {
+  not formula.has_part(part => match part {
+    :number(_) | :sum(_) | :product(_) => false
+    :power(base, exponent) => base == algebra.zero or (exponent is :number(n) and not n.is_whole())
+    :symbol(_) | :call(_, _) | :integral(_, _) => true
+  })
+}
+
+// Whether it's a natural number that has been worked out, so that a rule can count it down.
+pub fn is_plain_natural(exponent: Expression) -> Bool {
   exponent is :number(number) and number.is_whole() and number.is_positive()
 }
 
@@ -47,7 +70,8 @@ pub fn multiply_out(formula: Expression, variable: Str, edit budget: Budget) -> 
     :power(base, :number(exponent)) => {
       raised(try multiply_out(base, variable, edit budget), try exponent.to_int(), edit budget)
     }
-    else => formula
+    // It's a power whose exponent is too long to work out.
+    else => none
   }
 }
 
@@ -56,7 +80,7 @@ pub fn has_sum(formula: Expression, variable: Str) -> Bool {
   match formula {
     :sum(_) => formula.mentions(variable)
     :product(factors) => factors.any(factor => has_sum(factor, variable))
-    :power(base, exponent) => is_natural(exponent) and has_sum(base, variable)
+    :power(base, exponent) => signs.is_natural(exponent) and has_sum(base, variable)
     else => false
   }
 }

@@ -116,3 +116,51 @@ test "a huge power isn't multiplied out unless it has to be" {
   expect "{integrate(parse("(2*x + 1)^9999999"), "x", 0)}" == "(2*x + 1)^10000000/20000000"
   expect integrate(parse(each("(x^2 + 1)^1000001", "(x^2 + 1)^(10^30)")), "x") fails TooLarge {}
 }
+
+fn outcome(text: Str) -> Text {
+  answer = integrate(parse(text), "x", max_steps: 0) catch _ { return "too large" }
+  "{answer}"
+}
+
+// The simplifier leaves these exponents as powers.
+test outcome {
+  "(x^2 + 1)^(2^70000)"       => "too large"
+  "(x^2 + 1)^(3*2^70000 - 1)" => "too large"
+  "(x^2 + 1)^(2^(10^30))"     => "too large"
+  "(x^2 + 1)^(2^(2^70000))"   => "too large"
+  "x^(2^70000 - 2)"           => "x^(2^70000 - 1)/(2^70000 - 1)"
+  "(1 - x/2)^(2^70000 - 2)"   => "(-x/2 + 1)^(2^70000 - 1)/(-2^70000/2 + 1/2)"
+  "(a*x^2)^(2^70000)"         => "a^(2^70000)*x^(2*2^70000 + 1)/(2*2^70000 + 1)"
+  "x^(2^70000)*(x + 1)"       => "x^(2^70000 + 2)/(2^70000 + 2) + x^(2^70000 + 1)/(2^70000 + 1)"
+  "x*(x^2 + 1)^(2^70000)"     => "(x^2 + 1)^(2^70000 + 1)/(2*(2^70000 + 1))"
+  "x*(x + 1)^(2^70000 - 1)"   => "-(x + 1)^(2^70000)/2^70000 + (x + 1)^(2^70000 + 1)/(2^70000 + 1)"
+}
+
+// These exponents are natural too, but their shapes don't show it.
+test outcome {
+  "(x^2 + 1)^(2^70000/2)"         => "too large"
+  "(x^2 + 1)^(3^70000 - 2^70000)" => "too large"
+  "(x^2 + 1)^((1/2)^-70000)"      => "too large"
+  "x^(3^70000 - 2^70000)"         => "x^(-2^70000 + 3^70000 + 1)/(-2^70000 + 3^70000 + 1), if 2^70000 - 3^70000 - 1 != 0"
+}
+
+// These aren't polynomials.
+test outcome {
+  "(x^2 + 1)^(-2^70000)"     => "integral((x^2 + 1)^(-2^70000), x)"
+  "(x^2 + 1)^(1 - 2^70000)"  => "integral((x^2 + 1)^(-2^70000 + 1), x)"
+  "(x^2 + 1)^(2^70000*a)"    => "integral((x^2 + 1)^(2^70000*a), x)"
+  "(x^2 + 1)^sqrt(2)"        => "integral((x^2 + 1)^(2^(1/2)), x)"
+  "(x^2 + 1)^(1/0)"          => "integral((x^2 + 1)^(1/0), x)"
+  "sin(x)*(x + 1)^(2^70000)" => "integral((x + 1)^(2^70000)*sin(x), x)"
+}
+
+test "a number is only ignored beside a long power if it's far smaller" {
+  long = "1" + "0".repeat(21_100)
+  expect integrate(parse("x^(2^70000 - {long})"), "x").conditions.size == 1
+  expect integrate(parse("x^(2^70000/{long} - 2)"), "x").conditions.size == 1
+}
+
+test "a long exponent outside a polynomial is left to the search" {
+  formula = parse(each("sin(x)^(2^70000)", "x^(2^70000)*exp(x)", "ln(x)^(2^70000)"))
+  expect not integrate(formula, "x", max_steps: 50).is_complete()
+}

@@ -24,12 +24,13 @@ const max_pending = 500
 // Up to this power, x*(x + 1)^n is multiplied out. Above it, the answer is in powers of x + 1.
 const max_plain_exponent = 20
 
-// A polynomial's answer wouldn't fit in memory.
+// A polynomial's answer wouldn't fit in memory, or it has an exponent that's too long to work out.
 pub data TooLarge {}
 
 pub TooLarge is Shown {
   fn text(self) -> Text {
-    "the polynomial needs a sum multiplied out to a power above {expansion.max_exponent}"
+    "the polynomial needs a sum multiplied out to a power above {expansion.max_exponent}, "
+      + "or has an exponent that's too long to work out"
   }
 }
 
@@ -78,7 +79,12 @@ pub fn Search.solve(edit self, integrand: Expression, variable: Str) -> Derivati
     return @solve_polynomial(integrand, variable)
   }
 
-  lookup.integrate(integrand, variable) else @search(integrand, variable)
+  step = lookup.integrate(integrand, variable) else @search(integrand, variable)
+
+  // A polynomial is never left marked, so nor is anything that can't be told from one.
+  is_left_marked = @pending.is_empty() and not @is_solved(step)
+  if is_left_marked and expansion.may_be_polynomial(integrand, variable) { fail TooLarge {} }
+  step
 }
 
 // This takes none of the budget, and states no conditions.

@@ -150,7 +150,7 @@ pub fn difficulty(formula: Expression, variable: Str) -> (Int, Int) {
 
   parts = formula.parts().filter(part => part.mentions(variable))
   is_awkward = formula is :call(_, _)
-    or (formula is :power(_, exponent) and not expansion.is_natural(exponent))
+    or (formula is :power(_, exponent) and not expansion.is_plain_natural(exponent))
 
   var awkward = 0, size = 1
   if is_awkward {

@@ -33,7 +33,7 @@ pub fn by_pythagoras(integrand: Expression) -> Expression? {
 // the identity takes a step. Returns none if there's nothing to do, or the steps run out.
 pub fn product_to_sum(integrand: Expression, edit budget: Budget) -> Expression? {
   (waves, rest) = partition_factors(integrand, factor => {
-    base_of(factor) is :call(:sin | :cos, _) and expansion.is_natural(exponent_of(factor))
+    base_of(factor) is :call(:sin | :cos, _) and expansion.is_plain_natural(exponent_of(factor))
   })
 
   if waves is not :product(_) | :power(_, _) { return none }
