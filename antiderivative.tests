@@ -1,5 +1,6 @@
 import random { Rng }
 import ./model { Point }
+import ./rules
 import ./samples
 
 // Integrates the text, checks the answer against the model, and prints it.
@@ -19,6 +20,7 @@ fn check_answer(formula: Expression, answer: Answer, points: [Point]) -> Int {
   check_steps(answer.derivation, points)
 
   usable = allowed(points, answer.conditions)
+  rules.check(answer.derivation, usable)
   check_round_trip(formula, answer.formula, "x", usable)
   model.count_equal_slopes(formula, answer.formula, "x", usable)
 }
@@ -31,12 +33,7 @@ fn check_round_trip(integrand: Expression, result: Expression, variable: Str, po
 
 fn check_steps(derivation: Derivation, points: [Point]) {
   variable = derivation.variable
-  usable = allowed(points, derivation.all_conditions()).map(point => {
-    var renamed = copy point
-    renamed[variable] = point.get("x") else panic("every point has an x")
-    renamed
-  })
-
+  usable = model.renamed(allowed(points, derivation.all_conditions()), variable)
   _ = model.count_equal_slopes(derivation.integrand, derivation.result, variable, usable)
   check_round_trip(derivation.integrand, derivation.result, variable, usable)
   for condition in derivation.conditions {
@@ -202,6 +199,57 @@ test "the derivation shows where the problem came around" {
           integral(-exp(x)*sin(x), x) = -integral(exp(x)*sin(x), x)  [constant factor -1]
             integral(exp(x)*sin(x), x)  [came around again]
     """
+}
+
+const rule_examples: List<Text> = [
+  "a", "x + 1", "2*x", "(x + 1)^2/x", "sin(x)^2/cos(x)^2", "sin(x)^2", "x*cos(x^2)", "x*exp(x)",
+  "exp(x)*sin(x)", "x^x", "x", "1/x", "exp(x)", "ln(x)", "sin(x)", "cos(x)", "1/cos(x)", "1/sin(x)",
+  "1/cos(x)^2", "1/sin(x)^2",
+]
+
+fn derivation_of(text: Str) -> Derivation { integrate(parse(text), "x").derivation }
+
+test "each rule is printed under its own name" {
+  expect rule_examples.map(text => "{derivation_of(text).rule}").join("\n") == """
+    constant
+    sum
+    constant factor 2
+    multiply out
+    sin^2 + cos^2 = 1
+    product of sines and cosines to a sum
+    substitute u = x^2
+    by parts, differentiating x and integrating exp(x)
+    solve for the integral, dividing by 2
+    unsolved, no rule that was tried worked
+    power rule
+    table, 1/u
+    table, exponential
+    table, ln(u)
+    table, sin(u)
+    table, cos(u)
+    table, 1/cos(u)
+    table, 1/sin(u)
+    table, 1/cos(u)^2
+    table, 1/sin(u)^2
+    """
+}
+
+test "the check of the rules refuses a true step with another rule, or other steps below it" {
+  var rng = random.new(1)
+  points = samples.points(edit rng)
+  steps = rule_examples.map(text => derivation_of(text))
+  for step in steps {
+    expect rules.check(step, points) succeeds
+    for other in steps {
+      if other.rule != step.rule {
+        expect rules.check(Derivation { ..step, rule: other.rule }, points) fails _
+      }
+
+      if other.steps != step.steps {
+        expect rules.check(Derivation { ..step, steps: other.steps }, points) fails _
+      }
+    }
+  }
 }
 
 test "exactly the steps that an answer used are enough, and one fewer isn't" {

@@ -5,6 +5,15 @@ import ./expression { Expression, Function }
 
 pub type Point = Map<Text, F64>
 
+// Gives the variable the value that x has at each point.
+pub fn renamed(points: [Point], variable: Str) -> List<Point> {
+  points.map(point => {
+    var changed = copy point
+    changed[variable] = point.get("x") else panic("every point has an x")
+    changed
+  })
+}
+
 // A formula is `unsure` where rounding or overflow hides whether it has a value, or what that is.
 pub type NoValue = undefined | unsure
 
