@@ -54,6 +54,7 @@ pub Answer is Shown {
 pub fn integrate(formula: Expression, variable: Str, max_steps: Size = default_max_steps) -> Answer
     fails TooLarge {
   claim if succeeds { result.steps_used <= max_steps }
+  claim if succeeds { search.Search.try_methods.calls.size <= result.steps_used }
 
   var solver = Search.new(max_steps, Set.of(formula.names() + [variable]))
   root = solver.solve(simplify(formula), variable)

@@ -259,6 +259,29 @@ test "exactly the steps that an answer used are enough, and one fewer isn't" {
   expect integrate(formula, "x", max_steps: 4).derivation.rule == :unsolved(:out_of_steps)
 }
 
+fn steps_used(text: Str) -> Int { integrate(parse(text), "x").steps_used }
+
+// Each count starts with the step for taking on the integrand, and the substitutions that are
+// tried.
+expect steps_used("3*sin(x) + (x^2 + 1)^9") == 0
+expect steps_used("x^x") == 1
+expect steps_used("x*cos(x^2)") == 1 + 2
+expect steps_used("x*exp(x) + x*ln(x)") == 1 + (1 + 1)
+
+// The rest are for the identity.
+expect steps_used("cos(x)^4") == 1 + 2 + (1 + 1 + 2 + 2)
+
+// The rest are for squaring the sum, and for dividing its terms by x.
+expect steps_used("(x + 1)^2/x") == 1 + 1 + 7 + 3
+
+// The last is for the look for a gap.
+expect steps_used("x/sqrt(x^2)") == 1 + 1 + 1
+
+test "a polynomial that a rule has made is charged for" {
+  answer = integrate(parse("ln(x)*(x^2 + 1)^300"), "x", max_steps: 200)
+  expect answer.derivation.rule == :unsolved(:out_of_steps)
+}
+
 test "a chain of rules ends before the stack does, whatever the budget" {
   answer = integrate(parse("x^1000000*exp(x)"), "x", max_steps: 1_000_000_000)
   expect answer.derivation.rule == :unsolved(:too_deep)

@@ -1,6 +1,7 @@
 // Counts the steps of a search.
 
-pub type Budget {
+// It can't be copied, so no rule can spend from a copy and throw that away.
+pub unique type Budget {
   pub readonly limit: Size,
   pub readonly used: Size,
   // How many times it has been asked for more than it had left.

@@ -59,7 +59,7 @@ fn is_linear(formula: Expression, variable: Str) -> Bool {
 // Returns about how many nodes the derivative can have. The chain rule copies each part once, and
 // the product rule copies a product once for each of its factors.
 // allow(may-not-terminate): it walks the tree.
-pub fn estimated_size(formula: Expression) -> Int {
+pub fn estimated_size(formula: Expression) -> Size {
   copies = if formula is :product(factors) { factors.size } else { 1 }
   copies * formula.size() + formula.parts().sum(part => estimated_size(part))
 }

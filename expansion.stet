@@ -49,6 +49,9 @@ pub fn is_plain_natural(exponent: Expression) -> Bool {
 // Each product of two terms takes a step. Returns none if they run out, or an exponent is too high.
 // Constants and the arguments of functions are left as they are.
 pub fn multiply_out(formula: Expression, variable: Str, edit budget: Budget) -> Expression? {
+  claim if succeeds { product_of_terms.calls.size <= budget.used - old budget.used }
+  claim budget.used >= old budget.used
+
   if not has_sum(formula, variable) { return formula }
 
   match formula {
@@ -86,25 +89,40 @@ pub fn has_sum(formula: Expression, variable: Str) -> Bool {
 }
 
 fn multiplied(take first: Expression, second: Expression, edit budget: Budget) -> Expression? {
+  claim if succeeds { product_of_terms.calls.size == budget.used - old budget.used }
+
   left = terms_of(first)
   right = terms_of(second)
   if not budget.spend(left.size * right.size) { return none }
 
   var total = RunningSum.new()
-  for a in left {
-    for b in right { total.add(product([a, b])) }
+  for row, a in left {
+    invariant product_of_terms.calls.size == row * right.size
+
+    for column, b in right {
+      invariant product_of_terms.calls.size == row * right.size + column
+
+      total.add(product_of_terms(a, b))
+    }
   }
 
   total.total()
 }
 
+// This is the work that a step pays for.
+fn product_of_terms(a: Expression, b: Expression) -> Expression { product([a, b]) }
+
 // Applies the binomial theorem to the first term and the rest.
 fn raised(base: Expression, exponent: Int, edit budget: Budget) -> Expression? {
+  claim if succeeds { product_of_terms.calls.size <= budget.used - old budget.used }
+
   :sum(terms) = base else return algebra.power(base, expression.whole(exponent))
   if exponent > max_exponent or not budget.spend(exponent) { return none }
 
   var first_powers: List<Expression> = [one]
-  for at in 0..exponent { first_powers.push(product([first_powers[at], terms[0]])) }
+  for at in 0..exponent {
+    first_powers.push(product_of_terms(first_powers[at], terms[0]))
+  }
 
   rest = algebra.sum(terms[1..])
   var total = RunningSum.new(), rest_power = one, binomial = Fraction.whole(1)

@@ -45,6 +45,12 @@ pub type Search {
   // How many times `pending` has been full.
   depth_refusals: Int = 0,
 }
+  // Each integrand that the rules are tried on has been paid for, even if it's a dead end.
+  claim every method {
+    if succeeds {
+      Search.try_methods.calls.size <= @budget.used - old @budget.used
+    }
+  }
 
 pub fn Search.new(max_steps: Size, take input_names: Set<Text>) -> Search {
   Search { budget: Budget.new(max_steps), pending: [], input_names }
@@ -53,6 +59,9 @@ pub fn Search.new(max_steps: Size, take input_names: Set<Text>) -> Search {
 // Takes a simplified integrand.
 // allow(may-not-terminate): rules nest at most `max_pending` deep, and all else shrinks the tree.
 pub fn Search.solve(edit self, integrand: Expression, variable: Str) -> Derivation {
+  // Only a polynomial's work is left out of the count.
+  claim never uses Budget.new except [Search.solve_multiplied_out]
+
   if not integrand.mentions(variable) {
     result = product([integrand, :symbol(variable)])
     return Derivation { rule: :constant, integrand, variable, result }
@@ -89,6 +98,8 @@ pub fn Search.solve(edit self, integrand: Expression, variable: Str) -> Derivati
 
 // This takes none of the budget, and states no conditions.
 fn Search.solve_polynomial(edit self, integrand: Expression, variable: Str) -> Derivation {
+  proved require @pending.is_empty()
+
   if lookup.integrate(integrand, variable) is some(step) and step.conditions.is_empty() {
     return step
   }
@@ -120,6 +131,8 @@ fn Search.polynomial_substitution(self, integrand: Expression, variable: Str) ->
 }
 
 fn Search.solve_multiplied_out(edit self, integrand: Expression, variable: Str) -> Derivation {
+  proved require @pending.is_empty()
+
   var unlimited = Budget.new(Size.max_items())
   expanded = expansion.multiply_out(integrand, variable, edit unlimited) else fail TooLarge {}
   @solve_rewritten(:multiply_out, integrand, expanded, variable)
@@ -206,21 +219,46 @@ fn Search.is_solved(self, step: Derivation) -> Bool {
 
 // An answer isn't kept unless its derivative has a value wherever the integrand has one.
 fn Search.rules_out_gaps(edit self, step: Derivation) -> Bool {
+  claim if succeeds {
+    corners.leaves_gap.calls.size <= @budget.used - old @budget.used
+  }
+
   if not corners.may_have_corner(step.result, step.variable) { return true }
   @pay_for(step.result) and not corners.leaves_gap(step.result, step.integrand, step.variable)
 }
 
 // Pays for differentiating the formula.
 fn Search.pay_for(edit self, formula: Expression) -> Bool {
+  claim if result { @budget.used > old @budget.used }
+
   @budget.spend(1 + derivative.estimated_size(formula) / nodes_per_step)
 }
 
 // Tries the substitutions that make the integrand easier, starting with the one that does so most.
 fn Search.by_substitution(edit self, integrand: Expression, variable: Str) -> Derivation? {
+  for change in @easier_substitutions(integrand, variable) {
+    step = @solve(change.integrand, change.variable)
+    if step.result.marks().is_empty() { return substituted(integrand, variable, change, step) }
+  }
+
+  none
+}
+
+fn Search.easier_substitutions(
+  edit self,
+  integrand: Expression,
+  variable: Str,
+) -> List<Substitution> {
+  claim if succeeds {
+    substitution.attempt.calls.size <= @budget.used - old @budget.used
+  }
+
   new_variable = @new_variable()
   difficulty = substitution.difficulty(integrand, variable)
   var changes = List<Substitution>()
   for inner in substitution.candidates(integrand, variable) {
+    invariant substitution.attempt.calls.size <= @budget.used - old @budget.used
+
     if not @pay_for(integrand) { break }
 
     change = substitution.attempt(integrand, variable, inner, new_variable) else continue
@@ -228,12 +266,7 @@ fn Search.by_substitution(edit self, integrand: Expression, variable: Str) -> De
   }
 
   changes.sort_by(change => substitution.difficulty(change.integrand, new_variable))
-  for change in changes {
-    step = @solve(change.integrand, new_variable)
-    if step.result.marks().is_empty() { return substituted(integrand, variable, change, step) }
-  }
-
-  none
+  changes
 }
 
 fn Search.new_variable(self) -> Text {

@@ -32,6 +32,8 @@ pub fn by_pythagoras(integrand: Expression) -> Expression? {
 // Rewrites the integrand so that no term has more than one sine or cosine as a factor. Each use of
 // the identity takes a step. Returns none if there's nothing to do, or the steps run out.
 pub fn product_to_sum(integrand: Expression, edit budget: Budget) -> Expression? {
+  claim if succeeds { times_wave.calls.size == budget.used - old budget.used }
+
   (waves, rest) = partition_factors(integrand, factor => {
     base_of(factor) is :call(:sin | :cos, _) and expansion.is_plain_natural(exponent_of(factor))
   })

@@ -47,6 +47,18 @@ fn main() {
   formula = simplify(parse("x^500*exp(x)"))
   check(differentiate(integrate(formula, "x").formula, "x") == formula, "500 rounds of parts")
 
+  // Each of these would take hours if some rule didn't pay for its work.
+  for text in [
+    "(x^3 + x^2 + x + a)^900/x",
+    "ln(x)*(x^2 + x + 1)^999999",
+    "x*sin(x)^1000000000",
+    List.filled_by(40, n => "sin(2^{n}*x)").join("*"),
+    List.filled_by(40, n => "(x^(2^{n}) + 1)").join("*") + "/x",
+  ] {
+    answer = integrate(parse(text), "x")
+    check(answer.derivation.rule == :unsolved(:out_of_steps), "{text} runs out of steps")
+  }
+
   var nested = copy x
   for _ in 0..2_000 { nested = nested.sin() }
   check(not integrate(nested, "x").is_complete(), "a deep formula is marked")

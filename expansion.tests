@@ -1,0 +1,18 @@
+import ./parser { parse }
+
+fn steps_to_multiply_out(text: Str) -> Int {
+  formula = algebra.simplify(parse(text))
+  var ample = Budget.new(1_000)
+  expect multiply_out(formula, "x", edit ample) is not none
+
+  var short = Budget.new(ample.used - 1)
+  expect multiply_out(formula, "x", edit short) is none
+  ample.used
+}
+
+expect steps_to_multiply_out("x*(x + 1)") == 1 * 2
+expect steps_to_multiply_out("(x^2 + x + 2)*(x + 1)") == 1 * 3 + 3 * 2
+
+// These are the powers of the first term, the powers of the rest, and the products of the two.
+expect steps_to_multiply_out("(x + 1)^3") == 3 + 3 + 4
+expect steps_to_multiply_out("(x^2 + x + 1)^2") == 2 + (2 + 4) + (1 + 2 + 3)
