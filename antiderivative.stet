@@ -55,6 +55,13 @@ pub fn integrate(formula: Expression, variable: Str, max_steps: Size = default_m
     fails TooLarge {
   claim if succeeds { result.steps_used <= max_steps }
   claim if succeeds { search.Search.try_methods.calls.size <= result.steps_used }
+  claim if succeeds { result.derivation.derives(simplify(formula), variable) }
+  claim if succeeds { result.formula == result.derivation.result }
+  claim if succeeds {
+    every condition: Condition {
+      result.conditions.has(condition) == result.derivation.states(condition)
+    }
+  }
 
   var solver = Search.new(max_steps, Set.of(formula.names() + [variable]))
   root = solver.solve(simplify(formula), variable)

@@ -52,6 +52,10 @@ fn comes_around(split: Split, variable: Str) -> Bool {
 // If the step says that I = A + k*I, this concludes that I = A/(1 - k). A step that doesn't mention
 // its own integral is returned as it is. Returns none if k is 1, since that says nothing about I.
 pub fn solve_for_integral(take step: Derivation) -> Derivation? {
+  claim if step.is_well_formed() and result is some(solved) {
+    solved.derives(step.integrand, step.variable)
+  }
+
   own = Expression.integral(step.integrand, step.variable)
   if not step.result.marks().has(own) { return step }
 

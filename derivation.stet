@@ -1,7 +1,7 @@
 // The tree of rules that led to an answer.
 
 import ./condition { Condition }
-import ./expression { Expression }
+import ./expression { Expression, Function }
 
 // In these, u stands for a*x + b.
 pub table Entry    | text: Str {
@@ -75,10 +75,79 @@ pub data Derivation {
   steps: List<Derivation> = [],
 }
 
+// Whether it's about this integral, and each step in it has the steps below that its rule calls
+// for.
+pub spec fn Derivation.derives(self, integrand: Expression, variable: Str) -> Bool {
+  @integrand == integrand and @variable == variable and @is_well_formed()
+}
+
+pub spec fn Derivation.is_well_formed(self) -> Bool {
+  @fits_its_rule() and every step in @steps { step.is_well_formed() }
+}
+
+spec fn Derivation.fits_its_rule(self) -> Bool {
+  below = if @rule is :substitution(new_variable, _) { new_variable } else { @variable }
+  (every step in @steps { step.variable == below }) and match @rule {
+    :constant => @steps.is_empty()
+    :sum => @integrand is :sum(terms) and is_permutation(@steps.map(step => step.integrand), terms)
+    :constant_factor(_) | :substitution(_, _) => @steps.size == 1
+    :lookup(entry) => @steps.is_empty() and entry.fits(@integrand)
+    :multiply_out | :pythagoras | :product_to_sum => @steps is [only] and only.result == @result
+    :by_parts(_, dv) => @steps is [first, _] and first.integrand == dv
+    :solve_for_integral(_) => @steps is [only] and only.integrand == @integrand
+    :came_around | :unsolved(_) => {
+      @steps.is_empty()
+        and @result is :integral(left, name)
+        and left == @integrand
+        and name == @variable
+    }
+  }
+}
+
+// Whether the integrand has the function and the power that the entry names. It says nothing of the
+// power rule or of exponentials.
+pub spec fn Entry.fits(self, integrand: Expression) -> Bool {
+  match self {
+    :power | :exponential => true
+    :reciprocal => integrand is :power(_, :number(exponent)) and exponent.is_ratio(-1, 1)
+    :logarithm => is_call(integrand, :ln, 1) or is_call(integrand, :ln_abs, 1)
+    :sine => is_call(integrand, :sin, 1)
+    :cosine => is_call(integrand, :cos, 1)
+    :secant => is_call(integrand, :cos, -1)
+    :cosecant => is_call(integrand, :sin, -1)
+    :secant_squared => is_call(integrand, :cos, -2)
+    :cosecant_squared => is_call(integrand, :sin, -2)
+  }
+}
+
+// Whether the formula is function(u)^times.
+spec fn is_call(formula: Expression, function: Function, times: Int) -> Bool {
+  match formula {
+    :call(found, _) => found == function and times == 1
+    :power(:call(found, _), :number(exponent)) => found == function and exponent.is_ratio(times, 1)
+    else => false
+  }
+}
+
+// Whether this step, or any below it, states the condition.
+pub spec fn Derivation.states(self, condition: Condition) -> Bool {
+  @conditions.has(condition) or any step in @steps { step.states(condition) }
+}
+
 // Returns the conditions of this step and of those below it, without repeats.
 pub fn Derivation.all_conditions(self) -> List<Condition> {
+  claim every condition: Condition { result.has(condition) == @states(condition) }
+
   var found = Set.of(@conditions)
-  for step in @steps { found.extend(step.all_conditions()) }
+  for at, step in @steps {
+    invariant every condition: Condition {
+      found.has(condition)
+        == (@conditions.has(condition) or any done in @steps[..at] { done.states(condition) })
+    }
+
+    found.extend(step.all_conditions())
+  }
+
   found.keys()
 }
 

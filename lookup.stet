@@ -18,6 +18,8 @@ data Found {
 
 // Takes a simplified integrand with no constant factor.
 pub fn integrate(integrand: Expression, variable: Str) -> Derivation? {
+  claim if result is some(step) { step.derives(integrand, variable) }
+
   found = try (as_exponential(integrand, variable)
     else as_power(integrand, variable)
     else as_function(integrand, variable))

@@ -61,6 +61,7 @@ pub fn Search.new(max_steps: Size, take input_names: Set<Text>) -> Search {
 pub fn Search.solve(edit self, integrand: Expression, variable: Str) -> Derivation {
   // Only a polynomial's work is left out of the count.
   claim never uses Budget.new except [Search.solve_multiplied_out]
+  claim if succeeds { result.derives(integrand, variable) }
 
   if not integrand.mentions(variable) {
     result = product([integrand, :symbol(variable)])
@@ -70,7 +71,14 @@ pub fn Search.solve(edit self, integrand: Expression, variable: Str) -> Derivati
   if integrand is :sum(terms) {
     // Small terms go first, so that they aren't left without steps by a large and hopeless one.
     var steps = List<Derivation>()
-    for term in terms.sorted_by(term => term.size()) { steps.push(@solve(term, variable)) }
+    by_size = terms.sorted_by(term => term.size())
+    for at, term in by_size {
+      invariant steps.map(step => step.integrand) == by_size[..at]
+      invariant every step in steps { step.variable == variable and step.is_well_formed() }
+
+      steps.push(@solve(term, variable))
+    }
+
     result = sum(steps.map(step => step.result))
     return Derivation { rule: :sum, integrand, variable, result, steps }
   }
@@ -99,6 +107,7 @@ pub fn Search.solve(edit self, integrand: Expression, variable: Str) -> Derivati
 // This takes none of the budget, and states no conditions.
 fn Search.solve_polynomial(edit self, integrand: Expression, variable: Str) -> Derivation {
   proved require @pending.is_empty()
+  claim if succeeds { result.derives(integrand, variable) }
 
   if lookup.integrate(integrand, variable) is some(step) and step.conditions.is_empty() {
     return step
@@ -132,6 +141,7 @@ fn Search.polynomial_substitution(self, integrand: Expression, variable: Str) ->
 
 fn Search.solve_multiplied_out(edit self, integrand: Expression, variable: Str) -> Derivation {
   proved require @pending.is_empty()
+  claim if succeeds { result.derives(integrand, variable) }
 
   var unlimited = Budget.new(Size.max_items())
   expanded = expansion.multiply_out(integrand, variable, edit unlimited) else fail TooLarge {}
@@ -145,11 +155,16 @@ fn Search.solve_rewritten(
   rewritten: Expression,
   variable: Str,
 ) -> Derivation {
+  proved require rule is :multiply_out | :pythagoras | :product_to_sum
+  claim if succeeds { result.derives(integrand, variable) }
+
   step = @solve(rewritten, variable)
   Derivation { rule, integrand, variable, result: step.result, steps: [step] }
 }
 
 fn Search.search(edit self, integrand: Expression, variable: Str) -> Derivation {
+  claim if succeeds { result.derives(integrand, variable) }
+
   // The rules would take a mark that came with the input for one of their own.
   if not integrand.marks().is_empty() { return unsolved(integrand, variable, :no_rule) }
 
@@ -191,6 +206,8 @@ type Method = substitution | pythagoras | product_to_sum | by_parts | multiply_o
 
 // Returns the first derivation that leaves nothing unsolved, or else one that solves some terms.
 fn Search.try_methods(edit self, integrand: Expression, variable: Str) -> Derivation? {
+  claim if succeeds and result is some(step) { step.derives(integrand, variable) }
+
   var partial: Derivation? = none
   for method in Method.all {
     attempt = match method {
@@ -236,6 +253,8 @@ fn Search.pay_for(edit self, formula: Expression) -> Bool {
 
 // Tries the substitutions that make the integrand easier, starting with the one that does so most.
 fn Search.by_substitution(edit self, integrand: Expression, variable: Str) -> Derivation? {
+  claim if succeeds and result is some(step) { step.derives(integrand, variable) }
+
   for change in @easier_substitutions(integrand, variable) {
     step = @solve(change.integrand, change.variable)
     if step.result.marks().is_empty() { return substituted(integrand, variable, change, step) }
@@ -302,16 +321,22 @@ fn substituted(
 }
 
 fn Search.by_pythagoras(edit self, integrand: Expression, variable: Str) -> Derivation? {
+  claim if succeeds and result is some(step) { step.derives(integrand, variable) }
+
   rewritten = try trigonometry.by_pythagoras(integrand)
   @solve_rewritten(:pythagoras, integrand, rewritten, variable)
 }
 
 fn Search.by_product_to_sum(edit self, integrand: Expression, variable: Str) -> Derivation? {
+  claim if succeeds and result is some(step) { step.derives(integrand, variable) }
+
   rewritten = try trigonometry.product_to_sum(integrand, edit @budget)
   @solve_rewritten(:product_to_sum, integrand, rewritten, variable)
 }
 
 fn Search.by_parts(edit self, integrand: Expression, variable: Str) -> Derivation? {
+  claim if succeeds and result is some(step) { step.derives(integrand, variable) }
+
   split = try by_parts.choose(integrand, variable)
   first = @solve(split.dv, variable)
   if not first.result.marks().is_empty() { return none }
@@ -332,6 +357,8 @@ fn Search.by_parts(edit self, integrand: Expression, variable: Str) -> Derivatio
 }
 
 fn Search.by_multiplying_out(edit self, integrand: Expression, variable: Str) -> Derivation? {
+  claim if succeeds and result is some(step) { step.derives(integrand, variable) }
+
   if not expansion.has_sum(integrand, variable) { return none }
 
   expanded = try expansion.multiply_out(integrand, variable, edit @budget)
