@@ -1,0 +1,186 @@
+// What a tree means, for claims: its exact value and slope at a point with rational coordinates.
+// That covers sums, products and whole powers, which is to say polynomials and their quotients.
+
+import ../expression { Expression }
+import ../fraction { Fraction }
+import ./dual { Dual, constant, whole }
+import ./ratio { Ratio, integer }
+
+// It gives each symbol a value. Slopes are with respect to the variable.
+pub spec data Point { variable: Text, values: SpecMap<Text, Ratio> }
+
+// This is false of a division by 0, and of anything with a root, a function or a mark in it.
+pub spec fn has_value(formula: Expression, at: Point) -> Bool {
+  match formula {
+    :number(_) => true
+    :symbol(name) => at.values.has(name)
+    :sum(parts) | :product(parts) => every part in parts { has_value(part, at) }
+    :power(base, exponent) => {
+      has_value(base, at)
+        and has_value(exponent, at)
+        and has_power(value(base, at), value(exponent, at))
+    }
+    :call(_, _) | :integral(_, _) => false
+  }
+}
+
+// It's only meant for where `has_value` is true.
+pub spec fn value(formula: Expression, at: Point) -> Dual {
+  match formula {
+    :number(number) => of_number(number)
+    :symbol(name) => Dual {
+      value: at.values.get(name) else integer(0),
+      slope: integer(if name == at.variable { 1 } else { 0 }),
+    }
+    :sum(terms) => fold(:add, terms.map(term => value(term, at)))
+    :product(factors) => fold(:multiply, factors.map(factor => value(factor, at)))
+    :power(base, exponent) => value(base, at).raised(value(exponent, at).value.top)
+    :call(_, _) | :integral(_, _) => whole(0)
+  }
+}
+
+pub spec fn of_number(number: Fraction) -> Dual {
+  opaque
+  constant(ratio.ratio(number.top(), number.bottom()))
+}
+
+pub spec fn has_power(base: Dual, exponent: Dual) -> Bool {
+  exponent == whole(exponent.value.top) and base.can_raise(exponent.value.top)
+}
+
+pub type Operation = add | multiply
+
+pub spec fn Operation.apply(self, a: Dual, b: Dual) -> Dual {
+  if self == :add { a.plus(b) } else { a.times(b) }
+}
+
+pub spec fn fold(operation: Operation, items: [Dual]) -> Dual {
+  last = items.last() else return whole(if operation == :add { 0 } else { 1 })
+  operation.apply(fold(operation, items[..items.size - 1]), last)
+}
+
+// These are short forms for claims.
+
+// Whether the formula has exactly this value and slope.
+pub spec fn equals(formula: Expression, at: Point, expected: Dual) -> Bool {
+  has_value(formula, at) and value(formula, at) == expected
+}
+
+pub spec fn have_values(parts: [Expression], at: Point) -> Bool {
+  every part in parts { has_value(part, at) }
+}
+
+pub spec fn values(parts: [Expression], at: Point) -> [Dual] { parts.map(part => value(part, at)) }
+pub spec fn sum_of(terms: [Expression], at: Point) -> Dual { fold(:add, values(terms, at)) }
+
+pub spec fn product_of(factors: [Expression], at: Point) -> Dual {
+  fold(:multiply, values(factors, at))
+}
+
+// Whether `after` has the value and the slope of `before`, wherever that has them.
+pub spec fn keeps_value(before: Expression, after: Expression) -> Bool {
+  every at: Point {
+    if has_value(before, at) { equals(after, at, value(before, at)) }
+  }
+}
+
+// Facts about sums and products of lists.
+
+pub proof fn fold_joins(operation: Operation, a: [Dual], b: [Dual]) {
+  decreases b.size
+  claim fold(operation, a + b) == operation.apply(fold(operation, a), fold(operation, b))
+
+  if b.last() is some(last) {
+    rest = b[..b.size - 1]
+    fold_joins(operation, a, rest)
+    prove (a + b)[..a.size + b.size - 1] == a + rest
+    dual.sum_regroups(fold(operation, a), fold(operation, rest), last)
+    dual.product_regroups(fold(operation, a), fold(operation, rest), last)
+  }
+}
+
+pub proof fn fold_takes_out(operation: Operation, items: [Dual], index: Int) {
+  require 0 <= index < items.size
+  decreases items.size
+  claim fold(operation, items)
+    == operation.apply(fold(operation, items.without(index)), items[index])
+
+  rest = items[..items.size - 1]
+  last = items[items.size - 1]
+  if index < items.size - 1 {
+    fold_takes_out(operation, rest, index)
+    prove items.without(index) == rest.without(index) + [last]
+    others = fold(operation, rest.without(index))
+    prove fold(operation, items.without(index)) == operation.apply(others, last)
+    dual.commutes(items[index], last)
+    dual.sum_regroups(others, items[index], last)
+    dual.sum_regroups(others, last, items[index])
+    dual.product_regroups(others, items[index], last)
+    dual.product_regroups(others, last, items[index])
+  } else {
+    prove items.without(index) == rest
+  }
+}
+
+pub proof fn fold_ignores_order(operation: Operation, a: [Dual], b: [Dual]) {
+  require is_permutation(a, b)
+  decreases a.size
+  claim fold(operation, a) == fold(operation, b)
+
+  permutation_size(a, b)
+  if a.last() is some(last) {
+    prove b.has(last)
+    if b.find(last) is some(index) {
+      fold_takes_out(operation, b, index)
+      prove a == a[..a.size - 1] + [last]
+      prove is_permutation(a[..a.size - 1], b.without(index))
+      fold_ignores_order(operation, a[..a.size - 1], b.without(index))
+    }
+  }
+}
+
+// The package's fractions agree with these numbers.
+
+pub proof fn number_is(number: Fraction, expected: Ratio, top: Int, bottom: Int) {
+  require number.is_ratio(top, bottom), expected.equals_quotient(top, bottom)
+  claim of_number(number) == constant(expected)
+
+  unfold of_number(number)
+  found = ratio.ratio(number.top(), number.bottom())
+  ratio.same_quotient(found, number.top(), number.bottom(), top, bottom)
+  ratio.is_unique(found, expected, top, bottom)
+}
+
+pub proof fn number_is_plain(number: Fraction) {
+  about of_number(number)
+  claim of_number(number).is_constant()
+  claim of_number(number).value.equals_quotient(number.top(), number.bottom())
+  claim of_number(number).value.top.sign() == number.top().sign()
+  claim if number.bottom() == 1 { of_number(number) == whole(number.top()) }
+  claim if number.top() == 0 { of_number(number) == whole(0) }
+
+  unfold of_number(number)
+  if number.bottom() == 1 or number.top() == 0 {
+    number_is(number, integer(number.top()), number.top(), 1)
+  }
+}
+
+pub proof fn numbers_add(a: Fraction, b: Fraction, total: Fraction) {
+  require total.is_ratio(a.top() * b.bottom() + b.top() * a.bottom(), a.bottom() * b.bottom())
+  claim of_number(total) == of_number(a).plus(of_number(b))
+
+  (x, y) = (of_number(a).value, of_number(b).value)
+  ratio.quotients_add(x, a.top(), a.bottom(), y, b.top(), b.bottom())
+  number_is(total, x.plus(y), a.top() * b.bottom() + b.top() * a.bottom(), a.bottom() * b.bottom())
+  dual.constants_agree(x, y)
+}
+
+pub proof fn numbers_multiply(a: Fraction, b: Fraction, total: Fraction) {
+  require total.is_ratio(a.top() * b.top(), a.bottom() * b.bottom())
+  claim of_number(total) == of_number(a).times(of_number(b))
+
+  (x, y) = (of_number(a).value, of_number(b).value)
+  ratio.quotients_multiply(x, a.top(), a.bottom(), y, b.top(), b.bottom())
+  number_is(total, x.times(y), a.top() * b.top(), a.bottom() * b.bottom())
+  dual.constants_agree(x, y)
+}
