@@ -4,6 +4,12 @@
 // Every rewrite keeps the value wherever there was one. It may give a value to more points, as
 // x/x = 1 does, but never to fewer, so (x^2)^(1/2) and ln(x*y) stay as they are.
 
+part proofs/algebra
+
+import ./exact/dual { Dual }
+import ./exact/meaning {
+  Point, equals, has_value, have_values, of_number, product_of, sum_of, value,
+}
 import ./expression { Expression, Function, whole }
 import ./fraction { Fraction }
 import ./order
@@ -33,6 +39,10 @@ pub fn rebuilt(formula: Expression, change: fn(Expression) -> Expression) -> Exp
 }
 
 pub fn terms_of(take formula: Expression) -> List<Expression> {
+  claim every at: Point {
+    have_values(result, at) == has_value(formula, at) and sum_of(result, at) == value(formula, at)
+  }
+
   match take formula {
     :sum(terms) => terms
     only => [only]
@@ -40,6 +50,11 @@ pub fn terms_of(take formula: Expression) -> List<Expression> {
 }
 
 pub fn factors_of(take formula: Expression) -> List<Expression> {
+  claim every at: Point {
+    have_values(result, at) == has_value(formula, at)
+      and product_of(result, at) == value(formula, at)
+  }
+
   match take formula {
     :product(factors) => factors
     only => [only]
@@ -74,36 +89,109 @@ pub fn is_denominator(factor: Expression) -> Bool {
 
 // Splits a term into its number and its other factors.
 pub fn split_number(take term: Expression) -> (Fraction, List<Expression>) {
+  claim every at: Point {
+    if has_value(term, at) {
+      have_values(result.1, at) and term_value(result.0, result.1, at) == value(term, at)
+    }
+  }
+
   var factors = factors_of(term)
+  proof if factors.size > 0 {
+    prove factors == factors[..1] + factors[1..]
+    meaning.lists_join(factors[..1], factors[1..])
+  }
+
   if factors[0] is :number(_) and factors.remove(0) is :number(number) { return (number, factors) }
   (Fraction.whole(1), factors)
+}
+
+spec fn term_value(number: Fraction, factors: [Expression], at: Point) -> Dual {
+  of_number(number).times(product_of(factors, at))
 }
 
 // A sum that merges like terms as they're added, so it's never larger than its result.
 pub type RunningSum { numbers: Map<List<Expression>, Fraction> }
 
-pub fn RunningSum.new() -> RunningSum { RunningSum { numbers: Map() } }
+pub spec fn RunningSum.has_value(self, at: Point) -> Bool {
+  every entry in @numbers.entry_list() { have_values(entry.key, at) }
+}
+
+pub spec fn RunningSum.value(self, at: Point) -> Dual { total_of(@numbers.entry_list(), at) }
+
+type Term = MapEntry<List<Expression>, Fraction>
+
+spec fn term_values(terms: [Term], at: Point) -> [Dual] {
+  terms.map(term => term_value(term.value, term.key, at))
+}
+
+spec fn total_of(terms: [Term], at: Point) -> Dual { meaning.fold(:add, term_values(terms, at)) }
+
+pub fn RunningSum.new() -> RunningSum {
+  claim every at: Point { result.has_value(at) and result.value(at) == dual.whole(0) }
+
+  RunningSum { numbers: Map() }
+}
 
 pub fn RunningSum.add(edit self, take formula: Expression) {
-  for term in take terms_of(formula) {
-    (number, factors) = split_number(term)
-    if edit @numbers.get(factors) is some(total) {
-      total = total.plus(number)
-    } else {
-      @numbers[factors] = number
+  claim every at: Point {
+    if (old self).has_value(at) and has_value(formula, at) {
+      @has_value(at) and @value(at) == (old self).value(at).plus(value(formula, at))
     }
+  }
+
+  terms = terms_of(formula)
+  spec all = terms
+  for done, term in take terms {
+    invariant every at: Point {
+      if (old self).has_value(at) and have_values(all, at) {
+        @has_value(at) and @value(at) == (old self).value(at).plus(sum_of(all[..done], at))
+      }
+    }
+
+    proof meaning.takes_next(all, done)
+    (number, factors) = split_number(term)
+    @add_term(number, factors)
   }
 }
 
-pub fn RunningSum.total(take self) -> Expression {
-  var entries = List<(List<Expression>, Fraction)>()
-  for factors, number in take @numbers {
-    if not number.is_zero() { entries.push((factors, number)) }
+fn RunningSum.add_term(edit self, take number: Fraction, take factors: List<Expression>) {
+  claim every at: Point {
+    if (old self).has_value(at) and have_values(factors, at) {
+      @has_value(at) and @value(at) == (old self).value(at).plus(term_value(number, factors, at))
+    }
   }
 
-  entries.sort_with((a, b) => order.of_factor_lists(a.0, b.0) < 0)
+  if edit @numbers.get(factors) is some(total) {
+    total = total.plus(number)
+  } else {
+    @numbers[factors] = number
+  }
+
+  proof term_is_added((old @numbers).entry_list(), @numbers.entry_list(), old number, old factors)
+}
+
+pub fn RunningSum.total(take self) -> Expression {
+  claim every at: Point {
+    if @has_value(at) { equals(result, at, @value(at)) }
+  }
+
+  spec all = @numbers.entry_list()
+  var entries = nonzero_terms(take @numbers)
+  entries.sort_with((a, b) => order.of_factor_lists(a.key, b.key) < 0)
+  proof zeros_and_order_are_ignored(all, entries)
+  spec sorted = entries
   var terms = List<Expression>()
-  for (factors, number) in take entries { terms.push(joined(number, factors)) }
+  for index, entry in take entries {
+    invariant terms.size == index
+    invariant every at: Point {
+      if every term in sorted { have_values(term.key, at) } {
+        have_values(terms, at) and meaning.values(terms, at) == term_values(sorted[..index], at)
+      }
+    }
+
+    terms.push(joined(take entry.value, take entry.key))
+  }
+
   match terms.size {
     0 => zero
     1 => terms.remove(0)
@@ -111,9 +199,34 @@ pub fn RunningSum.total(take self) -> Expression {
   }
 }
 
+fn nonzero_terms(take numbers: Map<List<Expression>, Fraction>) -> List<Term> {
+  claim result == without_zeros(numbers.entry_list())
+
+  var entries = List<Term>()
+  for factors, number in take numbers {
+    if not number.is_zero() { entries.push(Term { key: factors, value: number }) }
+  }
+
+  entries
+}
+
 pub fn sum(take terms: List<Expression>) -> Expression {
+  claim every at: Point {
+    if have_values(terms, at) { equals(result, at, sum_of(terms, at)) }
+  }
+
   var running = RunningSum.new()
-  for term in take terms { running.add(term) }
+  for done, term in take terms {
+    invariant every at: Point {
+      if have_values(old terms, at) {
+        running.has_value(at) and running.value(at) == sum_of((old terms)[..done], at)
+      }
+    }
+
+    proof meaning.takes_next(old terms, done)
+    running.add(term)
+  }
+
   running.total()
 }
 
@@ -175,6 +288,11 @@ fn merged(factors: [Expression]) -> List<Expression> {
 }
 
 fn joined(take number: Fraction, take factors: List<Expression>) -> Expression {
+  claim every at: Point {
+    if have_values(factors, at) { equals(result, at, term_value(number, factors, at)) }
+  }
+
+  proof meaning.lists_join([:number(number)], factors)
   if number.to_int() != 1 or factors.is_empty() { factors.insert(0, :number(number)) }
   if factors.size == 1 { factors.remove(0) } else { :product(factors) }
 }

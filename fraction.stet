@@ -1,6 +1,7 @@
 // Exact fractions of any size.
 
 import big { Integer }
+import ./exact/meaning { of_number }
 
 // It's kept in lowest terms, so `==` compares values.
 pub type Fraction { pub readonly numerator: Integer, pub readonly denominator: Integer }
@@ -59,6 +60,9 @@ pub fn Fraction.plus(self, other: Fraction) -> Fraction {
     @top() * other.bottom() + other.top() * @bottom(),
     @bottom() * other.bottom(),
   )
+  claim of_number(result) == of_number(self).plus(of_number(other)) by {
+    meaning.numbers_add(self, other, result)
+  }
 
   numerator = @numerator.mul(other.denominator).add(other.numerator.mul(@denominator))
   reduced(numerator, @denominator.mul(other.denominator))
@@ -66,6 +70,9 @@ pub fn Fraction.plus(self, other: Fraction) -> Fraction {
 
 pub fn Fraction.times(self, other: Fraction) -> Fraction {
   claim result.is_ratio(@top() * other.top(), @bottom() * other.bottom())
+  claim of_number(result) == of_number(self).times(of_number(other)) by {
+    meaning.numbers_multiply(self, other, result)
+  }
 
   reduced(@numerator.mul(other.numerator), @denominator.mul(other.denominator))
 }

@@ -62,6 +62,7 @@ pub proof fn commutes(a: Dual, b: Dual) {
 }
 
 pub proof fn sum_regroups(a: Dual, b: Dual, c: Dual) {
+  about a.plus(b).plus(c)
   claim a.plus(b).plus(c) == a.plus(b.plus(c))
 
   ratio.sum_regroups(a.value, b.value, c.value)
@@ -69,6 +70,7 @@ pub proof fn sum_regroups(a: Dual, b: Dual, c: Dual) {
 }
 
 pub proof fn product_regroups(a: Dual, b: Dual, c: Dual) {
+  about a.times(b).times(c)
   claim a.times(b).times(c) == a.times(b.times(c))
 
   unfolds(a, b)

@@ -122,6 +122,17 @@ pub proof fn fold_takes_out(operation: Operation, items: [Dual], index: Int) {
   }
 }
 
+pub proof fn one_item_grows(items: [Dual], changed: [Dual], index: Int, extra: Dual) {
+  require 0 <= index < items.size, changed.size == items.size
+  require changed[index] == items[index].plus(extra)
+  require every other in 0..items.size { other == index or changed[other] == items[other] }
+  claim fold(:add, changed) == fold(:add, items).plus(extra)
+
+  fold_takes_out(:add, items, index)
+  fold_takes_out(:add, changed, index)
+  prove changed.without(index) == items.without(index)
+}
+
 pub proof fn fold_ignores_order(operation: Operation, a: [Dual], b: [Dual]) {
   require is_permutation(a, b)
   decreases a.size
@@ -139,6 +150,60 @@ pub proof fn fold_ignores_order(operation: Operation, a: [Dual], b: [Dual]) {
   }
 }
 
+pub proof fn short_lists(parts: [Expression], at: Point) {
+  about values(parts, at)
+  claim if parts.size == 0 {
+    sum_of(parts, at) == whole(0) and product_of(parts, at) == whole(1)
+  }
+
+  claim if parts.size == 1 {
+    sum_of(parts, at) == value(parts[0], at) and product_of(parts, at) == value(parts[0], at)
+  }
+
+  claim if parts.size == 2 {
+    sum_of(parts, at) == value(parts[0], at).plus(value(parts[1], at))
+      and product_of(parts, at) == value(parts[0], at).times(value(parts[1], at))
+  }
+
+  unfold fold(:add, values(parts, at)) 3
+  unfold fold(:multiply, values(parts, at)) 3
+}
+
+pub proof fn lists_reorder(a: [Expression], b: [Expression]) {
+  require is_permutation(a, b)
+  claim every at: Point {
+    product_of(a, at) == product_of(b, at) and have_values(a, at) == have_values(b, at)
+  } by {
+    permutation_map(a, b, part => value(part, at))
+    fold_ignores_order(:multiply, values(a, at), values(b, at))
+  }
+}
+
+pub proof fn lists_join(a: [Expression], b: [Expression]) {
+  claim every at: Point {
+    sum_of(a + b, at) == sum_of(a, at).plus(sum_of(b, at))
+      and product_of(a + b, at) == product_of(a, at).times(product_of(b, at))
+  } by {
+    prove values(a + b, at) == values(a, at) + values(b, at)
+    fold_joins(:add, values(a, at), values(b, at))
+    fold_joins(:multiply, values(a, at), values(b, at))
+  }
+}
+
+// A loop has come to this index.
+pub proof fn takes_next(parts: [Expression], index: Int) {
+  require 0 <= index < parts.size
+  claim every at: Point {
+    sum_of(parts[..index + 1], at) == sum_of(parts[..index], at).plus(value(parts[index], at))
+      and product_of(parts[..index + 1], at)
+        == product_of(parts[..index], at).times(value(parts[index], at))
+  }
+
+  prove parts[..index + 1] == parts[..index] + [parts[index]]
+
+  lists_join(parts[..index], [parts[index]])
+}
+
 // The package's fractions agree with these numbers.
 
 pub proof fn number_is(number: Fraction, expected: Ratio, top: Int, bottom: Int) {
@@ -151,15 +216,21 @@ pub proof fn number_is(number: Fraction, expected: Ratio, top: Int, bottom: Int)
   ratio.is_unique(found, expected, top, bottom)
 }
 
+pub proof fn number_is_quotient(number: Fraction) {
+  claim of_number(number).value.equals_quotient(number.top(), number.bottom())
+  claim of_number(number).is_constant()
+
+  unfold of_number(number)
+}
+
 pub proof fn number_is_plain(number: Fraction) {
   about of_number(number)
   claim of_number(number).is_constant()
-  claim of_number(number).value.equals_quotient(number.top(), number.bottom())
-  claim of_number(number).value.top.sign() == number.top().sign()
-  claim if number.bottom() == 1 { of_number(number) == whole(number.top()) }
-  claim if number.top() == 0 { of_number(number) == whole(0) }
+  claim (of_number(number).value.top > 0) == (number.top() > 0)
+  claim (of_number(number).value.top < 0) == (number.top() < 0)
+  claim if number.bottom() == 1 or number.top() == 0 { of_number(number) == whole(number.top()) }
 
-  unfold of_number(number)
+  number_is_quotient(number)
   if number.bottom() == 1 or number.top() == 0 {
     number_is(number, integer(number.top()), number.top(), 1)
   }
@@ -169,6 +240,8 @@ pub proof fn numbers_add(a: Fraction, b: Fraction, total: Fraction) {
   require total.is_ratio(a.top() * b.bottom() + b.top() * a.bottom(), a.bottom() * b.bottom())
   claim of_number(total) == of_number(a).plus(of_number(b))
 
+  number_is_quotient(a)
+  number_is_quotient(b)
   (x, y) = (of_number(a).value, of_number(b).value)
   ratio.quotients_add(x, a.top(), a.bottom(), y, b.top(), b.bottom())
   number_is(total, x.plus(y), a.top() * b.bottom() + b.top() * a.bottom(), a.bottom() * b.bottom())
@@ -179,6 +252,8 @@ pub proof fn numbers_multiply(a: Fraction, b: Fraction, total: Fraction) {
   require total.is_ratio(a.top() * b.top(), a.bottom() * b.bottom())
   claim of_number(total) == of_number(a).times(of_number(b))
 
+  number_is_quotient(a)
+  number_is_quotient(b)
   (x, y) = (of_number(a).value, of_number(b).value)
   ratio.quotients_multiply(x, a.top(), a.bottom(), y, b.top(), b.bottom())
   number_is(total, x.times(y), a.top() * b.top(), a.bottom() * b.bottom())
