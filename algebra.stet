@@ -3,12 +3,15 @@
 //
 // Every rewrite keeps the value wherever there was one. It may give a value to more points, as
 // x/x = 1 does, but never to fewer, so (x^2)^(1/2) and ln(x*y) stay as they are.
+//
+// The claims say so for polynomials and their quotients. The functions that call each other here
+// use loops in place of `map`, since with a closure the prover reports that it left work undone.
 
 part proofs/algebra
 
 import ./exact/dual { Dual }
 import ./exact/meaning {
-  Point, equals, has_value, have_values, of_number, product_of, sum_of, value,
+  Point, can_raise, raised, equals, has_value, have_values, of_number, product_of, sum_of, value,
 }
 import ./expression { Expression, Function, whole }
 import ./fraction { Fraction }
@@ -23,8 +26,34 @@ pub const minus_one = whole(-1)
 const max_folded_bits = 65_536
 
 pub fn simplify(formula: Expression) -> Expression {
-  if formula is :integral(integrand, variable) { return :integral(simplify(integrand), variable) }
-  rebuilt(formula, part => simplify(part))
+  claim meaning.keeps_value(formula, result)
+
+  match formula {
+    :number(_) | :symbol(_) => formula
+    :sum(terms) => sum(simplify_each(terms))
+    :product(factors) => product(simplify_each(factors))
+    :power(base, exponent) => power(simplify(base), simplify(exponent))
+    :call(function, argument) => call(function, simplify(argument))
+    :integral(integrand, variable) => :integral(simplify(integrand), variable)
+  }
+}
+
+fn simplify_each(parts: [Expression]) -> List<Expression> {
+  claim every at: Point {
+    if have_values(parts, at) {
+      have_values(result, at) and meaning.values(result, at) == meaning.values(parts, at)
+    }
+  }
+
+  var simple = List<Expression>()
+  for done, part in parts {
+    invariant simple.size == done
+    invariant every index in 0..done { meaning.keeps_value(parts[index], simple[index]) }
+
+    simple.push(simplify(part))
+  }
+
+  simple
 }
 
 // Changes each of the formula's direct parts, and simplifies the result. A mark stays as it is.
@@ -96,11 +125,7 @@ pub fn split_number(take term: Expression) -> (Fraction, List<Expression>) {
   }
 
   var factors = factors_of(term)
-  proof if factors.size > 0 {
-    prove factors == factors[..1] + factors[1..]
-    meaning.lists_join(factors[..1], factors[1..])
-  }
-
+  proof first_part_splits(factors)
   if factors[0] is :number(_) and factors.remove(0) is :number(number) { return (number, factors) }
   (Fraction.whole(1), factors)
 }
@@ -232,7 +257,22 @@ pub fn sum(take terms: List<Expression>) -> Expression {
 
 // Multiplies each of the formula's terms by the factor.
 pub fn distribute(factor: Expression, formula: Expression) -> Expression {
-  sum(terms_of(formula).map(term => product([factor, term])))
+  claim every at: Point {
+    if has_value(factor, at) and has_value(formula, at) {
+      equals(result, at, value(factor, at).times(value(formula, at)))
+    }
+  }
+
+  terms = terms_of(formula)
+  var scaled = List<Expression>()
+  for done, term in terms {
+    invariant are_scaled(factor, terms[..done], scaled)
+
+    scaled.push(product([factor, term]))
+  }
+
+  proof terms_are_scaled(factor, terms, scaled)
+  sum(scaled)
 }
 
 pub fn negative(formula: Expression) -> Expression { distribute(minus_one, formula) }
@@ -243,19 +283,21 @@ pub fn quotient(take dividend: Expression, take divisor: Expression) -> Expressi
 
 // allow(may-not-terminate): each merge makes the tree smaller, and other calls get smaller parts.
 pub fn product(take parts: List<Expression>) -> Expression {
-  var number = Fraction.whole(1), factors = List<Expression>()
-  for part in take parts {
-    for factor in take factors_of(part) {
-      if factor is :number(next) { number = number.times(next) } else { factors.push(factor) }
-    }
+  claim every at: Point {
+    if have_values(parts, at) { equals(result, at, product_of(parts, at)) }
   }
 
+  var (number, factors) = gathered(parts)
   if number.is_zero() { return zero }
 
+  spec unsorted = factors
   factors.sort_with((a, b) => order.of_factors(a, b) < 0)
+  proof meaning.lists_reorder(factors, unsorted)
   if any at in 1..factors.size { can_merge(factors[at - 1], factors[at]) } {
     // What a merge gives may be a number or a product, or have a new base.
-    return product(merged(factors) + [:number(number)])
+    fewer = merged(factors)
+    proof number_goes_last(number, fewer)
+    return product(fewer + [:number(number)])
   }
 
   if factors is [:sum(_)] and number.to_int() != 1 {
@@ -265,26 +307,89 @@ pub fn product(take parts: List<Expression>) -> Expression {
   joined(number, factors)
 }
 
+// Returns the product of the numbers among the parts' factors, and the other factors.
+fn gathered(take parts: List<Expression>) -> (Fraction, List<Expression>) {
+  claim every at: Point {
+    if have_values(parts, at) {
+      have_values(result.1, at) and term_value(result.0, result.1, at) == product_of(parts, at)
+    }
+  }
+
+  spec all = parts
+  var number = Fraction.whole(1), factors = List<Expression>()
+  for done, part in take parts {
+    invariant every at: Point {
+      if have_values(all, at) {
+        have_values(factors, at) and term_value(number, factors, at) == product_of(all[..done], at)
+      }
+    }
+
+    proof meaning.takes_next(all, done)
+    inner = factors_of(part)
+    spec all_inner = inner
+    for seen, factor in take inner {
+      invariant every at: Point {
+        if have_values(all, at) {
+          have_values(factors, at)
+            and term_value(number, factors, at)
+              == product_of(all[..done], at).times(product_of(all_inner[..seen], at))
+        }
+      }
+
+      proof meaning.takes_next(all_inner, seen)
+      proof factor_is_gathered(number, factors, factor)
+      if factor is :number(next) { number = number.times(next) } else { factors.push(factor) }
+    }
+  }
+
+  (number, factors)
+}
+
 fn can_merge(a: Expression, b: Expression) -> Bool {
   (a is :call(:exp, _) and b is :call(:exp, _)) or base_of(a) == base_of(b)
 }
 
 // Merges neighbors in a sorted list of factors.
 fn merged(factors: [Expression]) -> List<Expression> {
+  claim every at: Point {
+    if have_values(factors, at) {
+      have_values(result, at) and product_of(result, at) == product_of(factors, at)
+    }
+  }
+
   var kept = List<Expression>()
-  for factor in factors {
-    if kept.last() is some(last) and can_merge(last, factor) {
-      kept[kept.size - 1] = if (last, factor) is (:call(:exp, a), :call(:exp, b)) {
-        call(:exp, sum([a, b]))
-      } else {
-        power(base_of(factor), sum([exponent_of(last), exponent_of(factor)]))
+  for done, factor in factors {
+    invariant every at: Point {
+      if have_values(factors, at) {
+        have_values(kept, at) and product_of(kept, at) == product_of(factors[..done], at)
       }
+    }
+
+    proof meaning.takes_next(factors, done)
+    spec before = kept
+    if kept.last() is some(last) and can_merge(last, factor) {
+      kept[kept.size - 1] = merged_pair(last, factor)
+      proof last_is_replaced(before, kept)
     } else {
       kept.push(factor)
+      proof meaning.lists_join(before, [factor])
     }
   }
 
   kept
+}
+
+fn merged_pair(first: Expression, second: Expression) -> Expression {
+  claim every at: Point {
+    if base_in(first) == base_in(second) and has_value(first, at) and has_value(second, at) {
+      equals(result, at, value(first, at).times(value(second, at)))
+    }
+  } by {
+    like_bases_merge(first, second, at)
+  }
+
+  if (first, second) is (:call(:exp, a), :call(:exp, b)) { return call(:exp, sum([a, b])) }
+  power(base_of(second), sum([exponent_of(first), exponent_of(second)]))
 }
 
 fn joined(take number: Fraction, take factors: List<Expression>) -> Expression {
@@ -298,6 +403,11 @@ fn joined(take number: Fraction, take factors: List<Expression>) -> Expression {
 }
 
 pub fn power(take base: Expression, take exponent: Expression) -> Expression {
+  claim every at: Point {
+    if can_raise(base, exponent, at) { equals(result, at, raised(base, exponent, at)) }
+  }
+
+  proof plain_powers(base, exponent)
   if exponent == zero or base == one { return one }
   if exponent == one { return base }
 
@@ -308,15 +418,36 @@ pub fn power(take base: Expression, take exponent: Expression) -> Expression {
     }
     :call(:exp, argument) => call(:exp, product([argument, exponent]))
     :power(root, inner) if is_whole or powers_multiply(root, inner) => {
+      proof power_of_power(root, inner, exponent)
       power(root, product([inner, exponent]))
     }
-    :product(factors) if is_whole =>
-      product(factors.map(factor => power(copy factor, copy exponent)))
+    :product(factors) if is_whole => power_of_product(factors, exponent)
     :product(factors) if factors[0] is :number(number) and number.is_positive() => {
-      product([power(factors[0], copy exponent), power(product(copy factors[1..]), exponent)])
+      proof first_part_splits(factors)
+      power_of_product([factors[0], product(copy factors[1..])], exponent)
     }
     else => :power(base, exponent)
   }
+}
+
+fn power_of_product(factors: [Expression], exponent: Expression) -> Expression {
+  claim every at: Point {
+    if have_values(factors, at)
+        and has_value(exponent, at)
+        and meaning.has_power(product_of(factors, at), value(exponent, at)) {
+      equals(result, at, product_of(factors, at).raised(value(exponent, at).value.top))
+    }
+  }
+
+  var powers = List<Expression>()
+  for done, factor in factors {
+    invariant are_raised(factors[..done], exponent, powers)
+
+    powers.push(power(copy factor, copy exponent))
+  }
+
+  proof factors_are_raised(factors, exponent, powers)
+  product(powers)
 }
 
 // Whether (root^inner)^e is root^(inner*e) for every e. An even power would hide the root's sign.
@@ -325,18 +456,25 @@ fn powers_multiply(root: Expression, inner: Expression) -> Bool {
 }
 
 fn folded(base: Fraction, exponent: Fraction) -> Fraction? {
+  claim if result is some(number) and meaning.has_power(of_number(base), of_number(exponent)) {
+    of_number(number) == of_number(base).raised(of_number(exponent).value.top)
+  }
+
+  proof dual.plain_powers(of_number(base), of_number(exponent).value.top)
   if base.is_zero() {
     return if exponent.is_positive() { base } else { none }
   }
 
   if not exponent.is_whole() { return none }
   if base.to_int() == -1 {
+    proof dual.powers_of_minus_one(exponent.top())
     return Fraction.whole(if exponent.is_even() { 1 } else { -1 })
   }
 
   times = try exponent.to_int()
   bits = max(base.numerator.magnitude.bit_length(), base.denominator.magnitude.bit_length())
   if times != -1 and i128(bits) * i128(times).abs() > max_folded_bits { return none }
+  proof dual.negative_power(of_number(base), times)
   if times < 0 { (try base.reciprocal()).pow(-times) } else { base.pow(times) }
 }
 

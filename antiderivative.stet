@@ -11,6 +11,7 @@ import ./algebra
 import ./condition
 import ./derivation
 import ./derivative
+import ./exact/meaning
 import ./expression
 import ./fraction
 import ./parser
@@ -78,7 +79,11 @@ pub fn differentiate(formula: Expression, variable: Str) -> Expression {
 }
 
 // Merges like terms and like factors. The result has the formula's value wherever that has one.
-pub fn simplify(formula: Expression) -> Expression { algebra.simplify(formula) }
+pub fn simplify(formula: Expression) -> Expression {
+  claim meaning.keeps_value(formula, result)
+
+  algebra.simplify(formula)
+}
 
 // Reads text such as "3*x^2 - sin(a*x)/2".
 pub fn parse(text: Str) -> Expression fails ParseError { parser.parse(text) }

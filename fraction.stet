@@ -87,12 +87,18 @@ pub fn Fraction.negated(self) -> Fraction {
 pub fn Fraction.reciprocal(self) -> Fraction? {
   claim (result is none) == (@top() == 0)
   claim if result is some(inverse) { inverse.is_ratio(@bottom(), @top()) }
+  claim if result is some(inverse) { of_number(inverse) == of_number(self).inverse() } by {
+    if result is some(found) { meaning.number_inverts(self, found) }
+  }
 
   Fraction.of(@denominator, @numerator)
 }
 
 pub fn Fraction.pow(self, exponent: Size) -> Fraction {
   claim result.is_ratio(big.power(@top(), exponent), big.power(@bottom(), exponent))
+  claim of_number(result) == of_number(self).raised(exponent) by {
+    meaning.number_is_raised(self, exponent, result)
+  }
 
   Fraction { numerator: @numerator.pow(exponent), denominator: @denominator.pow(exponent) }
 }

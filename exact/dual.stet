@@ -293,3 +293,23 @@ pub proof fn plain_powers(a: Dual, n: Int) {
 
   exponents_multiply(a, 0, n)
 }
+
+pub proof fn negative_power(a: Dual, n: Int) {
+  decreases n.abs()
+  claim if n <= 0 { a.raised(n) == a.inverse().raised(-n) }
+
+  if n < 0 { negative_power(a, n + 1) }
+}
+
+pub proof fn powers_of_minus_one(n: Int) {
+  claim whole(-1).raised(n) == whole(if n % 2 == 0 { 1 } else { -1 })
+
+  wholes_agree(-1, -1)
+  plain_powers(whole(-1), n / 2)
+  one_more_factor(whole(-1), 1)
+  exponents_multiply(whole(-1), 2, n / 2)
+  one_more_factor(whole(-1), n - 1)
+  one_more_factor(whole(-1), n)
+  plain_powers(whole(-1), (n - 1) / 2)
+  exponents_multiply(whole(-1), 2, (n - 1) / 2)
+}

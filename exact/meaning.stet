@@ -1,6 +1,7 @@
 // What a tree means, for claims: its exact value and slope at a point with rational coordinates.
 // That covers sums, products and whole powers, which is to say polynomials and their quotients.
 
+import big
 import ../expression { Expression }
 import ../fraction { Fraction }
 import ./dual { Dual, constant, whole }
@@ -77,6 +78,16 @@ pub spec fn product_of(factors: [Expression], at: Point) -> Dual {
   fold(:multiply, values(factors, at))
 }
 
+pub spec fn can_raise(base: Expression, exponent: Expression, at: Point) -> Bool {
+  has_value(base, at)
+    and has_value(exponent, at)
+    and has_power(value(base, at), value(exponent, at))
+}
+
+pub spec fn raised(base: Expression, exponent: Expression, at: Point) -> Dual {
+  value(base, at).raised(value(exponent, at).value.top)
+}
+
 // Whether `after` has the value and the slope of `before`, wherever that has them.
 pub spec fn keeps_value(before: Expression, after: Expression) -> Bool {
   every at: Point {
@@ -147,6 +158,35 @@ pub proof fn fold_ignores_order(operation: Operation, a: [Dual], b: [Dual]) {
       prove is_permutation(a[..a.size - 1], b.without(index))
       fold_ignores_order(operation, a[..a.size - 1], b.without(index))
     }
+  }
+}
+
+pub proof fn sum_scales(factor: Dual, items: [Dual], scaled: [Dual]) {
+  require scaled.size == items.size
+  require every index in 0..items.size { scaled[index] == factor.times(items[index]) }
+  decreases items.size
+  claim fold(:add, scaled) == factor.times(fold(:add, items))
+
+  if items.last() is some(last) {
+    sum_scales(factor, items[..items.size - 1], scaled[..items.size - 1])
+    dual.distributes(factor, fold(:add, items[..items.size - 1]), last)
+  }
+}
+
+pub proof fn product_is_raised(items: [Dual], powers: [Dual], n: Int) {
+  require fold(:multiply, items).can_raise(n)
+  decreases items.size
+  claim every item in items { item.can_raise(n) }
+  claim if powers.size == items.size
+      and every index in 0..items.size { powers[index] == items[index].raised(n) } {
+    fold(:multiply, powers) == fold(:multiply, items).raised(n)
+  }
+
+  dual.plain_powers(whole(1), n)
+  if items.last() is some(last) {
+    rest = items[..items.size - 1]
+    dual.power_of_product(fold(:multiply, rest), last, n)
+    product_is_raised(rest, powers[..max(powers.size - 1, 0)], n)
   }
 }
 
@@ -258,4 +298,48 @@ pub proof fn numbers_multiply(a: Fraction, b: Fraction, total: Fraction) {
   ratio.quotients_multiply(x, a.top(), a.bottom(), y, b.top(), b.bottom())
   number_is(total, x.times(y), a.top() * b.top(), a.bottom() * b.bottom())
   dual.constants_agree(x, y)
+}
+
+pub proof fn number_inverts(a: Fraction, inverse: Fraction) {
+  require a.top() != 0, inverse.is_ratio(a.bottom(), a.top())
+  claim of_number(inverse) == of_number(a).inverse()
+
+  number_is_quotient(a)
+  number_is_quotient(inverse)
+  (x, y) = (of_number(a).value, of_number(inverse).value)
+  ratio.quotients_multiply(x, a.top(), a.bottom(), y, inverse.top(), inverse.bottom())
+  ratio.is_unique(x.times(y), integer(1), a.top() * inverse.top(), a.bottom() * inverse.bottom())
+  dual.constants_agree(x, y)
+  dual.inverse_cancels(of_number(a))
+  dual.inverse_is_unique(of_number(a), of_number(inverse), of_number(a).inverse())
+}
+
+pub proof fn number_is_raised(a: Fraction, n: Int, total: Fraction) {
+  require n >= 0, total.is_ratio(big.power(a.top(), n), big.power(a.bottom(), n))
+  claim of_number(total) == of_number(a).raised(n)
+
+  number_is_quotient(a)
+  quotient_is_raised(of_number(a), a.top(), a.bottom(), n)
+  number_is(total, of_number(a).raised(n).value, big.power(a.top(), n), big.power(a.bottom(), n))
+}
+
+proof fn quotient_is_raised(a: Dual, top: Int, bottom: Int, n: Int) {
+  require n >= 0, a.is_constant(), a.value.equals_quotient(top, bottom)
+  decreases n
+  claim a.raised(n).is_constant()
+  claim a.raised(n).value.equals_quotient(big.power(top, n), big.power(bottom, n))
+
+  if n > 0 {
+    lower = a.raised(n - 1).value
+    quotient_is_raised(a, top, bottom, n - 1)
+    dual.constants_agree(lower, a.value)
+    ratio.quotients_multiply(
+      lower,
+      big.power(top, n - 1),
+      big.power(bottom, n - 1),
+      a.value,
+      top,
+      bottom,
+    )
+  }
 }
