@@ -75,6 +75,14 @@ pub fn integrate(formula: Expression, variable: Str, max_steps: Size = default_m
 }
 
 pub fn differentiate(formula: Expression, variable: Str) -> Expression {
+  claim every at: meaning.Point {
+    if at.variable == variable
+        and meaning.has_value(formula, at)
+        and derivative.is_smooth(simplify(formula), at) {
+      meaning.is_slope(result, formula, at)
+    }
+  }
+
   derivative.of(simplify(formula), variable)
 }
 

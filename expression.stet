@@ -1,5 +1,6 @@
 // The tree of a formula, as callers build and read it. Nothing here simplifies.
 
+import ./exact/meaning
 import ./fraction { Fraction }
 import ./printing
 
@@ -88,7 +89,22 @@ pub fn Expression.has_part(self, matches: fn(Expression) -> Bool) -> Bool {
 }
 
 pub fn Expression.mentions(self, variable: Str) -> Bool {
-  @has_part(part => part is :symbol(name) | :integral(_, name) and name == variable)
+  claim result == meaning.depends_on(self, variable)
+
+  match self {
+    :number(_) => false
+    :symbol(name) => name == variable
+    :sum(parts) | :product(parts) => {
+      for part in parts {
+        if part.mentions(variable) { return true }
+      }
+
+      false
+    }
+    :power(base, exponent) => base.mentions(variable) or exponent.mentions(variable)
+    :call(_, argument) => argument.mentions(variable)
+    :integral(integrand, name) => name == variable or integrand.mentions(variable)
+  }
 }
 
 // Returns the name of each symbol and each mark's variable, with repeats.

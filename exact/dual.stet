@@ -313,3 +313,74 @@ pub proof fn powers_of_minus_one(n: Int) {
   plain_powers(whole(-1), (n - 1) / 2)
   exponents_multiply(whole(-1), 2, (n - 1) / 2)
 }
+
+// Slopes.
+
+pub proof fn constants_stay_constant(a: Dual, b: Dual) {
+  claim if a.is_constant() and b.is_constant() {
+    a.plus(b).is_constant() and a.times(b).is_constant()
+  }
+
+  constants_agree(a.value, b.value)
+}
+
+pub proof fn constant_scales_slope(factor: Dual, a: Dual) {
+  claim if factor.is_constant() { factor.times(a).slope == factor.value.times(a.slope) }
+
+  unfolds(factor, a)
+  ratio.has_identities(a.value)
+  ratio.has_identities(factor.value.times(a.slope))
+}
+
+pub proof fn power_of_constant(a: Dual, n: Int) {
+  require a.can_raise(n), a.is_constant()
+  claim a.raised(n).is_constant()
+
+  if n != 0 {
+    power_rule(a, n)
+    ratio.has_identities(whole(n).times(a.raised(n - 1)).value)
+  }
+}
+
+// This is n*a^(n - 1), times the slope of a.
+pub spec fn power_slope(a: Dual, n: Int) -> Ratio {
+  whole(n).times(a.raised(n - 1)).value.times(a.slope)
+}
+
+pub proof fn power_rule(a: Dual, n: Int) {
+  require a.can_raise(n)
+  decreases n.abs()
+  claim a.raised(n).slope == power_slope(a, n)
+
+  if n == 0 {
+    ratio.has_identities(a.slope)
+  } else if n > 0 {
+    power_rule(a, n - 1)
+    power_slope_grows(a, n - 1)
+    unfolds(a.raised(n - 1), a)
+  } else {
+    power_rule(a, n + 1)
+    power_slope_grows(a, n)
+    one_more_factor(a, n)
+    unfolds(a.raised(n), a)
+    ratio.cancels(a.raised(n).slope, power_slope(a, n), a.value, a.raised(n).value.times(a.slope))
+  }
+}
+
+proof fn power_slope_grows(a: Dual, n: Int) {
+  require a.can_raise(n)
+  claim power_slope(a, n + 1)
+    == power_slope(a, n).times(a.value).plus(a.raised(n).value.times(a.slope))
+
+  lower = whole(n).times(a.raised(n - 1))
+  if n != 0 { one_more_factor(a, n - 1) }
+  wholes_agree(n, 1)
+  distributes(a.raised(n), whole(n), whole(1))
+  prove whole(n + 1).times(a.raised(n)) == lower.times(a).plus(a.raised(n))
+  unfolds(lower.times(a), a.raised(n))
+  unfolds(lower, a)
+  ratio.distributes(a.slope, lower.value.times(a.value), a.raised(n).value)
+  ratio.product_regroups(lower.value, a.value, a.slope)
+  ratio.product_regroups(lower.value, a.slope, a.value)
+  ratio.commutes(a.value, a.slope)
+}

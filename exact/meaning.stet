@@ -49,6 +49,24 @@ pub spec fn has_power(base: Dual, exponent: Dual) -> Bool {
   exponent == whole(exponent.value.top) and base.can_raise(exponent.value.top)
 }
 
+pub spec fn depends_on(formula: Expression, variable: Str) -> Bool {
+  match formula {
+    :number(_) => false
+    :symbol(name) => name == variable
+    :sum(parts) | :product(parts) => any part in parts { depends_on(part, variable) }
+    :power(base, exponent) => depends_on(base, variable) or depends_on(exponent, variable)
+    :call(_, argument) => depends_on(argument, variable)
+    :integral(integrand, name) => name == variable or depends_on(integrand, variable)
+  }
+}
+
+// Whether `slope` is the derivative of `formula` at the point.
+pub spec fn is_slope(slope: Expression, formula: Expression, at: Point) -> Bool {
+  has_value(slope, at)
+    and has_value(formula, at)
+    and value(slope, at).value == value(formula, at).slope
+}
+
 pub type Operation = add | multiply
 
 pub spec fn Operation.apply(self, a: Dual, b: Dual) -> Dual {
@@ -242,6 +260,37 @@ pub proof fn takes_next(parts: [Expression], index: Int) {
   prove parts[..index + 1] == parts[..index] + [parts[index]]
 
   lists_join(parts[..index], [parts[index]])
+}
+
+pub proof fn fold_of_constants(operation: Operation, items: [Dual]) {
+  require every item in items { item.is_constant() }
+  decreases items.size
+  claim fold(operation, items).is_constant()
+
+  if items.last() is some(last) {
+    fold_of_constants(operation, items[..items.size - 1])
+    dual.constants_stay_constant(fold(operation, items[..items.size - 1]), last)
+  }
+}
+
+pub proof fn constant_has_no_slope(formula: Expression, at: Point) {
+  claim if has_value(formula, at) and not depends_on(formula, at.variable) {
+    value(formula, at).is_constant()
+  }
+
+  if has_value(formula, at) and not depends_on(formula, at.variable) {
+    if formula is :sum(parts) | :product(parts) {
+      prove every part in parts { value(part, at).is_constant() } by {
+        constant_has_no_slope(part, at)
+      }
+
+      fold_of_constants(:add, values(parts, at))
+      fold_of_constants(:multiply, values(parts, at))
+    } else if formula is :power(base, exponent) {
+      constant_has_no_slope(base, at)
+      dual.power_of_constant(value(base, at), value(exponent, at).value.top)
+    }
+  }
 }
 
 // The package's fractions agree with these numbers.

@@ -240,3 +240,22 @@ pub proof fn signs_combine(a: Ratio, b: Ratio) {
   quotients_add(a, a.top, a.bottom, b, b.top, b.bottom)
   quotients_multiply(a, a.top, a.bottom, b, b.top, b.bottom)
 }
+
+pub proof fn cancels(a: Ratio, b: Ratio, factor: Ratio, term: Ratio) {
+  require factor.top != 0, a.times(factor).plus(term) == b.times(factor).plus(term)
+  claim a == b
+
+  negated = term.times(integer(-1))
+  distributes(term, integer(1), integer(-1))
+  integers_agree(1, -1)
+  has_identities(term)
+  sum_regroups(a.times(factor), term, negated)
+  sum_regroups(b.times(factor), term, negated)
+  has_identities(a.times(factor))
+  has_identities(b.times(factor))
+  inverse_cancels(factor)
+  product_regroups(a, factor, factor.inverse())
+  product_regroups(b, factor, factor.inverse())
+  has_identities(a)
+  has_identities(b)
+}
