@@ -95,12 +95,26 @@ pub fn partition_factors(
   formula: Expression,
   passes: fn(Expression) -> Bool,
 ) -> (Expression, Expression) {
+  (passed, others) = partition(factors_of(formula), passes)
+  (product(passed), product(others))
+}
+
+pub fn partition(
+  take factors: List<Expression>,
+  passes: fn(Expression) -> Bool,
+) -> (List<Expression>, List<Expression>) {
+  claim is_permutation(result.0 + result.1, factors)
+  claim every factor in result.0 { passes(factor) }
+
   var passed = List<Expression>(), others = List<Expression>()
-  for factor in take factors_of(formula) {
+  for done, factor in take factors {
+    invariant is_permutation(passed + others, (old factors)[..done])
+    invariant every each in passed { passes(each) }
+
     if passes(factor) { passed.push(factor) } else { others.push(factor) }
   }
 
-  (product(passed), product(others))
+  (passed, others)
 }
 
 // A factor that isn't a power is its own base, with the exponent 1.

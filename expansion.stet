@@ -1,8 +1,15 @@
 // Multiplies out products and powers of sums.
 
+part proofs/expansion
+
 import big { Integer }
 import ./algebra { RunningSum, one, product, terms_of }
 import ./budget { Budget }
+import ./exact/dual { Dual }
+import ./exact/meaning {
+  Point, equals, has_value, have_values, of_number, product_of, sum_of, value,
+}
+import ./exact/ratio
 import ./expression { Expression }
 import ./fraction { Fraction }
 import ./signs
@@ -48,7 +55,9 @@ pub fn is_plain_natural(exponent: Expression) -> Bool {
 
 // Each product of two terms takes a step. Returns none if they run out, or an exponent is too high.
 // Constants and the arguments of functions are left as they are.
+// allow(may-not-terminate): it walks the tree.
 pub fn multiply_out(formula: Expression, variable: Str, edit budget: Budget) -> Expression? {
+  claim if result is some(expanded) { meaning.keeps_value(formula, expanded) }
   claim if succeeds { product_of_terms.calls.size <= budget.used - old budget.used }
   claim budget.used >= old budget.used
 
@@ -57,13 +66,32 @@ pub fn multiply_out(formula: Expression, variable: Str, edit budget: Budget) -> 
   match formula {
     :sum(terms) => {
       var total = RunningSum.new()
-      for term in terms { total.add(try multiply_out(term, variable, edit budget)) }
+      for done, term in terms {
+        invariant every at: Point {
+          if have_values(terms, at) {
+            total.has_value(at) and total.value(at) == sum_of(terms[..done], at)
+          }
+        }
+
+        proof meaning.takes_next(terms, done)
+        total.add(try multiply_out(term, variable, edit budget))
+      }
+
       total.total()
     }
     :product(factors) => {
-      var total = product(factors.filter(factor => not has_sum(factor, variable)))
-      for factor in factors {
-        if not has_sum(factor, variable) { continue }
+      (plain, sums) = algebra.partition(copy factors, factor => not has_sum(factor, variable))
+      proof meaning.product_splits(factors, plain, sums)
+      spec first = plain
+      var total = product(plain)
+      for done, factor in sums {
+        invariant every at: Point {
+          if have_values(factors, at) {
+            equals(total, at, product_of(first, at).times(product_of(sums[..done], at)))
+          }
+        }
+
+        proof meaning.takes_next(sums, done)
         next = try multiply_out(factor, variable, edit budget)
         total = try multiplied(total, next, edit budget)
       }
@@ -89,6 +117,7 @@ pub fn has_sum(formula: Expression, variable: Str) -> Bool {
 }
 
 fn multiplied(take first: Expression, second: Expression, edit budget: Budget) -> Expression? {
+  claim if result is some(total) { is_product(total, first, second) }
   claim if succeeds { product_of_terms.calls.size == budget.used - old budget.used }
 
   left = terms_of(first)
@@ -98,44 +127,123 @@ fn multiplied(take first: Expression, second: Expression, edit budget: Budget) -
   var total = RunningSum.new()
   for row, a in left {
     invariant product_of_terms.calls.size == row * right.size
-
-    for column, b in right {
-      invariant product_of_terms.calls.size == row * right.size + column
-
-      total.add(product_of_terms(a, b))
+    invariant every at: Point {
+      if have_values(left, at) and have_values(right, at) {
+        total.has_value(at) and total.value(at) == sum_of(left[..row], at).times(sum_of(right, at))
+      }
     }
+
+    proof next_term_distributes(left, row, second)
+    add_multiples(edit total, a, right)
   }
 
   total.total()
 }
 
+fn add_multiples(edit total: RunningSum, factor: Expression, terms: [Expression]) {
+  claim every at: Point {
+    if (old total).has_value(at) and has_value(factor, at) and have_values(terms, at) {
+      total.has_value(at)
+        and total.value(at)
+          == (old total).value(at).plus(value(factor, at).times(sum_of(terms, at)))
+    }
+  }
+
+  claim if succeeds { product_of_terms.calls.size == terms.size }
+
+  for done, term in terms {
+    invariant product_of_terms.calls.size == done
+    invariant every at: Point {
+      if (old total).has_value(at) and has_value(factor, at) and have_values(terms, at) {
+        total.has_value(at)
+          and total.value(at)
+            == (old total).value(at).plus(value(factor, at).times(sum_of(terms[..done], at)))
+      }
+    }
+
+    proof next_term_distributes(terms, done, factor)
+    total.add(product_of_terms(factor, term))
+  }
+}
+
 // This is the work that a step pays for.
-fn product_of_terms(a: Expression, b: Expression) -> Expression { product([a, b]) }
+fn product_of_terms(a: Expression, b: Expression) -> Expression {
+  claim is_product(result, a, b)
+
+  product([a, b])
+}
 
 // Applies the binomial theorem to the first term and the rest.
 fn raised(base: Expression, exponent: Int, edit budget: Budget) -> Expression? {
+  claim if result is some(total) { is_power(total, base, exponent) }
   claim if succeeds { product_of_terms.calls.size <= budget.used - old budget.used }
 
   :sum(terms) = base else return algebra.power(base, expression.whole(exponent))
   if exponent > max_exponent or not budget.spend(exponent) { return none }
 
-  var first_powers: List<Expression> = [one]
-  for at in 0..exponent {
-    first_powers.push(product_of_terms(first_powers[at], terms[0]))
-  }
-
+  first = terms[0]
+  first_powers = powers_up_to(first, exponent)
   rest = algebra.sum(terms[1..])
+  proof algebra.first_part_splits(terms)
+  proof binomial_theorem(first, rest, exponent)
+  proof one_is_a_power(rest)
   var total = RunningSum.new(), rest_power = one, binomial = Fraction.whole(1)
-  for k in 0..=exponent {
-    if k > 0 {
-      rest_power = try multiplied(rest_power, rest, edit budget)
-      growth = Fraction.of(Integer.from_int(exponent - k + 1), Integer.from_int(k))
-      binomial = binomial.times(growth else panic("k isn't 0"))
+  for k in 0..exponent + 1 {
+    invariant product_of_terms.calls.size <= budget.used - old budget.used
+    invariant is_power(rest_power, rest, max(k - 1, 0))
+    invariant of_number(binomial) == dual.whole(choose(exponent, max(k - 1, 0)))
+    invariant every at: Point {
+      if has_value(base, at) {
+        total.has_value(at)
+          and total.value(at) == binomial_sum(value(first, at), value(rest, at), exponent, k)
+      }
     }
 
+    if k > 0 {
+      rest_power = try multiplied(rest_power, rest, edit budget)
+      binomial = next_binomial(binomial, exponent, k)
+    }
+
+    prove is_power(rest_power, rest, k)
+    prove is_power(first_powers[exponent - k], first, exponent - k)
     factor = product([:number(binomial), first_powers[exponent - k]])
-    total.add(try multiplied(factor, rest_power, edit budget))
+    term = try multiplied(factor, rest_power, edit budget)
+    prove every at: Point {
+      if has_value(base, at) {
+        equals(term, at, binomial_term(value(first, at), value(rest, at), exponent, k))
+      }
+    }
+
+    total.add(term)
   }
 
   total.total()
+}
+
+fn powers_up_to(term: Expression, highest: Size) -> List<Expression> {
+  claim result.size == highest + 1 and every n in 0..=highest { is_power(result[n], term, n) }
+  claim if succeeds { product_of_terms.calls.size == highest }
+
+  proof one_is_a_power(term)
+  var powers: List<Expression> = [one]
+  for done in 0..highest {
+    invariant product_of_terms.calls.size == done
+    invariant powers.size == done + 1 and every n in 0..=done { is_power(powers[n], term, n) }
+
+    next = product_of_terms(powers[done], term)
+    prove is_power(next, term, done + 1)
+    powers.push(next)
+  }
+
+  powers
+}
+
+// Goes from the binomial coefficient of n and k - 1 to that of n and k.
+fn next_binomial(previous: Fraction, n: Size, k: Size) -> Fraction {
+  proved require 0 < k <= n and of_number(previous) == dual.whole(choose(n, k - 1))
+  claim of_number(result) == dual.whole(choose(n, k))
+
+  growth = Fraction.of(Integer.from_int(n - k + 1), Integer.from_int(k)) else panic("k isn't 0")
+  proof binomial_grows(growth, n, k)
+  previous.times(growth)
 }

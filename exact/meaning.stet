@@ -248,6 +248,20 @@ pub proof fn lists_join(a: [Expression], b: [Expression]) {
   }
 }
 
+pub proof fn product_splits(factors: [Expression], a: [Expression], b: [Expression]) {
+  require is_permutation(a + b, factors)
+  claim every at: Point {
+    if have_values(factors, at) {
+      have_values(a, at)
+        and have_values(b, at)
+        and product_of(a, at).times(product_of(b, at)) == product_of(factors, at)
+    }
+  }
+
+  lists_reorder(a + b, factors)
+  lists_join(a, b)
+}
+
 // A loop has come to this index.
 pub proof fn takes_next(parts: [Expression], index: Int) {
   require 0 <= index < parts.size
