@@ -144,7 +144,7 @@ pub fn split_number(take term: Expression) -> (Fraction, List<Expression>) {
   (Fraction.whole(1), factors)
 }
 
-spec fn term_value(number: Fraction, factors: [Expression], at: Point) -> Dual {
+pub spec fn term_value(number: Fraction, factors: [Expression], at: Point) -> Dual {
   of_number(number).times(product_of(factors, at))
 }
 
@@ -289,7 +289,15 @@ pub fn distribute(factor: Expression, formula: Expression) -> Expression {
   sum(scaled)
 }
 
-pub fn negative(formula: Expression) -> Expression { distribute(minus_one, formula) }
+pub fn negative(formula: Expression) -> Expression {
+  claim every at: Point {
+    if has_value(formula, at) { equals(result, at, dual.whole(-1).times(value(formula, at))) }
+  } by {
+    constants_have_values(at)
+  }
+
+  distribute(minus_one, formula)
+}
 
 pub fn quotient(take dividend: Expression, take divisor: Expression) -> Expression {
   product([dividend, power(divisor, minus_one)])

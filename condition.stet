@@ -1,6 +1,8 @@
 // What a rule has to assume about the parameters.
 
 import ./algebra { minus_one, negative, sum }
+import ./exact/dual
+import ./exact/meaning { Point, has_value, have_values, product_of, value }
 import ./expression { Expression }
 import ./signs
 
@@ -24,17 +26,45 @@ pub fn Condition.holds_at(self, values: Map<Text, F64>) -> Bool? {
   }
 }
 
+pub spec fn all_hold(conditions: [Condition], at: Point) -> Bool {
+  every condition in conditions { holds(condition, at) }
+}
+
+spec fn holds(condition: Condition, at: Point) -> Bool {
+  match condition {
+    :nonzero(formula) => has_value(formula, at) and value(formula, at).is_nonzero()
+    :positive(formula) => has_value(formula, at) and value(formula, at).value.top > 0
+  }
+}
+
 // Returns the conditions under which a rule may divide by a constant, leaving out those that are
 // plainly true. Returns none if one is plainly false.
 // allow(may-not-terminate): each call has a part of the divisor, or its sum with the sign fixed.
 pub fn to_divide_by(divisor: Expression) -> List<Condition>? {
+  claim every at: Point {
+    if result is some(conditions) and all_hold(conditions, at) and has_value(divisor, at) {
+      value(divisor, at).is_nonzero()
+    }
+  } by {
+    zero_comes_from_parts(divisor, at)
+  }
+
   if signs.is_positive(divisor) { return [] }
 
   match divisor {
     :number(number) => if number.is_zero() { none } else { [] }
     :product(factors) => {
       var conditions = List<Condition>()
-      for factor in factors { conditions += try to_divide_by(factor) }
+      for done, factor in factors {
+        invariant every at: Point {
+          if all_hold(conditions, at) and have_values(factors, at) {
+            every earlier in factors[..done] { value(earlier, at).is_nonzero() }
+          }
+        }
+
+        conditions += try to_divide_by(factor)
+      }
+
       conditions
     }
     :power(base, _) => to_divide_by(base)
@@ -47,6 +77,23 @@ pub fn to_divide_by(divisor: Expression) -> List<Condition>? {
     :sum(terms) if seems_to_cancel(terms) => none
     :sum(_) if algebra.starts_negative(divisor) => to_divide_by(negative(divisor))
     else => [:nonzero(divisor)]
+  }
+}
+
+proof fn zero_comes_from_parts(formula: Expression, at: Point) {
+  claim if has_value(formula, at) and not value(formula, at).is_nonzero() {
+    match formula {
+      :product(factors) => any factor in factors { not value(factor, at).is_nonzero() }
+      :power(base, _) => not value(base, at).is_nonzero()
+      else => not dual.whole(-1).times(value(formula, at)).is_nonzero()
+    }
+  }
+
+  dual.product_is_nonzero(dual.whole(-1), value(formula, at))
+  if formula is :product(factors) {
+    meaning.product_is_nonzero(meaning.values(factors, at))
+  } else if formula is :power(base, exponent) and has_value(formula, at) {
+    dual.power_is_nonzero(value(base, at), value(exponent, at).value.top)
   }
 }
 

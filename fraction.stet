@@ -113,10 +113,19 @@ pub fn Fraction.compare(self, other: Fraction) -> Int {
 }
 
 pub fn Fraction.is_zero(self) -> Bool { @numerator.is_zero() }
-pub fn Fraction.is_negative(self) -> Bool { @numerator.negative }
-pub fn Fraction.is_positive(self) -> Bool { not @is_negative() and not @is_zero() }
+pub fn Fraction.is_negative(self) -> Bool { @numerator.sign() < 0 }
+pub fn Fraction.is_positive(self) -> Bool { @numerator.sign() > 0 }
 pub fn Fraction.is_whole(self) -> Bool { @denominator.to_int() == 1 }
 pub fn Fraction.is_even(self) -> Bool { @is_whole() and not @numerator.magnitude.is_odd() }
+
+// This is the opposite of `is_whole`, but doesn't rely on lowest terms, which aren't proved.
+pub fn Fraction.has_remainder(self) -> Bool {
+  claim result == (@top() % @bottom() != 0)
+
+  not @is_whole()
+    and @numerator.div_rem_floor(@denominator) is some(division)
+    and not division.remainder.is_zero()
+}
 
 // Returns none unless it's a whole number that fits.
 pub fn Fraction.to_int(self) -> Int? {

@@ -208,6 +208,16 @@ pub proof fn product_is_raised(items: [Dual], powers: [Dual], n: Int) {
   }
 }
 
+pub proof fn product_is_nonzero(items: [Dual]) {
+  decreases items.size
+  claim if every item in items { item.is_nonzero() } { fold(:multiply, items).is_nonzero() }
+
+  if items.last() is some(last) {
+    product_is_nonzero(items[..items.size - 1])
+    dual.product_is_nonzero(fold(:multiply, items[..items.size - 1]), last)
+  }
+}
+
 pub proof fn short_lists(parts: [Expression], at: Point) {
   about values(parts, at)
   claim if parts.size == 0 {
