@@ -58,9 +58,19 @@ pub fn integrate(formula: Expression, variable: Str, max_steps: Size = default_m
   claim if succeeds { search.Search.try_methods.calls.size <= result.steps_used }
   claim if succeeds { result.derivation.derives(simplify(formula), variable) }
   claim if succeeds { result.formula == result.derivation.result }
+  claim if succeeds and result.derivation.uses_only_algebra() {
+    every at: meaning.Point {
+      if at.variable == variable
+          and meaning.has_value(formula, at)
+          and condition.all_hold(result.conditions, at) {
+        meaning.is_slope(formula, result.formula, at)
+      }
+    }
+  }
+
   claim if succeeds {
-    every condition: Condition {
-      result.conditions.has(condition) == result.derivation.states(condition)
+    every stated: Condition {
+      result.conditions.has(stated) == result.derivation.states(stated)
     }
   }
 

@@ -56,6 +56,8 @@ pub fn solve_for_integral(take step: Derivation) -> Derivation? {
     solved.derives(step.integrand, step.variable)
   }
 
+  claim if result is some(solved) and solved.uses_only_algebra() { solved == step }
+
   own = Expression.integral(step.integrand, step.variable)
   if not step.result.marks().has(own) { return step }
 

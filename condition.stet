@@ -30,7 +30,7 @@ pub spec fn all_hold(conditions: [Condition], at: Point) -> Bool {
   every condition in conditions { holds(condition, at) }
 }
 
-spec fn holds(condition: Condition, at: Point) -> Bool {
+pub spec fn holds(condition: Condition, at: Point) -> Bool {
   match condition {
     :nonzero(formula) => has_value(formula, at) and value(formula, at).is_nonzero()
     :positive(formula) => has_value(formula, at) and value(formula, at).value.top > 0

@@ -1,6 +1,7 @@
 // The tree of rules that led to an answer.
 
 import ./condition { Condition }
+import ./exact/meaning { Point }
 import ./expression { Expression, Function }
 
 // In these, u stands for a*x + b.
@@ -132,6 +133,34 @@ spec fn is_call(formula: Expression, function: Function, times: Int) -> Bool {
 // Whether this step, or any below it, states the condition.
 pub spec fn Derivation.states(self, condition: Condition) -> Bool {
   @conditions.has(condition) or any step in @steps { step.states(condition) }
+}
+
+pub spec fn conditions_hold(step: Derivation, at: Point) -> Bool {
+  every stated: Condition {
+    if step.states(stated) { condition.holds(stated, at) }
+  }
+}
+
+// Whether it only splits sums, moves constants, multiplies out and uses the power rule.
+pub spec fn Derivation.uses_only_algebra(self) -> Bool {
+  @rule is :constant | :sum | :constant_factor(_) | :multiply_out | :lookup(:power)
+    and every step in @steps { step.uses_only_algebra() }
+}
+
+// Whether the result's slope is exactly the integrand, wherever that has a value and the conditions
+// hold.
+pub spec fn Derivation.is_exact(self) -> Bool {
+  every at: Point {
+    if at.variable == @variable
+        and meaning.has_value(@integrand, at)
+        and conditions_hold(self, at) {
+      meaning.is_slope(@integrand, @result, at)
+    }
+  }
+}
+
+pub spec fn Derivation.is_exact_if_algebraic(self) -> Bool {
+  if @uses_only_algebra() { @is_exact() }
 }
 
 // Returns the conditions of this step and of those below it, without repeats.

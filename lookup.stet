@@ -1,11 +1,16 @@
 // The table of integrals. Each entry takes any linear argument, a*x + b.
 
+part proofs/lookup
+
 import ./algebra {
   base_of, call, exponent_of, minus_one, negative, one, power, product, quotient, sum,
 }
 import ./condition { Condition }
 import ./derivation { Derivation, Entry }
 import ./derivative { linear_slope }
+import ./exact/dual { Dual }
+import ./exact/meaning { Point, has_value, value }
+import ./exact/ratio
 import ./expression { Expression, Function }
 
 // The antiderivative is `numerator / divisor`, and the divisor is a constant.
@@ -19,18 +24,19 @@ data Found {
 // Takes a simplified integrand with no constant factor.
 pub fn integrate(integrand: Expression, variable: Str) -> Derivation? {
   claim if result is some(step) { step.derives(integrand, variable) }
+  claim if result is some(step) { step.is_exact_if_algebraic() }
 
   found = try (as_exponential(integrand, variable)
     else as_power(integrand, variable)
     else as_function(integrand, variable))
 
-  Derivation {
-    rule: :lookup(found.entry),
-    integrand,
-    variable,
-    result: algebra.distribute(power(found.divisor, minus_one), found.numerator),
-    conditions: Set.of(found.conditions + (try condition.to_divide_by(found.divisor))).keys(),
-  }
+  to_divide = try condition.to_divide_by(found.divisor)
+  spec (entry, needed) = (found, to_divide)
+  result = algebra.distribute(power(found.divisor, minus_one), found.numerator)
+  conditions = Set.of(found.conditions + to_divide).keys()
+  step = Derivation { rule: :lookup(found.entry), integrand, variable, result, conditions }
+  proof divisor_cancels(entry, needed, step)
+  step
 }
 
 // A product such as 2^x*exp(3*x) grows at the sum of its factors' rates.
@@ -51,6 +57,10 @@ fn as_exponential(integrand: Expression, variable: Str) -> Found? {
 }
 
 fn as_power(integrand: Expression, variable: Str) -> Found? {
+  claim if result is some(found) and found.entry == :power {
+    is_antiderivative(found, integrand, variable)
+  }
+
   base = base_of(integrand)
   exponent = exponent_of(integrand)
   if exponent.mentions(variable) { return none }
@@ -60,6 +70,7 @@ fn as_power(integrand: Expression, variable: Str) -> Found? {
     return Found { entry: :reciprocal, numerator: call(:ln_abs, base), divisor: slope }
   }
 
+  proof power_rule(integrand)
   raised = sum([exponent, one])
   Found { entry: :power, numerator: power(base, raised), divisor: product([slope, raised]) }
 }

@@ -1,11 +1,16 @@
 // Chooses the rules for an integrand, and puts their results together.
 
+part proofs/search
+
 import ./algebra { distribute, product, sum }
 import ./budget { Budget }
 import ./by_parts
 import ./corners
 import ./derivative
 import ./derivation { Derivation, Reason, Rule }
+import ./exact/dual
+import ./exact/meaning { Point, has_value, have_values, is_slope, sum_of, value }
+import ./exact/ratio
 import ./expansion
 import ./expression { Expression }
 import ./lookup
@@ -56,38 +61,23 @@ pub fn Search.new(max_steps: Size, take input_names: Set<Text>) -> Search {
   Search { budget: Budget.new(max_steps), pending: [], input_names }
 }
 
+spec fn answers(step: Derivation, integrand: Expression, variable: Str) -> Bool {
+  step.derives(integrand, variable) and step.is_exact_if_algebraic()
+}
+
 // Takes a simplified integrand.
 // allow(may-not-terminate): rules nest at most `max_pending` deep, and all else shrinks the tree.
 pub fn Search.solve(edit self, integrand: Expression, variable: Str) -> Derivation {
   // Only a polynomial's work is left out of the count.
   claim never uses Budget.new except [Search.solve_multiplied_out]
-  claim if succeeds { result.derives(integrand, variable) }
+  claim if succeeds { answers(result, integrand, variable) }
 
-  if not integrand.mentions(variable) {
-    result = product([integrand, :symbol(variable)])
-    return Derivation { rule: :constant, integrand, variable, result }
-  }
+  if not integrand.mentions(variable) { return of_constant(integrand, variable) }
+  if integrand is :sum(_) { return @solve_sum(integrand, variable) }
 
-  if integrand is :sum(terms) {
-    // Small terms go first, so that they aren't left without steps by a large and hopeless one.
-    var steps = List<Derivation>()
-    by_size = terms.sorted_by(term => term.size())
-    for at, term in by_size {
-      invariant steps.map(step => step.integrand) == by_size[..at]
-      invariant every step in steps { step.variable == variable and step.is_well_formed() }
-
-      steps.push(@solve(term, variable))
-    }
-
-    result = sum(steps.map(step => step.result))
-    return Derivation { rule: :sum, integrand, variable, result, steps }
-  }
-
-  (factor, rest) = algebra.partition_factors(integrand, each => not each.mentions(variable))
+  (factor, rest) = split_constant(integrand, variable)
   if factor != algebra.one {
-    step = @solve(rest, variable)
-    result = distribute(factor, step.result)
-    return Derivation { rule: :constant_factor(factor), integrand, variable, result, steps: [step] }
+    return scaled(integrand, variable, factor, @solve(rest, variable))
   }
 
   // A polynomial that a rule has made is charged for like anything else, or ln(x)*(x^2 + 1)^99999
@@ -104,10 +94,73 @@ pub fn Search.solve(edit self, integrand: Expression, variable: Str) -> Derivati
   step
 }
 
+fn of_constant(integrand: Expression, variable: Str) -> Derivation {
+  proved require not meaning.depends_on(integrand, variable)
+  claim answers(result, integrand, variable)
+
+  proof constant_rule(integrand, variable)
+  Derivation {
+    rule: :constant,
+    integrand,
+    variable,
+    result: product([integrand, :symbol(variable)]),
+  }
+}
+
+fn Search.solve_sum(edit self, integrand: Expression, variable: Str) -> Derivation {
+  proved require integrand is :sum(_)
+  claim if succeeds { answers(result, integrand, variable) }
+
+  // Small terms go first, so that they aren't left without steps by a large and hopeless one.
+  :sum(terms) = integrand else panic("it's a sum")
+  by_size = terms.sorted_by(term => term.size())
+  var steps = List<Derivation>()
+  for at, term in by_size {
+    invariant steps.map(step => step.integrand) == by_size[..at]
+    invariant every step in steps {
+      step.variable == variable and step.is_well_formed() and step.is_exact_if_algebraic()
+    }
+
+    steps.push(@solve(term, variable))
+  }
+
+  result = sum(steps.map(step => step.result))
+  total = Derivation { rule: :sum, integrand, variable, result, steps }
+  proof sum_rule(total, terms)
+  total
+}
+
+// Returns the factors that don't mention the variable, and the rest.
+fn split_constant(integrand: Expression, variable: Str) -> (Expression, Expression) {
+  claim is_constant_times(result.0, result.1, integrand, variable)
+
+  factors = algebra.factors_of(integrand)
+  spec all = factors
+  (constants, others) = algebra.partition(factors, factor => not factor.mentions(variable))
+  proof meaning.product_splits(all, constants, others)
+  proof constants_multiply(constants, variable)
+  (product(constants), product(others))
+}
+
+fn scaled(
+  integrand: Expression,
+  variable: Str,
+  factor: Expression,
+  take step: Derivation,
+) -> Derivation {
+  proved require answers(step, step.integrand, variable)
+  proved require is_constant_times(factor, step.integrand, integrand, variable)
+  claim answers(result, integrand, variable)
+
+  proof constant_factor_rule(factor, step)
+  result = distribute(factor, step.result)
+  Derivation { rule: :constant_factor(factor), integrand, variable, result, steps: [step] }
+}
+
 // This takes none of the budget, and states no conditions.
 fn Search.solve_polynomial(edit self, integrand: Expression, variable: Str) -> Derivation {
   proved require @pending.is_empty()
-  claim if succeeds { result.derives(integrand, variable) }
+  claim if succeeds { answers(result, integrand, variable) }
 
   if lookup.integrate(integrand, variable) is some(step) and step.conditions.is_empty() {
     return step
@@ -141,7 +194,7 @@ fn Search.polynomial_substitution(self, integrand: Expression, variable: Str) ->
 
 fn Search.solve_multiplied_out(edit self, integrand: Expression, variable: Str) -> Derivation {
   proved require @pending.is_empty()
-  claim if succeeds { result.derives(integrand, variable) }
+  claim if succeeds { answers(result, integrand, variable) }
 
   var unlimited = Budget.new(Size.max_items())
   expanded = expansion.multiply_out(integrand, variable, edit unlimited) else fail TooLarge {}
@@ -156,14 +209,15 @@ fn Search.solve_rewritten(
   variable: Str,
 ) -> Derivation {
   proved require rule is :multiply_out | :pythagoras | :product_to_sum
-  claim if succeeds { result.derives(integrand, variable) }
+  proved require if rule is :multiply_out { meaning.keeps_value(integrand, rewritten) }
+  claim if succeeds { answers(result, integrand, variable) }
 
   step = @solve(rewritten, variable)
   Derivation { rule, integrand, variable, result: step.result, steps: [step] }
 }
 
 fn Search.search(edit self, integrand: Expression, variable: Str) -> Derivation {
-  claim if succeeds { result.derives(integrand, variable) }
+  claim if succeeds { answers(result, integrand, variable) }
 
   // The rules would take a mark that came with the input for one of their own.
   if not integrand.marks().is_empty() { return unsolved(integrand, variable, :no_rule) }
@@ -206,7 +260,7 @@ type Method = substitution | pythagoras | product_to_sum | by_parts | multiply_o
 
 // Returns the first derivation that leaves nothing unsolved, or else one that solves some terms.
 fn Search.try_methods(edit self, integrand: Expression, variable: Str) -> Derivation? {
-  claim if succeeds and result is some(step) { step.derives(integrand, variable) }
+  claim if succeeds and result is some(step) { answers(step, integrand, variable) }
 
   var partial: Derivation? = none
   for method in Method.all {
@@ -253,7 +307,7 @@ fn Search.pay_for(edit self, formula: Expression) -> Bool {
 
 // Tries the substitutions that make the integrand easier, starting with the one that does so most.
 fn Search.by_substitution(edit self, integrand: Expression, variable: Str) -> Derivation? {
-  claim if succeeds and result is some(step) { step.derives(integrand, variable) }
+  claim if succeeds and result is some(step) { answers(step, integrand, variable) }
 
   for change in @easier_substitutions(integrand, variable) {
     step = @solve(change.integrand, change.variable)
@@ -321,21 +375,21 @@ fn substituted(
 }
 
 fn Search.by_pythagoras(edit self, integrand: Expression, variable: Str) -> Derivation? {
-  claim if succeeds and result is some(step) { step.derives(integrand, variable) }
+  claim if succeeds and result is some(step) { answers(step, integrand, variable) }
 
   rewritten = try trigonometry.by_pythagoras(integrand)
   @solve_rewritten(:pythagoras, integrand, rewritten, variable)
 }
 
 fn Search.by_product_to_sum(edit self, integrand: Expression, variable: Str) -> Derivation? {
-  claim if succeeds and result is some(step) { step.derives(integrand, variable) }
+  claim if succeeds and result is some(step) { answers(step, integrand, variable) }
 
   rewritten = try trigonometry.product_to_sum(integrand, edit @budget)
   @solve_rewritten(:product_to_sum, integrand, rewritten, variable)
 }
 
 fn Search.by_parts(edit self, integrand: Expression, variable: Str) -> Derivation? {
-  claim if succeeds and result is some(step) { step.derives(integrand, variable) }
+  claim if succeeds and result is some(step) { answers(step, integrand, variable) }
 
   split = try by_parts.choose(integrand, variable)
   first = @solve(split.dv, variable)
@@ -357,7 +411,7 @@ fn Search.by_parts(edit self, integrand: Expression, variable: Str) -> Derivatio
 }
 
 fn Search.by_multiplying_out(edit self, integrand: Expression, variable: Str) -> Derivation? {
-  claim if succeeds and result is some(step) { step.derives(integrand, variable) }
+  claim if succeeds and result is some(step) { answers(step, integrand, variable) }
 
   if not expansion.has_sum(integrand, variable) { return none }
 

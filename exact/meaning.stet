@@ -7,14 +7,14 @@ import ../fraction { Fraction }
 import ./dual { Dual, constant, whole }
 import ./ratio { Ratio, integer }
 
-// It gives each symbol a value. Slopes are with respect to the variable.
+// It gives each symbol a value, which is 0 if it's not listed. Slopes are with respect to the
+// variable.
 pub spec data Point { variable: Text, values: SpecMap<Text, Ratio> }
 
 // This is false of a division by 0, and of anything with a root, a function or a mark in it.
 pub spec fn has_value(formula: Expression, at: Point) -> Bool {
   match formula {
-    :number(_) => true
-    :symbol(name) => at.values.has(name)
+    :number(_) | :symbol(_) => true
     :sum(parts) | :product(parts) => every part in parts { has_value(part, at) }
     :power(base, exponent) => {
       has_value(base, at)
@@ -76,6 +76,27 @@ pub spec fn Operation.apply(self, a: Dual, b: Dual) -> Dual {
 pub spec fn fold(operation: Operation, items: [Dual]) -> Dual {
   last = items.last() else return whole(if operation == :add { 0 } else { 1 })
   operation.apply(fold(operation, items[..items.size - 1]), last)
+}
+
+// These definitions mean what they should: at x = 3, x^2 + 2 is 11, and its slope is 6.
+pub proof fn worked_example(two: Fraction, at: Point) {
+  require two.top() == 2, two.bottom() == 1, at.variable == "x", at.values.get("x") == integer(3)
+
+  spec formula = Expression.sum([:power(:symbol("x"), :number(two)), :number(two)])
+  claim has_value(formula, at)
+    and value(formula, at) == Dual { value: integer(11), slope: integer(6) }
+
+  x = Dual { value: integer(3), slope: integer(1) }
+  number_is_plain(two)
+  dual.plain_powers(x, 0)
+  dual.unfolds(x, x)
+  dual.unfolds(x.times(x), whole(2))
+  ratio.integers_agree(3, 3)
+  ratio.integers_agree(3, 1)
+  ratio.integers_agree(1, 3)
+  ratio.integers_agree(9, 2)
+  ratio.integers_agree(6, 0)
+  short_lists([:power(:symbol("x"), :number(two)), :number(two)], at)
 }
 
 // These are short forms for claims.
@@ -240,9 +261,12 @@ pub proof fn short_lists(parts: [Expression], at: Point) {
 pub proof fn lists_reorder(a: [Expression], b: [Expression]) {
   require is_permutation(a, b)
   claim every at: Point {
-    product_of(a, at) == product_of(b, at) and have_values(a, at) == have_values(b, at)
+    have_values(a, at) == have_values(b, at)
+      and sum_of(a, at) == sum_of(b, at)
+      and product_of(a, at) == product_of(b, at)
   } by {
     permutation_map(a, b, part => value(part, at))
+    fold_ignores_order(:add, values(a, at), values(b, at))
     fold_ignores_order(:multiply, values(a, at), values(b, at))
   }
 }
