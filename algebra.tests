@@ -20,6 +20,8 @@ test simplified {
   "2^(10^30)*(-1)^(10^30 + 1)"        => "-2^1000000000000000000000000000000"
 }
 
+expect simplify(parse("2^32768")) is :number(_) and simplify(parse("2^65537")) is :power(_, _)
+expect simplified("integral(a, y) + integral(a, x)") == "integral(a, x) + integral(a, y)"
 expect simplify(:sum([])) == zero and simplify(:product([])) == one
 
 test "simplifying keeps every value, and once is enough" (seed: u64) {

@@ -83,6 +83,10 @@ test integrated {
   "exp((a^2 + 1)*x)"      => "exp(x*(a^2 + 1))/(a^2 + 1)"
   "(1/2)^x"               => "(1/2)^x/ln(1/2)"
   "cos(sin(1)*x)"         => "sin(x*sin(1))/sin(1)"
+  "cos(sin(a)*x)"         => "sin(x*sin(a))/sin(a), if sin(a) != 0"
+  "cos(a^3*x)"            => "sin(a^3*x)/a^3, if a != 0"
+  "(a^2)^x"               => "(a^2)^x/ln(a^2), if a^2 > 0 and a^2 - 1 != 0"
+  "a^x*cos(a^x)"          => "sin(a^x)/ln(a), if a > 0 and a - 1 != 0"
 }
 
 // What defeats the rules is marked, and the rest is still integrated.
@@ -287,6 +291,17 @@ test "a chain of rules ends before the stack does, whatever the budget" {
   expect answer.derivation.rule == :unsolved(:too_deep)
 }
 
+test "the limits are where NOTES.md and README.md put them" {
+  expect derivation_of("x*(x + 1)^20").rule == :multiply_out
+  expect derivation_of("x*(x + 1)^21").rule is :substitution(_, _)
+  expect derivation_of("x^501*exp(x)").rule == :unsolved(:too_deep)
+  expect default_max_steps == 2_000
+}
+
+test "a dead end in one term isn't held against the next" {
+  expect steps_used("exp(x^2) + a*exp(x^2)") == 2 * steps_used("exp(x^2)")
+}
+
 test "a dead end is only explored once" {
   answer = integrate(parse("x/sin(x)"), "x")
   expect answer.derivation.rule == :unsolved(:no_rule) and answer.steps_used < 300
@@ -307,6 +322,8 @@ test "a new variable isn't one of the caller's names" {
   answer = integrate(parse("u*cos(u^2 + w)"), "u")
   expect "{answer}" == "sin(u^2 + w)/2" and "{answer.derivation.rule}" == "substitute u2 = u^2 + w"
 }
+
+expect "{integrate(parse("x*(x^2 + 1)^u"), "x")}" == "(x^2 + 1)^(u + 1)/(2*(u + 1)), if u + 1 != 0"
 
 test "substitutions that only shuffle the integrand don't use up the budget" {
   answer = integrate(parse(each("exp(x)/(x + 1)", "1/(x*(x + 1)*(x + 2))", "exp(x)*sin(1/x)")), "x")
@@ -332,6 +349,19 @@ test "an answer lists what it left unsolved" {
   expect not answer.is_complete()
     and answer.unsolved() == [parse("integral(sin(t)/t, t)")].map(simplify)
   expect integrate(parse("sin(t)/t"), "x").is_complete()
+}
+
+test "a mark is listed once, wherever it stands" {
+  mark = simplify(parse("integral(exp(y^2), y)"))
+  formula = parse(each("sin({mark})", "2^{mark}", "{mark}^2", "a*exp(y^2) + b*exp(y^2)"))
+  variable = if formula.mentions("a") { "y" } else { "x" }
+  answer = integrate(formula, variable)
+  expect answer.unsolved() == [mark] and not answer.is_complete()
+}
+
+test "no rule is tried on an integrand that came with a mark" {
+  answer = integrate(parse("ln(x)*integral(exp(x^2), x)"), "x")
+  expect answer.derivation.rule == :unsolved(:no_rule) and answer.steps_used == 0
 }
 
 test "a condition can be tested at a point" {

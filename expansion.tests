@@ -16,3 +16,11 @@ expect steps_to_multiply_out("(x^2 + x + 2)*(x + 1)") == 1 * 3 + 3 * 2
 // These are the powers of the first term, the powers of the rest, and the products of the two.
 expect steps_to_multiply_out("(x + 1)^3") == 3 + 3 + 4
 expect steps_to_multiply_out("(x^2 + x + 1)^2") == 2 + (2 + 4) + (1 + 2 + 3)
+
+test "a power of 1,000,000 is the highest that's attempted" {
+  for (exponent, refusals) in [(1_000_000, 1), (1_000_001, 0)] {
+    var empty = Budget.new(0)
+    expect multiply_out(algebra.simplify(parse("(x + 1)^{exponent}")), "x", edit empty) is none
+    expect empty.refusals == refusals
+  }
+}

@@ -29,6 +29,7 @@ expect parse(each("2x", "(x", "x)", "ln|x", "x^", "integral(x, 1)", "é")) fails
   ..,
 }
 
+expect refusal("(".repeat(2_400) + "x" + ")".repeat(2_400)) == "accepted"
 expect refusal("(".repeat(100_000)).ends_with("the formula is nested too deeply")
 
 test "any text is read or refused" (text: Text) {

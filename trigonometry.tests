@@ -14,3 +14,6 @@ fn steps_to_make_sum(text: Str) -> Int {
 expect steps_to_make_sum("sin(x)^2") == 1 + 1
 expect steps_to_make_sum("cos(x)^5") == 1 + 1 + 2 + 2 + 3
 expect steps_to_make_sum("sin(x)*sin(3*x)*sin(9*x)*cos(27*x)") == 1 + 1 + 2 + 4
+
+// The root of 1 - cos(x)^2 would lose the sine's sign.
+expect by_pythagoras(algebra.simplify(parse("sin(x)^3/cos(x)^2"))) is none
