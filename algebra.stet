@@ -46,13 +46,7 @@ fn simplify_each(parts: [Expression]) -> List<Expression> {
   }
 
   var simple = List<Expression>()
-  for done, part in parts {
-    invariant simple.size == done
-    invariant every index in 0..done { meaning.keeps_value(parts[index], simple[index]) }
-
-    simple.push(simplify(part))
-  }
-
+  for part in parts { simple.push(simplify(part)) }
   simple
 }
 
@@ -109,7 +103,6 @@ pub fn partition(
   var passed = List<Expression>(), others = List<Expression>()
   for done, factor in take factors {
     invariant is_permutation(passed + others, (old factors)[..done])
-    invariant every each in passed { passes(each) }
 
     if passes(factor) { passed.push(factor) } else { others.push(factor) }
   }
@@ -279,11 +272,7 @@ pub fn distribute(factor: Expression, formula: Expression) -> Expression {
 
   terms = terms_of(formula)
   var scaled = List<Expression>()
-  for done, term in terms {
-    invariant are_scaled(factor, terms[..done], scaled)
-
-    scaled.push(product([factor, term]))
-  }
+  for term in terms { scaled.push(product([factor, term])) }
 
   proof terms_are_scaled(factor, terms, scaled)
   sum(scaled)
@@ -292,8 +281,6 @@ pub fn distribute(factor: Expression, formula: Expression) -> Expression {
 pub fn negative(formula: Expression) -> Expression {
   claim every at: Point {
     if has_value(formula, at) { equals(result, at, dual.whole(-1).times(value(formula, at))) }
-  } by {
-    constants_have_values(at)
   }
 
   distribute(minus_one, formula)
@@ -381,6 +368,7 @@ fn merged(factors: [Expression]) -> List<Expression> {
 
   var kept = List<Expression>()
   for done, factor in factors {
+    // The factors that are kept have the product of those that are done.
     invariant every at: Point {
       if have_values(factors, at) {
         have_values(kept, at) and product_of(kept, at) == product_of(factors[..done], at)
@@ -462,11 +450,7 @@ fn power_of_product(factors: [Expression], exponent: Expression) -> Expression {
   }
 
   var powers = List<Expression>()
-  for done, factor in factors {
-    invariant are_raised(factors[..done], exponent, powers)
-
-    powers.push(power(copy factor, copy exponent))
-  }
+  for factor in factors { powers.push(power(copy factor, copy exponent)) }
 
   proof factors_are_raised(factors, exponent, powers)
   product(powers)

@@ -100,7 +100,6 @@ fn of_product(factors: [Expression], variable: Str) -> Expression {
     }
   }
 
-  proof product_rule_starts(factors)
   var terms = List<Expression>()
   for done, factor in factors {
     invariant every at: Point {

@@ -73,7 +73,6 @@ pub fn multiply_out(formula: Expression, variable: Str, edit budget: Budget) -> 
           }
         }
 
-        proof meaning.takes_next(terms, done)
         total.add(try multiply_out(term, variable, edit budget))
       }
 
@@ -152,15 +151,6 @@ fn add_multiples(edit total: RunningSum, factor: Expression, terms: [Expression]
   claim if succeeds { product_of_terms.calls.size == terms.size }
 
   for done, term in terms {
-    invariant product_of_terms.calls.size == done
-    invariant every at: Point {
-      if (old total).has_value(at) and has_value(factor, at) and have_values(terms, at) {
-        total.has_value(at)
-          and total.value(at)
-            == (old total).value(at).plus(value(factor, at).times(sum_of(terms[..done], at)))
-      }
-    }
-
     proof next_term_distributes(terms, done, factor)
     total.add(product_of_terms(factor, term))
   }
@@ -224,17 +214,8 @@ fn powers_up_to(term: Expression, highest: Size) -> List<Expression> {
   claim result.size == highest + 1 and every n in 0..=highest { is_power(result[n], term, n) }
   claim if succeeds { product_of_terms.calls.size == highest }
 
-  proof one_is_a_power(term)
   var powers: List<Expression> = [one]
-  for done in 0..highest {
-    invariant product_of_terms.calls.size == done
-    invariant powers.size == done + 1 and every n in 0..=done { is_power(powers[n], term, n) }
-
-    next = product_of_terms(powers[done], term)
-    prove is_power(next, term, done + 1)
-    powers.push(next)
-  }
-
+  for done in 0..highest { powers.push(product_of_terms(powers[done], term)) }
   powers
 }
 

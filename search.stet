@@ -117,9 +117,6 @@ fn Search.solve_sum(edit self, integrand: Expression, variable: Str) -> Derivati
   var steps = List<Derivation>()
   for at, term in by_size {
     invariant steps.map(step => step.integrand) == by_size[..at]
-    invariant every step in steps {
-      step.variable == variable and step.is_well_formed() and step.is_exact_if_algebraic()
-    }
 
     steps.push(@solve(term, variable))
   }
@@ -330,8 +327,6 @@ fn Search.easier_substitutions(
   difficulty = substitution.difficulty(integrand, variable)
   var changes = List<Substitution>()
   for inner in substitution.candidates(integrand, variable) {
-    invariant substitution.attempt.calls.size <= @budget.used - old @budget.used
-
     if not @pay_for(integrand) { break }
 
     change = substitution.attempt(integrand, variable, inner, new_variable) else continue

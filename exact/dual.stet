@@ -73,10 +73,6 @@ pub proof fn product_regroups(a: Dual, b: Dual, c: Dual) {
   about a.times(b).times(c)
   claim a.times(b).times(c) == a.times(b.times(c))
 
-  unfolds(a, b)
-  unfolds(b, c)
-  unfolds(a.times(b), c)
-  unfolds(a, b.times(c))
   ratio.product_regroups(a.value, b.value, c.value)
   ratio.product_regroups(a.slope, b.value, c.value)
   ratio.product_regroups(a.value, b.slope, c.value)
@@ -94,11 +90,6 @@ pub proof fn distributes(a: Dual, b: Dual, c: Dual) {
   claim a.times(b.plus(c)) == a.times(b).plus(a.times(c))
   claim b.plus(c).times(a) == b.times(a).plus(c.times(a))
 
-  unfolds(a, b)
-  unfolds(a, c)
-  unfolds(b, c)
-  unfolds(a, b.plus(c))
-  unfolds(a.times(b), a.times(c))
   ratio.distributes(a.value, b.value, c.value)
   ratio.distributes(a.slope, b.value, c.value)
   ratio.distributes(a.value, b.slope, c.slope)
@@ -109,8 +100,6 @@ pub proof fn distributes(a: Dual, b: Dual, c: Dual) {
     a.value.times(c.slope),
   )
   commutes(a, b)
-  commutes(a, c)
-  commutes(a, b.plus(c))
 }
 
 pub proof fn zero_adds_nothing(a: Dual, b: Dual) {
@@ -131,7 +120,6 @@ pub proof fn zero_and_one_multiply(a: Dual, b: Dual) {
   claim if b == whole(1) { a.times(b) == a }
   claim if a == whole(0) or b == whole(0) { a.times(b) == whole(0) }
 
-  unfolds(a, b)
   ratio.has_identities(a.value)
   ratio.has_identities(a.slope)
   ratio.has_identities(b.value)
@@ -142,10 +130,8 @@ pub proof fn constants_agree(a: Ratio, b: Ratio) {
   claim constant(a).plus(constant(b)) == constant(a.plus(b))
   claim constant(a).times(constant(b)) == constant(a.times(b))
 
-  unfolds(constant(a), constant(b))
   ratio.has_identities(a)
   ratio.has_identities(b)
-  ratio.has_identities(integer(0))
 }
 
 pub proof fn wholes_agree(m: Int, n: Int) {
@@ -158,7 +144,6 @@ pub proof fn wholes_agree(m: Int, n: Int) {
 pub proof fn product_is_nonzero(a: Dual, b: Dual) {
   claim a.times(b).is_nonzero() == (a.is_nonzero() and b.is_nonzero())
 
-  unfolds(a, b)
   ratio.signs_combine(a.value, b.value)
 }
 
@@ -169,36 +154,28 @@ pub proof fn inverse_cancels(a: Dual) {
 
   value = a.value.inverse()
   falling = a.slope.times(integer(-1))
-  unfold a.inverse()
-  unfolds(a, a.inverse())
   ratio.inverse_cancels(a.value)
   ratio.product_regroups(a.value, value, value.times(falling))
   ratio.has_identities(value.times(falling))
-  ratio.commutes(a.slope, value)
   ratio.distributes(value, a.slope, falling)
   ratio.distributes(a.slope, integer(1), integer(-1))
   ratio.integers_agree(1, -1)
   ratio.has_identities(a.slope)
   ratio.has_identities(value)
-  commutes(a, a.inverse())
-  product_is_nonzero(a, a.inverse())
 }
 
 pub proof fn product_interchanges(a: Dual, b: Dual, c: Dual, d: Dual) {
   claim a.times(b).times(c.times(d)) == a.times(c).times(b.times(d))
 
-  product_regroups(a, b, c.times(d))
   product_regroups(b, c, d)
   commutes(b, c)
   product_regroups(c, b, d)
-  product_regroups(a, c, b.times(d))
 }
 
 pub proof fn inverse_is_unique(a: Dual, b: Dual, c: Dual) {
   require a.times(b) == whole(1), a.times(c) == whole(1)
   claim b == c
 
-  commutes(a, b)
   product_regroups(b, a, c)
 }
 
@@ -208,10 +185,7 @@ pub proof fn one_more_factor(a: Dual, n: Int) {
   require a.can_raise(n)
   claim a.raised(n + 1) == a.raised(n).times(a)
 
-  if n < 0 {
-    inverse_cancels(a)
-    product_regroups(a.raised(n + 1), a.inverse(), a)
-  }
+  if n < 0 { inverse_cancels(a) }
 }
 
 pub proof fn exponents_add(a: Dual, m: Int, n: Int) {
@@ -222,10 +196,8 @@ pub proof fn exponents_add(a: Dual, m: Int, n: Int) {
   if n > 0 {
     exponents_add(a, m, n - 1)
     one_more_factor(a, m + n - 1)
-    product_regroups(a.raised(m), a.raised(n - 1), a)
   } else if n < 0 {
     exponents_add(a, m, n + 1)
-    one_more_factor(a, m + n)
     inverse_cancels(a)
     product_regroups(a.raised(m), a.raised(n + 1), a.inverse())
     product_regroups(a.raised(m + n), a, a.inverse())
@@ -243,7 +215,6 @@ pub proof fn power_is_nonzero(a: Dual, n: Int) {
   } else if n < 0 {
     power_is_nonzero(a, n + 1)
     inverse_cancels(a)
-    product_is_nonzero(a.raised(n + 1), a.inverse())
   }
 }
 
@@ -276,13 +247,11 @@ pub proof fn exponents_multiply(a: Dual, m: Int, n: Int) {
   power_is_nonzero(a, m)
   if n > 0 {
     exponents_multiply(a, m, n - 1)
-    exponents_add(a, m * (n - 1), m)
   } else if n < 0 {
     exponents_multiply(a, m, n + 1)
     inverse_cancels(a.raised(m))
     exponents_add(a, m, -m)
     inverse_is_unique(a.raised(m), a.raised(m).inverse(), a.raised(-m))
-    exponents_add(a, m * (n + 1), -m)
   }
 }
 
@@ -305,13 +274,7 @@ pub proof fn powers_of_minus_one(n: Int) {
   claim whole(-1).raised(n) == whole(if n % 2 == 0 { 1 } else { -1 })
 
   wholes_agree(-1, -1)
-  plain_powers(whole(-1), n / 2)
-  one_more_factor(whole(-1), 1)
-  exponents_multiply(whole(-1), 2, n / 2)
-  one_more_factor(whole(-1), n - 1)
   one_more_factor(whole(-1), n)
-  plain_powers(whole(-1), (n - 1) / 2)
-  exponents_multiply(whole(-1), 2, (n - 1) / 2)
 }
 
 // Slopes.
@@ -327,9 +290,7 @@ pub proof fn constants_stay_constant(a: Dual, b: Dual) {
 pub proof fn constant_scales_slope(factor: Dual, a: Dual) {
   claim if factor.is_constant() { factor.times(a).slope == factor.value.times(a.slope) }
 
-  unfolds(factor, a)
   ratio.has_identities(a.value)
-  ratio.has_identities(factor.value.times(a.slope))
 }
 
 pub proof fn power_of_constant(a: Dual, n: Int) {
@@ -362,7 +323,6 @@ pub proof fn power_rule(a: Dual, n: Int) {
     power_rule(a, n + 1)
     power_slope_grows(a, n)
     one_more_factor(a, n)
-    unfolds(a.raised(n), a)
     ratio.cancels(a.raised(n).slope, power_slope(a, n), a.value, a.raised(n).value.times(a.slope))
   }
 }

@@ -89,14 +89,10 @@ pub proof fn worked_example(two: Fraction, at: Point) {
   x = Dual { value: integer(3), slope: integer(1) }
   number_is_plain(two)
   dual.plain_powers(x, 0)
-  dual.unfolds(x, x)
-  dual.unfolds(x.times(x), whole(2))
   ratio.integers_agree(3, 3)
-  ratio.integers_agree(3, 1)
   ratio.integers_agree(1, 3)
   ratio.integers_agree(9, 2)
   ratio.integers_agree(6, 0)
-  short_lists([:power(:symbol("x"), :number(two)), :number(two)], at)
 }
 
 // These are short forms for claims.
@@ -143,9 +139,6 @@ pub proof fn fold_joins(operation: Operation, a: [Dual], b: [Dual]) {
   if b.last() is some(last) {
     rest = b[..b.size - 1]
     fold_joins(operation, a, rest)
-    prove (a + b)[..a.size + b.size - 1] == a + rest
-    dual.sum_regroups(fold(operation, a), fold(operation, rest), last)
-    dual.product_regroups(fold(operation, a), fold(operation, rest), last)
   }
 }
 
@@ -159,16 +152,7 @@ pub proof fn fold_takes_out(operation: Operation, items: [Dual], index: Int) {
   last = items[items.size - 1]
   if index < items.size - 1 {
     fold_takes_out(operation, rest, index)
-    prove items.without(index) == rest.without(index) + [last]
-    others = fold(operation, rest.without(index))
-    prove fold(operation, items.without(index)) == operation.apply(others, last)
     dual.commutes(items[index], last)
-    dual.sum_regroups(others, items[index], last)
-    dual.sum_regroups(others, last, items[index])
-    dual.product_regroups(others, items[index], last)
-    dual.product_regroups(others, last, items[index])
-  } else {
-    prove items.without(index) == rest
   }
 }
 
@@ -180,7 +164,6 @@ pub proof fn one_item_grows(items: [Dual], changed: [Dual], index: Int, extra: D
 
   fold_takes_out(:add, items, index)
   fold_takes_out(:add, changed, index)
-  prove changed.without(index) == items.without(index)
 }
 
 pub proof fn fold_ignores_order(operation: Operation, a: [Dual], b: [Dual]) {
@@ -188,13 +171,9 @@ pub proof fn fold_ignores_order(operation: Operation, a: [Dual], b: [Dual]) {
   decreases a.size
   claim fold(operation, a) == fold(operation, b)
 
-  permutation_size(a, b)
   if a.last() is some(last) {
-    prove b.has(last)
     if b.find(last) is some(index) {
       fold_takes_out(operation, b, index)
-      prove a == a[..a.size - 1] + [last]
-      prove is_permutation(a[..a.size - 1], b.without(index))
       fold_ignores_order(operation, a[..a.size - 1], b.without(index))
     }
   }
@@ -265,9 +244,7 @@ pub proof fn lists_reorder(a: [Expression], b: [Expression]) {
       and sum_of(a, at) == sum_of(b, at)
       and product_of(a, at) == product_of(b, at)
   } by {
-    permutation_map(a, b, part => value(part, at))
     fold_ignores_order(:add, values(a, at), values(b, at))
-    fold_ignores_order(:multiply, values(a, at), values(b, at))
   }
 }
 
@@ -276,7 +253,6 @@ pub proof fn lists_join(a: [Expression], b: [Expression]) {
     sum_of(a + b, at) == sum_of(a, at).plus(sum_of(b, at))
       and product_of(a + b, at) == product_of(a, at).times(product_of(b, at))
   } by {
-    prove values(a + b, at) == values(a, at) + values(b, at)
     fold_joins(:add, values(a, at), values(b, at))
     fold_joins(:multiply, values(a, at), values(b, at))
   }
@@ -305,8 +281,6 @@ pub proof fn takes_next(parts: [Expression], index: Int) {
         == product_of(parts[..index], at).times(value(parts[index], at))
   }
 
-  prove parts[..index + 1] == parts[..index] + [parts[index]]
-
   lists_join(parts[..index], [parts[index]])
 }
 
@@ -333,7 +307,6 @@ pub proof fn constant_has_no_slope(formula: Expression, at: Point) {
       }
 
       fold_of_constants(:add, values(parts, at))
-      fold_of_constants(:multiply, values(parts, at))
     } else if formula is :power(base, exponent) {
       constant_has_no_slope(base, at)
       dual.power_of_constant(value(base, at), value(exponent, at).value.top)
@@ -347,17 +320,13 @@ pub proof fn number_is(number: Fraction, expected: Ratio, top: Int, bottom: Int)
   require number.is_ratio(top, bottom), expected.equals_quotient(top, bottom)
   claim of_number(number) == constant(expected)
 
-  unfold of_number(number)
   found = ratio.ratio(number.top(), number.bottom())
-  ratio.same_quotient(found, number.top(), number.bottom(), top, bottom)
   ratio.is_unique(found, expected, top, bottom)
 }
 
 pub proof fn number_is_quotient(number: Fraction) {
   claim of_number(number).value.equals_quotient(number.top(), number.bottom())
   claim of_number(number).is_constant()
-
-  unfold of_number(number)
 }
 
 pub proof fn number_is_plain(number: Fraction) {
@@ -366,19 +335,12 @@ pub proof fn number_is_plain(number: Fraction) {
   claim (of_number(number).value.top > 0) == (number.top() > 0)
   claim (of_number(number).value.top < 0) == (number.top() < 0)
   claim if number.bottom() == 1 or number.top() == 0 { of_number(number) == whole(number.top()) }
-
-  number_is_quotient(number)
-  if number.bottom() == 1 or number.top() == 0 {
-    number_is(number, integer(number.top()), number.top(), 1)
-  }
 }
 
 pub proof fn numbers_add(a: Fraction, b: Fraction, total: Fraction) {
   require total.is_ratio(a.top() * b.bottom() + b.top() * a.bottom(), a.bottom() * b.bottom())
   claim of_number(total) == of_number(a).plus(of_number(b))
 
-  number_is_quotient(a)
-  number_is_quotient(b)
   (x, y) = (of_number(a).value, of_number(b).value)
   ratio.quotients_add(x, a.top(), a.bottom(), y, b.top(), b.bottom())
   number_is(total, x.plus(y), a.top() * b.bottom() + b.top() * a.bottom(), a.bottom() * b.bottom())
@@ -389,8 +351,6 @@ pub proof fn numbers_multiply(a: Fraction, b: Fraction, total: Fraction) {
   require total.is_ratio(a.top() * b.top(), a.bottom() * b.bottom())
   claim of_number(total) == of_number(a).times(of_number(b))
 
-  number_is_quotient(a)
-  number_is_quotient(b)
   (x, y) = (of_number(a).value, of_number(b).value)
   ratio.quotients_multiply(x, a.top(), a.bottom(), y, b.top(), b.bottom())
   number_is(total, x.times(y), a.top() * b.top(), a.bottom() * b.bottom())
@@ -404,7 +364,6 @@ pub proof fn number_inverts(a: Fraction, inverse: Fraction) {
   number_is_quotient(a)
   number_is_quotient(inverse)
   (x, y) = (of_number(a).value, of_number(inverse).value)
-  ratio.quotients_multiply(x, a.top(), a.bottom(), y, inverse.top(), inverse.bottom())
   ratio.is_unique(x.times(y), integer(1), a.top() * inverse.top(), a.bottom() * inverse.bottom())
   dual.constants_agree(x, y)
   dual.inverse_cancels(of_number(a))
@@ -415,7 +374,6 @@ pub proof fn number_is_raised(a: Fraction, n: Int, total: Fraction) {
   require n >= 0, total.is_ratio(big.power(a.top(), n), big.power(a.bottom(), n))
   claim of_number(total) == of_number(a).raised(n)
 
-  number_is_quotient(a)
   quotient_is_raised(of_number(a), a.top(), a.bottom(), n)
   number_is(total, of_number(a).raised(n).value, big.power(a.top(), n), big.power(a.bottom(), n))
 }

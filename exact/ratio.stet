@@ -58,11 +58,7 @@ proof fn gcd_divides(a: Int, b: Int) {
   decreases b
   claim gcd(a, b) > 0 and a % gcd(a, b) == 0 and b % gcd(a, b) == 0
 
-  if b > 0 {
-    gcd_divides(b, a % b)
-    common = gcd(a, b)
-    prove a == common * ((b / common) * (a / b) + (a % b) / common)
-  }
+  if b > 0 { gcd_divides(b, a % b) }
 }
 
 proof fn gcd_scales(a: Int, b: Int, scale: Int) {
@@ -70,10 +66,7 @@ proof fn gcd_scales(a: Int, b: Int, scale: Int) {
   decreases b
   claim gcd(scale * a, scale * b) == scale * gcd(a, b)
 
-  if b > 0 {
-    division_is_unique(scale * a, scale * b, a / b, scale * (a % b))
-    gcd_scales(b, a % b, scale)
-  }
+  if b > 0 { gcd_scales(b, a % b, scale) }
 }
 
 // Two ratios that equal the same quotient are the same.
@@ -82,8 +75,6 @@ pub proof fn is_unique(a: Ratio, b: Ratio, top: Int, bottom: Int) {
   claim a == b
 
   prove a.top * b.bottom * bottom == b.top * a.bottom * bottom
-  prove a.top * b.bottom == b.top * a.bottom
-  prove b.bottom * a.top.abs() == a.bottom * b.top.abs()
 
   gcd_scales(a.top.abs(), a.bottom, b.bottom)
   gcd_scales(b.top.abs(), b.bottom, a.bottom)
@@ -92,32 +83,11 @@ pub proof fn is_unique(a: Ratio, b: Ratio, top: Int, bottom: Int) {
 pub proof fn quotients_add(a: Ratio, p: Int, q: Int, b: Ratio, r: Int, s: Int) {
   require a.equals_quotient(p, q), b.equals_quotient(r, s)
   claim a.plus(b).equals_quotient(p * s + r * q, q * s)
-
-  unfold a.plus(b)
-  prove (a.top * b.bottom + b.top * a.bottom) * (q * s) == (p * s + r * q) * (a.bottom * b.bottom)
-  same_quotient(
-    a.plus(b),
-    a.top * b.bottom + b.top * a.bottom,
-    a.bottom * b.bottom,
-    p * s + r * q,
-    q * s,
-  )
 }
 
 pub proof fn quotients_multiply(a: Ratio, p: Int, q: Int, b: Ratio, r: Int, s: Int) {
   require a.equals_quotient(p, q), b.equals_quotient(r, s)
   claim a.times(b).equals_quotient(p * r, q * s)
-
-  unfold a.times(b)
-  prove (a.top * q) * (b.top * s) == (p * a.bottom) * (r * b.bottom)
-  same_quotient(a.times(b), a.top * b.top, a.bottom * b.bottom, p * r, q * s)
-}
-
-pub proof fn same_quotient(a: Ratio, p: Int, q: Int, r: Int, s: Int) {
-  require a.equals_quotient(p, q), s > 0, p * s == r * q
-  claim a.equals_quotient(r, s)
-
-  prove a.top * s * q == r * a.bottom * q
 }
 
 // The laws of a field.
@@ -131,8 +101,6 @@ pub proof fn sum_regroups(a: Ratio, b: Ratio, c: Ratio) {
 
   left = a.top * b.bottom + b.top * a.bottom
   right = b.top * c.bottom + c.top * b.bottom
-  quotients_add(a, a.top, a.bottom, b, b.top, b.bottom)
-  quotients_add(b, b.top, b.bottom, c, c.top, c.bottom)
   quotients_add(a.plus(b), left, a.bottom * b.bottom, c, c.top, c.bottom)
   quotients_add(a, a.top, a.bottom, b.plus(c), right, b.bottom * c.bottom)
   is_unique(
@@ -146,18 +114,13 @@ pub proof fn sum_regroups(a: Ratio, b: Ratio, c: Ratio) {
 pub proof fn sum_interchanges(a: Ratio, b: Ratio, c: Ratio, d: Ratio) {
   claim a.plus(b).plus(c.plus(d)) == a.plus(c).plus(b.plus(d))
 
-  sum_regroups(a, b, c.plus(d))
   sum_regroups(b, c, d)
-  commutes(b, c)
   sum_regroups(c, b, d)
-  sum_regroups(a, c, b.plus(d))
 }
 
 pub proof fn product_regroups(a: Ratio, b: Ratio, c: Ratio) {
   claim a.times(b).times(c) == a.times(b.times(c))
 
-  quotients_multiply(a, a.top, a.bottom, b, b.top, b.bottom)
-  quotients_multiply(b, b.top, b.bottom, c, c.top, c.bottom)
   quotients_multiply(a.times(b), a.top * b.top, a.bottom * b.bottom, c, c.top, c.bottom)
   quotients_multiply(a, a.top, a.bottom, b.times(c), b.top * c.top, b.bottom * c.bottom)
   is_unique(
@@ -172,16 +135,10 @@ pub proof fn distributes(a: Ratio, b: Ratio, c: Ratio) {
   claim a.times(b.plus(c)) == a.times(b).plus(a.times(c))
   claim b.plus(c).times(a) == b.times(a).plus(c.times(a))
 
-  commutes(a, b)
-  commutes(a, c)
-  commutes(a, b.plus(c))
   inner = b.top * c.bottom + c.top * b.bottom
   top = a.top * inner
   bottom = a.bottom * (b.bottom * c.bottom)
-  quotients_add(b, b.top, b.bottom, c, c.top, c.bottom)
   quotients_multiply(a, a.top, a.bottom, b.plus(c), inner, b.bottom * c.bottom)
-  quotients_multiply(a, a.top, a.bottom, b, b.top, b.bottom)
-  quotients_multiply(a, a.top, a.bottom, c, c.top, c.bottom)
   quotients_add(
     a.times(b),
     a.top * b.top,
@@ -190,7 +147,6 @@ pub proof fn distributes(a: Ratio, b: Ratio, c: Ratio) {
     a.top * c.top,
     a.bottom * c.bottom,
   )
-  same_quotient(a.times(b).plus(a.times(c)), top * a.bottom, bottom * a.bottom, top, bottom)
   is_unique(a.times(b.plus(c)), a.times(b).plus(a.times(c)), top, bottom)
 }
 
@@ -200,20 +156,14 @@ pub proof fn has_identities(a: Ratio) {
   claim a.times(integer(0)) == integer(0) and integer(0).times(a) == integer(0)
 
   commutes(a, integer(0))
-  commutes(a, integer(1))
-  quotients_add(a, a.top, a.bottom, integer(0), 0, 1)
-  is_unique(a.plus(integer(0)), a, a.top, a.bottom)
-  quotients_multiply(a, a.top, a.bottom, integer(1), 1, 1)
   is_unique(a.times(integer(1)), a, a.top, a.bottom)
   quotients_multiply(a, a.top, a.bottom, integer(0), 0, 1)
-  is_unique(a.times(integer(0)), integer(0), 0, a.bottom)
 }
 
 pub proof fn inverse_cancels(a: Ratio) {
   require a.top != 0
   claim a.times(a.inverse()) == integer(1)
 
-  unfold a.inverse()
   quotients_multiply(a, a.top, a.bottom, a.inverse(), a.bottom * a.top, a.top * a.top)
   is_unique(
     a.times(a.inverse()),
@@ -229,8 +179,6 @@ pub proof fn integers_agree(m: Int, n: Int) {
 
   quotients_add(integer(m), m, 1, integer(n), n, 1)
   is_unique(integer(m).plus(integer(n)), integer(m + n), m + n, 1)
-  quotients_multiply(integer(m), m, 1, integer(n), n, 1)
-  is_unique(integer(m).times(integer(n)), integer(m * n), m * n, 1)
 }
 
 pub proof fn signs_combine(a: Ratio, b: Ratio) {

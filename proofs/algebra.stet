@@ -62,14 +62,8 @@ proof fn zeros_are_ignored(terms: [Term], at: Point) {
   if terms.last() is some(last) {
     rest = terms[..terms.size - 1]
     zeros_are_ignored(rest, at)
-    prove terms == rest + [last]
     term_is_pushed(rest, last, at)
-    if last.value.top() == 0 {
-      prove without_zeros(terms) == without_zeros(rest)
-    } else {
-      prove without_zeros(terms) == without_zeros(rest) + [last]
-      term_is_pushed(without_zeros(rest), last, at)
-    }
+    if last.value.top() != 0 { term_is_pushed(without_zeros(rest), last, at) }
   }
 }
 
@@ -113,7 +107,6 @@ proof fn number_goes_last(number: Fraction, factors: [Expression]) {
     product_of(factors + [:number(number)], at) == term_value(number, factors, at)
   } by {
     meaning.lists_join(factors, [:number(number)])
-    dual.commutes(of_number(number), product_of(factors, at))
   }
 }
 
@@ -162,9 +155,6 @@ pub proof fn factor_is_power(factor: Expression, at: Point) {
     can_raise(base_in(factor), exponent_in(factor), at)
       and raised(base_in(factor), exponent_in(factor), at) == value(factor, at)
   }
-
-  constants_have_values(at)
-  dual.plain_powers(value(factor, at), 0)
 }
 
 proof fn like_bases_merge(first: Expression, second: Expression, at: Point) {
@@ -178,7 +168,6 @@ proof fn like_bases_merge(first: Expression, second: Expression, at: Point) {
   if has_value(first, at) and has_value(second, at) and base_in(first) == base {
     factor_is_power(first, at)
     factor_is_power(second, at)
-    prove value(base_in(first), at) == value(base, at)
     dual.wholes_agree(m.value.top, n.value.top)
     dual.exponents_add(value(base, at), m.value.top, n.value.top)
   }
@@ -242,11 +231,6 @@ proof fn factors_are_raised(factors: [Expression], exponent: Expression, powers:
         meaning.values(powers, at),
         value(exponent, at).value.top,
       )
-      prove every index in 0..factors.size {
-        meaning.values(factors, at)[index].can_raise(value(exponent, at).value.top)
-      }
-
-      prove every index in 0..factors.size { can_raise(factors[index], exponent, at) }
     }
   }
 }
@@ -264,8 +248,5 @@ pub proof fn first_part_splits(factors: [Expression]) {
     }
   }
 
-  if factors.size > 0 {
-    prove factors == factors[..1] + factors[1..]
-    meaning.lists_join(factors[..1], factors[1..])
-  }
+  if factors.size > 0 { meaning.lists_join(factors[..1], factors[1..]) }
 }

@@ -35,13 +35,10 @@ proof fn plain_slopes(formula: Expression) {
       is_derivative(zero, formula, at)
     }
   } by {
-    algebra.constants_have_values(at)
     meaning.constant_has_no_slope(formula, at)
   }
 
-  claim every at: Point { meaning.equals(one, at, dual.whole(1)) } by {
-    algebra.constants_have_values(at)
-  }
+  claim every at: Point { meaning.equals(one, at, dual.whole(1)) }
 
   claim every at: Point {
     value(formula, at).slope.times(ratio.integer(1)) == value(formula, at).slope
@@ -73,15 +70,7 @@ proof fn sum_rule(terms: [Expression], done: Int, slopes: [Expression], slope: E
   } by {
     meaning.takes_next(terms, done)
     meaning.lists_join(slopes, [slope])
-    dual.unfolds(sum_of(slopes, at), value(slope, at))
-    dual.unfolds(sum_of(terms[..done], at), value(terms[done], at))
     dual.constants_stay_constant(sum_of(slopes, at), value(slope, at))
-  }
-}
-
-proof fn product_rule_starts(factors: [Expression]) {
-  claim every at: Point { is_product_slope(dual.whole(0), factors, 0, at) } by {
-    ratio.has_identities(product_of(factors[0..], at).value)
   }
 }
 
@@ -106,7 +95,6 @@ proof fn product_rule(
     meaning.lists_join(factors[..done], factors[done + 1..])
     meaning.lists_join(factors[..done] + factors[done + 1..], [slope])
     algebra.first_part_splits(factors[done..])
-    prove factors[done..][1..] == factors[done + 1..]
     (before, after) = (product_of(factors[..done], at), product_of(factors[done + 1..], at))
     one_more_slope(sum_of(terms, at), before, value(factors[done], at), after, value(slope, at))
     if have_values(factors, at)
@@ -119,7 +107,6 @@ proof fn product_rule(
       product_of(factors[..done] + factors[done + 1..], at),
       value(slope, at),
     )
-    dual.constants_stay_constant(sum_of(terms, at), value(term, at))
   }
 }
 
@@ -136,16 +123,8 @@ proof fn one_more_slope(
       == before.times(factor).slope.times(after.value)
   }
 
-  dual.unfolds(total, before.times(after).times(slope))
-  dual.unfolds(before.times(after), slope)
-  dual.unfolds(before, after)
-  dual.unfolds(before, factor)
-  dual.unfolds(factor, after)
   ratio.distributes(after.value, before.slope.times(factor.value), before.value.times(factor.slope))
-  ratio.product_regroups(before.slope, factor.value, after.value)
-  ratio.product_regroups(before.value, factor.slope, after.value)
   ratio.product_regroups(before.value, after.value, factor.slope)
-  ratio.commutes(after.value, factor.slope)
 }
 
 proof fn others_are_constant(factors: [Expression], index: Int, at: Point) {
@@ -156,8 +135,6 @@ proof fn others_are_constant(factors: [Expression], index: Int, at: Point) {
   claim product_of(factors[..index] + factors[index + 1..], at).is_constant()
 
   others = factors[..index] + factors[index + 1..]
-  prove factors == factors[..index] + [factors[index]] + factors[index + 1..]
-  prove others.count(factor => depends_on(factor, at.variable)) == 0
   prove every other in others { value(other, at).is_constant() } by {
     meaning.constant_has_no_slope(other, at)
   }
@@ -174,7 +151,6 @@ proof fn power_rule(base: Expression, exponent: Expression, factors: [Expression
         value(exponent, at).plus(value(minus_one, at)) == dual.whole(n - 1)
       })
   } by {
-    algebra.constants_have_values(at)
     dual.wholes_agree(value(exponent, at).value.top, -1)
   }
 

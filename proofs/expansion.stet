@@ -16,11 +16,7 @@ spec fn is_power(total: Expression, base: Expression, n: Int) -> Bool {
   }
 }
 
-proof fn one_is_a_power(base: Expression) {
-  claim is_power(one, base, 0)
-
-  prove every at: Point { equals(one, at, dual.whole(1)) } by { algebra.constants_have_values(at) }
-}
+proof fn one_is_a_power(base: Expression) { claim is_power(one, base, 0) }
 
 proof fn next_term_distributes(terms: [Expression], index: Int, factor: Expression) {
   require 0 <= index < terms.size
@@ -86,15 +82,7 @@ proof fn next_row_term(a: Dual, b: Dual, n: Int, k: Int) {
   powers = a.raised(n + 1 - k).times(b.raised(k))
   dual.wholes_agree(choose(n, k), choose(n, k - 1))
   dual.distributes(powers, left, right)
-  prove binomial_term(a, b, n + 1, k) == left.times(powers).plus(right.times(powers))
   dual.commutes(a, b.raised(k))
-  prove binomial_term(a, b, n, k).times(a) == left.times(powers) by {
-    if k <= n { dual.one_more_factor(a, n - k) }
-  }
-
-  prove binomial_term(a, b, n, k - 1).times(b) == right.times(powers) by {
-    if k > 0 { dual.one_more_factor(b, k - 1) }
-  }
 }
 
 proof fn next_row(a: Dual, b: Dual, n: Int, count: Int) {
@@ -109,10 +97,8 @@ proof fn next_row(a: Dual, b: Dual, n: Int, count: Int) {
     (first_term, second_term) = (binomial_term(a, b, n, k), binomial_term(a, b, n, k - 1))
     next_row(a, b, n, k)
     next_row_term(a, b, n, k)
-    prove first == second.plus(second_term)
     dual.distributes(a, first, first_term)
     dual.distributes(b, second, second_term)
-    dual.commutes(second.times(b), first_term.times(a))
     dual.sum_regroups(second.times(b), first_term.times(a), second_term.times(b))
     dual.sum_regroups(first_term.times(a), second.times(b), second_term.times(b))
   }

@@ -32,7 +32,6 @@ proof fn power_rule(integrand: Expression) {
         and base.raised(raised.value.top).slope == divisor.value.times(value(integrand, at).value)
     }
   } by {
-    algebra.constants_have_values(at)
     algebra.factor_is_power(integrand, at)
     if has_value(integrand, at) {
       next_power_has_slope(
@@ -54,14 +53,11 @@ proof fn next_power_has_slope(base: Dual, n: Int) {
   dual.constants_agree(base.slope, ratio.integer(n + 1))
   dual.power_rule(base, n + 1)
   dual.unfolds(dual.whole(n + 1), base.raised(n))
-  ratio.commutes(base.slope, ratio.integer(n + 1).times(base.raised(n).value))
   ratio.product_regroups(base.slope, ratio.integer(n + 1), base.raised(n).value)
 }
 
 proof fn divisor_cancels(found: Found, to_divide: [Condition], step: Derivation) {
-  claim every at: Point { meaning.equals(minus_one, at, dual.whole(-1)) } by {
-    algebra.constants_have_values(at)
-  }
+  claim every at: Point { meaning.equals(minus_one, at, dual.whole(-1)) }
 
   claim every at: Point {
     if derivation.conditions_hold(step, at)

@@ -28,7 +28,6 @@ proof fn constant_rule(integrand: Expression, variable: Str) {
   } by {
     meaning.constant_has_no_slope(integrand, at)
     dual.constant_scales_slope(value(integrand, at), value(:symbol(variable), at))
-    ratio.has_identities(value(integrand, at).value)
   }
 }
 
@@ -55,7 +54,6 @@ proof fn constant_factor_rule(factor: Expression, step: Derivation) {
     }
   } by {
     dual.constant_scales_slope(value(factor, at), value(step.result, at))
-    dual.unfolds(value(factor, at), value(step.integrand, at))
   }
 }
 
@@ -70,9 +68,6 @@ proof fn slopes_add(slopes: [Expression], formulas: [Expression], at: Point) {
     slopes_add(slopes[..last], formulas[..last], at)
     meaning.takes_next(slopes, last)
     meaning.takes_next(formulas, last)
-    prove slopes[..last + 1] == slopes and formulas[..last + 1] == formulas
-    dual.unfolds(sum_of(slopes[..last], at), value(slopes[last], at))
-    dual.unfolds(sum_of(formulas[..last], at), value(formulas[last], at))
   }
 }
 
@@ -95,8 +90,6 @@ proof fn sum_rule(total: Derivation, terms: [Expression]) {
   } by {
     meaning.lists_reorder(integrands, terms)
     prove every step in total.steps { derivation.conditions_hold(step, at) }
-    prove every index in 0..integrands.size { has_value(integrands[index], at) }
-    prove every index in 0..integrands.size { is_slope(integrands[index], results[index], at) }
     slopes_add(integrands, results, at)
   }
 }

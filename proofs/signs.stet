@@ -74,7 +74,6 @@ proof fn larger_factor_stays_above(multiple: Dual, low: Int, high: Int, number: 
   signs_combine(multiple, dual.whole(high - low))
   dual.wholes_agree(high - low, low)
   dual.distributes(multiple, dual.whole(high - low), dual.whole(low))
-  dual.sum_regroups(extra, least, number)
   signs_combine(extra, least.plus(number))
 }
 
@@ -84,7 +83,6 @@ proof fn signs_combine(a: Dual, b: Dual) {
   claim if x >= 0 and y >= 0 { a.plus(b).value.top.sign() == max(x, y).sign() }
   claim if x <= 0 and y <= 0 { a.plus(b).value.top <= 0 }
 
-  dual.unfolds(a, b)
   ratio.signs_combine(a.value, b.value)
   ratio.quotients_add(a.value, x, a.value.bottom, b.value, y, b.value.bottom)
 }
@@ -137,7 +135,6 @@ proof fn sum_with_number(terms: [Expression], number: Fraction, index: Int, at: 
 
   items = meaning.values(others, at)
   meaning.takes_next(terms, terms.size - 1)
-  prove terms[..terms.size] == terms
   meaning.fold_takes_out(:add, items, index)
   prove every item in items { item.value.top >= 0 }
   signs_of_folds(items.without(index))
