@@ -2,6 +2,7 @@
 
 ## Open questions
 - **Should the derivative match at every single point?** SPEC.md says "wherever the stated conditions hold". Conditions are only about parameters, so this is taken to mean open intervals on which the input has a value. It leaves out their ends, and points that rely on 0^0: `ln(x^(x^2))` has a value at 0, but its answer holds `ln(x)`.
+- **Is a true antiderivative good enough, if `differentiate` of it has a gap?** It's taken not to be, since SPEC.md promises that differentiating gives the input's value. So `x*sqrt(sqrt(x^2) + 1)` stays marked, though a substitution finds a formula whose derivative only lacks a value at 0. The test for a gap goes by shape, and refuses an answer when it can't tell.
 - **What should a polynomial give if its answer can't fit in memory?** SPEC.md says that they're always integrated. One that needs a sum multiplied out to a power above 1,000,000 fails with `TooLarge`. Below that there's no limit, so a smaller one can still use up the machine's memory.
 - **How far should an exponent that's too long to work out be followed?** One whose shape shows it to be a natural number, as `2^70000 - 1` does, makes a polynomial like any other. Where the shape doesn't tell, as with `2^70000/3` or `3^70000 - 2^70000`, the usual rules are tried, within the budget and perhaps with a condition on that number. If they don't finish, the call fails with `TooLarge`, so that no polynomial comes back marked. An exponent with a root or a function in it, such as `sqrt(4)`, never makes a polynomial.
 - **Should the cases that a condition rules out get answers of their own?** They don't: `x^n` gives one formula, for `n + 1 != 0`. Integrate again with the parameter's value to get the other.
@@ -12,8 +13,8 @@
 3. My polynomial is integrated completely, with no conditions, whatever the budget.
 4. My fractions are never rounded, and never overflow.
 5. A part that wasn't solved is marked as an integral. It's never dropped, and never called impossible.
-6. The search never takes more steps than I allowed.
-7. Each step of the derivation is true by itself, and the first one is my answer.
+6. The search never takes more steps than I allowed, and it counts all that it tries.
+7. Each step of the derivation is true by itself and follows from the steps below it by the rule that it names, and the first one is my answer.
 
 ## Other rules
 - The derivation starts from the simplified input. Simplifying may give a value to more points, as `x/x = 1` does, but never to fewer.
@@ -22,7 +23,6 @@
 - Splitting sums, moving constants and looking in the table take no steps. Taking on any other integrand takes one, and so does each substitution that's tried, each product of two terms, each use of a product-to-sum identity and each look for a gap at a corner. A large integrand takes more.
 - The terms of a sum share the budget, and the smallest go first. The derivation lists them in that order.
 - A substitution or an integration by parts is only kept if it's finished. Multiplying out, or an identity, is kept if it solves at least one term.
-- An answer isn't kept if its derivative may have a gap at a corner, as `sqrt(x^2)` has at 0. So `x*sqrt(sqrt(x^2) + 1)` stays marked, though a substitution gives a formula that's right at every other point.
 - Rules nest at most 500 deep, whatever the budget, so `x^501*exp(x)` is marked as `too_deep`.
 - Text may nest 2,500 deep. A tree that's built directly has no limit but the stack, and one that's too deep for that panics.
 - `x*(x + 1)^n` is multiplied out up to n = 20. Above that, the answer is in powers of `x + 1`.
