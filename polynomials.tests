@@ -117,6 +117,11 @@ test "a huge power isn't multiplied out unless it has to be" {
   expect integrate(parse(each("(x^2 + 1)^1000001", "(x^2 + 1)^(10^30)")), "x") fails TooLarge {}
 }
 
+test "a high power of x isn't multiplied out for the sake of a lower power of a sum" {
+  answer = integrate(parse("x^2000000*(1 - x)^21"), "x", 0)
+  expect answer.formula is :sum(terms) and terms.size == 22
+}
+
 fn outcome(text: Str) -> Text {
   answer = integrate(parse(text), "x", max_steps: 0) catch _ { return "too large" }
   "{answer}"
