@@ -2,7 +2,10 @@
 
 import big { Integer }
 import random { Rng }
-import ./antiderivative { Expression, TooLarge, integrate, parse, ratio, symbol, whole }
+import ./antiderivative {
+  Expression, TooLarge, differentiate, integrate, parse, ratio, simplify, symbol, whole,
+}
+import ./rules
 
 // Each coefficient is over the same denominator, and the constant term comes first.
 data Dense { numerators: List<Integer>, denominator: Integer }
@@ -120,6 +123,33 @@ test "a huge power isn't multiplied out unless it has to be" {
 test "a high power of x isn't multiplied out for the sake of a lower power of a sum" {
   answer = integrate(parse("x^2000000*(1 - x)^21"), "x", 0)
   expect answer.formula is :sum(terms) and terms.size == 22
+}
+
+// Returns the formula's exact value at a whole x.
+fn exact_value(formula: Expression, x: Int) -> Expression {
+  simplify(rules.replaced(formula, "x", whole(x)))
+}
+
+test "the answer's length doesn't depend on a polynomial's one high power" (seed: u64) {
+  var rng = random.new(seed)
+  shift = rng.below(3) - 1
+  high = ["1000001", "10^20"][rng.below(2)]
+  var formula = parse("(x + {shift})^({high})"), other_degree = 0
+  for _ in 0..1 + rng.below(2) {
+    degree = 1 + rng.below(2)
+    exponent = [1, 2, 20, 21, 24][rng.below(5)]
+    formula = formula.times(parse("(x^{degree} + {rng.below(5) - 2})^{exponent}"))
+    other_degree += degree * exponent
+  }
+
+  answer = integrate(formula, "x", max_steps: 0)
+  expect answer.is_complete() and answer.conditions.is_empty()
+  if answer.formula is :sum(terms) { expect terms.size <= other_degree + 1 }
+
+  // The high power is 1 or -1 at these points.
+  for x in [1 - shift, -1 - shift] {
+    expect exact_value(differentiate(answer.formula, "x"), x) == exact_value(formula, x)
+  }
 }
 
 fn outcome(text: Str) -> Text {

@@ -182,7 +182,7 @@ fn factors_of(formula: Expression) -> List<Expression> {
   if formula is :product(factors) { factors } else { [formula] }
 }
 
-fn replaced(formula: Expression, name: Str, value: Expression) -> Expression {
+pub fn replaced(formula: Expression, name: Str, value: Expression) -> Expression {
   match formula {
     :symbol(found) if found == name => value
     :number(_) | :symbol(_) | :integral(_, _) => formula
