@@ -25,6 +25,6 @@
 - A substitution or an integration by parts is only kept if it's finished. Multiplying out, or an identity, is kept if it solves at least one term.
 - Rules nest at most 500 deep, whatever the budget, so `x^501*exp(x)` is marked as `too_deep`.
 - Text may nest 2,500 deep. A tree that's built directly has no limit but the stack, and one that's too deep for that panics.
-- `x*(x + 1)^n` is multiplied out up to n = 20. Above that, the answer is in powers of `x + 1`.
+- `x*(x + 1)^n` is multiplied out up to n = 20. Above that, the answer is in powers of `x + 1`, if that leaves less to multiply out. It does for `x^29*(x + 1)^30`, but not for `x^30*(x + 1)^30`.
 - A power of a number that would take more than about 65,536 bits is left as a power.
 - A marked integral in the input is treated as a function whose derivative is known. No rule looks inside it.

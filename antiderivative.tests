@@ -294,6 +294,8 @@ test "a chain of rules ends before the stack does, whatever the budget" {
 test "the limits are where NOTES.md and README.md put them" {
   expect derivation_of("x*(x + 1)^20").rule == :multiply_out
   expect derivation_of("x*(x + 1)^21").rule is :substitution(_, _)
+  expect derivation_of("x^29*(x + 1)^30").rule is :substitution(_, _)
+  expect derivation_of("x^30*(x + 1)^30").rule == :multiply_out
   expect derivation_of("x^501*exp(x)").rule == :unsolved(:too_deep)
   expect default_max_steps == 2_000
 }

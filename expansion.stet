@@ -115,6 +115,26 @@ pub fn has_sum(formula: Expression, variable: Str) -> Bool {
   }
 }
 
+// Returns the most sums that multiplying out has to multiply together, which is 5 for
+// x^9*(x + 1)^2*(x^2 + 1)^3. It's infinite if an exponent is too long for a float.
+// allow(may-not-terminate): it walks the tree.
+pub fn count_sums(formula: Expression, variable: Str) -> F64 {
+  if not has_sum(formula, variable) { return 0.0 }
+
+  match formula {
+    :sum(terms) => {
+      var most = 1.0
+      for term in terms { most = max(most, count_sums(term, variable)) }
+      most
+    }
+    :product(factors) => factors.sum(factor => count_sums(factor, variable))
+    :power(base, :number(exponent)) if exponent.to_float() is some(times) => {
+      times * count_sums(base, variable)
+    }
+    else => F64.infinity()
+  }
+}
+
 fn multiplied(take first: Expression, second: Expression, edit budget: Budget) -> Expression? {
   claim if result is some(total) { is_product(total, first, second) }
   claim if succeeds { product_of_terms.calls.size == budget.used - old budget.used }

@@ -24,3 +24,10 @@ test "a power of 1,000,000 is the highest that's attempted" {
     expect empty.refusals == refusals
   }
 }
+
+fn sums_in(text: Str) -> F64 { count_sums(algebra.simplify(parse(text)), "x") }
+
+expect sums_in("x^9*(a + 1)^2") == 0.0
+expect sums_in("x^9*(x + 1)^2*(x^2 + 1)^3") == 5.0
+expect sums_in("((x + 1)^7 + (x + 2)^4)^3") == 21.0
+expect sums_in("(x + 1)^(2^70000)") == F64.infinity()

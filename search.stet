@@ -182,8 +182,12 @@ fn Search.polynomial_substitution(self, integrand: Expression, variable: Str) ->
   [:power(inner, exponent), ..] = powers else return none
 
   change = try substitution.attempt(integrand, variable, inner, @new_variable())
-  is_worth_it = not expansion.has_sum(change.integrand, change.variable)
-    or order.of_trees(exponent, expression.whole(max_plain_exponent)) > 0
+
+  // With u = x + 1, x^900*(x + 1)^30 would have (u - 1)^900 to multiply out instead.
+  sums_left = expansion.count_sums(change.integrand, change.variable)
+  is_high = order.of_trees(exponent, expression.whole(max_plain_exponent)) > 0
+  is_worth_it =
+    sums_left == 0.0 or (is_high and sums_left < expansion.count_sums(integrand, variable))
   is_usable =
     change.conditions.is_empty() and expansion.is_polynomial(change.integrand, change.variable)
   if is_worth_it and is_usable { change } else { none }
