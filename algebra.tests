@@ -40,3 +40,8 @@ test "the order of terms and factors makes no difference" (seed: u64) {
   expect simplify(:sum(parts)) == simplify(:sum(parts.reversed()))
   expect simplify(:product(parts)) == simplify(:product(parts.reversed()))
 }
+
+test "a tower of powers doesn't double in size with each level" {
+  tower = parse(List.filled(14, "(2*x)").join("^"))
+  expect simplify(tower).size() < 1_000
+}
