@@ -45,3 +45,19 @@ test "a tower of powers doesn't double in size with each level" {
   tower = parse(List.filled(14, "(2*x)").join("^"))
   expect simplify(tower).size() < 1_000
 }
+
+// The _ stands for the formula so far.
+const wrappers: List<Text> = [
+  "(2*x)^(_)", "(a*b*x)^(_)", "(2^70000*3^70000)^(_)", "(2*_)^a", "(a*_)^2", "(a*_)^(2^70000)",
+  "exp(a + _)^b", "exp(2*ln(_) + x)", "2*(x + _)", "x/(_)", "sin(-_)",
+]
+
+test "however formulas are nested, simplifying doesn't multiply their size" {
+  outer = wrappers[each(0..wrappers.size)]
+  inner = wrappers[each(0..wrappers.size)]
+  var text = copy each("x", "2^70000")
+  for _ in 0..8 { text = outer.replace("_", inner.replace("_", text)) }
+
+  formula = parse(text)
+  expect simplify(formula).size() <= 5 * formula.size()
+}
