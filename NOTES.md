@@ -27,4 +27,5 @@
 - Text may nest 2,500 deep. A tree that's built directly has no limit but the stack, and one that's too deep for that panics.
 - `x*(x + 1)^n` is multiplied out up to n = 20. Above that, the answer is in powers of `x + 1`, if that leaves less to multiply out. It does for `x^29*(x + 1)^30`, but not for `x^30*(x + 1)^30`.
 - A power of a number that would take more than about 65,536 bits is left as a power.
+- `(2*x)^a` is simplified to `2^a*x^a`, but not if the exponent has more than 50 nodes.
 - A marked integral in the input is treated as a function whose derivative is known. No rule looks inside it.

@@ -25,6 +25,10 @@ pub const minus_one = whole(-1)
 // A power of a number is left as a power, which is just as exact, if it would be longer than this.
 const max_folded_bits = 65_536
 
+// An exponent with more nodes than this isn't copied to each factor of its base, or a tower such as
+// (2*x)^(2*x)^(2*x) would double in size with each level.
+const max_copied_nodes = 50
+
 pub fn simplify(formula: Expression) -> Expression {
   claim meaning.keeps_value(formula, result)
 
@@ -431,6 +435,7 @@ pub fn power(take base: Expression, take exponent: Expression) -> Expression {
       proof power_of_power(root, inner, exponent)
       power(root, product([inner, exponent]))
     }
+    :product(_) if not may_copy(exponent, base) => :power(base, exponent)
     :product(factors) if is_whole => power_of_product(factors, exponent)
     :product(factors) if factors[0] is :number(number) and number.is_positive() => {
       proof first_part_splits(factors)
@@ -438,6 +443,13 @@ pub fn power(take base: Expression, take exponent: Expression) -> Expression {
     }
     else => :power(base, exponent)
   }
+}
+
+// A polynomial such as (a*x)^n needs the copies for any whole n. What has a symbol in it is never
+// whole, so this can't happen again at the next level of a tower.
+fn may_copy(exponent: Expression, base: Expression) -> Bool {
+  exponent.size() <= max_copied_nodes
+    or (signs.is_whole(exponent) and base.has_part(part => part is :symbol(_)))
 }
 
 fn power_of_product(factors: [Expression], exponent: Expression) -> Expression {

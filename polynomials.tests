@@ -171,6 +171,12 @@ test outcome {
   "x*(x + 1)^(2^70000 - 1)"   => "-(x + 1)^(2^70000)/2^70000 + (x + 1)^(2^70000 + 1)/(2^70000 + 1)"
 }
 
+test "a product is raised to a natural power, however long that is to write" {
+  exponent = List.filled_by(30, n => "{n + 2}^70000").join(" + ")
+  answer = integrate(parse("(a*x^2)^({exponent})"), "x", max_steps: 0)
+  expect answer.is_complete() and answer.conditions.is_empty()
+}
+
 // These exponents are natural too, but their shapes don't show it.
 test outcome {
   "(x^2 + 1)^(2^70000/2)"         => "too large"
