@@ -105,6 +105,12 @@ test integrated {
   "cos(x*(a*(b + 1) - a*b - a))" => "integral(cos(x*(-a*b + a*(b + 1) - a)), x)"
 }
 
+// A divisor that's only 0 for some parameters makes a condition.
+test integrated {
+  "3^x*exp(-a*x)"          => "3^x*exp(-a*x)/(-a + ln(3)), if a - ln(3) != 0"
+  "cos((sqrt(a^2) - a)*x)" => "sin(x*(-a + (a^2)^(1/2)))/(-a + (a^2)^(1/2)), if a - (a^2)^(1/2) != 0"
+}
+
 // Multiplying out.
 test integrated {
   "(x^2 + 1)^2"    => "x^5/5 + 2*x^3/3 + x"
