@@ -1,0 +1,18 @@
+import ./parser { parse }
+
+fn may_divide_by(text: Str) -> Bool { to_divide_by(algebra.simplify(parse(text))) is not none }
+
+const textbook_numbers: List<Text> = List.filled_by(6, n => n + 1).flat_map(n => {
+  forms: List<Text> = ["{n}", "-{n}", "1/{n}", "ln({n})", "sqrt({n})", "exp({n})", "sin({n})"]
+  forms
+})
+
+test "a divisor isn't refused for being 0 at one value of a parameter" {
+  number = textbook_numbers[each(0..textbook_numbers.size)]
+  expect may_divide_by(each("a - ({number})", "exp(a) - ({number})", "a*b - b*({number})"))
+}
+
+test "a divisor isn't refused for being 0 on one side of a boundary" {
+  side = each("a", "-a", "a - 1", "1 - a", "a - b", "b - a", "a*b", "-a*b", "a + b + c")
+  expect may_divide_by("sqrt(({side})^2) - ({side})")
+}
