@@ -1,10 +1,14 @@
 // What a rule has to assume about the parameters.
 
+import random
 import ./algebra { minus_one, negative, sum }
 import ./exact/dual
 import ./exact/meaning { Point, has_value, have_values, product_of, value }
 import ./expression { Expression }
 import ./signs
+
+// A divisor is tried at this many points before it's taken to be 0 everywhere.
+const trials = 24
 
 // Each says that its formula has a value, and what kind. It never mentions the variable.
 pub type Condition = nonzero(Expression) | positive(Expression)
@@ -98,17 +102,30 @@ proof fn zero_comes_from_parts(formula: Expression, at: Point) {
 }
 
 // A sum such as ln(2) + ln(1/2) is 0, though the simplifier can't tell, and an answer that divided
-// by it would never apply. So this tries it with arbitrary parameters. Floats can't settle the
-// matter, but a wrong guess only costs a rule, or states a condition that's never met.
+// by it would never apply. So this tries it at arbitrary points. Floats can't settle the matter,
+// but a wrong guess only costs a rule, or states a condition that's never met.
 fn seems_to_cancel(terms: [Expression]) -> Bool {
-  var values = Map<Text, F64>()
-  for name in terms.flat_map(term => term.names()) {
-    _ = values.get_or_insert(name, F64(values.size + 3).ln())
+  names = Set.of(terms.flat_map(term => term.names()))
+  var rng = random.new(1), has_canceled = false
+  for trial in 0..trials {
+    // The first point is all positive, since a root or a logarithm may have no value elsewhere.
+    lowest = if trial == 0 { 0.0 } else { -3.0 }
+    var values = Map<Text, F64>()
+    for name in names { values[name] = lowest + rng.float() * (3.0 - lowest) }
+
+    cancels = cancels_at(terms, values) else continue
+    if not cancels { return false }
+    has_canceled = true
   }
 
+  has_canceled
+}
+
+// Returns none if a term has no value there.
+fn cancels_at(terms: [Expression], values: Map<Text, F64>) -> Bool? {
   var total = 0.0, size = 0.0
   for term in terms {
-    value = term.value_at(values) else return false
+    value = try term.value_at(values)
     total += value
     size += value.abs()
   }
