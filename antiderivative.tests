@@ -105,6 +105,12 @@ test integrated {
   "cos(x*(a*(b + 1) - a*b - a))" => "integral(cos(x*(-a*b + a*(b + 1) - a)), x)"
 }
 
+// That holds for a 0 inside a function, too.
+test integrated {
+  "cos(x*ln|-1|)"               => "x"
+  "cos(x*sin(ln(2) + ln(1/2)))" => "integral(cos(x*sin(ln(1/2) + ln(2))), x)"
+}
+
 // A divisor that's only 0 for some parameters makes a condition.
 test integrated {
   "3^x*exp(-a*x)"          => "3^x*exp(-a*x)/(-a + ln(3)), if a - ln(3) != 0"
