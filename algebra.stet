@@ -500,6 +500,7 @@ pub fn call(function: Function, take argument: Expression) -> Expression {
   match function {
     :exp => exponential(argument)
     :ln | :ln_abs if argument == one => zero
+    :ln_abs if argument == minus_one => zero
     :ln | :ln_abs if argument is :call(:exp, inner) => inner
     :ln_abs if signs.is_never_negative(argument) => :call(:ln, argument)
     :sin if argument == zero => zero

@@ -4,7 +4,7 @@ import random
 import ./algebra { minus_one, negative, sum }
 import ./exact/dual
 import ./exact/meaning { Point, has_value, have_values, product_of, value }
-import ./expression { Expression }
+import ./expression { Expression, whole }
 import ./signs
 
 // A divisor is tried at this many points before it's taken to be 0 everywhere.
@@ -43,7 +43,7 @@ pub spec fn holds(condition: Condition, at: Point) -> Bool {
 
 // Returns the conditions under which a rule may divide by a constant, leaving out those that are
 // plainly true. Returns none if one is plainly false.
-// allow(may-not-terminate): each call has a part of the divisor, or its sum with the sign fixed.
+// allow(may-not-terminate): each call has less of the divisor, or its sum with the sign fixed.
 pub fn to_divide_by(divisor: Expression) -> List<Condition>? {
   claim every at: Point {
     if result is some(conditions) and all_hold(conditions, at) and has_value(divisor, at) {
@@ -78,10 +78,25 @@ pub fn to_divide_by(divisor: Expression) -> List<Condition>? {
     }
     // Pi is irrational, so no fraction is a root of these. The simplifier has removed sin(0).
     :call(:sin | :cos, :number(_)) => []
-    :sum(terms) if seems_to_cancel(terms) => none
+    :call(:sin, angle) if to_divide_by(angle) is none => none
+    :call(:ln_abs, argument) if to_divide_by(square_less_one(argument)) is none => none
     :sum(_) if algebra.starts_negative(divisor) => to_divide_by(negative(divisor))
+    :sum(terms) if seems_to_cancel(terms) or are_all_zero(terms) => none
     else => [:nonzero(divisor)]
   }
+}
+
+fn square_less_one(formula: Expression) -> Expression {
+  sum([algebra.power(copy formula, whole(2)), copy minus_one])
+}
+
+// Floats can't tell this, since they'd only compare one rounding error with another.
+fn are_all_zero(terms: [Expression]) -> Bool {
+  for term in terms {
+    if to_divide_by(term) is not none { return false }
+  }
+
+  true
 }
 
 proof fn zero_comes_from_parts(formula: Expression, at: Point) {
