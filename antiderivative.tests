@@ -187,6 +187,11 @@ test integrated {
   "x*sin(x)/cos(x)"       => "integral(x*sin(x)/cos(x), x)"
 }
 
+test "a problem that comes around is noticed, however its factors are written" {
+  text = each("a^x*sin(a*x)", "2^x*exp(x)*sin(x)", "x^3*cos(a*ln(2*x))")
+  expect not integrated(text).contains("integral")
+}
+
 // An answer with a corner isn't kept if its derivative would have a gap there.
 test integrated {
   "x*(sqrt(x^2) + 1)^2"                  => "x^4/4 + x^2/2 + 2*(x^2)^(3/2)/3"
