@@ -192,6 +192,14 @@ test "a problem that comes around is noticed, however its factors are written" {
   expect not integrated(text).contains("integral")
 }
 
+test "a wave that grows steadily is always solved, in a few steps" (seed: u64) {
+  var rng = random.new(seed)
+  formula = samples.growing_wave(edit rng)
+  answer = integrate(formula, "x", max_steps: 40)
+  expect answer.is_complete()
+  _ = check_answer(formula, answer, samples.points(edit rng))
+}
+
 // An answer with a corner isn't kept if its derivative would have a gap there.
 test integrated {
   "x*(sqrt(x^2) + 1)^2"                  => "x^4/4 + x^2/2 + 2*(x^2)^(3/2)/3"

@@ -94,6 +94,20 @@ pub fn exercise_with_corner(edit rng: Rng) -> Expression {
   :product(factors)
 }
 
+// Exponentials times a sine or a cosine, or the same in ln(x), which all come around after two
+// rounds of parts. The constants are few, so that one often turns up in two places.
+pub fn growing_wave(edit rng: Rng) -> Expression {
+  constants = ["a", "b", "2", "3", "2*a", "1/a", "sqrt(2)", "exp(1)", "exp(a)", "a + 1"]
+  c = List.filled_by(4, _ => "({constants[rng.below(constants.size)]})")
+  wave = if rng.below(2) == 0 { "sin" } else { "cos" }
+  parse(match rng.below(4) {
+    0 => "exp({c[0]}*x + {c[1]})*{wave}({c[2]}*x + {c[3]})"
+    1 => "{c[0]}^({c[1]}*x)*{wave}({c[2]}*x + {c[3]})"
+    2 => "{c[0]}^x*exp({c[1]}*x)*{wave}({c[2]}*x)"
+    else => "x^{c[0]}*{wave}({c[1]}*ln({c[2]}*x))"
+  })
+}
+
 fn textbook_factor(edit rng: Rng, inner: Expression) -> Expression {
   var argument = copy inner
   if rng.below(3) == 0 { argument = constant(edit rng).times(argument) }
