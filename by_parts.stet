@@ -23,11 +23,13 @@ pub fn choose(integrand: Expression, variable: Str) -> Split? {
 
   if logarithms.u != one { return logarithms }
 
+  // This goes first, since in x^3*sin(ln(x)) each round gives back the power that it took.
+  wave = split_by(integrand, factor => factor is :call(:sin | :cos, _))
+  if comes_around(wave, variable) { return wave }
+
   polynomial = split_by(integrand, factor => expansion.is_polynomial(factor, variable))
   if polynomial.u != one and has_wave_or_exponential(polynomial.dv, variable) { return polynomial }
-
-  wave = split_by(integrand, factor => factor is :call(:sin | :cos, _))
-  if comes_around(wave, variable) { wave } else { none }
+  none
 }
 
 fn split_by(integrand: Expression, is_in_u: fn(Expression) -> Bool) -> Split {
@@ -46,7 +48,10 @@ fn has_wave_or_exponential(formula: Expression, variable: Str) -> Bool {
 fn comes_around(split: Split, variable: Str) -> Bool {
   :call(_, angle) = split.u else return false
   v_multiple = quotient(split.dv, derivative.of(angle, variable))
-  not quotient(derivative.of(v_multiple, variable), split.dv).mentions(variable)
+  slope = derivative.of(v_multiple, variable)
+
+  // If dv has several factors, the slope has a term for each, and dv only cancels term by term.
+  not algebra.distribute(power(split.dv, minus_one), slope).mentions(variable)
 }
 
 // If the step says that I = A + k*I, this concludes that I = A/(1 - k). A step that doesn't mention

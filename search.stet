@@ -224,10 +224,8 @@ fn Search.search(edit self, integrand: Expression, variable: Str) -> Derivation 
   if not integrand.marks().is_empty() { return unsolved(integrand, variable, :no_rule) }
 
   mark = Expression.integral(integrand, variable)
-  if @pending.has(mark) {
-    return Derivation { rule: :came_around, integrand, variable, result: mark }
-  }
-
+  if @pending.has(mark) { return came_around(integrand, variable) }
+  if @as_multiple_of_pending(integrand, variable) is some(step) { return step }
   if @dead_ends.has(mark) { return unsolved(integrand, variable, :no_rule) }
   if @pending.size == max_pending {
     @depth_refusals += 1
@@ -254,6 +252,23 @@ fn Search.search(edit self, integrand: Expression, variable: Str) -> Derivation 
   if reason == :no_rule and not @is_solved(step) { @dead_ends.add(mark) }
   if @pending.is_empty() { @dead_ends.clear() }
   step
+}
+
+// a*a^x is simplified to a^(x + 1), so after two rounds of parts a problem may come around with a
+// constant factor hidden in an exponent.
+fn Search.as_multiple_of_pending(self, integrand: Expression, variable: Str) -> Derivation? {
+  claim if result is some(step) { answers(step, integrand, variable) }
+
+  mark = try @pending.get(@pending.size - 2)
+  :integral(earlier, name) = mark else panic("what's pending is a mark")
+  if name != variable { return none }
+
+  factor = algebra.quotient(integrand, earlier)
+  if factor.mentions(variable) { return none }
+
+  step = came_around(earlier, variable)
+  result = product([factor, step.result])
+  Derivation { rule: :constant_factor(factor), integrand, variable, result, steps: [step] }
 }
 
 // They're tried in this order.
@@ -416,6 +431,11 @@ fn Search.by_multiplying_out(edit self, integrand: Expression, variable: Str) ->
 
   expanded = try expansion.multiply_out(integrand, variable, edit @budget)
   @solve_rewritten(:multiply_out, integrand, expanded, variable)
+}
+
+fn came_around(integrand: Expression, variable: Str) -> Derivation {
+  result = Expression.integral(integrand, variable)
+  Derivation { rule: :came_around, integrand, variable, result }
 }
 
 fn unsolved(integrand: Expression, variable: Str, reason: Reason) -> Derivation {
