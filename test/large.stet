@@ -1,6 +1,7 @@
 // Runs large inputs through an optimized build, as a user of the package would.
 
 import antiderivative { Expression, differentiate, integrate, parse, simplify, symbol, whole }
+import tasks
 
 data Failed { what: Text }
 
@@ -30,6 +31,13 @@ fn check_polynomial(name: Str, formula: Expression) {
   }
 }
 
+// Each of these polynomials has an answer of less than 100 KB.
+fn check_memory(text: Str) {
+  limits = tasks.Limits { memory: 32 << 20 }
+  is_complete = tasks.isolated(limits, f: () => integrate(parse(text), "x").is_complete())
+  check(is_complete, "a deep polynomial is complete")
+}
+
 fn main() {
   x = symbol("x")
   check_polynomial(
@@ -42,6 +50,8 @@ fn main() {
   var horner = copy x
   for n in 1..=1_000 { horner = horner.times(x).plus(whole(n)) }
   check_polynomial("Horner's form", horner)
+
+  check_memory("(1 + x*".repeat(1_200) + "x" + ")".repeat(1_200))
 
   // This takes as many nested rules as the search allows.
   formula = simplify(parse("x^500*exp(x)"))
