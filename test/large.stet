@@ -31,11 +31,14 @@ fn check_polynomial(name: Str, formula: Expression) {
   }
 }
 
-// Each of these polynomials has an answer of less than 100 KB.
-fn check_memory(text: Str) {
-  limits = tasks.Limits { memory: 32 << 20 }
+// Nests the shape in its own _. The answer is short, so the memory mustn't grow with the square of
+// the depth.
+fn check_memory(shape: Str) {
+  (before, after) = shape.cut('_')
+  text = before.repeat(600) + "x" + (after else panic("a shape has a _")).repeat(600)
+  limits = tasks.Limits { memory: 16 << 20 }
   is_complete = tasks.isolated(limits, f: () => integrate(parse(text), "x").is_complete())
-  check(is_complete, "a deep polynomial is complete")
+  check(is_complete, "{shape} is complete")
 }
 
 fn main() {
@@ -51,7 +54,10 @@ fn main() {
   for n in 1..=1_000 { horner = horner.times(x).plus(whole(n)) }
   check_polynomial("Horner's form", horner)
 
-  check_memory("(1 + x*".repeat(1_200) + "x" + ")".repeat(1_200))
+  // These are Horner's form, a series, Newton's form, and one with a parameter.
+  for shape in ["(1 + x*_)", "(1 - _*x^2/2)", "(1 + (x - 1)*_)", "(a + x + x^2*_)"] {
+    check_memory(shape)
+  }
 
   // This takes as many nested rules as the search allows.
   formula = simplify(parse("x^500*exp(x)"))
