@@ -54,22 +54,24 @@ pub fn is_plain_natural(exponent: Expression) -> Bool {
 }
 
 // Each product of two terms takes a step. Returns none if they run out, or an exponent is too high.
-// Constants and the arguments of functions are left as they are.
+// Constants and the arguments of functions are left as they are. The tree is taken apart on the way
+// down, since a copy at each level would make memory grow with the square of its depth.
 // allow(may-not-terminate): it walks the tree.
-pub fn multiply_out(formula: Expression, variable: Str, edit budget: Budget) -> Expression? {
+pub fn multiply_out(take formula: Expression, variable: Str, edit budget: Budget) -> Expression? {
   claim if result is some(expanded) { meaning.keeps_value(formula, expanded) }
   claim if succeeds { product_of_terms.calls.size <= budget.used - old budget.used }
   claim budget.used >= old budget.used
 
   if not has_sum(formula, variable) { return formula }
 
-  match formula {
+  match take formula {
     :sum(terms) => {
+      spec all = terms
       var total = RunningSum.new()
-      for done, term in terms {
+      for done, term in take terms {
         invariant every at: Point {
-          if have_values(terms, at) {
-            total.has_value(at) and total.value(at) == sum_of(terms[..done], at)
+          if have_values(all, at) {
+            total.has_value(at) and total.value(at) == sum_of(all[..done], at)
           }
         }
 
@@ -79,18 +81,19 @@ pub fn multiply_out(formula: Expression, variable: Str, edit budget: Budget) -> 
       total.total()
     }
     :product(factors) => {
-      (plain, sums) = algebra.partition(copy factors, factor => not has_sum(factor, variable))
-      proof meaning.product_splits(factors, plain, sums)
-      spec first = plain
+      spec all = factors
+      (plain, sums) = algebra.partition(factors, factor => not has_sum(factor, variable))
+      proof meaning.product_splits(all, plain, sums)
+      spec (first, rest) = (plain, sums)
       var total = product(plain)
-      for done, factor in sums {
+      for done, factor in take sums {
         invariant every at: Point {
-          if have_values(factors, at) {
-            equals(total, at, product_of(first, at).times(product_of(sums[..done], at)))
+          if have_values(all, at) {
+            equals(total, at, product_of(first, at).times(product_of(rest[..done], at)))
           }
         }
 
-        proof meaning.takes_next(sums, done)
+        proof meaning.takes_next(rest, done)
         next = try multiply_out(factor, variable, edit budget)
         total = try multiplied(total, next, edit budget)
       }
