@@ -43,9 +43,13 @@ To try your own formulas, build the demo with `stet build demo/main.stet -o tmp/
 ## What an answer means
 Numbers are real. On any open interval where your formula has a value, and for parameters that meet the conditions, the answer has a value too, and its derivative is your formula. So 1/x gives `ln|x|`, which holds on both sides of 0. For this promise, a power with the variable in its exponent needs a positive base, and a point that relies on 0^0 doesn't count.
 
-Polynomials are always integrated completely, with no conditions, even with a budget of 0. Their time and memory grow with the answer: `(x^2 + 1)^10000` takes under a second and 150 MB. `integrate` only fails, with `TooLarge`, if it would have to multiply out a power above 1,000,000, whose answer would fill more than 80 GB, or if it can't finish what may be a polynomial because an exponent such as `2^70000/2` is too long to work out. Such an exponent can also bring a condition, or need the budget, as NOTES.md explains. The budget doesn't limit polynomials, so check their degree if they come from strangers.
+Polynomials are always integrated completely, with no conditions, even with a budget of 0. Their time and memory grow with the answer: `(x^2 + 1)^10000` takes under a second and 150 MB. `integrate` only fails, with `TooLarge`, in two cases, which NOTES.md explains:
+- It finds no way around multiplying out a sum to a power above 1,000,000, which would fill more than 80 GB. It can keep one such power whole, if that's a factor of its term.
+- It can't finish what may be a polynomial, because an exponent such as `2^70000/2` is too long to work out. Such an exponent can also bring a condition, or need the budget.
 
-An answer isn't given if `differentiate` of it might have a gap where your formula has none, so a few formulas with a corner, such as `x*sqrt(sqrt(x^2) + 1)`, stay marked. There are no partial fractions or inverse trigonometric functions, so `1/(x^2 + 1)` and `1/(x^2 - 1)` stay marked.
+The budget limits steps, and not time or memory. It doesn't limit polynomials, and a step on very long numbers or a deep formula is slow: `x^400*exp(10^9000*x)` takes gigabytes. So if formulas come from strangers, call `integrate` inside `tasks.isolated`, with limits on both.
+
+An answer isn't given if `differentiate` of it might have a gap where your formula has none, so a few formulas with a corner, such as `x*sqrt(sqrt(x^2) + 1)`, stay marked. There are no partial fractions or inverse trigonometric functions, so `1/(x^2 + 1)` and `1/(x^2 - 1)` stay marked. Substitution goes by the simplified formula's shape, so it misses some inner functions, such as the product in `(2*x + 1)/(x*(x + 1))`.
 
 ## What's proved, and what's tested
 The proofs about values use exact rational numbers, which exact/meaning.stet defines. So they cover *rational formulas*, made of numbers, symbols, sums, products and whole powers, at every point whose coordinates are fractions and where the formula doesn't divide by 0. They say nothing of a formula with a root, `exp`, `ln`, `sin`, `cos` or a mark in it. Each proof is about the calls that return.
@@ -54,7 +58,7 @@ Proved:
 - If an answer's derivation only has constants, sums, constant factors, multiplying out and the power rule, then its slope is exactly your rational formula wherever its conditions hold, and it has a value there. That covers a polynomial, unless its derivation has a substitution, as that of `x*(x^2 + 1)^5` does.
 - `simplify` keeps a rational formula's value and slope.
 - `differentiate` gives a rational formula's slope, if the simplified formula has the variable in no exponent and doesn't rely on 0^0.
-- The conditions that are worked out for dividing by a rational formula keep it from being 0. That a rule passes them on is only proved for the power rule.
+- The conditions that are worked out for dividing by a rational formula keep it from being 0. That a rule passes them on is only proved for the power rule, and nothing proves that they can be met.
 - The derivation starts from the simplified input, its result is the answer, and the answer's conditions are exactly those of its steps.
 - Each step has as many steps below it as its rule calls for, in the right variable. A sum has one for each term, and an unsolved step's result is the mark of its own integrand. A table entry for 1/u, `ln`, `sin` or `cos` names the function and the power that the integrand has.
 - The count of steps that an answer reports is never above the budget, and is at least the number of integrands that rules were tried on. Each substitution that the search tries, each product of two terms in multiplying out, each use of a product-to-sum identity and each look for a gap takes a step from the budget that it's given. Only the code for polynomials makes a budget of its own.
@@ -66,6 +70,7 @@ Checked on every call:
 Only tested:
 - All other answers, and each step of a derivation, differentiate back to their input. Worked examples and random formulas are checked in floating point, both by a separate model and through `differentiate`. The points include negative x, corners such as `sqrt(x^2)` has at 0, and parameters such as 0, 1 and -1.
 - Each step's integrand and result follow from the steps below it by the rule that it names.
-- Polynomials are finished, with no conditions and no steps, and those that take a substitution are exact. They're checked against plain lists of coefficients.
-- A large integrand takes more steps, and the budget keeps hostile inputs quick. Nothing proved limits the time that one step takes.
+- Polynomials are finished, with no conditions and no steps, and those that take a substitution are exact. They're checked against plain lists of coefficients. One high power beside lower ones doesn't make the answer longer.
+- A problem that comes around, such as `a^x*sin(a*x)`, is solved in a few steps. A rule is refused if its divisor is always 0, but not if that's only so for some parameters.
+- A large integrand takes more steps, and the budget stops a rule that would make very many terms. Simplifying doesn't multiply the size of a deeply nested formula.
 - `unsolved()` finds every mark, simplifying keeps the value of other formulas, text is read and printed correctly, fractions are in lowest terms, and the search ends.
