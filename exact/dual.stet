@@ -99,7 +99,6 @@ pub proof fn distributes(a: Dual, b: Dual, c: Dual) {
     a.value.times(b.slope),
     a.value.times(c.slope),
   )
-  commutes(a, b)
 }
 
 pub proof fn zero_adds_nothing(a: Dual, b: Dual) {
@@ -107,7 +106,6 @@ pub proof fn zero_adds_nothing(a: Dual, b: Dual) {
   claim if a == whole(0) { a.plus(b) == b }
   claim if b == whole(0) { a.plus(b) == a }
 
-  unfolds(a, b)
   ratio.has_identities(a.value)
   ratio.has_identities(a.slope)
   ratio.has_identities(b.value)

@@ -157,7 +157,6 @@ pub proof fn has_identities(a: Ratio) {
 
   commutes(a, integer(0))
   is_unique(a.times(integer(1)), a, a.top, a.bottom)
-  quotients_multiply(a, a.top, a.bottom, integer(0), 0, 1)
 }
 
 pub proof fn inverse_cancels(a: Ratio) {
@@ -176,9 +175,6 @@ pub proof fn inverse_cancels(a: Ratio) {
 pub proof fn integers_agree(m: Int, n: Int) {
   claim integer(m).plus(integer(n)) == integer(m + n)
   claim integer(m).times(integer(n)) == integer(m * n)
-
-  quotients_add(integer(m), m, 1, integer(n), n, 1)
-  is_unique(integer(m).plus(integer(n)), integer(m + n), m + n, 1)
 }
 
 pub proof fn signs_combine(a: Ratio, b: Ratio) {

@@ -42,8 +42,6 @@ proof fn plain_slopes(formula: Expression) {
 
   claim every at: Point {
     value(formula, at).slope.times(ratio.integer(1)) == value(formula, at).slope
-  } by {
-    ratio.has_identities(value(formula, at).slope)
   }
 }
 

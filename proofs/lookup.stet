@@ -52,7 +52,6 @@ proof fn next_power_has_slope(base: Dual, n: Int) {
   dual.wholes_agree(n, 1)
   dual.constants_agree(base.slope, ratio.integer(n + 1))
   dual.power_rule(base, n + 1)
-  dual.unfolds(dual.whole(n + 1), base.raised(n))
   ratio.product_regroups(base.slope, ratio.integer(n + 1), base.raised(n).value)
 }
 

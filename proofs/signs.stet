@@ -113,7 +113,7 @@ proof fn sign_of_power(base: Dual, n: Int) {
 
   half = base.raised(n / 2)
   dual.power_is_nonzero(base, n)
-  dual.exponents_add(base, n / 2, n / 2)
+  dual.exponents_add(base, n / 2, n / 2)  // An even power is the square of `half`.
   signs_combine(half, half)
   if n % 2 != 0 {
     lower = base.raised((n - 1) / 2)
