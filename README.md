@@ -44,7 +44,7 @@ To try your own formulas, build the demo with `stet build demo/main.stet -o tmp/
 Numbers are real. On any open interval where your formula has a value, and for parameters that meet the conditions, the answer has a value too, and its derivative is your formula. So 1/x gives `ln|x|`, which holds on both sides of 0. For this promise, a power with the variable in its exponent needs a positive base, and a point that relies on 0^0 doesn't count.
 
 Polynomials are always integrated completely, with no conditions, even with a budget of 0. Their time and memory grow with the answer: `(x^2 + 1)^10000` takes under a second and 150 MB. `integrate` only fails, with `TooLarge`, in two cases, which NOTES.md explains:
-- It finds no way around multiplying out a sum to a power above 1,000,000, which would fill more than 80 GB. It can keep one such power whole, if that's a factor of its term.
+- It finds no way around multiplying out a sum to a power above 1,000,000, which would fill more than 80 GB. A substitution can avoid that for one factor of a term, as it does in `x*(x + 1)^2000000`.
 - It can't finish what may be a polynomial, because an exponent such as `2^70000/2` is too long to work out. Such an exponent can also bring a condition, or need the budget.
 
 The budget limits steps, and not time or memory. It doesn't limit polynomials, and a step on very long numbers or a deep formula is slow: `x^400*exp(10^9000*x)` takes gigabytes. So if formulas come from strangers, call `integrate` inside `tasks.isolated`, with limits on both.
