@@ -20,6 +20,18 @@ test simplified {
   "2^(10^30)*(-1)^(10^30 + 1)"        => "-2^1000000000000000000000000000000"
 }
 
+// A root is worked out if it's a fraction.
+test simplified {
+  "(8/27)^(-2/3)"   => "9/4"
+  "sqrt(10^40)"     => "100000000000000000000"
+  "sqrt(10^40 + 1)" => "10000000000000000000000000000000000000001^(1/2)"
+  "sqrt(8)"         => "8^(1/2)"
+  "sqrt(4/3)"       => "(4/3)^(1/2)"
+  "4^(1/10^30)"     => "4^(1/1000000000000000000000000000000)"
+  "(-8)^(1/3)"      => "(-8)^(1/3)"
+}
+
+expect simplify(parse("(-8)^(1/3)")).value_at(Map()) is none
 expect simplify(parse("2^32768")) is :number(_) and simplify(parse("2^65537")) is :power(_, _)
 expect simplified("integral(a, y) + integral(a, x)") == "integral(a, x) + integral(a, y)"
 expect simplify(:sum([])) == zero and simplify(:product([])) == one

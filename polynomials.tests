@@ -185,6 +185,13 @@ test outcome {
   "x^(3^70000 - 2^70000)"         => "x^(-2^70000 + 3^70000 + 1)/(-2^70000 + 3^70000 + 1), if 2^70000 - 3^70000 - 1 != 0"
 }
 
+// A root that comes out exactly is a number like any other.
+test outcome {
+  "(x^2 + 1)^sqrt(4)" => "x^5/5 + 2*x^3/3 + x"
+  "sqrt(4*x)"         => "4*x^(3/2)/3"
+  "x^(1 - sqrt(4))"   => "ln|x|"
+}
+
 // These aren't polynomials.
 test outcome {
   "(x^2 + 1)^(-2^70000)"     => "integral((x^2 + 1)^(-2^70000), x)"
