@@ -1,4 +1,4 @@
-import random
+import random { Rng }
 import ./model
 import ./parser { parse }
 import ./samples
@@ -51,6 +51,33 @@ test "the order of terms and factors makes no difference" (seed: u64) {
   parts = List.filled_by(4, _ => samples.formula(edit rng, 2))
   expect simplify(:sum(parts)) == simplify(:sum(parts.reversed()))
   expect simplify(:product(parts)) == simplify(:product(parts.reversed()))
+}
+
+// It has up to 60 digits, so most of these are too long for a float.
+fn long_number(edit rng: Rng) -> Text {
+  digits = List.filled_by(rng.below(60), _ => "{rng.below(10)}")
+  "{2 + rng.below(8)}{digits.join("")}"
+}
+
+test "a power of a positive fraction is worked out just when it's a fraction" (seed: u64) {
+  var rng = random.new(seed)
+  (top, bottom) = (long_number(edit rng), long_number(edit rng))
+  degree = 2 + rng.below(if rng.below(2) == 0 { 4 } else { 60 })
+  times = [1, -1, degree + 1, 1 - degree][rng.below(4)]
+  for root in ["{top}", "1/{bottom}", "{top}/{bottom}"] {
+    expect simplified("(({root})^{degree})^({times}/{degree})") == simplified("({root})^{times}")
+  }
+
+  power = "{top}^{degree}"
+  for base in ["{power} + 1", "{power} - 1", "1/({power} + 1)", "2*{power}", "-{power}"] {
+    expect simplify(parse("({base})^({times}/{degree})")) is :power(_, _)
+  }
+}
+
+test "a root is worked out within the same limit as a whole power" {
+  expect simplify(parse("4^(32767/2)")) == simplify(parse("2^32767"))
+  expect simplified("4^(32769/2)") == "4^(32769/2)" and simplified("2^32769") == "2^32769"
+  expect simplified("(2^32768)^(1/32768)") == "2"
 }
 
 test "a tower of powers doesn't double in size with each level" {
