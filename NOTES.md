@@ -18,7 +18,7 @@ None.
 - The budget counts steps, and doesn't limit time or memory. A step costs more for a formula with many nodes, but not for one with long numbers.
 - An answer whose derivative has a gap at a corner isn't given, even if it's a true antiderivative. The test for a gap goes by shape, and refuses an answer when it can't tell.
 - A case that a condition rules out gets no answer of its own: `x^n` gives one formula, for `n + 1 != 0`. Integrate again with the parameter's value to get the other.
-- What can't be told from a polynomial is never left marked, so `(x^2 + 1)^(1/2^70000)` fails with `TooLarge`. An exponent with a root or a function in it never makes a polynomial.
+- What can't be told from a polynomial is never left marked, so `(x^2 + 1)^(1/2^70000)` fails with `TooLarge`. An exponent that still has a root or a function in it once it's simplified, as `sqrt(2)*sqrt(8)` does, never makes a polynomial.
 - The derivation starts from the simplified input. Simplifying may give a value to more points, as `x/x = 1` does, but never to fewer.
 - Conditions are enough, but not always needed: `exp(a*x)*sin(x)` states `a != 0`, because a step on the way divided by `a`.
 - A rule isn't used if it would divide by a constant that seems to be 0 for all parameters, such as `ln(2) + ln(1/2)`. That's a guess, from floats at 24 points whose parameters are between -3 and 3.
@@ -28,6 +28,7 @@ None.
 - Rules nest at most 500 deep, whatever the budget, so `x^501*exp(x)` is marked as `too_deep`.
 - Text may nest 2,500 deep. A tree that's built directly has no limit but the stack, and one that's too deep for that panics.
 - `x*(x + 1)^n` is multiplied out up to n = 20. Above that, the answer is in powers of `x + 1`, if that leaves less to multiply out. It does for `x^29*(x + 1)^30`, but not for `x^30*(x + 1)^30`.
-- A power of a number that would take more than about 65,536 bits is left as a power.
+- A positive fraction to a fractional power is worked out if its value is a fraction, as `(8/27)^(-2/3)` is. `sqrt(8)` stays a root, and `(-8)^(1/3)` has no value.
+- A power of a number that would take more than about 65,536 bits is left as a power, whether its exponent is whole or not.
 - `(2*x)^a` is simplified to `2^a*x^a`, but not if the exponent has more than 50 nodes.
 - A marked integral in the input is treated as a function whose derivative is known. No rule looks inside it.

@@ -483,15 +483,25 @@ fn folded(base: Fraction, exponent: Fraction) -> Fraction? {
     return if exponent.is_positive() { base } else { none }
   }
 
-  if not exponent.is_whole() { return none }
-  if base.to_int() == -1 {
+  if exponent.has_remainder() {
+    proof meaning.whole_has_no_remainder(exponent)
+    root = try base.root(try exponent.denominator.to_int())
+    return power_if_short(root, try exponent.numerator.to_int())
+  }
+
+  if base.to_int() == -1 and exponent.is_whole() {
     proof dual.powers_of_minus_one(exponent.top())
     return Fraction.whole(if exponent.is_even() { 1 } else { -1 })
   }
 
-  times = try exponent.to_int()
+  power_if_short(base, try exponent.to_int())
+}
+
+fn power_if_short(base: Fraction, times: Int) -> Fraction? {
+  claim if result is some(number) { of_number(number) == of_number(base).raised(times) }
+
   bits = max(base.numerator.magnitude.bit_length(), base.denominator.magnitude.bit_length())
-  if times != -1 and i128(bits) * i128(times).abs() > max_folded_bits { return none }
+  if times is not -1 | 1 and i128(bits) * i128(times).abs() > max_folded_bits { return none }
   proof dual.negative_power(of_number(base), times)
   if times < 0 { (try base.reciprocal()).pow(-times) } else { base.pow(times) }
 }

@@ -101,7 +101,7 @@ test integrated {
 test integrated {
   "2^x*(1/2)^x"                  => "integral((1/2)^x*2^x, x)"
   "(-2)^x*exp(x)"                => "integral((-2)^x*exp(x), x)"
-  "x^(sqrt(4) - 3)"              => "integral(x^(4^(1/2) - 3), x)"
+  "x^(sqrt(2)*sqrt(8) - 5)"      => "integral(x^(2^(1/2)*8^(1/2) - 5), x)"
   "cos(x*(a*(b + 1) - a*b - a))" => "integral(cos(x*(-a*b + a*(b + 1) - a)), x)"
 }
 

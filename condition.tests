@@ -24,7 +24,13 @@ const zero_keepers: List<Text> = [
 ]
 
 test "a divisor that's always 0 is refused, whatever it's inside" {
-  zero = each("ln(2) + ln(1/2)", "sqrt(4) - 2", "a*(b + 1) - a*b - a", "ln(a*b) - ln(a) - ln(b)")
+  zero = each(
+    "ln(2) + ln(1/2)",
+    "sqrt(4) - 2",
+    "sqrt(8) - 2*sqrt(2)",
+    "a*(b + 1) - a*b - a",
+    "ln(a*b) - ln(a) - ln(b)",
+  )
   outer = zero_keepers[each(0..zero_keepers.size)]
   inner = zero_keepers[each(0..zero_keepers.size)]
   expect not may_divide_by(outer.replace("_", inner.replace("_", zero)))

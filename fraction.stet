@@ -1,6 +1,6 @@
 // Exact fractions of any size.
 
-import big { Integer }
+import big { Integer, Nat }
 import ./exact/meaning { of_number }
 
 // It's kept in lowest terms, so `==` compares values.
@@ -101,6 +101,46 @@ pub fn Fraction.pow(self, exponent: Size) -> Fraction {
   }
 
   Fraction { numerator: @numerator.pow(exponent), denominator: @denominator.pow(exponent) }
+}
+
+// Returns none unless this fraction is positive, and its root is a fraction too.
+pub fn Fraction.root(self, degree: Int) -> Fraction? {
+  require degree > 0
+
+  if not @is_positive() { return none }
+
+  // It's in lowest terms, so the numerator and the denominator each have to be a power.
+  numerator = try exact_root(@numerator.magnitude, degree)
+  Fraction.of(numerator, try exact_root(@denominator.magnitude, degree))
+}
+
+fn exact_root(n: Nat, degree: Int) -> Integer? {
+  if n.to_u64() == 1 { return Integer.from_int(1) }
+  if degree >= n.bit_length() { return none }  // The root is between 1 and 2.
+
+  root = floor_root(n, degree)
+  if root.pow(degree) == n { root.to_integer() } else { none }
+}
+
+// Newton's method comes down to the root from above. It's only quick from close by, so it starts
+// from the upper half of the root's bits.
+// allow(may-not-terminate): each call has fewer bits, and each guess is lower.
+fn floor_root(n: Nat, degree: Size) -> Nat {
+  one = Nat.from_u64(1)
+  low_bits = n.bit_length().ceil_div(degree) / 2
+  if low_bits == 0 { return one }
+
+  var guess = floor_root(n.shr(low_bits * degree), degree).add(one).shl(low_bits)
+  loop {
+    total = guess.mul(Nat.from_u64(u64(degree - 1))).add(divided(n, guess.pow(degree - 1)))
+    next = divided(total, Nat.from_u64(u64(degree)))
+    if next.compare(guess) >= 0 { return guess }
+    guess = next
+  }
+}
+
+fn divided(n: Nat, divisor: Nat) -> Nat {
+  (n.div_rem(divisor) else panic("the divisor is positive")).quotient
 }
 
 // Returns -1, 0 or 1 as this fraction is less than, equal to or greater than the other.
