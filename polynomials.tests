@@ -157,6 +157,15 @@ fn outcome(text: Str) -> Text {
   "{answer}"
 }
 
+// A high power is kept whole inside a sum, too.
+test outcome {
+  "x*(x + 1)^2000000 + x"   => "x^2/2 + (x + 1)^2000002/2000002 - (x + 1)^2000001/2000001"
+  "x*((x + 1)^2000000 + 1)" => "x^2/2 + (x + 1)^2000002/2000002 - (x + 1)^2000001/2000001"
+  "x*(1 - (1 - x)^30000)"   => "x^2/2 - (-x + 1)^30002/30002 + (-x + 1)^30001/30001"
+  // Its short answer would need a condition.
+  "(a*x + 1)^2000000"       => "too large"
+}
+
 // The simplifier leaves these exponents as powers.
 test outcome {
   "(x^2 + 1)^(2^70000)"       => "too large"
