@@ -152,6 +152,38 @@ test "the answer's length doesn't depend on a polynomial's one high power" (seed
   }
 }
 
+// The _ stands for the formula so far.
+const surroundings: List<Text> = [
+  "x*(_ + 1)",
+  "(x^2 + 2)*(a - _)",
+  "x^3*(_ + x)/2",
+  "(x + 2)^2*(x*_ - x^2 + 3)",
+  "(_ + x)^2",
+  "(_ + 1)*(_ - x)",
+]
+
+test "a high power gets a short answer, however deep in sums it stands" (seed: u64) {
+  var rng = random.new(seed)
+  high = ["1000001", "10^20"][rng.below(2)]
+  var text = "(x + 1)^({high})"
+  for _ in 0..1 + rng.below(3) {
+    text = surroundings[rng.below(surroundings.size)].replace("_", text)
+  }
+
+  if rng.below(2) == 0 { text = "(x - 1)*({text} + (2*x + 3)^({high}))" }
+
+  formula = parse(text)
+  answer = integrate(formula, "x", max_steps: 0)
+  expect answer.is_complete() and answer.conditions.is_empty()
+  expect answer.formula.size() < 10_000
+
+  // The high powers are 0, 1 or -1 at these points.
+  for x in [-1, -2] {
+    difference = exact_value(differentiate(answer.formula, "x").minus(formula), x)
+    expect dense(difference, 5).numerators.all(n => n.is_zero())
+  }
+}
+
 fn outcome(text: Str) -> Text {
   answer = integrate(parse(text), "x", max_steps: 0) catch _ { return "too large" }
   "{answer}"
