@@ -44,7 +44,7 @@ To try your own formulas, build the demo with `stet build demo/main.stet -o tmp/
 Numbers are real. On any open interval where your formula has a value, and for parameters that meet the conditions, the answer has a value too, and its derivative is your formula. So 1/x gives `ln|x|`, which holds on both sides of 0. For this promise, a power with the variable in its exponent needs a positive base, and a point that relies on 0^0 doesn't count.
 
 Polynomials are always integrated completely, with no conditions, even with a budget of 0. Their time and memory grow with the answer: `(x^2 + 1)^10000` takes under a second and 150 MB. `integrate` only fails, with `TooLarge`, in two cases, which NOTES.md explains:
-- It finds no way around multiplying out a sum to a power above 1,000,000, which would fill more than 80 GB. A substitution can avoid that for one factor of a term, as it does in `x*(x + 1)^2000000`.
+- It finds no way around multiplying out a sum to a power above 1,000,000, which would fill more than 80 GB. A substitution can avoid that for the powers of one sum in each term, as it does in `x*(x + 1)^2000000` and `x*((x + 1)^2000000 + 1)`.
 - It can't finish what may be a polynomial, because an exponent such as `2^70000/2` is too long to work out. Such an exponent can also bring a condition, or need the budget.
 
 The budget limits steps, and not time or memory. It doesn't limit polynomials, and a step on very long numbers or a deep formula is slow: `x^400*exp(10^9000*x)` takes gigabytes. So if formulas come from strangers, call `integrate` inside `tasks.isolated`, with limits on both.
@@ -70,7 +70,7 @@ Checked on every call:
 Only tested:
 - All other answers, and each step of a derivation, differentiate back to their input. Worked examples and random formulas are checked in floating point, both by a separate model and through `differentiate`. The points include negative x, corners such as `sqrt(x^2)` has at 0, and parameters such as 0, 1 and -1.
 - Each step's integrand and result follow from the steps below it by the rule that it names.
-- Polynomials are finished, with no conditions and no steps, and those that take a substitution are exact. They're checked against plain lists of coefficients. One high power beside lower ones doesn't make the answer longer.
+- Polynomials are finished, with no conditions and no steps, and those that take a substitution are exact. They're checked against plain lists of coefficients. One high power beside lower ones doesn't make the answer longer, even inside a sum.
 - A problem that comes around, such as `a^x*sin(a*x)`, is solved in a few steps. A rule is refused if its divisor is always 0, but not if that's only so for some parameters.
 - A large integrand takes more steps, and the budget stops a rule that would make very many terms. Simplifying doesn't multiply the size of a deeply nested formula.
 - `unsolved()` finds every mark, simplifying keeps the value of other formulas, text is read and printed correctly, fractions are in lowest terms, and the search ends.

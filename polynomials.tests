@@ -105,6 +105,8 @@ test "large and awkward polynomials are integrated exactly" {
         "(x + 1)^25*(2*x + u)^24",
         "x^3*(x^2 - 3)^21",
         "(x^2 + 0.3*x - 2)^12*(x - 1)^3",
+        "x*(a*(x + 1)^21 + (x^2 + 2)^22 + x)",
+        "x*((x + u)^21 + x)^2",
         "x*(x + 1) - x^2 - x",
         "((x + 1)^2 - x^2 - 2*x)^3*x",
         "(123456789012345678901234567890*x^2 + 0.7)^3",
@@ -182,6 +184,18 @@ test "a high power gets a short answer, however deep in sums it stands" (seed: u
     difference = exact_value(differentiate(answer.formula, "x").minus(formula), x)
     expect dense(difference, 5).numerators.all(n => n.is_zero())
   }
+}
+
+test "a sum isn't split if its terms only have a short answer together" {
+  formula = parse("(x^2 + x)^2*(2*x*(x^2 + x)^2000000 + (x^2 + x)^2000000)")
+  expect "{integrate(formula, "x", 0)}" == "(x^2 + x)^2000003/2000003"
+}
+
+test "a product of many sums with high powers isn't split into every choice of terms" {
+  formula = parse(List.filled_by(8, n => "((x + {n + 1})^21 + 1)").join("*"))
+
+  // The answer's degree is 8*21 + 1, and it may have a constant term.
+  expect integrate(formula, "x", 0).formula is :sum(terms) and terms.size <= 8 * 21 + 2
 }
 
 fn outcome(text: Str) -> Text {

@@ -2,7 +2,7 @@
 
 part proofs/search
 
-import ./algebra { distribute, product, sum }
+import ./algebra { base_of, distribute, product, sum }
 import ./budget { Budget }
 import ./by_parts
 import ./corners
@@ -13,8 +13,8 @@ import ./exact/meaning { Point, has_value, have_values, is_slope, sum_of, value 
 import ./exact/ratio
 import ./expansion
 import ./expression { Expression }
+import ./high_powers
 import ./lookup
-import ./order
 import ./substitution { Substitution }
 import ./trigonometry
 
@@ -25,9 +25,6 @@ const nodes_per_step = 250
 
 // Rules call each other by recursion, so the stack limits how deeply they nest.
 const max_pending = 500
-
-// Up to this power, x*(x + 1)^n is multiplied out. Above it, the answer is in powers of x + 1.
-const max_plain_exponent = 20
 
 // A polynomial's answer wouldn't fit in memory, or it has an exponent that's too long to work out.
 pub data TooLarge {}
@@ -163,6 +160,10 @@ fn Search.solve_polynomial(edit self, integrand: Expression, variable: Str) -> D
     return step
   }
 
+  if high_powers.brought_out(integrand, variable) is some(terms) {
+    return @solve_rewritten(:multiply_out, integrand, terms, variable)
+  }
+
   change = @polynomial_substitution(integrand, variable)
     else return @solve_multiplied_out(integrand, variable)
 
@@ -175,22 +176,22 @@ fn Search.solve_polynomial(edit self, integrand: Expression, variable: Str) -> D
   substituted(integrand, variable, change, step)
 }
 
-// Looks for a way to keep the highest power of a sum whole.
+// Looks for a way to keep a power of a sum whole, and picks the one that leaves the least to
+// multiply out.
 fn Search.polynomial_substitution(self, integrand: Expression, variable: Str) -> Substitution? {
-  var powers = algebra.factors_of(integrand).filter(factor => factor is :power(:sum(_), _))
-  powers.sort_with((a, b) => order.of_trees(algebra.exponent_of(a), algebra.exponent_of(b)) > 0)
-  [:power(inner, exponent), ..] = powers else return none
+  changes = high_powers.to_keep_whole(integrand, variable).filter_map(power => {
+    change = try substitution.attempt(integrand, variable, base_of(power), @new_variable())
 
-  change = try substitution.attempt(integrand, variable, inner, @new_variable())
+    // With u = x + 1, x^900*(x + 1)^30 would have (u - 1)^900 to multiply out instead.
+    sums_left = expansion.count_sums(change.integrand, change.variable)
+    is_worth_it = sums_left == 0.0
+      or (high_powers.is_high(power) and sums_left < expansion.count_sums(integrand, variable))
+    is_usable =
+      change.conditions.is_empty() and expansion.is_polynomial(change.integrand, change.variable)
+    if is_worth_it and is_usable { change } else { none }
+  })
 
-  // With u = x + 1, x^900*(x + 1)^30 would have (u - 1)^900 to multiply out instead.
-  sums_left = expansion.count_sums(change.integrand, change.variable)
-  is_high = order.of_trees(exponent, expression.whole(max_plain_exponent)) > 0
-  is_worth_it =
-    sums_left == 0.0 or (is_high and sums_left < expansion.count_sums(integrand, variable))
-  is_usable =
-    change.conditions.is_empty() and expansion.is_polynomial(change.integrand, change.variable)
-  if is_worth_it and is_usable { change } else { none }
+  changes.min_by(change => expansion.count_sums(change.integrand, change.variable))
 }
 
 fn Search.solve_multiplied_out(edit self, integrand: Expression, variable: Str) -> Derivation {

@@ -59,6 +59,12 @@ fn main() {
     check_memory(shape)
   }
 
+  // A high power inside a sum is kept whole, so this is quick and small.
+  formula_with_power = parse("x*(1 - (1 - x)^30000)")
+  limits = tasks.Limits { memory: 1 << 20, cpu: :total(500ms) }
+  size = tasks.isolated(limits, f: () => integrate(formula_with_power, "x").formula.size())
+  check(size < 30, "a high power inside a sum has a short answer")
+
   // This takes as many nested rules as the search allows.
   formula = simplify(parse("x^500*exp(x)"))
   check(differentiate(integrate(formula, "x").formula, "x") == formula, "500 rounds of parts")

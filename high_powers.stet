@@ -1,0 +1,83 @@
+// Finds the powers of sums in a polynomial that are better not multiplied out.
+
+import ./algebra { base_of, exponent_of, factors_of, product }
+import ./exact/meaning
+import ./expansion { count_sums }
+import ./expression { Expression, whole }
+import ./factoring
+import ./order
+
+// Up to this power, x*(x + 1)^n is multiplied out. Above it, the answer is in powers of x + 1.
+const max_plain_exponent = 20
+
+pub fn is_high(power: Expression) -> Bool {
+  order.of_trees(exponent_of(power), whole(max_plain_exponent)) > 0
+}
+
+// Returns the highest power of a sum among the factors, and the highest one inside them if it's
+// high.
+pub fn to_keep_whole(polynomial: Expression, variable: Str) -> List<Expression> {
+  factors = factors_of(polynomial)
+  outer = highest(factors.filter(factor => factor is :power(:sum(_), _)))
+  inner = highest(factors.flat_map(factor => high_powers_in(base_of(factor), variable)))
+  [outer, inner].filter_map(power => power)
+}
+
+fn highest(take powers: List<Expression>) -> Expression? {
+  powers.sort_with((a, b) => order.of_trees(exponent_of(a), exponent_of(b)) > 0)
+  powers.first()
+}
+
+// allow(may-not-terminate): it walks the tree.
+fn high_powers_in(formula: Expression, variable: Str) -> List<Expression> {
+  var found = formula.parts().flat_map(part => high_powers_in(part, variable))
+  if formula is :power(:sum(_), _) and is_high(formula) and formula.mentions(variable) {
+    found.push(formula)
+  }
+
+  found
+}
+
+// Writes x*((x + 1)^99 + 1) as x*(x + 1)^99 + x, in which the high power is a factor.
+pub fn brought_out(polynomial: Expression, variable: Str) -> Expression? {
+  claim if result is some(terms) { meaning.keeps_value(polynomial, terms) }
+
+  factors = factors_of(polynomial)
+  spec all = factors
+  largest = copy try factors.min_by(factor => -count_sums(factor, variable))
+  :sum(terms) = largest else return none
+  power = try highest(high_powers_in(largest, variable))
+
+  // If every term has the power, a substitution may need them together, as its derivative.
+  if factoring.split(largest).any(factor => factor is :power(:sum(_), _) and is_high(factor)) {
+    return none
+  }
+
+  (chosen, others) = algebra.partition(factors, factor => factor == largest)
+  proof meaning.product_splits(all, chosen, others)
+  rest = product(others)
+
+  // Each term gets a copy of the rest, so a product of many such sums would double at each one.
+  if degree(rest, variable) * F64(terms.size) >= count_sums(power, variable) { return none }
+  algebra.distribute(rest, product(chosen))
+}
+
+// It's infinite if an exponent is too long for a float.
+// allow(may-not-terminate): it walks the tree.
+fn degree(polynomial: Expression, variable: Str) -> F64 {
+  if not polynomial.mentions(variable) { return 0.0 }
+
+  match polynomial {
+    :symbol(_) => 1.0
+    :sum(terms) => {
+      var most = 0.0
+      for term in terms { most = max(most, degree(term, variable)) }
+      most
+    }
+    :product(factors) => factors.sum(factor => degree(factor, variable))
+    :power(base, :number(exponent)) if exponent.to_float() is some(times) => {
+      times * degree(base, variable)
+    }
+    else => F64.infinity()
+  }
+}
