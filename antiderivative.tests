@@ -150,6 +150,30 @@ test integrated {
   "x*(x + 1)^9999998"      => "(x + 1)^10000000/10000000 - (x + 1)^9999999/9999999"
 }
 
+// A linear inner function with its factor outside.
+test integrated {
+  "x*(b*(x + 3))^a"   => "-3*(b*(x + 3))^(a + 1)/(b*(a + 1)) + (b*(x + 3))^(a + 2)/(b^2*(a + 2)), if b != 0 and a + 1 != 0 and a + 2 != 0"
+  "x*sqrt((x - a)/b)" => "2*a*b*((-a + x)/b)^(3/2)/3 + 2*b^2*((-a + x)/b)^(5/2)/5, if b != 0"
+  "x/(1 + b*(a - x))" => "-a*ln|b*(a - x) + 1|/b + (b*(a - x) + 1)/b^2 - ln|b*(a - x) + 1|/b^2, if b != 0"
+}
+
+// Whether the answer is complete, its conditions hold at the point, and it has this slope there.
+fn has_slope(text: Str, point: Point, expected: F64) -> Bool {
+  answer = integrate(parse(text), "x")
+  answer.is_complete()
+    and answer.conditions.all(condition => condition.holds_at(point) == true)
+    and differentiate(answer.formula, "x").value_at(point) is some(slope)
+    and (slope - expected).abs() < 1e-12
+}
+
+test "a line's factor may have either sign" {
+  expect has_slope("x*(b*(x + 3))^n", Point.of_pairs([("b", -2.0), ("n", 0.5), ("x", -5.0)]), -10.0)
+
+  tank = "x^2/sqrt(2*g*(h - x))"
+  expect has_slope(tank, Point.of_pairs([("g", 2.0), ("h", 2.0), ("x", 1.0)]), 0.5)
+  expect has_slope(tank, Point.of_pairs([("g", -2.0), ("h", 2.0), ("x", 3.0)]), 4.5)
+}
+
 // Integration by parts.
 test integrated {
   "x*exp(x)"          => "x*exp(x) - exp(x)"
