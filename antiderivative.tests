@@ -174,6 +174,22 @@ test "a line's factor may have either sign" {
   expect has_slope(tank, Point.of_pairs([("g", -2.0), ("h", 2.0), ("x", 3.0)]), 4.5)
 }
 
+test "how a line is written doesn't decide whether a formula is solved" (seed: u64) {
+  var rng = random.new(seed)
+  (outside, inside) = samples.lines[rng.below(samples.lines.size)]
+  (first, second) = (samples.factor_of_line(edit rng), samples.factor_of_line(edit rng))
+  points = samples.points(edit rng)
+  var outcomes = Set<Bool>()
+  for (one, other) in [(outside, outside), (inside, inside), (outside, inside)] {
+    formula = parse("{first.replace("_", one)}*{second.replace("_", other)}")
+    answer = integrate(formula, "x")
+    outcomes.add(answer.is_complete())
+    _ = check_answer(formula, answer, points)
+  }
+
+  expect outcomes.size == 1
+}
+
 // Integration by parts.
 test integrated {
   "x*exp(x)"          => "x*exp(x) - exp(x)"

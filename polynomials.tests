@@ -6,6 +6,7 @@ import ./antiderivative {
   Expression, TooLarge, differentiate, integrate, parse, ratio, simplify, symbol, whole,
 }
 import ./rules
+import ./samples
 
 // Each coefficient is over the same denominator, and the constant term comes first.
 data Dense { numerators: List<Integer>, denominator: Integer }
@@ -201,6 +202,19 @@ test "a product of many sums with high powers isn't split into every choice of t
 fn outcome(text: Str) -> Text {
   answer = integrate(parse(text), "x", max_steps: 0) catch _ { return "too large" }
   "{answer}"
+}
+
+test "how a line is written doesn't decide whether its high power is too large" {
+  (outside, inside) = samples.lines[each(0..samples.lines.size)]
+  shape = each("(_)^N", "x*(_)^N", "x*((_)^N + 1)")
+  high = shape.replace("N", "2000000")
+  expect (outcome(high.replace("_", outside)) == "too large")
+    == (outcome(high.replace("_", inside)) == "too large")
+
+  // The model can't divide by a b that's 0.
+  if not inside.contains("/") {
+    check_exactly(parse(shape.replace("N", "21").replace("_", inside)))
+  }
 }
 
 // A high power is kept whole inside a sum, too.

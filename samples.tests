@@ -108,6 +108,46 @@ pub fn growing_wave(edit rng: Rng) -> Expression {
   })
 }
 
+// Each is a line with its factor outside, and the same one multiplied out.
+pub const lines: List<(Text, Text)> = [
+  ("b*(a - x)", "b*a - b*x"),
+  ("b*(x + 3)", "b*x + 3*b"),
+  ("(x - a)/b", "x/b - a/b"),
+  ("2*b*(a - x)", "2*b*a - 2*b*x"),
+  ("1 + a*(b - x)", "1 + a*b - a*x"),
+  ("(b + 1)*(x - a)", "b*x + x - a*b - a"),
+  ("a*(b*(x + 1) + 2)", "a*b*x + a*b + 2*a"),
+]
+
+// Returns a factor in which a _ stands for a line.
+pub fn factor_of_line(edit rng: Rng) -> Text {
+  shapes = [
+    "x",
+    "x^2",
+    "(_)",
+    "(_)^2",
+    "1/(_)",
+    "sqrt(_)",
+    "1/sqrt(_)",
+    "(_)^a",
+    "1/(1 + _)",
+    "ln(_)",
+    "ln(_)^2",
+    "exp(_)",
+    "exp(-(_))",
+    "exp(3*(_))",
+    "exp(b*x)",
+    "1/(1 + exp(_))",
+    "sin(_)",
+    "cos(_)^2",
+    "cos(sqrt(_))",
+    "1/(1 + sqrt(_))",
+    "exp((_)^2)",
+    "1/(1 + sqrt(1 - (_)^2))",
+  ]
+  shapes[rng.below(shapes.size)]
+}
+
 fn textbook_factor(edit rng: Rng, inner: Expression) -> Expression {
   var argument = copy inner
   if rng.below(3) == 0 { argument = constant(edit rng).times(argument) }
