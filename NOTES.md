@@ -1,7 +1,7 @@
 # Notes
 
 ## Open questions
-None.
+- **Should a line's form matter when the steps run out?** Rule 8 is kept by a second try, with the steps that the first one left. Rewriting first would leave formulas marked that are solved as they're written, such as `x^10*cos(sqrt(1 + b*(a - x)))`. So if the first try uses up the budget, the form still decides: `x^3*(x + 1)^2*cos(1 + sqrt(k*(a - x)))` is solved in 2,000 steps, and its multiplied-out form isn't.
 
 ## What must always hold
 1. If I differentiate an answer, I get my formula back, on any open interval where my formula has a value and the stated conditions hold. That includes negative x and negative parameters. It leaves out an interval's ends, and points that rely on 0^0, as `ln(x^(x^2))` does at 0.
@@ -13,6 +13,7 @@ None.
 5. A part that wasn't solved is marked as an integral. It's never dropped, and never called impossible.
 6. The search never takes more steps than I allowed, and it counts all that it tries.
 7. Each step of the derivation is true by itself and follows from the steps below it by the rule that it names, and the first one is my answer.
+8. Whether I write a linear inner function as `k*(a - x)` or as `k*a - k*x` doesn't decide whether my formula is solved, unless the steps run out.
 
 ## Other rules
 - The budget counts steps, and doesn't limit time or memory. A step costs more for a formula with many nodes, but not for one with long numbers.
@@ -24,6 +25,7 @@ None.
 - A rule isn't used if it would divide by a constant that seems to be 0 for all parameters, such as `ln(2) + ln(1/2)`. That's a guess, from floats at 24 points whose parameters are between -3 and 3.
 - Splitting sums, moving constants and looking in the table take no steps. Taking on any other integrand takes one, and so does each substitution that's tried, each product of two terms, each use of a product-to-sum identity and each look for a gap at a corner. A large integrand takes more.
 - The terms of a sum share the budget, and the smallest go first. The derivation lists them in that order.
+- A term that's left marked gets a second try if it has a line such as `k*(a - x)` or `k*a - k*x`, once every term has had its first. That line is then substituted, on the condition that its slope isn't 0. A term that has both forms of one line starts that way.
 - A substitution or an integration by parts is only kept if it's finished. Multiplying out, or an identity, is kept if it solves at least one term.
 - Rules nest at most 500 deep, whatever the budget, so `x^501*exp(x)` is marked as `too_deep`.
 - Text may nest 2,500 deep. A tree that's built directly has no limit but the stack, and one that's too deep for that panics.

@@ -71,6 +71,7 @@ Only tested:
 - All other answers, and each step of a derivation, differentiate back to their input. Worked examples and random formulas are checked in floating point, both by a separate model and through `differentiate`. The points include negative x, corners such as `sqrt(x^2)` has at 0, and parameters such as 0, 1 and -1.
 - Each step's integrand and result follow from the steps below it by the rule that it names.
 - Polynomials are finished, with no conditions and no steps, and those that take a substitution are exact. They're checked against plain lists of coefficients. One high power beside lower ones doesn't make the answer longer, even inside a sum.
+- A formula is solved or not whichever way a linear inner function is written, as `k*(a - x)` or as `k*a - k*x`. If the steps run out, one form may get further than the other.
 - A problem that comes around, such as `a^x*sin(a*x)`, is solved in a few steps. A rule is refused if its divisor is always 0, but not if that's only so for some parameters.
 - A large integrand takes more steps, and the budget stops a rule that would make very many terms. Simplifying doesn't multiply the size of a deeply nested formula.
 - `unsolved()` finds every mark, simplifying keeps the value of other formulas, text is read and printed correctly, fractions are in lowest terms, and the search ends.

@@ -75,7 +75,7 @@ pub fn integrate(formula: Expression, variable: Str, max_steps: Size = default_m
   }
 
   var solver = Search.new(max_steps, Set.of(formula.names() + [variable]))
-  root = solver.solve(simplify(formula), variable)
+  root = solver.solve_input(simplify(formula), variable)
   Answer {
     formula: root.result,
     conditions: root.all_conditions(),

@@ -379,6 +379,19 @@ test "a large and hopeless term doesn't take the steps that a small one needs" {
   expect "{answer}" == "x*exp(x) - exp(x) + integral(x^2*ln(x)*ln(x + 3)^3, x)"
 }
 
+test "a formula that needs most of the budget as it's written isn't rewritten first" {
+  formula = parse(each("(x + 1)^4*(a - x)^2*ln(b*(x + 3))^3", "x^10*cos(sqrt(1 + b*(a - x)))"))
+  expect integrate(formula, "x").is_complete()
+}
+
+test "a second try doesn't take the steps that another term's first one needs" {
+  (line, other) = ("x*sqrt(b*(x + 3))", "(x + 1)^5*(x + 2)*exp(x)")
+  formula = parse("{line} + {other}")
+  answer = integrate(formula, "x", max_steps: steps_used(other) + 2)
+  expect answer.unsolved() == [simplify(parse("integral({line}, x)"))]
+  expect integrate(formula, "x", steps_used(other) + steps_used(line)).is_complete()
+}
+
 test "a deeply nested integrand is charged for its size" {
   var formula = symbol("x")
   for _ in 0..300 { formula = formula.plus(whole(2)).ln() }

@@ -56,8 +56,9 @@ fn crosses_at_every_zero(formula: Expression, variable: Str) -> Bool {
   match formula {
     :call(:sin | :cos, angle) => never_turns(angle, variable)
     // An even power only turns where it's 0, and there the number keeps the sum away from 0.
-    :sum([term, :number(_)]) if algebra.split_number(term).1 is [:power(base, :number(_))] =>
-      never_turns(base, variable)
+    :sum([term, :number(_)])
+      if algebra.factors_of(term).filter(factor => factor.mentions(variable))
+        is [:power(base, :number(_))] => never_turns(base, variable)
     else => never_turns(formula, variable)
   }
 }

@@ -27,6 +27,7 @@ expect not root_leaves_gap(
     "a*x + 1",
     "x^3 + a",
     "1 - x^2",
+    "1 - a^2*(x - 1)^2",
     "x^2 + 1",
     "cos(2*x)",
     "ln(x) + a",

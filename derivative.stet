@@ -163,7 +163,7 @@ pub fn linear_slope(formula: Expression, variable: Str) -> Expression? {
   if is_linear(formula, variable) { of(formula, variable) } else { none }
 }
 
-fn is_linear(formula: Expression, variable: Str) -> Bool {
+pub fn is_linear(formula: Expression, variable: Str) -> Bool {
   claim if result { has_linear_shape(formula, variable) }
 
   match formula {

@@ -15,6 +15,13 @@ pub fn split(factor: Expression) -> List<Expression> {
   [factor]
 }
 
+// Divides so that multiples of one sum cancel: (2*a - 2*x)/(a*k - k*x) is 2/k.
+pub fn quotient(dividend: Expression, divisor: Expression) -> Expression {
+  above = algebra.factors_of(dividend).flat_map(factor => split(factor))
+  below = algebra.factors_of(divisor).flat_map(factor => split(factor))
+  product(above + below.map(factor => power(factor, minus_one)))
+}
+
 fn split_sum(terms: [Expression]) -> List<Expression> {
   common = common_factors(terms)
   divisor = power(product(common), minus_one)

@@ -14,6 +14,7 @@ import ./exact/ratio
 import ./expansion
 import ./expression { Expression }
 import ./high_powers
+import ./linear
 import ./lookup
 import ./substitution { Substitution }
 import ./trigonometry
@@ -46,6 +47,8 @@ pub type Search {
   input_names: Set<Text>,
   // How many times `pending` has been full.
   depth_refusals: Int = 0,
+  // Whether every term has had its turn, and those that were left marked are being tried again.
+  is_second_try: Bool = false,
 }
   // Each integrand that the rules are tried on has been paid for, even if it's a dead end.
   claim every method {
@@ -62,15 +65,57 @@ spec fn answers(step: Derivation, integrand: Expression, variable: Str) -> Bool 
   step.derives(integrand, variable) and step.is_exact_if_algebraic()
 }
 
-// Takes a simplified integrand.
-// allow(may-not-terminate): rules nest at most `max_pending` deep, and all else shrinks the tree.
-pub fn Search.solve(edit self, integrand: Expression, variable: Str) -> Derivation {
+// Takes a simplified integrand. Each term is first tried as it's written, so that a second try
+// never takes the steps that a first one needs, or adds a condition to what that solves.
+pub fn Search.solve_input(edit self, integrand: Expression, variable: Str) -> Derivation {
   // Only a polynomial's work is left out of the count.
   claim never uses Budget.new except [Search.solve_multiplied_out]
   claim if succeeds { answers(result, integrand, variable) }
 
+  :sum(terms) = integrand else return @tried_again(@solve(integrand, variable))
   if not integrand.mentions(variable) { return of_constant(integrand, variable) }
-  if integrand is :sum(_) { return @solve_sum(integrand, variable) }
+
+  first_tries = @solve_each(terms, variable)
+  spec firsts = first_tries
+  var steps = List<Derivation>()
+  for done, step in take first_tries {
+    invariant steps.map(each => each.integrand) == firsts[..done].map(each => each.integrand)
+
+    steps.push(@tried_again(step))
+  }
+
+  summed(integrand, variable, steps)
+}
+
+fn Search.tried_again(edit self, take first: Derivation) -> Derivation {
+  proved require answers(first, first.integrand, first.variable)
+  claim if succeeds { answers(result, first.integrand, first.variable) }
+
+  if @is_solved(first) or linear.candidates(first.integrand, first.variable).is_empty() {
+    return first
+  }
+
+  @is_second_try = true
+  second = @solve(first.integrand, first.variable)
+
+  // If neither solved a term, the second one says best why.
+  solved_at_first = count_solved_terms(first)
+  is_better = @is_solved(second) or count_solved_terms(second) > solved_at_first
+  if is_better or solved_at_first == 0 { second } else { first }
+}
+
+fn count_solved_terms(step: Derivation) -> Int {
+  algebra.terms_of(step.result).count(term => term.marks().is_empty())
+}
+
+// allow(may-not-terminate): rules nest at most `max_pending` deep, and all else shrinks the tree.
+fn Search.solve(edit self, integrand: Expression, variable: Str) -> Derivation {
+  claim if succeeds { answers(result, integrand, variable) }
+
+  if not integrand.mentions(variable) { return of_constant(integrand, variable) }
+  if integrand is :sum(terms) {
+    return summed(integrand, variable, @solve_each(terms, variable))
+  }
 
   (factor, rest) = split_constant(integrand, variable)
   if factor != algebra.one {
@@ -104,12 +149,15 @@ fn of_constant(integrand: Expression, variable: Str) -> Derivation {
   }
 }
 
-fn Search.solve_sum(edit self, integrand: Expression, variable: Str) -> Derivation {
-  proved require integrand is :sum(_)
-  claim if succeeds { answers(result, integrand, variable) }
+spec fn answers_each(steps: [Derivation], terms: [Expression], variable: Str) -> Bool {
+  is_permutation(steps.map(step => step.integrand), terms)
+    and every step in steps { answers(step, step.integrand, variable) }
+}
+
+fn Search.solve_each(edit self, terms: [Expression], variable: Str) -> List<Derivation> {
+  claim if succeeds { answers_each(result, terms, variable) }
 
   // Small terms go first, so that they aren't left without steps by a large and hopeless one.
-  :sum(terms) = integrand else panic("it's a sum")
   by_size = terms.sorted_by(term => term.size())
   var steps = List<Derivation>()
   for at, term in by_size {
@@ -118,6 +166,14 @@ fn Search.solve_sum(edit self, integrand: Expression, variable: Str) -> Derivati
     steps.push(@solve(term, variable))
   }
 
+  steps
+}
+
+fn summed(integrand: Expression, variable: Str, take steps: List<Derivation>) -> Derivation {
+  proved require integrand is :sum(terms) and answers_each(steps, terms, variable)
+  claim answers(result, integrand, variable)
+
+  :sum(terms) = integrand else panic("it's a sum")
   result = sum(steps.map(step => step.result))
   total = Derivation { rule: :sum, integrand, variable, result, steps }
   proof sum_rule(total, terms)
@@ -179,19 +235,29 @@ fn Search.solve_polynomial(edit self, integrand: Expression, variable: Str) -> D
 // Looks for a way to keep a power of a sum whole, and picks the one that leaves the least to
 // multiply out.
 fn Search.polynomial_substitution(self, integrand: Expression, variable: Str) -> Substitution? {
-  changes = high_powers.to_keep_whole(integrand, variable).filter_map(power => {
-    change = try substitution.attempt(integrand, variable, base_of(power), @new_variable())
+  u = @new_variable()
+  var changes = List<Substitution>()
+  for power in high_powers.to_keep_whole(integrand, variable) {
+    base = base_of(power)
+    is_high = high_powers.is_high(power)
+    var attempts: List<Substitution?> = [substitution.attempt(integrand, variable, base, u)]
+    if is_high and linear.candidates(base, variable).has(base) {
+      attempts.push(linear.attempt(integrand, variable, linear.without_slope(base, variable), u))
+    }
 
-    // With u = x + 1, x^900*(x + 1)^30 would have (u - 1)^900 to multiply out instead.
-    sums_left = expansion.count_sums(change.integrand, change.variable)
-    is_worth_it = sums_left == 0.0
-      or (high_powers.is_high(power) and sums_left < expansion.count_sums(integrand, variable))
-    is_usable =
-      change.conditions.is_empty() and expansion.is_polynomial(change.integrand, change.variable)
-    if is_worth_it and is_usable { change } else { none }
-  })
+    for attempt in take attempts {
+      change = attempt else continue
 
-  changes.min_by(change => expansion.count_sums(change.integrand, change.variable))
+      // With u = x + 1, x^900*(x + 1)^30 would have (u - 1)^900 to multiply out instead.
+      sums_left = expansion.count_sums(change.integrand, u)
+      is_worth_it =
+        sums_left == 0.0 or (is_high and sums_left < expansion.count_sums(integrand, variable))
+      is_usable = change.conditions.is_empty() and expansion.is_polynomial(change.integrand, u)
+      if is_worth_it and is_usable { changes.push(change) }
+    }
+  }
+
+  changes.min_by(change => expansion.count_sums(change.integrand, u))
 }
 
 fn Search.solve_multiplied_out(edit self, integrand: Expression, variable: Str) -> Derivation {
@@ -273,7 +339,7 @@ fn Search.as_multiple_of_pending(self, integrand: Expression, variable: Str) -> 
 }
 
 // They're tried in this order.
-type Method = substitution | pythagoras | product_to_sum | by_parts | multiply_out
+type Method = line | substitution | pythagoras | product_to_sum | by_parts | multiply_out
 
 // Returns the first derivation that leaves nothing unsolved, or else one that solves some terms.
 fn Search.try_methods(edit self, integrand: Expression, variable: Str) -> Derivation? {
@@ -282,6 +348,7 @@ fn Search.try_methods(edit self, integrand: Expression, variable: Str) -> Deriva
   var partial: Derivation? = none
   for method in Method.all {
     attempt = match method {
+      :line => @by_line(integrand, variable)
       :substitution => @by_substitution(integrand, variable)
       :pythagoras => @by_pythagoras(integrand, variable)
       :product_to_sum => @by_product_to_sum(integrand, variable)
@@ -292,9 +359,7 @@ fn Search.try_methods(edit self, integrand: Expression, variable: Str) -> Deriva
     step = by_parts.solve_for_integral(attempt else continue) else continue
     if not @rules_out_gaps(step) { continue }
     if @is_solved(step) { return step }
-    if partial is none and algebra.terms_of(step.result).any(term => term.marks().is_empty()) {
-      partial = step
-    }
+    if partial is none and count_solved_terms(step) > 0 { partial = step }
   }
 
   partial
@@ -322,11 +387,51 @@ fn Search.pay_for(edit self, formula: Expression) -> Bool {
   @budget.spend(1 + derivative.estimated_size(formula) / nodes_per_step)
 }
 
+// The caller's lines are rewritten once, before any other rule has made more of them.
+fn Search.by_line(edit self, integrand: Expression, variable: Str) -> Derivation? {
+  claim if succeeds and result is some(step) { answers(step, integrand, variable) }
+
+  if @pending.size > 1 { return none }
+
+  // The other rules would take the two forms for two functions, and might use up the steps on that.
+  if not @is_second_try and not linear.has_both_forms(integrand, variable) { return none }
+
+  @first_finished(integrand, variable, @line_substitutions(integrand, variable))
+}
+
+fn Search.line_substitutions(
+  edit self,
+  integrand: Expression,
+  variable: Str,
+) -> List<Substitution> {
+  claim if succeeds { linear.attempt.calls.size <= @budget.used - old @budget.used }
+
+  var changes = List<Substitution>()
+  for inner in linear.candidates(integrand, variable) {
+    if not @pay_for(integrand) { break }
+
+    changes.push(linear.attempt(integrand, variable, inner, @new_variable()) else continue)
+  }
+
+  changes
+}
+
 // Tries the substitutions that make the integrand easier, starting with the one that does so most.
 fn Search.by_substitution(edit self, integrand: Expression, variable: Str) -> Derivation? {
   claim if succeeds and result is some(step) { answers(step, integrand, variable) }
 
-  for change in @easier_substitutions(integrand, variable) {
+  @first_finished(integrand, variable, @easier_substitutions(integrand, variable))
+}
+
+fn Search.first_finished(
+  edit self,
+  integrand: Expression,
+  variable: Str,
+  changes: [Substitution],
+) -> Derivation? {
+  claim if succeeds and result is some(step) { answers(step, integrand, variable) }
+
+  for change in changes {
     step = @solve(change.integrand, change.variable)
     if step.result.marks().is_empty() { return substituted(integrand, variable, change, step) }
   }
