@@ -150,6 +150,28 @@ test integrated {
   "x*(x + 1)^9999998"      => "(x + 1)^10000000/10000000 - (x + 1)^9999999/9999999"
 }
 
+// The inner function is a product or a quotient.
+test integrated {
+  "(2*x + 1)/(x*(x + 1))"              => "ln|x*(x + 1)|"
+  "(ln(x) + 1)/(x*ln(x))^2"            => "-1/(x*ln(x))"
+  "(1 - 2*x)*x*(1 - x)*exp(x*(1 - x))" => "x*(-x + 1)*exp(x*(-x + 1)) - exp(x*(-x + 1))"
+  "exp(sin(x)/cos(x))/cos(x)^2"        => "exp(sin(x)/cos(x))"
+}
+
+fn first_rule(text: Str) -> Text { "{derivation_of(text).rule}" }
+
+test first_rule {
+  "(2*x + 1)/(x*(x + 1))"              => "substitute u = x*(x + 1)"
+  "(ln(x) + 1)/(x*ln(x))^2"            => "substitute u = x*ln(x)"
+  "(1 - 2*x)*x*(1 - x)*exp(x*(1 - x))" => "substitute u = x*(-x + 1)"
+  "exp(sin(x)/cos(x))/cos(x)^2"        => "substitute u = sin(x)/cos(x)"
+}
+
+test "the logarithm of a product has a value where the product is negative" {
+  answer = integrate(parse("(2*x + 1)/(x*(x + 1))"), "x")
+  expect answer.formula.value_at(Point.of_pairs([("x", -0.25)])) == (3.0 / 16.0).ln()
+}
+
 // A linear inner function with its factor outside.
 test integrated {
   "x*(b*(x + 3))^a"   => "-3*(b*(x + 3))^(a + 1)/(b*(a + 1)) + (b*(x + 3))^(a + 2)/(b^2*(a + 2)), if b != 0 and a + 1 != 0 and a + 2 != 0"
