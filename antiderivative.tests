@@ -172,6 +172,14 @@ test "the logarithm of a product has a value where the product is negative" {
   expect answer.formula.value_at(Point.of_pairs([("x", -0.25)])) == (3.0 / 16.0).ln()
 }
 
+test "a product or a quotient beside its derivative is always solved" (seed: u64) {
+  var rng = random.new(seed)
+  formula = samples.exercise_with_product(edit rng)
+  answer = integrate(formula, "x")
+  expect answer.is_complete()
+  _ = check_answer(formula, answer, samples.points(edit rng))
+}
+
 // A linear inner function with its factor outside.
 test integrated {
   "x*(b*(x + 3))^a"   => "-3*(b*(x + 3))^(a + 1)/(b*(a + 1)) + (b*(x + 3))^(a + 2)/(b^2*(a + 2)), if b != 0 and a + 1 != 0 and a + 2 != 0"

@@ -2,7 +2,9 @@
 
 import random { Rng }
 import ./algebra
+import ./budget { Budget }
 import ./derivative
+import ./expansion
 import ./expression { Expression, Function, whole }
 import ./model { Point }
 import ./parser { parse }
@@ -106,6 +108,32 @@ pub fn growing_wave(edit rng: Rng) -> Expression {
     2 => "{c[0]}^x*exp({c[1]}*x)*{wave}({c[2]}*x)"
     else => "x^{c[0]}*{wave}({c[1]}*ln({c[2]}*x))"
   })
+}
+
+const inner_factors: List<Text> = [
+  "x", "(1 - x)", "(2*x + 3)", "(x^2 + 1)", "ln(x)", "sin(x)", "cos(x)", "exp(x)", "sqrt(x + 2)",
+]
+
+// The rules can integrate each of these with respect to the _.
+const outer_functions: List<Text> = [
+  "1/_", "1/_^2", "1/_^3", "_^3", "exp(_)", "_*exp(_)", "_^2*sin(_)", "ln(_)/_", "ln(_^2)", "_^a",
+  "_*sqrt(1 + _)", "(1 + _)/(2 + _)", "_^3*exp(_^2)", "exp(1/_)/_^2",
+]
+
+// A function of a product or a quotient, times its derivative. That's one sum, as the product rule
+// leaves it or multiplied out, so simplifying merges none of its factors with the others.
+pub fn exercise_with_product(edit rng: Rng) -> Expression {
+  var factors = copy inner_factors
+  rng.shuffle(edit factors)
+  inner = "({factors[0]}{if rng.below(2) == 0 { "*" } else { "/" }}{factors[1]})"
+  var slope = derivative.of(algebra.simplify(parse(inner)), "x")
+  if rng.below(2) == 0 {
+    var budget = Budget.new(100)
+    slope = expansion.multiply_out(slope, "x", edit budget) else panic("it's short")
+  }
+
+  if slope is not :sum(_) { return exercise_with_product(edit rng) }
+  parse(outer_functions[rng.below(outer_functions.size)].replace("_", inner)).times(slope)
 }
 
 // Each is a line with its factor outside, and the same one multiplied out.
