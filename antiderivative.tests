@@ -158,6 +158,20 @@ test integrated {
   "exp(sin(x)/cos(x))/cos(x)^2"        => "exp(sin(x)/cos(x))"
 }
 
+// Its derivative may be written in another form than the product rule gives it.
+test integrated {
+  "x/((x - 1)*(x + 1))"                                     => "ln|(x - 1)*(x + 1)|/2"
+  "(3*x^2 + 12*x + 11)/((x + 1)*(x + 2)*(x + 3))"           => "ln|(x + 1)*(x + 2)*(x + 3)|"
+  "(x*ln(x) + x + 1)/(x*(x + 1)*ln(x))"                     => "ln|(x + 1)*ln(x)|"
+  "x*exp(x)*exp((x - 1)*exp(x))"                            => "exp((x - 1)*exp(x))"
+  "exp(sin(x)/(1 + cos(x)))/(1 + cos(x))"                   => "exp(sin(x)/(cos(x) + 1))"
+  "exp((a*x + 1)/(b*x + 1))/(b*x + 1)^2"                    => "exp((a*x + 1)/(b*x + 1))/(a - b), if a - b != 0"
+  "(cos(x)*(1 - x) + sin(x))*exp(sin(x)/(1 - x))/(1 - x)^2" => "exp(sin(x)/(-x + 1))"
+  "(x^2/(x + 1) + 2*x*ln(x + 1))*x^2*ln(x + 1)*ln(x^2*ln(x + 1))" => "x^4*ln(x^2*ln(x + 1))*ln(x + 1)^2/2 - x^4*ln(x + 1)^2/4"
+  // Here simplifying has merged the two.
+  "1/(sin(x)*cos(x))"                                       => "integral(1/(sin(x)*cos(x)), x)"
+}
+
 fn first_rule(text: Str) -> Text { "{derivation_of(text).rule}" }
 
 test first_rule {
@@ -372,6 +386,10 @@ expect steps_used("cos(x)^4") == 1 + 2 + (1 + 1 + 2 + 2)
 
 // The rest are for squaring the sum, and for dividing its terms by x.
 expect steps_used("(x + 1)^2/x") == 1 + 1 + 7 + 3
+
+// The rest are for the product, and for multiplying out its derivative.
+expect steps_used("(2*x + 1)/(x*(x + 1))") == 1 + 1 + 1
+expect steps_used("exp((x + 1)*(x^2 + 1))*(3*x^2 + 2*x + 1)") == 1 + 4 + 1 + 2
 
 // The last is for the look for a gap.
 expect steps_used("x/sqrt(x^2)") == 1 + 1 + 1

@@ -17,9 +17,13 @@ pub fn split(factor: Expression) -> List<Expression> {
 
 // Divides so that multiples of one sum cancel: (2*a - 2*x)/(a*k - k*x) is 2/k.
 pub fn quotient(dividend: Expression, divisor: Expression) -> Expression {
-  above = algebra.factors_of(dividend).flat_map(factor => split(factor))
-  below = algebra.factors_of(divisor).flat_map(factor => split(factor))
-  product(above + below.map(factor => power(factor, minus_one)))
+  product(split_each(dividend) + split_each(divisor).map(factor => power(factor, minus_one)))
+}
+
+// Splits each factor, and then what that takes out, which may be a sum too.
+pub fn split_each(formula: Expression) -> List<Expression> {
+  parts = algebra.factors_of(formula).flat_map(factor => split(factor))
+  parts.flat_map(part => algebra.factors_of(part)).flat_map(part => split(part))
 }
 
 fn split_sum(terms: [Expression]) -> List<Expression> {

@@ -187,6 +187,16 @@ test "a high power gets a short answer, however deep in sums it stands" (seed: u
   }
 }
 
+test "a high power of a product is kept whole beside its derivative" {
+  expect outcome("(3*x^2 + 2*x + 1)*((x + 1)*(x^2 + 1))^2000000")
+    == "(x^2 + 1)^2000001*(x + 1)^2000001/2000001"
+  check_exactly(
+    parse(
+      each("(2*x + 1)*(x*(x + 1))^21", "(2*a*x + 1)*(x*(a*x + 1))^21", "x*((x - a)*(x + a))^21")
+    )
+  )
+}
+
 test "a sum isn't split if its terms only have a short answer together" {
   formula = parse("(x^2 + x)^2*(2*x*(x^2 + x)^2000000 + (x^2 + x)^2000000)")
   expect "{integrate(formula, "x", 0)}" == "(x^2 + x)^2000003/2000003"

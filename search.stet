@@ -2,7 +2,7 @@
 
 part proofs/search
 
-import ./algebra { base_of, distribute, product, sum }
+import ./algebra { distribute, product, sum }
 import ./budget { Budget }
 import ./by_parts
 import ./corners
@@ -16,6 +16,7 @@ import ./expression { Expression }
 import ./high_powers
 import ./linear
 import ./lookup
+import ./products
 import ./substitution { Substitution }
 import ./trigonometry
 
@@ -47,6 +48,8 @@ pub type Search {
   input_names: Set<Text>,
   // How many times `pending` has been full.
   depth_refusals: Int = 0,
+  // How many of the pending integrals are being tried by parts.
+  parts_depth: Int = 0,
   // Whether every term has had its turn, and those that were left marked are being tried again.
   is_second_try: Bool = false,
 }
@@ -69,7 +72,7 @@ spec fn answers(step: Derivation, integrand: Expression, variable: Str) -> Bool 
 // never takes the steps that a first one needs, or adds a condition to what that solves.
 pub fn Search.solve_input(edit self, integrand: Expression, variable: Str) -> Derivation {
   // Only a polynomial's work is left out of the count.
-  claim never uses Budget.new except [Search.solve_multiplied_out]
+  claim never uses Budget.new except [Search.solve_multiplied_out, high_powers.best_substitution]
   claim if succeeds { answers(result, integrand, variable) }
 
   :sum(terms) = integrand else return @tried_again(@solve(integrand, variable))
@@ -220,7 +223,7 @@ fn Search.solve_polynomial(edit self, integrand: Expression, variable: Str) -> D
     return @solve_rewritten(:multiply_out, integrand, terms, variable)
   }
 
-  change = @polynomial_substitution(integrand, variable)
+  change = high_powers.best_substitution(integrand, variable, @new_variable())
     else return @solve_multiplied_out(integrand, variable)
 
   step = if expansion.has_sum(change.integrand, change.variable) {
@@ -230,34 +233,6 @@ fn Search.solve_polynomial(edit self, integrand: Expression, variable: Str) -> D
   }
 
   substituted(integrand, variable, change, step)
-}
-
-// Looks for a way to keep a power of a sum whole, and picks the one that leaves the least to
-// multiply out.
-fn Search.polynomial_substitution(self, integrand: Expression, variable: Str) -> Substitution? {
-  u = @new_variable()
-  var changes = List<Substitution>()
-  for power in high_powers.to_keep_whole(integrand, variable) {
-    base = base_of(power)
-    is_high = high_powers.is_high(power)
-    var attempts: List<Substitution?> = [substitution.attempt(integrand, variable, base, u)]
-    if is_high and linear.candidates(base, variable).has(base) {
-      attempts.push(linear.attempt(integrand, variable, linear.without_slope(base, variable), u))
-    }
-
-    for attempt in take attempts {
-      change = attempt else continue
-
-      // With u = x + 1, x^900*(x + 1)^30 would have (u - 1)^900 to multiply out instead.
-      sums_left = expansion.count_sums(change.integrand, u)
-      is_worth_it =
-        sums_left == 0.0 or (is_high and sums_left < expansion.count_sums(integrand, variable))
-      is_usable = change.conditions.is_empty() and expansion.is_polynomial(change.integrand, u)
-      if is_worth_it and is_usable { changes.push(change) }
-    }
-  }
-
-  changes.min_by(change => expansion.count_sums(change.integrand, u))
 }
 
 fn Search.solve_multiplied_out(edit self, integrand: Expression, variable: Str) -> Derivation {
@@ -352,7 +327,12 @@ fn Search.try_methods(edit self, integrand: Expression, variable: Str) -> Deriva
       :substitution => @by_substitution(integrand, variable)
       :pythagoras => @by_pythagoras(integrand, variable)
       :product_to_sum => @by_product_to_sum(integrand, variable)
-      :by_parts => @by_parts(integrand, variable)
+      :by_parts => {
+        @parts_depth += 1
+        found = @by_parts(integrand, variable)
+        @parts_depth -= 1
+        found
+      }
       :multiply_out => @by_multiplying_out(integrand, variable)
     }
 
@@ -416,11 +396,15 @@ fn Search.line_substitutions(
   changes
 }
 
-// Tries the substitutions that make the integrand easier, starting with the one that does so most.
 fn Search.by_substitution(edit self, integrand: Expression, variable: Str) -> Derivation? {
   claim if succeeds and result is some(step) { answers(step, integrand, variable) }
 
-  @first_finished(integrand, variable, @easier_substitutions(integrand, variable))
+  // A linear substitution would only move a product, and might use up the steps on it.
+  changes = @easier_substitutions(integrand, variable)
+  at = changes.find_where(change => derivative.is_linear(change.inner, variable)) else changes.size
+  @first_finished(integrand, variable, changes[..at])
+    else @by_inner_product(integrand, variable)
+    else @first_finished(integrand, variable, changes[at..])
 }
 
 fn Search.first_finished(
@@ -449,17 +433,47 @@ fn Search.easier_substitutions(
   }
 
   new_variable = @new_variable()
-  difficulty = substitution.difficulty(integrand, variable)
   var changes = List<Substitution>()
   for inner in substitution.candidates(integrand, variable) {
     if not @pay_for(integrand) { break }
 
-    change = substitution.attempt(integrand, variable, inner, new_variable) else continue
-    if substitution.difficulty(change.integrand, new_variable) < difficulty { changes.push(change) }
+    changes.push(substitution.attempt(integrand, variable, inner, new_variable) else continue)
   }
 
-  changes.sort_by(change => substitution.difficulty(change.integrand, new_variable))
-  changes
+  substitution.easiest_first(changes, integrand, variable)
+}
+
+fn Search.by_inner_product(edit self, integrand: Expression, variable: Str) -> Derivation? {
+  claim if succeeds and result is some(step) { answers(step, integrand, variable) }
+
+  // Parts makes many products that lead nowhere, as it does for x/sin(x).
+  if @parts_depth > 0 { return none }
+
+  // If it has a gap, a linear substitution still gets its turn.
+  step = try @first_finished(integrand, variable, @product_substitutions(integrand, variable))
+  if @rules_out_gaps(step) { step } else { none }
+}
+
+fn Search.product_substitutions(
+  edit self,
+  integrand: Expression,
+  variable: Str,
+) -> List<Substitution> {
+  claim if succeeds {
+    products.attempt.calls.size <= @budget.used - old @budget.used
+  }
+
+  new_variable = @new_variable()
+  var changes = List<Substitution>()
+  for inner in products.candidates(integrand, variable) {
+    if not @pay_for(integrand) { break }
+
+    changes.push(
+      products.attempt(integrand, variable, inner, new_variable, edit @budget) else continue
+    )
+  }
+
+  substitution.easiest_first(changes, integrand, variable)
 }
 
 fn Search.new_variable(self) -> Text {

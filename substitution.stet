@@ -60,21 +60,27 @@ pub fn attempt(
   above = split_factors(integrand, inner)
   below = split_factors(derivative.of(inner, variable), inner)
 
-  var conditions = List<Condition>()
+  to_divide = try to_cancel(below, above, [variable])
+  renaming = try Renaming.of(inner, variable, new_variable)
+  rewritten = renaming.apply(product(above + below.map(factor => power(factor, minus_one))))
+  if rewritten.mentions(variable) { return none }
+
+  conditions = Set.of(to_divide + renaming.conditions).keys()
+  Substitution { variable: new_variable, inner, integrand: rewritten, conditions }
+}
+
+// Returns the conditions for dividing the factors above by those below.
+pub fn to_cancel(below: [Expression], above: [Expression], variables: [Str]) -> List<Condition>? {
+  var conditions = Set<Condition>()
   for factor in below {
-    if not factor.mentions(variable) {
-      conditions += try condition.to_divide_by(factor)
+    if not variables.any(variable => factor.mentions(variable)) {
+      conditions.extend(try condition.to_divide_by(factor))
     } else if may_vanish(factor) and not above.any(each => base_of(each) == base_of(factor)) {
       return none  // Dividing by it would give the answer a gap that the integrand doesn't have.
     }
   }
 
-  renaming = try Renaming.of(inner, variable, new_variable)
-  rewritten = renaming.apply(product(above + below.map(factor => power(factor, minus_one))))
-  if rewritten.mentions(variable) { return none }
-
-  conditions = Set.of(conditions + renaming.conditions).keys()
-  Substitution { variable: new_variable, inner, integrand: rewritten, conditions }
+  conditions.keys()
 }
 
 // The inner function is kept whole, so that it can still be recognized.
@@ -142,10 +148,22 @@ pub fn Substitution.undo(self, formula: Expression) -> Expression {
   algebra.rebuilt(formula, part => @undo(part))
 }
 
+// Keeps the substitutions that make the integrand easier, starting with the one that does so most.
+pub fn easiest_first(
+  take changes: List<Substitution>,
+  integrand: Expression,
+  variable: Str,
+) -> List<Substitution> {
+  before = difficulty(integrand, variable)
+  changes.retain(change => difficulty(change.integrand, change.variable) < before)
+  changes.sort_by(change => difficulty(change.integrand, change.variable))
+  changes
+}
+
 // A substitution has to lower this, or two of them could undo each other forever. It counts the
 // parts that aren't polynomial, twice if more than the variable is inside, and then all the parts.
 // allow(may-not-terminate): it walks the tree.
-pub fn difficulty(formula: Expression, variable: Str) -> (Int, Int) {
+fn difficulty(formula: Expression, variable: Str) -> (Int, Int) {
   if not formula.mentions(variable) { return (0, 0) }
 
   parts = formula.parts().filter(part => part.mentions(variable))

@@ -29,6 +29,20 @@ pub fn by_pythagoras(integrand: Expression) -> Expression? {
   none
 }
 
+// Writes each sin^2 among the terms' factors as 1 - cos^2, so sin^2 + cos^2 becomes 1.
+// allow(may-not-terminate): it walks the tree.
+pub fn without_sine_squares(formula: Expression) -> Expression {
+  match formula {
+    :sum(_) | :product(_) => algebra.rebuilt(formula, part => without_sine_squares(part))
+    :power(:call(:sin, angle), :number(exponent))
+        if exponent.to_int() is some(times) and times > 0 => {
+      square = sum([one, negative(power(:call(:cos, copy angle), two))])
+      product([power(square, whole(times / 2)), power(copy base_of(formula), whole(times % 2))])
+    }
+    else => formula
+  }
+}
+
 // Rewrites the integrand so that no term has more than one sine or cosine as a factor. Each use of
 // the identity takes a step. Returns none if there's nothing to do, or the steps run out.
 pub fn product_to_sum(integrand: Expression, edit budget: Budget) -> Expression? {
