@@ -150,6 +150,11 @@ test integrated {
   "x*(x + 1)^9999998"      => "(x + 1)^10000000/10000000 - (x + 1)^9999999/9999999"
 }
 
+// Simplifying multiplies a number into a sum, which mustn't hide the sum.
+test integrated {
+  "(2*x + 1)*(x^2 + x)*sin(sqrt(4)*(x^2 + x))" => "-(x^2 + x)*cos(2*x^2 + 2*x)/2 + sin(2*x^2 + 2*x)/4"
+}
+
 // The inner function is a product or a quotient.
 test integrated {
   "(2*x + 1)/(x*(x + 1))"              => "ln|x*(x + 1)|"
