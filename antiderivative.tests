@@ -155,6 +155,15 @@ test integrated {
   "(2*x + 1)*(x^2 + x)*sin(sqrt(4)*(x^2 + x))" => "-(x^2 + x)*cos(2*x^2 + 2*x)/2 + sin(2*x^2 + 2*x)/4"
 }
 
+test "an inner sum is spotted whatever number it's multiplied by" {
+  inner = each("x^2 + x", "sin(x) + x", "x^3 - 2/x")
+  multiple = "({each("sqrt(4)", "-3", "sqrt(1/4)", "sqrt(2)")}*({inner}))"
+  outer = each("_*sin(M)", "M*cos(_)", "(M + 1)*exp(_)", "sin(_)*exp(M)", "_^2*ln(M)")
+  slope = differentiate(parse(inner), "x")
+  text = "({slope})*{outer.replace("M", multiple).replace("_", "({inner})")}"
+  expect not integrated(text).contains("integral")
+}
+
 // The inner function is a product or a quotient.
 test integrated {
   "(2*x + 1)/(x*(x + 1))"              => "ln|x*(x + 1)|"
