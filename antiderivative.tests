@@ -152,7 +152,7 @@ test integrated {
 
 // Simplifying multiplies a number into a sum, which mustn't hide the sum.
 test integrated {
-  "(2*x + 1)*(x^2 + x)*sin(sqrt(4)*(x^2 + x))" => "-(x^2 + x)*cos(2*x^2 + 2*x)/2 + sin(2*x^2 + 2*x)/4"
+  "(2*x + 1)*(x^2 + x)*sin(sqrt(4)*(x^2 + x))" => "-(2*x^2 + 2*x)*cos(2*x^2 + 2*x)/4 + sin(2*x^2 + 2*x)/4"
 }
 
 test "an inner sum is spotted whatever number it's multiplied by" {

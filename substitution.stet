@@ -57,11 +57,11 @@ pub fn attempt(
   inner: Expression,
   new_variable: Str,
 ) -> Substitution? {
-  above = split_factors(integrand, inner)
-  below = split_factors(derivative.of(inner, variable), inner)
+  renaming = try Renaming.of(inner, variable, new_variable)
+  above = renaming.split_factors(integrand)
+  below = renaming.split_factors(derivative.of(inner, variable))
 
   to_divide = try to_cancel(below, above, [variable])
-  renaming = try Renaming.of(inner, variable, new_variable)
   rewritten = renaming.apply(product(above + below.map(factor => power(factor, minus_one))))
   if rewritten.mentions(variable) { return none }
 
@@ -83,19 +83,13 @@ pub fn to_cancel(below: [Expression], above: [Expression], variables: [Str]) -> 
   conditions.keys()
 }
 
-// The inner function is kept whole, so that it can still be recognized.
-fn split_factors(formula: Expression, inner: Expression) -> List<Expression> {
-  factors_of(formula).flat_map(factor => {
-    if base_of(factor) == inner { List.filled(1, factor) } else { factoring.split(factor) }
-  })
-}
-
 fn may_vanish(factor: Expression) -> Bool {
   not algebra.is_denominator(factor) and not signs.is_positive(factor)
 }
 
 // If u = a*core + b, then `core` can be replaced by `core_value`, which is (u - b)/a.
 type Renaming {
+  variable: Text,
   inner: Expression,
   symbol: Expression,
   core: Expression,
@@ -110,12 +104,40 @@ fn Renaming.of(inner: Expression, variable: Str, new_variable: Str) -> Renaming?
   varying = sum(terms.filter(term => term.mentions(variable)))
   (core, scale) = algebra.partition_factors(varying, factor => factor.mentions(variable))
   core_value = quotient(sum([symbol, negative(offset)]), scale)
-  Renaming { inner, symbol, core, core_value, conditions: try condition.to_divide_by(scale) }
+  Renaming {
+    variable,
+    inner,
+    symbol,
+    core,
+    core_value,
+    conditions: try condition.to_divide_by(scale),
+  }
+}
+
+// The inner function and its multiples are kept whole, so that they can still be recognized.
+fn Renaming.split_factors(self, formula: Expression) -> List<Expression> {
+  factors_of(formula).flat_map(factor => {
+    is_kept = base_of(factor) == @inner or @as_multiple(base_of(factor)) is not none
+    if is_kept { List.filled(1, factor) } else { factoring.split(factor) }
+  })
+}
+
+// The simplifier multiplies a number into a sum, so 2*x^2 + 2*x + 1 has to be seen as 2*core + 1.
+fn Renaming.as_multiple(self, formula: Expression) -> Expression? {
+  :sum(units) = @core else return none
+  :sum(terms) = formula else return none
+  if terms.count(term => term.mentions(@variable)) != units.size { return none }
+
+  (varying, constants) = algebra.partition(terms, term => term.mentions(@variable))
+  times = quotient(varying[0], units[0])
+  if times is not :number(_) or algebra.distribute(times, @core) != sum(varying) { return none }
+  sum([product([times, @core_value])] + constants)
 }
 
 fn Renaming.apply(self, formula: Expression) -> Expression {
   if formula == @inner { return copy @symbol }
   if whole_power_of(@core, formula) is some(exponent) { return power(copy @core_value, exponent) }
+  if @as_multiple(formula) is some(multiple) { return multiple }
 
   // The square of a sine is 1 minus the square of the cosine, and the other way around.
   if formula is :power(:call(:sin | :cos, angle), :number(exponent))
