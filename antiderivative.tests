@@ -405,6 +405,11 @@ expect steps_used("(x + 1)^2/x") == 1 + 1 + 7 + 3
 expect steps_used("(2*x + 1)/(x*(x + 1))") == 1 + 1 + 1
 expect steps_used("exp((x + 1)*(x^2 + 1))*(3*x^2 + 2*x + 1)") == 1 + 4 + 1 + 2
 
+// No factor of these could be the derivative of the others, so looking for a product adds no steps.
+expect steps_used("x^(3/2)*(x + 1)^3*(x + 2)^2") == 36
+expect steps_used("x^2*(x + a)/(b*x - 2)") == 25
+expect steps_used("(x + 1)*(x - 1)^2*sin(x)") == 22
+
 // The last is for the look for a gap.
 expect steps_used("x/sqrt(x^2)") == 1 + 1 + 1
 

@@ -138,6 +138,27 @@ pub fn count_sums(formula: Expression, variable: Str) -> F64 {
   }
 }
 
+// Leading terms may cancel, so the true degree may be lower. It's infinite if an exponent is too
+// long for a float.
+// allow(may-not-terminate): it walks the tree.
+pub fn degree(polynomial: Expression, variable: Str) -> F64 {
+  if not polynomial.mentions(variable) { return 0.0 }
+
+  match polynomial {
+    :symbol(_) => 1.0
+    :sum(terms) => {
+      var most = 0.0
+      for term in terms { most = max(most, degree(term, variable)) }
+      most
+    }
+    :product(factors) => factors.sum(factor => degree(factor, variable))
+    :power(base, :number(exponent)) if exponent.to_float() is some(times) => {
+      times * degree(base, variable)
+    }
+    else => F64.infinity()
+  }
+}
+
 fn multiplied(take first: Expression, second: Expression, edit budget: Budget) -> Expression? {
   claim if result is some(total) { is_product(total, first, second) }
   claim if succeeds { product_of_terms.calls.size == budget.used - old budget.used }

@@ -4,7 +4,7 @@ import ./algebra { base_of, exponent_of, factors_of, product }
 import ./budget { Budget }
 import ./derivative
 import ./exact/meaning
-import ./expansion { count_sums }
+import ./expansion { count_sums, degree }
 import ./expression { Expression, whole }
 import ./factoring
 import ./linear
@@ -106,24 +106,4 @@ pub fn brought_out(polynomial: Expression, variable: Str) -> Expression? {
   // Each term gets a copy of the rest, so a product of many such sums would double at each one.
   if degree(rest, variable) * F64(terms.size) >= count_sums(power, variable) { return none }
   algebra.distribute(rest, product(chosen))
-}
-
-// It's infinite if an exponent is too long for a float.
-// allow(may-not-terminate): it walks the tree.
-fn degree(polynomial: Expression, variable: Str) -> F64 {
-  if not polynomial.mentions(variable) { return 0.0 }
-
-  match polynomial {
-    :symbol(_) => 1.0
-    :sum(terms) => {
-      var most = 0.0
-      for term in terms { most = max(most, degree(term, variable)) }
-      most
-    }
-    :product(factors) => factors.sum(factor => degree(factor, variable))
-    :power(base, :number(exponent)) if exponent.to_float() is some(times) => {
-      times * degree(base, variable)
-    }
-    else => F64.infinity()
-  }
 }

@@ -77,7 +77,13 @@ pub fn spread_over(factors: [Expression], variable: Str) -> List<Expression> {
     is_all_below =
       group.all(factor => below.has(factor)) and group.any(factor => is_denominator(factor))
     inner = if is_all_below { power(root, minus_one) } else { root }
-    if factors_of(inner).all(factor => leaves_trace(factor, rest)) { inner } else { none }
+    could_be_slope = if expansion.is_polynomial(inner, variable) {
+      expansion.is_polynomial(rest, variable)
+    } else {
+      factors_of(inner).all(factor => leaves_trace(factor, rest, variable))
+    }
+
+    if could_be_slope { inner } else { none }
   })
 }
 
@@ -87,11 +93,13 @@ fn has_open_sign(factor: Expression) -> Bool {
 }
 
 // The derivative of a product keeps each function and root in it, and that of a quotient divides.
-fn leaves_trace(factor: Expression, slope: Expression) -> Bool {
+fn leaves_trace(factor: Expression, slope: Expression, variable: Str) -> Bool {
   base = base_of(factor)
   if base is :call(:exp, _) { return slope.has_part(part => part is :call(:exp, _)) }
   if base is :call(_, _) { return slope.has_part(part => part == base) }
-  if is_denominator(factor) { return slope.has_part(part => is_denominator(part)) }
+  if is_denominator(factor) {
+    return slope.has_part(part => is_denominator(part) and part.mentions(variable))
+  }
 
   expansion.is_plain_natural(exponent_of(factor))
     or slope.has_part(
@@ -176,7 +184,7 @@ pub fn attempt(
     (divisor, top) = algebra.partition_factors(left, factor => is_denominator(factor))
     found = power(divisor, minus_one)
     for factor in factors_of(found) { _ = below.remove(try below.find(factor)) }
-    if not could_cancel(top, found, variable) { return none }
+    if not could_cancel(top, found, inner, variable) { return none }
 
     bottom = try in_one_form(found, variable, edit budget)
     left = factoring.quotient(try in_one_form(top, variable, edit budget), bottom)
@@ -194,16 +202,17 @@ pub fn attempt(
   }
 }
 
-// It's only worth multiplying out if what's written has nothing that the derivative lacks.
-fn could_cancel(written: Expression, found: Expression, variable: Str) -> Bool {
-  is_foreign = written.has_part(part => {
-    (part is :call(_, _) or not expansion.is_plain_natural(exponent_of(part)))
-      and part.mentions(variable)
-      and not found.has_part(each => base_of(each) == base_of(part))
-  })
+// It's only worth multiplying out if what's written is like what was found in the inner function's
+// derivative. Otherwise it would take steps that the other rules may need.
+fn could_cancel(written: Expression, found: Expression, inner: Expression, variable: Str) -> Bool {
+  is_foreign =
+    written.has_part(part => part.mentions(variable) and not leaves_trace(part, found, variable))
+  has_degree = not expansion.is_polynomial(inner, variable)
+    or expansion.degree(written, variable) == expansion.degree(found, variable)
 
   expansion.has_sum(found, variable)
     and not is_foreign
+    and has_degree
     and expansion.count_sums(written, variable) <= expansion.count_sums(found, variable)
 }
 
