@@ -306,6 +306,14 @@ test integrated {
   "2*x*sqrt(x^2 + a)*exp(sqrt(x^2 + a))" => "2*(a + x^2)*exp((a + x^2)^(1/2)) - 4*(a + x^2)^(1/2)*exp((a + x^2)^(1/2)) + 4*exp((a + x^2)^(1/2))"
 }
 
+// A corner that's only there for one value of a parameter is ruled out by a condition.
+test integrated {
+  "x/(1 + sqrt(x^2 + a^2))" => "(a^2 + x^2)^(1/2) - ln((a^2 + x^2)^(1/2) + 1) + 1, if a != 0"
+  "x/sqrt(x^2 + a^2)"       => "(a^2 + x^2)^(1/2)"
+}
+
+expect integrated("x*ln(1 + sqrt(x^2 + a^2))").ends_with(", if a != 0")
+
 // A gap does no harm if the integrand has it too, or if its domain ends there.
 test integrated {
   "x/sqrt(x^2)"                   => "(x^2)^(1/2)"
