@@ -18,6 +18,7 @@
 ## Other rules
 - The budget counts steps, and doesn't limit time or memory. A step costs more for a formula with many nodes, but not for one with long numbers.
 - An answer whose derivative has a gap at a corner isn't given, even if it's a true antiderivative. The test for a gap goes by shape, and refuses an answer when it can't tell.
+- If the corner is only there when a constant is 0, as in `sqrt(x^2 + a^2)` or `sqrt(a - x^2)`, the answer is given on the condition that it isn't. That's only done for a term that no rule finishes without it.
 - A case that a condition rules out gets no answer of its own: `x^n` gives one formula, for `n + 1 != 0`. Integrate again with the parameter's value to get the other.
 - What can't be told from a polynomial is never left marked, so `(x^2 + 1)^(1/2^70000)` fails with `TooLarge`. An exponent that still has a root or a function in it once it's simplified, as `sqrt(2)*sqrt(8)` does, never makes a polynomial.
 - The derivation starts from the simplified input. Simplifying may give a value to more points, as `x/x = 1` does, but never to fewer.
@@ -25,7 +26,7 @@
 - A rule isn't used if it would divide by a constant that seems to be 0 for all parameters, such as `ln(2) + ln(1/2)`. That's a guess, from floats at 24 points whose parameters are between -3 and 3.
 - Splitting sums, moving constants and looking in the table take no steps. Taking on any other integrand takes one, and so does each substitution that's tried, each product of two terms, each use of a product-to-sum identity and each look for a gap at a corner. A large integrand takes more.
 - The terms of a sum share the budget, and the smallest go first. The derivation lists them in that order.
-- A term that's left marked gets a second try if it has a line such as `k*(a - x)` or `k*a - k*x`, once every term has had its first. That line is then substituted, on the condition that its slope isn't 0. A term that has both forms of one line starts that way.
+- A term that's left marked gets a second try if it has such a corner, or a line such as `k*(a - x)` or `k*a - k*x`, once every term has had its first. The line is then substituted, on the condition that its slope isn't 0. A term that has both forms of one line starts that way.
 - A product or a quotient isn't looked for in an integral that parts has made. Its derivative may be multiplied out, or have `sin^2 + cos^2 = 1` used on it, but no other identity.
 - A substitution or an integration by parts is only kept if it's finished. Multiplying out, or an identity, is kept if it solves at least one term.
 - Rules nest at most 500 deep, whatever the budget, so `x^501*exp(x)` is marked as `too_deep`.

@@ -49,7 +49,7 @@ Polynomials are always integrated completely, with no conditions, even with a bu
 
 The budget limits steps, and not time or memory. It doesn't limit polynomials, and a step on very long numbers or a deep formula is slow: `x^400*exp(10^9000*x)` takes gigabytes. So if formulas come from strangers, call `integrate` inside `tasks.isolated`, with limits on both.
 
-An answer isn't given if `differentiate` of it might have a gap where your formula has none, so a few formulas with a corner, such as `x*sqrt(sqrt(x^2) + 1)`, stay marked. There are no partial fractions or inverse trigonometric functions, so `1/(x^2 + 1)` and `1/(x^2 - 1)` stay marked. A product or a quotient is spotted beside its derivative, as in `(2*x + 1)/(x*(x + 1))`. But substitution goes by the simplified formula's shape. Where simplifying merges the inner function's factors with its derivative's, as in `1/(sin(x)*cos(x))`, the formula may stay marked. So may one whose derivative only matches once a polynomial is factored.
+An answer isn't given if `differentiate` of it might have a gap where your formula has none, so a few formulas with a corner, such as `x*sqrt(sqrt(x^2) + 1)`, stay marked. If the corner is only there for one value of a parameter, a condition rules that out: `x/(1 + sqrt(x^2 + a^2))` is solved for `a != 0`. There are no partial fractions or inverse trigonometric functions, so `1/(x^2 + 1)` and `1/(x^2 - 1)` stay marked. A product or a quotient is spotted beside its derivative, as in `(2*x + 1)/(x*(x + 1))`. But substitution goes by the simplified formula's shape. Where simplifying merges the inner function's factors with its derivative's, as in `1/(sin(x)*cos(x))`, the formula may stay marked. So may one whose derivative only matches once a polynomial is factored.
 
 ## What's proved, and what's tested
 The proofs about values use exact rational numbers, which exact/meaning.stet defines. So they cover *rational formulas*, made of numbers, symbols, sums, products and whole powers, at every point whose coordinates are fractions and where the formula doesn't divide by 0. They say nothing of a formula with a root, `exp`, `ln`, `sin`, `cos` or a mark in it. Each proof is about the calls that return.
@@ -73,6 +73,7 @@ Only tested:
 - Polynomials are finished, with no conditions and no steps, and those that take a substitution are exact. They're checked against plain lists of coefficients. One high power beside lower ones doesn't make the answer longer, even inside a sum.
 - A formula is solved or not whichever way a linear inner function is written, as `k*(a - x)` or as `k*a - k*x`. If the steps run out, one form may get further than the other.
 - A product or a quotient of two textbook functions is substituted beside its derivative.
+- A corner that's only there when a parameter is 0 is ruled out by a condition that other values meet.
 - A problem that comes around, such as `a^x*sin(a*x)`, is solved in a few steps. A rule is refused if its divisor is always 0, but not if that's only so for some parameters.
 - A large integrand takes more steps, and the budget stops a rule that would make very many terms. Simplifying doesn't multiply the size of a deeply nested formula.
 - `unsolved()` finds every mark, simplifying keeps the value of other formulas, text is read and printed correctly, fractions are in lowest terms, and the search ends.

@@ -314,6 +314,9 @@ test integrated {
 
 expect integrated("x*ln(1 + sqrt(x^2 + a^2))").ends_with(", if a != 0")
 
+// Here a substitution would need the condition, but a later rule doesn't.
+expect not integrated("x*(sqrt(x^2 + a^2) + 1)^2").contains("if")
+
 // The _ stands for the constant.
 const bases_with_constant: List<Text> = [
   "x^2 + _", "_ - x^2", "(x - 1)^2 + _", "b*x^4 + _", "ln(x)^2 + _", "sin(x)^2 + _^2",

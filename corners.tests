@@ -3,7 +3,7 @@ import ./parser { parse }
 // Whether the derivative of the root of `base` has a gap that the integrand doesn't excuse.
 fn root_leaves_gap(base: Str, integrand: Str) -> Bool {
   root = algebra.simplify(parse("sqrt({base})"))
-  leaves_gap(root, algebra.simplify(parse(integrand)), "x") and may_have_corner(root, "x")
+  not gaps(root, algebra.simplify(parse(integrand)), "x").is_empty() and may_have_corner(root, "x")
 }
 
 // Each of these touches 0 somewhere, at least for some value of a.
@@ -43,4 +43,22 @@ test root_leaves_gap {
   "x^2", "ln(sqrt(x^2))"   => false
   "x^2", "(x^2)^(1/3)"     => true
   "x^2", "1/sqrt(x^2 + 1)" => true
+}
+
+fn to_avoid(base: Str) -> Text {
+  "{to_avoid_corner(algebra.simplify(parse(base)), "x") else return "can't"}"
+}
+
+test to_avoid {
+  "x^2 + a^2"             => "[a != 0]"
+  "a - x^2"               => "[a != 0]"
+  "x^2 + a^2 + b^2"       => "[a^2 + b^2 != 0]"
+  "sin(x)^2 + a^2*exp(x)" => "[a != 0]"
+  "b*(x^2 + a^2)"         => "[b != 0, a != 0]"
+  // These have a corner at 0 whatever a is.
+  "a^2*x^2"               => "can't"
+  "x^4 + a^2*x^2"         => "can't"
+  // These have one if a is -1 or 1/4.
+  "sin(x)^2 + a"          => "can't"
+  "x^2 + x + a"           => "can't"
 }

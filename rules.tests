@@ -19,11 +19,21 @@ pub fn check(step: Derivation, points: [Point], above: [Expression] = []) fails 
   }
 
   may_divide = step.rule is :lookup(_) | :substitution(_, _) | :solve_for_integral(_)
-  if not follows or not (may_divide or step.conditions.is_empty()) {
+  if not follows or not (may_divide or has_root(step) or step.conditions.is_empty()) {
     fail WrongRule { description: "{step}" }
   }
 
   for below in step.steps { check(below, points, above + [mark_of(step)]) }
+}
+
+// Any rule that the search tries may state a condition to rule out a root's corner.
+fn has_root(step: Derivation) -> Bool {
+  step.rule is not :constant | :sum | :constant_factor(_) | :unsolved(_)
+    and step.result.has_part(part => {
+      part is :power(base, exponent)
+        and base.mentions(step.variable)
+        and not (exponent is :number(number) and number.is_whole())
+    })
 }
 
 fn mark_of(step: Derivation) -> Expression { :integral(step.integrand, step.variable) }

@@ -5,6 +5,7 @@ part proofs/search
 import ./algebra { distribute, product, sum }
 import ./budget { Budget }
 import ./by_parts
+import ./condition { Condition }
 import ./corners
 import ./derivative
 import ./derivation { Derivation, Reason, Rule }
@@ -94,7 +95,10 @@ fn Search.tried_again(edit self, take first: Derivation) -> Derivation {
   proved require answers(first, first.integrand, first.variable)
   claim if succeeds { answers(result, first.integrand, first.variable) }
 
-  if @is_solved(first) or linear.candidates(first.integrand, first.variable).is_empty() {
+  if @is_solved(first) { return first }
+
+  has_line = not linear.candidates(first.integrand, first.variable).is_empty()
+  if not has_line and not corners.has_avoidable_corner(first.integrand, first.variable) {
     return first
   }
 
@@ -336,8 +340,8 @@ fn Search.try_methods(edit self, integrand: Expression, variable: Str) -> Deriva
       :multiply_out => @by_multiplying_out(integrand, variable)
     }
 
-    step = by_parts.solve_for_integral(attempt else continue) else continue
-    if not @rules_out_gaps(step) { continue }
+    solved = by_parts.solve_for_integral(attempt else continue) else continue
+    step = @without_gaps(solved) else continue
     if @is_solved(step) { return step }
     if partial is none and count_solved_terms(step) > 0 { partial = step }
   }
@@ -350,14 +354,25 @@ fn Search.is_solved(self, step: Derivation) -> Bool {
   step.result.marks().all(mark => @pending.has(mark))
 }
 
-// An answer isn't kept unless its derivative has a value wherever the integrand has one.
-fn Search.rules_out_gaps(edit self, step: Derivation) -> Bool {
-  claim if succeeds {
-    corners.leaves_gap.calls.size <= @budget.used - old @budget.used
+// An answer isn't kept unless its derivative has a value wherever the integrand has one. On a
+// second try, it may be given a condition to that end.
+fn Search.without_gaps(edit self, take step: Derivation) -> Derivation? {
+  proved require answers(step, step.integrand, step.variable)
+  claim if succeeds and result is some(kept) { answers(kept, step.integrand, step.variable) }
+  claim if succeeds { corners.gaps.calls.size <= @budget.used - old @budget.used }
+
+  if not corners.may_have_corner(step.result, step.variable) { return step }
+  if not @pay_for(step.result) { return none }
+
+  var conditions = Set<Condition>()
+  for base in corners.gaps(step.result, step.integrand, step.variable) {
+    if not @is_second_try { return none }
+
+    conditions.extend(try corners.to_avoid_corner(base, step.variable))
   }
 
-  if not corners.may_have_corner(step.result, step.variable) { return true }
-  @pay_for(step.result) and not corners.leaves_gap(step.result, step.integrand, step.variable)
+  added = conditions.difference(Set.of(step.all_conditions())).keys()
+  Derivation { ..step, conditions: step.conditions + added }
 }
 
 // Pays for differentiating the formula.
@@ -450,8 +465,9 @@ fn Search.by_inner_product(edit self, integrand: Expression, variable: Str) -> D
   if @parts_depth > 0 { return none }
 
   // If it has a gap, a linear substitution still gets its turn.
-  step = try @first_finished(integrand, variable, @product_substitutions(integrand, variable))
-  if @rules_out_gaps(step) { step } else { none }
+  @without_gaps(
+    try @first_finished(integrand, variable, @product_substitutions(integrand, variable))
+  )
 }
 
 fn Search.product_substitutions(
