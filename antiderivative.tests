@@ -158,7 +158,7 @@ test integrated {
 test "an inner sum is spotted whatever number it's multiplied by" {
   inner = each("x^2 + x", "sin(x) + x", "x^3 - 2/x")
   multiple = "({each("sqrt(4)", "-3", "sqrt(1/4)", "sqrt(2)")}*({inner}))"
-  outer = each("_*sin(M)", "M*cos(_)", "(M + 1)*exp(_)", "sin(_)*exp(M)", "_^2*ln(M)")
+  outer = each("_*sin(M)", "M*cos(_)", "(M + 1)*exp(_)", "sin(_)*exp(M)", "_^2*ln(M)", "_*M^a")
   slope = differentiate(parse(inner), "x")
   text = "({slope})*{outer.replace("M", multiple).replace("_", "({inner})")}"
   expect not integrated(text).contains("integral")

@@ -6,6 +6,7 @@ import ./algebra { negative, sum }
 import ./condition { Condition }
 import ./derivative
 import ./expression { Expression }
+import ./factoring
 import ./fraction { Fraction }
 import ./signs
 
@@ -102,12 +103,17 @@ fn is_root_that_may_touch_zero(base: Expression, exponent: Expression, variable:
 // Whether the integrand has no value either, wherever base^exponent divides by 0.
 fn has_same_gap(integrand: Expression, base: Expression, exponent: Expression) -> Bool {
   integrand.has_part(part => match part {
-    :power(other, lower) if other == base => {
+    :power(other, lower) if other == base or is_multiple(other, base) => {
       algebra.is_denominator(part) or is_at_least(sum([copy exponent, negative(lower)]), 0)
     }
     :call(:ln | :ln_abs, argument) => argument == base or algebra.base_of(argument) == base
     else => false
   })
+}
+
+// The simplifier multiplies a number into a sum, which leaves its zeros where they were.
+fn is_multiple(formula: Expression, base: Expression) -> Bool {
+  formula is :sum(_) and base is :sum(_) and factoring.quotient(formula, base) is :number(_)
 }
 
 // False means "not known".

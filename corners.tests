@@ -38,11 +38,13 @@ expect not root_leaves_gap(
 )
 
 test root_leaves_gap {
-  "x^2", "(x^2)^(-1/3)"    => false
-  "x^2", "ln(x^2)"         => false
-  "x^2", "ln(sqrt(x^2))"   => false
-  "x^2", "(x^2)^(1/3)"     => true
-  "x^2", "1/sqrt(x^2 + 1)" => true
+  "x^2", "(x^2)^(-1/3)"            => false
+  "x^2 + x", "1/sqrt(2*x^2 + 2*x)" => false
+  "x^2 + x", "1/sqrt(2*x^2 + x)"   => true
+  "x^2", "ln(x^2)"                 => false
+  "x^2", "ln(sqrt(x^2))"           => false
+  "x^2", "(x^2)^(1/3)"             => true
+  "x^2", "1/sqrt(x^2 + 1)"         => true
 }
 
 fn to_avoid(base: Str) -> Text {
