@@ -95,9 +95,7 @@ pub fn brought_out(polynomial: Expression, variable: Str) -> Expression? {
   power = try highest(high_powers_in(largest, variable))
 
   // If every term has the power, a substitution may need them together, as its derivative.
-  if factoring.split(largest).any(factor => factor is :power(:sum(_), _) and is_high(factor)) {
-    return none
-  }
+  if factoring.split(largest).has(power) { return none }
 
   (chosen, others) = algebra.partition(factors, factor => factor == largest)
   proof meaning.product_splits(all, chosen, others)

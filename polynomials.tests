@@ -202,6 +202,11 @@ test "a sum isn't split if its terms only have a short answer together" {
   expect "{integrate(formula, "x", 0)}" == "(x^2 + x)^2000003/2000003"
 }
 
+test "a sum is split if its terms only share a lower power" {
+  formula = parse("x*((x + 1)^21*(x + 2)^2000000 + (x + 1)^21*(x + 3)^2000000)")
+  expect integrate(formula, "x", 0).formula is :sum(terms) and terms.size == 2 * 23
+}
+
 test "a product of many sums with high powers isn't split into every choice of terms" {
   formula = parse(List.filled_by(8, n => "((x + {n + 1})^21 + 1)").join("*"))
 
