@@ -1,7 +1,8 @@
 # Notes
 
 ## Open questions
-- **Should a line's form matter when the steps run out?** Rule 8 is kept by a second try, with the steps that the first one left. Rewriting first would leave formulas marked that are solved as they're written, such as `x^10*cos(sqrt(1 + b*(a - x)))`. So if the first try uses up the budget, the form still decides: `x^3*(x + 1)^2*cos(1 + sqrt(k*(a - x)))` is solved in 2,000 steps, and its multiplied-out form isn't.
+- **Should a line's form matter when the steps run out?** Rule 8 is kept by a second try, with the steps that the first one left. Rewriting first would leave formulas marked that are solved as they're written, such as `x^10*cos(sqrt(1 + b*(a - x)))`. So if the first try uses up the budget, the form still decides: `x^3*(x + 1)^2*cos(1 + sqrt(k*(a - x)))` is solved within the default budget, and its multiplied-out form isn't.
+- **Should a formula that was only solved because a root stayed a root be kept solved?** It isn't: `sqrt(4)` is now treated exactly as 2 is. So `(a*x + 1)^sqrt(4*10^12)` is a polynomial and fails with `TooLarge`, by rule 3, where it had an answer for `a != 0`. A few others are marked as they always were with a plain number, such as `(1/x + 1)*exp(sqrt(4)*(ln(x) + x))*sin(ln(x) + x)`.
 
 ## What must always hold
 1. If I differentiate an answer, I get my formula back, on any open interval where my formula has a value and the stated conditions hold. That includes negative x and negative parameters. It leaves out an interval's ends, and points that rely on 0^0, as `ln(x^(x^2))` does at 0.
@@ -26,7 +27,7 @@
 - A rule isn't used if it would divide by a constant that seems to be 0 for all parameters, such as `ln(2) + ln(1/2)`. That's a guess, from floats at 24 points whose parameters are between -3 and 3.
 - Splitting sums, moving constants and looking in the table take no steps. Taking on any other integrand takes one, and so does each substitution that's tried, each product of two terms, each use of a product-to-sum identity and each look for a gap at a corner. A large integrand takes more.
 - The terms of a sum share the budget, and the smallest go first. The derivation lists them in that order.
-- A term that's left marked gets a second try if it has such a corner, or a line such as `k*(a - x)` or `k*a - k*x`, once every term has had its first. The line is then substituted, on the condition that its slope isn't 0. A term that has both forms of one line starts that way.
+- A term that's left marked gets a second try if it has a corner that a condition would rule out, or a line such as `k*(a - x)` or `k*a - k*x`, once every term has had its first. The line is then substituted, on the condition that its slope isn't 0. A term that has both forms of one line starts that way.
 - A product or a quotient isn't looked for in an integral that parts has made. Its derivative may be multiplied out, or have `sin^2 + cos^2 = 1` used on it, but no other identity.
 - A substitution or an integration by parts is only kept if it's finished. Multiplying out, or an identity, is kept if it solves at least one term.
 - Rules nest at most 500 deep, whatever the budget, so `x^501*exp(x)` is marked as `too_deep`.

@@ -49,7 +49,9 @@ Polynomials are always integrated completely, with no conditions, even with a bu
 
 The budget limits steps, and not time or memory. It doesn't limit polynomials, and a step on very long numbers or a deep formula is slow: `x^400*exp(10^9000*x)` takes gigabytes. So if formulas come from strangers, call `integrate` inside `tasks.isolated`, with limits on both.
 
-An answer isn't given if `differentiate` of it might have a gap where your formula has none, so a few formulas with a corner, such as `x*sqrt(sqrt(x^2) + 1)`, stay marked. If the corner is only there for one value of a parameter, a condition rules that out: `x/(1 + sqrt(x^2 + a^2))` is solved for `a != 0`. There are no partial fractions or inverse trigonometric functions, so `1/(x^2 + 1)` and `1/(x^2 - 1)` stay marked. A product or a quotient is spotted beside its derivative, as in `(2*x + 1)/(x*(x + 1))`. But substitution goes by the simplified formula's shape. Where simplifying merges the inner function's factors with its derivative's, as in `1/(sin(x)*cos(x))`, the formula may stay marked. So may one whose derivative only matches once a polynomial is factored.
+An answer isn't given if `differentiate` of it might have a gap where your formula has none, so a few formulas with a corner, such as `x*sqrt(sqrt(x^2) + 1)`, stay marked. If the root's shape shows that the corner is only there when a parameter is 0, a condition rules that out: `x/(1 + sqrt(x^2 + a^2))` is solved for `a != 0`.
+
+There are no partial fractions or inverse trigonometric functions, so `1/(x^2 + 1)` and `1/(x^2 - 1)` stay marked. A product or a quotient is spotted beside its derivative, as in `(2*x + 1)/(x*(x + 1))`. But substitution goes by the simplified formula's shape. Where simplifying merges the inner function's factors with its derivative's, as in `1/(sin(x)*cos(x))`, the formula may stay marked. So may one whose derivative only matches once a polynomial is factored.
 
 ## What's proved, and what's tested
 The proofs about values use exact rational numbers, which exact/meaning.stet defines. So they cover *rational formulas*, made of numbers, symbols, sums, products and whole powers, at every point whose coordinates are fractions and where the formula doesn't divide by 0. They say nothing of a formula with a root, `exp`, `ln`, `sin`, `cos` or a mark in it. Each proof is about the calls that return.
@@ -62,18 +64,21 @@ Proved:
 - The derivation starts from the simplified input, its result is the answer, and the answer's conditions are exactly those of its steps.
 - Each step has as many steps below it as its rule calls for, in the right variable. A sum has one for each term, and an unsolved step's result is the mark of its own integrand. A table entry for 1/u, `ln`, `sin` or `cos` names the function and the power that the integrand has.
 - The count of steps that an answer reports is never above the budget, and is at least the number of integrands that rules were tried on. Each substitution that the search tries, each product of two terms in multiplying out, each use of a product-to-sum identity and each look for a gap takes a step from the budget that it's given. Only the code for polynomials makes a budget of its own.
-- Adding, multiplying, negating, inverting, comparing and taking powers of fractions is exact, at any size.
+- Adding, multiplying, negating, inverting, comparing and taking whole powers of fractions is exact, at any size.
 
 Checked on every call:
-- The common divisor that reduces a fraction really divides it. No answer is checked at run time.
+- The common divisor that reduces a fraction really divides it.
+- A root of a fraction that's worked out gives the fraction back when it's raised again.
+
+No answer is checked at run time.
 
 Only tested:
 - All other answers, and each step of a derivation, differentiate back to their input. Worked examples and random formulas are checked in floating point, both by a separate model and through `differentiate`. The points include negative x, corners such as `sqrt(x^2)` has at 0, and parameters such as 0, 1 and -1.
 - Each step's integrand and result follow from the steps below it by the rule that it names.
 - Polynomials are finished, with no conditions and no steps, and those that take a substitution are exact. They're checked against plain lists of coefficients. One high power beside lower ones doesn't make the answer longer, even inside a sum.
-- A formula is solved or not whichever way a linear inner function is written, as `k*(a - x)` or as `k*a - k*x`. If the steps run out, one form may get further than the other.
-- A product or a quotient of two textbook functions is substituted beside its derivative.
+- Writing a linear inner function as `k*(a - x)` or as `k*a - k*x` doesn't decide whether a formula is solved. If the steps run out, one form may get further than the other.
+- A product or a quotient of two textbook functions is solved beside its derivative.
 - A corner that's only there when a parameter is 0 is ruled out by a condition that other values meet.
 - A problem that comes around, such as `a^x*sin(a*x)`, is solved in a few steps. A rule is refused if its divisor is always 0, but not if that's only so for some parameters.
 - A large integrand takes more steps, and the budget stops a rule that would make very many terms. Simplifying doesn't multiply the size of a deeply nested formula.
-- `unsolved()` finds every mark, simplifying keeps the value of other formulas, text is read and printed correctly, fractions are in lowest terms, and the search ends.
+- `unsolved()` finds every mark, simplifying keeps the value of other formulas and works out each root that's a fraction, text is read and printed correctly, fractions are in lowest terms, and the search ends.
