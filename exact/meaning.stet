@@ -332,9 +332,6 @@ pub proof fn number_is_quotient(number: Fraction) {
 pub proof fn whole_has_no_remainder(number: Fraction) {
   spec n = of_number(number).value.top
   claim if of_number(number) == whole(n) { number.top() % number.bottom() == 0 }
-
-  number_is_quotient(number)
-  if of_number(number) == whole(n) { prove number.top() == n * number.bottom() }
 }
 
 pub proof fn number_is_plain(number: Fraction) {

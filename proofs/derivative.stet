@@ -148,8 +148,6 @@ proof fn power_rule(base: Expression, exponent: Expression, factors: [Expression
       and (if value(exponent, at) == dual.whole(n) {
         value(exponent, at).plus(value(minus_one, at)) == dual.whole(n - 1)
       })
-  } by {
-    dual.wholes_agree(value(exponent, at).value.top, -1)
   }
 
   claim every at: Point {
