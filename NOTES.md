@@ -1,11 +1,10 @@
 # Notes
 
 ## Open questions
-- **Should a line's form matter when the steps run out?** Rule 8 is kept by a second try, with the steps that the first one left. Rewriting first would leave formulas marked that are solved as they're written, such as `x^10*cos(sqrt(1 + b*(a - x)))`. So if the first try uses up the budget, the form still decides: `x^3*(x + 1)^2*cos(1 + sqrt(k*(a - x)))` is solved within the default budget, and its multiplied-out form isn't.
-- **Should a formula that was only solved because a root stayed a root be kept solved?** It isn't: `sqrt(4)` is now treated exactly as 2 is. So `(a*x + 1)^sqrt(4*10^12)` is a polynomial and fails with `TooLarge`, by rule 3, where it had an answer for `a != 0`. A few others are marked as they always were with a plain number, such as `(1/x + 1)*exp(sqrt(4)*(ln(x) + x))*sin(ln(x) + x)`.
+None.
 
 ## What must always hold
-1. If I differentiate an answer, I get my formula back, on any open interval where my formula has a value and the stated conditions hold. That includes negative x and negative parameters. It leaves out an interval's ends, and points that rely on 0^0, as `ln(x^(x^2))` does at 0.
+1. If I differentiate an answer, I get my formula back, on any open interval where my formula has a value and the stated conditions hold. The answer has no gap or jump there. That includes negative x and negative parameters. It leaves out an interval's ends, and points that rely on 0^0, as `ln(x^(x^2))` does at 0.
 2. An answer never divides by something that my parameters could make zero, unless a condition says so, or my formula already did.
 3. My polynomial is integrated completely, with no conditions, whatever the budget. That has two limits:
    - One that needs a sum multiplied out to a power above 1,000,000 fails with `TooLarge`. It never gets a condition to make its answer shorter, so `(a*x + 1)^2000000` fails. A lower power can still use up the machine's memory.
@@ -15,6 +14,11 @@
 6. The search never takes more steps than I allowed, and it counts all that it tries.
 7. Each step of the derivation is true by itself and follows from the steps below it by the rule that it names, and the first one is my answer.
 8. Whether I write a linear inner function as `k*(a - x)` or as `k*a - k*x` doesn't decide whether my formula is solved, unless the steps run out.
+9. The partial fractions in a derivation add up to exactly the quotient that they came from, wherever it has a value and the conditions hold.
+10. With the default budget, my quotient is solved if its bottom is a product of lines and quadratics. With plain numbers, that holds up to degree 12, however it's written, and with no conditions. With parameters, it holds for a bottom that's written as such a product, up to degree 6.
+11. A quotient that's too large for the budget is marked as out of steps, promptly, and never fails with `TooLarge`.
+12. No answer has a term without the variable in it, unless the whole answer is 0.
+13. What the other rules solve within the default budget is still solved now that there are partial fractions, and for the same parameter values.
 
 ## Other rules
 - The budget counts steps, and doesn't limit time or memory. A step costs more for a formula with many nodes, but not for one with long numbers.
@@ -28,12 +32,14 @@
 - Splitting sums, moving constants and looking in the table take no steps. Taking on any other integrand takes one, and so does each substitution that's tried, each product of two terms, each use of a product-to-sum identity and each look for a gap at a corner. A large integrand takes more.
 - The terms of a sum share the budget, and the smallest go first. The derivation lists them in that order.
 - A term that's left marked gets a second try if it has a corner that a condition would rule out, or a line such as `k*(a - x)` or `k*a - k*x`, once every term has had its first. The line is then substituted, on the condition that its slope isn't 0. A term that has both forms of one line starts that way.
+- If the first try uses up the budget, a line's form may decide: `x^3*(x + 1)^2*cos(1 + sqrt(k*(a - x)))` is solved within the default budget, and its multiplied-out form isn't.
 - A product or a quotient isn't looked for in an integral that parts has made. Its derivative may be multiplied out, or have `sin^2 + cos^2 = 1` used on it, but no other identity.
 - A substitution or an integration by parts is only kept if it's finished. Multiplying out, or an identity, is kept if it solves at least one term.
 - Rules nest at most 500 deep, whatever the budget, so `x^501*exp(x)` is marked as `too_deep`.
 - Text may nest 2,500 deep. A tree that's built directly has no limit but the stack, and one that's too deep for that panics.
 - `x*(x + 1)^n` is multiplied out up to n = 20. Above that, the answer is in powers of `x + 1`, if that leaves less to multiply out. It does for `x^29*(x + 1)^30`, but not for `x^30*(x + 1)^30`. The same goes for a power inside a sum, as in `x*((x + 1)^n + 1)`.
 - A positive fraction to a fractional power is worked out if its value is a fraction, as `(8/27)^(-2/3)` is. `sqrt(8)` stays a root, and `(-8)^(1/3)` has no value.
+- A root that's worked out is treated exactly as its value is, so `sqrt(4)` is 2, and `(a*x + 1)^sqrt(4*10^12)` fails with `TooLarge`.
 - A power of a number that would take more than about 65,536 bits is left as a power, whether its exponent is whole or not.
 - `(2*x)^a` is simplified to `2^a*x^a`, but not if the exponent has more than 50 nodes.
 - A marked integral in the input is treated as a function whose derivative is known. No rule looks inside it.
