@@ -513,9 +513,9 @@ pub fn call(function: Function, take argument: Expression) -> Expression {
     :ln_abs if argument == minus_one => zero
     :ln | :ln_abs if argument is :call(:exp, inner) => inner
     :ln_abs if signs.is_never_negative(argument) => :call(:ln, argument)
-    :sin if argument == zero => zero
+    :sin | :atan if argument == zero => zero
     :cos if argument == zero => one
-    :sin if starts_negative(argument) => negative(call(:sin, negative(argument)))
+    :sin | :atan if starts_negative(argument) => negative(call(function, negative(argument)))
     :cos if starts_negative(argument) => call(:cos, negative(argument))
     else => :call(function, argument)
   }

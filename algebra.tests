@@ -13,6 +13,7 @@ test simplified {
   "exp(x)^2*exp(y)/exp(x)"            => "exp(x + y)"
   "exp(2*ln(x)) + ln(exp(y)) + ln(1)" => "x^2 + y"
   "sin(-x) + cos(1 - x) + cos(0)"     => "-sin(x) + cos(x - 1) + 1"
+  "atan(-x) + atan(0) + atan(1)"      => "atan(1) - atan(x)"
   "ln|x^2 + 1| + ln|x|"               => "ln(x^2 + 1) + ln|x|"
   "(-2*x/3)^(-3)"                     => "-27/(8*x^3)"
   "sqrt(x^2) + sqrt(x)^2"             => "x + (x^2)^(1/2)"

@@ -261,6 +261,14 @@ test integrated {
   "cos(sqrt(x))"      => "2*x^(1/2)*sin(x^(1/2)) + 2*cos(x^(1/2))"
 }
 
+// Substitution and parts work on the arctangent.
+test integrated {
+  "atan(x)"                    => "x*atan(x) - ln(x^2 + 1)/2"
+  "atan(x)/(x^2 + 1)"          => "atan(x)^2/2"
+  "exp(atan(2*x))/(4*x^2 + 1)" => "exp(atan(2*x))/2"
+  "cos(x*atan(a))"             => "sin(x*atan(a))/atan(a), if a != 0"
+}
+
 // Products of sines and cosines.
 test integrated {
   "sin(x)^2"          => "x/2 - sin(2*x)/4"

@@ -14,14 +14,15 @@ import ./factoring
 // The integrand is u*dv. The rule differentiates u, and integrates dv.
 pub data Split { u: Expression, dv: Expression }
 
-// Returns none unless differentiating some factor leads somewhere: it wears down a logarithm or a
-// polynomial, or brings the integrand back.
+// Returns none unless differentiating some factor leads somewhere: it wears down a logarithm, an
+// arctangent or a polynomial, or brings the integrand back.
 pub fn choose(integrand: Expression, variable: Str) -> Split? {
-  logarithms = split_by(integrand, factor => {
-    base_of(factor) is :call(:ln | :ln_abs, _) and expansion.is_plain_natural(exponent_of(factor))
+  inverses = split_by(integrand, factor => {
+    base_of(factor) is :call(:ln | :ln_abs | :atan, _)
+      and expansion.is_plain_natural(exponent_of(factor))
   })
 
-  if logarithms.u != one { return logarithms }
+  if inverses.u != one { return inverses }
 
   // This goes first, since in x^3*sin(ln(x)) each round gives back the power that it took.
   wave = split_by(integrand, factor => factor is :call(:sin | :cos, _))

@@ -78,6 +78,7 @@ pub fn to_divide_by(divisor: Expression) -> List<Condition>? {
     }
     // Pi is irrational, so no fraction is a root of these. The simplifier has removed sin(0).
     :call(:sin | :cos, :number(_)) => []
+    :call(:atan, argument) => to_divide_by(argument)
     :call(:sin, angle) if to_divide_by(angle) is none => none
     :call(:ln_abs, argument) if to_divide_by(square_less_one(argument)) is none => none
     :sum(_) if algebra.starts_negative(divisor) => to_divide_by(negative(divisor))

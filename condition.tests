@@ -20,7 +20,7 @@ test "a divisor isn't refused for being 0 on one side of a boundary" {
 // Each of these is 0 wherever the _ is.
 const zero_keepers: List<Text> = [
   "_", "a*(_)", "(_)^2", "sin(_)", "ln(_ + 1)", "ln|_ + 1|", "ln|_ - 1|", "exp(_) - 1",
-  "cos(_) - 1", "a*(_) + b*(_)",
+  "cos(_) - 1", "atan(_)", "a*(_) + b*(_)",
 ]
 
 test "a divisor that's always 0 is refused, whatever it's inside" {

@@ -143,7 +143,7 @@ fn never_turns(formula: Expression, variable: Str) -> Bool {
 
   [part] = formula.parts().filter(each => each.mentions(variable)) else return false
   keeps_order = match formula {
-    :sum(_) | :product(_) | :call(:exp | :ln, _) => true
+    :sum(_) | :product(_) | :call(:exp | :ln | :atan, _) => true
     :power(_, :number(exponent)) => not exponent.is_even()
     :power(_, exponent) => exponent.mentions(variable)
     else => false

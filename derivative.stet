@@ -147,6 +147,7 @@ fn of_function(function: Function, argument: Expression) -> Expression {
     :ln | :ln_abs => power(argument, minus_one)
     :sin => call(:cos, argument)
     :cos => negative(call(:sin, argument))
+    :atan => power(sum([power(argument, expression.whole(2)), one]), minus_one)
   }
 }
 

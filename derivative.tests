@@ -9,6 +9,7 @@ test differentiated {
   "a*x^3 + x + b"         => "3*a*x^2 + 1"
   "x*ln|x| - x"           => "ln|x|"
   "cos(x^2)"              => "-2*x*sin(x^2)"
+  "atan(2*x)"             => "2/(4*x^2 + 1)"
   "2^x"                   => "2^x*ln(2)"
   "x^x"                   => "x^x*ln(x) + x^x"
   "integral(exp(x^2), x)" => "exp(x^2)"

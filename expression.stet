@@ -6,7 +6,7 @@ import ./printing
 
 // `ln_abs` is the logarithm of the absolute value, which lets the integral of 1/x hold on both
 // sides of 0.
-pub type Function = exp | ln | ln_abs | sin | cos
+pub type Function = exp | ln | ln_abs | sin | cos | atan
 
 // Values are real numbers. A power of a negative base only has a value if its exponent is whole,
 // and 0^0 is 1. An empty sum is 0, and an empty product is 1.
@@ -59,6 +59,7 @@ pub fn Expression.exp(take self) -> Expression { :call(:exp, self) }
 pub fn Expression.ln(take self) -> Expression { :call(:ln, self) }
 pub fn Expression.sin(take self) -> Expression { :call(:sin, self) }
 pub fn Expression.cos(take self) -> Expression { :call(:cos, self) }
+pub fn Expression.atan(take self) -> Expression { :call(:atan, self) }
 
 // Returns the direct parts of the tree, in order.
 pub fn Expression.parts(self) -> List<read Expression> {
@@ -161,5 +162,6 @@ fn Function.apply(self, argument: F64) -> F64 {
     :ln_abs => argument.abs().ln()
     :sin => argument.sin()
     :cos => argument.cos()
+    :atan => argument.atan()
   }
 }

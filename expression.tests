@@ -15,6 +15,7 @@ test "a formula only has a value where every part has a real one" {
   at = Map<Text, F64>.of_pairs([("x", -2.0)])
   expect x.pow(whole(3)).plus(whole(0).pow(whole(0))).value_at(at) == -7.0
   expect Expression.call(:ln_abs, x).value_at(at) == F64(2).ln()
+  expect x.atan().value_at(at) == F64(-2).atan()
   expect x.ln().times(whole(0)).value_at(at) is none
   expect x.pow(whole(1).over(whole(3))).value_at(at) is none
   expect x.over(whole(0)).value_at(at) is none

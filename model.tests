@@ -88,6 +88,8 @@ fn apply(function: Function, argument: Ball) -> Ball {
     :sin if argument == exactly(0.0) => argument
     :sin => rounded(argument.middle.sin(), argument.error)
     :cos => rounded(argument.middle.cos(), argument.error)
+    :atan if argument == exactly(0.0) => argument
+    :atan => rounded(argument.middle.atan(), argument.error)
   }
 }
 
@@ -187,6 +189,7 @@ pub fn sample(formula: Expression, variable: Str, point: Point) -> Sample fails 
         :ln | :ln_abs => inner.value.pow(exactly(-1.0))
         :sin => apply(:cos, inner.value)
         :cos => apply(:sin, inner.value).times(exactly(-1.0))
+        :atan => inner.value.times(inner.value).plus(exactly(1.0)).pow(exactly(-1.0))
       }
 
       Sample { value, slope: outer_slope.times(inner.slope) }

@@ -9,6 +9,7 @@ test reprinted {
   "a - b - c/d/e"           => "a - b - c/(d*e)"
   "-x^2 + a^b^c"            => "-x^2 + a^(b^c)"
   "0.125 + 1.50"            => "1/8 + 3/2"
+  "atan(x/2)"               => "atan(x/2)"
   "sqrt(x)"                 => "x^(1/2)"
   "ln|ln|x| + 1|"           => "ln|ln|x| + 1|"
   "integral(exp(t^2), t)"   => "integral(exp(t^2), t)"
