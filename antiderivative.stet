@@ -7,6 +7,7 @@ pub module
 
 import big { Integer }
 import scan
+import ./added_constant
 import ./algebra
 import ./condition
 import ./derivation
@@ -58,6 +59,7 @@ pub fn integrate(formula: Expression, variable: Str, max_steps: Size = default_m
   claim if succeeds { search.Search.try_methods.calls.size <= result.steps_used }
   claim if succeeds { result.derivation.derives(simplify(formula), variable) }
   claim if succeeds { result.formula == result.derivation.result }
+  claim if succeeds { added_constant.is_absent(result.formula, variable) }
   claim if succeeds and result.derivation.uses_only_algebra() {
     every at: meaning.Point {
       if at.variable == variable
@@ -75,7 +77,14 @@ pub fn integrate(formula: Expression, variable: Str, max_steps: Size = default_m
   }
 
   var solver = Search.new(max_steps, Set.of(formula.names() + [variable]))
-  root = solver.solve_input(simplify(formula), variable)
+  var root = solver.solve_input(simplify(formula), variable)
+
+  // This waits until the end, since parts may need the constant in what it has integrated.
+  if added_constant.dropped(root.result, variable) is some(result) {
+    integrand = copy root.integrand
+    root = Derivation { rule: :drop_constant, integrand, variable, result, steps: [root] }
+  }
+
   Answer {
     formula: root.result,
     conditions: root.all_conditions(),

@@ -17,6 +17,8 @@ fn integrated(text: Str) -> Text {
 fn check_answer(formula: Expression, answer: Answer, points: [Point]) -> Int {
   expect answer.formula == answer.derivation.result
   expect answer.derivation.integrand == simplify(formula)
+  expect answer.formula == whole(0)
+    or algebra.terms_of(answer.formula).all(term => term.mentions("x"))
   check_steps(answer.derivation, points)
 
   usable = allowed(points, answer.conditions)
@@ -136,7 +138,7 @@ test integrated {
   "ln(x)^3/x"              => "ln(x)^4/4"
   "1/(x*ln(x)*ln(ln(x)))"  => "ln|ln(ln(x))|"
   "exp(x)*exp(exp(x))"     => "exp(exp(x))"
-  "exp(2*x)/(exp(x) + 1)"  => "exp(x) - ln(exp(x) + 1) + 1"
+  "exp(2*x)/(exp(x) + 1)"  => "exp(x) - ln(exp(x) + 1)"
   "exp(1/x)/x^2"           => "-exp(1/x)"
   "x*sqrt(x + 1)"          => "2*(x + 1)^(5/2)/5 - 2*(x + 1)^(3/2)/3"
   "x^3*sqrt(x^2 + 1)"      => "(x^2 + 1)^(5/2)/5 - (x^2 + 1)^(3/2)/3"
@@ -148,6 +150,15 @@ test integrated {
   "x*(x^2 + 1)^5"          => "(x^2 + 1)^6/12"
   "x*(x + 1)^2"            => "x^4/4 + 2*x^3/3 + x^2/2"
   "x*(x + 1)^9999998"      => "(x + 1)^10000000/10000000 - (x + 1)^9999999/9999999"
+}
+
+// No answer has an added constant.
+test integrated {
+  "x/(x + 1)"                 => "x - ln|x + 1|"
+  "ln(x + 1)"                 => "-x + (x + 1)*ln(x + 1)"
+  "x/(a*x + 1)"               => "x/a - ln|a*x + 1|/a^2, if a != 0"
+  "x/(x + 1) + 1/(x + 1) - 1" => "0"
+  "x/(x + 1) + exp(x^2)"      => "x - ln|x + 1| + integral(exp(x^2), x)"
 }
 
 // Simplifying multiplies a number into a sum, which mustn't hide the sum.
@@ -212,7 +223,7 @@ test "a product or a quotient beside its derivative is always solved" (seed: u64
 test integrated {
   "x*(b*(x + 3))^a"   => "-3*(b*(x + 3))^(a + 1)/(b*(a + 1)) + (b*(x + 3))^(a + 2)/(b^2*(a + 2)), if b != 0 and a + 1 != 0 and a + 2 != 0"
   "x*sqrt((x - a)/b)" => "2*a*b*((-a + x)/b)^(3/2)/3 + 2*b^2*((-a + x)/b)^(5/2)/5, if b != 0"
-  "x/(1 + b*(a - x))" => "-a*ln|b*(a - x) + 1|/b + (b*(a - x) + 1)/b^2 - ln|b*(a - x) + 1|/b^2, if b != 0"
+  "x/(1 + b*(a - x))" => "-a*ln|b*(a - x) + 1|/b - x/b - ln|b*(a - x) + 1|/b^2, if b != 0"
 }
 
 // Whether the answer is complete, its conditions hold at the point, and it has this slope there.
@@ -316,7 +327,7 @@ test integrated {
 
 // A corner that's only there for one value of a parameter is ruled out by a condition.
 test integrated {
-  "x/(1 + sqrt(x^2 + a^2))" => "(a^2 + x^2)^(1/2) - ln((a^2 + x^2)^(1/2) + 1) + 1, if a != 0"
+  "x/(1 + sqrt(x^2 + a^2))" => "(a^2 + x^2)^(1/2) - ln((a^2 + x^2)^(1/2) + 1), if a != 0"
   "x/sqrt(x^2 + a^2)"       => "(a^2 + x^2)^(1/2)"
 }
 
@@ -357,10 +368,10 @@ test "a root's formula is solved with a parameter in place of a number, for ever
 test integrated {
   "x/sqrt(x^2)"                   => "(x^2)^(1/2)"
   "x*(x^2)^a"                     => "(x^2)^(a + 1)/(2*(a + 1)), if a + 1 != 0"
-  "1/(sqrt(x) + 1)"               => "2*x^(1/2) - 2*ln(x^(1/2) + 1) + 2"
-  "cos(x)/(sqrt(sin(x)) + 1)"     => "-2*ln(sin(x)^(1/2) + 1) + 2*sin(x)^(1/2) + 2"
-  "x/(sqrt(1 - x^2) + 1)"         => "-(-x^2 + 1)^(1/2) + ln((-x^2 + 1)^(1/2) + 1) - 1"
-  "exp(x)/(sqrt(exp(x) - 1) + 1)" => "2*(exp(x) - 1)^(1/2) - 2*ln((exp(x) - 1)^(1/2) + 1) + 2"
+  "1/(sqrt(x) + 1)"               => "2*x^(1/2) - 2*ln(x^(1/2) + 1)"
+  "cos(x)/(sqrt(sin(x)) + 1)"     => "-2*ln(sin(x)^(1/2) + 1) + 2*sin(x)^(1/2)"
+  "x/(sqrt(1 - x^2) + 1)"         => "-(-x^2 + 1)^(1/2) + ln((-x^2 + 1)^(1/2) + 1)"
+  "exp(x)/(sqrt(exp(x) - 1) + 1)" => "2*(exp(x) - 1)^(1/2) - 2*ln((exp(x) - 1)^(1/2) + 1)"
 }
 
 test "the derivation shows where the problem came around" {
@@ -378,7 +389,7 @@ test "the derivation shows where the problem came around" {
 const rule_examples: List<Text> = [
   "a", "x + 1", "2*x", "(x + 1)^2/x", "sin(x)^2/cos(x)^2", "sin(x)^2", "x*cos(x^2)", "x*exp(x)",
   "exp(x)*sin(x)", "x^x", "x", "1/x", "exp(x)", "ln(x)", "sin(x)", "cos(x)", "1/cos(x)", "1/sin(x)",
-  "1/cos(x)^2", "1/sin(x)^2",
+  "1/cos(x)^2", "1/sin(x)^2", "x/(x + 1)",
 ]
 
 fn derivation_of(text: Str) -> Derivation { integrate(parse(text), "x").derivation }
@@ -405,6 +416,7 @@ test "each rule is printed under its own name" {
     table, 1/sin(u)
     table, 1/cos(u)^2
     table, 1/sin(u)^2
+    drop the added constant
     """
 }
 

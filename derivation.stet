@@ -43,6 +43,8 @@ pub type Rule =
   | came_around
   // Its step says that I = A + k*I. It holds 1 - k, which A is divided by.
   | solve_for_integral(Expression)
+  // Its step integrates the same formula, and has a term without the variable in its result.
+  | drop_constant
   // The result is a marked integral.
   | unsolved(Reason)
 
@@ -60,6 +62,7 @@ pub Rule is Shown {
       :by_parts(u, dv) => "by parts, differentiating {u} and integrating {dv}"
       :came_around => "came around again"
       :solve_for_integral(divisor) => "solve for the integral, dividing by {divisor}"
+      :drop_constant => "drop the added constant"
       :unsolved(reason) => "unsolved, {reason.text}"
     }
   }
@@ -95,7 +98,7 @@ spec fn Derivation.fits_its_rule(self) -> Bool {
     :lookup(entry) => @steps.is_empty() and entry.fits(@integrand)
     :multiply_out | :pythagoras | :product_to_sum => @steps is [only] and only.result == @result
     :by_parts(_, dv) => @steps is [first, _] and first.integrand == dv
-    :solve_for_integral(_) => @steps is [only] and only.integrand == @integrand
+    :solve_for_integral(_) | :drop_constant => @steps is [only] and only.integrand == @integrand
     :came_around | :unsolved(_) => {
       @steps.is_empty()
         and @result is :integral(left, name)

@@ -210,8 +210,8 @@ test "a sum is split if its terms only share a lower power" {
 test "a product of many sums with high powers isn't split into every choice of terms" {
   formula = parse(List.filled_by(8, n => "((x + {n + 1})^21 + 1)").join("*"))
 
-  // The answer's degree is 8*21 + 1, and it may have a constant term.
-  expect integrate(formula, "x", 0).formula is :sum(terms) and terms.size <= 8 * 21 + 2
+  // The answer's degree is 8*21 + 1.
+  expect integrate(formula, "x", 0).formula is :sum(terms) and terms.size <= 8 * 21 + 1
 }
 
 fn outcome(text: Str) -> Text {

@@ -28,7 +28,7 @@ pub fn check(step: Derivation, points: [Point], above: [Expression] = []) fails 
 
 // Any rule that the search tries may state a condition to rule out a root's corner.
 fn has_root(step: Derivation) -> Bool {
-  step.rule is not :constant | :sum | :constant_factor(_) | :unsolved(_)
+  step.rule is not :constant | :sum | :constant_factor(_) | :drop_constant | :unsolved(_)
     and step.result.has_part(part => {
       part is :power(base, exponent)
         and base.mentions(step.variable)
@@ -96,6 +96,12 @@ fn follows_from_steps(step: Derivation, points: [Point], above: [Expression]) ->
       mark_of(equation) == own
         and equation.result.marks().has(own)
         and not step.result.marks().has(own)
+    }
+    :drop_constant if step.steps is [with_constant] => {
+      _ = model.count_equal_slopes(whole(0), with_constant.result.minus(step.result), x, points)
+      with_constant.integrand == step.integrand
+        and with_constant.result != step.result
+        and Set.of(with_constant.result.marks()) == Set.of(step.result.marks())
     }
     :unsolved(_) if step.steps is [] => step.result == mark_of(step)
     else => false
