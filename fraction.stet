@@ -23,6 +23,22 @@ pub fn Fraction.whole(n: Int) -> Fraction {
   Fraction { numerator: Integer.from_int(n), denominator: Integer.from_int(1) }
 }
 
+pub fn Fraction.from_integer(take n: Integer) -> Fraction {
+  Fraction { numerator: n, denominator: Integer.from_int(1) }
+}
+
+// Returns the largest fraction that they're all whole multiples of, which is 0 if they all are.
+pub fn Fraction.content(fractions: [Fraction]) -> Fraction {
+  var top = Nat.zero(), bottom = Nat.from_u64(1)
+  for each in fractions {
+    top = top.gcd(each.numerator.magnitude)
+    below = each.denominator.magnitude
+    bottom = bottom.mul(divided(below, bottom.gcd(below)))
+  }
+
+  Fraction.of(top.to_integer(), bottom.to_integer()) else panic("no denominator is 0")
+}
+
 // Returns none if the denominator is 0.
 pub fn Fraction.of(numerator: Integer, denominator: Integer) -> Fraction? {
   claim (result is none) == (denominator.value() == 0)
