@@ -29,3 +29,30 @@ pub fn Budget.spend(edit self, steps: Size) -> Bool {
   @used += steps
   true
 }
+
+// A step pays for this many sums or products of two terms, in the arithmetic of partial fractions.
+const operations_per_step = 250
+
+pub data OutOfSteps {}
+
+// Counts work that's much smaller than a step. A budget lends it, and is then paid back in steps.
+pub unique type Effort { limit: i128, used: i128 = 0, was_refused: Bool = false }
+
+pub fn Effort.spend(edit self, operations: Int) fails OutOfSteps {
+  if operations > @limit - @used {
+    @was_refused = true
+    fail OutOfSteps {}
+  }
+
+  @used += operations
+}
+
+pub fn Budget.lend(self) -> Effort { Effort { limit: i128(@limit - @used) * operations_per_step } }
+
+pub fn Budget.settle(edit self, take effort: Effort) {
+  claim @used >= old @used and @limit == old @limit
+
+  steps = Size((effort.used + operations_per_step - 1) / operations_per_step)
+  if not @spend(steps) { panic("no more is used than was lent") }
+  if effort.was_refused { @refusals += 1 }
+}
