@@ -26,6 +26,11 @@ pub fn Multinomial.atom(take atom: Expression) -> Multinomial {
 
 pub fn Multinomial.is_zero(self) -> Bool { @terms.is_empty() }
 
+// Whether it has an atom that's more than a symbol.
+pub fn Multinomial.has_function(self) -> Bool {
+  @terms.any(term => term.powers.any(power => power.atom is not :symbol(_)))
+}
+
 // Returns the number in each term, with the highest term's last.
 pub fn Multinomial.numbers(self) -> List<Fraction> { @terms.map(term => term.number) }
 
