@@ -157,6 +157,38 @@ fn canceled(
   rest
 }
 
+// It stands for outside^2*number*inside. The number is positive and whole, and the inside has no
+// bottom.
+pub data Square { outside: Coefficient, number: Fraction, inside: Coefficient }
+
+// Whether the outside is its square root.
+pub fn Square.is_exact(self) -> Bool {
+  @number == Fraction.whole(1) and @inside.to_number() == Fraction.whole(1)
+}
+
+// Takes out the squares that are easy to find, and always all of one that's exact.
+pub fn Coefficient.as_square(self, edit effort: Effort) -> Square {
+  one = Coefficient.whole(1)
+  if @is_zero() {
+    return Square { outside: Coefficient.whole(0), number: Fraction.whole(1), inside: one }
+  }
+
+  var outside = copy one
+  for factor, times in @bottom { outside.bottom[factor] = (times + 1) / 2 }
+
+  found = @top_over(outside.pow(2, edit effort).bottom, edit effort).factored(edit effort)
+  (root, number) = found.number.without_squares()
+  outside = outside.times(Coefficient.number(root), edit effort)
+  var inside = Coefficient.whole(if found.number.is_negative() { -1 } else { 1 })
+  for factor, times in found.factors {
+    base = Coefficient { top: factor }
+    outside = outside.times(base.pow(times / 2, edit effort), edit effort)
+    inside = inside.times(base.pow(times % 2, edit effort), edit effort)
+  }
+
+  Square { outside, number, inside }
+}
+
 // Returns the largest unit that it's easy to see they're all multiples of, with whole numbers and
 // no bottom. The last one must not be 0, and its multiple has a positive highest term.
 pub fn common_unit(coefficients: [Coefficient]) -> Coefficient {

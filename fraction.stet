@@ -3,6 +3,9 @@
 import big { Integer, Nat }
 import ./exact/meaning { of_number }
 
+// The squares of the numbers up to this one are taken out of a root, so that sqrt(12) is 2*sqrt(3).
+const max_tried_root = 31
+
 // It's kept in lowest terms, so `==` compares values.
 pub type Fraction { pub readonly numerator: Integer, pub readonly denominator: Integer }
   claim @denominator.value() > 0
@@ -128,6 +131,32 @@ pub fn Fraction.root(self, degree: Int) -> Fraction? {
   // It's in lowest terms, so the numerator and the denominator each have to be a power.
   numerator = try exact_root(@numerator.magnitude, degree)
   Fraction.of(numerator, try exact_root(@denominator.magnitude, degree))
+}
+
+// Returns r and a whole n, where r^2*n is this fraction without its sign. Long numbers can't be
+// factored, so n may still have a large square in it, but it's only a square itself if it's 1.
+pub fn Fraction.without_squares(self) -> (Fraction, Fraction) {
+  require not @is_zero()
+
+  (top_root, top) = square_and_rest(@numerator.magnitude)
+  (bottom_root, bottom) = square_and_rest(@denominator.magnitude)
+  root = Fraction.of(top_root.to_integer(), bottom_root.mul(bottom).to_integer())
+  (root else panic("a denominator isn't 0"), Fraction.from_integer(top.mul(bottom).to_integer()))
+}
+
+// allow(may-not-terminate): each round divides the rest.
+fn square_and_rest(n: Nat) -> (Nat, Nat) {
+  var root = Nat.from_u64(1), rest = copy n
+  for small in 2..=max_tried_root {
+    factor = Nat.from_u64(u64(small))
+    while rest.div_rem(factor.pow(2)) is some(division) and division.remainder.is_zero() {
+      root = root.mul(factor)
+      rest = division.quotient
+    }
+  }
+
+  large = rest.sqrt()
+  if large.pow(2) == rest { (root.mul(large), Nat.from_u64(1)) } else { (root, rest) }
 }
 
 fn exact_root(n: Nat, degree: Int) -> Integer? {
