@@ -38,7 +38,7 @@ pub data OutOfSteps {}
 // Counts work that's much smaller than a step. A budget lends it, and is then paid back in steps.
 pub unique type Effort { limit: i128, used: i128 = 0, was_refused: Bool = false }
 
-pub fn Effort.spend(edit self, operations: Int) fails OutOfSteps {
+pub fn Effort.spend(edit self, operations: i128) fails OutOfSteps {
   if operations > @limit - @used {
     @was_refused = true
     fail OutOfSteps {}
@@ -46,6 +46,8 @@ pub fn Effort.spend(edit self, operations: Int) fails OutOfSteps {
 
   @used += operations
 }
+
+pub fn Effort.spend_steps(edit self, steps: Int) { @spend(i128(steps) * operations_per_step) }
 
 pub fn Budget.lend(self) -> Effort { Effort { limit: i128(@limit - @used) * operations_per_step } }
 

@@ -189,3 +189,56 @@ fn textbook_factor(edit rng: Rng, inner: Expression) -> Expression {
 
   if rng.below(2) == 0 { base } else { base.pow(constant(edit rng)) }
 }
+
+// The numbers in a factor are mostly short.
+fn plain_number(edit rng: Rng) -> Text {
+  match rng.below(12) {
+    0 => "({rng.below(9) - 4}/{2 + rng.below(5)})"
+    1 => "({rng.below(3) - 1}*10^{rng.below(30)} + {rng.below(1_000)})"
+    else => "({rng.below(9) - 4})"
+  }
+}
+
+fn number_or_parameter(edit rng: Rng) -> Text {
+  forms = [
+    "a", "b", "a", "b", "(-a)", "a^2", "(-b^2)", "(2*a)", "(a + b)", "(1/b)", "(a*b)", "(a - 1)",
+  ]
+  if rng.below(2) == 0 { forms[rng.below(forms.size)] } else { "({rng.below(7) - 3})" }
+}
+
+fn polynomial_text(degree: Int, edit rng: Rng, has_parameters: Bool) -> Text {
+  lower = List.filled_by(degree, n => {
+    "{if has_parameters { number_or_parameter(edit rng) } else { plain_number(edit rng) }}*x^{n}"
+  })
+
+  leading = ["1", "1", "1", "(-1)", "2", "(3/2)", if has_parameters { "a" } else { "7" }]
+  "({(lower + ["{leading[rng.below(leading.size)]}*x^{degree}"]).join(" + ")})"
+}
+
+fn multiplied_out(take formula: Expression) -> Expression {
+  var budget = Budget.new(1_000_000)
+  expansion.multiply_out(algebra.simplify(formula), "x", edit budget) else panic("it's short")
+}
+
+// Its bottom is a product of lines and quadratics, which may repeat. With plain numbers, both
+// degrees are up to 12 and some factors are multiplied together. With parameters, they're up to 6.
+pub fn quotient(edit rng: Rng, has_parameters: Bool) -> Expression {
+  most = if has_parameters { 6 } else { 12 }
+  var left = 1 + rng.below(most), apart = List<Expression>(), together = List<Expression>()
+  while left > 0 {
+    degree = 1 + rng.below(min(left, 2))
+    times = if rng.below(3) == 0 { 1 + rng.below(left / degree) } else { 1 }
+    factor = parse("{polynomial_text(degree, edit rng, has_parameters)}^{times}")
+    if has_parameters or rng.below(2) == 0 { apart.push(factor) } else { together.push(factor) }
+    left -= degree * times
+  }
+
+  var top = parse(polynomial_text(rng.below(most - 1), edit rng, has_parameters))
+  if rng.below(4) == 0 and apart.first() is some(:power(common, _)) {
+    top = multiplied_out(top.times(common))
+  } else if rng.below(4) == 0 {
+    top = parse(polynomial_text(most, edit rng, has_parameters))
+  }
+
+  top.over(:product(apart + [multiplied_out(:product(together))]))
+}
