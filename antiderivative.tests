@@ -8,7 +8,11 @@ fn integrated(text: Str) -> Text {
   var rng = random.new(1)
   formula = parse(text)
   answer = integrate(formula, "x")
-  points = samples.points(edit rng) + samples.points(edit rng) + samples.corner_points()
+  var points = samples.points(edit rng) + samples.points(edit rng) + samples.corner_points()
+  for edit point in points {
+    for name in ["c", "g", "k"] { point[name] = samples.parameter(edit rng) }
+  }
+
   _ = check_answer(formula, answer, points)
   "{answer}"
 }
@@ -193,8 +197,8 @@ test integrated {
   "exp((a*x + 1)/(b*x + 1))/(b*x + 1)^2"                    => "exp((a*x + 1)/(b*x + 1))/(a - b), if a - b != 0"
   "(cos(x)*(1 - x) + sin(x))*exp(sin(x)/(1 - x))/(1 - x)^2" => "exp(sin(x)/(-x + 1))"
   "(x^2/(x + 1) + 2*x*ln(x + 1))*x^2*ln(x + 1)*ln(x^2*ln(x + 1))" => "x^4*ln(x^2*ln(x + 1))*ln(x + 1)^2/2 - x^4*ln(x + 1)^2/4"
-  // Here simplifying has merged the two.
-  "1/(sin(x)*cos(x))"                                       => "integral(1/(sin(x)*cos(x)), x)"
+  // Here simplifying has merged the two, so it takes partial fractions.
+  "1/(sin(x)*cos(x))"                                       => "-ln|sin(x) - 1|/2 - ln|sin(x) + 1|/2 + ln|sin(x)|"
 }
 
 fn first_rule(text: Str) -> Text { "{derivation_of(text).rule}" }
@@ -257,6 +261,64 @@ test "how a line is written doesn't decide whether a formula is solved" (seed: u
   }
 
   expect outcomes.size == 1
+}
+
+// Partial fractions over lines.
+test integrated {
+  "(x + 5)/(x^2 + x - 2)" => "2*ln|x - 1| - ln|x + 2|"
+  "x^4/(x^2 - 1)"         => "x^3/3 + x + ln|x - 1|/2 - ln|x + 1|/2"
+  "1/(x^2 + 2*x + 1)"     => "-1/(x + 1)"
+  "(x^2 + x)/(x^2 - 1)"   => "x + ln|x - 1|"
+  "1/(x^4 + x^2 + x)"     => "ln|x| - integral((x^2 + 1)/(x^3 + x + 1), x)"
+  "1/(x*(x^3 + 2))"       => "ln|x|/2 - ln|x^3 + 2|/6"
+  "1/(x*(1 - x/k))"       => "ln|x| - ln|-k + x|"
+  "1/((a - x)*(b - x))"   => "ln|-a + x|/(a - b) - ln|-b + x|/(a - b), if a - b != 0"
+  "1/(a*x - x^2)"         => "ln|x|/a - ln|-a + x|/a, if a != 0"
+}
+
+test "the step below partial fractions shows them" {
+  step = derivation_of("(x + 5)/(x^2 + x - 2)")
+  expect "{step.rule}" == "partial fractions"
+  expect step.steps.map(below => below.integrand) == [simplify(parse("2/(x - 1) - 1/(x + 2)"))]
+}
+
+// What the other rules solve gets no condition from partial fractions.
+test integrated {
+  "(2*x + a + b)/((x + a)*(x + b))^2"   => "-1/((a + x)*(b + x))"
+  "x*(x + 1)/(x^2 + a) - x^2/(x^2 + a)" => "ln|a + x^2|/2"
+  "x/(x + 1)^2000000"                   => "-1/(1999998*(x + 1)^1999998) + 1/(1999999*(x + 1)^1999999)"
+}
+
+test "a quotient that's too large for the budget is marked, having taken few steps" {
+  text = each(
+    "1/(x^1000000 - 1)",
+    "1/(x*(x + 1)^2000000)",
+    "(x^2 + 1)^2000000/(x^2 - a)",
+    "1/(x^(10^30) - 1)",
+    "1/(x^(2^70000) - 1)",
+  )
+  answer = integrate(parse(text), "x")
+  expect answer.derivation.rule == :unsolved(:out_of_steps) and answer.steps_used < 20
+}
+
+test "splitting takes steps, and more for a higher degree" {
+  expect integrate(parse("1/(x^2 - 1)"), "x", 0).derivation.rule == :unsolved(:out_of_steps)
+  expect steps_used("1/(x^2 - 1)") < steps_used("1/(x^4 - 5*x^2 + 4)") < steps_used("1/(x^8 - x^7)")
+}
+
+test "the other rules don't take the steps that splitting needs" {
+  top = List.filled_by(13, n => "{n + 2}*x^{n}").join(" + ")
+  quotient = "({top})/({List.filled_by(12, n => "(x + {n + 1})").join("*")})"
+  expect integrate(parse(each("{quotient}", "{quotient} + x*{quotient}/(x^2 - 4)")), "x")
+    .is_complete()
+  expect integrate(parse("1/(x^2 - 1) + x^2*sin(x + 1)^1000000000"), "x").unsolved().size == 1
+}
+
+test "a large quotient doesn't take the steps that another term needs" {
+  other = "(x + 1)^5*(x + 2)*(x + 3)*exp(x)"
+  answer = integrate(parse("1/(x^20 - x^19) + {other}"), "x", steps_used(other) + 100)
+  expect answer.unsolved().size == 1
+    and not answer.unsolved()[0].has_part(part => part is :call(_, _))
 }
 
 // Integration by parts.
@@ -387,9 +449,9 @@ test "the derivation shows where the problem came around" {
 }
 
 const rule_examples: List<Text> = [
-  "a", "x + 1", "2*x", "(x + 1)^2/x", "sin(x)^2/cos(x)^2", "sin(x)^2", "x*cos(x^2)", "x*exp(x)",
+  "a", "x + 1", "2*x", "(x + 1)^2*x^a", "sin(x)^2/cos(x)^2", "sin(x)^2", "x*cos(x^2)", "x*exp(x)",
   "exp(x)*sin(x)", "x^x", "x", "1/x", "exp(x)", "ln(x)", "sin(x)", "cos(x)", "1/cos(x)", "1/sin(x)",
-  "1/cos(x)^2", "1/sin(x)^2", "x/(x + 1)",
+  "1/cos(x)^2", "1/sin(x)^2", "x/(x + 1)", "1/(x^2 - 1)",
 ]
 
 fn derivation_of(text: Str) -> Derivation { integrate(parse(text), "x").derivation }
@@ -417,6 +479,7 @@ test "each rule is printed under its own name" {
     table, 1/cos(u)^2
     table, 1/sin(u)^2
     drop the added constant
+    partial fractions
     """
 }
 
@@ -495,9 +558,10 @@ test "a dead end in one term isn't held against the next" {
   expect steps_used("exp(x^2) + a*exp(x^2)") == 2 * steps_used("exp(x^2)")
 }
 
-test "a dead end is only explored once" {
+// It leads to quotients, so it gets two tries.
+test "a dead end is only explored once in each try" {
   answer = integrate(parse("x/sin(x)"), "x")
-  expect answer.derivation.rule == :unsolved(:no_rule) and answer.steps_used < 300
+  expect answer.derivation.rule == :unsolved(:no_rule) and answer.steps_used < 2 * 300
 }
 
 test "a large and hopeless term doesn't take the steps that a small one needs" {
@@ -532,8 +596,10 @@ test "a new variable isn't one of the caller's names" {
 expect "{integrate(parse("x*(x^2 + 1)^u"), "x")}" == "(x^2 + 1)^(u + 1)/(2*(u + 1)), if u + 1 != 0"
 
 test "substitutions that only shuffle the integrand don't use up the budget" {
-  answer = integrate(parse(each("exp(x)/(x + 1)", "1/(x*(x + 1)*(x + 2))", "exp(x)*sin(1/x)")), "x")
+  answer = integrate(parse(each("exp(x)/(x + 1)", "exp(x)*sin(1/x)")), "x")
   expect answer.derivation.rule == :unsolved(:no_rule) and answer.steps_used < 20
+  expect first_rule("1/(x*(x + 1)*(x + 2))") == "partial fractions"
+  expect steps_used("1/(x*(x + 1)*(x + 2))") < 20
 }
 
 test "a part that the budget can't pay for is marked, and says why" {

@@ -6,6 +6,8 @@ pub unique type Budget {
   pub readonly used: Size,
   // How many times it has been asked for more than it had left.
   pub readonly refusals: Int,
+  // The steps that are kept back for a later rule.
+  pub readonly held: Size = 0,
 }
   claim @used <= @limit
 
@@ -15,13 +17,23 @@ pub fn Budget.new(limit: Size) -> Budget {
   Budget { limit, used: 0, refusals: 0 }
 }
 
+pub fn Budget.left(self) -> Int { @limit - @used - @held }
+
+pub fn Budget.hold(edit self, steps: Size) {
+  require steps <= @left()
+
+  @held += steps
+}
+
+pub fn Budget.release(edit self, steps: Size) { @held -= steps }
+
 // Takes the steps and returns true if that many are left. Otherwise it takes none.
 pub fn Budget.spend(edit self, steps: Size) -> Bool {
-  claim result == (old @used + steps <= old @limit)
+  claim result == (old @used + @held + steps <= old @limit)
   claim @used == old @used + if result { steps } else { 0 }
   claim @limit == old @limit
 
-  if steps > @limit - @used {
+  if steps > @left() {
     @refusals += 1
     return false
   }
@@ -49,7 +61,7 @@ pub fn Effort.spend(edit self, operations: i128) fails OutOfSteps {
 
 pub fn Effort.spend_steps(edit self, steps: Int) { @spend(i128(steps) * operations_per_step) }
 
-pub fn Budget.lend(self) -> Effort { Effort { limit: i128(@limit - @used) * operations_per_step } }
+pub fn Budget.lend(self) -> Effort { Effort { limit: i128(@left()) * operations_per_step } }
 
 pub fn Budget.settle(edit self, take effort: Effort) {
   claim @used >= old @used and @limit == old @limit

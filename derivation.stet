@@ -35,6 +35,8 @@ pub type Rule =
   | multiply_out
   | pythagoras
   | product_to_sum
+  // Its step integrates the fractions.
+  | partial_fractions
   // It holds a new variable, and the inner function that this stands for in its step.
   | substitution(Text, Expression)
   // It holds u and dv. Its first step integrates dv to get v, and its second integrates v*du.
@@ -58,6 +60,7 @@ pub Rule is Shown {
       :multiply_out => "multiply out"
       :pythagoras => "sin^2 + cos^2 = 1"
       :product_to_sum => "product of sines and cosines to a sum"
+      :partial_fractions => "partial fractions"
       :substitution(variable, inner) => "substitute {variable} = {inner}"
       :by_parts(u, dv) => "by parts, differentiating {u} and integrating {dv}"
       :came_around => "came around again"
@@ -96,7 +99,9 @@ spec fn Derivation.fits_its_rule(self) -> Bool {
     :sum => @integrand is :sum(terms) and is_permutation(@steps.map(step => step.integrand), terms)
     :constant_factor(_) | :substitution(_, _) => @steps.size == 1
     :lookup(entry) => @steps.is_empty() and entry.fits(@integrand)
-    :multiply_out | :pythagoras | :product_to_sum => @steps is [only] and only.result == @result
+    :multiply_out | :pythagoras | :product_to_sum | :partial_fractions => {
+      @steps is [only] and only.result == @result
+    }
     :by_parts(_, dv) => @steps is [first, _] and first.integrand == dv
     :solve_for_integral(_) | :drop_constant => @steps is [only] and only.integrand == @integrand
     :came_around | :unsolved(_) => {
@@ -164,6 +169,11 @@ pub spec fn Derivation.is_exact(self) -> Bool {
 
 pub spec fn Derivation.is_exact_if_algebraic(self) -> Bool {
   if @uses_only_algebra() { @is_exact() }
+}
+
+// Returns true if the test passes for this step, or for any below it.
+pub fn Derivation.has_step(self, matches: fn(Derivation) -> Bool) -> Bool {
+  matches(self) or @steps.any(step => step.has_step(matches))
 }
 
 // Returns the conditions of this step and of those below it, without repeats.

@@ -19,7 +19,8 @@ pub fn check(step: Derivation, points: [Point], above: [Expression] = []) fails 
     fail WrongRule { description: "{e.description}, in {step}" }
   }
 
-  may_divide = step.rule is :lookup(_) | :substitution(_, _) | :solve_for_integral(_)
+  may_divide =
+    step.rule is :lookup(_) | :substitution(_, _) | :solve_for_integral(_) | :partial_fractions
   if not follows or not (may_divide or has_root(step) or step.conditions.is_empty()) {
     fail WrongRule { description: "{step}" }
   }
@@ -66,7 +67,8 @@ fn follows_from_steps(step: Derivation, points: [Point], above: [Expression]) ->
       factor != whole(1) and not factor.mentions(x)
     }
     :lookup(entry) if step.steps is [] => is_in_table(entry, step.integrand, x)
-    :multiply_out | :pythagoras | :product_to_sum if step.steps is [rewritten] => {
+    :multiply_out | :pythagoras | :product_to_sum | :partial_fractions
+        if step.steps is [rewritten] => {
       _ = model.count_equal_values(step.integrand, rewritten.integrand, points, x)
       rewritten.result == step.result
         and rewrites(step.rule, step.integrand, rewritten.integrand, x)
@@ -154,6 +156,8 @@ fn rewrites(rule: Rule, before: Expression, after: Expression, x: Str) -> Bool {
 
       has_no_new_wave and sums_in(before, x).any(sum => not sums_in(after, x).has(sum))
     }
+    :partial_fractions =>
+      before != after and terms_of(after).all(term => is_partial_fraction(term, x))
     :pythagoras => factors_of(before).any(factor => {
       :power(:call(function, angle), :number(exponent)) = factor else return false
       partner = Expression.call(if function == :sin { :cos } else { :sin }, angle)
@@ -166,6 +170,42 @@ fn rewrites(rule: Rule, before: Expression, after: Expression, x: Str) -> Bool {
     else => count_waves(before) > 1 and terms_of(after).all(term => {
       count_waves(term) <= 1 and sums_in(term, x).all(sum => before.has_part(part => part == sum))
     })
+  }
+}
+
+// Whether it's a multiple of a power of x, has a lower degree above than the one line or quadratic
+// below, or is the share of factors with higher degrees.
+fn is_partial_fraction(term: Expression, x: Str) -> Bool {
+  var above = 0, below = List<Int>()
+  for (base, exponent) in factors_of(term).map(factor => as_power(factor)) {
+    if not base.mentions(x) { continue }
+
+    :number(number) = exponent else return false
+    times = number.to_int() else return false
+    degree = degree_of(base, x) else return false
+    if times > 0 { above += times * degree } else { below.push(degree) }
+  }
+
+  match below {
+    [] => sums_in(term, x).is_empty()
+    [degree] if degree <= 2 => above < degree
+    else => below.all(degree => degree > 2)
+  }
+}
+
+// Returns none unless it's a polynomial.
+fn degree_of(formula: Expression, x: Str) -> Int? {
+  if not formula.mentions(x) { return 0 }
+
+  degrees = formula.parts().filter_map(part => degree_of(part, x))
+  if degrees.size < formula.parts().size { return none }
+
+  match formula {
+    :symbol(_) => 1
+    :sum(_) => degrees.max()
+    :product(_) => degrees.sum()
+    :power(_, :number(exponent)) if exponent.is_positive() => degrees[0] * (try exponent.to_int())
+    else => none
   }
 }
 

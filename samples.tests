@@ -62,7 +62,7 @@ pub fn corner_points() -> List<Point> {
   chosen
 }
 
-fn parameter(edit rng: Rng) -> F64 {
+pub fn parameter(edit rng: Rng) -> F64 {
   if rng.below(4) == 0 { rng.float() * 6.0 - 3.0 } else { awkward_value(edit rng) }
 }
 

@@ -17,7 +17,9 @@ import ./expression { Expression }
 import ./high_powers
 import ./linear
 import ./lookup
+import ./partial_fractions
 import ./products
+import ./quotients { Degrees }
 import ./substitution { Substitution }
 import ./trigonometry
 
@@ -28,6 +30,10 @@ const nodes_per_step = 250
 
 // Rules call each other by recursion, so the stack limits how deeply they nest.
 const max_pending = 500
+
+// Up to this degree, a quotient with plain numbers takes so few steps that it needn't wait for the
+// other terms.
+const max_prompt_degree = 12
 
 // A polynomial's answer wouldn't fit in memory, or it has an exponent that's too long to work out.
 pub data TooLarge {}
@@ -44,15 +50,21 @@ pub type Search {
   // The integrals that rules are being tried on, as marks, with the outermost first.
   pending: List<Expression>,
   // The integrals that no rule finished. Whether one does can depend on what's pending, so these
-  // are forgotten when nothing is.
-  dead_ends: Set<Expression> = Set(),
+  // are forgotten when nothing is. Each is kept with whether quotients were being split.
+  dead_ends: Set<(Expression, Bool)> = Set(),
   input_names: Set<Text>,
   // How many times `pending` has been full.
   depth_refusals: Int = 0,
   // How many of the pending integrals are being tried by parts.
   parts_depth: Int = 0,
-  // Whether every term has had its turn, and those that were left marked are being tried again.
-  is_second_try: Bool = false,
+  // Whether a line is substituted, and a corner is ruled out by a condition.
+  tries_lines_and_corners: Bool = false,
+  // Whether any quotient that the other rules leave is split into partial fractions.
+  splits_quotients: Bool = false,
+  // The outermost integrands that have led to a quotient which wasn't split.
+  postponed: Set<Expression> = Set(),
+  // The lowest degree that a pending quotient's bottom has.
+  lowest_bottom: Int = Int.max_value(),
 }
   // Each integrand that the rules are tried on has been paid for, even if it's a dead end.
   claim every method {
@@ -69,47 +81,96 @@ spec fn answers(step: Derivation, integrand: Expression, variable: Str) -> Bool 
   step.derives(integrand, variable) and step.is_exact_if_algebraic()
 }
 
-// Takes a simplified integrand. Each term is first tried as it's written, so that a second try
-// never takes the steps that a first one needs, or adds a condition to what that solves.
+// The terms that are left marked are tried again in these ways, in this order.
+table Retry         | tries_lines_and_corners: Bool | splits_quotients: Bool {
+  lines_and_corners | true                          | false
+  quotients         | false                         | true
+  both              | true                          | true
+}
+
+// Takes a simplified integrand. Each term is first tried as it's written, so that a later try
+// never takes the steps that an earlier one needs, or adds a condition to what that solves.
 pub fn Search.solve_input(edit self, integrand: Expression, variable: Str) -> Derivation {
   // Only a polynomial's work is left out of the count.
   claim never uses Budget.new except [Search.solve_multiplied_out, high_powers.best_substitution]
   claim if succeeds { answers(result, integrand, variable) }
 
-  :sum(terms) = integrand else return @tried_again(@solve(integrand, variable))
+  :sum(terms) = integrand else {
+    var step = @solve(integrand, variable)
+    for retry in Retry.all { step = @tried_again(step, retry) }
+    return step
+  }
+
   if not integrand.mentions(variable) { return of_constant(integrand, variable) }
 
-  first_tries = @solve_each(terms, variable)
-  spec firsts = first_tries
-  var steps = List<Derivation>()
-  for done, step in take first_tries {
-    invariant steps.map(each => each.integrand) == firsts[..done].map(each => each.integrand)
+  var steps = @solve_each(terms, variable)
+  for retry in Retry.all {
+    // The marks in different terms may have canceled.
+    if retry.splits_quotients and (@postponed.is_empty() or total_of(steps).marks().is_empty()) {
+      break
+    }
 
-    steps.push(@tried_again(step))
+    steps = @each_tried_again(steps, variable, retry)
   }
 
   summed(integrand, variable, steps)
 }
 
-fn Search.tried_again(edit self, take first: Derivation) -> Derivation {
+fn Search.each_tried_again(
+  edit self,
+  take earlier: List<Derivation>,
+  variable: Str,
+  retry: Retry,
+) -> List<Derivation> {
+  proved require every step in earlier { answers(step, step.integrand, variable) }
+  claim if succeeds {
+    result.map(each => each.integrand) == earlier.map(each => each.integrand)
+  }
+
+  claim if succeeds {
+    every step in result { answers(step, step.integrand, variable) }
+  }
+
+  spec all = earlier
+  var steps = List<Derivation>()
+  for done, step in take earlier {
+    invariant steps.map(each => each.integrand) == all[..done].map(each => each.integrand)
+
+    steps.push(@tried_again(step, retry))
+  }
+
+  steps
+}
+
+fn Search.tried_again(edit self, take first: Derivation, retry: Retry) -> Derivation {
   proved require answers(first, first.integrand, first.variable)
   claim if succeeds { answers(result, first.integrand, first.variable) }
 
-  if @is_solved(first) { return first }
+  if @is_solved(first) or not @could_help(retry, first) { return first }
 
-  has_line = not linear.candidates(first.integrand, first.variable).is_empty()
-  if not has_line and not corners.has_avoidable_corner(first.integrand, first.variable) {
-    return first
-  }
-
-  @is_second_try = true
+  @tries_lines_and_corners = retry.tries_lines_and_corners
+  @splits_quotients = retry.splits_quotients
   second = @solve(first.integrand, first.variable)
 
-  // If neither solved a term, the second one says best why.
+  // If neither solved a term, the second one says best why. Partial fractions leave the least.
   solved_at_first = count_solved_terms(first)
-  is_better = @is_solved(second) or count_solved_terms(second) > solved_at_first
+  is_better = @is_solved(second)
+    or count_solved_terms(second) > solved_at_first
+    or (count_solved_terms(second) > 0 and second.rule == :partial_fractions)
   if is_better or solved_at_first == 0 { second } else { first }
 }
+
+fn Search.could_help(self, retry: Retry, first: Derivation) -> Bool {
+  if retry.splits_quotients and not first.has_step(step => @postponed.has(step.integrand)) {
+    return false
+  }
+
+  not retry.tries_lines_and_corners
+    or not linear.candidates(first.integrand, first.variable).is_empty()
+    or corners.has_avoidable_corner(first.integrand, first.variable)
+}
+
+fn total_of(steps: [Derivation]) -> Expression { sum(steps.map(step => step.result)) }
 
 fn count_solved_terms(step: Derivation) -> Int {
   algebra.terms_of(step.result).count(term => term.marks().is_empty())
@@ -181,7 +242,7 @@ fn summed(integrand: Expression, variable: Str, take steps: List<Derivation>) ->
   claim answers(result, integrand, variable)
 
   :sum(terms) = integrand else panic("it's a sum")
-  result = sum(steps.map(step => step.result))
+  result = total_of(steps)
   total = Derivation { rule: :sum, integrand, variable, result, steps }
   proof sum_rule(total, terms)
   total
@@ -255,7 +316,7 @@ fn Search.solve_rewritten(
   rewritten: Expression,
   variable: Str,
 ) -> Derivation {
-  proved require rule is :multiply_out | :pythagoras | :product_to_sum
+  proved require rule is :multiply_out | :pythagoras | :product_to_sum | :partial_fractions
   proved require if rule is :multiply_out { meaning.keeps_value(integrand, rewritten) }
   claim if succeeds { answers(result, integrand, variable) }
 
@@ -272,7 +333,7 @@ fn Search.search(edit self, integrand: Expression, variable: Str) -> Derivation 
   mark = Expression.integral(integrand, variable)
   if @pending.has(mark) { return came_around(integrand, variable) }
   if @as_multiple_of_pending(integrand, variable) is some(step) { return step }
-  if @dead_ends.has(mark) { return unsolved(integrand, variable, :no_rule) }
+  if @dead_ends.has((mark, @splits_quotients)) { return unsolved(integrand, variable, :no_rule) }
   if @pending.size == max_pending {
     @depth_refusals += 1
     return unsolved(integrand, variable, :too_deep)
@@ -283,7 +344,18 @@ fn Search.search(edit self, integrand: Expression, variable: Str) -> Derivation 
   step_refusals = @budget.refusals
   depth_refusals = @depth_refusals
   @pending.push(mark)
-  found = @try_methods(integrand, variable)
+
+  // Shifting a quotient or multiplying out its top leaves its bottom as hard as it was.
+  found = if quotients.degrees(integrand, variable) is some(degrees)
+      and degrees.bottom < @lowest_bottom {
+    outer = replace(edit @lowest_bottom, degrees.bottom)
+    step = @try_on_quotient(integrand, variable, degrees)
+    @lowest_bottom = outer
+    step
+  } else {
+    @try_methods(integrand, variable)
+  }
+
   _ = @pending.pop()
 
   reason: Reason = if @budget.refusals > step_refusals {
@@ -295,7 +367,7 @@ fn Search.search(edit self, integrand: Expression, variable: Str) -> Derivation 
   }
 
   step = found else unsolved(integrand, variable, reason)
-  if reason == :no_rule and not @is_solved(step) { @dead_ends.add(mark) }
+  if reason == :no_rule and not @is_solved(step) { @dead_ends.add((mark, @splits_quotients)) }
   if @pending.is_empty() { @dead_ends.clear() }
   step
 }
@@ -349,13 +421,70 @@ fn Search.try_methods(edit self, integrand: Expression, variable: Str) -> Deriva
   partial
 }
 
+// The other rules go first, since they need fewer conditions and can keep a high power whole. They
+// might use up any budget on a quotient, so half is kept from them if that's enough to split it.
+fn Search.try_on_quotient(
+  edit self,
+  integrand: Expression,
+  variable: Str,
+  degrees: Degrees,
+) -> Derivation? {
+  claim if succeeds and result is some(step) { answers(step, integrand, variable) }
+
+  half = @budget.left() / 2
+  held = if partial_fractions.steps_to_start(degrees) <= half { half } else { 0 }
+  refusals = @budget.refusals
+  was_splitting = replace(edit @splits_quotients, false)
+  @budget.hold(held)
+  other = @try_methods(integrand, variable)
+  @budget.release(held)
+  @splits_quotients = was_splitting
+  if other is some(step) and @is_solved(step) { return other }
+
+  is_due = was_splitting
+    or (held > 0 and @budget.refusals > refusals)
+    or (@pending.size == 1 and is_small_and_plain(integrand, variable, degrees))
+  if not is_due {
+    @postpone()
+    return other
+  }
+
+  @splits_quotients = true
+  found = @by_partial_fractions(integrand, variable)
+  @splits_quotients = was_splitting
+  if found is some(step) and count_solved_terms(step) > 0 { found } else { other }
+}
+
+fn is_small_and_plain(quotient: Expression, variable: Str, degrees: Degrees) -> Bool {
+  max(degrees.top, degrees.bottom) <= max_prompt_degree
+    and not quotient.has_part(part => part is not :number(_) and not part.mentions(variable))
+}
+
+fn Search.postpone(edit self) {
+  :integral(outermost, _) = @pending[0] else panic("what's pending is a mark")
+  @postponed.add(outermost)
+}
+
+fn Search.by_partial_fractions(edit self, integrand: Expression, variable: Str) -> Derivation? {
+  claim if succeeds and result is some(step) { answers(step, integrand, variable) }
+
+  var effort = @budget.lend()
+  found = partial_fractions.split(integrand, variable, edit effort) catch _ { none }
+  @budget.settle(effort)
+  split = try found
+  if split.fractions == integrand { return none }
+
+  step = @solve_rewritten(:partial_fractions, integrand, split.fractions, variable)
+  Derivation { ..step, conditions: split.conditions }
+}
+
 // An integral that came around counts as solved, since the step that began it will solve for it.
 fn Search.is_solved(self, step: Derivation) -> Bool {
   step.result.marks().all(mark => @pending.has(mark))
 }
 
 // An answer isn't kept unless its derivative has a value wherever the integrand has one. On a
-// second try, it may be given a condition to that end.
+// later try, it may be given a condition to that end.
 fn Search.without_gaps(edit self, take step: Derivation) -> Derivation? {
   proved require answers(step, step.integrand, step.variable)
   claim if succeeds and result is some(kept) { answers(kept, step.integrand, step.variable) }
@@ -366,7 +495,7 @@ fn Search.without_gaps(edit self, take step: Derivation) -> Derivation? {
 
   var conditions = Set<Condition>()
   for base in corners.gaps(step.result, step.integrand, step.variable) {
-    if not @is_second_try { return none }
+    if not @tries_lines_and_corners { return none }
 
     conditions.extend(try corners.to_avoid_corner(base, step.variable))
   }
@@ -389,7 +518,7 @@ fn Search.by_line(edit self, integrand: Expression, variable: Str) -> Derivation
   if @pending.size > 1 { return none }
 
   // The other rules would take the two forms for two functions, and might use up the steps on that.
-  if not @is_second_try and not linear.has_both_forms(integrand, variable) { return none }
+  if not @tries_lines_and_corners and not linear.has_both_forms(integrand, variable) { return none }
 
   @first_finished(integrand, variable, @line_substitutions(integrand, variable))
 }
