@@ -97,10 +97,10 @@ test integrated {
 
 // What defeats the rules is marked, and the rest is still integrated.
 test integrated {
-  "x + 3*exp(x^2)" => "x^2/2 + 3*integral(exp(x^2), x)"
-  "x^x"            => "integral(x^x, x)"
-  "(-2)^x"         => "integral((-2)^x, x)"
-  "1/(x^2 + 1)"    => "integral(1/(x^2 + 1), x)"
+  "x + 3*exp(x^2)"  => "x^2/2 + 3*integral(exp(x^2), x)"
+  "x^x"             => "integral(x^x, x)"
+  "(-2)^x"          => "integral((-2)^x, x)"
+  "1/(x^3 + x + 1)" => "integral(1/(x^3 + x + 1), x)"
 }
 
 // A rule isn't used if its condition could never hold.
@@ -274,6 +274,102 @@ test integrated {
   "1/(x*(1 - x/k))"       => "ln|x| - ln|-k + x|"
   "1/((a - x)*(b - x))"   => "ln|-a + x|/(a - b) - ln|-b + x|/(a - b), if a - b != 0"
   "1/(a*x - x^2)"         => "ln|x|/a - ln|-a + x|/a, if a != 0"
+}
+
+// Quadratics.
+test integrated {
+  "1/(x^2 + 4*x + 13)"  => "atan(x/3 + 2/3)/3"
+  "1/(x^4 + 2*x^2 + 1)" => "x/(2*(x^2 + 1)) + atan(x)/2"
+  "1/(x^2 - 2)"         => "-ln|2^(1/2) + x|/(2*2^(1/2)) + ln|-2^(1/2) + x|/(2*2^(1/2))"
+  "1/(x^4 + 4)"         => "-ln(x^2 - 2*x + 2)/16 + ln(x^2 + 2*x + 2)/16 + atan(x - 1)/8 + atan(x + 1)/8"
+  "1/(x^6 - 1)"         => "-atan((2*x - 1)/3^(1/2))/(2*3^(1/2)) - atan((2*x + 1)/3^(1/2))/(2*3^(1/2)) - ln(x^2 + x + 1)/12 + ln(x^2 - x + 1)/12 + ln|x - 1|/6 - ln|x + 1|/6"
+  "1/(x^2 + a^2)"       => "atan(x/a)/a, if a != 0"
+  "1/(x^2 - 2*a^2)"     => "ln|-2^(1/2)*a + x|/(2*2^(1/2)*a) - ln|2^(1/2)*a + x|/(2*2^(1/2)*a), if a != 0"
+  "1/(x^2 + a^2 + 1)"   => "atan(x/(a^2 + 1)^(1/2))/(a^2 + 1)^(1/2)"
+  "1/(x*(x^2 + a))"     => "ln|x|/a - ln|a + x^2|/(2*a), if a != 0"
+  "1/(x^2 + a)^2"       => "x/(2*a*(a + x^2)) + atan(x/a^(1/2))/(2*a^(3/2)), if a > 0"
+  "1/(g - k*x^2)"       => "-ln|k*x - (g*k)^(1/2)|/(2*(g*k)^(1/2)) + ln|k*x + (g*k)^(1/2)|/(2*(g*k)^(1/2)), if g*k > 0 and k != 0"
+  "1/(a*x^2 + b*x + c)" => "2*atan((2*a*x + b)/(4*a*c - b^2)^(1/2))/(4*a*c - b^2)^(1/2), if 4*a*c - b^2 > 0 and a != 0"
+  "ln(x^2 + 1)"         => "x*ln(x^2 + 1) - 2*x + 2*atan(x)"
+  "x*atan(x)"           => "x^2*atan(x)/2 - x/2 + atan(x)/2"
+}
+
+test "a bottom with long numbers is factored" {
+  text = "1/(x^3 - 1000000007*x^2 + 998244353*x - 998244359987710471)"
+  expect integrated(text).contains("ln|x - 1000000007|")
+    and not integrated(text).contains("integral")
+}
+
+fn hold_at(text: Str, values: List<(Text, F64)>) -> Bool {
+  integrate(parse(text), "x").conditions.all(each => each.holds_at(Point.of_pairs(values)) == true)
+}
+
+test "a quadratic's form serves either sign if it can, and else suits positive parameters" {
+  expect hold_at(each("1/(x^2 + a^2)", "1/(a*x - x^2)"), [("a", -2.0)])
+
+  drag = "1/(g - k*x^2)"
+  expect has_slope(drag, Point.of_pairs([("g", 8.0), ("k", 2.0), ("x", 1.0)]), 1.0 / 6.0)
+  expect has_slope(drag, Point.of_pairs([("g", 8.0), ("k", 2.0), ("x", 3.0)]), -0.1)
+  expect not hold_at(drag, [("g", 8.0), ("k", -2.0)])
+
+  negative = Point.of_pairs([("a", -1.0), ("b", 2.0), ("c", -5.0), ("x", 1.0)])
+  expect has_slope("1/(a*x^2 + b*x + c)", negative, -0.25)
+}
+
+fn has_arctangent(constant: Str) -> Bool {
+  answer = integrate(parse("1/(x^2 + {constant})"), "x")
+  expect answer.is_complete()
+  "{answer}".contains("atan")
+}
+
+test has_arctangent {
+  "a*b"                => true
+  "-a - 10^400*b"      => false
+  "-a^2 + a*b - b^2"   => false
+  "-c*(a - b)^6"       => false
+  "ln(2) - 1"          => false
+  // Being positive doesn't settle these.
+  "a - b"              => true
+  "a - 10^30*b"        => true
+  "-(a - 10)*(a - 11)" => true
+  "-ln(a)"             => true
+}
+
+test "two quadratics don't get forms whose conditions can't both be met" {
+  text = each("1/((x^2 + a - b)*(x^2 + b - a))", "1/(x^2 + a - b) + 1/(x^2 + 2*b - 2*a)")
+  expect not integrated(text).contains("integral")
+  expect hold_at(text, [("a", 2.0), ("b", 1.0)]) or hold_at(text, [("a", 1.0), ("b", 2.0)])
+}
+
+test "a quotient with plain numbers is solved up to degree 12, with no conditions" (seed: u64) {
+  var rng = random.new(seed)
+  formula = samples.quotient(edit rng, has_parameters: false)
+  answer = integrate(formula, "x")
+  expect answer.is_complete() and answer.conditions.is_empty()
+  _ = check_answer(formula, answer, samples.points(edit rng).first_items(8))
+}
+
+test "a quotient with parameters is solved up to degree 6" (seed: u64) {
+  var rng = random.new(seed)
+  formula = samples.quotient(edit rng, has_parameters: true)
+  answer = integrate(formula, "x")
+  expect answer.is_complete()
+  _ = check_answer(formula, answer, samples.points(edit rng))
+
+  // Apart from the choice of a form, the conditions only rule out special values.
+  general = Point.of_pairs([("a", -1.2345), ("b", 2.7183)])
+  expect answer.conditions.all(each => each is :positive(_) or each.holds_at(general) == true)
+}
+
+test "a quotient of degree 6 is solved when every coefficient is a parameter" {
+  bottom = each(
+    "(a*x^2 + b*x + c)*(d*x^2 + e*x + f)*(g*x^2 + h*x + i)",
+    "(a*x^2 + b*x + c)^2*(d*x^2 + e*x + f)",
+    "(a*x^2 + b*x + c)^2*(d*x + e)^2",
+    "(a*x + b)^2*(c*x + d)^2*(e*x + f)*(g*x + h)",
+  )
+  top = each("1", List.filled_by(7, n => "p{n}*x^{n}").join(" + "))
+  expect integrate(parse("({top})/({bottom})"), "x").is_complete()
 }
 
 test "the step below partial fractions shows them" {
@@ -451,7 +547,7 @@ test "the derivation shows where the problem came around" {
 const rule_examples: List<Text> = [
   "a", "x + 1", "2*x", "(x + 1)^2*x^a", "sin(x)^2/cos(x)^2", "sin(x)^2", "x*cos(x^2)", "x*exp(x)",
   "exp(x)*sin(x)", "x^x", "x", "1/x", "exp(x)", "ln(x)", "sin(x)", "cos(x)", "1/cos(x)", "1/sin(x)",
-  "1/cos(x)^2", "1/sin(x)^2", "x/(x + 1)", "1/(x^2 - 1)",
+  "1/cos(x)^2", "1/sin(x)^2", "x/(x + 1)", "1/(x^2 - 1)", "1/(x^2 + 1)", "(x + 1)/(x^2 + 1)",
 ]
 
 fn derivation_of(text: Str) -> Derivation { integrate(parse(text), "x").derivation }
@@ -480,6 +576,8 @@ test "each rule is printed under its own name" {
     table, 1/sin(u)^2
     drop the added constant
     partial fractions
+    table, 1/(u^2 + c^2)
+    take out the derivative of ln(x^2 + 1)/2
     """
 }
 

@@ -161,6 +161,11 @@ fn canceled(
 // bottom.
 pub data Square { outside: Coefficient, number: Fraction, inside: Coefficient }
 
+pub fn Square.value(self, edit effort: Effort) -> Coefficient {
+  scale = @outside.pow(2, edit effort).times(Coefficient.number(@number), edit effort)
+  scale.times(@inside, edit effort)
+}
+
 // Whether the outside is its square root.
 pub fn Square.is_exact(self) -> Bool {
   @number == Fraction.whole(1) and @inside.to_number() == Fraction.whole(1)

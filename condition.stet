@@ -10,6 +10,9 @@ import ./signs
 // A divisor is tried at this many points before it's taken to be 0 everywhere.
 const trials = 24
 
+// A constant is tried at this many points before it's taken to be positive at all of them.
+const sign_trials = 1_000
+
 // Each says that its formula has a value, and what kind. It never mentions the variable.
 pub type Condition = nonzero(Expression) | positive(Expression)
 
@@ -153,6 +156,33 @@ pub fn to_be_positive(formula: Expression) -> List<Condition>? {
   if signs.is_positive(formula) { return [] }
   if signs.is_never_negative(negative(formula)) { return none }
   [:positive(formula)]
+}
+
+// Whether the constant seems never to be negative while its parameters are positive, along with
+// what's assumed to be. A wrong guess only chooses a form whose condition is met less often.
+pub fn suits_positive_parameters(formula: Expression, assumed: [Expression]) -> Bool {
+  if signs.is_never_negative(formula) { return true }
+  if signs.is_never_negative(negative(formula)) { return false }
+
+  terms = algebra.terms_of(formula)
+  names = Set.of(formula.names() + assumed.flat_map(each => each.names()))
+  var rng = random.new(1), was_positive = false
+  for trial in 0..sign_trials {
+    // Some points are all near 1, and in others one parameter far outweighs another.
+    spread = F64(1 << (trial % 9))
+    var values = Map<Text, F64>()
+    for name in names {
+      values[name] = F64(2).pow((2.0 * rng.float() - 1.0) * spread)
+    }
+
+    if not assumed.all(each => Condition.positive(each).holds_at(values) == true) { continue }
+    if cancels_at(terms, values) != false { continue }
+    if formula.value_at(values) is some(value) and value < 0.0 { return false }
+    was_positive = true
+  }
+
+  // Floats tell nothing if the numbers are too long for them.
+  was_positive or not terms.any(term => algebra.starts_negative(term))
 }
 
 // Returns the words that follow a formula, as in ", if a > 0 and a - 1 != 0".

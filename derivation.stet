@@ -16,6 +16,7 @@ pub table Entry    | text: Str {
   cosecant         | "table, 1/sin(u)"
   secant_squared   | "table, 1/cos(u)^2"
   cosecant_squared | "table, 1/sin(u)^2"
+  arctangent       | "table, 1/(u^2 + c^2)"
 }
 
 // Why a part was left. None of these means that it has no antiderivative.
@@ -37,6 +38,9 @@ pub type Rule =
   | product_to_sum
   // Its step integrates the fractions.
   | partial_fractions
+  // It holds part of the result. What that part's derivative leaves of the integrand is integrated
+  // by its step, unless it's 0.
+  | reduction(Expression)
   // It holds a new variable, and the inner function that this stands for in its step.
   | substitution(Text, Expression)
   // It holds u and dv. Its first step integrates dv to get v, and its second integrates v*du.
@@ -61,6 +65,7 @@ pub Rule is Shown {
       :pythagoras => "sin^2 + cos^2 = 1"
       :product_to_sum => "product of sines and cosines to a sum"
       :partial_fractions => "partial fractions"
+      :reduction(known) => "take out the derivative of {known}"
       :substitution(variable, inner) => "substitute {variable} = {inner}"
       :by_parts(u, dv) => "by parts, differentiating {u} and integrating {dv}"
       :came_around => "came around again"
@@ -98,6 +103,7 @@ spec fn Derivation.fits_its_rule(self) -> Bool {
     :constant => @steps.is_empty()
     :sum => @integrand is :sum(terms) and is_permutation(@steps.map(step => step.integrand), terms)
     :constant_factor(_) | :substitution(_, _) => @steps.size == 1
+    :reduction(_) => @steps.size <= 1
     :lookup(entry) => @steps.is_empty() and entry.fits(@integrand)
     :multiply_out | :pythagoras | :product_to_sum | :partial_fractions => {
       @steps is [only] and only.result == @result
@@ -114,10 +120,10 @@ spec fn Derivation.fits_its_rule(self) -> Bool {
 }
 
 // Whether the integrand has the function and the power that the entry names. It says nothing of the
-// power rule or of exponentials.
+// power rule, exponentials or the arctangent.
 pub spec fn Entry.fits(self, integrand: Expression) -> Bool {
   match self {
-    :power | :exponential => true
+    :power | :exponential | :arctangent => true
     :reciprocal => integrand is :power(_, :number(exponent)) and exponent.is_ratio(-1, 1)
     :logarithm => is_call(integrand, :ln, 1) or is_call(integrand, :ln_abs, 1)
     :sine => is_call(integrand, :sin, 1)

@@ -19,8 +19,11 @@ pub fn check(step: Derivation, points: [Point], above: [Expression] = []) fails 
     fail WrongRule { description: "{e.description}, in {step}" }
   }
 
-  may_divide =
-    step.rule is :lookup(_) | :substitution(_, _) | :solve_for_integral(_) | :partial_fractions
+  may_divide = step.rule is :lookup(_)
+    | :substitution(_, _)
+    | :solve_for_integral(_)
+    | :partial_fractions
+    | :reduction(_)
   if not follows or not (may_divide or has_root(step) or step.conditions.is_empty()) {
     fail WrongRule { description: "{step}" }
   }
@@ -90,6 +93,14 @@ fn follows_from_steps(step: Derivation, points: [Point], above: [Expression]) ->
       )
       first.integrand == dv
     }
+    :reduction(known) if step.steps.size <= 1 => {
+      rest = Expression.sum(step.steps.map(below => below.integrand))
+      _ = model.count_equal_slopes(step.integrand.minus(rest), known, x, points)
+      results = Expression.sum(step.steps.map(below => below.result))
+      _ = model.count_equal_values(known.plus(results), step.result, points, x)
+      is_partial_fraction(step.integrand, x)
+        and step.steps.all(below => is_partial_fraction(below.integrand, x))
+    }
     :came_around if step.steps is [] => step.result == mark_of(step) and above.has(mark_of(step))
     :solve_for_integral(divisor) if step.steps is [equation] => {
       // If I = A + k*I, then A is the right side, less I, plus (1 - k)*I.
@@ -121,6 +132,7 @@ fn is_in_table(entry: Entry, integrand: Expression, x: Str) -> Bool {
       :power(constant, growing) => not constant.mentions(x) and is_linear(growing, x)
       else => false
     })
+    :arctangent => degree_of(base, x) == 2 and exponent == whole(-1)
     :logarithm => is_call(integrand, :ln, 1, x) or is_call(integrand, :ln_abs, 1, x)
     :sine => is_call(integrand, :sin, 1, x)
     :cosine => is_call(integrand, :cos, 1, x)

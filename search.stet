@@ -19,6 +19,7 @@ import ./linear
 import ./lookup
 import ./partial_fractions
 import ./products
+import ./quadratics
 import ./quotients { Degrees }
 import ./substitution { Substitution }
 import ./trigonometry
@@ -63,6 +64,8 @@ pub type Search {
   splits_quotients: Bool = false,
   // The outermost integrands that have led to a quotient which wasn't split.
   postponed: Set<Expression> = Set(),
+  // The constants that have been taken to be positive, in choosing a form for a quadratic.
+  assumed: List<Expression> = [],
   // The lowest degree that a pending quotient's bottom has.
   lowest_bottom: Int = Int.max_value(),
 }
@@ -196,7 +199,9 @@ fn Search.solve(edit self, integrand: Expression, variable: Str) -> Derivation {
     return @solve_polynomial(integrand, variable)
   }
 
-  step = lookup.integrate(integrand, variable) else @search(integrand, variable)
+  step = lookup.integrate(integrand, variable)
+    else @over_quadratic(integrand, variable)
+    else @search(integrand, variable)
 
   // A polynomial is never left marked, so nor is anything that can't be told from one.
   is_left_marked = @pending.is_empty() and not @is_solved(step)
@@ -472,10 +477,33 @@ fn Search.by_partial_fractions(edit self, integrand: Expression, variable: Str) 
   found = partial_fractions.split(integrand, variable, edit effort) catch _ { none }
   @budget.settle(effort)
   split = try found
-  if split.fractions == integrand { return none }
+  if split.fractions == integrand { return @over_quadratic(integrand, variable) }
 
   step = @solve_rewritten(:partial_fractions, integrand, split.fractions, variable)
   Derivation { ..step, conditions: split.conditions }
+}
+
+// A partial fraction needs no search, which would be slow if it has long coefficients.
+fn Search.over_quadratic(edit self, integrand: Expression, variable: Str) -> Derivation? {
+  claim if succeeds and result is some(step) { answers(step, integrand, variable) }
+
+  if not @splits_quotients or not integrand.marks().is_empty() { return none }
+
+  var effort = @budget.lend()
+  found = quadratics.plan(integrand, variable, @assumed, edit effort) catch _ { none }
+  @budget.settle(effort)
+  quadratics.Plan { rule, known, rest, conditions } = take try found
+  for each in conditions {
+    if each is :positive(constant) { @assumed.push_unique(constant) }
+  }
+
+  var step = Derivation { rule, integrand, variable, result: known, conditions }
+  if rest == algebra.zero { return step }
+
+  below = @solve(rest, variable)
+  step.result = sum([known, below.result])
+  step.steps.push(below)
+  step
 }
 
 // An integral that came around counts as solved, since the step that began it will solve for it.
