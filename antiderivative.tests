@@ -361,14 +361,14 @@ test "a quotient with parameters is solved up to degree 6" (seed: u64) {
   expect answer.conditions.all(each => each is :positive(_) or each.holds_at(general) == true)
 }
 
-test "a quotient of degree 6 is solved when every coefficient is a parameter" {
+test "a bottom of degree 6 is solved when every coefficient is a parameter" {
   bottom = each(
     "(a*x^2 + b*x + c)*(d*x^2 + e*x + f)*(g*x^2 + h*x + i)",
     "(a*x^2 + b*x + c)^2*(d*x^2 + e*x + f)",
     "(a*x^2 + b*x + c)^2*(d*x + e)^2",
     "(a*x + b)^2*(c*x + d)^2*(e*x + f)*(g*x + h)",
   )
-  top = each("1", List.filled_by(7, n => "p{n}*x^{n}").join(" + "))
+  top = each("1", List.filled_by(10, n => "p{n}*x^{n}").join(" + "))
   expect integrate(parse("({top})/({bottom})"), "x").is_complete()
 }
 

@@ -43,7 +43,7 @@ pub fn Budget.spend(edit self, steps: Size) -> Bool {
 }
 
 // A step pays for this many sums or products of two terms, in the arithmetic of partial fractions.
-const operations_per_step = 250
+const operations_per_step = 1_000
 
 pub data OutOfSteps {}
 

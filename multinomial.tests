@@ -59,8 +59,7 @@ test "factors multiply back, and a square has only even powers" (seed: u64) {
 test "work is paid for in steps, and stops when they run out" {
   var budget = Budget.new(3), effort = budget.lend()
   var total = Multinomial.atom(:symbol("a")).plus(Multinomial.atom(:symbol("b")), edit effort)
-  for _ in 0..4 { total = total.times(total, edit effort) }
-  total = total.times(total, edit effort)
+  for _ in 0..6 { total = total.times(total, edit effort) }
   expect total.times(total, edit effort) fails OutOfSteps {}
 
   budget.settle(effort)

@@ -33,8 +33,6 @@ pub fn split(quotient: Expression, variable: Str, edit effort: Effort) -> Split?
     below.multiply(factor.base.monic(edit effort), -factor.times, edit effort)
   }
 
-  whole_bottom = quotients.multiplied(below.factors, edit effort)
-  division = top.divided(whole_bottom, edit effort)
   var parts = List<Part>()
   for at, factor in below.factors {
     if factor.base.degree() > 2 { continue }
@@ -44,12 +42,22 @@ pub fn split(quotient: Expression, variable: Str, edit effort: Effort) -> Split?
   }
 
   unsplit = below.factors.filter(factor => factor.base.degree() > 2)
-  if not unsplit.is_empty() {
-    parts.push(share_of(unsplit, division.remainder, whole_bottom, parts, edit effort))
+  var polynomial = Polynomial([])
+
+  // With parameters, multiplying out the bottom can be most of the work.
+  degree = below.factors.sum(factor => factor.base.degree() * factor.times)
+  if top.degree() >= degree or not unsplit.is_empty() {
+    whole_bottom = quotients.multiplied(below.factors, edit effort)
+    division = top.divided(whole_bottom, edit effort)
+    if not unsplit.is_empty() {
+      parts.push(share_of(unsplit, division.remainder, whole_bottom, parts, edit effort))
+    }
+
+    polynomial = division.quotient
   }
 
   parts.retain(part => not part.top.is_zero())
-  written_out(division.quotient, parts, variable, edit effort)
+  written_out(polynomial, parts, variable, edit effort)
 }
 
 // Finds the fractions over one factor's powers, from the highest down. Each one's top is what makes
