@@ -1,3 +1,4 @@
+import math
 import random { Rng }
 import ./model { Point }
 import ./rules
@@ -415,6 +416,70 @@ test "a large quotient doesn't take the steps that another term needs" {
   answer = integrate(parse("1/(x^20 - x^19) + {other}"), "x", steps_used(other) + 100)
   expect answer.unsolved().size == 1
     and not answer.unsolved()[0].has_part(part => part is :call(_, _))
+}
+
+// A substitution or parts leads to a quotient.
+test integrated {
+  "1/(1 + exp(x))"                            => "x - ln(exp(x) + 1)"
+  "exp(x)/(exp(2*x) + 1)"                     => "atan(exp(x))"
+  "1/(exp(x + 1) + exp(1 - x))"               => "exp(-1)*atan(exp(x))"
+  "1/(1 + a^x)"                               => "ln|a^x|/ln(a) - ln|a^x + 1|/ln(a), if a > 0 and a - 1 != 0"
+  "1/(1 + exp(k*(a - x)))"                    => "ln(exp(k*(a - x)) + 1)/k + x, if k != 0"
+  "sqrt(x)/(x + 1)"                           => "2*x^(1/2) - 2*atan(x^(1/2))"
+  "1/(sqrt(x) + x^(1/3))"                     => "18*x^(1/6) + 2*(x^(1/6) + 1)^3 - 9*(x^(1/6) + 1)^2 - 6*ln(x^(1/6) + 1)"
+  "1/(x*sqrt(x + 1))"                         => "-ln((x + 1)^(1/2) + 1) + ln|(x + 1)^(1/2) - 1|"
+  "sqrt(exp(x) - 1)"                          => "2*(exp(x) - 1)^(1/2) - 2*atan((exp(x) - 1)^(1/2))"
+  "1/cos(x)^3"                                => "-1/(4*(sin(x) - 1)) - 1/(4*(sin(x) + 1)) - ln|sin(x) - 1|/4 + ln|sin(x) + 1|/4"
+  "cos(x)/(2 - cos(x)^2)"                     => "atan(sin(x))"
+  "x/(x^4 + 1)"                               => "atan(x^2)/2"
+  "x^2/(x^6 + 1)"                             => "atan(x^3)/3"
+  "1/(x*(x^1000 + 1))"                        => "ln(x^1000)/1000 - ln(x^1000 + 1)/1000"
+  "(3*x^2 + 1)/((x^3 + x + 1)*(x^3 + x + 2))" => "-ln(x^2 - x + 2) + ln|x^3 + x + 1| - ln|x + 1|"
+  "ln(x)/(x + 1)^2"                           => "-ln(x)/(x + 1) + ln|x| - ln|x + 1|"
+  "atan(sqrt(x))"                             => "x*atan(x^(1/2)) - x^(1/2) + atan(x^(1/2))"
+}
+
+expect has_slope("1/cos(x)^3", Point.of_pairs([("x", 3.0)]), F64(3).cos().powi(-3))
+
+// Each has a value wherever it's between these ends, and u = sin(x)/cos(x) or u = x - 1/x would
+// give it an answer with a jump.
+test "an answer rises by the area under its formula" {
+  (text, from, to, area) = each(
+    ("1/(cos(x)^2 + 4*sin(x)^2)", 0.0, math.pi, math.pi / 2.0),
+    ("(x^2 + 1)/(x^4 - x^2 + 1)", -1.0, 1.0, math.pi),
+    ("(x^2 + 2)/(x^4 + 4)", -2.0, 2.0, F64(3).atan() + math.pi / 4.0),
+    ("cos(x)/(2 - cos(x)^2)", -math.pi / 2.0, 2.5 * math.pi, math.pi / 2.0),
+  )
+  answer = integrate(parse(text), "x")
+  expect answer.is_complete() == (not text.contains("4*sin") and not text.contains("x^4 - x^2"))
+  if not answer.is_complete() { return }
+
+  heights = [from, 0.0, to].filter_map(x => answer.formula.value_at(Point.of_pairs([("x", x)])))
+  expect heights is [low, _, high] and (high - low - area).abs() < 1e-12
+}
+
+// Each is a function that x is replaced by, and its derivative, or what's left of that when the
+// rest is a quotient in the function.
+const changes_of_variable: List<(Text, Text)> = [
+  ("exp(x)", "1"),
+  ("exp(1 - 2*x)", "1"),
+  ("2^x", "1"),
+  ("sqrt(x)", "1"),
+  ("(2*x - 1)^(1/3)", "1"),
+  ("sin(x)", "cos(x)"),
+  ("cos(2*x)", "1/sin(2*x)"),
+  ("ln(x)", "1/x"),
+  ("atan(x)", "1/(x^2 + 1)"),
+]
+
+test "a quotient in a function is solved, where a substitution leads to a plain one" (seed: u64) {
+  var rng = random.new(seed)
+  (inner, factor) = changes_of_variable[rng.below(changes_of_variable.size)]
+  quotient = samples.small_quotient(edit rng)
+  formula = rules.replaced(quotient, "x", parse(inner)).times(parse(factor))
+  answer = integrate(formula, "x")
+  expect answer.is_complete()
+  _ = check_answer(formula, answer, samples.points(edit rng))
 }
 
 // Integration by parts.

@@ -47,7 +47,7 @@ fn Bottom.add(edit self, monic: Polynomial, times: Int, edit effort: Effort) {
     }
   }
 
-  @factors.push(Factor { base: monic, times })
+  @factors.push(Factor { base: copy monic, times })
 }
 
 // With plain numbers, these are all the lines and quadratics in it. With parameters, a polynomial

@@ -84,7 +84,7 @@ pub fn Coefficient.minus(self, other: Coefficient, edit effort: Effort) -> Coeff
 }
 
 pub fn Coefficient.times(self, other: Coefficient, edit effort: Effort) -> Coefficient {
-  first = canceled(@top, other.bottom, edit effort)
+  first = canceled(copy @top, other.bottom, edit effort)
   second = canceled(other.top, @bottom, edit effort)
   top = first.top.times(second.top, edit effort)
   if top.is_zero() { return Coefficient { top } }

@@ -72,7 +72,7 @@ fn Line.of(line: Expression, variable: Str) -> Line {
 
 // The result is multiplied out, so that both forms of a line have the same offset.
 // allow(may-not-terminate): it walks the tree.
-fn at_zero(line: Expression, variable: Str) -> Expression {
+pub fn at_zero(line: Expression, variable: Str) -> Expression {
   if not line.mentions(variable) { return line }
 
   match line {

@@ -123,7 +123,7 @@ fn Multinomial.square_root(self, edit effort: Effort) -> Multinomial? {
   lowest = try @terms[0].square_root()
   var rest = copy self, root = List<Term>(), doubled = List<Term>(), next = first
   loop {
-    rest.subtract(next, doubled + [next], edit effort)
+    rest.subtract(next, copy doubled + [copy next], edit effort)
     doubled.push(Term { ..next, number: next.number.plus(next.number) })
     root.push(next)
     next = try (rest.terms.last() else break).over(doubled[0])
@@ -145,9 +145,9 @@ pub fn Multinomial.factored(self, edit effort: Effort) -> Factored {
 
   effort.spend(@terms.size)
   highest = @terms[@terms.size - 1]
-  var number = Fraction.content(@numbers()), factors = Map<Multinomial, Int>()
-  if highest.number.is_negative() { number = number.negated() }
-
+  size = Fraction.content(@numbers())
+  number = if highest.number.is_negative() { size.negated() } else { size }
+  var factors = Map<Multinomial, Int>()
   var common = Term { number, powers: [] }
   for power in highest.powers {
     exponent = @terms.map(term => term.exponent_of(power.atom)).min() else panic("it has terms")

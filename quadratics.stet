@@ -98,17 +98,17 @@ fn Quadratic.integral_of_slope(self, times: Int) -> Expression {
 
 // 1 over the quadratic is two fractions if its roots are real, and an arctangent's slope if not.
 fn Quadratic.by_roots(self, variable: Str, assumed: [Expression], edit effort: Effort) -> Plan? {
-  var inside = @square.inside.expression()
-  _ = try condition.to_divide_by(inside)
-  has_real_roots = condition.suits_positive_parameters(inside, assumed)
-  if not has_real_roots { inside = negative(inside) }
+  discriminant = @square.inside.expression()
+  _ = try condition.to_divide_by(discriminant)
+  has_real_roots = condition.suits_positive_parameters(discriminant, assumed)
+  inside = if has_real_roots { discriminant } else { negative(discriminant) }
 
   half = algebra.quotient(algebra.one, whole(2))
   root = product([power(:number(@square.number), half), power(inside, half)])
   scale = @leading.times(@square.outside, edit effort).pow(-1, edit effort)
   divisors = try coefficient.to_have_values([scale, @shift, @square.outside])
   conditions = (try condition.to_be_positive(inside)) + divisors.filter(each => {
-    each is :nonzero(divisor) and not algebra.factors_of(inside).has(divisor)
+    each is :nonzero(divisor) and not algebra.factors_of(copy inside).has(divisor)
   })
 
   // The line is 0 midway between the roots, and is plus or minus the radius at real ones.

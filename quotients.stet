@@ -114,7 +114,7 @@ fn added(terms: [List<Factor>], edit effort: Effort) -> List<Factor> {
   multiplier = bottom.map(factor => Factor { ..factor, times: -factor.times })
   var top = Polynomial([])
   for factors in terms {
-    top = top.plus(multiplied(merged(factors + multiplier), edit effort), edit effort)
+    top = top.plus(multiplied(merged(factors + copy multiplier), edit effort), edit effort)
   }
 
   merged(bottom + [Factor { base: top, times: 1 }])

@@ -242,3 +242,14 @@ pub fn quotient(edit rng: Rng, has_parameters: Bool) -> Expression {
 
   top.over(:product(apart + [multiplied_out(:product(together))]))
 }
+
+// It has short numbers, and one or two factors below.
+pub fn small_quotient(edit rng: Rng) -> Expression {
+  factors = [
+    "x", "(x + 1)", "(2*x - 3)", "(x - 1)^2", "(x^2 + 1)", "(x^2 - 2)", "(x^2 + x + 1)^2",
+    "(x + a)",
+  ]
+  tops = ["1", "x", "x^3", "(x + 2)", "(x^2 - 3*x + b)"]
+  below = List.filled_by(1 + rng.below(2), _ => factors[rng.below(factors.size)])
+  parse("{tops[rng.below(tops.size)]}/({below.join("*")})")
+}

@@ -21,6 +21,7 @@ import ./partial_fractions
 import ./products
 import ./quadratics
 import ./quotients { Degrees }
+import ./rationalizing
 import ./substitution { Substitution }
 import ./trigonometry
 
@@ -62,7 +63,7 @@ pub type Search {
   tries_lines_and_corners: Bool = false,
   // Whether any quotient that the other rules leave is split into partial fractions.
   splits_quotients: Bool = false,
-  // The outermost integrands that have led to a quotient which wasn't split.
+  // The outermost integrands that have led to a quotient which wasn't split, or could lead to one.
   postponed: Set<Expression> = Set(),
   // The constants that have been taken to be positive, in choosing a form for a quadratic.
   assumed: List<Expression> = [],
@@ -395,7 +396,14 @@ fn Search.as_multiple_of_pending(self, integrand: Expression, variable: Str) -> 
 }
 
 // They're tried in this order.
-type Method = line | substitution | pythagoras | product_to_sum | by_parts | multiply_out
+type Method =
+  | line
+  | substitution
+  | rationalizing
+  | pythagoras
+  | product_to_sum
+  | by_parts
+  | multiply_out
 
 // Returns the first derivation that leaves nothing unsolved, or else one that solves some terms.
 fn Search.try_methods(edit self, integrand: Expression, variable: Str) -> Derivation? {
@@ -406,6 +414,9 @@ fn Search.try_methods(edit self, integrand: Expression, variable: Str) -> Deriva
     attempt = match method {
       :line => @by_line(integrand, variable)
       :substitution => @by_substitution(integrand, variable)
+      // A quotient has its turn at this once it has been split.
+      :rationalizing if quotients.degrees(integrand, variable) is not none => none
+      :rationalizing => @by_rationalizing(integrand, variable)
       :pythagoras => @by_pythagoras(integrand, variable)
       :product_to_sum => @by_product_to_sum(integrand, variable)
       :by_parts => {
@@ -455,7 +466,13 @@ fn Search.try_on_quotient(
   }
 
   @splits_quotients = true
-  found = @by_partial_fractions(integrand, variable)
+  var found = @by_partial_fractions(integrand, variable)
+
+  // A bottom that doesn't split may be one that does in a new variable, as x^4 + 1 is in x^2.
+  if found is not some(step) or not @is_solved(step) {
+    found = @by_rationalizing(integrand, variable) else found
+  }
+
   @splits_quotients = was_splitting
   if found is some(step) and count_solved_terms(step) > 0 { found } else { other }
 }
@@ -647,6 +664,39 @@ fn Search.product_substitutions(
   }
 
   substitution.easiest_first(changes, integrand, variable)
+}
+
+fn Search.by_rationalizing(edit self, integrand: Expression, variable: Str) -> Derivation? {
+  claim if succeeds and result is some(step) { answers(step, integrand, variable) }
+
+  @first_finished(integrand, variable, @rationalizing_substitutions(integrand, variable))
+}
+
+fn Search.rationalizing_substitutions(
+  edit self,
+  integrand: Expression,
+  variable: Str,
+) -> List<Substitution> {
+  claim if succeeds {
+    rationalizing.attempt.calls.size <= @budget.used - old @budget.used
+  }
+
+  candidates = rationalizing.candidates(integrand, variable)
+  if not @splits_quotients {
+    if not candidates.is_empty() { @postpone() }
+    return []
+  }
+
+  var changes = List<Substitution>()
+  for candidate in candidates {
+    if not @pay_for(integrand) { break }
+
+    changes.push(
+      rationalizing.attempt(integrand, variable, candidate, @new_variable()) else continue
+    )
+  }
+
+  changes
 }
 
 fn Search.new_variable(self) -> Text {

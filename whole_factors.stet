@@ -121,16 +121,16 @@ pub fn lines_and_quadratics(polynomial: Whole) -> List<Whole> {
   for small_root in small_roots {
     root = refined(small_root, simple, moduli)
     guess: Whole = if root.imaginary.is_zero() {
-      [root.real.neg(), one]
+      [root.real.neg(), copy one]
     } else {
-      [root.norm(), root.real.mul_int(-2), one]
+      [root.norm(), root.real.mul_int(-2), copy one]
     }
 
     if reader.factor_like(guess) is some(factor) {
       found.push(factor)
     } else if root.imaginary.is_zero() {
       found += unpaired.filter_map(other => {
-        reader.factor_like([root.real.mul(other), root.real.add(other).neg(), one])
+        reader.factor_like([root.real.mul(other), root.real.add(other).neg(), copy one])
       })
 
       unpaired.push(root.real)
@@ -193,7 +193,8 @@ fn refined(take small_root: Complex, polynomial: Whole, moduli: [Integer]) -> Co
 
   for modulus in moduli[1..] {
     root = root.minus(value_at(polynomial, root, modulus).times(inverse, modulus))
-    error = value_at(slopes, root, modulus).times(inverse, modulus).minus(Complex { real: one })
+    error =
+      value_at(slopes, root, modulus).times(inverse, modulus).minus(Complex { real: copy one })
     inverse = inverse.minus(inverse.times(error, modulus))
   }
 
