@@ -295,6 +295,21 @@ test integrated {
   "x*atan(x)"           => "x^2*atan(x)/2 - x/2 + atan(x)/2"
 }
 
+// The arctangents cancel, so one formula serves either sign.
+test integrated {
+  "(a - x^2)/(x^2 + a)^2"           => "x/(a + x^2)"
+  "(c - a*x^2)/(a*x^2 + b*x + c)^2" => "x/(a*x^2 + b*x + c), if a != 0"
+}
+
+test "a quotient's answer is right, with its conditions, wherever the steps run out" {
+  formula = parse(each("1/(x^2 + a)^2", "x^3/((a*x^2 + b)^2*(x - 1))", "1/(exp(x) - a*exp(-x))"))
+  var rng = random.new(1)
+  points = samples.points(edit rng)
+  for max_steps in 0..=integrate(formula, "x").steps_used {
+    _ = check_answer(formula, integrate(formula, "x", max_steps), points)
+  }
+}
+
 test "a bottom with long numbers is factored" {
   text = "1/(x^3 - 1000000007*x^2 + 998244353*x - 998244359987710471)"
   expect integrated(text).contains("ln|x - 1000000007|")

@@ -158,6 +158,16 @@ pub fn to_be_positive(formula: Expression) -> List<Condition>? {
   [:positive(formula)]
 }
 
+// Leaves out the conditions that the given ones already state, or that a > 0 does, such as a != 0.
+pub fn not_implied(conditions: [Condition], given: [Condition]) -> List<Condition> {
+  implied = given.flat_map(each => {
+    :positive(formula) = each else return List<Condition>()
+    to_divide_by(formula) else []
+  })
+
+  conditions.filter(each => not given.has(each) and not implied.has(each))
+}
+
 // Whether the constant seems never to be negative while its parameters are positive, along with
 // what's assumed to be. A wrong guess only chooses a form whose condition is met less often.
 pub fn suits_positive_parameters(formula: Expression, assumed: [Expression]) -> Bool {

@@ -1,6 +1,6 @@
 // The rules for a partial fraction over a power of a quadratic.
 
-import ./algebra { base_of, call, minus_one, negative, power, product, sum, zero }
+import ./algebra { call, minus_one, negative, power, product, sum, zero }
 import ./bottom
 import ./budget { Effort }
 import ./coefficient { Coefficient, Square }
@@ -18,8 +18,12 @@ pub data Plan { rule: Rule, known: Expression, rest: Expression, conditions: Lis
 // It stands for leading*((x + shift)^2 - square).
 data Quadratic { written: Expression, leading: Coefficient, shift: Coefficient, square: Square }
 
+// It stands for top/written^times, where the top is a line or a constant.
+data Term { top: Expression, written: Expression, times: Int }
+
 // Takes a simplified integrand with no constant factor. Returns none unless it's 1 or a line over a
-// power of a quadratic, whose roots can't be written without a square root.
+// power of a quadratic whose roots can't be written without a square root, or a sum that has
+// several powers of one.
 //
 // `assumed` has the constants that other fractions need to be positive.
 pub fn plan(
@@ -28,61 +32,108 @@ pub fn plan(
   assumed: [Expression],
   edit effort: Effort,
 ) -> Plan? {
-  (below, above) = algebra.partition_factors(integrand, factor => algebra.is_denominator(factor))
+  if integrand is :sum(fractions) { return lowered_together(fractions, variable, edit effort) }
+
+  term = try Term.of(integrand, variable)
+  quadratic = try Quadratic.of(term.written, variable, edit effort)
+  if term.top == algebra.one and term.times == 1 {
+    return quadratic.by_roots(variable, assumed, edit effort)
+  }
+
+  quadratic.lowered([term], variable, edit effort)
+}
+
+fn Term.of(formula: Expression, variable: Str) -> Term? {
+  (below, top) = algebra.partition_factors(formula, factor => {
+    algebra.is_denominator(factor) and factor.mentions(variable)
+  })
+
   :power(written, :number(exponent)) = below else return none
   is_quadratic =
     expansion.is_polynomial(written, variable) and expansion.degree(written, variable) == 2.0
-  if not is_quadratic or not derivative.is_linear(above, variable) { return none }
+  if not is_quadratic or not derivative.is_linear(top, variable) { return none }
+  Term { top, written, times: try exponent.negated().to_int() }
+}
 
-  times = try exponent.negated().to_int()
-  effort.spend(i128(times) * times)
+fn Quadratic.of(written: Expression, variable: Str, edit effort: Effort) -> Quadratic? {
   base = polynomial_of(written, variable, edit effort)
   if base.degree() != 2 { return none }
 
   (shift, square) = bottom.completed_square(base.monic(edit effort), edit effort)
-  if square.is_exact() { return none }
-
-  quadratic = Quadratic { written, leading: base.leading(), shift, square }
-  if above == algebra.one and times == 1 {
-    return quadratic.by_roots(variable, assumed, edit effort)
+  if square.is_exact() {
+    none
+  } else {
+    Quadratic { written, leading: base.leading(), shift, square }
   }
-
-  quadratic.reduced(polynomial_of(above, variable, edit effort), times, variable, edit effort)
 }
 
 fn polynomial_of(formula: Expression, variable: Str, edit effort: Effort) -> Polynomial {
   quotients.multiplied(quotients.factors_of(formula, variable, edit effort), edit effort)
 }
 
-// Takes the quadratic's derivative out of the top, and lowers the power until it's 1.
-fn Quadratic.reduced(
-  self,
-  top: Polynomial,
-  times: Int,
-  variable: Str,
-  edit effort: Effort,
-) -> Plan? {
-  slopes = top.at(1).over(@leading.times(Coefficient.whole(2), edit effort), edit effort)
-  var terms: List<Expression> = [product([slopes.expression(), @integral_of_slope(times)])]
-  var weight = top.at(0).minus(top.at(1).times(@shift, edit effort), edit effort)
-
-  // Otherwise the step for the rest has this condition, and one for the square.
-  conditions = if weight.is_zero() { try condition.to_divide_by(@leading.expression()) } else { [] }
-
-  divisor = @leading.times(@square.value(edit effort), edit effort)
-  for lower in reverse 1..times {
-    if weight.is_zero() { break }
-
-    part = weight.over(divisor.times(Coefficient.whole(-2 * lower), edit effort), edit effort)
-    below = power(copy @written, whole(-lower))
-    terms.push(product([part.expression(), :symbol(variable), below]))
-    terms.push(product([part.times(@shift, edit effort).expression(), below]))
-    weight = part.times(Coefficient.whole(2 * lower - 1), edit effort)
+// What the powers of one quadratic leave may cancel, and then its roots needn't be real or unreal.
+fn lowered_together(fractions: [Expression], variable: Str, edit effort: Effort) -> Plan? {
+  var groups = Map<Expression, List<Term>>(), rests = List<Expression>()
+  for fraction in fractions {
+    if Term.of(fraction, variable) is some(term) {
+      groups.get_or_insert(term.written, []).push(term)
+    }
   }
 
-  known = sum(terms)
-  rest = algebra.quotient(weight.expression(), copy @written)
-  Plan { rule: :reduction(known), known, rest, conditions }
+  groups.retain((_, terms) => terms.size > 1)
+  if groups.is_empty() { return none }
+
+  var knowns = List<Expression>(), conditions = Set<Condition>()
+  for written, terms in groups {
+    quadratic = try Quadratic.of(written, variable, edit effort)
+    found = try quadratic.lowered(terms, variable, edit effort)
+    knowns.push(found.known)
+    rests.push(found.rest)
+    conditions.extend(found.conditions)
+  }
+
+  others = fractions.filter(each => {
+    Term.of(each, variable) is not some(term) or not groups.has(term.written)
+  })
+
+  known = sum(knowns)
+  Plan { rule: :reduction(known), known, rest: sum(rests + others), conditions: conditions.keys() }
+}
+
+// Takes the quadratic's derivative out of each top, and lowers the powers until a constant over the
+// quadratic is left.
+fn Quadratic.lowered(self, terms: [Term], variable: Str, edit effort: Effort) -> Plan? {
+  highest = terms.map(term => term.times).max() else panic("there's a term")
+  effort.spend(i128(highest) * highest)
+  doubled = @leading.times(Coefficient.whole(2), edit effort)
+  divisor = doubled.times(@square.value(edit effort), edit effort)
+
+  // Each part is a coefficient and what it multiplies. The weight is what's over the current power.
+  var parts = List<(Coefficient, Expression)>(), weight = Coefficient.whole(0)
+  for times in reverse 1..highest + 1 {
+    for term in terms.filter(each => each.times == times) {
+      top = polynomial_of(term.top, variable, edit effort)
+      parts.push((top.at(1).over(doubled, edit effort), @integral_of_slope(times)))
+      left = top.at(0).minus(top.at(1).times(@shift, edit effort), edit effort)
+      weight = weight.plus(left, edit effort)
+    }
+
+    if times == 1 or weight.is_zero() { continue }
+
+    scale = weight.over(divisor.times(Coefficient.whole(1 - times), edit effort), edit effort)
+    below = power(copy @written, whole(1 - times))
+    parts.push((copy scale, product([:symbol(variable), copy below])))
+    parts.push((scale.times(@shift, edit effort), below))
+    weight = scale.times(Coefficient.whole(2 * times - 3), edit effort)
+  }
+
+  known = sum(parts.map(((scale, shape)) => product([scale.expression(), shape])))
+  Plan {
+    rule: :reduction(known),
+    known,
+    rest: algebra.quotient(weight.expression(), copy @written),
+    conditions: try coefficient.to_have_values(parts.map(part => part.0) + [weight]),
+  }
 }
 
 // Returns the integral of the quadratic's derivative over its power.
@@ -106,10 +157,9 @@ fn Quadratic.by_roots(self, variable: Str, assumed: [Expression], edit effort: E
   half = algebra.quotient(algebra.one, whole(2))
   root = product([power(:number(@square.number), half), power(inside, half)])
   scale = @leading.times(@square.outside, edit effort).pow(-1, edit effort)
+  sign = try condition.to_be_positive(inside)
   divisors = try coefficient.to_have_values([scale, @shift, @square.outside])
-  conditions = (try condition.to_be_positive(inside)) + divisors.filter(each => {
-    each is :nonzero(divisor) and not algebra.factors_of(copy inside).has(divisor)
-  })
+  conditions = sign + condition.not_implied(divisors, sign)
 
   // The line is 0 midway between the roots, and is plus or minus the radius at real ones.
   (_, cleared) = Polynomial([@square.outside, @shift, Coefficient.whole(1)]).cleared(edit effort)

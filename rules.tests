@@ -98,8 +98,9 @@ fn follows_from_steps(step: Derivation, points: [Point], above: [Expression]) ->
       _ = model.count_equal_slopes(step.integrand.minus(rest), known, x, points)
       results = Expression.sum(step.steps.map(below => below.result))
       _ = model.count_equal_values(known.plus(results), step.result, points, x)
-      is_partial_fraction(step.integrand, x)
-        and step.steps.all(below => is_partial_fraction(below.integrand, x))
+      (terms_of(step.integrand) + step.steps.flat_map(below => terms_of(below.integrand))).all(
+        term => { is_partial_fraction(term, x) }
+      )
     }
     :came_around if step.steps is [] => step.result == mark_of(step) and above.has(mark_of(step))
     :solve_for_integral(divisor) if step.steps is [equation] => {

@@ -322,7 +322,7 @@ fn Search.solve_rewritten(
   rewritten: Expression,
   variable: Str,
 ) -> Derivation {
-  proved require rule is :multiply_out | :pythagoras | :product_to_sum | :partial_fractions
+  proved require rule is :multiply_out | :pythagoras | :product_to_sum
   proved require if rule is :multiply_out { meaning.keeps_value(integrand, rewritten) }
   claim if succeeds { answers(result, integrand, variable) }
 
@@ -496,8 +496,21 @@ fn Search.by_partial_fractions(edit self, integrand: Expression, variable: Str) 
   split = try found
   if split.fractions == integrand { return @over_quadratic(integrand, variable) }
 
-  step = @solve_rewritten(:partial_fractions, integrand, split.fractions, variable)
-  Derivation { ..step, conditions: split.conditions }
+  together = if split.fractions is :sum(_) {
+    @over_quadratic(split.fractions, variable)
+  } else {
+    none
+  }
+
+  step = together else @solve(split.fractions, variable)
+  Derivation {
+    rule: :partial_fractions,
+    integrand,
+    variable,
+    result: step.result,
+    conditions: split.conditions,
+    steps: [step],
+  }
 }
 
 // A partial fraction needs no search, which would be slow if it has long coefficients.
@@ -519,6 +532,10 @@ fn Search.over_quadratic(edit self, integrand: Expression, variable: Str) -> Der
 
   below = @solve(rest, variable)
   step.result = sum([known, below.result])
+  if rule is :reduction(_) {
+    step.conditions = condition.not_implied(step.conditions, below.all_conditions())
+  }
+
   step.steps.push(below)
   step
 }
