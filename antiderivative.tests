@@ -454,6 +454,9 @@ test integrated {
   "atan(sqrt(x))"                             => "x*atan(x^(1/2)) - x^(1/2) + atan(x^(1/2))"
 }
 
+// This comes around as I = I, with a constant that splitting has multiplied out.
+expect not integrate(parse("sqrt(x)*ln((a + b)*x + 3)^2"), "x").is_complete()
+
 expect has_slope("1/cos(x)^3", Point.of_pairs([("x", 3.0)]), F64(3).cos().powi(-3))
 
 // Each has a value wherever it's between these ends, and u = sin(x)/cos(x) or u = x - 1/x would

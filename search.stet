@@ -5,6 +5,7 @@ part proofs/search
 import ./algebra { distribute, product, sum }
 import ./budget { Budget }
 import ./by_parts
+import ./coefficient { Coefficient }
 import ./condition { Condition }
 import ./corners
 import ./derivative
@@ -63,6 +64,8 @@ pub type Search {
   tries_lines_and_corners: Bool = false,
   // Whether any quotient that the other rules leave is split into partial fractions.
   splits_quotients: Bool = false,
+  // Whether any has been.
+  has_split: Bool = false,
   // The outermost integrands that have led to a quotient which wasn't split, or could lead to one.
   postponed: Set<Expression> = Set(),
   // The constants that have been taken to be positive, in choosing a form for a quadratic.
@@ -429,12 +432,26 @@ fn Search.try_methods(edit self, integrand: Expression, variable: Str) -> Deriva
     }
 
     solved = by_parts.solve_for_integral(attempt else continue) else continue
+    if solved.rule is :solve_for_integral(divisor) and @may_have_canceled(divisor) { continue }
+
     step = @without_gaps(solved) else continue
     if @is_solved(step) { return step }
     if partial is none and count_solved_terms(step) > 0 { partial = step }
   }
 
   partial
+}
+
+// Splitting multiplies constants out, so 1 may come back as (a + b)^5 over its six terms. Floats
+// can't be trusted to see that, and dividing by 1 less than it would give a condition that's never
+// met.
+fn Search.may_have_canceled(edit self, divisor: Expression) -> Bool {
+  if not @has_split or divisor is :number(_) { return false }
+
+  var effort = @budget.lend()
+  is_zero = Coefficient.of(divisor, edit effort).is_zero() catch _ { true }
+  @budget.settle(effort)
+  is_zero
 }
 
 // The other rules go first, since they need fewer conditions and can keep a high power whole. They
@@ -494,6 +511,7 @@ fn Search.by_partial_fractions(edit self, integrand: Expression, variable: Str) 
   found = partial_fractions.split(integrand, variable, edit effort) catch _ { none }
   @budget.settle(effort)
   split = try found
+  @has_split = true
   if split.fractions == integrand { return @over_quadratic(integrand, variable) }
 
   together = if split.fractions is :sum(_) {
@@ -523,6 +541,7 @@ fn Search.over_quadratic(edit self, integrand: Expression, variable: Str) -> Der
   found = quadratics.plan(integrand, variable, @assumed, edit effort) catch _ { none }
   @budget.settle(effort)
   quadratics.Plan { rule, known, rest, conditions } = take try found
+  @has_split = true
   for each in conditions {
     if each is :positive(constant) { @assumed.push_unique(constant) }
   }
