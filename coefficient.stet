@@ -198,8 +198,9 @@ pub fn Coefficient.as_square(self, edit effort: Effort) -> Square {
 // no bottom. The last one must not be 0, and its multiple has a positive highest term.
 pub fn common_unit(coefficients: [Coefficient]) -> Coefficient {
   numbers = coefficients.flat_map(each => each.top.numbers())
-  var number = Fraction.content(numbers), borrowed = List<read Coefficient>()
-  if numbers[numbers.size - 1].is_negative() { number = number.negated() }
+  size = Fraction.content(numbers)
+  number = if numbers[numbers.size - 1].is_negative() { size.negated() } else { size }
+  var borrowed = List<read Coefficient>()
   for each in coefficients { borrowed.push(each) }
   Coefficient { top: Multinomial.number(number), bottom: common_bottom(borrowed) }
 }

@@ -103,9 +103,9 @@ pub fn Multinomial.over(self, divisor: Multinomial, edit effort: Effort) -> Mult
 // Subtracts the factor times each term.
 fn Multinomial.subtract(edit self, factor: Term, terms: [Term], edit effort: Effort) {
   effort.spend(terms.size)
+  opposite = Term { ..factor, number: factor.number.negated() }
   for term in terms {
-    var change = factor.times(term)
-    change.number = change.number.negated()
+    change = opposite.times(term)
     at = @terms.partition_point(each => compare(each.powers, change.powers) < 0)
     if at == @terms.size or @terms[at].powers != change.powers {
       @terms.insert(at, change)

@@ -5,7 +5,6 @@ import ./bottom
 import ./budget { Effort }
 import ./coefficient { Coefficient, Square }
 import ./condition { Condition }
-import ./derivation { Rule }
 import ./derivative
 import ./expansion
 import ./expression { Expression, whole }
@@ -13,7 +12,10 @@ import ./polynomial { Polynomial }
 import ./quotients
 
 // The antiderivative is what's known plus the integral of the rest.
-pub data Plan { rule: Rule, known: Expression, rest: Expression, conditions: List<Condition> }
+pub data Plan { way: Way, known: Expression, rest: Expression, conditions: List<Condition> }
+
+// An arctangent leaves no rest, and nothing is known yet of fractions.
+pub type Way = arctangent | fractions | reduction
 
 // It stands for leading*((x + shift)^2 - square).
 data Quadratic { written: Expression, leading: Coefficient, shift: Coefficient, square: Square }
@@ -97,7 +99,7 @@ fn lowered_together(fractions: [Expression], variable: Str, edit effort: Effort)
   })
 
   known = sum(knowns)
-  Plan { rule: :reduction(known), known, rest: sum(rests + others), conditions: conditions.keys() }
+  Plan { way: :reduction, known, rest: sum(rests + others), conditions: conditions.keys() }
 }
 
 // Takes the quadratic's derivative out of each top, and lowers the powers until a constant over the
@@ -129,7 +131,7 @@ fn Quadratic.lowered(self, terms: [Term], variable: Str, edit effort: Effort) ->
 
   known = sum(parts.map(((scale, shape)) => product([scale.expression(), shape])))
   Plan {
-    rule: :reduction(known),
+    way: :reduction,
     known,
     rest: algebra.quotient(weight.expression(), copy @written),
     conditions: try coefficient.to_have_values(parts.map(part => part.0) + [weight]),
@@ -168,7 +170,7 @@ fn Quadratic.by_roots(self, variable: Str, assumed: [Expression], edit effort: E
   if not has_real_roots {
     angle = call(:atan, algebra.quotient(line, radius))
     known = product([scale.expression(), power(root, minus_one), angle])
-    return Plan { rule: :lookup(:arctangent), known, rest: zero, conditions }
+    return Plan { way: :arctangent, known, rest: zero, conditions }
   }
 
   share = scale.times(cleared.at(2), edit effort).over(Coefficient.whole(2), edit effort)
@@ -177,5 +179,5 @@ fn Quadratic.by_roots(self, variable: Str, assumed: [Expression], edit effort: E
     negative(power(sum([line, radius]), minus_one)),
   ])
   rest = algebra.distribute(algebra.quotient(share.expression(), root), fractions)
-  Plan { rule: :partial_fractions, known: zero, rest, conditions }
+  Plan { way: :fractions, known: zero, rest, conditions }
 }

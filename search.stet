@@ -74,7 +74,7 @@ pub type Search {
   lowest_bottom: Int = Int.max_value(),
 }
   // Each integrand that the rules are tried on has been paid for, even if it's a dead end.
-  claim every method {
+  claim every method except [try_on_quotient] {
     if succeeds {
       Search.try_methods.calls.size <= @budget.used - old @budget.used
     }
@@ -464,6 +464,11 @@ fn Search.try_on_quotient(
 ) -> Derivation? {
   claim if succeeds and result is some(step) { answers(step, integrand, variable) }
 
+  // Its caller has paid for this integrand.
+  claim if succeeds {
+    Search.try_methods.calls.size <= 1 + @budget.used - old @budget.used
+  }
+
   half = @budget.left() / 2
   held = if partial_fractions.steps_to_start(degrees) <= half { half } else { 0 }
   refusals = @budget.refusals
@@ -520,15 +525,7 @@ fn Search.by_partial_fractions(edit self, integrand: Expression, variable: Str) 
     none
   }
 
-  step = together else @solve(split.fractions, variable)
-  Derivation {
-    rule: :partial_fractions,
-    integrand,
-    variable,
-    result: step.result,
-    conditions: split.conditions,
-    steps: [step],
-  }
+  in_fractions(integrand, split.conditions, together else @solve(split.fractions, variable))
 }
 
 // A partial fraction needs no search, which would be slow if it has long coefficients.
@@ -540,23 +537,45 @@ fn Search.over_quadratic(edit self, integrand: Expression, variable: Str) -> Der
   var effort = @budget.lend()
   found = quadratics.plan(integrand, variable, @assumed, edit effort) catch _ { none }
   @budget.settle(effort)
-  quadratics.Plan { rule, known, rest, conditions } = take try found
+  quadratics.Plan { way, known, rest, conditions } = take try found
   @has_split = true
   for each in conditions {
     if each is :positive(constant) { @assumed.push_unique(constant) }
   }
 
-  var step = Derivation { rule, integrand, variable, result: known, conditions }
-  if rest == algebra.zero { return step }
-
-  below = @solve(rest, variable)
-  step.result = sum([known, below.result])
-  if rule is :reduction(_) {
-    step.conditions = condition.not_implied(step.conditions, below.all_conditions())
+  if way == :fractions {
+    return in_fractions(integrand, conditions, @solve(rest, variable))
   }
 
-  step.steps.push(below)
-  step
+  rule: Rule = if way == :arctangent { :lookup(:arctangent) } else { :reduction(known) }
+  if way == :arctangent or rest == algebra.zero {
+    return Derivation { rule, integrand, variable, result: known, conditions }
+  }
+
+  step = @solve(rest, variable)
+  Derivation {
+    rule,
+    integrand,
+    variable,
+    result: sum([known, step.result]),
+    conditions: condition.not_implied(conditions, step.all_conditions()),
+    steps: [step],
+  }
+}
+
+fn in_fractions(
+  quotient: Expression,
+  take conditions: List<Condition>,
+  take step: Derivation,
+) -> Derivation {
+  Derivation {
+    rule: :partial_fractions,
+    integrand: quotient,
+    variable: step.variable,
+    result: step.result,
+    conditions,
+    steps: [step],
+  }
 }
 
 // An integral that came around counts as solved, since the step that began it will solve for it.

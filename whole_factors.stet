@@ -16,8 +16,8 @@ const spare_bits = 32
 // Returns the multiple whose coefficients are whole and share no divisor, and whose last is
 // positive.
 pub fn of_fractions(coefficients: [Fraction]) -> Whole {
-  var scale = Fraction.content(coefficients).reciprocal() else panic("the polynomial isn't 0")
-  if coefficients[coefficients.size - 1].is_negative() { scale = scale.negated() }
+  size = Fraction.content(coefficients).reciprocal() else panic("the polynomial isn't 0")
+  scale = if coefficients[coefficients.size - 1].is_negative() { size.negated() } else { size }
   coefficients.map(coefficient => coefficient.times(scale).numerator)
 }
 
