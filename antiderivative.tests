@@ -735,6 +735,11 @@ test "the limits are where NOTES.md and README.md put them" {
   expect default_max_steps == 2_000
 }
 
+test "a term only gets another try if what it left could lead to a quotient" {
+  expect steps_used("x^x*(x^2 + 1)^2") == 16
+  expect steps_used("(sin(x)^2 + x^x)*sin(x)^2") == 46
+}
+
 test "a dead end in one term isn't held against the next" {
   expect steps_used("exp(x^2) + a*exp(x^2)") == 2 * steps_used("exp(x^2)")
 }

@@ -178,7 +178,7 @@ pub spec fn Derivation.is_exact_if_algebraic(self) -> Bool {
 }
 
 // Returns true if the test passes for this step, or for any below it.
-pub fn Derivation.has_step(self, matches: fn(Derivation) -> Bool) -> Bool {
+internal fn Derivation.has_step(self, matches: fn(Derivation) -> Bool) -> Bool {
   matches(self) or @steps.any(step => step.has_step(matches))
 }
 

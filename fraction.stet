@@ -26,12 +26,12 @@ pub fn Fraction.whole(n: Int) -> Fraction {
   Fraction { numerator: Integer.from_int(n), denominator: Integer.from_int(1) }
 }
 
-pub fn Fraction.from_integer(take n: Integer) -> Fraction {
+internal fn Fraction.from_integer(take n: Integer) -> Fraction {
   Fraction { numerator: n, denominator: Integer.from_int(1) }
 }
 
 // Returns the largest fraction that they're all whole multiples of, which is 0 if they all are.
-pub fn Fraction.content(fractions: [Fraction]) -> Fraction {
+internal fn Fraction.content(fractions: [Fraction]) -> Fraction {
   var top = Nat.zero(), bottom = Nat.from_u64(1)
   for each in fractions {
     top = top.gcd(each.numerator.magnitude)
@@ -135,7 +135,7 @@ pub fn Fraction.root(self, degree: Int) -> Fraction? {
 
 // Returns r and a whole n, where r^2*n is this fraction without its sign. Long numbers can't be
 // factored, so n may still have a large square in it, but it's only a square itself if it's 1.
-pub fn Fraction.without_squares(self) -> (Fraction, Fraction) {
+internal fn Fraction.without_squares(self) -> (Fraction, Fraction) {
   require not @is_zero()
 
   (top_root, top) = square_and_rest(@numerator.magnitude)

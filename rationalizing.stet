@@ -4,6 +4,7 @@
 import ./algebra { base_of, call, exponent_of, negative, one, power, product, quotient, sum }
 import ./condition
 import ./derivative { linear_slope }
+import ./expansion
 import ./expression { Expression, whole }
 import ./factoring
 import ./fraction { Fraction }
@@ -28,6 +29,7 @@ pub fn candidates(integrand: Expression, variable: Str) -> List<Candidate> {
   leaves = parts.leaves.keys()
   match leaves {
     [] => []
+    [:symbol(_)] if expansion.is_polynomial(integrand, variable) => []
     [:symbol(_)] => algebraic_candidates(integrand, variable, parts.roots)
     [:call(:sin | :cos, angle), ..] => {
       waves: List<Expression> = [:call(:sin, angle), :call(:cos, angle)]

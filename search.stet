@@ -412,14 +412,16 @@ type Method =
 fn Search.try_methods(edit self, integrand: Expression, variable: Str) -> Derivation? {
   claim if succeeds and result is some(step) { answers(step, integrand, variable) }
 
+  // A quotient has its turn at rationalizing once it has been split.
+  may_rationalize = quotients.degrees(integrand, variable) is none
   var partial: Derivation? = none
   for method in Method.all {
     attempt = match method {
       :line => @by_line(integrand, variable)
       :substitution => @by_substitution(integrand, variable)
-      // A quotient has its turn at this once it has been split.
-      :rationalizing if quotients.degrees(integrand, variable) is not none => none
-      :rationalizing => @by_rationalizing(integrand, variable)
+      :rationalizing if may_rationalize and @splits_quotients =>
+        @by_rationalizing(integrand, variable)
+      :rationalizing => none
       :pythagoras => @by_pythagoras(integrand, variable)
       :product_to_sum => @by_product_to_sum(integrand, variable)
       :by_parts => {
@@ -437,6 +439,10 @@ fn Search.try_methods(edit self, integrand: Expression, variable: Str) -> Deriva
     step = @without_gaps(solved) else continue
     if @is_solved(step) { return step }
     if partial is none and count_solved_terms(step) > 0 { partial = step }
+  }
+
+  if may_rationalize and not rationalizing.candidates(integrand, variable).is_empty() {
+    @postpone()
   }
 
   partial
@@ -736,14 +742,8 @@ fn Search.rationalizing_substitutions(
     rationalizing.attempt.calls.size <= @budget.used - old @budget.used
   }
 
-  candidates = rationalizing.candidates(integrand, variable)
-  if not @splits_quotients {
-    if not candidates.is_empty() { @postpone() }
-    return []
-  }
-
   var changes = List<Substitution>()
-  for candidate in candidates {
+  for candidate in rationalizing.candidates(integrand, variable) {
     if not @pay_for(integrand) { break }
 
     changes.push(
