@@ -426,6 +426,21 @@ test "the other rules don't take the steps that splitting needs" {
   expect integrate(parse("1/(x^2 - 1) + x^2*sin(x + 1)^1000000000"), "x").unsolved().size == 1
 }
 
+test "a quotient is split when the other rules have used half of the steps on it" {
+  text = each(
+    "(sqrt(2)*x^2 - 2)^7/(a - 1 - 3*x)",
+    "(3*x^2 + 1)*(3 - 2*(x^3 + x))^6*(x^3 + x + 5)^12/(b + (a + b)*(x^3 + x))^5",
+  )
+  expect integrate(parse(text), "x").is_complete()
+}
+
+test "a high top over one base isn't split, even if it needs most of the budget" {
+  formula = parse("(x + 3)^40*(x - 1)^25/(x + 2)^3")
+  answer = integrate(formula, "x")
+  expect answer.is_complete() and answer.steps_used > default_max_steps / 2
+  expect not answer.derivation.has_step(step => step.rule == :partial_fractions)
+}
+
 test "a large quotient doesn't take the steps that another term needs" {
   other = "(x + 1)^5*(x + 2)*(x + 3)*exp(x)"
   answer = integrate(parse("1/(x^20 - x^19) + {other}"), "x", steps_used(other) + 100)

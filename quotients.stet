@@ -10,12 +10,14 @@ import ./signs
 const too_high = 1 << 30
 
 // These are the degrees as they're written. Terms and factors may cancel, and leave lower ones.
-pub data Degrees { top: Int, bottom: Int }
+// The count is of the different bases that are divided by.
+pub data Degrees { top: Int, bottom: Int, base_count: Int }
 
 // Returns none unless the simplified formula is a quotient with the variable in its bottom.
 pub fn degrees(formula: Expression, variable: Str) -> Degrees? {
   shape = try shape_of(formula, variable)
-  if shape.bottoms.is_empty() { none } else { Degrees { top: shape.top, bottom: shape.bottom() } }
+  if shape.bottoms.is_empty() { return none }
+  Degrees { top: shape.top, bottom: shape.bottom(), base_count: shape.bottoms.size }
 }
 
 // Each base that's divided by adds to the bottom's degree.

@@ -34,9 +34,9 @@ const nodes_per_step = 250
 // Rules call each other by recursion, so the stack limits how deeply they nest.
 const max_pending = 500
 
-// Up to this degree, a quotient with plain numbers takes so few steps that it needn't wait for the
-// other terms.
-const max_prompt_degree = 12
+// Up to this degree, splitting a quotient with plain numbers takes so few steps that it needn't
+// wait for the other terms.
+const max_small_degree = 12
 
 // A polynomial's answer wouldn't fit in memory, or it has an exponent that's too long to work out.
 pub data TooLarge {}
@@ -460,8 +460,7 @@ fn Search.may_have_canceled(edit self, divisor: Expression) -> Bool {
   is_zero
 }
 
-// The other rules go first, since they need fewer conditions and can keep a high power whole. They
-// might use up any budget on a quotient, so half is kept from them if that's enough to split it.
+// The other rules go first, since they need fewer conditions and can keep a high power whole.
 fn Search.try_on_quotient(
   edit self,
   integrand: Expression,
@@ -475,8 +474,7 @@ fn Search.try_on_quotient(
     Search.try_methods.calls.size <= 1 + @budget.used - old @budget.used
   }
 
-  half = @budget.left() / 2
-  held = if partial_fractions.steps_to_start(degrees) <= half { half } else { 0 }
+  held = steps_to_hold(degrees, @budget.left())
   refusals = @budget.refusals
   was_splitting = replace(edit @splits_quotients, false)
   @budget.hold(held)
@@ -505,8 +503,17 @@ fn Search.try_on_quotient(
   if found is some(step) and count_solved_terms(step) > 0 { found } else { other }
 }
 
+// The other rules might use up any budget on a quotient, so half is kept from them if that's plenty
+// to split it. They aren't stopped for a high top over few bases. That's the kind that they can
+// finish after many steps, and splitting it may take more.
+fn steps_to_hold(degrees: Degrees, left: Int) -> Int {
+  is_plenty = 4 * partial_fractions.steps_to_start(degrees) <= left
+  has_high_top = degrees.top > max_small_degree * (degrees.base_count + 1)
+  if is_plenty and not has_high_top { left / 2 } else { 0 }
+}
+
 fn is_small_and_plain(quotient: Expression, variable: Str, degrees: Degrees) -> Bool {
-  max(degrees.top, degrees.bottom) <= max_prompt_degree
+  max(degrees.top, degrees.bottom) <= max_small_degree
     and not quotient.has_part(part => part is not :number(_) and not part.mentions(variable))
 }
 
