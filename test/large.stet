@@ -41,7 +41,47 @@ fn check_memory(shape: Str) {
   check(is_complete, "{shape} is complete")
 }
 
+// Twelve lines with numbers of about 100 digits, multiplied out.
+fn long_bottom() -> Expression {
+  var coefficients: List<Expression> = [whole(1)]
+  for n in 1..=12 {
+    (slope, offset) = (parse("7^118 + {n}"), parse("{n}*11^96 - 5"))
+    raised = [whole(0)] + coefficients.map(each => each.times(slope))
+    coefficients = List.filled_by(raised.size, at => {
+      simplify(raised[at].plus((coefficients.get(at) else whole(0)).times(offset)))
+    })
+  }
+
+  :sum(List.filled_by(13, n => coefficients[n].times(symbol("x").pow(whole(n)))))
+}
+
+fn check_quotient(name: Str, formula: Expression) {
+  answer = integrate(formula, "x")
+  check(answer.is_complete() and answer.conditions.is_empty(), "{name} is complete")
+  slope = differentiate(answer.formula, "x")
+  check(exact_value(slope, 2) == exact_value(formula, 2), "{name} at 2")
+}
+
+fn check_quotients() {
+  check_quotient("a bottom with long numbers", parse("x^12 + 1").over(long_bottom()))
+  check_quotient("40 lines", parse("1/({List.filled_by(40, n => "(x + {n})").join("*")})"))
+  check_quotient("a quadratic to the power 1,000", parse("1/(x^2 + 1)^1000"))
+  check_quotient("degree 80", parse("1/((x^2 + 1)^20*(x^2 + 4)^20)"))
+
+  for text in [
+    "1/(x^1000000 - 1)",
+    "1/(x*(x + 1)^2000000)",
+    "1/(x^2 + 1)^1000000",
+    "1/(1 + exp(x))^2/(1 + exp(1000000*x))",
+  ] {
+    limits = tasks.Limits { memory: 1 << 20, cpu: :total(500ms) }
+    rule = tasks.isolated(limits, f: () => integrate(parse(text), "x").derivation.rule)
+    check(rule == :unsolved(:out_of_steps), "{text} promptly runs out of steps")
+  }
+}
+
 fn main() {
+  check_quotients()
   x = symbol("x")
   check_polynomial(
     "20,000 terms",
@@ -74,6 +114,7 @@ fn main() {
     "(x^3 + x^2 + x + a)^900/x",
     "ln(x)*(x^2 + x + 1)^999999",
     "x*sin(x)^1000000000",
+    "1/((x - (a + b + c + d + e)^12)^3*(x^2 + 1))",
     List.filled_by(40, n => "sin(2^{n}*x)").join("*"),
     List.filled_by(40, n => "(x^(2^{n}) + 1)").join("*") + "/x",
   ] {
