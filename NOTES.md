@@ -1,7 +1,8 @@
 # Notes
 
 ## Open questions
-None.
+- **Should a quotient be solved at any cost to what the other rules solve?** Rules 10 and 13 pull apart in a fixed budget, and rule 13 was put first wherever a choice was found. So a quotient with parameters, or one that a substitution leads to, waits until every term has had its earlier tries, and stays marked if those use up the steps. That was about 1 in 700 generated exercises. Two exceptions are needed for rule 10, and are listed under "Other rules": a small quotient with plain numbers doesn't wait, and half of the steps are kept for splitting. Either could cost a formula that needs nearly the whole budget, though none was lost among about 30,000 generated ones that were solved before.
+- **Does "up to degree 6" limit the top too, when there are parameters?** The top isn't limited, but the budget is. A general top of degree 12 over a general bottom of degree 6 fits it. A higher top may not, and nor may coefficients that are each a sum of parameters.
 
 ## What must always hold
 1. If I differentiate an answer, I get my formula back, on any open interval where my formula has a value and the stated conditions hold. The answer has no gap or jump there. That includes negative x and negative parameters. It leaves out an interval's ends, and points that rely on 0^0, as `ln(x^(x^2))` does at 0.
@@ -15,7 +16,7 @@ None.
 7. Each step of the derivation is true by itself and follows from the steps below it by the rule that it names, and the first one is my answer.
 8. Whether I write a linear inner function as `k*(a - x)` or as `k*a - k*x` doesn't decide whether my formula is solved, unless the steps run out.
 9. The partial fractions in a derivation add up to exactly the quotient that they came from, wherever it has a value and the conditions hold.
-10. With the default budget, my quotient is solved if its bottom is a product of lines and quadratics. With plain numbers, that holds up to degree 12, however it's written, and with no conditions. With parameters, it holds for a bottom that's written as such a product, up to degree 6.
+10. With the default budget, my quotient is solved if its bottom is a product of lines and quadratics. With plain numbers, that holds up to degree 12, however it's written, and with no conditions. With parameters, it holds for a bottom that's written as such a product, up to degree 6, within the limits that the second open question gives.
 11. A quotient that's too large for the budget is marked as out of steps, promptly, and never fails with `TooLarge`.
 12. No answer has a term without the variable in it, unless the whole answer is 0.
 13. What the other rules solve within the default budget is still solved now that there are partial fractions, and for the same parameter values.
@@ -30,6 +31,13 @@ None.
 - Conditions are enough, but not always needed: `exp(a*x)*sin(x)` states `a != 0`, because a step on the way divided by `a`.
 - A rule isn't used if it would divide by a constant that seems to be 0 for all parameters, such as `ln(2) + ln(1/2)`. That's a guess, from floats at 24 points whose parameters are between -3 and 3.
 - Splitting sums, moving constants and looking in the table take no steps. Taking on any other integrand takes one, and so does each substitution that's tried, each product of two terms, each use of a product-to-sum identity and each look for a gap at a corner. A large integrand takes more.
+- Splitting a quotient takes 1 step, a quarter of the square of the bottom's degree and a sixteenth of the square of the top's, as they're written. Its arithmetic takes a step for each 1,000 operations on terms, and so does integrating a fraction over a quadratic, even by the table.
+- The other rules are tried on a quotient first, so `(2*x + 1)/(x*(x + 1))` is still a substitution. They get half of the steps that are left, and it's split if they run out. They get all of them if starting to split would take over a quarter, or the top's degree is above 12 times one more than the number of factors that are written below.
+- A term that's a quotient with plain numbers and degrees up to 12 is split in its own turn. Any other term that leads to a quotient gets a later try, once every term has had its first and second.
+- A single fraction over a quadratic with no real roots, such as `1/(x^2 + 1)`, has nothing to split, and so no step for it. One with irrational roots has a second step of partial fractions, over those roots.
+- Whether positive parameters give a quadratic real roots is a guess, from floats at 1,000 points. Those points also meet the conditions of the quadratics before it, so that two of them don't get forms that rule each other out.
+- In splitting, a constant that isn't a fraction counts as a parameter. That includes `sqrt(2)`, and a number that's left as a power, such as `2^70000`.
+- An added constant is dropped by one last step of the derivation. That includes one in a multiple of a sum, so `(a*x + 1)/a^2` becomes `x/a`.
 - The terms of a sum share the budget, and the smallest go first. The derivation lists them in that order.
 - A term that's left marked gets a second try if it has a corner that a condition would rule out, or a line such as `k*(a - x)` or `k*a - k*x`, once every term has had its first. The line is then substituted, on the condition that its slope isn't 0. A term that has both forms of one line starts that way.
 - If the first try uses up the budget, a line's form may decide: `x^3*(x + 1)^2*cos(1 + sqrt(k*(a - x)))` is solved within the default budget, and its multiplied-out form isn't.

@@ -1,5 +1,5 @@
 # antiderivative
-Finds a formula whose derivative is a given formula, and shows the rules that it used. It takes a tree of sums, products, powers, `exp`, `ln`, `sin` and `cos` with exact fractions, and integrates it by a table, substitution and integration by parts, within a budget of steps. A part that defeats the rules stays as a marked integral, which doesn't mean that it's impossible.
+Finds a formula whose derivative is a given formula, and shows the rules that it used. It takes a tree of sums, products, powers, `exp`, `ln`, `sin`, `cos` and `atan` with exact fractions, and integrates it by a table, substitution, integration by parts and partial fractions, within a budget of steps. A part that defeats the rules stays as a marked integral, which doesn't mean that it's impossible.
 
 ## Using it
 Add this folder to your project with `stet add DIR local/antiderivative`.
@@ -31,12 +31,12 @@ To try your own formulas, build the demo with `stet build demo/main.stet -o tmp/
 | Call | What it gives |
 |-|-|
 | `integrate(formula, variable, max_steps = 2000)` | An `Answer`. Every other symbol is a real parameter. |
-| `answer.formula` | The antiderivative, with no added constant. |
+| `answer.formula` | The antiderivative, with no added constant: every term has the variable in it, unless the whole answer is 0. |
 | `answer.conditions` | What the parameters must meet: `:nonzero(formula)` or `:positive(formula)`. `holds_at(values)` tests one. |
 | `answer.derivation` | A tree of steps, each with its `rule`, `integrand`, `variable`, `result`, `conditions` and `steps`. An unsolved step's rule says why it was left. |
 | `answer.is_complete()`, `.unsolved()`, `.steps_used` | Whether any marked integrals are left, which they are, and what the search cost. |
-| `parse(text)` | A tree, from `+ - * / ^`, names, whole or decimal numbers, `exp ln sin cos sqrt`, `ln\|x\|` and `integral(f, x)`. Write every `*`, and `exp(x)` and not `e^x`. |
-| `symbol`, `whole`, `ratio` | Leaves, to combine by `plus`, `minus`, `times`, `over`, `pow`, `negated`, `exp`, `ln`, `sin` and `cos`. `Expression` is a plain variant, so you can also build and match its cases. |
+| `parse(text)` | A tree, from `+ - * / ^`, names, whole or decimal numbers, `exp ln sin cos atan sqrt`, `ln\|x\|` and `integral(f, x)`. Write every `*`, and `exp(x)` and not `e^x`. |
+| `symbol`, `whole`, `ratio` | Leaves, to combine by `plus`, `minus`, `times`, `over`, `pow`, `negated`, `exp`, `ln`, `sin`, `cos` and `atan`. `Expression` is a plain variant, so you can also build and match its cases. |
 | `differentiate(formula, variable)`, `simplify(formula)` | Another tree. |
 | `formula.value_at(values)` | Its value as a float, or none. |
 
@@ -51,23 +51,44 @@ The budget limits steps, and not time or memory. It doesn't limit polynomials, a
 
 An answer isn't given if `differentiate` of it might have a gap where your formula has none, so a few formulas with a corner, such as `x*sqrt(sqrt(x^2) + 1)`, stay marked. If the root's shape shows that the corner is only there when a parameter is 0, a condition rules that out: `x/(1 + sqrt(x^2 + a^2))` is solved for `a != 0`.
 
-There are no partial fractions or inverse trigonometric functions, so `1/(x^2 + 1)` and `1/(x^2 - 1)` stay marked. A product or a quotient is spotted beside its derivative, as in `(2*x + 1)/(x*(x + 1))`. But substitution goes by the simplified formula's shape. Where simplifying merges the inner function's factors with its derivative's, as in `1/(sin(x)*cos(x))`, the formula may stay marked. So may one whose derivative only matches once a polynomial is factored.
+A product or a quotient is spotted beside its derivative, as in `(2*x + 1)/(x*(x + 1))`. But substitution goes by the simplified formula's shape. Where simplifying merges the inner function's factors with its derivative's, as in `sin(x)^2/cos(x)^4`, the formula may stay marked. So may one whose derivative only matches once a polynomial is factored.
+
+## Quotients of polynomials
+A quotient that the other rules leave gets a step named "partial fractions", and the step below it shows the fractions:
+
+```text
+integral((x + 5)/(x^2 + x - 2), x) = 2*ln|x - 1| - ln|x + 2|  [partial fractions]
+  integral(2/(x - 1) - 1/(x + 2), x) = 2*ln|x - 1| - ln|x + 2|  [sum]
+```
+
+These are solved with the default budget:
+- **Plain numbers.** Both degrees are at most 12, and the bottom is a product of lines and quadratics with fractions as coefficients. It may be factored, multiplied out or partly each, its factors may repeat, and its numbers may be long. The answer has no conditions, and an irrational root is exact, as `2^(1/2)` is. Higher degrees are tried as far as the budget goes.
+- **Parameters.** The bottom is written as a product of lines and quadratics, up to degree 6. Conditions may rule out values that make roots coincide or lower a factor's degree. `1/(x^2 + a^2)` has one formula for either sign of `a`. Where the parameters decide whether a quadratic has real roots, the answer suits positive ones and says so: `1/(g - k*x^2)` gives logarithms, if `g*k > 0`. If being positive doesn't settle it, as for `1/(a*x^2 + b*x + c)`, it gives the arctangent.
+- **What a substitution or parts leads to,** as in `ln(x^2 + 1)` and `x*atan(x)`. That includes a quotient in one exponential, in the roots of one line, or in a sine and a cosine with an odd power to spare: `1/(1 + exp(x))`, `sqrt(x)/(x + 1)` and `1/cos(x)^3`.
+
+These may stay marked:
+- The share of a factor that doesn't split, such as `x^3 + x + 1` or `x^4 + 1`. The other fractions are still integrated, so `1/(x^4 + x^2 + x)` gives `ln|x| - integral((x^2 + 1)/(x^3 + x + 1), x)`. Several such factors have one share between them.
+- A factor above degree 2 with a parameter in it, such as `x^4 - a^4`. Write it as a product.
+- A quotient that's too large for the budget, such as `1/(x^1000000 - 1)`. It's promptly marked as out of steps, and never fails with `TooLarge`. With parameters, that can happen at degree 6 too, if the top's degree is above 12 or the coefficients are sums of many parameters. So it can for a long formula that only leads to a quotient, if the other rules use up the steps first.
+- What needs the tangent as a new variable, such as `1/(2 + cos(x))`, and roots of quadratics, such as `1/sqrt(1 - x^2)`.
 
 ## What's proved, and what's tested
-The proofs about values use exact rational numbers, which exact/meaning.stet defines. So they cover *rational formulas*, made of numbers, symbols, sums, products and whole powers, at every point whose coordinates are fractions and where the formula doesn't divide by 0. They say nothing of a formula with a root, `exp`, `ln`, `sin`, `cos` or a mark in it. Each proof is about the calls that return.
+The proofs about values use exact rational numbers, which exact/meaning.stet defines. So they cover *rational formulas*, made of numbers, symbols, sums, products and whole powers, at every point whose coordinates are fractions and where the formula doesn't divide by 0. They say nothing of a formula with a root, `exp`, `ln`, `sin`, `cos`, `atan` or a mark in it. Each proof is about the calls that return.
 
 Proved:
 - If an answer's derivation only has constants, sums, constant factors, multiplying out and the power rule, then its slope is exactly your rational formula wherever its conditions hold, and it has a value there. That covers a polynomial, unless its derivation has a substitution, as that of `x*(x^2 + 1)^5` does.
 - `simplify` keeps a rational formula's value and slope.
 - `differentiate` gives a rational formula's slope, if the simplified formula has the variable in no exponent and doesn't rely on 0^0.
 - The conditions that are worked out for dividing by a rational formula keep it from being 0. That a rule passes them on is only proved for the power rule, and nothing proves that they can be met.
+- An answer is 0, or each of its terms has the variable in it.
 - The derivation starts from the simplified input, its result is the answer, and the answer's conditions are exactly those of its steps.
 - Each step has as many steps below it as its rule calls for, in the right variable. A sum has one for each term, and an unsolved step's result is the mark of its own integrand. A table entry for 1/u, `ln`, `sin` or `cos` names the function and the power that the integrand has.
-- The count of steps that an answer reports is never above the budget, and is at least the number of integrands that rules were tried on. Each substitution that the search tries, each product of two terms in multiplying out, each use of a product-to-sum identity and each look for a gap takes a step from the budget that it's given. Only the code for polynomials makes a budget of its own.
+- The count of steps that an answer reports is never above the budget, and is at least the number of integrands that rules were tried on. Each substitution that the search tries, each product of two terms in multiplying out, each use of a product-to-sum identity and each look for a gap takes a step from the budget that it's given. Only the code for polynomials makes a budget of its own. The steps that partial fractions take are only tested.
 - Adding, multiplying, negating, inverting, comparing and taking whole powers of fractions is exact, at any size.
 
 Checked on every call:
 - The common divisor that reduces a fraction really divides it.
+- A line or a quadratic that's found in a bottom really divides it.
 - A root of a fraction that's worked out gives the fraction back when it's raised again.
 
 No answer is checked at run time.
@@ -76,6 +97,9 @@ Only tested:
 - All other answers, and each step of a derivation, differentiate back to their input. Worked examples and random formulas are checked in floating point, both by a separate model and through `differentiate`. The points include negative x, corners such as `sqrt(x^2)` has at 0, and parameters such as 0, 1 and -1.
 - Each step's integrand and result follow from the steps below it by the rule that it names.
 - Polynomials are finished, with no conditions and no steps, and those that take a substitution are exact. They're checked against plain lists of coefficients. One high power beside lower ones doesn't make the answer longer, even inside a sum.
+- Partial fractions add up to their quotient, which is checked in exact arithmetic at points that include coinciding roots. Random quotients within the degrees above are solved, and exactly the lines and quadratics that were multiplied together are found again.
+- Splitting takes steps, and more for a higher degree. An answer is still right, with its conditions, wherever they run out.
+- That no answer has a jump is tested on a few examples, by the area under them.
 - Writing a linear inner function as `k*(a - x)` or as `k*a - k*x` doesn't decide whether a formula is solved. If the steps run out, one form may get further than the other.
 - A product or a quotient of two textbook functions is solved beside its derivative.
 - A corner that's only there when a parameter is 0 is ruled out by a condition that other values meet.
