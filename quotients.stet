@@ -84,24 +84,24 @@ pub data Factor { base: Polynomial, times: Int }
 // Takes a polynomial or a quotient whose degrees have been paid for. It multiplies out each sum,
 // over a common bottom if it has one, and keeps the factors that are outside any sum apart. Where
 // the formula has a value, no factor of the bottom is 0.
-pub fn factors_of(formula: Expression, variable: Str, edit effort: Effort) -> List<Factor> {
-  require shape_of(formula, variable) is some(shape) and max(shape.top, shape.bottom()) < too_high
-
-  factors_in(formula, variable, edit effort)
-}
-
 // allow(may-not-terminate): it walks the tree.
-fn factors_in(formula: Expression, variable: Str, edit effort: Effort) -> List<Factor> {
+pub fn factors_of(formula: Expression, variable: Str, edit effort: Effort) -> List<Factor> {
   if not formula.mentions(variable) {
     return [Factor { base: Polynomial([Coefficient.of(formula, edit effort)]), times: 1 }]
   }
 
   match formula {
     :symbol(_) => [Factor { base: Polynomial.x(), times: 1 }]
-    :sum(terms) => added(terms.map(term => factors_in(term, variable, edit effort)), edit effort)
-    :product(factors) => merged(factors.flat_map(each => factors_in(each, variable, edit effort)))
+    :sum(terms) => added(terms.map(term => factors_of(term, variable, edit effort)), edit effort)
+    :product(factors) => merged(factors.flat_map(each => factors_of(each, variable, edit effort)))
     :power(base, :number(exponent)) if exponent.to_int() is some(n) => {
-      factors_in(base, variable, edit effort).map(each => Factor { ..each, times: each.times * n })
+      var factors = factors_of(base, variable, edit effort)
+      for edit factor in factors {
+        effort.spend((i128(factor.times) * n).abs())
+        factor.times *= n
+      }
+
+      factors
     }
     else => panic("it's a quotient of polynomials")
   }

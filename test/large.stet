@@ -48,7 +48,7 @@ fn long_bottom() -> Expression {
     (slope, offset) = (parse("7^118 + {n}"), parse("{n}*11^96 - 5"))
     raised = [whole(0)] + coefficients.map(each => each.times(slope))
     coefficients = List.filled_by(raised.size, at => {
-      simplify(raised[at].plus((coefficients.get(at) else whole(0)).times(offset)))
+      simplify(raised[at].plus((coefficients.get(at) else whole(0)).times(copy offset)))
     })
   }
 
