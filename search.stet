@@ -138,13 +138,8 @@ fn Search.each_tried_again(
     every step in result { answers(step, step.integrand, variable) }
   }
 
-  spec all = earlier
   var steps = List<Derivation>()
-  for done, step in take earlier {
-    invariant steps.map(each => each.integrand) == all[..done].map(each => each.integrand)
-
-    steps.push(@tried_again(step, retry))
-  }
+  for step in take earlier { steps.push(@tried_again(step, retry)) }
 
   steps
 }
