@@ -1,8 +1,7 @@
 # Notes
 
 ## Open questions
-- **Should a quotient be solved at any cost to what the other rules solve?** Rules 10 and 13 pull apart in a fixed budget, and rule 13 was put first wherever a choice was found. So a quotient with parameters, or one that a substitution leads to, waits until every term has had its earlier tries, and stays marked if those use up the steps. That was about 1 in 700 generated exercises. Two exceptions are needed for rule 10, and are listed under "Other rules": a small quotient with plain numbers doesn't wait, and half of the steps are kept for splitting. Either could cost a formula that needs nearly the whole budget, though none was lost among about 30,000 generated ones that were solved before.
-- **Does "up to degree 6" limit the top too, when there are parameters?** The top isn't limited, but the budget is. A general top of degree 12 over a general bottom of degree 6 fits it. A higher top may not, and nor may coefficients that are each a sum of parameters.
+- **Is a logarithm inside a multiple of a sum a "term"?** It's taken not to be, so `(x + ln(2*x))/a` keeps its 2, though that only adds a constant. If the sum has an added constant, it's multiplied out to drop that, and then the 2 goes too.
 
 ## What must always hold
 1. If I differentiate an answer, I get my formula back, on any open interval where my formula has a value and the stated conditions hold. The answer has no gap or jump there. That includes negative x and negative parameters. It leaves out an interval's ends, and points that rely on 0^0, as `ln(x^(x^2))` does at 0.
@@ -16,10 +15,12 @@
 7. Each step of the derivation is true by itself and follows from the steps below it by the rule that it names, and the first one is my answer.
 8. Whether I write a linear inner function as `k*(a - x)` or as `k*a - k*x` doesn't decide whether my formula is solved, unless the steps run out.
 9. The partial fractions in a derivation add up to exactly the quotient that they came from, wherever it has a value and the conditions hold.
-10. With the default budget, my quotient is solved if its bottom is a product of lines and quadratics. With plain numbers, that holds up to degree 12, however it's written, and with no conditions. With parameters, it holds for a bottom that's written as such a product, up to degree 6, within the limits that the second open question gives.
+10. With the default budget, my quotient is solved if its bottom is a product of lines and quadratics. With plain numbers, that holds up to degree 12, however it's written, and with no conditions. With parameters, it holds for a bottom that's written as such a product, up to degree 6. Only the budget limits the top's degree then. A general top of degree 12 over a general bottom of degree 6 fits it. A higher top may not, and nor may coefficients that are each a sum of parameters.
 11. A quotient that's too large for the budget is marked as out of steps, promptly, and never fails with `TooLarge`.
 12. No answer has a term without the variable in it, unless the whole answer is 0.
-13. What the other rules solve within the default budget is still solved now that there are partial fractions, and for the same parameter values.
+13. What the other rules solve within the default budget is still solved now that there are partial fractions, and for the same parameter values. This comes before rule 10, so a quotient waits until every term has had its earlier tries, and stays marked if those use up the steps. There are two exceptions, and either could cost a formula that needs nearly the whole budget: a small quotient with plain numbers doesn't wait, and half of the steps are kept for splitting.
+14. In my answer, the logarithm of a power is written as the exponent times the logarithm of the base, wherever it stands. A term that's a constant times a logarithm has no constant factor inside that logarithm. Neither rule touches a logarithm without the variable in it, or anything inside a marked integral.
+15. Rule 14 takes no steps, and changes neither what's solved nor the conditions. It has a step of its own in the derivation, only if it changed something. An answer that it doesn't apply to is exactly what the other rules gave.
 
 ## Other rules
 - The budget counts steps, and doesn't limit time or memory. A step costs more for a formula with many nodes, but not for one with long numbers.
@@ -38,6 +39,9 @@
 - Whether positive parameters give a quadratic real roots is a guess, from floats at 1,000 points. Those points also meet the conditions of the quadratics before it, so that two of them don't get forms that rule each other out.
 - In splitting, a constant that isn't a fraction counts as a parameter. That includes `sqrt(2)`, and a number that's left as a power, such as `2^70000`.
 - An added constant is dropped by one last step of the derivation. That includes one in a multiple of a sum, so `(a*x + 1)/a^2` becomes `x/a`.
+- When an exponent comes out of `ln`, the base gets bars unless it has to be positive. So `ln(x^3)`, `ln(sqrt(x))` and `ln(a^x)` need none, and `ln(x^2)` and `ln(x^n)` become multiples of `ln|x|`. An exponent such as `sqrt(2)` counts as a parameter.
+- Dropping a factor that may be negative brings bars too, so the terms `ln(a*x)` and `ln(-x)` become `ln|x|`, whatever the conditions say of `a`.
+- Logarithms are rewritten as simplifying left them. It makes `(2*x)^3` a product, so `x*ln(8*x^3)` keeps its exponent.
 - The terms of a sum share the budget, and the smallest go first. The derivation lists them in that order.
 - A term that's left marked gets a second try if it has a corner that a condition would rule out, or a line such as `k*(a - x)` or `k*a - k*x`, once every term has had its first. The line is then substituted, on the condition that its slope isn't 0. A term that has both forms of one line starts that way.
 - If the first try uses up the budget, a line's form may decide: `x^3*(x + 1)^2*cos(1 + sqrt(k*(a - x)))` is solved within the default budget, and its multiplied-out form isn't.
