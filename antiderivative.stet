@@ -15,6 +15,7 @@ import ./derivative
 import ./exact/meaning
 import ./expression
 import ./fraction
+import ./logarithms
 import ./parser
 import ./search { Search }
 
@@ -79,10 +80,14 @@ pub fn integrate(formula: Expression, variable: Str, max_steps: Size = default_m
   var solver = Search.new(max_steps, Set.of(formula.names() + [variable]))
   var root = solver.solve_input(simplify(formula), variable)
 
-  // This waits until the end, since parts may need the constant in what it has integrated.
+  // This waits until the end, so that it has no effect on the search.
+  if logarithms.tidied(root.result, variable) is some(result) {
+    root = restated(root, :tidy_logarithms, result)
+  }
+
+  // So does this, since parts may need the constant in what it has integrated.
   if added_constant.dropped(root.result, variable) is some(result) {
-    integrand = copy root.integrand
-    root = Derivation { rule: :drop_constant, integrand, variable, result, steps: [root] }
+    root = restated(root, :drop_constant, result)
   }
 
   Answer {
@@ -91,6 +96,12 @@ pub fn integrate(formula: Expression, variable: Str, max_steps: Size = default_m
     derivation: root,
     steps_used: solver.budget.used,
   }
+}
+
+// Returns a step that gives the same integral another result.
+fn restated(take step: Derivation, take rule: Rule, take result: Expression) -> Derivation {
+  (integrand, variable) = (copy step.integrand, copy step.variable)
+  Derivation { rule, integrand, variable, result, steps: [step] }
 }
 
 pub fn differentiate(formula: Expression, variable: Str) -> Expression {

@@ -11,7 +11,7 @@ fn integrated(text: Str) -> Text {
   answer = integrate(formula, "x")
   var points = samples.points(edit rng) + samples.points(edit rng) + samples.corner_points()
   for edit point in points {
-    for name in ["c", "g", "k"] { point[name] = samples.parameter(edit rng) }
+    for name in ["c", "g", "k", "n"] { point[name] = samples.parameter(edit rng) }
   }
 
   _ = check_answer(formula, answer, points)
@@ -24,6 +24,7 @@ fn check_answer(formula: Expression, answer: Answer, points: [Point]) -> Int {
   expect answer.derivation.integrand == simplify(formula)
   expect answer.formula == whole(0)
     or algebra.terms_of(answer.formula).all(term => term.mentions("x"))
+  expect rules.is_tidy(answer.formula, "x")
   check_steps(answer.derivation, points)
 
   usable = allowed(points, answer.conditions)
@@ -165,6 +166,61 @@ test integrated {
   "x/(x + 1) + 1/(x + 1) - 1" => "0"
   "x/(x + 1) + exp(x^2)"      => "x - ln|x + 1| + integral(exp(x^2), x)"
 }
+
+// An exponent comes out of a logarithm.
+test integrated {
+  "(x^3 + 1)/x"                => "x^3/3 + ln|x|"
+  "(x^5 + 2)/x"                => "x^5/5 + 2*ln|x|"
+  "ln(x^3)"                    => "3*x*ln(x) - 3*x"
+  "ln(sqrt(x))"                => "x*ln(x)/2 - x/2"
+  "ln(1/x)"                    => "-x*ln(x) + x"
+  "1/(x*(1 + sqrt(x)))"        => "ln(x) - 2*ln(x^(1/2) + 1)"
+  "1/(1 + 2^x)"                => "x - ln(2^x + 1)/ln(2)"
+  "1/(x*(1 + x^n))"            => "-ln|x^n + 1|/n + ln|x|, if n != 0"
+  "ln(x^3)/x"                  => "3*ln(x)^2/2"
+  "ln(x^3) + exp(x^2)*ln(x^3)" => "3*x*ln(x) - 3*x + integral(exp(x^2)*ln(x^3), x)"
+}
+
+// The answer still has a value wherever the base is negative and the formula has one.
+test integrated {
+  "ln(x^2)"       => "2*x*ln|x| - 2*x"
+  "ln|x^3|"       => "3*x*ln|x| - 3*x"
+  "ln(x^n)"       => "n*x*ln|x| - n*x"
+  "ln(sqrt(x^2))" => "x*ln|x| - x"
+}
+
+// What the exponent brings out may be an added constant.
+expect integrated("ln(2^(x + 1))/(ln(2^(x + 1)) + 1)") == "x - ln|(x + 1)*ln(2) + 1|/ln(2)"
+
+fn count_tidying_steps(step: Derivation) -> Int {
+  step.steps.sum(below => count_tidying_steps(below))
+    + if step.rule == :tidy_logarithms { 1 } else { 0 }
+}
+
+test "logarithms are tidied in a step of their own, which takes none of the budget" {
+  answer = integrate(parse("(x^3 + 1)/x"), "x")
+  expect "{answer}" == "x^3/3 + ln|x|" and answer.steps_used == 5
+  expect count_tidying_steps(answer.derivation) == 1
+
+  // This has no steps to spare.
+  expect "{integrate(parse("ln(x^3)"), "x", steps_used("ln(x^3)"))}" == "3*x*ln(x) - 3*x"
+}
+
+test "an answer with nothing to tidy is left as it is, and has no step for that" {
+  (text, expected) = each(
+    ("ln(2*x^3)", "x*ln(2*x^3) - 3*x"),
+    ("x*ln(a^3)", "x^2*ln(a^3)/2"),
+    ("(2*x + 1)/(x*(x + 1))", "ln|x*(x + 1)|"),
+    ("(x + 1)/(a*x^2 + a)", "ln|a*x^2 + a|/(2*a) + atan(x)/a, if a != 0"),
+    ("exp(x^2)*ln(x^3)", "integral(exp(x^2)*ln(x^3), x)"),
+  )
+  expect integrated(text) == expected and count_tidying_steps(derivation_of(text)) == 0
+}
+
+expect not integrate(parse("ln(x^3) + exp(x^2)*ln(x^3)"), "x").is_complete()
+expect "{integrate(parse("ln(x^3) + ln(t^3)"), "t")}" == "3*t*ln(t) + t*ln(x^3) - 3*t"
+expect "{simplify(parse("ln(x^3)"))}" == "ln(x^3)"
+expect "{differentiate(parse("x*ln(x^3)"), "x")}" == "ln(x^3) + 3"
 
 // Simplifying multiplies a number into a sum, which mustn't hide the sum.
 test integrated {
@@ -453,7 +509,7 @@ test integrated {
   "1/(1 + exp(x))"                            => "x - ln(exp(x) + 1)"
   "exp(x)/(exp(2*x) + 1)"                     => "atan(exp(x))"
   "1/(exp(x + 1) + exp(1 - x))"               => "exp(-1)*atan(exp(x))"
-  "1/(1 + a^x)"                               => "ln|a^x|/ln(a) - ln|a^x + 1|/ln(a), if a > 0 and a - 1 != 0"
+  "1/(1 + a^x)"                               => "x - ln|a^x + 1|/ln(a), if a > 0 and a - 1 != 0"
   "1/(1 + exp(k*(a - x)))"                    => "ln(exp(k*(a - x)) + 1)/k + x, if k != 0"
   "sqrt(x)/(x + 1)"                           => "2*x^(1/2) - 2*atan(x^(1/2))"
   "1/(sqrt(x) + x^(1/3))"                     => "18*x^(1/6) + 2*(x^(1/6) + 1)^3 - 9*(x^(1/6) + 1)^2 - 6*ln(x^(1/6) + 1)"
@@ -463,7 +519,7 @@ test integrated {
   "cos(x)/(2 - cos(x)^2)"                     => "atan(sin(x))"
   "x/(x^4 + 1)"                               => "atan(x^2)/2"
   "x^2/(x^6 + 1)"                             => "atan(x^3)/3"
-  "1/(x*(x^1000 + 1))"                        => "ln(x^1000)/1000 - ln(x^1000 + 1)/1000"
+  "1/(x*(x^1000 + 1))"                        => "-ln(x^1000 + 1)/1000 + ln|x|"
   "(3*x^2 + 1)/((x^3 + x + 1)*(x^3 + x + 2))" => "-ln(x^2 - x + 2) + ln|x^3 + x + 1| - ln|x + 1|"
   "ln(x)/(x + 1)^2"                           => "-ln(x)/(x + 1) + ln|x| - ln|x + 1|"
   "atan(sqrt(x))"                             => "x*atan(x^(1/2)) - x^(1/2) + atan(x^(1/2))"
@@ -646,6 +702,7 @@ const rule_examples: List<Text> = [
   "a", "x + 1", "2*x", "(x + 1)^2*x^a", "sin(x)^2/cos(x)^2", "sin(x)^2", "x*cos(x^2)", "x*exp(x)",
   "exp(x)*sin(x)", "x^x", "x", "1/x", "exp(x)", "ln(x)", "sin(x)", "cos(x)", "1/cos(x)", "1/sin(x)",
   "1/cos(x)^2", "1/sin(x)^2", "x/(x + 1)", "1/(x^2 - 1)", "1/(x^2 + 1)", "(x + 1)/(x^2 + 1)",
+  "ln(x^3)",
 ]
 
 fn derivation_of(text: Str) -> Derivation { integrate(parse(text), "x").derivation }
@@ -676,6 +733,7 @@ test "each rule is printed under its own name" {
     partial fractions
     table, 1/(u^2 + c^2)
     take out the derivative of ln(x^2 + 1)/2
+    tidy the logarithms
     """
 }
 

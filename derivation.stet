@@ -51,6 +51,8 @@ pub type Rule =
   | solve_for_integral(Expression)
   // Its step integrates the same formula, and has a term without the variable in its result.
   | drop_constant
+  // Its step integrates the same formula, and has a logarithm that a book would write more simply.
+  | tidy_logarithms
   // The result is a marked integral.
   | unsolved(Reason)
 
@@ -71,6 +73,7 @@ pub Rule is Shown {
       :came_around => "came around again"
       :solve_for_integral(divisor) => "solve for the integral, dividing by {divisor}"
       :drop_constant => "drop the added constant"
+      :tidy_logarithms => "tidy the logarithms"
       :unsolved(reason) => "unsolved, {reason.text}"
     }
   }
@@ -110,6 +113,7 @@ spec fn Derivation.fits_its_rule(self) -> Bool {
     }
     :by_parts(_, dv) => @steps is [first, _] and first.integrand == dv
     :solve_for_integral(_) | :drop_constant => @steps is [only] and only.integrand == @integrand
+    :tidy_logarithms => @steps is [only] and only.integrand == @integrand and only.result != @result
     :came_around | :unsolved(_) => {
       @steps.is_empty()
         and @result is :integral(left, name)

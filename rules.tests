@@ -34,6 +34,7 @@ pub fn check(step: Derivation, points: [Point], above: [Expression] = []) fails 
 // Any rule that the search tries may state a condition to rule out a root's corner.
 fn has_root(step: Derivation) -> Bool {
   step.rule is not :constant | :sum | :constant_factor(_) | :drop_constant | :unsolved(_)
+    and step.rule != :tidy_logarithms
     and step.result.has_part(part => {
       part is :power(base, exponent)
         and base.mentions(step.variable)
@@ -112,15 +113,37 @@ fn follows_from_steps(step: Derivation, points: [Point], above: [Expression]) ->
         and equation.result.marks().has(own)
         and not step.result.marks().has(own)
     }
+    :tidy_logarithms if step.steps is [untidy] => {
+      _ = model.count_equal_slopes(whole(0), untidy.result.minus(step.result), x, points)
+      untidy.integrand == step.integrand
+        and not is_tidy(untidy.result, x)
+        and is_tidy(step.result, x)
+        and Set.of(untidy.result.marks()) == Set.of(step.result.marks())
+    }
     :drop_constant if step.steps is [with_constant] => {
       _ = model.count_equal_slopes(whole(0), with_constant.result.minus(step.result), x, points)
       with_constant.integrand == step.integrand
         and with_constant.result != step.result
+        and varying_logarithms(step.result, x)
+          .all(each => { varying_logarithms(with_constant.result, x).has(each) })
         and Set.of(with_constant.result.marks()) == Set.of(step.result.marks())
     }
     :unsolved(_) if step.steps is [] => step.result == mark_of(step)
     else => false
   }
+}
+
+// Whether its logarithms are written as a book has them.
+pub fn is_tidy(formula: Expression, x: Str) -> Bool {
+  varying_logarithms(formula, x).all(each => each is not :call(_, :power(_, _)))
+}
+
+// Returns the logarithms that have x in them, and aren't inside a mark.
+fn varying_logarithms(formula: Expression, x: Str) -> List<Expression> {
+  if formula is :integral(_, _) or not formula.mentions(x) { return [] }
+
+  inside = formula.parts().flat_map(part => varying_logarithms(part, x))
+  if formula is :call(:ln | :ln_abs, _) { [formula] + inside } else { inside }
 }
 
 fn is_in_table(entry: Entry, integrand: Expression, x: Str) -> Bool {
