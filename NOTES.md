@@ -38,7 +38,7 @@
 - A single fraction over a quadratic with no real roots, such as `1/(x^2 + 1)`, has nothing to split, and so no step for it. One with irrational roots has a second step of partial fractions, over those roots.
 - Whether positive parameters give a quadratic real roots is a guess, from floats at 1,000 points. Those points also meet the conditions of the quadratics before it, so that two of them don't get forms that rule each other out.
 - In splitting, a constant that isn't a fraction counts as a parameter. That includes `sqrt(2)`, and a number that's left as a power, such as `2^70000`.
-- An added constant is dropped by one last step of the derivation. That includes one in a multiple of a sum, so `(a*x + 1)/a^2` becomes `x/a`.
+- An added constant is dropped by one last step of the derivation. That includes one in a multiple of a sum, so `(a*x + 1)/a^2` becomes `x/a`. If that makes a term of a logarithm with a constant factor inside, the step for logarithms follows it.
 - When an exponent comes out of `ln`, the base gets bars unless it has to be positive. So `ln(x^3)`, `ln(sqrt(x))` and `ln(a^x)` need none, and `ln(x^2)` and `ln(x^n)` become multiples of `ln|x|`. An exponent such as `sqrt(2)` counts as a parameter.
 - Dropping a factor that may be negative brings bars too, so the terms `ln(a*x)` and `ln(-x)` become `ln|x|`, whatever the conditions say of `a`.
 - Logarithms are rewritten as simplifying left them. It makes `(2*x)^3` a product, so `x*ln(8*x^3)` keeps its exponent.

@@ -78,24 +78,30 @@ pub fn integrate(formula: Expression, variable: Str, max_steps: Size = default_m
   }
 
   var solver = Search.new(max_steps, Set.of(formula.names() + [variable]))
-  var root = solver.solve_input(simplify(formula), variable)
-
-  // This waits until the end, so that it has no effect on the search.
-  if logarithms.tidied(root.result, variable) is some(result) {
-    root = restated(root, :tidy_logarithms, result)
-  }
-
-  // So does this, since parts may need the constant in what it has integrated.
-  if added_constant.dropped(root.result, variable) is some(result) {
-    root = restated(root, :drop_constant, result)
-  }
-
+  root = finished(solver.solve_input(simplify(formula), variable))
   Answer {
     formula: root.result,
     conditions: root.all_conditions(),
     derivation: root,
     steps_used: solver.budget.used,
   }
+}
+
+// Tidies the logarithms, and drops the added constant. Both wait until the search is over, since
+// they mustn't change its course, and parts may need the constant in what it has integrated.
+// allow(may-not-terminate): it only goes on when a sum has been multiplied out.
+fn finished(take found: Derivation) -> Derivation {
+  variable = copy found.variable
+  var root = found
+  if logarithms.tidied(root.result, variable) is some(result) {
+    root = restated(root, :tidy_logarithms, result)
+  }
+
+  result = added_constant.dropped(root.result, variable) else return root
+  root = restated(root, :drop_constant, result)
+
+  // That makes a term of the logarithm in (a*ln(2*x) + 1)/a^2.
+  if logarithms.is_untidy(root.result, variable) { finished(root) } else { root }
 }
 
 // Returns a step that gives the same integral another result.

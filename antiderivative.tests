@@ -189,6 +189,19 @@ test integrated {
   "ln(sqrt(x^2))" => "x*ln|x| - x"
 }
 
+// A constant factor goes, from a logarithm that's a term by itself or times a constant.
+test integrated {
+  "1/(3 + 2*exp(5*x))"          => "x/3 - ln(2*exp(5*x) + 3)/15"
+  "1/(a + b*exp(k*x))"          => "-ln|a + b*exp(k*x)|/(a*k) + x/a, if b != 0 and k != 0 and a != 0"
+  "(1 + 2*x^3)/(2*x)"           => "x^3/3 + ln|x|/2"
+  "1/(x*ln(x^3))"               => "ln|ln(x)|/3"
+  "ln(2*x)"                     => "x*ln(2*x) - x"
+  "ln(2*x)/x"                   => "ln(2*x)^2/2"
+  "ln(a*x)/(x*(ln(a*x) + 1))"   => "ln|x| - ln|ln(a*x) + 1|"
+  // Here it's only a term once the added constant has been dropped.
+  "ln(2*x)/(x*(a*ln(2*x) + 1))" => "ln(x)/a - ln|a*ln(2*x) + 1|/a^2, if a != 0"
+}
+
 // What the exponent brings out may be an added constant.
 expect integrated("ln(2^(x + 1))/(ln(2^(x + 1)) + 1)") == "x - ln|(x + 1)*ln(2) + 1|/ln(2)"
 

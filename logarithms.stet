@@ -1,17 +1,54 @@
 // Writes an answer's logarithms as a book does. Putting u = x^3 back into ln|u|/3 gives ln|x^3|/3,
 // for example, which is ln|x|.
 
-import ./algebra { call, product }
+import ./algebra { call, product, sum }
 import ./expression { Expression, Function }
+import ./signs
 
 // Takes a simplified antiderivative. Returns none if it has nothing to change.
 // allow(may-not-terminate): each pass takes something out of a logarithm, and puts nothing in.
 pub fn tidied(formula: Expression, variable: Str) -> Expression? {
-  if not has_log_of_power(formula, variable) { return none }
+  if not is_untidy(formula, variable) { return none }
 
-  // Simplifying may make a new power of what's inside, as it does for ln(x*ln(2^x)/ln(2)).
-  changed = without_exponents(formula, variable)
+  // Each rule may make work for the other, as in ln(a*(b*x)^n).
+  changed = without_exponents(without_constant_factors(formula, variable), variable)
   tidied(changed, variable) else changed
+}
+
+pub fn is_untidy(formula: Expression, variable: Str) -> Bool {
+  has_log_of_power(formula, variable) or match formula {
+    :sum(terms) => terms.any(term => is_log_of_multiple(term, variable))
+    else => is_log_of_multiple(formula, variable)
+  }
+}
+
+// Whether the term is a constant times a logarithm that has a constant factor inside.
+fn is_log_of_multiple(term: Expression, variable: Str) -> Bool {
+  match term {
+    :product(factors) => {
+      factors.any(factor => factor is :call(_, _) and is_log_of_multiple(factor, variable))
+        and factors.count(factor => factor.mentions(variable)) == 1
+    }
+    :call(:ln | :ln_abs, :product(factors)) => {
+      term.mentions(variable) and factors.any(factor => not factor.mentions(variable))
+    }
+    else => false
+  }
+}
+
+fn without_constant_factors(formula: Expression, variable: Str) -> Expression {
+  sum(algebra.terms_of(formula).map(term => without_constant_factor(term, variable)))
+}
+
+fn without_constant_factor(term: Expression, variable: Str) -> Expression {
+  if not is_log_of_multiple(term, variable) { return term }
+
+  (logarithm, scale) = algebra.partition_factors(term, factor => factor.mentions(variable))
+  :call(function, argument) = logarithm else panic("only the logarithm has the variable in it")
+  (kept, constant) = algebra.partition_factors(argument, factor => factor.mentions(variable))
+
+  // ln(a*x) has a value for a negative x, if a is negative too.
+  product([scale, call(if signs.is_never_negative(constant) { function } else { :ln_abs }, kept)])
 }
 
 // allow(may-not-terminate): it walks the tree.

@@ -135,6 +135,12 @@ fn follows_from_steps(step: Derivation, points: [Point], above: [Expression]) ->
 
 // Whether its logarithms are written as a book has them.
 pub fn is_tidy(formula: Expression, x: Str) -> Bool {
+  for term in terms_of(formula) {
+    [:call(:ln | :ln_abs, inside)] =
+      factors_of(term).filter(factor => factor.mentions(x)) else continue
+    if factors_of(inside).any(factor => not factor.mentions(x)) { return false }
+  }
+
   varying_logarithms(formula, x).all(each => each is not :call(_, :power(_, _)))
 }
 
