@@ -123,13 +123,7 @@ fn check_base(base: Ball, exponent: Expression, variable: Str) {
 
 // Whether the formula has a value at the point without relying on 0^0, and just to each side of it.
 pub fn is_inside_domain(formula: Expression, variable: Str, point: Point) -> Bool {
-  is_zero_to_zero = formula.has_part(part => {
-    part is :power(base, exponent)
-      and may_be_zero(base, variable, point)
-      and may_be_zero(exponent, variable, point)
-  })
-
-  if is_zero_to_zero { return false }
+  if has_zero_to_zero(formula, variable, point) { return false }
 
   [0.0, -1.0 / 256.0, 1.0 / 256.0, -1e-7, 1e-7].all(offset => {
     var moved = copy point
@@ -137,6 +131,14 @@ pub fn is_inside_domain(formula: Expression, variable: Str, point: Point) -> Boo
     _ = value_of(formula, variable, moved) catch e { return e == :unsure and offset.abs() == 1e-7 }
 
     true
+  })
+}
+
+pub fn has_zero_to_zero(formula: Expression, variable: Str, point: Point) -> Bool {
+  formula.has_part(part => {
+    part is :power(base, exponent)
+      and may_be_zero(base, variable, point)
+      and may_be_zero(exponent, variable, point)
   })
 }
 
