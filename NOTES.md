@@ -1,6 +1,7 @@
 # Notes
 
 ## Open questions
+- **Should an exponent come out even if `differentiate` then has a gap?** Rules 1 and 14 clash there, and rule 1 was put first. The answer to `sqrt(u)*exp(sqrt(u))*sin(x)/cos(x)`, where u is `ln(1/cos(x))`, keeps that logarithm. With `-ln(cos(x))` in its place, its derivative would be 0/0 at x = 0. The test goes by shape, so it also keeps a few that would do no harm, such as `ln(x^x)` in the same place.
 - **Is a logarithm inside a multiple of a sum a "term"?** It's taken not to be, so `(x + ln(2*x))/a` keeps its 2, though that only adds a constant. If the sum has an added constant, it's multiplied out to drop that, and then the 2 goes too.
 
 ## What must always hold
@@ -19,7 +20,7 @@
 11. A quotient that's too large for the budget is marked as out of steps, promptly, and never fails with `TooLarge`.
 12. No answer has a term without the variable in it, unless the whole answer is 0.
 13. What the other rules solve within the default budget is still solved now that there are partial fractions, and for the same parameter values. This comes before rule 10, so a quotient waits until every term has had its earlier tries, and stays marked if those use up the steps. There are two exceptions, and either could cost a formula that needs nearly the whole budget: a small quotient with plain numbers doesn't wait, and half of the steps are kept for splitting.
-14. In my answer, the logarithm of a power is written as the exponent times the logarithm of the base, wherever it stands. A term that's a constant times a logarithm has no constant factor inside that logarithm. Neither rule touches a logarithm without the variable in it, or anything inside a marked integral.
+14. In my answer, the logarithm of a power is written as the exponent times the logarithm of the base, wherever it stands. A term that's a constant times a logarithm has no constant factor inside that logarithm. Neither rule touches a logarithm without the variable in it, or anything inside a marked integral. Rule 1 comes first, so an answer keeps all of its logarithms as they are if this might put a gap in its derivative. That takes a root that may touch 0, as `sqrt(ln(1/cos(x)))` does.
 15. Rule 14 takes no steps, and changes neither what's solved nor the conditions. It has a step of its own in the derivation, only if it changed something. An answer that it doesn't apply to is exactly what the other rules gave.
 
 ## Other rules
@@ -31,7 +32,7 @@
 - The derivation starts from the simplified input. Simplifying may give a value to more points, as `x/x = 1` does, but never to fewer.
 - Conditions are enough, but not always needed: `exp(a*x)*sin(x)` states `a != 0`, because a step on the way divided by `a`.
 - A rule isn't used if it would divide by a constant that seems to be 0 for all parameters, such as `ln(2) + ln(1/2)`. That's a guess, from floats at 24 points whose parameters are between -3 and 3.
-- Splitting sums, moving constants and looking in the table take no steps. Taking on any other integrand takes one, and so does each substitution that's tried, each product of two terms, each use of a product-to-sum identity and each look for a gap at a corner. A large integrand takes more.
+- Splitting sums, moving constants and looking in the table take no steps. Taking on any other integrand takes one, and so does each substitution that's tried, each product of two terms, each use of a product-to-sum identity and each look for a gap at a corner, except the one for rule 14. A large integrand takes more.
 - Splitting a quotient takes 1 step, a quarter of the square of the bottom's degree and a sixteenth of the square of the top's, as they're written. Its arithmetic takes a step for each 1,000 operations on terms, and so does integrating a fraction over a quadratic, even by the table.
 - The other rules are tried on a quotient first, so `(2*x + 1)/(x*(x + 1))` is still a substitution. They get half of the steps that are left, and it's split if they run out. They get all of them if starting to split would take over a quarter, or the top's degree is above 12 times one more than the number of factors that are written below.
 - A term that's a quotient with plain numbers and degrees up to 12 is split in its own turn. Any other term that leads to a quotient gets a later try, once every term has had its first and second.

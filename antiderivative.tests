@@ -32,13 +32,22 @@ fn check_answer(formula: Expression, answer: Answer, given: [Point]) -> Int {
   expect answer.derivation.integrand == simplify(formula)
   expect answer.formula == whole(0)
     or algebra.terms_of(answer.formula).all(term => term.mentions("x"))
-  expect rules.is_tidy(answer.formula, "x")
+  expect rules.is_tidy(answer.formula, "x") or has_root_of_logarithm(answer.formula)
   check_steps(answer.derivation, points)
 
   usable = allowed(points, answer.conditions)
   rules.check(answer.derivation, usable)
   check_round_trip(formula, answer.formula, "x", usable)
   model.count_equal_slopes(formula, answer.formula, "x", usable)
+}
+
+// Only such a root can keep an answer's logarithms from being tidied.
+fn has_root_of_logarithm(formula: Expression) -> Bool {
+  formula.has_part(part => {
+    part is :power(base, exponent)
+      and not (exponent is :number(number) and number.is_whole())
+      and base.has_part(inner => inner is :call(:ln | :ln_abs, :power(_, _)))
+  })
 }
 
 // The model finds no slope at a corner, but what `differentiate` returns must have a value there.
@@ -239,6 +248,29 @@ test "an answer with nothing to tidy is left as it is, and has no step for that"
     ("exp(x^2)*ln(x^3)", "integral(exp(x^2)*ln(x^3), x)"),
   )
   expect integrated(text) == expected and count_tidying_steps(derivation_of(text)) == 0
+}
+
+// The answer's derivative has u/sqrt(u) in it, where u is the logarithm.
+fn exercise_in_root_of(logarithm: Str) -> Text {
+  "sqrt({logarithm})*exp(sqrt({logarithm}))*({differentiate(parse(logarithm), "x")})"
+}
+
+test "logarithms are left as they are if tidying would put a gap in the derivative" {
+  logarithm = each("ln(1/cos(x))", "ln((x^2 + 1)^a)", "ln((x^2 + 1)^(x + 1))")
+  text = exercise_in_root_of(logarithm)
+  expect integrated(text).contains(logarithm) and count_tidying_steps(derivation_of(text)) == 0
+  expect has_slope(text, Point.of_pairs([("a", 2.0), ("x", 0.0)]), 0.0)
+}
+
+test "a logarithm under a root is tidied if the derivative gets no new gap" {
+  text = each(
+    exercise_in_root_of("ln(x^a)"),
+    exercise_in_root_of("ln(1/x^2)"),
+    exercise_in_root_of("ln((x^2 + 1)^3)"),
+    "sin(x)/(cos(x)*sqrt(ln(1/cos(x))))",
+    "x/(1 + sqrt(x^2 + a^2)) + ln(x^3)",
+  )
+  expect not integrated(text).contains("integral") and count_tidying_steps(derivation_of(text)) == 1
 }
 
 expect not integrate(parse("ln(x^3) + exp(x^2)*ln(x^3)"), "x").is_complete()
@@ -959,6 +991,15 @@ test "an answer differentiates back at a corner" (seed: u64) {
     formula = samples.exercise_with_corner(edit rng)
     inside = samples.corner_points().filter(point => model.is_inside_domain(formula, "x", point))
     _ = check_answer(formula, integrate(formula, "x"), inside)
+  }
+}
+
+test "an answer differentiates back once its logarithms are tidied" (seed: u64) {
+  var rng = random.new(seed)
+  for _ in 0..3 {
+    formula = samples.exercise_with_logarithm(edit rng)
+    inside = samples.corner_points().filter(point => model.is_inside_domain(formula, "x", point))
+    _ = check_answer(formula, integrate(formula, "x"), samples.points(edit rng) + inside)
   }
 }
 

@@ -117,7 +117,7 @@ fn is_multiple(formula: Expression, base: Expression) -> Bool {
 }
 
 // False means "not known".
-fn crosses_at_every_zero(formula: Expression, variable: Str) -> Bool {
+pub fn crosses_at_every_zero(formula: Expression, variable: Str) -> Bool {
   match formula {
     :call(:sin | :cos, angle) => never_turns(angle, variable)
     else =>

@@ -2,17 +2,51 @@
 // for example, which is ln|x|.
 
 import ./algebra { call, product, sum }
+import ./corners
+import ./derivative
 import ./expression { Expression, Function }
 import ./signs
 
-// Takes a simplified antiderivative. Returns none if it has nothing to change.
-// allow(may-not-terminate): each pass takes something out of a logarithm, and puts nothing in.
+// Takes a simplified antiderivative. Returns none if it has nothing to change, or has to stay as it
+// is for its derivative's sake.
 pub fn tidied(formula: Expression, variable: Str) -> Expression? {
   if not is_untidy(formula, variable) { return none }
 
+  tidy = rewritten(formula, variable)
+  if opens_gap(formula, tidy, variable) { none } else { tidy }
+}
+
+// allow(may-not-terminate): each pass takes something out of a logarithm, and puts nothing in.
+fn rewritten(take formula: Expression, variable: Str) -> Expression {
   // Each rule may make work for the other, as in ln(a*(b*x)^n).
-  changed = without_exponents(without_constant_factors(formula, variable), variable)
-  tidied(changed, variable) else changed
+  var current = formula
+  while is_untidy(current, variable) {
+    current = without_exponents(without_constant_factors(current, variable), variable)
+  }
+
+  current
+}
+
+// A derivative may have u/sqrt(u) in it, which is simplified to sqrt(u) while u is ln(1/cos(x)).
+// It isn't once u is -ln(cos(x)), and so has no value at 0.
+fn opens_gap(before: Expression, after: Expression, variable: Str) -> Bool {
+  if not corners.may_have_corner(before, variable) { return false }
+
+  slope = rewritten(derivative.of(before, variable), variable)
+  corners.gaps(after, slope, variable).any(base => {
+    not corners.crosses_at_every_zero(without_bars(base), variable)
+  })
+}
+
+// On each side of the zeros of u, ln|u| turns just where u does. The test for a crossing only knows
+// that of ln(u), and teaching it more would change the steps that the search takes.
+// allow(may-not-terminate): it walks the tree.
+fn without_bars(formula: Expression) -> Expression {
+  match formula {
+    :product(factors) => :product(factors.map(factor => without_bars(factor)))
+    :call(:ln | :ln_abs, argument) => without_bars(argument).ln()
+    else => formula
+  }
 }
 
 pub fn is_untidy(formula: Expression, variable: Str) -> Bool {

@@ -136,6 +136,26 @@ pub fn exercise_with_product(edit rng: Rng) -> Expression {
   parse(outer_functions[rng.below(outer_functions.size)].replace("_", inner)).times(slope)
 }
 
+// An exercise in the logarithm of a power or of a multiple, or in a root of that. Some of these
+// logarithms touch 0 without crossing it, as ln(1/cos(x)) does.
+pub fn exercise_with_logarithm(edit rng: Rng) -> Expression {
+  bases = ["x", "x", "(x - 1)", "(a*x)", "(x^2 + 1)", "cos(x)", "ln(x^2)", "2"]
+  exponents = ["1", "2", "3", "(-1)", "(-2)", "(1/2)", "a", "(b + 1)", "x", "(a*x + 1)"]
+  power = parse("{bases[rng.below(bases.size)]}^{exponents[rng.below(exponents.size)]}")
+  inside = if rng.below(3) == 0 { constant(edit rng).times(power) } else { power }
+  logarithm = Expression.call(if rng.below(4) == 0 { :ln_abs } else { :ln }, inside)
+  if rng.below(5) == 0 { return logarithm.times(parse("x^{rng.below(4) - 1}")) }
+
+  inner = if rng.below(3) == 0 { logarithm.pow(parse("1/2")) } else { copy logarithm }
+  outer = if rng.below(2) == 0 {
+    textbook_factor(edit rng, inner)
+  } else {
+    parse(outer_functions[rng.below(outer_functions.size)].replace("_", "({inner})"))
+  }
+
+  outer.times(derivative.of(algebra.simplify(logarithm), "x"))
+}
+
 // Each is a line with its factor outside, and the same one multiplied out.
 pub const lines: List<(Text, Text)> = [
   ("b*(a - x)", "b*a - b*x"),
