@@ -19,15 +19,7 @@ fn integrated(text: Str) -> Text {
 }
 
 // Returns how many points confirmed the answer.
-fn check_answer(formula: Expression, answer: Answer, given: [Point]) -> Int {
-  // ln(x^a) is 0 where x and a are, and a*ln|x| has no value. Rule 1 in NOTES.md leaves that out.
-  was_tidied = count_tidying_steps(answer.derivation) > 0
-  points = given.filter(
-    point => not was_tidied or not formula.has_part(part => {
-      part is :call(:ln | :ln_abs, inside) and model.has_zero_to_zero(inside, "x", point)
-    })
-  )
-
+fn check_answer(formula: Expression, answer: Answer, points: [Point]) -> Int {
   expect answer.formula == answer.derivation.result
   expect answer.derivation.integrand == simplify(formula)
   expect answer.formula == whole(0)
@@ -219,8 +211,9 @@ test integrated {
   "ln(2*x)/(x*(a*ln(2*x) + 1))" => "ln(x)/a - ln|a*ln(2*x) + 1|/a^2, if a != 0"
 }
 
-// At x = 0 and a = 0, this formula relies on 0^0.
+// At a = 0, each of these relies on 0^0 at one point.
 expect integrated("ln(x^a)") == "a*x*ln|x| - a*x"
+expect not integrated("x^2*ln((x - 1)^a)").contains("integral")
 
 // What the exponent brings out may be an added constant.
 expect integrated("ln(2^(x + 1))/(ln(2^(x + 1)) + 1)") == "x - ln|(x + 1)*ln(2) + 1|/ln(2)"

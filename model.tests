@@ -134,7 +134,15 @@ pub fn is_inside_domain(formula: Expression, variable: Str, point: Point) -> Boo
   })
 }
 
-pub fn has_zero_to_zero(formula: Expression, variable: Str, point: Point) -> Bool {
+// ln(x^a) is 0 where x and a are, but its antiderivative has a*ln|x| in it, which has no value.
+// Rule 1 in NOTES.md leaves such a point out.
+pub fn has_log_of_zero_to_zero(formula: Expression, variable: Str, point: Point) -> Bool {
+  formula.has_part(part => {
+    part is :call(:ln | :ln_abs, inside) and has_zero_to_zero(inside, variable, point)
+  })
+}
+
+fn has_zero_to_zero(formula: Expression, variable: Str, point: Point) -> Bool {
   formula.has_part(part => {
     part is :power(base, exponent)
       and may_be_zero(base, variable, point)
@@ -266,7 +274,8 @@ pub fn count_equal_slopes(
   points: [Point],
 ) -> Int {
   usable = points.filter(point => {
-    is_smooth(slope, variable, point) or is_inside_domain(slope, variable, point)
+    (is_smooth(slope, variable, point) or is_inside_domain(slope, variable, point))
+      and not has_log_of_zero_to_zero(slope, variable, point)
   })
 
   count_agreements(slope, formula, variable, usable, point => {

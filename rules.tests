@@ -12,7 +12,7 @@ pub data WrongRule { description: Text }
 pub fn check(step: Derivation, points: [Point], above: [Expression] = []) fails WrongRule {
   usable = model.renamed(points, step.variable).filter(point => {
     _ = model.value_of(step.integrand, step.variable, point) catch _ { return false }
-    true
+    not model.has_log_of_zero_to_zero(step.integrand, step.variable, point)
   })
 
   follows = follows_from_steps(step, usable, above) catch e {
