@@ -266,6 +266,10 @@ test "a logarithm under a root is tidied if the derivative gets no new gap" {
   expect not integrated(text).contains("integral") and count_tidying_steps(derivation_of(text)) == 1
 }
 
+// A root inside a mark keeps its logarithm, and that's no reason to keep the others.
+expect integrated("ln(x^3) + exp(x^2)/sqrt(ln(x^2))")
+  == "3*x*ln(x) - 3*x + integral(exp(x^2)/ln(x^2)^(1/2), x)"
+
 expect not integrate(parse("ln(x^3) + exp(x^2)*ln(x^3)"), "x").is_complete()
 expect "{integrate(parse("ln(x^3) + ln(t^3)"), "t")}" == "3*t*ln(t) + t*ln(x^3) - 3*t"
 expect "{simplify(parse("ln(x^3)"))}" == "ln(x^3)"

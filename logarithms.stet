@@ -32,8 +32,10 @@ fn rewritten(take formula: Expression, variable: Str) -> Expression {
 fn opens_gap(before: Expression, after: Expression, variable: Str) -> Bool {
   if not corners.may_have_corner(before, variable) { return false }
 
-  slope = rewritten(derivative.of(before, variable), variable)
-  corners.gaps(after, slope, variable).any(base => {
+  // A gap that was there already is written in the new way, unless it comes from a mark.
+  slope = derivative.of(before, variable)
+  both_forms = Expression.sum([rewritten(slope, variable), slope])
+  corners.gaps(after, both_forms, variable).any(base => {
     not corners.crosses_at_every_zero(without_bars(base), variable)
   })
 }
@@ -42,11 +44,8 @@ fn opens_gap(before: Expression, after: Expression, variable: Str) -> Bool {
 // that of ln(u), and teaching it more would change the steps that the search takes.
 // allow(may-not-terminate): it walks the tree.
 fn without_bars(formula: Expression) -> Expression {
-  match formula {
-    :product(factors) => :product(factors.map(factor => without_bars(factor)))
-    :call(:ln | :ln_abs, argument) => without_bars(argument).ln()
-    else => formula
-  }
+  if formula is :call(:ln_abs, argument) { return without_bars(argument).ln() }
+  algebra.rebuilt(formula, part => without_bars(part))
 }
 
 pub fn is_untidy(formula: Expression, variable: Str) -> Bool {
@@ -70,7 +69,7 @@ fn is_log_of_multiple(term: Expression, variable: Str) -> Bool {
   }
 }
 
-fn without_constant_factors(formula: Expression, variable: Str) -> Expression {
+fn without_constant_factors(take formula: Expression, variable: Str) -> Expression {
   sum(algebra.terms_of(formula).map(term => without_constant_factor(term, variable)))
 }
 
