@@ -262,11 +262,14 @@ test "a logarithm under a root is tidied if the derivative gets no new gap" {
     exercise_in_root_of("ln((x^2 + 1)^3)"),
     "sin(x)/(cos(x)*sqrt(ln(1/cos(x))))",
     "x/(1 + sqrt(x^2 + a^2)) + ln(x^3)",
+    "x/(1 + sqrt(x^2 + a^2)) + sqrt(ln(x^2))/x",
   )
   expect not integrated(text).contains("integral") and count_tidying_steps(derivation_of(text)) == 1
 }
 
 // A root inside a mark keeps its logarithm, and that's no reason to keep the others.
+expect count_tidying_steps(derivation_of("1/(x*sqrt(ln(x^2))) + exp(x^2)/sqrt(ln(x^4))")) == 1
+
 expect integrated("ln(x^3) + exp(x^2)/sqrt(ln(x^2))")
   == "3*x*ln(x) - 3*x + integral(exp(x^2)/ln(x^2)^(1/2), x)"
 

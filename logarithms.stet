@@ -30,14 +30,27 @@ fn rewritten(take formula: Expression, variable: Str) -> Expression {
 // A derivative may have u/sqrt(u) in it, which is simplified to sqrt(u) while u is ln(1/cos(x)).
 // It isn't once u is -ln(cos(x)), and so has no value at 0.
 fn opens_gap(before: Expression, after: Expression, variable: Str) -> Bool {
-  if not corners.may_have_corner(before, variable) { return false }
+  if not has_untidy_corner(before, variable) { return false }
 
-  // A gap that was there already is written in the new way, unless it comes from a mark.
-  slope = derivative.of(before, variable)
-  both_forms = Expression.sum([rewritten(slope, variable), slope])
-  corners.gaps(after, both_forms, variable).any(base => {
+  // A gap that was there already does no harm.
+  slope = rewritten(derivative.of(solved_part(before, variable), variable), variable)
+  corners.gaps(solved_part(after, variable), slope, variable).any(base => {
     not corners.crosses_at_every_zero(without_bars(base), variable)
   })
+}
+
+// Whether a term that would change has a root that may touch 0.
+pub fn has_untidy_corner(formula: Expression, variable: Str) -> Bool {
+  algebra.terms_of(formula).any(term => {
+    is_untidy(term, variable) and corners.may_have_corner(term, variable)
+  })
+}
+
+// A mark doesn't change, and may be far larger than anything that the budget could pay for.
+fn solved_part(formula: Expression, variable: Str) -> Expression {
+  sum(
+    algebra.terms_of(formula).filter(term => not term.marks().any(mark => mark.mentions(variable)))
+  )
 }
 
 // On each side of the zeros of u, ln|u| turns just where u does. The test for a crossing only knows

@@ -80,8 +80,24 @@ fn check_quotients() {
   }
 }
 
+// Tidying logarithms takes no steps, so it has to be quick however large the answer is.
+fn check_logarithms() {
+  roots = "1/sqrt(x^2 + a + ".repeat(200) + "x" + ")".repeat(200)
+  for (name, text) in [
+    ("300 rounds of parts", "ln(x^3)^300"),
+    ("a long polynomial", "ln(x^3) + (x^2 + 1)^3000"),
+    ("400 roots", "ln(x^3) + {List.filled_by(400, n => "x/sqrt(x^2 + a + {n})").join(" + ")}"),
+    ("a mark with 200 roots", "sqrt(ln(x^2))/x + {roots}"),
+  ] {
+    limits = tasks.Limits { cpu: :total(5s) }
+    rule = tasks.isolated(limits, f: () => integrate(parse(text), "x").derivation.rule)
+    check(rule == :tidy_logarithms, "logarithms are promptly tidied with {name}")
+  }
+}
+
 fn main() {
   check_quotients()
+  check_logarithms()
   x = symbol("x")
   check_polynomial(
     "20,000 terms",
