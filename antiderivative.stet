@@ -61,6 +61,11 @@ pub fn integrate(formula: Expression, variable: Str, max_steps: Size = default_m
   claim if succeeds { result.derivation.derives(simplify(formula), variable) }
   claim if succeeds { result.formula == result.derivation.result }
   claim if succeeds { added_constant.is_absent(result.formula, variable) }
+  claim if succeeds {
+    logarithms.are_tidy(result.formula, variable)
+      or logarithms.has_untidy_corner(result.formula, variable)
+  }
+
   claim if succeeds and result.derivation.uses_only_algebra() {
     every at: meaning.Point {
       if at.variable == variable
@@ -91,6 +96,14 @@ pub fn integrate(formula: Expression, variable: Str, max_steps: Size = default_m
 // they mustn't change its course, and parts may need the constant in what it has integrated.
 // allow(may-not-terminate): it only goes on when a sum has been multiplied out.
 fn finished(take found: Derivation) -> Derivation {
+  proved require found.is_well_formed()
+  claim result.derives(found.integrand, found.variable)
+  claim added_constant.is_absent(result.result, found.variable)
+  claim logarithms.are_tidy(result.result, found.variable)
+    or logarithms.has_untidy_corner(result.result, found.variable)
+  claim every stated: Condition { result.states(stated) == found.states(stated) }
+  claim if result.uses_only_algebra() { result == found }
+
   variable = copy found.variable
   var root = found
   if logarithms.tidied(root.result, variable) is some(result) {

@@ -4,12 +4,58 @@
 import ./algebra { call, product, sum }
 import ./corners
 import ./derivative
+import ./exact/meaning { depends_on }
 import ./expression { Expression, Function }
 import ./signs
+
+// Whether neither rule has anything to change.
+pub spec fn are_tidy(formula: Expression, variable: Str) -> Bool {
+  exponents_are_out(formula, variable) and match formula {
+    :sum(terms) => every term in terms { not hides_constant(term, variable) }
+    else => not hides_constant(formula, variable)
+  }
+}
+
+// Whether no logarithm with the variable in it is that of a power, except inside a mark.
+spec fn exponents_are_out(formula: Expression, variable: Str) -> Bool {
+  match formula {
+    :number(_) | :symbol(_) | :integral(_, _) => true
+    :sum(parts) | :product(parts) => every part in parts { exponents_are_out(part, variable) }
+    :power(base, exponent) => {
+      exponents_are_out(base, variable) and exponents_are_out(exponent, variable)
+    }
+    :call(function, argument) if function is :ln | :ln_abs and argument is :power(_, _) => {
+      not depends_on(argument, variable)
+    }
+    :call(_, argument) => exponents_are_out(argument, variable)
+  }
+}
+
+// Whether the term is c*ln(k*u), where only u has the variable in it. The c may be missing.
+spec fn hides_constant(term: Expression, variable: Str) -> Bool {
+  match term {
+    :product(factors) => {
+      factors.count(factor => depends_on(factor, variable)) == 1
+        and any factor in factors { has_constant_inside(factor, variable) }
+    }
+    else => has_constant_inside(term, variable)
+  }
+}
+
+spec fn has_constant_inside(formula: Expression, variable: Str) -> Bool {
+  formula is :call(:ln | :ln_abs, :product(factors))
+    and depends_on(formula, variable)
+    and any factor in factors { not depends_on(factor, variable) }
+}
 
 // Takes a simplified antiderivative. Returns none if it has nothing to change, or has to stay as it
 // is for its derivative's sake.
 pub fn tidied(formula: Expression, variable: Str) -> Expression? {
+  claim if result is some(tidy) { are_tidy(tidy, variable) and not are_tidy(formula, variable) }
+  claim if result is none {
+    are_tidy(formula, variable) or has_untidy_corner(formula, variable)
+  }
+
   if not is_untidy(formula, variable) { return none }
 
   tidy = rewritten(formula, variable)
@@ -18,6 +64,8 @@ pub fn tidied(formula: Expression, variable: Str) -> Expression? {
 
 // allow(may-not-terminate): each pass takes something out of a logarithm, and puts nothing in.
 fn rewritten(take formula: Expression, variable: Str) -> Expression {
+  claim are_tidy(result, variable)
+
   // Each rule may make work for the other, as in ln(a*(b*x)^n).
   var current = formula
   while is_untidy(current, variable) {
@@ -30,6 +78,8 @@ fn rewritten(take formula: Expression, variable: Str) -> Expression {
 // A derivative may have u/sqrt(u) in it, which is simplified to sqrt(u) while u is ln(1/cos(x)).
 // It isn't once u is -ln(cos(x)), and so has no value at 0.
 fn opens_gap(before: Expression, after: Expression, variable: Str) -> Bool {
+  claim if result { has_untidy_corner(before, variable) }
+
   if not has_untidy_corner(before, variable) { return false }
 
   // A gap that was there already does no harm.
@@ -62,6 +112,8 @@ fn without_bars(formula: Expression) -> Expression {
 }
 
 pub fn is_untidy(formula: Expression, variable: Str) -> Bool {
+  claim result == not are_tidy(formula, variable)
+
   has_log_of_power(formula, variable) or match formula {
     :sum(terms) => terms.any(term => is_log_of_multiple(term, variable))
     else => is_log_of_multiple(formula, variable)
@@ -70,6 +122,8 @@ pub fn is_untidy(formula: Expression, variable: Str) -> Bool {
 
 // Whether the term is a constant times a logarithm that has a constant factor inside.
 fn is_log_of_multiple(term: Expression, variable: Str) -> Bool {
+  claim result == hides_constant(term, variable)
+
   match term {
     :product(factors) => {
       factors.any(factor => factor is :call(_, _) and is_log_of_multiple(factor, variable))
@@ -99,6 +153,8 @@ fn without_constant_factor(term: Expression, variable: Str) -> Expression {
 
 // allow(may-not-terminate): it walks the tree.
 fn has_log_of_power(formula: Expression, variable: Str) -> Bool {
+  claim result == not exponents_are_out(formula, variable)
+
   match formula {
     :number(_) | :symbol(_) | :integral(_, _) => false
     :sum(parts) | :product(parts) => parts.any(part => has_log_of_power(part, variable))
