@@ -53,6 +53,22 @@ An answer isn't given if `differentiate` of it might have a gap where your formu
 
 A product or a quotient is spotted beside its derivative, as in `(2*x + 1)/(x*(x + 1))`. But substitution goes by the simplified formula's shape. Where simplifying merges the inner function's factors with its derivative's, as in `sin(x)^2/cos(x)^4`, the formula may stay marked. So may one whose derivative only matches once a polynomial is factored.
 
+## Logarithms
+Two rules write an answer's logarithms as a book does:
+- **The exponent comes out.** The logarithm of a power becomes the exponent times the logarithm of the base, wherever it stands. That includes roots, reciprocals, exponentials and exponents with parameters. So `ln(x^3)` becomes `3*ln(x)`, and `ln(2^x)` becomes `x*ln(2)`. The base gets bars if it may be negative: `ln(x^2)` becomes `2*ln|x|`, and `ln(x^n)` becomes `n*ln|x|`.
+- **A constant factor goes.** If a term is a constant times a logarithm, a constant factor inside that logarithm only adds a constant, so it's dropped. What's left may be a power, whose exponent comes out too. So the term `ln|b*exp(k*x)|/(a*k)` becomes `x/a`. Anywhere else the factor stays, as in `x*ln(2*x)`.
+
+They take nothing from the budget, and add no conditions. The derivation has a step for them if they changed something:
+
+```text
+integral((x^3 + 1)/x, x) = x^3/3 + ln|x|  [tidy the logarithms]
+  integral((x^3 + 1)/x, x) = x^3/3 + ln|x^3|/3  [substitute u = x^3]
+```
+
+A logarithm without the variable in it is left as it is, and so is anything inside a marked integral. Sums aren't factored, products aren't split, and logarithms aren't combined. `simplify` and `differentiate` use neither rule.
+
+An answer keeps its logarithms as they are if `differentiate` of the tidy one might have a new gap. That happens to a few with a logarithm under a root, such as `sqrt(ln(1/cos(x)))`.
+
 ## Quotients of polynomials
 A quotient that the other rules leave gets a step named "partial fractions", and the step below it shows the fractions:
 
@@ -81,9 +97,10 @@ Proved:
 - `differentiate` gives a rational formula's slope, if the simplified formula has the variable in no exponent and doesn't rely on 0^0.
 - The conditions that are worked out for dividing by a rational formula keep it from being 0. That a rule passes them on is only proved for the power rule, and nothing proves that they can be met.
 - An answer is 0, or each of its terms has the variable in it.
+- Neither rule for logarithms has anything left to change in an answer, unless a term that they'd change has a root whose shape doesn't rule out a corner. A step for them always changes the result, and the answer has the conditions that it had before. That the new logarithms are right is only tested.
 - The derivation starts from the simplified input, its result is the answer, and the answer's conditions are exactly those of its steps.
 - Each step has as many steps below it as its rule calls for, in the right variable. A sum has one for each term, and an unsolved step's result is the mark of its own integrand. A table entry for 1/u, `ln`, `sin` or `cos` names the function and the power that the integrand has.
-- The count of steps that an answer reports is never above the budget, and is at least the number of integrands that rules were tried on. Each substitution that the search tries, each product of two terms in multiplying out, each use of a product-to-sum identity and each look for a gap takes a step from the budget that it's given. Only the code for polynomials makes a budget of its own. The steps that partial fractions take are only tested.
+- The count of steps that an answer reports is never above the budget, and is at least the number of integrands that rules were tried on. Each substitution that the search tries, each product of two terms in multiplying out, each use of a product-to-sum identity and each look for a gap during the search takes a step from the budget that it's given. Only the code for polynomials makes a budget of its own. The steps that partial fractions take are only tested.
 - Adding, multiplying, negating, inverting, comparing and taking whole powers of fractions is exact, at any size.
 
 Checked on every call:
@@ -99,6 +116,7 @@ Only tested:
 - Polynomials are finished, with no conditions and no steps, and those that take a substitution are exact. They're checked against plain lists of coefficients. One high power beside lower ones doesn't make the answer longer, even inside a sum.
 - Partial fractions add up to their quotient, which is checked in exact arithmetic at points that include coinciding roots. Random quotients within the degrees above are solved, and exactly the lines and quadratics that were multiplied together are found again.
 - Splitting takes steps, and more for a higher degree. An answer is still right, with its conditions, wherever they run out.
+- Tidying logarithms keeps an answer's slope, for negative x and negative parameters too, and takes no steps. A logarithm under a root is tidied in a few examples where that makes no gap, and kept in a few where it would.
 - That no answer has a jump is tested on a few examples, by the area under them.
 - Writing a linear inner function as `k*(a - x)` or as `k*a - k*x` doesn't decide whether a formula is solved. If the steps run out, one form may get further than the other.
 - A product or a quotient of two textbook functions is solved beside its derivative.
