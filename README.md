@@ -97,7 +97,7 @@ Proved:
 - `differentiate` gives a rational formula's slope, if the simplified formula has the variable in no exponent and doesn't rely on 0^0.
 - The conditions that are worked out for dividing by a rational formula keep it from being 0. That a rule passes them on is only proved for the power rule, and nothing proves that they can be met.
 - An answer is 0, or each of its terms has the variable in it.
-- Neither rule for logarithms has anything left to change in an answer, unless a term that they'd change has a root whose shape doesn't rule out a corner. A step for them always changes the result, and the answer has the conditions that it had before. That the new logarithms are right is only tested.
+- Neither rule for logarithms has anything left to change in an answer, unless a term that they'd change has a root whose shape doesn't rule out a corner. A step for them always changes the result, and the answer has the conditions that it had before. Spotting such a root is only tested, and so is whether the new logarithms are right.
 - The derivation starts from the simplified input, its result is the answer, and the answer's conditions are exactly those of its steps.
 - Each step has as many steps below it as its rule calls for, in the right variable. A sum has one for each term, and an unsolved step's result is the mark of its own integrand. A table entry for 1/u, `ln`, `sin` or `cos` names the function and the power that the integrand has.
 - The count of steps that an answer reports is never above the budget, and is at least the number of integrands that rules were tried on. Each substitution that the search tries, each product of two terms in multiplying out, each use of a product-to-sum identity and each look for a gap during the search takes a step from the budget that it's given. Only the code for polynomials makes a budget of its own. The steps that partial fractions take are only tested.
