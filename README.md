@@ -67,6 +67,8 @@ integral((x^3 + 1)/x, x) = x^3/3 + ln|x|  [tidy the logarithms]
 
 A logarithm without the variable in it is left as it is, and so is anything inside a marked integral. Sums aren't factored, products aren't split, and logarithms aren't combined. `simplify` and `differentiate` use neither rule.
 
+The rules see a logarithm as simplifying left it, and that may have made a power into a product. So `x*ln(1/(2*x))` keeps its reciprocal, and `x*ln((2*x)^3)` becomes `x*ln(8*x^3)`.
+
 An answer keeps its logarithms as they are if `differentiate` of the tidy one might have a new gap. That happens to a few with a logarithm under a root, such as `sqrt(ln(1/cos(x)))`.
 
 ## Quotients of polynomials
@@ -89,18 +91,20 @@ These may stay marked:
 - What needs the tangent as a new variable, such as `1/(2 + cos(x))`, and roots of quadratics, such as `1/sqrt(1 - x^2)`.
 
 ## What's proved, and what's tested
-The proofs about values use exact rational numbers, which exact/meaning.stet defines. So they cover *rational formulas*, made of numbers, symbols, sums, products and whole powers, at every point whose coordinates are fractions and where the formula doesn't divide by 0. They say nothing of a formula with a root, `exp`, `ln`, `sin`, `cos`, `atan` or a mark in it. Each proof is about the calls that return.
+The proofs about values use exact rational numbers, which exact/meaning.stet defines. So they cover *rational formulas*, made of numbers, symbols, sums, products and whole powers, at every point whose coordinates are fractions and where the formula doesn't divide by 0. They say nothing of the value of a formula with a root, `exp`, `ln`, `sin`, `cos`, `atan` or a mark in it. Each proof is about the calls that return. Nothing proves that a formula gets solved, or that any parameters meet an answer's conditions.
 
 Proved:
 - If an answer's derivation only has constants, sums, constant factors, multiplying out and the power rule, then its slope is exactly your rational formula wherever its conditions hold, and it has a value there. That covers a polynomial, unless its derivation has a substitution, as that of `x*(x^2 + 1)^5` does.
 - `simplify` keeps a rational formula's value and slope.
 - `differentiate` gives a rational formula's slope, if the simplified formula has the variable in no exponent and doesn't rely on 0^0.
-- The conditions that are worked out for dividing by a rational formula keep it from being 0. That a rule passes them on is only proved for the power rule, and nothing proves that they can be met.
+- The conditions that are worked out for dividing by a rational formula keep it from being 0. That a rule passes them on is only proved for the power rule.
 - An answer is 0, or each of its terms has the variable in it.
-- Neither rule for logarithms has anything left to change in an answer, unless a term that they'd change has a root whose shape doesn't rule out a corner. A step for them always changes the result, and the answer has the conditions that it had before. Spotting such a root is only tested, and so is whether the new logarithms are right.
+- Neither rule for logarithms has anything left to change in an answer. But if even one term that they'd change has a root that may have a corner, this says nothing of the whole answer. Spotting such a root is only tested.
+- The step for logarithms always changes the result, and never the conditions. That the new logarithms are right is only tested.
 - The derivation starts from the simplified input, its result is the answer, and the answer's conditions are exactly those of its steps.
 - Each step has as many steps below it as its rule calls for, in the right variable. A sum has one for each term, and an unsolved step's result is the mark of its own integrand. A table entry for 1/u, `ln`, `sin` or `cos` names the function and the power that the integrand has.
-- The count of steps that an answer reports is never above the budget, and is at least the number of integrands that rules were tried on. Each substitution that the search tries, each product of two terms in multiplying out, each use of a product-to-sum identity and each look for a gap during the search takes a step from the budget that it's given. Only the code for polynomials makes a budget of its own. The steps that partial fractions take are only tested.
+- An answer never reports more steps than the budget, or fewer than the number of integrands that the search took on.
+- The search pays a step for each substitution that it tries, each product of two terms in multiplying out, each use of a product-to-sum identity and each look for a gap. Only the code for polynomials has a budget apart from yours. The steps that partial fractions take are only tested.
 - Adding, multiplying, negating, inverting, comparing and taking whole powers of fractions is exact, at any size.
 
 Checked on every call:
