@@ -1,8 +1,7 @@
 # Notes
 
 ## Open questions
-- **Should an exponent come out even if `differentiate` then has a gap?** Rules 1 and 14 clash there, and rule 1 was put first. The answer to `sqrt(u)*exp(sqrt(u))*sin(x)/cos(x)`, where u is `ln(1/cos(x))`, keeps that logarithm. With `-ln(cos(x))` in its place, its derivative would be 0/0 at x = 0. The test goes by shape, so it also keeps a few that would do no harm, such as `ln(x^x)` in the same place.
-- **Is a logarithm inside a multiple of a sum a "term"?** It's taken not to be, so `(x + ln(2*x))/a` keeps its 2, though that only adds a constant. If the sum has an added constant, it's multiplied out to drop that, and then the 2 goes too.
+There are none.
 
 ## What must always hold
 1. If I differentiate an answer, I get my formula back, on any open interval where my formula has a value and the stated conditions hold. The answer has no gap or jump there. That includes negative x and negative parameters. It leaves out an interval's ends, and points that rely on 0^0, as `ln(x^(x^2))` does at 0.
@@ -41,6 +40,8 @@
 - In splitting, a constant that isn't a fraction counts as a parameter. That includes `sqrt(2)`, and a number that's left as a power, such as `2^70000`.
 - An added constant is dropped by one last step of the derivation. That includes one in a multiple of a sum, so `(a*x + 1)/a^2` becomes `x/a`. If that makes a term of a logarithm with a constant factor inside, the step for logarithms follows it.
 - When an exponent comes out of `ln`, the base gets bars unless it has to be positive. So `ln(x^3)`, `ln(sqrt(x))` and `ln(a^x)` need none, and `ln(x^2)` and `ln(x^n)` become multiples of `ln|x|`. An exponent such as `sqrt(2)` counts as a parameter.
+- An answer keeps its logarithms if its derivative might otherwise have a gap. The answer to `sqrt(u)*exp(sqrt(u))*sin(x)/cos(x)`, where u is `ln(1/cos(x))`, keeps that logarithm, since with `-ln(cos(x))` its derivative would be 0/0 at x = 0. The test goes by shape, so it also keeps a few that would do no harm, such as `ln(x^x)` in the same place.
+- A logarithm inside a multiple of a sum isn't a term, so `(x + ln(2*x))/a` keeps its 2, though that only adds a constant. If the sum has an added constant, it's multiplied out to drop that, and then the 2 goes too.
 - Dropping a factor that may be negative brings bars too, so the terms `ln(a*x)` and `ln(-x)` become `ln|x|`, whatever the conditions say of `a`.
 - Logarithms are rewritten as simplifying left them. It makes `(2*x)^3` a product, so `x*ln(8*x^3)` keeps its exponent.
 - The terms of a sum share the budget, and the smallest go first. The derivation lists them in that order.
