@@ -961,6 +961,31 @@ test "a condition can be tested at a point" {
   expect conditions[0].holds_at(Point()) is none
 }
 
+// Tests one of the answer's conditions, which is picked by how it's printed.
+fn holds_for_k(text: Str, condition: Str, k: F64) -> Bool? {
+  stated = integrate(parse(text), "x").conditions.first_where(each => "{each}" == condition)
+  (stated else panic("it's stated")).holds_at(Point.of_pairs([("k", k)]))
+}
+
+test "a condition doesn't hold at the value that it rules out" {
+  (text, condition, k) = each(
+    ("sin(k*x/5)*sin(3*x/5)", "k/5 - 3/5 != 0", 3.0),
+    ("sin(k*x/5)*sin(3*x/5)", "k/5 + 3/5 != 0", -3.0),
+    ("exp(k*x/100 - 0.35*x)", "k/100 - 7/20 != 0", 35.0),
+    ("x^(k/10 - 1.3)", "k/10 - 3/10 != 0", 3.0),
+    ("exp(3*k*x - 0.3*x)", "3*k - 3/10 != 0", 0.1),
+    ("exp(x*ln(k) - 3*x*ln(5))", "3*ln(5) - ln(k) != 0", 125.0),
+    ("(k/10 - 0.3)^x", "k/10 - 3/10 > 0", 3.0),
+    ("exp(k*x - 0.35*x)", "k - 7/20 != 0", 0.35),
+  )
+  expect holds_for_k(text, condition, k) == false
+}
+
+test "a condition holds where its value is small, but clearly not 0" {
+  expect holds_for_k("exp(k*x)", "k != 0", each(1e-30, 5e-324, F64.max_value())) == true
+  expect holds_for_k("exp(k*x - 0.35*x)", "k - 7/20 != 0", each(0.350000001, 0.35 - 1e-15)) == true
+}
+
 test "every answer and every step differentiates back" (seed: u64) {
   var rng = random.new(seed)
   for _ in 0..10 {
