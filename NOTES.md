@@ -21,6 +21,7 @@ There are none.
 13. What the other rules solve within the default budget is still solved now that there are partial fractions, and for the same parameter values. This comes before rule 10, so a quotient waits until every term has had its earlier tries, and stays marked if those use up the steps. There are two exceptions, and either could cost a formula that needs nearly the whole budget: a small quotient with plain numbers doesn't wait, and half of the steps are kept for splitting.
 14. In my answer, the logarithm of a power is written as the exponent times the logarithm of the base, wherever it stands. A term that's a constant times a logarithm has no constant factor inside that logarithm. Neither rule touches a logarithm without the variable in it, or anything inside a marked integral. Rule 1 comes first, so an answer keeps all of its logarithms as they are if this might put a gap in its derivative. That takes a root that may touch 0, as `sqrt(ln(1/cos(x)))` does.
 15. Rule 14 takes no steps, and changes neither what's solved nor the conditions. It has a step of its own in the derivation, only if it changed something. An answer that it doesn't apply to is exactly what the other rules gave.
+16. A condition isn't said to hold at values that make its formula exactly 0. If rounding leaves that unclear, it doesn't hold.
 
 ## Other rules
 - The budget counts steps, and doesn't limit time or memory. A step costs more for a formula with many nodes, but not for one with long numbers.

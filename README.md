@@ -43,6 +43,8 @@ To try your own formulas, build the demo with `stet build demo/main.stet -o tmp/
 ## What an answer means
 Numbers are real. On any open interval where your formula has a value, and for parameters that meet the conditions, the answer has a value too, and its derivative is your formula. So 1/x gives `ln|x|`, which holds on both sides of 0. For this promise, a power with the variable in its exponent needs a positive base, and a point that relies on 0^0 doesn't count.
 
+`holds_at` tests a condition in floats, and keeps track of what rounding could have changed, including in the values that you give it. If that leaves it unclear whether the formula is 0, the condition doesn't hold, whichever kind it is. So `k/5 - 3/5 != 0` fails at k = 3, and `3*k - 3/10 != 0` at k = 0.1. A small value that's clearly not 0 passes, as `k != 0` does at 1e-30. The limit is a float's precision. A true condition may fail if its terms cancel to about 15 digits, or its value is too small for a float. And each of your values is taken to be right to its last place, so one that your own arithmetic has moved further than that may pass.
+
 Polynomials are always integrated completely, with no conditions, even with a budget of 0. Their time and memory grow with the answer: `(x^2 + 1)^10000` takes under a second and 150 MB. `integrate` only fails, with `TooLarge`, in two cases, which NOTES.md explains:
 - It finds no way around multiplying out a sum to a power above 1,000,000, which would fill more than 80 GB. A substitution can avoid that for the powers of one sum in each term, as it does in `x*(x + 1)^2000000` and `x*((x + 1)^2000000 + 1)`.
 - It can't finish what may be a polynomial, because an exponent such as `2^70000/2` is too long to work out. Such an exponent can also bring a condition, or need the budget.
@@ -120,6 +122,7 @@ Only tested:
 - Polynomials are finished, with no conditions and no steps, and those that take a substitution are exact. They're checked against plain lists of coefficients. One high power beside lower ones doesn't make the answer longer, even inside a sum.
 - Partial fractions add up to their quotient, which is checked in exact arithmetic at points that include coinciding roots. Random quotients within the degrees above are solved, and exactly the lines and quadratics that were multiplied together are found again.
 - Splitting takes steps, and more for a higher degree. An answer is still right, with its conditions, wherever they run out.
+- `holds_at` passes no condition at decimal values that make its formula exactly 0, and goes by the formula's sign where that's clear.
 - Tidying logarithms keeps an answer's slope, for negative x and negative parameters too, and takes no steps. A logarithm under a root is tidied in a few examples where that makes no gap, and kept in a few where it would.
 - That no answer has a jump is tested on a few examples, by the area under them.
 - Writing a linear inner function as `k*(a - x)` or as `k*a - k*x` doesn't decide whether a formula is solved. If the steps run out, one form may get further than the other.

@@ -2,6 +2,7 @@
 
 import random
 import ./algebra { minus_one, negative, sum }
+import ./bounds
 import ./exact/dual
 import ./exact/meaning { Point, has_value, have_values, product_of, value }
 import ./expression { Expression, whole }
@@ -25,12 +26,16 @@ pub Condition is Shown {
   }
 }
 
-// Tests the condition in floating point. Returns none if its formula has no value there.
+// Tests the condition in floating point. It doesn't hold if rounding leaves it unclear whether its
+// formula is 0. Returns none if the formula has no value there.
 pub fn Condition.holds_at(self, values: Map<Text, F64>) -> Bool? {
-  match self {
-    :nonzero(formula) => (try formula.value_at(values)) != 0.0
-    :positive(formula) => (try formula.value_at(values)) > 0.0
+  formula = match self {
+    :nonzero(tested) | :positive(tested) => tested
   }
+
+  _ = try formula.value_at(values)
+  value = bounds.of(formula, values) else return false
+  value.low > 0.0 or (value.high < 0.0 and self is :nonzero(_))
 }
 
 pub spec fn all_hold(conditions: [Condition], at: Point) -> Bool {
@@ -185,7 +190,7 @@ pub fn suits_positive_parameters(formula: Expression, assumed: [Expression]) -> 
       values[name] = F64(2).pow((2.0 * rng.float() - 1.0) * spread)
     }
 
-    if not assumed.all(each => Condition.positive(each).holds_at(values) == true) { continue }
+    if not assumed.all(each => each.value_at(values) is some(value) and value > 0.0) { continue }
     if cancels_at(terms, values) != false { continue }
     if formula.value_at(values) is some(value) and value < 0.0 { return false }
     was_positive = true

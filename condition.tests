@@ -50,6 +50,15 @@ test "no condition holds at values that make its formula exactly 0" (seed: u64) 
       known = rules.replaced(known, name, parse("{digits}*10^({exponent})"))
     }
 
+    // Simplifying may give a value to a formula that has none, and that needn't be 0.
+    divides_by_zero = known.has_part(part => {
+      part is :power(base, exponent)
+        and algebra.simplify(base.pow(exponent)) is :power(inner, _)
+        and inner == algebra.zero
+    })
+
+    if divides_by_zero or formula.value_at(values) is none { continue }
+
     difference = formula.minus(algebra.simplify(known))
     for zero in [algebra.simplify(difference), difference.pow(whole(2)), difference.sin()] {
       expect Condition.nonzero(zero).holds_at(values) != true
@@ -61,7 +70,7 @@ test "no condition holds at values that make its formula exactly 0" (seed: u64) 
 // The model's sign has a wide margin, so a test that refused everything wouldn't pass.
 test "a condition goes by its formula's sign wherever that's clear" (seed: u64) {
   var rng = random.new(seed)
-  formula = samples.formula(edit rng, 1 + rng.below(3))
+  formula = algebra.simplify(samples.formula(edit rng, 1 + rng.below(3)))
   for _ in 0..20 {
     var values = model.Point()
     for name in ["x", "a", "b"] {
@@ -88,4 +97,8 @@ expect holds_at_a("sqrt(a - 1) + 1", 1.0) == true
 expect holds_at_a("(a - 1)^2 - 1", 1.0) == true
 expect holds_at_a("(-2)^a + 1", 3.0) == true
 expect holds_at_a("0^a + 1", 0.0) == true
+expect holds_at_a("(a*sin(a))^(1/1000) - 1/4", 0.0) == true
 expect holds_at_a("ln(a)", -1.0) is none
+
+// Short whole numbers aren't rounded.
+expect Condition.positive(parse("1^(10^40)")).holds_at(Map()) == true

@@ -155,7 +155,7 @@ pub fn Expression.value_at(self, values: Map<Text, F64>) -> F64? {
   if value.is_finite() { value } else { none }
 }
 
-fn Function.apply(self, argument: F64) -> F64 {
+internal fn Function.apply(self, argument: F64) -> F64 {
   match self {
     :exp => argument.exp()
     :ln => argument.ln()
