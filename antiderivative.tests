@@ -11,7 +11,7 @@ fn integrated(text: Str) -> Text {
   answer = integrate(formula, "x")
   var points = samples.points(edit rng) + samples.points(edit rng) + samples.corner_points()
   for edit point in points {
-    for name in ["c", "g", "k", "n"] { point[name] = samples.parameter(edit rng) }
+    for name in ["c", "g", "k", "n", "y"] { point[name] = samples.parameter(edit rng) }
   }
 
   _ = check_answer(formula, answer, points)
@@ -468,6 +468,51 @@ test "two quadratics don't get forms whose conditions can't both be met" {
   expect not integrated(text).contains("integral")
   expect hold_at(text, [("a", 2.0), ("b", 1.0)]) or hold_at(text, [("a", 1.0), ("b", 2.0)])
 }
+
+test "a quadratic gets its other form if the usual one would leave the formula with no value" {
+  (text, root, expected, clause) = each(
+    (
+      "ln(1 - x^2 - y^2)",
+      "sqrt(1 - y^2)",
+      "x*ln(1 - x^2 - y^2) - 2*x + _*ln|_ + x| - _*ln|_ - x|",
+      ", if -y^2 + 1 > 0",
+    ),
+    (
+      "sqrt(b^2 - 4*a*c)/(a*x^2 + b*x + c)",
+      "sqrt(b^2 - 4*a*c)",
+      "ln|2*a*x + b - _| - ln|2*a*x + b + _|",
+      ", if -4*a*c + b^2 > 0 and a != 0",
+    ),
+    ("sqrt(-a)/(x^2 - a)", "sqrt(-a)", "atan(x/_)", ", if -a > 0"),
+  )
+  expect integrated(text).ends_with(clause)
+
+  point = Point.of_pairs([("a", -2.0), ("b", 0.3), ("c", 1.5), ("x", 0.4), ("y", 0.6)])
+  answer = integrate(parse(text), "x").formula
+  expect model.count_equal_values(parse(expected.replace("_", root)), answer, [point]) == 1
+}
+
+// The usual form leaves these with a value.
+test integrated {
+  "1/(1 - x^2 - y^2)" => "-atan(x/(y^2 - 1)^(1/2))/(y^2 - 1)^(1/2), if y^2 - 1 > 0"
+  "ln(x^2 + y^2 - 1)" => "x*ln(x^2 + y^2 - 1) - 2*x - 2*(-y^2 + 1)*atan(x/(y^2 - 1)^(1/2))/(y^2 - 1)^(1/2), if y^2 - 1 > 0"
+}
+
+// Whether the answer is complete, its conditions hold at the values, and it rises by this much.
+fn rises_by(text: Str, values: List<(Text, F64)>, from: F64, to: F64, expected: F64) -> Bool {
+  answer = integrate(parse(text), "x")
+  heights = [from, to].filter_map(x => answer.formula.value_at(Point.of_pairs(values + [("x", x)])))
+  answer.is_complete()
+    and hold_at(text, values)
+    and heights is [low, high]
+    and (high - low - expected).abs() < 1e-5
+}
+
+expect rises_by("sqrt(r^2 - x^2 - y^2)/x", [("r", 5.0), ("y", 3.0)], 1.0, 2.0, 2.57703)
+expect rises_by("1/(x*sqrt(1 - x^2 - y^2))", [("y", 0.6)], 0.25, 0.5, 0.979963)
+expect rises_by("ln(b*x - x^2 - c)", [("b", 5.0), ("c", 4.0)], 2.0, 3.0, 0.772589)
+expect rises_by("ln(-1 - a*x^2)", [("a", -1.0)], 2.0, 3.0, 1.63563)
+expect rises_by("(1 - a)^x + 1/(x^2 + a - 1)", [("a", -3.0)], 0.0, 1.0, 1.88939)
 
 test "a quotient with plain numbers is solved up to degree 12, with no conditions" (seed: u64) {
   var rng = random.new(seed)
