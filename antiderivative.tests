@@ -514,6 +514,62 @@ expect rises_by("ln(b*x - x^2 - c)", [("b", 5.0), ("c", 4.0)], 2.0, 3.0, 0.77258
 expect rises_by("ln(-1 - a*x^2)", [("a", -1.0)], 2.0, 3.0, 1.63563)
 expect rises_by("(1 - a)^x + 1/(x^2 + a - 1)", [("a", -3.0)], 0.0, 1.0, 1.88939)
 
+// Each is a quadratic, and the constant that its usual form needs to be positive.
+const usual_forms: List<(Text, Text)> = [
+  ("x^2 + a", "a"),
+  ("x^2 - a", "a"),
+  ("x^2 + a - 1000", "a - 1000"),
+  ("1 - x^2 - a^2", "a^2 - 1"),
+  ("x^2 + a - b", "a - b"),
+  ("a - b*x^2", "a*b"),
+  ("x^2 + ln(a)", "ln(a)"),
+  ("a*x^2 + b*x + c", "4*a*c - b^2"),
+]
+
+// Each only has a value if the _ isn't negative.
+const needing_a_sign: List<Text> = [
+  "sqrt(_)",
+  "ln(_)",
+  "1/sqrt(_)",
+  "(_)^(2/3)",
+  "(_)^x",
+  "ln((_)^3)",
+  "ln(2/(_))",
+  "sqrt(_)^2",
+  "sin(sqrt(_))",
+  "sqrt(_ - k^2)",
+  "ln(_ - x^4)",
+  "sqrt(_ - (x - k)^2)",
+  "ln(_ - exp(x))",
+  "sqrt(_ - x) + ln(x)",
+  "sqrt(_ - k)*sqrt(k)",
+]
+
+test "the usual form is kept just when it leaves the formula a value, however few" (seed: u64) {
+  var rng = random.new(seed)
+  (quadratic, constant) = usual_forms[rng.below(usual_forms.size)]
+  room = ["0", "0", "-1/2", "1/10^30", "10^6"][rng.below(5)]
+  other = needing_a_sign[rng.below(needing_a_sign.size)].replace(
+    "_",
+    "{room} - {1 + rng.below(3)}*({constant})",
+  )
+  top = ["1", "x^2", "x + 2"][rng.below(3)]
+  formula = parse("({top})/({quadratic})^{1 + rng.below(2)} + {other}")
+
+  answer = integrate(formula, "x")
+  usual = simplify(parse(constant))
+  has_room = room.contains("10")
+  expect answer.conditions.has(:positive(usual)) == has_room
+  expect has_room or answer.conditions.has(:positive(algebra.negative(usual)))
+
+  var points = samples.points(edit rng)
+  for edit point in points {
+    for name in ["c", "k"] { point[name] = samples.parameter(edit rng) }
+  }
+
+  _ = check_answer(formula, answer, points)
+}
+
 test "a quotient with plain numbers is solved up to degree 12, with no conditions" (seed: u64) {
   var rng = random.new(seed)
   formula = samples.quotient(edit rng, has_parameters: false)
