@@ -20,8 +20,11 @@ pub fn Multinomial.number(take number: Fraction) -> Multinomial {
   Multinomial { terms: if number.is_zero() { [] } else { [Term { number, powers: [] }] } }
 }
 
-pub fn Multinomial.atom(take atom: Expression) -> Multinomial {
-  Multinomial { terms: [Term { number: Fraction.whole(1), powers: [Power { atom, exponent: 1 }] }] }
+pub fn Multinomial.atom(take atom: Expression) -> Multinomial { Multinomial.power(atom, 1) }
+
+pub fn Multinomial.power(take atom: Expression, exponent: Size) -> Multinomial {
+  powers: List<Power> = if exponent == 0 { [] } else { [Power { atom, exponent }] }
+  Multinomial { terms: [Term { number: Fraction.whole(1), powers }] }
 }
 
 pub fn Multinomial.is_zero(self) -> Bool { @terms.is_empty() }
@@ -29,6 +32,22 @@ pub fn Multinomial.is_zero(self) -> Bool { @terms.is_empty() }
 // Whether it has an atom that's more than a symbol.
 pub fn Multinomial.has_function(self) -> Bool {
   @terms.any(term => term.powers.any(power => power.atom is not :symbol(_)))
+}
+
+// Returns each term's atoms, with repeats.
+pub fn Multinomial.atoms(self) -> List<Expression> {
+  @terms.flat_map(term => term.powers.map(power => power.atom))
+}
+
+pub fn Multinomial.degree_in(self, atom: Expression) -> Int {
+  @terms.map(term => term.exponent_of(atom)).max() else 0
+}
+
+// Returns what this power of the atom is multiplied by.
+pub fn Multinomial.coefficient(self, atom: Expression, exponent: Int) -> Multinomial {
+  var terms = @terms.filter(term => term.exponent_of(atom) == exponent)
+  for edit term in terms { term.powers.retain(power => power.atom != atom) }
+  Multinomial { terms }
 }
 
 // Returns the number in each term, with the highest term's last.
@@ -54,6 +73,8 @@ pub fn Multinomial.scaled(self, number: Fraction) -> Multinomial {
 
   Multinomial { terms: @terms.map(term => Term { ..term, number: term.number.times(number) }) }
 }
+
+pub fn Multinomial.negated(self) -> Multinomial { @scaled(Fraction.whole(-1)) }
 
 pub fn Multinomial.plus(self, other: Multinomial, edit effort: Effort) -> Multinomial {
   effort.spend(@terms.size + other.terms.size)
