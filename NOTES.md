@@ -22,6 +22,7 @@ There are none.
 14. In my answer, the logarithm of a power is written as the exponent times the logarithm of the base, wherever it stands. A term that's a constant times a logarithm has no constant factor inside that logarithm. Neither rule touches a logarithm without the variable in it, or anything inside a marked integral. Rule 1 comes first, so an answer keeps all of its logarithms as they are if this might put a gap in its derivative. That takes a root that may touch 0, as `sqrt(ln(1/cos(x)))` does.
 15. Rule 14 takes no steps, and changes neither what's solved nor the conditions. It has a step of its own in the derivation, only if it changed something. An answer that it doesn't apply to is exactly what the other rules gave.
 16. A condition isn't said to hold at values that make its formula exactly 0. If rounding leaves that unclear, it doesn't hold.
+17. A quadratic keeps its usual form wherever that leaves my formula a value. It gets the other form if the usual one is shown to leave none, and the other isn't.
 
 ## Other rules
 - The budget counts steps, and doesn't limit time or memory. A step costs more for a formula with many nodes, but not for one with long numbers.
@@ -37,7 +38,9 @@ There are none.
 - The other rules are tried on a quotient first, so `(2*x + 1)/(x*(x + 1))` is still a substitution. They get half of the steps that are left, and it's split if they run out. They get all of them if starting to split would take over a quarter, or the top's degree is above 12 times one more than the number of factors that are written below.
 - A term that's a quotient with plain numbers and degrees up to 12 is split in its own turn. Any other term that leads to a quotient gets a later try, once every term has had its first and second.
 - A single fraction over a quadratic with no real roots, such as `1/(x^2 + 1)`, has nothing to split, and so no step for it. One with irrational roots has a second step of partial fractions, over those roots.
-- Whether positive parameters give a quadratic real roots is a guess, from floats at 1,000 points. Those points also meet the conditions of the quadratics before it, so that two of them don't get forms that rule each other out.
+- Whether positive parameters give a quadratic real roots is a guess, from floats at 1,000 points. Those points also suit the usual forms of the quadratics before it, so that two of them don't get forms that rule each other out.
+- For rule 17, my formula counts as I wrote it, before it's simplified. A power such as `(1 - a)^n` has a value for a negative base, since n may be whole, but `(1 - a)^x` doesn't. If two usual forms each leave a value, but not together, the later quadratic in the derivation gets its other form.
+- Like the guess at the usual form, rule 17 takes no steps. Each question that it asks is given up after 50,000 operations on terms.
 - In splitting, a constant that isn't a fraction counts as a parameter. That includes `sqrt(2)`, and a number that's left as a power, such as `2^70000`.
 - An added constant is dropped by one last step of the derivation. That includes one in a multiple of a sum, so `(a*x + 1)/a^2` becomes `x/a`. If that makes a term of a logarithm with a constant factor inside, the step for logarithms follows it.
 - When an exponent comes out of `ln`, the base gets bars unless it has to be positive. So `ln(x^3)`, `ln(sqrt(x))` and `ln(a^x)` need none, and `ln(x^2)` and `ln(x^n)` become multiples of `ln|x|`. An exponent such as `sqrt(2)` counts as a parameter.

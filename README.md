@@ -86,6 +86,8 @@ These are solved with the default budget:
 - **Parameters.** The bottom is written as a product of lines and quadratics, up to degree 6. Conditions may rule out values that make roots coincide or lower a factor's degree. `1/(x^2 + a^2)` has one formula for either sign of `a`. Where the parameters decide whether a quadratic has real roots, the answer suits positive ones and says so: `1/(g - k*x^2)` gives logarithms, if `g*k > 0`. If being positive doesn't settle it, as for `1/(a*x^2 + b*x + c)`, it gives the arctangent.
 - **What a substitution or parts leads to,** as in `ln(x^2 + 1)` and `x*atan(x)`. That includes a quotient in one exponential, in the roots of one line, or in a sine and a cosine with an odd power to spare: `1/(1 + exp(x))`, `sqrt(x)/(x + 1)` and `1/cos(x)^3`.
 
+If that usual form for a quadratic would leave your whole formula with no value, and the other form wouldn't, you get the other. So `ln(1 - x^2 - y^2)` gives logarithms, if `1 - y^2 > 0`, though `1/(1 - x^2 - y^2)` gives the arctangent. The form only changes when exact algebra shows that it must, from what your logarithms and roots need and the other conditions of the answer. So a usual form that has a value is kept, however few the parameters that it suits. The limit is that the algebra may miss a case. It's good at lines and quadratics, knows only a little of higher powers, `exp`, `ln` and `sqrt`, and gives up on long work. Then the usual form stays, and may have no value, as for `sqrt(-atan(a))/(x^2 + a)` and `sqrt(ln(a) - ln(b))/(x^2 + b - a)`.
+
 These may stay marked:
 - The share of a factor that doesn't split, such as `x^3 + x + 1` or `x^4 + 1`. The other fractions are still integrated, so `1/(x^4 + x^2 + x)` gives `ln|x| - integral((x^2 + 1)/(x^3 + x + 1), x)`. Several such factors have one share between them.
 - A factor above degree 2 with a parameter in it, such as `x^4 - a^4`. Write it as a product.
@@ -106,7 +108,7 @@ Proved:
 - The derivation starts from the simplified input, its result is the answer, and the answer's conditions are exactly those of its steps.
 - Each step has as many steps below it as its rule calls for, in the right variable. A sum has one for each term, and an unsolved step's result is the mark of its own integrand. A table entry for 1/u, `ln`, `sin` or `cos` names the function and the power that the integrand has.
 - An answer never reports more steps than the budget, or fewer than the number of integrands that the search took on.
-- The search pays a step for each substitution that it tries, each product of two terms in multiplying out, each use of a product-to-sum identity and each look for a gap. Only the code for polynomials has a budget apart from yours. The steps that partial fractions take are only tested.
+- The search pays a step for each substitution that it tries, each product of two terms in multiplying out, each use of a product-to-sum identity and each look for a gap. Only the code for polynomials has a budget of steps apart from yours. Choosing a quadratic's form takes no steps, and has a fixed limit on its arithmetic. The steps that partial fractions take are only tested.
 - Adding, multiplying, negating, inverting, comparing and taking whole powers of fractions is exact, at any size.
 
 Checked on every call:
@@ -121,6 +123,7 @@ Only tested:
 - Each step's integrand and result follow from the steps below it by the rule that it names.
 - Polynomials are finished, with no conditions and no steps, and those that take a substitution are exact. They're checked against plain lists of coefficients. One high power beside lower ones doesn't make the answer longer, even inside a sum.
 - Partial fractions add up to their quotient, which is checked in exact arithmetic at points that include coinciding roots. Random quotients within the degrees above are solved, and exactly the lines and quadratics that were multiplied together are found again.
+- A quadratic keeps its usual form if that leaves the formula a value, even in a very narrow range, and gets the other in the kinds of formula that were drawn. Inequalities that hold at some point are never called contradictory.
 - Splitting takes steps, and more for a higher degree. An answer is still right, with its conditions, wherever they run out.
 - `holds_at` passes no condition at decimal values that make its formula exactly 0, and goes by the formula's sign where that's clear.
 - Tidying logarithms keeps an answer's slope, for negative x and negative parameters too, and takes no steps. A logarithm under a root is tidied in a few examples where that makes no gap, and kept in a few where it would.

@@ -500,7 +500,7 @@ fn folded(base: Fraction, exponent: Fraction) -> Fraction? {
 fn power_if_short(base: Fraction, times: Int) -> Fraction? {
   claim if result is some(number) { of_number(number) == of_number(base).raised(times) }
 
-  bits = max(base.numerator.magnitude.bit_length(), base.denominator.magnitude.bit_length())
+  bits = base.bit_length()
   if times is not -1 | 1 and i128(bits) * i128(times).abs() > max_folded_bits { return none }
   proof dual.negative_power(of_number(base), times)
   if times < 0 { (try base.reciprocal()).pow(-times) } else { base.pow(times) }

@@ -82,7 +82,7 @@ pub fn integrate(formula: Expression, variable: Str, max_steps: Size = default_m
     }
   }
 
-  var solver = Search.new(max_steps, Set.of(formula.names() + [variable]))
+  var solver = Search.new(max_steps, formula, variable)
   root = finished(solver.solve_input(simplify(formula), variable))
   Answer {
     formula: root.result,

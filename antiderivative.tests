@@ -514,6 +514,34 @@ expect rises_by("ln(b*x - x^2 - c)", [("b", 5.0), ("c", 4.0)], 2.0, 3.0, 0.77258
 expect rises_by("ln(-1 - a*x^2)", [("a", -1.0)], 2.0, 3.0, 1.63563)
 expect rises_by("(1 - a)^x + 1/(x^2 + a - 1)", [("a", -3.0)], 0.0, 1.0, 1.88939)
 
+fn positive_in(text: Str) -> Text {
+  answer = integrate(parse(text), "x")
+  expect answer.is_complete()
+  answer.conditions.filter(each => each is :positive(_)).map(each => "{each}").join(", ")
+}
+
+test positive_in {
+  "ln(1 - x^2/a^2 - y^2/b^2)"                      => "b^2 - y^2 > 0"
+  "ln(1 - 2^a)/(x^2 + a)"                          => "-a > 0"
+  "sqrt(1 - sqrt(a))/(x^2 + a - 1)"                => "-a + 1 > 0"
+  "ln(b*exp(x) - exp(2*x) - c)*exp(x)"             => "b^2 - 4*c > 0"
+  // Either usual form would do, but not both.
+  "sqrt(1 - a - b)/((x^2 + a - 1)*(x^2 + b))"      => "b > 0, -a + 1 > 0"
+  "sqrt(1 - a - b)/(x^2 + a - 1) + 1/(x^2 + b)"    => "b > 0, -a + 1 > 0"
+  // One quadratic's other form doesn't change the next one's usual form.
+  "sqrt(-a)/(x^2 + a) + 1/(x^2 + b*c - b^2 - c^2)" => "-a > 0, b^2 - b*c + c^2 > 0"
+  // The usual form has a value for a whole n, or just at a = 2.
+  "(1 - a)^n/(x^2 + a - 1)"                        => "a - 1 > 0"
+  "sqrt(a - 2)*sqrt(2 - a)/(x^2 + a - 1)"          => "a - 1 > 0"
+  // Neither form has a value.
+  "sqrt(1 - a)*sqrt(a - 2)/(x^2 + a - 1)"          => "a - 1 > 0"
+}
+
+test "a dead end's form isn't held against another term" {
+  answer = integrate(parse("ln(x)/(x^2 + b) + sqrt(1 - a - b)/(x^2 + a - 1)"), "x")
+  expect "{answer}".ends_with("if a - 1 > 0")
+}
+
 // Each is a quadratic, and the constant that its usual form needs to be positive.
 const usual_forms: List<(Text, Text)> = [
   ("x^2 + a", "a"),

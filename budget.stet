@@ -50,6 +50,9 @@ pub data OutOfSteps {}
 // Counts work that's much smaller than a step. A budget lends it, and is then paid back in steps.
 pub unique type Effort { limit: i128, used: i128 = 0, was_refused: Bool = false }
 
+// No budget pays for this one, so it's only for choosing between answers.
+pub fn Effort.of(operations: Size) -> Effort { Effort { limit: i128(operations) } }
+
 pub fn Effort.spend(edit self, operations: i128) fails OutOfSteps {
   if operations > @limit - @used {
     @was_refused = true

@@ -13,7 +13,10 @@ const max_opened_exponent = 12
 
 // The bottom is kept as factors with their powers, so that they cancel when the top is a multiple
 // of one, and each can be a condition of its own.
-pub type Coefficient { pub readonly top: Multinomial, bottom: Map<Multinomial, Int> = Map() }
+pub type Coefficient {
+  pub readonly top: Multinomial,
+  pub readonly bottom: Map<Multinomial, Int> = Map(),
+}
 
 Coefficient is Equal
 

@@ -203,6 +203,11 @@ pub fn Fraction.is_positive(self) -> Bool { @numerator.sign() > 0 }
 pub fn Fraction.is_whole(self) -> Bool { @denominator.to_int() == 1 }
 pub fn Fraction.is_even(self) -> Bool { @is_whole() and not @numerator.magnitude.is_odd() }
 
+// Returns the length of the numerator or the denominator, whichever is longer.
+internal fn Fraction.bit_length(self) -> Int {
+  max(@numerator.magnitude.bit_length(), @denominator.magnitude.bit_length())
+}
+
 // This is the opposite of `is_whole`, but doesn't rely on lowest terms, which aren't proved.
 pub fn Fraction.has_remainder(self) -> Bool {
   claim result == (@top() % @bottom() != 0)

@@ -55,9 +55,22 @@ fn Case.is_impossible(take self, edit effort: Effort) -> Bool {
 
 // Returns a factor whose sign has to be settled first, if there's one.
 fn Case.place(edit self, given: Inequality, edit effort: Effort) -> Multinomial? {
-  effort.spend(given.left.numbers().size)
-  scale = Fraction.content(given.left.numbers()).reciprocal() else panic("it isn't 0")
+  // Each unknown that goes may double the numbers' length, so long ones cost more.
+  numbers = given.left.numbers()
+  effort.spend(numbers.sum(number => 1 + (number.bit_length() / 256).pow(2)))
+  scale = Fraction.content(numbers).reciprocal() else panic("it isn't 0")
   known = Inequality { ..given, left: given.left.scaled(scale) }
+
+  // A factor whose sign is assumed can go, except from the inequality that assumes it.
+  for factor, sign in @signs {
+    if sign != 0
+        and known.left.over(factor, edit effort) is some(rest)
+        and rest.to_number() is none {
+      @waiting.push(Inequality { ..known, left: rest.scaled(Fraction.whole(sign)) })
+      return none
+    }
+  }
+
   degree = known.left.degree_in(@unknown)
   if degree == 0 {
     @others.add(known)
@@ -132,8 +145,10 @@ fn discriminant(quadratic: Multinomial, unknown: Expression, edit effort: Effort
   middle.times(middle, edit effort).plus(ends.scaled(Fraction.whole(-4)), edit effort)
 }
 
-// Returns what has this degree, among the even powers of the unknown, the rows and their products.
+// Returns what has this degree, among the even powers of the unknown, the rows, their products and
+// the powers of lines.
 fn Case.products(self, degree: Int, edit effort: Effort) -> List<Row> {
+  effort.spend(i128(degree + @rows.size) * (degree + @rows.size))
   squares = List.filled_by(degree / 2 + 1, n => Row {
     known: Inequality { left: Multinomial.power(@unknown, 2 * n), is_strict: n == 0 },
     degree: 2 * n,
@@ -141,7 +156,6 @@ fn Case.products(self, degree: Int, edit effort: Effort) -> List<Row> {
   })
 
   factors = squares + @rows
-  effort.spend(factors.size * factors.size)
   var found = List<Row>()
   for at, a in factors {
     for b in factors[..at + 1] {
@@ -153,7 +167,21 @@ fn Case.products(self, degree: Int, edit effort: Effort) -> List<Row> {
     }
   }
 
+  if degree % 2 == 1 {
+    for line in @rows.filter(row => row.degree == 1) {
+      found.push(@raised(line, degree, edit effort))
+    }
+  }
+
   found
+}
+
+// An odd power keeps order, so a*u + b has the sign of (a*u)^n + b^n.
+fn Case.raised(self, line: Row, degree: Int, edit effort: Effort) -> Row {
+  (a, b) = (line.known.left.coefficient(@unknown, 1), line.known.left.coefficient(@unknown, 0))
+  highest = a.pow(degree, edit effort).times(Multinomial.power(@unknown, degree), edit effort)
+  left = highest.plus(b.pow(degree, edit effort), edit effort)
+  Row { known: Inequality { left, is_strict: line.known.is_strict }, degree, sign: line.sign }
 }
 
 // Takes rows of one degree and opposite signs, and adds a positive multiple of each.

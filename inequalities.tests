@@ -22,6 +22,7 @@ test are_contradictory {
   "a - b > 0, b - c >= 0, c - a >= 0"           => true
   // The signs of coefficients are tried one by one.
   "a*b > 0, -a >= 0, b >= 0"                    => true
+  "a*b + a > 0, -a*b - a^2 - 3 > 0"             => true
   "a > 0, -1 - a*x^2 > 0"                       => true
   "4*a*c - b^2 > 0, b*x - a*x^2 - c > 0"        => false
   "4*a*c - b^2 > 0, b*x - a*x^2 - c > 0, a > 0" => true
@@ -29,6 +30,7 @@ test are_contradictory {
   "4*c - b^2 > 0, b*x - x^2 - c >= 0"           => true
   "a - 1 > 0, 1 - a^2 >= 0"                     => true
   "a^2 - b^2 > 0, a >= 0, b - a >= 0"           => true
+  "a^3 - 8 > 0, 2 - a >= 0"                     => true
   "a^4 - 1 > 0, 1 - a^2 >= 0"                   => true
   "a - 1 > 0, -(a - 1)*(a - 5)^2 >= 0"          => false
 }

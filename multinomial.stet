@@ -86,6 +86,12 @@ pub fn Multinomial.times(self, other: Multinomial, edit effort: Effort) -> Multi
   collected(@terms.flat_map(a => other.terms.map(b => a.times(b))))
 }
 
+pub fn Multinomial.pow(self, exponent: Size, edit effort: Effort) -> Multinomial {
+  var total = Multinomial.number(Fraction.whole(1))
+  for _ in 0..exponent { total = total.times(self, edit effort) }
+  total
+}
+
 fn collected(take terms: List<Term>) -> Multinomial {
   terms.sort_with((a, b) => compare(a.powers, b.powers) < 0)
   var kept = List<Term>()

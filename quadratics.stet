@@ -6,13 +6,22 @@ import ./budget { Effort }
 import ./coefficient { Coefficient, Square }
 import ./condition { Condition }
 import ./derivative
+import ./domain { Domain }
 import ./expansion
 import ./expression { Expression, whole }
 import ./polynomial { Polynomial }
 import ./quotients
+import ./signs
 
 // The antiderivative is what's known plus the integral of the rest.
-pub data Plan { way: Way, known: Expression, rest: Expression, conditions: List<Condition> }
+pub data Plan {
+  way: Way,
+  known: Expression,
+  rest: Expression,
+  conditions: List<Condition>,
+  // If the quadratic didn't get its usual form, this is what that needs to be positive.
+  ruled_out: Expression? = none,
+}
 
 // An arctangent leaves no rest, and nothing is known yet of fractions.
 pub type Way = arctangent | fractions | reduction
@@ -27,11 +36,12 @@ data Term { top: Expression, written: Expression, times: Int }
 // power of a quadratic whose roots can't be written without a square root, or a sum that has
 // several powers of one.
 //
-// `assumed` has the constants that other fractions need to be positive.
+// `assumed` has the constants that other fractions' usual forms need to be positive.
 pub fn plan(
   integrand: Expression,
   variable: Str,
   assumed: [Expression],
+  domain: Domain,
   edit effort: Effort,
 ) -> Plan? {
   if integrand is :sum(fractions) { return lowered_together(fractions, variable, edit effort) }
@@ -39,7 +49,7 @@ pub fn plan(
   term = try Term.of(integrand, variable)
   quadratic = try Quadratic.of(term.written, variable, edit effort)
   if term.top == algebra.one and term.times == 1 {
-    return quadratic.by_roots(variable, assumed, edit effort)
+    return quadratic.by_roots(variable, assumed, domain, edit effort)
   }
 
   quadratic.lowered([term], variable, edit effort)
@@ -150,11 +160,22 @@ fn Quadratic.integral_of_slope(self, times: Int) -> Expression {
 }
 
 // 1 over the quadratic is two fractions if its roots are real, and an arctangent's slope if not.
-fn Quadratic.by_roots(self, variable: Str, assumed: [Expression], edit effort: Effort) -> Plan? {
+fn Quadratic.by_roots(
+  self,
+  variable: Str,
+  assumed: [Expression],
+  domain: Domain,
+  edit effort: Effort,
+) -> Plan? {
   discriminant = @square.inside.expression()
   _ = try condition.to_divide_by(discriminant)
-  has_real_roots = condition.suits_positive_parameters(discriminant, assumed)
-  inside = if has_real_roots { discriminant } else { negative(discriminant) }
+  var has_real_roots = condition.suits_positive_parameters(discriminant, assumed)
+  var inside = if has_real_roots { discriminant } else { negative(discriminant) }
+  var ruled_out: Expression? = none
+  if needs_other_sign(inside, domain) {
+    has_real_roots = not has_real_roots
+    ruled_out = replace(edit inside, negative(inside))
+  }
 
   half = algebra.quotient(algebra.one, whole(2))
   root = product([power(:number(@square.number), half), power(inside, half)])
@@ -170,7 +191,7 @@ fn Quadratic.by_roots(self, variable: Str, assumed: [Expression], edit effort: E
   if not has_real_roots {
     angle = call(:atan, algebra.quotient(line, radius))
     known = product([scale.expression(), power(root, minus_one), angle])
-    return Plan { way: :arctangent, known, rest: zero, conditions }
+    return Plan { way: :arctangent, known, rest: zero, conditions, ruled_out }
   }
 
   share = scale.times(cleared.at(2), edit effort).over(Coefficient.whole(2), edit effort)
@@ -179,5 +200,13 @@ fn Quadratic.by_roots(self, variable: Str, assumed: [Expression], edit effort: E
     negative(power(sum([line, radius]), minus_one)),
   ])
   rest = algebra.distribute(algebra.quotient(share.expression(), root), fractions)
-  Plan { way: :fractions, known: zero, rest, conditions }
+  Plan { way: :fractions, known: zero, rest, conditions, ruled_out }
+}
+
+// Whether the caller's formula has no value while the constant is positive, but may have one while
+// it's negative.
+fn needs_other_sign(constant: Expression, domain: Domain) -> Bool {
+  not signs.is_never_negative(constant)
+    and domain.rules_out_positive(constant)
+    and not domain.rules_out_positive(negative(constant))
 }

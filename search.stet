@@ -10,6 +10,7 @@ import ./condition { Condition }
 import ./corners
 import ./derivative
 import ./derivation { Derivation, Reason, Rule }
+import ./domain { Domain }
 import ./exact/dual
 import ./exact/meaning { Point, has_value, have_values, is_slope, sum_of, value }
 import ./exact/ratio
@@ -68,8 +69,10 @@ pub type Search {
   has_split: Bool = false,
   // The outermost integrands that have led to a quotient which wasn't split, or could lead to one.
   postponed: Set<Expression> = Set(),
-  // The constants that have been taken to be positive, in choosing a form for a quadratic.
+  // The constants that have been taken to be positive, in guessing a quadratic's usual form.
   assumed: List<Expression> = [],
+  // Its constants come from the terms beside the current one, and never from a dead end.
+  domain: Domain,
   // The lowest degree that a pending quotient's bottom has.
   lowest_bottom: Int = Int.max_value(),
 }
@@ -80,8 +83,13 @@ pub type Search {
     }
   }
 
-pub fn Search.new(max_steps: Size, take input_names: Set<Text>) -> Search {
-  Search { budget: Budget.new(max_steps), pending: [], input_names }
+pub fn Search.new(max_steps: Size, input: Expression, variable: Str) -> Search {
+  Search {
+    budget: Budget.new(max_steps),
+    pending: [],
+    input_names: Set.of(input.names() + [variable]),
+    domain: Domain { formula: input, variable },
+  }
 }
 
 spec fn answers(step: Derivation, integrand: Expression, variable: Str) -> Bool {
@@ -139,7 +147,11 @@ fn Search.each_tried_again(
   }
 
   var steps = List<Derivation>()
-  for step in take earlier { steps.push(@tried_again(step, retry)) }
+  for first in take earlier {
+    step = @tried_again(first, retry)
+    @narrow_domain(step)
+    steps.push(step)
+  }
 
   steps
 }
@@ -184,7 +196,10 @@ fn Search.solve(edit self, integrand: Expression, variable: Str) -> Derivation {
 
   if not integrand.mentions(variable) { return of_constant(integrand, variable) }
   if integrand is :sum(terms) {
-    return summed(integrand, variable, @solve_each(terms, variable))
+    outer = @domain.positive.size
+    steps = @solve_each(terms, variable)
+    @domain.positive.truncate(outer)
+    return summed(integrand, variable, steps)
   }
 
   (factor, rest) = split_constant(integrand, variable)
@@ -235,10 +250,21 @@ fn Search.solve_each(edit self, terms: [Expression], variable: Str) -> List<Deri
   for at, term in by_size {
     invariant steps.map(step => step.integrand) == by_size[..at]
 
-    steps.push(@solve(term, variable))
+    step = @solve(term, variable)
+    @narrow_domain(step)
+    steps.push(step)
   }
 
   steps
+}
+
+// The terms that come after this one have to suit the forms that its quadratics got.
+fn Search.narrow_domain(edit self, term: Derivation) {
+  if @assumed.is_empty() { return }
+
+  for each in term.all_conditions() {
+    if each is :positive(constant) { @domain.positive.push_unique(constant) }
+  }
 }
 
 fn summed(integrand: Expression, variable: Str, take steps: List<Derivation>) -> Derivation {
@@ -543,12 +569,16 @@ fn Search.over_quadratic(edit self, integrand: Expression, variable: Str) -> Der
   if not @splits_quotients or not integrand.marks().is_empty() { return none }
 
   var effort = @budget.lend()
-  found = quadratics.plan(integrand, variable, @assumed, edit effort) catch _ { none }
+  found = quadratics.plan(integrand, variable, @assumed, @domain, edit effort) catch _ { none }
   @budget.settle(effort)
-  quadratics.Plan { way, known, rest, conditions } = take try found
+  quadratics.Plan { way, known, rest, conditions, ruled_out } = take try found
   @has_split = true
-  for each in conditions {
-    if each is :positive(constant) { @assumed.push_unique(constant) }
+  if ruled_out is some(constant) {
+    @assumed.push_unique(constant)
+  } else {
+    for each in conditions {
+      if each is :positive(constant) { @assumed.push_unique(constant) }
+    }
   }
 
   if way == :fractions {
