@@ -360,6 +360,32 @@ test "a line's factor may have either sign" {
   expect has_slope(tank, Point.of_pairs([("g", -2.0), ("h", 2.0), ("x", 3.0)]), 4.5)
 }
 
+// Simplifying takes the factor out of a line that's under a power.
+test integrated {
+  "sqrt((k*(a - x))^3)"   => "-2*(k*(a - x))^(5/2)/(5*k), if k != 0"
+  "sqrt((k*a - k*x)^3)"   => "-2*(a*k - k*x)^(5/2)/(5*k), if k != 0"
+  "1/sqrt((k*(a - x))^3)" => "2/(k*(k*(a - x))^(1/2)), if k != 0"
+}
+
+expect rises_by("sqrt((k*(a - x))^3)", [("k", -2.0), ("a", 1.0)], 2.0, 3.0, 5.26863)
+
+test "a power of a power of a line is solved, whether the line rises or falls" {
+  formula = parse(
+    each(
+      "x*sqrt((k*(a - x))^3)",
+      "((k*(a - x))^3)^n",
+      "sqrt((2*k*(a - x))^3)",
+      "sqrt(((x - a)/k)^3)",
+      "sqrt(((k + 1)*(x - a))^3)",
+      "((2*k*(x + 1))^(2/3))^(2/3)",
+    )
+  )
+  answer = integrate(formula, "x")
+  k = each(2.5, -2.5)
+  points = [-3.0, 3.0].map(x => Point.of_pairs([("a", 0.5), ("k", k), ("n", 0.7), ("x", x)]))
+  expect answer.is_complete() and check_answer(formula, answer, points) == 1
+}
+
 test "how a line is written doesn't decide whether a formula is solved" (seed: u64) {
   var rng = random.new(seed)
   (outside, inside) = samples.lines[rng.below(samples.lines.size)]
