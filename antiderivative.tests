@@ -402,6 +402,22 @@ test "how a line is written doesn't decide whether a formula is solved" (seed: u
   expect outcomes.size == 1
 }
 
+test "nor does it decide for a line under several powers" (seed: u64) {
+  var rng = random.new(seed)
+  (outside, inside) = samples.line_with_factor(edit rng)
+  shape = samples.powers_of_line(edit rng)
+  points = samples.points(edit rng)
+  var outcomes = Set<Bool>()
+  for line in [outside, inside] {
+    formula = parse(shape.replace("_", line))
+    answer = integrate(formula, "x")
+    outcomes.add(answer.is_complete())
+    _ = check_answer(formula, answer, points)
+  }
+
+  expect outcomes.size == 1
+}
+
 // Partial fractions over lines.
 test integrated {
   "(x + 5)/(x^2 + x - 2)" => "2*ln|x - 1| - ln|x + 2|"

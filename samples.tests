@@ -167,6 +167,27 @@ pub const lines: List<(Text, Text)> = [
   ("a*(b*(x + 1) + 2)", "a*b*x + a*b + 2*a"),
 ]
 
+// Returns a line with some kind of constant outside it, and the same one multiplied out.
+pub fn line_with_factor(edit rng: Rng) -> (Text, Text) {
+  factors = [
+    "b", "(-b)", "2*b", "(-2)*b", "1/b", "b^2", "a*b", "(b + 1)", "sqrt(2)", "sqrt(b)", "exp(b)",
+    "ln(b)", "b^a", "(b^2 + 1)",
+  ]
+  k = factors[rng.below(factors.size)]
+  (first, second) = [("a", "-x"), ("x", "3"), ("2*x", "-a")][rng.below(3)]
+  ("{k}*({first} + {second})", "{k}*({first}) + {k}*({second})")
+}
+
+// Returns a formula in which a _ stands for a line, under two or three powers.
+pub fn powers_of_line(edit rng: Rng) -> Text {
+  exponents = ["3", "3", "5", "2", "-1", "-3", "1/2", "1/2", "2/3", "-3/2", "a"]
+  var text = "_"
+  for _ in 0..2 + rng.below(2) { text = "({text})^({exponents[rng.below(exponents.size)]})" }
+
+  shapes = ["P", "P", "x*P", "(_)*P", "P*ln(_)", "P/sqrt(_)", "ln(P)"]
+  shapes[rng.below(shapes.size)].replace("P", text)
+}
+
 // Returns a factor in which a _ stands for a line.
 pub fn factor_of_line(edit rng: Rng) -> Text {
   shapes = [
