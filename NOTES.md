@@ -1,7 +1,9 @@
 # Notes
 
 ## Open questions
-There are none.
+- **May rule 8 have two exceptions, where simplifying treats a line's two forms differently?** They're taken to be allowed, since mending either would change what `simplify` gives.
+  - It makes `((k*a - k*x)^3)^(2/3)` a square, and forgets that the line isn't negative. So the square root of that stays marked, though it's solved with `k*(a - x)`.
+  - It takes a number out of a root. So `1/(1 + (2*k*(a - x))^(3/2))` stays marked, with `2^(3/2)` in a cubic, though it's solved with `2*k*a - 2*k*x`. A root of two different powers of such a line can stay marked too.
 
 ## What must always hold
 1. If I differentiate an answer, I get my formula back, on any open interval where my formula has a value and the stated conditions hold. The answer has no gap or jump there. That includes negative x and negative parameters. It leaves out an interval's ends, and points that rely on 0^0, as `ln(x^(x^2))` does at 0.
@@ -50,6 +52,7 @@ There are none.
 - Logarithms are rewritten as simplifying left them. It makes `(2*x)^3` a product, so `x*ln(8*x^3)` keeps its exponent.
 - The terms of a sum share the budget, and the smallest go first. The derivation lists them in that order.
 - A term that's left marked gets a second try if it has a corner that a condition would rule out, or a line such as `k*(a - x)` or `k*a - k*x`, once every term has had its first. The line is then substituted, on the condition that its slope isn't 0. A term that has both forms of one line starts that way.
+- Simplifying makes `(k*(a - x))^3` a product. If that's under another power and the term is still marked after every other try, the line is put together again and substituted, on the condition that its slope isn't 0. That also solves `sqrt(k*x^3)`.
 - If the first try uses up the budget, a line's form may decide: `x^3*(x + 1)^2*cos(1 + sqrt(k*(a - x)))` is solved within the default budget, and its multiplied-out form isn't.
 - A product or a quotient isn't looked for in an integral that parts has made. Its derivative may be multiplied out, or have `sin^2 + cos^2 = 1` used on it, but no other identity.
 - A substitution or an integration by parts is only kept if it's finished. Multiplying out, or an identity, is kept if it solves at least one term.

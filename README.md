@@ -128,7 +128,7 @@ Only tested:
 - `holds_at` passes no condition at decimal values that make its formula exactly 0, and goes by the formula's sign where that's clear.
 - Tidying logarithms keeps an answer's slope, for negative x and negative parameters too, and takes no steps. A logarithm under a root is tidied in a few examples where that makes no gap, and kept in a few where it would.
 - That no answer has a jump is tested on a few examples, by the area under them.
-- Writing a linear inner function as `k*(a - x)` or as `k*a - k*x` doesn't decide whether a formula is solved. If the steps run out, one form may get further than the other.
+- Writing a linear inner function as `k*(a - x)` or as `k*a - k*x` doesn't decide whether a formula is solved, even under several powers, as in `sqrt((k*(a - x))^3)`. If the steps run out, one form may get further than the other. NOTES.md has two rarer exceptions.
 - A product or a quotient of two textbook functions is solved beside its derivative.
 - A corner that's only there when a parameter is 0 is ruled out by a condition that other values meet.
 - A problem that comes around, such as `a^x*sin(a*x)`, is solved in a few steps. A rule is refused if its divisor is always 0, but not if that's only so for some parameters.

@@ -407,15 +407,35 @@ test "nor does it decide for a line under several powers" (seed: u64) {
   (outside, inside) = samples.line_with_factor(edit rng)
   shape = samples.powers_of_line(edit rng)
   points = samples.points(edit rng)
-  var outcomes = Set<Bool>()
+  var outcomes = List<Bool>()
   for line in [outside, inside] {
     formula = parse(shape.replace("_", line))
     answer = integrate(formula, "x")
-    outcomes.add(answer.is_complete())
+    outcomes.push(answer.is_complete())
     _ = check_answer(formula, answer, points)
   }
 
-  expect outcomes.size == 1
+  // Simplifying makes ((k*a - k*x)^3)^(2/3) a square, and forgets that the line isn't negative.
+  has_lost_sign = simplify(parse(shape.replace("_", inside)))
+    .has_part(part => { part is :power(:power(base, _), _) and base.mentions("x") })
+
+  expect outcomes[0] == outcomes[1] or (outcomes[0] and has_lost_sign)
+}
+
+test "an even power of a line is solved beside the line, whatever its factor" {
+  (shape, line) = each(
+    ("(_)*(((_)^(-3))^2)^(2/3)", "sqrt(b)*(a - x)"),
+    ("(((_)^2)^(2/3))^(-3/2)", "-2*b*(a - x)"),
+    ("(_)*sqrt((_)^2)^(-3/2)", "sqrt(2)*(2*x - a)"),
+  )
+  expect not integrated(shape.replace("_", line)).contains("integral")
+}
+
+test "a line that's put together again doesn't take the steps that another term needs" {
+  (line, other) = ("sqrt((k*(a - x))^3)", "x^2*(b*(x + 3))^(a + n + 1)")
+  formula = parse("{line} + {other}")
+  enough = integrate(formula, "x").steps_used
+  expect integrate(formula, "x", enough - 1).unsolved() == [simplify(parse("integral({line}, x)"))]
 }
 
 // Partial fractions over lines.

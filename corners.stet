@@ -106,6 +106,9 @@ fn has_same_gap(integrand: Expression, base: Expression, exponent: Expression) -
     :power(other, lower) if other == base or is_multiple(other, base) => {
       algebra.is_denominator(part) or is_at_least(sum([copy exponent, negative(lower)]), 0)
     }
+    :power(:product(factors), _) if algebra.is_denominator(part) => {
+      factors.any(factor => factor is :power(other, :number(_)) and other == base)
+    }
     :call(:ln | :ln_abs, argument) => argument == base or algebra.base_of(argument) == base
     else => false
   })

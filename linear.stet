@@ -1,11 +1,14 @@
 // Substitutes for a linear function, however it's written: k*(a - x) is the same line as k*a - k*x.
 
-import ./algebra { distribute, negative, product, sum, zero }
+import ./algebra {
+  base_of, distribute, exponent_of, minus_one, negative, one, power, product, sum, zero,
+}
 import ./condition
 import ./derivative
 import ./expansion
-import ./expression { Expression }
+import ./expression { Expression, whole }
 import ./factoring
+import ./fraction { Fraction }
 import ./signs
 import ./substitution { Substitution }
 
@@ -48,6 +51,85 @@ pub fn attempt(
     integrand: algebra.quotient(renamed, unit.slope),
     conditions,
   }
+}
+
+// The simplifier makes (k*(a - x))^3 a product, and then can't merge it with a power above it, as
+// it would for (k*a - k*x)^3. This returns the lines that have been taken apart like that.
+pub fn taken_apart(formula: Expression, variable: Str) -> List<Expression> {
+  var lines = Set<Expression>()
+  _ = regrouped(formula, variable, edit lines)
+  lines.keys()
+}
+
+// This is `attempt`, for a line that has been taken apart. Other constants may still stand between
+// the new variable's powers, as in sqrt(2^(1/3)*u^(1/3)), so those are merged too.
+pub fn attempt_regrouped(
+  integrand: Expression,
+  variable: Str,
+  inner: Expression,
+  new_variable: Str,
+) -> Substitution? {
+  change = try attempt(integrand, variable, inner, new_variable)
+  var lines = Set<Expression>(), conditions = Set.of(change.conditions)
+  merged = regrouped(change.integrand, new_variable, edit lines)
+  for line in lines {
+    conditions.extend(try condition.to_divide_by(derivative.of(line, new_variable)))
+  }
+
+  Substitution { ..change, integrand: merged, conditions: conditions.keys() }
+}
+
+// Puts each such line together again, and merges its powers. That keeps the formula's value on an
+// open interval, if none of the lines has a slope of 0.
+// allow(may-not-terminate): it walks the tree.
+fn regrouped(formula: Expression, variable: Str, edit lines: Set<Expression>) -> Expression {
+  if not formula.mentions(variable) { return formula }
+
+  rebuilt = algebra.rebuilt(formula, part => regrouped(part, variable, edit lines))
+  product(algebra.factors_of(rebuilt).map(factor => {
+    :power(:product(inside), outer) = factor else return copy factor
+    (varying, constants) = algebra.partition(inside, each => each.mentions(variable))
+    [:power(base, :number(inner))] = varying else return copy factor
+    written = line_under(base, variable) else return copy factor
+    scale = product(constants.map(each => share_of_line(each, inner)))
+    line = product([scale, written])
+    lines.add(line)
+
+    // Any constant can come out from beside what's never negative.
+    if signs.is_never_negative(varying[0]) {
+      return product([power(product(constants), outer), power(varying[0], outer)])
+    }
+
+    // It's an odd power of the line itself, which takes the constants' sign and leaves the rest.
+    rest = algebra.quotient(product(constants), power(scale, :number(inner)))
+    product([power(rest, outer), power(line, product([:number(inner), outer]))])
+  }))
+}
+
+// Returns none unless the formula is a line, under any number of powers.
+fn line_under(formula: Expression, variable: Str) -> Expression? {
+  if formula is :power(base, :number(_)) { return line_under(base, variable) }
+  if derivative.is_linear(formula, variable) { formula } else { none }
+}
+
+// Takes a constant that multiplies a power of a line, and returns the line's share of it, which is
+// its root if the exponent is whole. A number only gives its sign, since the simplifier would take
+// it out again.
+fn share_of_line(constant: Expression, exponent: Fraction) -> Expression {
+  if not exponent.is_whole() { return one }
+  if constant is :number(number) {
+    return if number.is_negative() { minus_one } else { one }
+  }
+
+  times = algebra.quotient(exponent_of(constant), :number(exponent))
+  has_plain_root = signs.is_whole(times)
+    or signs.is_positive(base_of(constant))
+    or (exponent_of(constant) is :number(written) and not written.is_whole())
+  if has_plain_root { return power(base_of(constant), times) }
+
+  // The cube root of c is c/(c^2)^(1/3), since c^(1/3) has no value if c is negative.
+  of_square = algebra.quotient(sum([power(:number(exponent), minus_one), minus_one]), whole(2))
+  product([constant, power(power(constant, whole(2)), of_square)])
 }
 
 // Returns x - a for k*a - k*x, which can be substituted even if k is 0. It returns a line such as

@@ -63,6 +63,8 @@ pub type Search {
   parts_depth: Int = 0,
   // Whether a line is substituted, and a corner is ruled out by a condition.
   tries_lines_and_corners: Bool = false,
+  // Whether a line that simplifying has taken apart is substituted.
+  regroups_lines: Bool = false,
   // Whether any quotient that the other rules leave is split into partial fractions.
   splits_quotients: Bool = false,
   // Whether any has been.
@@ -101,6 +103,7 @@ table Retry         | tries_lines_and_corners: Bool | splits_quotients: Bool {
   lines_and_corners | true                          | false
   quotients         | false                         | true
   both              | true                          | true
+  regrouped_lines   | true                          | true
 }
 
 // Takes a simplified integrand. Each term is first tried as it's written, so that a later try
@@ -120,10 +123,10 @@ pub fn Search.solve_input(edit self, integrand: Expression, variable: Str) -> De
 
   var steps = @solve_each(terms, variable)
   for retry in Retry.all {
+    if steps.all(step => @is_solved(step)) { break }
+
     // The marks in different terms may have canceled.
-    if retry.splits_quotients and (@postponed.is_empty() or total_of(steps).marks().is_empty()) {
-      break
-    }
+    if retry.splits_quotients and total_of(steps).marks().is_empty() { break }
 
     steps = @each_tried_again(steps, variable, retry)
   }
@@ -164,6 +167,7 @@ fn Search.tried_again(edit self, take first: Derivation, retry: Retry) -> Deriva
 
   @tries_lines_and_corners = retry.tries_lines_and_corners
   @splits_quotients = retry.splits_quotients
+  @regroups_lines = retry == :regrouped_lines
   second = @solve(first.integrand, first.variable)
 
   // If neither solved a term, the second one says best why. Partial fractions leave the least.
@@ -175,6 +179,10 @@ fn Search.tried_again(edit self, take first: Derivation, retry: Retry) -> Deriva
 }
 
 fn Search.could_help(self, retry: Retry, first: Derivation) -> Bool {
+  if retry == :regrouped_lines {
+    return not linear.taken_apart(first.integrand, first.variable).is_empty()
+  }
+
   if retry.splits_quotients and not first.has_step(step => @postponed.has(step.integrand)) {
     return false
   }
@@ -668,11 +676,21 @@ fn Search.line_substitutions(
 ) -> List<Substitution> {
   claim if succeeds { linear.attempt.calls.size <= @budget.used - old @budget.used }
 
+  var lines = Set<Expression>()
+  if @regroups_lines { lines.extend(linear.taken_apart(integrand, variable)) }
+  lines.extend(linear.candidates(integrand, variable))
+
   var changes = List<Substitution>()
-  for inner in linear.candidates(integrand, variable) {
+  for inner in lines {
     if not @pay_for(integrand) { break }
 
-    changes.push(linear.attempt(integrand, variable, inner, @new_variable()) else continue)
+    change = if @regroups_lines {
+      linear.attempt_regrouped(integrand, variable, inner, @new_variable())
+    } else {
+      linear.attempt(integrand, variable, inner, @new_variable())
+    }
+
+    changes.push(change else continue)
   }
 
   changes
