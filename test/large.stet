@@ -95,7 +95,32 @@ fn check_logarithms() {
   }
 }
 
+// Returns the answer and the least time of three, since the machine may be busy.
+fn timed(text: Str) -> (Expression, Duration) {
+  formula = parse(text)
+  runs = List.filled_by(3, _ => {
+    start = Clock.monotonic()
+    (integrate(formula, "x").formula, Clock.monotonic() - start)
+  })
+
+  runs.min_by(run => run.1) else panic("it ran")
+}
+
+fn check_as_quick(with_fractions: Str, with_whole_numbers: Str) {
+  (answer, time) = timed(with_fractions)
+  (expected, usual_time) = timed(with_whole_numbers)
+  name = with_fractions.first_bytes(40)
+  check(answer == expected, "{name} has the same answer with whole numbers")
+  check(time <= usual_time * 3, "{name} takes {time}, and {usual_time} with whole numbers")
+}
+
+fn check_fractions() {
+  check_as_quick("(x^2/3 + x/7 + 1/2)^500", "(14*x^2 + 6*x + 21)^500/42^500")
+  check_as_quick("(0.37*x^2 + 0.41*x + 0.22)^500", "(37*x^2 + 41*x + 22)^500/100^500")
+}
+
 fn main() {
+  check_fractions()
   check_quotients()
   check_logarithms()
   x = symbol("x")
