@@ -117,6 +117,26 @@ fn check_as_quick(with_fractions: Str, with_whole_numbers: Str) {
 fn check_fractions() {
   check_as_quick("(x^2/3 + x/7 + 1/2)^500", "(14*x^2 + 6*x + 21)^500/42^500")
   check_as_quick("(0.37*x^2 + 0.41*x + 0.22)^500", "(37*x^2 + 41*x + 22)^500/100^500")
+
+  // These are the other ways that a long polynomial can be written. A # stands for "0." or nothing.
+  lines = List.filled_by(400, n => "(#{11 + n % 89}*x + #{99 - n % 83})").join("*")
+  for (shape, degree) in [
+    (lines, 400),
+    ("(#37*x^2 + #41)^300*(#23*x^2 + #77*x)^300", 600),
+    ("(#37*x^2 + #63)^5000", 5000),
+    ("((#37*x + #41)^2*x + (#23*x^2 + #11)^2)^150", 300),
+    ("(#37*a*x + #41*x^2 + #22*a)^200", 200),
+  ] {
+    check_as_quick(shape.replace("#", "0."), "{shape.replace("#", "")}/100^{degree}")
+  }
+
+  var nested = "1", nested_whole = "1"
+  for n in 1..=400 {
+    nested = "(1 + (0.37*x + 0.41)*{nested})"
+    nested_whole = "(100^{n} + (37*x + 41)*{nested_whole})"
+  }
+
+  check_as_quick("x*{nested}", "x*{nested_whole}/100^400")
 }
 
 fn main() {
@@ -139,6 +159,14 @@ fn main() {
   for shape in ["(1 + x*_)", "(1 - _*x^2/2)", "(1 + (x - 1)*_)", "(a + x + x^2*_)"] {
     check_memory(shape)
   }
+
+  // These terms' common denominator would be thousands of times as long as their own.
+  series = List.filled_by(3_000, n => "x^{n}/(10^30 + {n})").join(" + ")
+  is_complete = tasks.isolated(tasks.Limits { memory: 32 << 20 }, f: () => {
+    integrate(parse("(x + 1)*({series})"), "x").is_complete()
+  })
+
+  check(is_complete, "a series with many denominators is complete")
 
   // A high power inside a sum is kept whole, so this is quick and small.
   formula_with_power = parse("x*(1 - (1 - x)^30000)")
