@@ -58,6 +58,7 @@
 - A substitution or an integration by parts is only kept if it's finished. Multiplying out, or an identity, is kept if it solves at least one term.
 - Rules nest at most 500 deep, whatever the budget, so `x^501*exp(x)` is marked as `too_deep`.
 - Text may nest 2,500 deep. A tree that's built directly has no limit but the stack, and one that's too deep for that panics.
+- A sum is multiplied out in whole numbers, over its common denominator, unless that would make its terms over 16 times as large. So a power of a sum with thousands of different denominators is still slower than with whole numbers.
 - `x*(x + 1)^n` is multiplied out up to n = 20. Above that, the answer is in powers of `x + 1`, if that leaves less to multiply out. It does for `x^29*(x + 1)^30`, but not for `x^30*(x + 1)^30`. The same goes for a power inside a sum, as in `x*((x + 1)^n + 1)`.
 - A positive fraction to a fractional power is worked out if its value is a fraction, as `(8/27)^(-2/3)` is. `sqrt(8)` stays a root, and `(-8)^(1/3)` has no value.
 - A root that's worked out is treated exactly as its value is, so `sqrt(4)` is 2, and `(a*x + 1)^sqrt(4*10^12)` fails with `TooLarge`.

@@ -45,7 +45,7 @@ Numbers are real. On any open interval where your formula has a value, and for p
 
 `holds_at` tests a condition in floats, and keeps track of what rounding could have changed, including in the values that you give it. If that leaves it unclear whether the formula is 0, the condition doesn't hold, whichever kind it is. So `k/5 - 3/5 != 0` fails at k = 3, and `3*k - 3/10 != 0` at k = 0.1. A small value that's clearly not 0 passes, as `k != 0` does at 1e-30. The limit is a float's precision. A true condition may fail if its terms cancel to about 15 digits, or its value is too small for a float. And each of your values is taken to be right to its last place, so one that your own arithmetic has moved further than that may pass.
 
-Polynomials are always integrated completely, with no conditions, even with a budget of 0. Their time and memory grow with the answer: `(x^2 + 1)^10000` takes under a second and 150 MB. `integrate` only fails, with `TooLarge`, in two cases, which NOTES.md explains:
+Polynomials are always integrated completely, with no conditions, even with a budget of 0. Their time and memory grow with the answer: `(x^2 + 1)^10000` takes under a second and 150 MB. Decimals and fractions take about as long as the same polynomial in whole numbers over one denominator. `integrate` only fails, with `TooLarge`, in two cases, which NOTES.md explains:
 - It finds no way around multiplying out a sum to a power above 1,000,000, which would fill more than 80 GB. A substitution can avoid that for the powers of one sum in each term, as it does in `x*(x + 1)^2000000` and `x*((x + 1)^2000000 + 1)`.
 - It can't finish what may be a polynomial, because an exponent such as `2^70000/2` is too long to work out. Such an exponent can also bring a condition, or need the budget.
 
@@ -121,7 +121,7 @@ No answer is checked at run time.
 Only tested:
 - All other answers, and each step of a derivation, differentiate back to their input. Worked examples and random formulas are checked in floating point, both by a separate model and through `differentiate`. The points include negative x, corners such as `sqrt(x^2)` has at 0, and parameters such as 0, 1 and -1.
 - Each step's integrand and result follow from the steps below it by the rule that it names.
-- Polynomials are finished, with no conditions and no steps, and those that take a substitution are exact. They're checked against plain lists of coefficients. One high power beside lower ones doesn't make the answer longer, even inside a sum.
+- Polynomials are finished, with no conditions and no steps, and those that take a substitution are exact. They're checked against plain lists of coefficients. One high power beside lower ones doesn't make the answer longer, even inside a sum. In several shapes of polynomial, decimals take at most three times as long as whole numbers.
 - Partial fractions add up to their quotient, which is checked in exact arithmetic at points that include coinciding roots. Random quotients within the degrees above are solved, and exactly the lines and quadratics that were multiplied together are found again.
 - A quadratic keeps its usual form if that leaves the formula a value, even in a very narrow range, and gets the other in the kinds of formula that were drawn. Inequalities that hold at some point are never called contradictory.
 - Splitting takes steps, and more for a higher degree. An answer is still right, with its conditions, wherever they run out.

@@ -12,6 +12,7 @@ import ./exact/meaning {
 import ./exact/ratio
 import ./expression { Expression }
 import ./fraction { Fraction }
+import ./scaled { Scaled }
 import ./signs
 
 // The binomial coefficients of a higher power would alone fill more than 80 GB.
@@ -54,58 +55,111 @@ pub fn is_plain_natural(exponent: Expression) -> Bool {
 }
 
 // Each product of two terms takes a step. Returns none if they run out, or an exponent is too high.
-// Constants and the arguments of functions are left as they are. The tree is taken apart on the way
-// down, since a copy at each level would make memory grow with the square of its depth.
-// allow(may-not-terminate): it walks the tree.
+// Constants and the arguments of functions are left as they are.
 pub fn multiply_out(take formula: Expression, variable: Str, edit budget: Budget) -> Expression? {
   claim if result is some(expanded) { meaning.keeps_value(formula, expanded) }
   claim if succeeds { product_of_terms.calls.size <= budget.used - old budget.used }
   claim budget.used >= old budget.used
 
   if not has_sum(formula, variable) { return formula }
+  (try multiply_scaled(formula, variable, edit budget)).expression()
+}
+
+// The tree is taken apart on the way down, since a copy at each level would make memory grow with
+// the square of its depth.
+// allow(may-not-terminate): it walks the tree.
+fn multiply_scaled(take formula: Expression, variable: Str, edit budget: Budget) -> Scaled? {
+  claim every at: Point {
+    if result is some(expanded) and has_value(formula, at) {
+      expanded.equals(at, value(formula, at))
+    }
+  }
+
+  claim if succeeds { product_of_terms.calls.size <= budget.used - old budget.used }
+  claim budget.used >= old budget.used
+
+  if not has_sum(formula, variable) { return Scaled.of(formula) }
 
   match take formula {
     :sum(terms) => {
       spec all = terms
-      var total = RunningSum.new()
+      var parts = List<Scaled>()
       for done, term in take terms {
+        invariant parts.size == done and budget.used >= old budget.used
         invariant every at: Point {
           if have_values(all, at) {
-            total.has_value(at) and total.value(at) == sum_of(all[..done], at)
+            (every part in parts { has_value(part.multiple, at) })
+              and scaled.values(parts, at) == meaning.values(all[..done], at)
           }
         }
 
-        total.add(try multiply_out(term, variable, edit budget))
+        parts.push(try multiply_scaled(term, variable, edit budget))
       }
 
-      total.total()
+      scaled.sum(parts)
     }
     :product(factors) => {
       spec all = factors
       (plain, sums) = algebra.partition(factors, factor => not has_sum(factor, variable))
       proof meaning.product_splits(all, plain, sums)
       spec (first, rest) = (plain, sums)
-      var total = product(plain)
+      var total = Scaled.of(product(plain))
       for done, factor in take sums {
+        invariant budget.used >= old budget.used
         invariant every at: Point {
           if have_values(all, at) {
-            equals(total, at, product_of(first, at).times(product_of(rest[..done], at)))
+            total.equals(at, product_of(first, at).times(product_of(rest[..done], at)))
           }
         }
 
         proof meaning.takes_next(rest, done)
-        next = try multiply_out(factor, variable, edit budget)
-        total = try multiplied(total, next, edit budget)
+        next = try multiply_scaled(factor, variable, edit budget)
+        proof scaled.units_multiply(total, next)
+        unit = total.unit.times(next.unit)
+        total = Scaled {
+          unit,
+          multiple: try multiplied(take total.multiple, next.multiple, edit budget),
+        }
       }
 
       total
     }
     :power(base, :number(exponent)) => {
-      raised(try multiply_out(base, variable, edit budget), try exponent.to_int(), edit budget)
+      root = try multiply_scaled(base, variable, edit budget)
+      raised_scaled(root, try exponent.to_int(), variable, edit budget)
     }
     // It's a power whose exponent is too long to work out.
     else => none
   }
+}
+
+fn raised_scaled(take base: Scaled, exponent: Size, variable: Str, edit budget: Budget) -> Scaled? {
+  claim every at: Point {
+    if result is some(total) and has_value(base.multiple, at) {
+      total.equals(at, base.value(at).raised(exponent))
+    }
+  }
+
+  claim if succeeds { product_of_terms.calls.size <= budget.used - old budget.used }
+  claim budget.used >= old budget.used
+
+  may_scale = has_powers_of_one_form(base.multiple, variable)
+  root = if may_scale { base } else { Scaled.plain(base.expression()) }
+  proof scaled.unit_is_raised(root, exponent)
+  multiple = try raised(root.multiple, exponent, edit budget)
+  Scaled { unit: root.unit.pow(exponent), multiple }
+}
+
+// Whether the powers of its multiples are written alike. The number in a single term may be left as
+// a power, and that of a first term such as sqrt(2)*sqrt(a + 1)/3 goes into the sum that's its
+// square.
+fn has_powers_of_one_form(base: Expression, variable: Str) -> Bool {
+  :sum([first, ..]) = base else return false
+  first.mentions(variable) or not first.has_part(part => {
+    part is :power(root, exponent)
+      and not signs.is_whole(exponent)
+      and root.has_part(inner => inner is :sum(_))
+  })
 }
 
 // Whether there's a sum to multiply out.

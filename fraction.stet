@@ -93,7 +93,17 @@ pub fn Fraction.times(self, other: Fraction) -> Fraction {
     meaning.numbers_multiply(self, other, result)
   }
 
-  reduced(@numerator.mul(other.numerator), @denominator.mul(other.denominator))
+  if @is_whole() and other.is_whole() {
+    return Fraction.from_integer(@numerator.mul(other.numerator))
+  }
+
+  // Each is in lowest terms already. Canceling across is quick if either of them is short.
+  a = reduced(copy @numerator, copy other.denominator)
+  b = reduced(copy other.numerator, copy @denominator)
+  Fraction {
+    numerator: a.numerator.mul(b.numerator),
+    denominator: a.denominator.mul(b.denominator),
+  }
 }
 
 pub fn Fraction.negated(self) -> Fraction {

@@ -241,6 +241,12 @@ test outcome {
   "(a*x + 1)^2000000"       => "too large"
 }
 
+// Taking out a common denominator doesn't change how an answer is written.
+test outcome {
+  "((x + 0.5)^2 - x^2 - x)^100000"    => "(1/4)^100000*x"
+  "(x^2/2 + sqrt(2)*sqrt(a + 1)/3)^3" => "2^(1/2)*x^5*(a + 1)^(1/2)/20 + 2^(1/2)*x*(a + 1)^(1/2)*(2*a/9 + 2/9)/3 + a*x^3/9 + x^7/56 + x^3/9"
+}
+
 // The simplifier leaves these exponents as powers.
 test outcome {
   "(x^2 + 1)^(2^70000)"       => "too large"
