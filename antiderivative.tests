@@ -1115,6 +1115,37 @@ test "a part that the budget can't pay for is marked, and says why" {
   expect integrate(parse("x^x"), "x").derivation.rule == :unsolved(:no_rule)
 }
 
+fn unsolved_steps(step: Derivation) -> List<Derivation> {
+  if step.rule is :unsolved(_) {
+    [step]
+  } else {
+    step.steps.flat_map(below => unsolved_steps(below))
+  }
+}
+
+fn reasons(text: Str, max_steps: Size = default_max_steps) -> Text {
+  unsolved_steps(integrate(parse(text), "x", max_steps).derivation)
+    .map(step => "{step.rule}".replace("unsolved, ", ""))
+    .join("; ")
+}
+
+test "a mark beside a solved term says so if it was left for want of steps" {
+  (text, max_steps, solved) = each(
+    ("(x + 2)/(x*(x + 1)^100)", 2_000, "-1/(99*(x + 1)^99)"),
+    ("(x + 1)/(x^2 - 5)^2000", 2_000, "-1/(3998*(x^2 - 5)^1999)"),
+    ("(x^99 + 1)/(x^100 - 1)", 2_000, "ln|x^100 - 1|/100"),
+    ("(x - 5)/(x^2 - 5)^2", 12, "-1/(2*(x^2 - 5))"),
+  )
+  expect reasons(text, max_steps) == "out of steps"
+  expect "{integrate(parse(text), "x", max_steps)}".starts_with(solved)
+}
+
+test reasons {
+  "(x + 2)/(x*(x + 1)^100) + exp(x^2)" => "no rule that was tried worked; out of steps"
+  "1/(x^3 + x + 1)"                    => "no rule that was tried worked"
+  "(x + 1)*exp(x^2)"                   => "no rule that was tried worked"
+}
+
 test "an answer with a mark can be differentiated, or integrated again" {
   first = integrate(parse("x + exp(x^2)"), "x").formula
   expect differentiate(first, "x") == simplify(parse("x + exp(x^2)"))
