@@ -1146,6 +1146,49 @@ test reasons {
   "(x + 1)*exp(x^2)"                   => "no rule that was tried worked"
 }
 
+// Returns a formula that needs a later try, times a sum whose terms can be solved apart.
+fn exercise_in_parts(edit rng: Rng) -> Expression {
+  hard = [
+    "ln(x^2 + 1)",
+    "atan(x)",
+    "sqrt(x)/(x + 1)",
+    "sqrt(k*(a - x))",
+    "sqrt((k*(a - x))^3)",
+    "1/(x^2 + 1)^9",
+    "1/(x*(x + 1)^9)",
+    "x/(x^4 + 1)",
+  ]
+  if rng.below(2) == 0 {
+    return samples.small_quotient(edit rng).times(parse("x^{rng.below(3)} + 3"))
+  }
+
+  around = ["(x^2 + 1)*_", "(x^2 + 1)*(_ + x)", "x^2*(_ + exp(x))"][rng.below(3)]
+  parse(around.replace("_", hard[rng.below(hard.size)]))
+}
+
+test "if a larger budget solves a formula, each of its marks is out of steps" (seed: u64) {
+  var rng = random.new(seed)
+  formula = exercise_in_parts(edit rng)
+  ample = integrate(formula, "x")
+  if not ample.is_complete() { return }
+
+  for _ in 0..4 {
+    answer = integrate(formula, "x", rng.below(ample.steps_used + 1))
+    expect unsolved_steps(answer.derivation).all(step => step.rule == :unsolved(:out_of_steps))
+  }
+}
+
+test "a mark that more steps wouldn't help keeps its reason, beside one that they would" {
+  hopeless = each("exp(x^2)", "1/(x^3 + x + 1)", "1/(a - x - x^3)")
+  large = each("1/(x*(x + 1)^100)", "(x + 2)/(x*(x + 1)^100)")
+  steps = unsolved_steps(derivation_of("(x*{hopeless} + x*{large} + x^2)/x"))
+  expect steps.size == 2
+  for step in steps {
+    is_hopeless = step.integrand == simplify(parse(hopeless))
+    expect step.rule == :unsolved(if is_hopeless { :no_rule } else { :out_of_steps })
+  }
+}
+
 test "an answer with a mark can be differentiated, or integrated again" {
   first = integrate(parse("x + exp(x^2)"), "x").formula
   expect differentiate(first, "x") == simplify(parse("x + exp(x^2)"))
