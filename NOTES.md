@@ -18,7 +18,7 @@
 8. Whether I write a linear inner function as `k*(a - x)` or as `k*a - k*x` doesn't decide whether my formula is solved, unless the steps run out.
 9. The partial fractions in a derivation add up to exactly the quotient that they came from, wherever it has a value and the conditions hold.
 10. With the default budget, my quotient is solved if its bottom is a product of lines and quadratics. With plain numbers, that holds up to degree 12, however it's written, and with no conditions. With parameters, it holds for a bottom that's written as such a product, up to degree 6. Only the budget limits the top's degree then. A general top of degree 12 over a general bottom of degree 6 fits it. A higher top may not, and nor may coefficients that are each a sum of parameters.
-11. A quotient that's too large for the budget is marked as out of steps, promptly, and never fails with `TooLarge`.
+11. A quotient that's too large for the budget is marked as out of steps, promptly, and never fails with `TooLarge`. So is a part of it that's left beside a solved term. A mark that wasn't left for want of steps keeps its reason.
 12. No answer has a term without the variable in it, unless the whole answer is 0.
 13. What the other rules solve within the default budget is still solved now that there are partial fractions, and for the same parameter values. This comes before rule 10, so a quotient waits until every term has had its earlier tries, and stays marked if those use up the steps. There are two exceptions, and either could cost a formula that needs nearly the whole budget: a small quotient with plain numbers doesn't wait, and half of the steps are kept for splitting.
 14. In my answer, the logarithm of a power is written as the exponent times the logarithm of the base, wherever it stands. A term that's a constant times a logarithm has no constant factor inside that logarithm. Neither rule touches a logarithm without the variable in it, or anything inside a marked integral. Rule 1 comes first, so an answer keeps all of its logarithms as they are if this might put a gap in its derivative. That takes a root that may touch 0, as `sqrt(ln(1/cos(x)))` does.
@@ -55,6 +55,7 @@
 - Simplifying makes `(k*(a - x))^3` a product. If that's under another power and the term is still marked after every other try, the line is put together again and substituted, on the condition that its slope isn't 0. That also solves `sqrt(k*x^3)`.
 - If the first try uses up the budget, a line's form may decide: `x^3*(x + 1)^2*cos(1 + sqrt(k*(a - x)))` is solved within the default budget, and its multiplied-out form isn't.
 - A product or a quotient isn't looked for in an integral that parts has made. Its derivative may be multiplied out, or have `sin^2 + cos^2 = 1` used on it, but no other identity.
+- A mark is also out of steps if they ran out for a later rule or try that could have replaced it. That doesn't promise that more will solve it. A quotient with nothing to split, such as `1/(x^3 + x + 1)`, keeps its reason even inside a larger one. Seeing that takes no steps, and is given up above about degree 18.
 - A substitution or an integration by parts is only kept if it's finished. Multiplying out, or an identity, is kept if it solves at least one term.
 - Rules nest at most 500 deep, whatever the budget, so `x^501*exp(x)` is marked as `too_deep`.
 - Text may nest 2,500 deep. A tree that's built directly has no limit but the stack, and one that's too deep for that panics.

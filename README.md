@@ -91,7 +91,7 @@ If that usual form for a quadratic would leave your whole formula with no value,
 These may stay marked:
 - The share of a factor that doesn't split, such as `x^3 + x + 1` or `x^4 + 1`. The other fractions are still integrated, so `1/(x^4 + x^2 + x)` gives `ln|x| - integral((x^2 + 1)/(x^3 + x + 1), x)`. Several such factors have one share between them.
 - A factor above degree 2 with a parameter in it, such as `x^4 - a^4`. Write it as a product.
-- A quotient that's too large for the budget, such as `1/(x^1000000 - 1)`. It's promptly marked as out of steps, and never fails with `TooLarge`. With parameters, that can happen at degree 6 too, if the top's degree is above 12 or the coefficients are sums of many parameters. So it can for a long formula that only leads to a quotient, if the other rules use up the steps first.
+- A quotient that's too large for the budget, such as `1/(x^1000000 - 1)`. It's promptly marked as out of steps, even if some of its terms are solved, and never fails with `TooLarge`. With parameters, that can happen at degree 6 too, if the top's degree is above 12 or the coefficients are sums of many parameters. So it can for a long formula that only leads to a quotient, if the other rules use up the steps first.
 - What needs the tangent as a new variable, such as `1/(2 + cos(x))`, and roots of quadratics, such as `1/sqrt(1 - x^2)`.
 
 ## What's proved, and what's tested
@@ -108,7 +108,7 @@ Proved:
 - The derivation starts from the simplified input, its result is the answer, and the answer's conditions are exactly those of its steps.
 - Each step has as many steps below it as its rule calls for, in the right variable. A sum has one for each term, and an unsolved step's result is the mark of its own integrand. A table entry for 1/u, `ln`, `sin` or `cos` names the function and the power that the integrand has.
 - An answer never reports more steps than the budget, or fewer than the number of integrands that the search took on.
-- The search pays a step for each substitution that it tries, each product of two terms in multiplying out, each use of a product-to-sum identity and each look for a gap. Only the code for polynomials has a budget of steps apart from yours. Choosing a quadratic's form takes no steps, and has a fixed limit on its arithmetic. The steps that partial fractions take are only tested.
+- The search pays a step for each substitution that it tries, each product of two terms in multiplying out, each use of a product-to-sum identity and each look for a gap. Only the code for polynomials has a budget of steps apart from yours. Choosing a quadratic's form or a mark's reason takes no steps, and has a fixed limit on its arithmetic. The steps that partial fractions take are only tested.
 - Adding, multiplying, negating, inverting, comparing and taking whole powers of fractions is exact, at any size.
 
 Checked on every call:
@@ -132,5 +132,6 @@ Only tested:
 - A product or a quotient of two textbook functions is solved beside its derivative.
 - A corner that's only there when a parameter is 0 is ruled out by a condition that other values meet.
 - A problem that comes around, such as `a^x*sin(a*x)`, is solved in a few steps. A rule is refused if its divisor is always 0, but not if that's only so for some parameters.
+- If a larger budget solves a formula, its marks say that they're out of steps. A hopeless mark beside such a one keeps its reason.
 - A large integrand takes more steps, and the budget stops a rule that would make very many terms. Simplifying doesn't multiply the size of a deeply nested formula.
 - `unsolved()` finds every mark, simplifying keeps the value of other formulas and works out each root that's a fraction, text is read and printed correctly, fractions are in lowest terms, and the search ends.

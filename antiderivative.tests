@@ -1178,6 +1178,14 @@ test "if a larger budget solves a formula, each of its marks is out of steps" (s
   }
 }
 
+test "so it is where the steps run out on another way to rewrite the whole term" {
+  formula = parse(each("sin(x)^2*(x + sin(x)^2/cos(x))", "(x + a)*atan(x)"))
+  for max_steps in 0..integrate(formula, "x").steps_used {
+    steps = unsolved_steps(integrate(formula, "x", max_steps).derivation)
+    expect steps.all(step => step.rule == :unsolved(:out_of_steps))
+  }
+}
+
 test "a mark that more steps wouldn't help keeps its reason, beside one that they would" {
   hopeless = each("exp(x^2)", "1/(x^3 + x + 1)", "1/(a - x - x^3)")
   large = each("1/(x*(x + 1)^100)", "(x + 2)/(x*(x + 1)^100)")
@@ -1187,6 +1195,11 @@ test "a mark that more steps wouldn't help keeps its reason, beside one that the
     is_hopeless = step.integrand == simplify(parse(hopeless))
     expect step.rule == :unsolved(if is_hopeless { :no_rule } else { :out_of_steps })
   }
+}
+
+test "so it does if an identity has made it" {
+  steps = unsolved_steps(derivation_of("sin(x)^2*(x^x + 1 + (x^2 + 1)^99999/x)"))
+  expect steps.any(step => "{step.integrand}" == "x^x" and step.rule == :unsolved(:no_rule))
 }
 
 test "an answer with a mark can be differentiated, or integrated again" {

@@ -11,6 +11,8 @@ pub type Bottom { pub readonly factors: List<Factor> = [] }
 
 pub fn Bottom.new() -> Bottom { Bottom {} }
 
+pub fn Bottom.degree(self) -> Int { @factors.sum(factor => factor.base.degree() * factor.times) }
+
 // Takes a monic polynomial.
 // allow(may-not-terminate): each call has a lower degree to place.
 pub fn Bottom.multiply(edit self, monic: Polynomial, times: Int, edit effort: Effort) {

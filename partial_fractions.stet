@@ -25,14 +25,7 @@ data Part { top: Polynomial, factors: List<Factor> }
 // Returns none if it isn't a quotient, or the fractions would divide by a constant that seems to
 // be 0.
 pub fn split(quotient: Expression, variable: Str, edit effort: Effort) -> Split? {
-  effort.spend_steps(steps_to_start(try quotients.degrees(quotient, variable)))
-  written = quotients.factors_of(quotient, variable, edit effort)
-  var top = quotients.multiplied(written, edit effort), below = Bottom.new()
-  for factor in written.filter(factor => factor.times < 0) {
-    top = top.scaled(factor.base.leading().pow(factor.times, edit effort), edit effort)
-    below.multiply(factor.base.monic(edit effort), -factor.times, edit effort)
-  }
-
+  (top, below) = try top_and_bottom(quotient, variable, edit effort)
   var parts = List<Part>()
   for at, factor in below.factors {
     if factor.base.degree() > 2 { continue }
@@ -45,8 +38,7 @@ pub fn split(quotient: Expression, variable: Str, edit effort: Effort) -> Split?
   var polynomial = Polynomial([])
 
   // With parameters, multiplying out the bottom can be most of the work.
-  degree = below.factors.sum(factor => factor.base.degree() * factor.times)
-  if top.degree() >= degree or not unsplit.is_empty() {
+  if top.degree() >= below.degree() or not unsplit.is_empty() {
     whole_bottom = quotients.multiplied(below.factors, edit effort)
     division = top.divided(whole_bottom, edit effort)
     if not unsplit.is_empty() {
@@ -58,6 +50,28 @@ pub fn split(quotient: Expression, variable: Str, edit effort: Effort) -> Split?
 
   parts.retain(part => not part.top.is_zero())
   written_out(polynomial, parts, variable, edit effort)
+}
+
+// Whether it's a quotient with no polynomial to take out, and no line or quadratic below.
+pub fn has_nothing_to_split(quotient: Expression, variable: Str, edit effort: Effort) -> Bool {
+  (top, below) = top_and_bottom(quotient, variable, edit effort) else return false
+  below.factors.all(factor => factor.base.degree() > 2) and top.degree() < below.degree()
+}
+
+fn top_and_bottom(
+  quotient: Expression,
+  variable: Str,
+  edit effort: Effort,
+) -> (Polynomial, Bottom)? {
+  effort.spend_steps(steps_to_start(try quotients.degrees(quotient, variable)))
+  written = quotients.factors_of(quotient, variable, edit effort)
+  var top = quotients.multiplied(written, edit effort), below = Bottom.new()
+  for factor in written.filter(factor => factor.times < 0) {
+    top = top.scaled(factor.base.leading().pow(factor.times, edit effort), edit effort)
+    below.multiply(factor.base.monic(edit effort), -factor.times, edit effort)
+  }
+
+  (top, below)
 }
 
 // Finds the fractions over one factor's powers, from the highest down. Each one's top is what makes

@@ -24,6 +24,7 @@ import ./products
 import ./quadratics
 import ./quotients { Degrees }
 import ./rationalizing
+import ./reasons
 import ./substitution { Substitution }
 import ./trigonometry
 
@@ -71,6 +72,12 @@ pub type Search {
   has_split: Bool = false,
   // The outermost integrands that have led to a quotient which wasn't split, or could lead to one.
   postponed: Set<Expression> = Set(),
+  // How many times that has happened.
+  postponements: Int = 0,
+  // The marks of all the integrands that it has happened in, and of the parts that those left.
+  waiting: Set<Expression> = Set(),
+  // The marks that were kept when the steps ran out for a rule that could have replaced them.
+  cut_short: Set<Expression> = Set(),
   // The constants that have been taken to be positive, in guessing a quadratic's usual form.
   assumed: List<Expression> = [],
   // Its constants come from the terms beside the current one, and never from a dead end.
@@ -106,11 +113,19 @@ table Retry         | tries_lines_and_corners: Bool | splits_quotients: Bool {
   regrouped_lines   | true                          | true
 }
 
-// Takes a simplified integrand. Each term is first tried as it's written, so that a later try
-// never takes the steps that an earlier one needs, or adds a condition to what that solves.
+// Takes a simplified integrand.
 pub fn Search.solve_input(edit self, integrand: Expression, variable: Str) -> Derivation {
   // Only a polynomial's work is left out of the count.
   claim never uses Budget.new except [Search.solve_multiplied_out, high_powers.best_substitution]
+  claim if succeeds { answers(result, integrand, variable) }
+
+  step = @solve_in_tries(integrand, variable)
+  if @cut_short.is_empty() { step } else { reasons.corrected(step, @cut_short) }
+}
+
+// Each term is first tried as it's written, so that a later try never takes the steps that an
+// earlier one needs, or adds a condition to what that solves.
+fn Search.solve_in_tries(edit self, integrand: Expression, variable: Str) -> Derivation {
   claim if succeeds { answers(result, integrand, variable) }
 
   :sum(terms) = integrand else {
@@ -168,6 +183,7 @@ fn Search.tried_again(edit self, take first: Derivation, retry: Retry) -> Deriva
   @tries_lines_and_corners = retry.tries_lines_and_corners
   @splits_quotients = retry.splits_quotients
   @regroups_lines = retry == :regrouped_lines
+  refusals = @budget.refusals
   second = @solve(first.integrand, first.variable)
 
   // If neither solved a term, the second one says best why. Partial fractions leave the least.
@@ -175,21 +191,54 @@ fn Search.tried_again(edit self, take first: Derivation, retry: Retry) -> Deriva
   is_better = @is_solved(second)
     or count_solved_terms(second) > solved_at_first
     or (count_solved_terms(second) > 0 and second.rule == :partial_fractions)
-  if is_better or solved_at_first == 0 { second } else { first }
+  keeps_first = not is_better and solved_at_first > 0
+  if @budget.refusals > refusals {
+    @note_cut_short(if keeps_first { first } else { second }, second, retry)
+  }
+
+  if keeps_first { first } else { second }
+}
+
+// Takes a try that ran out of steps, and notes the kept marks that it might have solved with more.
+fn Search.note_cut_short(edit self, kept: Derivation, tried: Derivation, retry: Retry) {
+  given_up = @given_up(tried)
+  for mark in kept.result.marks() {
+    :integral(integrand, variable) = mark else panic("it's a mark")
+    still_waits = retry.splits_quotients and @waiting.has(mark) and not given_up.has(mark)
+
+    // A line is only substituted in the whole term, so a part of that has had no try of its own.
+    if still_waits or has_line_or_corner(integrand, variable, retry) { @cut_short.add(mark) }
+  }
+}
+
+// Returns the marks that it had the steps to try all the rules on.
+// allow(may-not-terminate): it walks the tree.
+fn Search.given_up(self, step: Derivation) -> List<Expression> {
+  if step.rule == :unsolved(:no_rule) and not @cut_short.has(step.result) { return [step.result] }
+  step.steps.flat_map(below => @given_up(below))
 }
 
 fn Search.could_help(self, retry: Retry, first: Derivation) -> Bool {
-  if retry == :regrouped_lines {
-    return not linear.taken_apart(first.integrand, first.variable).is_empty()
+  is_postponed =
+    not @postponed.is_empty() and first.has_step(step => @postponed.has(step.integrand))
+  match retry {
+    :lines_and_corners | :regrouped_lines =>
+      has_line_or_corner(first.integrand, first.variable, retry)
+    :quotients => is_postponed
+    :both => is_postponed and has_line_or_corner(first.integrand, first.variable, retry)
   }
+}
 
-  if retry.splits_quotients and not first.has_step(step => @postponed.has(step.integrand)) {
-    return false
+// Whether it has one of the kind that this try is for.
+fn has_line_or_corner(integrand: Expression, variable: Str, retry: Retry) -> Bool {
+  match retry {
+    :lines_and_corners | :both => {
+      not linear.candidates(integrand, variable).is_empty()
+        or corners.has_avoidable_corner(integrand, variable)
+    }
+    :quotients => false
+    :regrouped_lines => not linear.taken_apart(integrand, variable).is_empty()
   }
-
-  not retry.tries_lines_and_corners
-    or not linear.candidates(first.integrand, first.variable).is_empty()
-    or corners.has_avoidable_corner(first.integrand, first.variable)
 }
 
 fn total_of(steps: [Derivation]) -> Expression { sum(steps.map(step => step.result)) }
@@ -371,7 +420,11 @@ fn Search.search(edit self, integrand: Expression, variable: Str) -> Derivation 
   mark = Expression.integral(integrand, variable)
   if @pending.has(mark) { return came_around(integrand, variable) }
   if @as_multiple_of_pending(integrand, variable) is some(step) { return step }
-  if @dead_ends.has((mark, @splits_quotients)) { return unsolved(integrand, variable, :no_rule) }
+  if @dead_ends.has((mark, @splits_quotients)) {
+    if @waiting.has(mark) { @postponements += 1 }
+    return unsolved(integrand, variable, :no_rule)
+  }
+
   if @pending.size == max_pending {
     @depth_refusals += 1
     return unsolved(integrand, variable, :too_deep)
@@ -381,6 +434,7 @@ fn Search.search(edit self, integrand: Expression, variable: Str) -> Derivation 
 
   step_refusals = @budget.refusals
   depth_refusals = @depth_refusals
+  postponements = @postponements
   @pending.push(mark)
 
   // Shifting a quotient or multiplying out its top leaves its bottom as hard as it was.
@@ -395,6 +449,7 @@ fn Search.search(edit self, integrand: Expression, variable: Str) -> Derivation 
   }
 
   _ = @pending.pop()
+  if @postponements > postponements { @waiting.add(mark) }
 
   reason: Reason = if @budget.refusals > step_refusals {
     :out_of_steps
@@ -443,8 +498,9 @@ fn Search.try_methods(edit self, integrand: Expression, variable: Str) -> Deriva
 
   // A quotient has its turn at rationalizing once it has been split.
   may_rationalize = quotients.degrees(integrand, variable) is none
-  var partial: Derivation? = none
+  var partial: Derivation? = none, is_cut_short = false
   for method in Method.all {
+    refusals = @budget.refusals
     attempt = match method {
       :line => @by_line(integrand, variable)
       :substitution => @by_substitution(integrand, variable)
@@ -462,6 +518,12 @@ fn Search.try_methods(edit self, integrand: Expression, variable: Str) -> Deriva
       :multiply_out => @by_multiplying_out(integrand, variable)
     }
 
+    // With more steps, it might have finished what another method only solves in part.
+    if @budget.refusals > refusals and (partial is not none or method == :rationalizing) {
+      is_hopeless = attempt is some(tried) and not @given_up(tried).is_empty()
+      if not is_hopeless { is_cut_short = true }
+    }
+
     solved = by_parts.solve_for_integral(attempt else continue) else continue
     if solved.rule is :solve_for_integral(divisor) and @may_have_canceled(divisor) { continue }
 
@@ -471,7 +533,14 @@ fn Search.try_methods(edit self, integrand: Expression, variable: Str) -> Deriva
   }
 
   if may_rationalize and not rationalizing.candidates(integrand, variable).is_empty() {
-    @postpone()
+    @postpone(partial)
+  }
+
+  if is_cut_short and partial is some(step) {
+    // A mark with no sine or cosine owes nothing to an identity, and has had its own try.
+    @cut_short.extend(step.result.marks().filter(mark => {
+      @waiting.has(mark) or mark.has_part(part => part is :call(:sin | :cos, _))
+    }))
   }
 
   partial
@@ -516,11 +585,12 @@ fn Search.try_on_quotient(
     or (held > 0 and @budget.refusals > refusals)
     or (@pending.size == 1 and is_small_and_plain(integrand, variable, degrees))
   if not is_due {
-    @postpone()
+    @postpone(other)
     return other
   }
 
   @splits_quotients = true
+  earlier_refusals = @budget.refusals
   var found = @by_partial_fractions(integrand, variable)
 
   // A bottom that doesn't split may be one that does in a new variable, as x^4 + 1 is in x^2.
@@ -529,7 +599,9 @@ fn Search.try_on_quotient(
   }
 
   @splits_quotients = was_splitting
-  if found is some(step) and count_solved_terms(step) > 0 { found } else { other }
+  best = try if found is some(step) and count_solved_terms(step) > 0 { found } else { other }
+  if @budget.refusals > earlier_refusals { @cut_short.extend(best.result.marks()) }
+  best
 }
 
 // The other rules might use up any budget on a quotient, so half is kept from them if that's plenty
@@ -546,9 +618,12 @@ fn is_small_and_plain(quotient: Expression, variable: Str, degrees: Degrees) -> 
     and not quotient.has_part(part => part is not :number(_) and not part.mentions(variable))
 }
 
-fn Search.postpone(edit self) {
+// Takes what the other rules have made of the integrand.
+fn Search.postpone(edit self, partial: Derivation?) {
   :integral(outermost, _) = @pending[0] else panic("what's pending is a mark")
   @postponed.add(outermost)
+  @postponements += 1
+  if partial is some(step) { @waiting.extend(step.result.marks()) }
 }
 
 fn Search.by_partial_fractions(edit self, integrand: Expression, variable: Str) -> Derivation? {
