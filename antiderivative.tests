@@ -431,6 +431,9 @@ test "an even power of a line is solved beside the line, whatever its factor" {
   expect not integrated(shape.replace("_", line)).contains("integral")
 }
 
+// This has a value on no interval, and an answer with sqrt(-2) in it would have none at all.
+expect not integrate(parse("sqrt(-2*x^(3/2))"), "x").is_complete()
+
 test "a line that's put together again doesn't take the steps that another term needs" {
   (line, other) = ("sqrt((k*(a - x))^3)", "x^2*(b*(x + 3))^(a + n + 1)")
   formula = parse("{line} + {other}")

@@ -95,8 +95,10 @@ fn regrouped(formula: Expression, variable: Str, edit lines: Set<Expression>) ->
     line = product([scale, written])
     lines.add(line)
 
-    // Any constant can come out from beside what's never negative.
+    // A constant can come out from beside what's never negative, unless its root has no value.
     if signs.is_never_negative(varying[0]) {
+      if signs.is_positive(negative(product(constants))) { return copy factor }
+
       return product([power(product(constants), outer), power(varying[0], outer)])
     }
 
