@@ -155,7 +155,9 @@ fn raised_scaled(take base: Scaled, exponent: Size, variable: Str, edit budget: 
 // square.
 fn has_powers_of_one_form(base: Expression, variable: Str) -> Bool {
   :sum([first, ..]) = base else return false
-  first.mentions(variable) or not first.has_part(part => {
+  if first.mentions(variable) and is_polynomial(first, variable) { return true }
+
+  not first.has_part(part => {
     part is :power(root, exponent)
       and not signs.is_whole(exponent)
       and root.has_part(inner => inner is :sum(_))

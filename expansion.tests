@@ -17,6 +17,13 @@ expect steps_to_multiply_out("(x^2 + x + 2)*(x + 1)") == 1 * 3 + 3 * 2
 expect steps_to_multiply_out("(x + 1)^3") == 3 + 3 + 4
 expect steps_to_multiply_out("(x^2 + x + 1)^2") == 2 + (2 + 4) + (1 + 2 + 3)
 
+// A root's square is a sum, which would take in any number that the root was multiplied by.
+test "a fraction beside a root doesn't change how the root's powers are written" {
+  var budget = Budget.new(100)
+  expanded = multiply_out(algebra.simplify(parse("(sqrt(x + 1) + 2/3)^3")), "x", edit budget)
+  expect expanded == algebra.simplify(parse("(x + 1)^(3/2) + 2*x + 4*sqrt(x + 1)/3 + 62/27"))
+}
+
 test "a power of 1,000,000 is the highest that's attempted" {
   for (exponent, refusals) in [(1_000_000, 1), (1_000_001, 0)] {
     var empty = Budget.new(0)
