@@ -434,6 +434,11 @@ test "an even power of a line is solved beside the line, whatever its factor" {
 // This has a value on no interval, and an answer with sqrt(-2) in it would have none at all.
 expect not integrate(parse("sqrt(-2*x^(3/2))"), "x").is_complete()
 
+test "a tower of powers isn't put together again" {
+  tower = "(2*x^3)^(".repeat(22) + "x" + ")".repeat(22)
+  expect derivation_of(tower).rule == :unsolved(:no_rule)
+}
+
 test "a line that's put together again doesn't take the steps that another term needs" {
   (line, other) = ("sqrt((k*(a - x))^3)", "x^2*(b*(x + 3))^(a + n + 1)")
   formula = parse("{line} + {other}")

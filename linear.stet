@@ -83,11 +83,15 @@ pub fn attempt_regrouped(
 // open interval, if none of the lines has a slope of 0.
 // allow(may-not-terminate): it walks the tree.
 fn regrouped(formula: Expression, variable: Str, edit lines: Set<Expression>) -> Expression {
-  if not formula.mentions(variable) { return formula }
+  if not formula.has_part(part => part is :power(:product(_), _)) { return formula }
 
   rebuilt = algebra.rebuilt(formula, part => regrouped(part, variable, edit lines))
   product(algebra.factors_of(rebuilt).map(factor => {
     :power(:product(inside), outer) = factor else return copy factor
+
+    // The exponent is copied, so a tower of such powers would double in size with each level.
+    if outer.mentions(variable) { return copy factor }
+
     (varying, constants) = algebra.partition(inside, each => each.mentions(variable))
     [:power(base, :number(inner))] = varying else return copy factor
     written = line_under(base, variable) else return copy factor
