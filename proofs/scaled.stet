@@ -10,7 +10,6 @@ proof fn unit_cancels(unit: Fraction, number: Fraction, formula: Expression) {
       == of_number(number).times(value(formula, at))
   } by {
     dual.inverse_cancels(of_number(unit))
-    dual.product_regroups(of_number(unit).inverse(), of_number(number), value(formula, at))
     dual.product_regroups(
       of_number(unit),
       of_number(unit).inverse(),
