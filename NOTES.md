@@ -13,9 +13,9 @@
    - An exponent that's too long to work out may bring a condition, need the budget or fail with `TooLarge`, unless its shape shows it to be a natural number, as that of `2^70000 - 1` does and that of `2^70000/3` doesn't.
 4. My fractions are never rounded, and never overflow.
 5. A part that wasn't solved is marked as an integral. It's never dropped, and never called impossible.
-6. The search never takes more steps than I allowed, and it counts all that it tries.
+6. The search never takes more steps than I allowed, and it counts all that it tries. Choosing a quadratic's form or a mark's reason isn't a try.
 7. Each step of the derivation is true by itself and follows from the steps below it by the rule that it names, and the first one is my answer.
-8. Whether I write a linear inner function as `k*(a - x)` or as `k*a - k*x` doesn't decide whether my formula is solved, unless the steps run out.
+8. Whether I write a linear inner function as `k*(a - x)` or as `k*a - k*x` doesn't decide whether my formula is solved, unless the steps run out. The open question has two exceptions.
 9. The partial fractions in a derivation add up to exactly the quotient that they came from, wherever it has a value and the conditions hold.
 10. With the default budget, my quotient is solved if its bottom is a product of lines and quadratics. With plain numbers, that holds up to degree 12, however it's written, and with no conditions. With parameters, it holds for a bottom that's written as such a product, up to degree 6. Only the budget limits the top's degree then. A general top of degree 12 over a general bottom of degree 6 fits it. A higher top may not, and nor may coefficients that are each a sum of parameters.
 11. A quotient that's too large for the budget is marked as out of steps, promptly, and never fails with `TooLarge`. So is a part of it that's left beside a solved term. A mark that wasn't left for want of steps keeps its reason.

@@ -108,7 +108,7 @@ Proved:
 - The derivation starts from the simplified input, its result is the answer, and the answer's conditions are exactly those of its steps.
 - Each step has as many steps below it as its rule calls for, in the right variable. A sum has one for each term, and an unsolved step's result is the mark of its own integrand. A table entry for 1/u, `ln`, `sin` or `cos` names the function and the power that the integrand has.
 - An answer never reports more steps than the budget, or fewer than the number of integrands that the search took on.
-- The search pays a step for each substitution that it tries, each product of two terms in multiplying out, each use of a product-to-sum identity and each look for a gap. Only the code for polynomials has a budget of steps apart from yours. Choosing a quadratic's form or a mark's reason takes no steps, and has a fixed limit on its arithmetic. The steps that partial fractions take are only tested.
+- The search pays a step for each substitution that it tries, each product of two terms in multiplying out, each use of a product-to-sum identity and each look for a gap. Only the code for polynomials has a budget of steps apart from yours, and only the choice of a quadratic's form or a mark's reason has arithmetic that you don't pay for. The steps that partial fractions take are only tested.
 - Adding, multiplying, negating, inverting, comparing and taking whole powers of fractions is exact, at any size.
 
 Checked on every call:

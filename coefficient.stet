@@ -72,9 +72,7 @@ pub fn Coefficient.is_zero(self) -> Bool {
   @top.is_zero() or (@top.has_function() and @top.expression() == algebra.zero)
 }
 
-pub fn Coefficient.negated(self) -> Coefficient {
-  Coefficient { ..self, top: @top.scaled(Fraction.whole(-1)) }
-}
+pub fn Coefficient.negated(self) -> Coefficient { Coefficient { ..self, top: @top.negated() } }
 
 pub fn Coefficient.plus(self, other: Coefficient, edit effort: Effort) -> Coefficient {
   bottom = common_bottom([self, other])

@@ -117,6 +117,9 @@ table Retry         | tries_lines_and_corners: Bool | splits_quotients: Bool {
 pub fn Search.solve_input(edit self, integrand: Expression, variable: Str) -> Derivation {
   // Only a polynomial's work is left out of the count.
   claim never uses Budget.new except [Search.solve_multiplied_out, high_powers.best_substitution]
+
+  // Nor does any rule get arithmetic for nothing. These two only choose a form and a reason.
+  claim never uses budget.Effort.of except [Domain.rules_out_positive, reasons.corrected]
   claim if succeeds { answers(result, integrand, variable) }
 
   step = @solve_in_tries(integrand, variable)
