@@ -133,7 +133,8 @@ fn multiply_scaled(take formula: Expression, variable: Str, edit budget: Budget)
   }
 }
 
-fn raised_scaled(take base: Scaled, exponent: Size, variable: Str, edit budget: Budget) -> Scaled? {
+fn raised_scaled(take base: Scaled, exponent: Int, variable: Str, edit budget: Budget) -> Scaled? {
+  require exponent >= 0
   claim every at: Point {
     if result is some(total) and has_value(base.multiple, at) {
       total.equals(at, base.value(at).raised(exponent))
@@ -143,11 +144,14 @@ fn raised_scaled(take base: Scaled, exponent: Size, variable: Str, edit budget: 
   claim if succeeds { product_of_terms.calls.size <= budget.used - old budget.used }
   claim budget.used >= old budget.used
 
-  may_scale = has_powers_of_one_form(base.multiple, variable)
-  root = if may_scale { base } else { Scaled.plain(base.expression()) }
-  proof scaled.unit_is_raised(root, exponent)
-  multiple = try raised(root.multiple, exponent, edit budget)
-  Scaled { unit: root.unit.pow(exponent), multiple }
+  if not has_powers_of_one_form(base.multiple, variable) {
+    return Scaled.plain(try raised(base.expression(), exponent, edit budget))
+  }
+
+  // It's a sum, so this refuses an exponent that's too high for the unit.
+  multiple = try raised(base.multiple, exponent, edit budget)
+  proof scaled.unit_is_raised(base, exponent)
+  Scaled { unit: base.unit.pow(exponent), multiple }
 }
 
 // Whether the powers of its multiples are written alike. The number in a single term may be left as

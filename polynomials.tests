@@ -247,6 +247,12 @@ test outcome {
   "(x^2/2 + sqrt(2)*sqrt(a + 1)/3)^3" => "2^(1/2)*x^5*(a + 1)^(1/2)/20 + 2^(1/2)*x*(a + 1)^(1/2)*(2*a/9 + 2/9)/3 + a*x^3/9 + x^7/56 + x^3/9"
 }
 
+// These exponents are just short enough for an Int.
+test outcome {
+  "(x^2/2 + 1)^(2^62)"                    => "too large"
+  "((x + 0.5)^2 - x^2 - x + 0.75)^(2^62)" => "x"
+}
+
 // The simplifier leaves these exponents as powers.
 test outcome {
   "(x^2 + 1)^(2^70000)"       => "too large"
