@@ -1,5 +1,6 @@
 import math
 import random { Rng }
+import ./formulas { simplified }
 import ./model { Point }
 import ./rules
 import ./samples
@@ -416,7 +417,7 @@ test "nor does it decide for a line under several powers" (seed: u64) {
   }
 
   // Simplifying makes ((k*a - k*x)^3)^(2/3) a square, and forgets that the line isn't negative.
-  has_lost_sign = simplify(parse(shape.replace("_", inside)))
+  has_lost_sign = simplified(shape.replace("_", inside))
     .has_part(part => { part is :power(:power(base, _), _) and base.mentions("x") })
 
   expect outcomes[0] == outcomes[1] or (outcomes[0] and has_lost_sign)
@@ -443,7 +444,7 @@ test "a line that's put together again doesn't take the steps that another term 
   (line, other) = ("sqrt((k*(a - x))^3)", "x^2*(b*(x + 3))^(a + n + 1)")
   formula = parse("{line} + {other}")
   enough = integrate(formula, "x").steps_used
-  expect integrate(formula, "x", enough - 1).unsolved() == [simplify(parse("integral({line}, x)"))]
+  expect integrate(formula, "x", enough - 1).unsolved() == [simplified("integral({line}, x)")]
 }
 
 // Partial fractions over lines.
@@ -655,7 +656,7 @@ test "the usual form is kept just when it leaves the formula a value, however fe
   formula = parse("({top})/({quadratic})^{1 + rng.below(2)} + {other}")
 
   answer = integrate(formula, "x")
-  usual = simplify(parse(constant))
+  usual = simplified(constant)
   has_room = room.contains("10")
   expect answer.conditions.has(:positive(usual)) == has_room
   expect has_room or answer.conditions.has(:positive(algebra.negative(usual)))
@@ -702,7 +703,7 @@ test "a bottom of degree 6 is solved when every coefficient is a parameter" {
 test "the step below partial fractions shows them" {
   step = derivation_of("(x + 5)/(x^2 + x - 2)")
   expect "{step.rule}" == "partial fractions"
-  expect step.steps.map(below => below.integrand) == [simplify(parse("2/(x - 1) - 1/(x + 2)"))]
+  expect step.steps.map(below => below.integrand) == [simplified("2/(x - 1) - 1/(x + 2)")]
 }
 
 // What the other rules solve gets no condition from partial fractions.
@@ -1092,7 +1093,7 @@ test "a second try doesn't take the steps that another term's first one needs" {
   (line, other) = ("x*sqrt(b*(x + 3))", "(x + 1)^5*(x + 2)*exp(x)")
   formula = parse("{line} + {other}")
   answer = integrate(formula, "x", max_steps: steps_used(other) + 2)
-  expect answer.unsolved() == [simplify(parse("integral({line}, x)"))]
+  expect answer.unsolved() == [simplified("integral({line}, x)")]
   expect integrate(formula, "x", steps_used(other) + steps_used(line)).is_complete()
 }
 
@@ -1200,7 +1201,7 @@ test "a mark that more steps wouldn't help keeps its reason, beside one that the
   steps = unsolved_steps(derivation_of("(x*{hopeless} + x*{large} + x^2)/x"))
   expect steps.size == 2
   for step in steps {
-    is_hopeless = step.integrand == simplify(parse(hopeless))
+    is_hopeless = step.integrand == simplified(hopeless)
     expect step.rule == :unsolved(if is_hopeless { :no_rule } else { :out_of_steps })
   }
 }
@@ -1212,20 +1213,19 @@ test "so it does if an identity has made it" {
 
 test "an answer with a mark can be differentiated, or integrated again" {
   first = integrate(parse("x + exp(x^2)"), "x").formula
-  expect differentiate(first, "x") == simplify(parse("x + exp(x^2)"))
+  expect differentiate(first, "x") == simplified("x + exp(x^2)")
   expect "{integrate(first, "x")}" == "x^3/6 + integral(integral(exp(x^2), x), x)"
   expect "{integrate(first, "y")}" == "y*(x^2/2 + integral(exp(x^2), x))"
 }
 
 test "an answer lists what it left unsolved" {
   answer = integrate(parse("sin(t)/t + x"), "t")
-  expect not answer.is_complete()
-    and answer.unsolved() == [parse("integral(sin(t)/t, t)")].map(simplify)
+  expect not answer.is_complete() and answer.unsolved() == [simplified("integral(sin(t)/t, t)")]
   expect integrate(parse("sin(t)/t"), "x").is_complete()
 }
 
 test "a mark is listed once, wherever it stands" {
-  mark = simplify(parse("integral(exp(y^2), y)"))
+  mark = simplified("integral(exp(y^2), y)")
   formula = parse(each("sin({mark})", "2^{mark}", "{mark}^2", "a*exp(y^2) + b*exp(y^2)"))
   variable = if formula.mentions("a") { "y" } else { "x" }
   answer = integrate(formula, variable)

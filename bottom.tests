@@ -1,10 +1,9 @@
-import ./algebra
 import ./budget { Budget }
-import ./parser { parse }
+import ./formulas { simplified }
 
 fn factored(text: Str) -> Text {
   var effort = Budget.new(2_000).lend(), bottom = Bottom.new()
-  for factor in quotients.factors_of(algebra.simplify(parse(text)), "x", edit effort) {
+  for factor in quotients.factors_of(simplified(text), "x", edit effort) {
     bottom.multiply(factor.base.monic(edit effort), factor.times, edit effort)
   }
 

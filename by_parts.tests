@@ -1,9 +1,9 @@
-import ./parser { parse }
+import ./formulas { simplified }
 
 // Solves a step that says that the integral of x^x is the given formula.
 fn solved(text: Str) -> Text {
-  integrand = algebra.simplify(parse("x^x"))
-  result = algebra.simplify(parse(text))
+  integrand = simplified("x^x")
+  result = simplified(text)
   given = Derivation { rule: :multiply_out, integrand, variable: "x", result }
   step = solve_for_integral(given) else return "no answer"
   "{step.result}{condition.clause(step.conditions)}"

@@ -1,11 +1,12 @@
 import random { Rng }
 import ./budget { Budget }
+import ./formulas { simplified }
 import ./parser { parse }
 import ./rules
 
 fn read_from(text: Str) -> Coefficient {
   var effort = Budget.new(2_000).lend()
-  Coefficient.of(algebra.simplify(parse(text)), edit effort)
+  Coefficient.of(simplified(text), edit effort)
 }
 
 fn in_one_form(text: Str) -> Text {

@@ -1,9 +1,10 @@
+import ./formulas { simplified }
 import ./model
 import ./parser { parse }
 import ./rules
 import ./samples
 
-fn may_divide_by(text: Str) -> Bool { to_divide_by(algebra.simplify(parse(text))) is not none }
+fn may_divide_by(text: Str) -> Bool { to_divide_by(simplified(text)) is not none }
 
 const textbook_numbers: List<Text> = List.filled_by(6, n => n + 1).flat_map(n => {
   forms: List<Text> = ["{n}", "-{n}", "1/{n}", "ln({n})", "sqrt({n})", "exp({n})", "sin({n})"]
@@ -84,7 +85,7 @@ test "a condition goes by its formula's sign wherever that's clear" (seed: u64) 
 }
 
 fn holds_at_a(text: Str, a: F64) -> Bool? {
-  Condition.nonzero(algebra.simplify(parse(text))).holds_at(model.Point.of_pairs([("a", a)]))
+  Condition.nonzero(simplified(text)).holds_at(model.Point.of_pairs([("a", a)]))
 }
 
 // Rounding hides a 0 in an exponent's sign, in an underflow, and under a division.

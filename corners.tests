@@ -1,9 +1,9 @@
-import ./parser { parse }
+import ./formulas { simplified }
 
 // Whether the derivative of the root of `base` has a gap that the integrand doesn't excuse.
 fn root_leaves_gap(base: Str, integrand: Str) -> Bool {
-  root = algebra.simplify(parse("sqrt({base})"))
-  not gaps(root, algebra.simplify(parse(integrand)), "x").is_empty() and may_have_corner(root, "x")
+  root = simplified("sqrt({base})")
+  not gaps(root, simplified(integrand), "x").is_empty() and may_have_corner(root, "x")
 }
 
 // Each of these touches 0 somewhere, at least for some value of a.
@@ -48,7 +48,7 @@ test root_leaves_gap {
 }
 
 fn to_avoid(base: Str) -> Text {
-  "{to_avoid_corner(algebra.simplify(parse(base)), "x") else return "can't"}"
+  "{to_avoid_corner(simplified(base), "x") else return "can't"}"
 }
 
 test to_avoid {

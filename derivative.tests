@@ -1,9 +1,9 @@
 import random
+import ./formulas { simplified }
 import ./model
-import ./parser { parse }
 import ./samples
 
-fn differentiated(text: Str) -> Text { "{of(algebra.simplify(parse(text)), "x")}" }
+fn differentiated(text: Str) -> Text { "{of(simplified(text), "x")}" }
 
 test differentiated {
   "a*x^3 + x + b"         => "3*a*x^2 + 1"
@@ -17,7 +17,7 @@ test differentiated {
 }
 
 fn slope(text: Str) -> Text {
-  "{linear_slope(algebra.simplify(parse(text)), "x") else return "not linear"}"
+  "{linear_slope(simplified(text), "x") else return "not linear"}"
 }
 
 test slope {

@@ -1,9 +1,9 @@
 import random
+import ./formulas { simplified }
 import ./model
-import ./parser { parse }
 import ./samples
 
-fn factors(text: Str) -> Text { "{split(algebra.simplify(parse(text)))}" }
+fn factors(text: Str) -> Text { "{split(simplified(text))}" }
 
 test factors {
   "2*x^2 + 4*x"       => "[x, 2, x + 2]"

@@ -1,6 +1,7 @@
 import random { Rng }
 import ./budget { Budget }
 import ./coefficient { Coefficient }
+import ./formulas { simplified }
 import ./parser { parse }
 import ./rules
 
@@ -8,7 +9,7 @@ import ./rules
 fn are_contradictory(text: Str) -> Bool {
   var effort = Budget.new(20).lend(), given = List<Inequality>()
   for each in text.split(',') {
-    left = Coefficient.of(algebra.simplify(parse(each.cut('>').0)), edit effort).top
+    left = Coefficient.of(simplified(each.cut('>').0), edit effort).top
     given.push(Inequality { left, is_strict: not each.contains(">=") })
   }
 

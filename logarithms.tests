@@ -1,8 +1,6 @@
-import ./parser { parse }
+import ./formulas { simplified }
 
-fn tidy(text: Str) -> Text {
-  "{tidied(algebra.simplify(parse(text)), "x") else return "unchanged"}"
-}
+fn tidy(text: Str) -> Text { "{tidied(simplified(text), "x") else return "unchanged"}" }
 
 // The base gets bars unless it has to be positive.
 test tidy {

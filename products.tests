@@ -1,6 +1,6 @@
-import ./parser { parse }
+import ./formulas { simplified }
 
-fn candidates_of(text: Str) -> Text { "{candidates(algebra.simplify(parse(text)), "x")}" }
+fn candidates_of(text: Str) -> Text { "{candidates(simplified(text), "x")}" }
 
 test candidates_of {
   "(2*x + 1)*ln(x^2*(x + 1)^2)"    => "[x^2*(x + 1)^2, x*(x + 1)]"
@@ -14,14 +14,8 @@ test candidates_of {
 
 fn rewritten(integrand: Str, inner: Str) -> Text {
   var budget = Budget.new(100)
-  product = algebra.simplify(parse(inner))
-  change = attempt(
-    algebra.simplify(parse(integrand.replace("_", "{product}"))),
-    "x",
-    product,
-    "u",
-    edit budget,
-  )
+  product = simplified(inner)
+  change = attempt(simplified(integrand.replace("_", "{product}")), "x", product, "u", edit budget)
   "{change?.integrand else return "refused"}"
 }
 

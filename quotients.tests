@@ -1,9 +1,8 @@
-import ./algebra
 import ./budget { Budget }
-import ./parser { parse }
+import ./formulas { simplified }
 
 fn degrees_of(text: Str) -> Text {
-  found = degrees(algebra.simplify(parse(text)), "x") else return "not a quotient"
+  found = degrees(simplified(text), "x") else return "not a quotient"
   "{found.top} over {found.bottom}"
 }
 
@@ -21,7 +20,7 @@ test degrees_of {
 
 fn read_from(text: Str) -> Text {
   var effort = Budget.new(2_000).lend()
-  factors = factors_of(algebra.simplify(parse(text)), "x", edit effort)
+  factors = factors_of(simplified(text), "x", edit effort)
   factors.map(factor => "({factor.base.expression("x")})^{factor.times}").join(" ")
 }
 
@@ -35,7 +34,7 @@ test "a division's parts multiply back" {
   var effort = Budget.new(2_000).lend()
   texts = [each("x^5 - a*x + 1/b", "a*x", "7"), each("b*x^2 + x/a", "2*x - a", "a")]
   [top, written] = texts.map(text => {
-    multiplied(factors_of(algebra.simplify(parse(text)), "x", edit effort), edit effort)
+    multiplied(factors_of(simplified(text), "x", edit effort), edit effort)
   }) else panic("there are two")
 
   bottom = written.monic(edit effort)

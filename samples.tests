@@ -6,6 +6,7 @@ import ./budget { Budget }
 import ./derivative
 import ./expansion
 import ./expression { Expression, Function, whole }
+import ./formulas { simplified }
 import ./model { Point }
 import ./parser { parse }
 
@@ -126,7 +127,7 @@ pub fn exercise_with_product(edit rng: Rng) -> Expression {
   var factors = copy inner_factors
   rng.shuffle(edit factors)
   inner = "({factors[0]}{if rng.below(2) == 0 { "*" } else { "/" }}{factors[1]})"
-  var slope = derivative.of(algebra.simplify(parse(inner)), "x")
+  var slope = derivative.of(simplified(inner), "x")
   if rng.below(2) == 0 {
     var budget = Budget.new(100)
     slope = expansion.multiply_out(slope, "x", edit budget) else panic("it's short")

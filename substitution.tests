@@ -1,7 +1,7 @@
-import ./parser { parse }
+import ./formulas { simplified }
 
 fn rewritten(integrand: Str, inner: Str) -> Text {
-  change = attempt(algebra.simplify(parse(integrand)), "x", algebra.simplify(parse(inner)), "u")
+  change = attempt(simplified(integrand), "x", simplified(inner), "u")
   "{change?.integrand else return "refused"}"
 }
 
