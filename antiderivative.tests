@@ -1,6 +1,6 @@
 import math
 import random { Rng }
-import ./formulas { simplified }
+import ./formulas { replaced, simplified }
 import ./model { Point }
 import ./rules
 import ./samples
@@ -821,7 +821,7 @@ test "a quotient in a function is solved, where a substitution leads to a plain 
   var rng = random.new(seed)
   (inner, factor) = changes_of_variable[rng.below(changes_of_variable.size)]
   quotient = samples.small_quotient(edit rng)
-  formula = rules.replaced(quotient, "x", parse(inner)).times(parse(factor))
+  formula = replaced(quotient, "x", parse(inner)).times(parse(factor))
   answer = integrate(formula, "x")
   expect answer.is_complete()
   _ = check_answer(formula, answer, samples.points(edit rng))

@@ -1,8 +1,7 @@
 import random { Rng }
 import ./budget { Budget }
-import ./formulas { simplified }
+import ./formulas { divides_by_zero, exact_value, simplified }
 import ./parser { parse }
-import ./rules
 
 fn read_from(text: Str) -> Coefficient {
   var effort = Budget.new(2_000).lend()
@@ -32,18 +31,14 @@ fn constant(edit rng: Rng, depth: Int) -> Text {
   "({constant(edit rng, depth - 1)}{["+", "-", "*", "/"][rng.below(4)]}{constant(edit rng, depth - 1)})"
 }
 
-fn value(formula: Expression) -> Expression {
-  algebra.simplify(rules.replaced(rules.replaced(formula, "a", whole(1009)), "b", whole(-101)))
-}
-
 test "a coefficient has exactly the value of the constant that it's read from" (seed: u64) {
   var rng = random.new(seed)
   text = constant(edit rng, 3)
-  expected = value(parse(text))
+  point: List<(Str, Int)> = [("a", 1009), ("b", -101)]
   found = read_from(text) catch DividesByZero(_) {
-    expect parse(text).has_part(part => part is :power(base, _) and value(base) == algebra.zero)
+    expect divides_by_zero(parse(text), point)
     return
   }
 
-  expect value(found.expression()) == expected
+  expect exact_value(found.expression(), point) == exact_value(parse(text), point)
 }

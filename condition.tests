@@ -1,7 +1,6 @@
-import ./formulas { simplified }
+import ./formulas { replaced, simplified }
 import ./model
 import ./parser { parse }
-import ./rules
 import ./samples
 
 fn may_divide_by(text: Str) -> Bool { to_divide_by(simplified(text)) is not none }
@@ -48,7 +47,7 @@ test "no condition holds at values that make its formula exactly 0" (seed: u64) 
     for name in ["x", "a", "b"] {
       (digits, exponent) = (rng.below(60) - 20, [0, 0, -1, -1, -2, -7, 22, -160][rng.below(8)])
       values[name] = F64.from_decimal(digits, exponent)
-      known = rules.replaced(known, name, parse("{digits}*10^({exponent})"))
+      known = replaced(known, name, parse("{digits}*10^({exponent})"))
     }
 
     // Simplifying may give a value to a formula that has none, and that needn't be 0.

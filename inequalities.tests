@@ -1,9 +1,8 @@
 import random { Rng }
 import ./budget { Budget }
 import ./coefficient { Coefficient }
-import ./formulas { simplified }
+import ./formulas { exact_value, simplified }
 import ./parser { parse }
-import ./rules
 
 // Reads inequalities such as "a - 1 > 0, b >= 0".
 fn are_contradictory(text: Str) -> Bool {
@@ -49,7 +48,7 @@ test "inequalities that hold at some point are never called contradictory" (seed
   for _ in 0..2 + rng.below(3) {
     // Half of them only just hold.
     (drawn, is_strict) = (polynomial(edit rng), rng.below(2) == 0)
-    value = rules.exact_value(drawn, point) else panic("it doesn't divide")
+    value = exact_value(drawn, point)
     left = drawn.minus(value).plus(parse(if is_strict { "1/100" } else { "0" }))
     given.push(Inequality {
       left: Coefficient.of(algebra.simplify(left), edit effort).top,

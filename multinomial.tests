@@ -1,6 +1,6 @@
 import random { Rng }
 import ./budget { Budget, OutOfSteps }
-import ./rules
+import ./formulas { exact_value }
 
 fn drawn(edit rng: Rng, edit effort: Effort) -> Multinomial {
   var total = Multinomial.number(Fraction.whole(0))
@@ -16,21 +16,15 @@ fn drawn(edit rng: Rng, edit effort: Effort) -> Multinomial {
   total
 }
 
-fn value(formula: Expression) -> Expression {
-  var known = copy formula
-  for (name, n) in [("a", 101), ("b", -1009), ("c", 10007)] {
-    known = rules.replaced(known, name, whole(n))
-  }
-
-  algebra.simplify(known)
-}
-
 test "sums and products have the right value, and dividing undoes multiplying" (seed: u64) {
   var rng = random.new(seed), effort = Budget.new(100).lend()
   (p, q) = (drawn(edit rng, edit effort), drawn(edit rng, edit effort))
   total = p.times(q, edit effort)
-  expect value(total.expression()) == value(p.expression().times(q.expression()))
-  expect value(p.plus(q, edit effort).expression()) == value(p.expression().plus(q.expression()))
+  point: List<(Str, Int)> = [("a", 101), ("b", -1009), ("c", 10007)]
+  expect exact_value(total.expression(), point)
+    == exact_value(p.expression().times(q.expression()), point)
+  expect exact_value(p.plus(q, edit effort).expression(), point)
+    == exact_value(p.expression().plus(q.expression()), point)
   expect total.over(q, edit effort) == if q.is_zero() { none } else { p }
   if q.to_number() is none {
     expect total.plus(Multinomial.number(Fraction.whole(1)), edit effort).over(q, edit effort)

@@ -1,7 +1,7 @@
 import random
 import ./budget { Budget, OutOfSteps }
+import ./formulas { divides_by_zero, exact_value }
 import ./parser { parse }
-import ./rules { exact_value }
 import ./samples
 
 data NotSplit {}
@@ -66,12 +66,17 @@ test "the fractions add up to exactly the quotient, wherever it has a value and 
   for index in 0..12 {
     (a, b) = if index == 0 { (10_007, -1_009) } else { (rng.below(5) - 2, rng.below(5) - 2) }
     point: List<(Str, Int)> = [("x", rng.below(15) - 7), ("a", a), ("b", b)]
-    expected = exact_value(quotient, point) else continue
+    if divides_by_zero(quotient, point) { continue }
+
     may_be_used = found.conditions.all(each => {
-      each is :nonzero(formula) and exact_value(formula, point) != algebra.zero
+      each is :nonzero(formula)
+        and (divides_by_zero(formula, point) or exact_value(formula, point) != algebra.zero)
     })
 
     expect may_be_used or index > 0
-    if may_be_used { expect exact_value(found.fractions, point) == expected }
+    if not may_be_used { continue }
+
+    expect not divides_by_zero(found.fractions, point)
+    expect exact_value(found.fractions, point) == exact_value(quotient, point)
   }
 }

@@ -3,9 +3,9 @@
 import big { Integer }
 import random { Rng }
 import ./antiderivative {
-  Expression, TooLarge, differentiate, integrate, parse, ratio, simplify, symbol, whole,
+  Expression, TooLarge, differentiate, integrate, parse, ratio, symbol, whole,
 }
-import ./rules
+import ./formulas { exact_value }
 import ./samples
 
 // Each coefficient is over the same denominator, and the constant term comes first.
@@ -128,11 +128,6 @@ test "a high power of x isn't multiplied out for the sake of a lower power of a 
   expect answer.formula is :sum(terms) and terms.size == 22
 }
 
-// Returns the formula's exact value at a whole x.
-fn exact_value(formula: Expression, x: Int) -> Expression {
-  simplify(rules.replaced(formula, "x", whole(x)))
-}
-
 test "the answer's length doesn't depend on a polynomial's one high power" (seed: u64) {
   var rng = random.new(seed)
   shift = rng.below(3) - 1
@@ -151,7 +146,8 @@ test "the answer's length doesn't depend on a polynomial's one high power" (seed
 
   // The high power is 1 or -1 at these points.
   for x in [1 - shift, -1 - shift] {
-    expect exact_value(differentiate(answer.formula, "x"), x) == exact_value(formula, x)
+    expect exact_value(differentiate(answer.formula, "x"), [("x", x)])
+      == exact_value(formula, [("x", x)])
   }
 }
 
@@ -182,7 +178,7 @@ test "a high power gets a short answer, however deep in sums it stands" (seed: u
 
   // The high powers are 0, 1 or -1 at these points.
   for x in [-1, -2] {
-    difference = exact_value(differentiate(answer.formula, "x").minus(formula), x)
+    difference = exact_value(differentiate(answer.formula, "x").minus(formula), [("x", x)])
     expect dense(difference, 5).numerators.all(n => n.is_zero())
   }
 }

@@ -1,9 +1,9 @@
 // Checks that each step of a derivation follows from the steps below it, by the rule that it names.
 // It compares formulas in the model, and calls none of the package's rules.
 
-import ./algebra
 import ./derivation { Derivation, Entry, Rule }
 import ./expression { Expression, Function, whole }
+import ./formulas { replaced }
 import ./model { Point }
 
 pub data WrongRule { description: Text }
@@ -279,30 +279,4 @@ fn terms_of(formula: Expression) -> List<Expression> {
 
 fn factors_of(formula: Expression) -> List<Expression> {
   if formula is :product(factors) { factors } else { [formula] }
-}
-
-pub fn replaced(formula: Expression, name: Str, value: Expression) -> Expression {
-  match formula {
-    :symbol(found) if found == name => value
-    :number(_) | :symbol(_) | :integral(_, _) => formula
-    :sum(terms) => :sum(terms.map(term => replaced(term, name, value)))
-    :product(factors) => :product(factors.map(factor => replaced(factor, name, value)))
-    :power(base, exponent) => :power(replaced(base, name, value), replaced(exponent, name, value))
-    :call(function, argument) => :call(function, replaced(argument, name, value))
-  }
-}
-
-// Returns the value of a formula that's only arithmetic, or none if it divides by 0. The simplifier
-// is proved to work that out exactly.
-pub fn exact_value(formula: Expression, values: [(Str, Int)]) -> Expression? {
-  var known = copy formula
-  for (name, value) in values { known = replaced(known, name, whole(value)) }
-
-  divides_by_zero = known.has_part(part => {
-    part is :power(base, :number(exponent))
-      and exponent.is_negative()
-      and algebra.simplify(base) == whole(0)
-  })
-
-  if divides_by_zero { none } else { algebra.simplify(known) }
 }
