@@ -4,74 +4,9 @@ import ./formulas { replaced, simplified }
 import ./model { Point }
 import ./rules
 import ./samples
-
-// Integrates the text, checks the answer against the model, and prints it.
-fn integrated(text: Str) -> Text {
-  var rng = random.new(1)
-  formula = parse(text)
-  answer = integrate(formula, "x")
-  var points = samples.points(edit rng) + samples.points(edit rng) + samples.corner_points()
-  for edit point in points {
-    for name in ["c", "g", "k", "n", "y"] { point[name] = samples.parameter(edit rng) }
-  }
-
-  _ = check_answer(formula, answer, points)
-  "{answer}"
-}
-
-// Returns how many points confirmed the answer.
-fn check_answer(formula: Expression, answer: Answer, points: [Point]) -> Int {
-  expect answer.formula == answer.derivation.result
-  expect answer.derivation.integrand == simplify(formula)
-  expect answer.formula == whole(0)
-    or algebra.terms_of(answer.formula).all(term => term.mentions("x"))
-  expect rules.is_tidy(answer.formula, "x") or has_root_of_logarithm(answer.formula)
-  check_steps(answer.derivation, points)
-
-  usable = allowed(points, answer.conditions)
-  rules.check(answer.derivation, usable)
-  check_round_trip(formula, answer.formula, "x", usable)
-  model.count_equal_slopes(formula, answer.formula, "x", usable)
-}
-
-// Only such a root can keep an answer's logarithms from being tidied.
-fn has_root_of_logarithm(formula: Expression) -> Bool {
-  formula.has_part(part => {
-    part is :power(base, exponent)
-      and not (exponent is :number(number) and number.is_whole())
-      and base.has_part(inner => inner is :call(:ln | :ln_abs, :power(_, _)))
-  })
-}
-
-// The model finds no slope at a corner, but what `differentiate` returns must have a value there.
-fn check_round_trip(integrand: Expression, result: Expression, variable: Str, points: [Point]) {
-  inside = points.filter(point => model.is_inside_domain(integrand, variable, point))
-  _ = model.count_equal_values(integrand, differentiate(result, variable), inside, variable)
-}
-
-fn check_steps(derivation: Derivation, points: [Point]) {
-  variable = derivation.variable
-  usable = model.renamed(allowed(points, derivation.all_conditions()), variable)
-  _ = model.count_equal_slopes(derivation.integrand, derivation.result, variable, usable)
-  check_round_trip(derivation.integrand, derivation.result, variable, usable)
-  for condition in derivation.conditions {
-    expect condition is :nonzero(formula) | :positive(formula) and not formula.mentions(variable)
-  }
-
-  for step in derivation.steps { check_steps(step, points) }
-}
-
-fn allowed(points: [Point], conditions: [Condition]) -> List<Point> {
-  points.filter(point => conditions.all(condition => surely_holds(condition, point) catch _ {
-    false
-  }))
-}
-
-fn surely_holds(condition: Condition, point: Point) -> Bool {
-  match condition {
-    :nonzero(formula) => model.sample(formula, "x", point).value.sign() != 0
-    :positive(formula) => model.sample(formula, "x", point).value.sign() > 0
-  }
+import ./tests/answers {
+  Values, check_answer, condition_holds, conditions_hold, derivation_of, first_rule, has_slope,
+  integrated, rises_by, steps_used,
 }
 
 // Tables, sums and constant factors.
@@ -253,7 +188,7 @@ test "logarithms are left as they are if tidying would put a gap in the derivati
   logarithm = each("ln(1/cos(x))", "ln((x^2 + 1)^a)", "ln((x^2 + 1)^(x + 1))")
   text = exercise_in_root_of(logarithm)
   expect integrated(text).contains(logarithm) and count_tidying_steps(derivation_of(text)) == 0
-  expect has_slope(text, Point.of_pairs([("a", 2.0), ("x", 0.0)]), 0.0)
+  expect has_slope(text, [("a", 2.0)], x: 0.0, slope: 0.0)
 }
 
 test "a logarithm under a root is tidied if the derivative gets no new gap" {
@@ -315,8 +250,6 @@ test integrated {
   "1/(sin(x)*cos(x))"                                       => "-ln|sin(x) - 1|/2 - ln|sin(x) + 1|/2 + ln|sin(x)|"
 }
 
-fn first_rule(text: Str) -> Text { "{derivation_of(text).rule}" }
-
 test first_rule {
   "(2*x + 1)/(x*(x + 1))"              => "substitute u = x*(x + 1)"
   "(ln(x) + 1)/(x*ln(x))^2"            => "substitute u = x*ln(x)"
@@ -344,21 +277,12 @@ test integrated {
   "x/(1 + b*(a - x))" => "-a*ln|b*(a - x) + 1|/b - x/b - ln|b*(a - x) + 1|/b^2, if b != 0"
 }
 
-// Whether the answer is complete, its conditions hold at the point, and it has this slope there.
-fn has_slope(text: Str, point: Point, expected: F64) -> Bool {
-  answer = integrate(parse(text), "x")
-  answer.is_complete()
-    and answer.conditions.all(condition => condition.holds_at(point) == true)
-    and differentiate(answer.formula, "x").value_at(point) is some(slope)
-    and (slope - expected).abs() < 1e-12
-}
-
 test "a line's factor may have either sign" {
-  expect has_slope("x*(b*(x + 3))^n", Point.of_pairs([("b", -2.0), ("n", 0.5), ("x", -5.0)]), -10.0)
+  expect has_slope("x*(b*(x + 3))^n", [("b", -2.0), ("n", 0.5)], x: -5.0, slope: -10.0)
 
   tank = "x^2/sqrt(2*g*(h - x))"
-  expect has_slope(tank, Point.of_pairs([("g", 2.0), ("h", 2.0), ("x", 1.0)]), 0.5)
-  expect has_slope(tank, Point.of_pairs([("g", -2.0), ("h", 2.0), ("x", 3.0)]), 4.5)
+  expect has_slope(tank, [("g", 2.0), ("h", 2.0)], x: 1.0, slope: 0.5)
+  expect has_slope(tank, [("g", -2.0), ("h", 2.0)], x: 3.0, slope: 4.5)
 }
 
 // Simplifying takes the factor out of a line that's under a power.
@@ -499,20 +423,16 @@ test "a bottom with long numbers is factored" {
     and not integrated(text).contains("integral")
 }
 
-fn hold_at(text: Str, values: List<(Text, F64)>) -> Bool {
-  integrate(parse(text), "x").conditions.all(each => each.holds_at(Point.of_pairs(values)) == true)
-}
-
 test "a quadratic's form serves either sign if it can, and else suits positive parameters" {
-  expect hold_at(each("1/(x^2 + a^2)", "1/(a*x - x^2)"), [("a", -2.0)])
+  expect conditions_hold(each("1/(x^2 + a^2)", "1/(a*x - x^2)"), [("a", -2.0)])
 
   drag = "1/(g - k*x^2)"
-  expect has_slope(drag, Point.of_pairs([("g", 8.0), ("k", 2.0), ("x", 1.0)]), 1.0 / 6.0)
-  expect has_slope(drag, Point.of_pairs([("g", 8.0), ("k", 2.0), ("x", 3.0)]), -0.1)
-  expect not hold_at(drag, [("g", 8.0), ("k", -2.0)])
+  expect has_slope(drag, [("g", 8.0), ("k", 2.0)], x: 1.0, slope: 1.0 / 6.0)
+  expect has_slope(drag, [("g", 8.0), ("k", 2.0)], x: 3.0, slope: -0.1)
+  expect not conditions_hold(drag, [("g", 8.0), ("k", -2.0)])
 
-  negative = Point.of_pairs([("a", -1.0), ("b", 2.0), ("c", -5.0), ("x", 1.0)])
-  expect has_slope("1/(a*x^2 + b*x + c)", negative, -0.25)
+  negative: Values = [("a", -1.0), ("b", 2.0), ("c", -5.0)]
+  expect has_slope("1/(a*x^2 + b*x + c)", negative, x: 1.0, slope: -0.25)
 }
 
 fn has_arctangent(constant: Str) -> Bool {
@@ -537,7 +457,8 @@ test has_arctangent {
 test "two quadratics don't get forms whose conditions can't both be met" {
   text = each("1/((x^2 + a - b)*(x^2 + b - a))", "1/(x^2 + a - b) + 1/(x^2 + 2*b - 2*a)")
   expect not integrated(text).contains("integral")
-  expect hold_at(text, [("a", 2.0), ("b", 1.0)]) or hold_at(text, [("a", 1.0), ("b", 2.0)])
+  expect conditions_hold(text, [("a", 2.0), ("b", 1.0)])
+    or conditions_hold(text, [("a", 1.0), ("b", 2.0)])
 }
 
 test "a quadratic gets its other form if the usual one would leave the formula with no value" {
@@ -567,16 +488,6 @@ test "a quadratic gets its other form if the usual one would leave the formula w
 test integrated {
   "1/(1 - x^2 - y^2)" => "-atan(x/(y^2 - 1)^(1/2))/(y^2 - 1)^(1/2), if y^2 - 1 > 0"
   "ln(x^2 + y^2 - 1)" => "x*ln(x^2 + y^2 - 1) - 2*x - 2*(-y^2 + 1)*atan(x/(y^2 - 1)^(1/2))/(y^2 - 1)^(1/2), if y^2 - 1 > 0"
-}
-
-// Whether the answer is complete, its conditions hold at the values, and it rises by this much.
-fn rises_by(text: Str, values: List<(Text, F64)>, from: F64, to: F64, expected: F64) -> Bool {
-  answer = integrate(parse(text), "x")
-  heights = [from, to].filter_map(x => answer.formula.value_at(Point.of_pairs(values + [("x", x)])))
-  answer.is_complete()
-    and hold_at(text, values)
-    and heights is [low, high]
-    and (high - low - expected).abs() < 1e-5
 }
 
 expect rises_by("sqrt(r^2 - x^2 - y^2)/x", [("r", 5.0), ("y", 3.0)], 1.0, 2.0, 2.57703)
@@ -784,23 +695,23 @@ test integrated {
 // This comes around as I = I, with a constant that splitting has multiplied out.
 expect not integrate(parse("sqrt(x)*ln((a + b)*x + 3)^2"), "x").is_complete()
 
-expect has_slope("1/cos(x)^3", Point.of_pairs([("x", 3.0)]), F64(3).cos().powi(-3))
+expect has_slope("1/cos(x)^3", [], x: 3.0, slope: F64(3).cos().powi(-3))
 
-// Each has a value wherever it's between these ends, and u = sin(x)/cos(x) or u = x - 1/x would
-// give it an answer with a jump.
+// These have a value everywhere, but u = sin(x)/cos(x) or u = x - 1/x would give them an answer
+// with a jump.
+test "a formula stays marked rather than get an answer with a jump" {
+  text = each("1/(cos(x)^2 + 4*sin(x)^2)", "(x^2 + 1)/(x^4 - x^2 + 1)")
+  expect not integrate(parse(text), "x").is_complete()
+}
+
 test "an answer rises by the area under its formula" {
   (text, from, to, area) = each(
-    ("1/(cos(x)^2 + 4*sin(x)^2)", 0.0, math.pi, math.pi / 2.0),
-    ("(x^2 + 1)/(x^4 - x^2 + 1)", -1.0, 1.0, math.pi),
     ("(x^2 + 2)/(x^4 + 4)", -2.0, 2.0, F64(3).atan() + math.pi / 4.0),
+    ("(x^2 + 2)/(x^4 + 4)", -2.0, 0.0, F64(3).atan() / 2.0 + math.pi / 8.0),
     ("cos(x)/(2 - cos(x)^2)", -math.pi / 2.0, 2.5 * math.pi, math.pi / 2.0),
+    ("cos(x)/(2 - cos(x)^2)", -math.pi / 2.0, 0.0, math.pi / 4.0),
   )
-  answer = integrate(parse(text), "x")
-  expect answer.is_complete() == (not text.contains("4*sin") and not text.contains("x^4 - x^2"))
-  if not answer.is_complete() { return }
-
-  heights = [from, 0.0, to].filter_map(x => answer.formula.value_at(Point.of_pairs([("x", x)])))
-  expect heights is [low, _, high] and (high - low - area).abs() < 1e-12
+  expect rises_by(text, [], from, to, area, tolerance: 1e-12)
 }
 
 // Each is a function that x is replaced by, and its derivative, or what's left of that when the
@@ -961,8 +872,6 @@ const rule_examples: List<Text> = [
   "ln(x^3)",
 ]
 
-fn derivation_of(text: Str) -> Derivation { integrate(parse(text), "x").derivation }
-
 test "each rule is printed under its own name" {
   expect rule_examples.map(text => "{derivation_of(text).rule}").join("\n") == """
     constant
@@ -1017,8 +926,6 @@ test "exactly the steps that an answer used are enough, and one fewer isn't" {
   expect integrate(formula, "x", max_steps: 5).is_complete()
   expect integrate(formula, "x", max_steps: 4).derivation.rule == :unsolved(:out_of_steps)
 }
-
-fn steps_used(text: Str) -> Int { integrate(parse(text), "x").steps_used }
 
 // Each count starts with the step for taking on the integrand, and the substitutions that are
 // tried.
@@ -1247,12 +1154,6 @@ test "a condition can be tested at a point" {
   expect conditions[0].holds_at(Point()) is none
 }
 
-// Tests one of the answer's conditions, which is picked by how it's printed.
-fn holds_for_k(text: Str, condition: Str, k: F64) -> Bool? {
-  stated = integrate(parse(text), "x").conditions.first_where(each => "{each}" == condition)
-  (stated else panic("it's stated")).holds_at(Point.of_pairs([("k", k)]))
-}
-
 test "a condition doesn't hold at the value that it rules out" {
   (text, condition, k) = each(
     ("sin(k*x/5)*sin(3*x/5)", "k/5 - 3/5 != 0", 3.0),
@@ -1264,12 +1165,15 @@ test "a condition doesn't hold at the value that it rules out" {
     ("(k/10 - 0.3)^x", "k/10 - 3/10 > 0", 3.0),
     ("exp(k*x - 0.35*x)", "k - 7/20 != 0", 0.35),
   )
-  expect holds_for_k(text, condition, k) == false
+  expect condition_holds(text, [("k", k)], condition) == false
 }
 
 test "a condition holds where its value is small, but clearly not 0" {
-  expect holds_for_k("exp(k*x)", "k != 0", each(1e-30, 5e-324, F64.max_value())) == true
-  expect holds_for_k("exp(k*x - 0.35*x)", "k - 7/20 != 0", each(0.350000001, 0.35 - 1e-15)) == true
+  any_size = each(1e-30, 5e-324, F64.max_value())
+  expect condition_holds("exp(k*x)", [("k", any_size)], "k != 0") == true
+
+  nearly_equal = each(0.350000001, 0.35 - 1e-15)
+  expect condition_holds("exp(k*x - 0.35*x)", [("k", nearly_equal)], "k - 7/20 != 0") == true
 }
 
 test "every answer and every step differentiates back" (seed: u64) {
