@@ -1,3 +1,6 @@
+// The table, the simplest rules and marks, and that any answer differentiates back. Each other
+// subject has a file in tests/.
+
 import math
 import random { Rng }
 import ./formulas { replaced, simplified }
@@ -112,108 +115,6 @@ test integrated {
   "x/(x + 1) + exp(x^2)"      => "x - ln|x + 1| + integral(exp(x^2), x)"
 }
 
-// An exponent comes out of a logarithm.
-test integrated {
-  "(x^3 + 1)/x"                => "x^3/3 + ln|x|"
-  "(x^5 + 2)/x"                => "x^5/5 + 2*ln|x|"
-  "ln(x^3)"                    => "3*x*ln(x) - 3*x"
-  "ln(sqrt(x))"                => "x*ln(x)/2 - x/2"
-  "ln(1/x)"                    => "-x*ln(x) + x"
-  "1/(x*(1 + sqrt(x)))"        => "ln(x) - 2*ln(x^(1/2) + 1)"
-  "1/(1 + 2^x)"                => "x - ln(2^x + 1)/ln(2)"
-  "1/(x*(1 + x^n))"            => "-ln|x^n + 1|/n + ln|x|, if n != 0"
-  "ln(x^3)/x"                  => "3*ln(x)^2/2"
-  "ln(x^3) + exp(x^2)*ln(x^3)" => "3*x*ln(x) - 3*x + integral(exp(x^2)*ln(x^3), x)"
-}
-
-// The answer still has a value wherever the base is negative and the formula has one.
-test integrated {
-  "ln(x^2)"       => "2*x*ln|x| - 2*x"
-  "ln|x^3|"       => "3*x*ln|x| - 3*x"
-  "ln(x^n)"       => "n*x*ln|x| - n*x"
-  "ln(sqrt(x^2))" => "x*ln|x| - x"
-}
-
-// A constant factor goes, from a logarithm that's a term by itself or times a constant.
-test integrated {
-  "1/(3 + 2*exp(5*x))"          => "x/3 - ln(2*exp(5*x) + 3)/15"
-  "1/(a + b*exp(k*x))"          => "-ln|a + b*exp(k*x)|/(a*k) + x/a, if b != 0 and k != 0 and a != 0"
-  "(1 + 2*x^3)/(2*x)"           => "x^3/3 + ln|x|/2"
-  "1/(x*ln(x^3))"               => "ln|ln(x)|/3"
-  "ln(2*x)"                     => "x*ln(2*x) - x"
-  "ln(2*x)/x"                   => "ln(2*x)^2/2"
-  "ln(a*x)/(x*(ln(a*x) + 1))"   => "ln|x| - ln|ln(a*x) + 1|"
-  // Here it's only a term once the added constant has been dropped.
-  "ln(2*x)/(x*(a*ln(2*x) + 1))" => "ln(x)/a - ln|a*ln(2*x) + 1|/a^2, if a != 0"
-}
-
-// At a = 0, each of these relies on 0^0 at one point.
-expect integrated("ln(x^a)") == "a*x*ln|x| - a*x"
-expect not integrated("x^2*ln((x - 1)^a)").contains("integral")
-
-// What the exponent brings out may be an added constant.
-expect integrated("ln(2^(x + 1))/(ln(2^(x + 1)) + 1)") == "x - ln|(x + 1)*ln(2) + 1|/ln(2)"
-
-fn count_tidying_steps(step: Derivation) -> Int {
-  step.steps.sum(below => count_tidying_steps(below))
-    + if step.rule == :tidy_logarithms { 1 } else { 0 }
-}
-
-test "logarithms are tidied in a step of their own, which takes none of the budget" {
-  answer = integrate(parse("(x^3 + 1)/x"), "x")
-  expect "{answer}" == "x^3/3 + ln|x|" and answer.steps_used == 5
-  expect count_tidying_steps(answer.derivation) == 1
-
-  // This has no steps to spare.
-  expect "{integrate(parse("ln(x^3)"), "x", steps_used("ln(x^3)"))}" == "3*x*ln(x) - 3*x"
-}
-
-test "an answer with nothing to tidy is left as it is, and has no step for that" {
-  (text, expected) = each(
-    ("ln(2*x^3)", "x*ln(2*x^3) - 3*x"),
-    ("x*ln(a^3)", "x^2*ln(a^3)/2"),
-    ("(2*x + 1)/(x*(x + 1))", "ln|x*(x + 1)|"),
-    ("(x + 1)/(a*x^2 + a)", "ln|a*x^2 + a|/(2*a) + atan(x)/a, if a != 0"),
-    ("exp(x^2)*ln(x^3)", "integral(exp(x^2)*ln(x^3), x)"),
-  )
-  expect integrated(text) == expected and count_tidying_steps(derivation_of(text)) == 0
-}
-
-// The answer's derivative has u/sqrt(u) in it, where u is the logarithm.
-fn exercise_in_root_of(logarithm: Str) -> Text {
-  "sqrt({logarithm})*exp(sqrt({logarithm}))*({differentiate(parse(logarithm), "x")})"
-}
-
-test "logarithms are left as they are if tidying would put a gap in the derivative" {
-  logarithm = each("ln(1/cos(x))", "ln((x^2 + 1)^a)", "ln((x^2 + 1)^(x + 1))")
-  text = exercise_in_root_of(logarithm)
-  expect integrated(text).contains(logarithm) and count_tidying_steps(derivation_of(text)) == 0
-  expect has_slope(text, [("a", 2.0)], x: 0.0, slope: 0.0)
-}
-
-test "a logarithm under a root is tidied if the derivative gets no new gap" {
-  text = each(
-    exercise_in_root_of("ln(x^a)"),
-    exercise_in_root_of("ln(1/x^2)"),
-    exercise_in_root_of("ln((x^2 + 1)^3)"),
-    "sin(x)/(cos(x)*sqrt(ln(1/cos(x))))",
-    "x/(1 + sqrt(x^2 + a^2)) + ln(x^3)",
-    "x/(1 + sqrt(x^2 + a^2)) + sqrt(ln(x^2))/x",
-  )
-  expect not integrated(text).contains("integral") and count_tidying_steps(derivation_of(text)) == 1
-}
-
-// A root inside a mark keeps its logarithm, and that's no reason to keep the others.
-expect count_tidying_steps(derivation_of("1/(x*sqrt(ln(x^2))) + exp(x^2)/sqrt(ln(x^4))")) == 1
-
-expect integrated("ln(x^3) + exp(x^2)/sqrt(ln(x^2))")
-  == "3*x*ln(x) - 3*x + integral(exp(x^2)/ln(x^2)^(1/2), x)"
-
-expect not integrate(parse("ln(x^3) + exp(x^2)*ln(x^3)"), "x").is_complete()
-expect "{integrate(parse("ln(x^3) + ln(t^3)"), "t")}" == "3*t*ln(t) + t*ln(x^3) - 3*t"
-expect "{simplify(parse("ln(x^3)"))}" == "ln(x^3)"
-expect "{differentiate(parse("x*ln(x^3)"), "x")}" == "ln(x^3) + 3"
-
 // Simplifying multiplies a number into a sum, which mustn't hide the sum.
 test integrated {
   "(2*x + 1)*(x^2 + x)*sin(sqrt(4)*(x^2 + x))" => "-(2*x^2 + 2*x)*cos(2*x^2 + 2*x)/4 + sin(2*x^2 + 2*x)/4"
@@ -268,107 +169,6 @@ test "a product or a quotient beside its derivative is always solved" (seed: u64
   answer = integrate(formula, "x")
   expect answer.is_complete()
   _ = check_answer(formula, answer, samples.points(edit rng))
-}
-
-// A linear inner function with its factor outside.
-test integrated {
-  "x*(b*(x + 3))^a"   => "-3*(b*(x + 3))^(a + 1)/(b*(a + 1)) + (b*(x + 3))^(a + 2)/(b^2*(a + 2)), if b != 0 and a + 1 != 0 and a + 2 != 0"
-  "x*sqrt((x - a)/b)" => "2*a*b*((-a + x)/b)^(3/2)/3 + 2*b^2*((-a + x)/b)^(5/2)/5, if b != 0"
-  "x/(1 + b*(a - x))" => "-a*ln|b*(a - x) + 1|/b - x/b - ln|b*(a - x) + 1|/b^2, if b != 0"
-}
-
-test "a line's factor may have either sign" {
-  expect has_slope("x*(b*(x + 3))^n", [("b", -2.0), ("n", 0.5)], x: -5.0, slope: -10.0)
-
-  tank = "x^2/sqrt(2*g*(h - x))"
-  expect has_slope(tank, [("g", 2.0), ("h", 2.0)], x: 1.0, slope: 0.5)
-  expect has_slope(tank, [("g", -2.0), ("h", 2.0)], x: 3.0, slope: 4.5)
-}
-
-// Simplifying takes the factor out of a line that's under a power.
-test integrated {
-  "sqrt((k*(a - x))^3)"   => "-2*(k*(a - x))^(5/2)/(5*k), if k != 0"
-  "sqrt((k*a - k*x)^3)"   => "-2*(a*k - k*x)^(5/2)/(5*k), if k != 0"
-  "1/sqrt((k*(a - x))^3)" => "2/(k*(k*(a - x))^(1/2)), if k != 0"
-}
-
-expect rises_by("sqrt((k*(a - x))^3)", [("k", -2.0), ("a", 1.0)], 2.0, 3.0, 5.26863)
-
-test "a power of a power of a line is solved, whether the line rises or falls" {
-  formula = parse(
-    each(
-      "x*sqrt((k*(a - x))^3)",
-      "((k*(a - x))^3)^n",
-      "sqrt((2*k*(a - x))^3)",
-      "sqrt(((x - a)/k)^3)",
-      "sqrt(((k + 1)*(x - a))^3)",
-      "((2*k*(x + 1))^(2/3))^(2/3)",
-    )
-  )
-  answer = integrate(formula, "x")
-  k = each(2.5, -2.5)
-  points = [-3.0, 3.0].map(x => Point.of_pairs([("a", 0.5), ("k", k), ("n", 0.7), ("x", x)]))
-  expect answer.is_complete() and check_answer(formula, answer, points) == 1
-}
-
-test "how a line is written doesn't decide whether a formula is solved" (seed: u64) {
-  var rng = random.new(seed)
-  (outside, inside) = samples.lines[rng.below(samples.lines.size)]
-  (first, second) = (samples.factor_of_line(edit rng), samples.factor_of_line(edit rng))
-  points = samples.points(edit rng)
-  var outcomes = Set<Bool>()
-  for (one, other) in [(outside, outside), (inside, inside), (outside, inside)] {
-    formula = parse("{first.replace("_", one)}*{second.replace("_", other)}")
-    answer = integrate(formula, "x")
-    outcomes.add(answer.is_complete())
-    _ = check_answer(formula, answer, points)
-  }
-
-  expect outcomes.size == 1
-}
-
-test "nor does it decide for a line under several powers" (seed: u64) {
-  var rng = random.new(seed)
-  (outside, inside) = samples.line_with_factor(edit rng)
-  shape = samples.powers_of_line(edit rng)
-  points = samples.points(edit rng)
-  var outcomes = List<Bool>()
-  for line in [outside, inside] {
-    formula = parse(shape.replace("_", line))
-    answer = integrate(formula, "x")
-    outcomes.push(answer.is_complete())
-    _ = check_answer(formula, answer, points)
-  }
-
-  // Simplifying makes ((k*a - k*x)^3)^(2/3) a square, and forgets that the line isn't negative.
-  has_lost_sign = simplified(shape.replace("_", inside))
-    .has_part(part => { part is :power(:power(base, _), _) and base.mentions("x") })
-
-  expect outcomes[0] == outcomes[1] or (outcomes[0] and has_lost_sign)
-}
-
-test "an even power of a line is solved beside the line, whatever its factor" {
-  (shape, line) = each(
-    ("(_)*(((_)^(-3))^2)^(2/3)", "sqrt(b)*(a - x)"),
-    ("(((_)^2)^(2/3))^(-3/2)", "-2*b*(a - x)"),
-    ("(_)*sqrt((_)^2)^(-3/2)", "sqrt(2)*(2*x - a)"),
-  )
-  expect not integrated(shape.replace("_", line)).contains("integral")
-}
-
-// This has a value on no interval, and an answer with sqrt(-2) in it would have none at all.
-expect not integrate(parse("sqrt(-2*x^(3/2))"), "x").is_complete()
-
-test "a tower of powers isn't put together again" {
-  tower = "(2*x^3)^(".repeat(22) + "x" + ")".repeat(22)
-  expect derivation_of(tower).rule == :unsolved(:no_rule)
-}
-
-test "a line that's put together again doesn't take the steps that another term needs" {
-  (line, other) = ("sqrt((k*(a - x))^3)", "x^2*(b*(x + 3))^(a + n + 1)")
-  formula = parse("{line} + {other}")
-  enough = integrate(formula, "x").steps_used
-  expect integrate(formula, "x", enough - 1).unsolved() == [simplified("integral({line}, x)")]
 }
 
 // Partial fractions over lines.
@@ -962,7 +762,7 @@ test "a chain of rules ends before the stack does, whatever the budget" {
   expect answer.derivation.rule == :unsolved(:too_deep)
 }
 
-test "the limits are where NOTES.md and README.md put them" {
+test "the limits on powers, nesting and steps are where NOTES.md and README.md put them" {
   expect derivation_of("x*(x + 1)^20").rule == :multiply_out
   expect derivation_of("x*(x + 1)^21").rule is :substitution(_, _)
   expect derivation_of("x^29*(x + 1)^30").rule is :substitution(_, _)
@@ -1094,7 +894,7 @@ test "if a larger budget solves a formula, each of its marks is out of steps" (s
   }
 }
 
-test "so it is where the steps run out on another way to rewrite the whole term" {
+test "a mark is out of steps if they ran out on another way to rewrite the whole term" {
   formula = parse(each("sin(x)^2*(x + sin(x)^2/cos(x))", "(x + a)*atan(x)"))
   for max_steps in 0..integrate(formula, "x").steps_used {
     steps = unsolved_steps(integrate(formula, "x", max_steps).derivation)
@@ -1113,7 +913,7 @@ test "a mark that more steps wouldn't help keeps its reason, beside one that the
   }
 }
 
-test "so it does if an identity has made it" {
+test "a hopeless mark that an identity has made keeps its reason when the steps run out" {
   steps = unsolved_steps(derivation_of("sin(x)^2*(x^x + 1 + (x^2 + 1)^99999/x)"))
   expect steps.any(step => "{step.integrand}" == "x^x" and step.rule == :unsolved(:no_rule))
 }
