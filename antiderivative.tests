@@ -1,15 +1,13 @@
 // The table, the simplest rules and marks, and that any answer differentiates back. Each other
 // subject has a file in tests/.
 
-import math
 import random { Rng }
-import ./formulas { replaced, simplified }
+import ./formulas { simplified }
 import ./model { Point }
 import ./rules
 import ./samples
 import ./tests/answers {
-  Values, check_answer, condition_holds, conditions_hold, derivation_of, first_rule, has_slope,
-  integrated, rises_by, steps_used,
+  check_answer, condition_holds, derivation_of, first_rule, integrated, steps_used,
 }
 
 // Tables, sums and constant factors.
@@ -166,373 +164,6 @@ test "the logarithm of a product has a value where the product is negative" {
 test "a product or a quotient beside its derivative is always solved" (seed: u64) {
   var rng = random.new(seed)
   formula = samples.exercise_with_product(edit rng)
-  answer = integrate(formula, "x")
-  expect answer.is_complete()
-  _ = check_answer(formula, answer, samples.points(edit rng))
-}
-
-// Partial fractions over lines.
-test integrated {
-  "(x + 5)/(x^2 + x - 2)" => "2*ln|x - 1| - ln|x + 2|"
-  "x^4/(x^2 - 1)"         => "x^3/3 + x + ln|x - 1|/2 - ln|x + 1|/2"
-  "1/(x^2 + 2*x + 1)"     => "-1/(x + 1)"
-  "(x^2 + x)/(x^2 - 1)"   => "x + ln|x - 1|"
-  "1/(x^4 + x^2 + x)"     => "ln|x| - integral((x^2 + 1)/(x^3 + x + 1), x)"
-  "1/(x*(x^3 + 2))"       => "ln|x|/2 - ln|x^3 + 2|/6"
-  "1/(x*(1 - x/k))"       => "ln|x| - ln|-k + x|"
-  "1/((a - x)*(b - x))"   => "ln|-a + x|/(a - b) - ln|-b + x|/(a - b), if a - b != 0"
-  "1/(a*x - x^2)"         => "ln|x|/a - ln|-a + x|/a, if a != 0"
-}
-
-// Quadratics.
-test integrated {
-  "1/(x^2 + 4*x + 13)"  => "atan(x/3 + 2/3)/3"
-  "1/(x^4 + 2*x^2 + 1)" => "x/(2*(x^2 + 1)) + atan(x)/2"
-  "1/(x^2 - 2)"         => "-ln|2^(1/2) + x|/(2*2^(1/2)) + ln|-2^(1/2) + x|/(2*2^(1/2))"
-  "1/(x^4 + 4)"         => "-ln(x^2 - 2*x + 2)/16 + ln(x^2 + 2*x + 2)/16 + atan(x - 1)/8 + atan(x + 1)/8"
-  "1/(x^6 - 1)"         => "-atan((2*x - 1)/3^(1/2))/(2*3^(1/2)) - atan((2*x + 1)/3^(1/2))/(2*3^(1/2)) - ln(x^2 + x + 1)/12 + ln(x^2 - x + 1)/12 + ln|x - 1|/6 - ln|x + 1|/6"
-  "1/(x^2 + a^2)"       => "atan(x/a)/a, if a != 0"
-  "1/(x^2 - 2*a^2)"     => "ln|-2^(1/2)*a + x|/(2*2^(1/2)*a) - ln|2^(1/2)*a + x|/(2*2^(1/2)*a), if a != 0"
-  "1/(x^2 + a^2 + 1)"   => "atan(x/(a^2 + 1)^(1/2))/(a^2 + 1)^(1/2)"
-  "1/(x*(x^2 + a))"     => "ln|x|/a - ln|a + x^2|/(2*a), if a != 0"
-  "1/(x^2 + a)^2"       => "x/(2*a*(a + x^2)) + atan(x/a^(1/2))/(2*a^(3/2)), if a > 0"
-  "1/(g - k*x^2)"       => "-ln|k*x - (g*k)^(1/2)|/(2*(g*k)^(1/2)) + ln|k*x + (g*k)^(1/2)|/(2*(g*k)^(1/2)), if g*k > 0 and k != 0"
-  "1/(a*x^2 + b*x + c)" => "2*atan((2*a*x + b)/(4*a*c - b^2)^(1/2))/(4*a*c - b^2)^(1/2), if 4*a*c - b^2 > 0 and a != 0"
-  "ln(x^2 + 1)"         => "x*ln(x^2 + 1) - 2*x + 2*atan(x)"
-  "x*atan(x)"           => "x^2*atan(x)/2 - x/2 + atan(x)/2"
-}
-
-// The arctangents cancel, so one formula serves either sign.
-test integrated {
-  "(a - x^2)/(x^2 + a)^2"           => "x/(a + x^2)"
-  "(c - a*x^2)/(a*x^2 + b*x + c)^2" => "x/(a*x^2 + b*x + c), if a != 0"
-}
-
-test "a quotient's answer is right, with its conditions, wherever the steps run out" {
-  formula = parse(each("1/(x^2 + a)^2", "x^3/((a*x^2 + b)^2*(x - 1))", "1/(exp(x) - a*exp(-x))"))
-  var rng = random.new(1)
-  points = samples.points(edit rng)
-  for max_steps in 0..=integrate(formula, "x").steps_used {
-    _ = check_answer(formula, integrate(formula, "x", max_steps), points)
-  }
-}
-
-test "a bottom with long numbers is factored" {
-  text = "1/(x^3 - 1000000007*x^2 + 998244353*x - 998244359987710471)"
-  expect integrated(text).contains("ln|x - 1000000007|")
-    and not integrated(text).contains("integral")
-}
-
-test "a quadratic's form serves either sign if it can, and else suits positive parameters" {
-  expect conditions_hold(each("1/(x^2 + a^2)", "1/(a*x - x^2)"), [("a", -2.0)])
-
-  drag = "1/(g - k*x^2)"
-  expect has_slope(drag, [("g", 8.0), ("k", 2.0)], x: 1.0, slope: 1.0 / 6.0)
-  expect has_slope(drag, [("g", 8.0), ("k", 2.0)], x: 3.0, slope: -0.1)
-  expect not conditions_hold(drag, [("g", 8.0), ("k", -2.0)])
-
-  negative: Values = [("a", -1.0), ("b", 2.0), ("c", -5.0)]
-  expect has_slope("1/(a*x^2 + b*x + c)", negative, x: 1.0, slope: -0.25)
-}
-
-fn has_arctangent(constant: Str) -> Bool {
-  answer = integrate(parse("1/(x^2 + {constant})"), "x")
-  expect answer.is_complete()
-  "{answer}".contains("atan")
-}
-
-test has_arctangent {
-  "a*b"                => true
-  "-a - 10^400*b"      => false
-  "-a^2 + a*b - b^2"   => false
-  "-c*(a - b)^6"       => false
-  "ln(2) - 1"          => false
-  // Being positive doesn't settle these.
-  "a - b"              => true
-  "a - 10^30*b"        => true
-  "-(a - 10)*(a - 11)" => true
-  "-ln(a)"             => true
-}
-
-test "two quadratics don't get forms whose conditions can't both be met" {
-  text = each("1/((x^2 + a - b)*(x^2 + b - a))", "1/(x^2 + a - b) + 1/(x^2 + 2*b - 2*a)")
-  expect not integrated(text).contains("integral")
-  expect conditions_hold(text, [("a", 2.0), ("b", 1.0)])
-    or conditions_hold(text, [("a", 1.0), ("b", 2.0)])
-}
-
-test "a quadratic gets its other form if the usual one would leave the formula with no value" {
-  (text, root, expected, clause) = each(
-    (
-      "ln(1 - x^2 - y^2)",
-      "sqrt(1 - y^2)",
-      "x*ln(1 - x^2 - y^2) - 2*x + _*ln|_ + x| - _*ln|_ - x|",
-      ", if -y^2 + 1 > 0",
-    ),
-    (
-      "sqrt(b^2 - 4*a*c)/(a*x^2 + b*x + c)",
-      "sqrt(b^2 - 4*a*c)",
-      "ln|2*a*x + b - _| - ln|2*a*x + b + _|",
-      ", if -4*a*c + b^2 > 0 and a != 0",
-    ),
-    ("sqrt(-a)/(x^2 - a)", "sqrt(-a)", "atan(x/_)", ", if -a > 0"),
-  )
-  expect integrated(text).ends_with(clause)
-
-  point = Point.of_pairs([("a", -2.0), ("b", 0.3), ("c", 1.5), ("x", 0.4), ("y", 0.6)])
-  answer = integrate(parse(text), "x").formula
-  expect model.count_equal_values(parse(expected.replace("_", root)), answer, [point]) == 1
-}
-
-// The usual form leaves these with a value.
-test integrated {
-  "1/(1 - x^2 - y^2)" => "-atan(x/(y^2 - 1)^(1/2))/(y^2 - 1)^(1/2), if y^2 - 1 > 0"
-  "ln(x^2 + y^2 - 1)" => "x*ln(x^2 + y^2 - 1) - 2*x - 2*(-y^2 + 1)*atan(x/(y^2 - 1)^(1/2))/(y^2 - 1)^(1/2), if y^2 - 1 > 0"
-}
-
-expect rises_by("sqrt(r^2 - x^2 - y^2)/x", [("r", 5.0), ("y", 3.0)], 1.0, 2.0, 2.57703)
-expect rises_by("1/(x*sqrt(1 - x^2 - y^2))", [("y", 0.6)], 0.25, 0.5, 0.979963)
-expect rises_by("ln(b*x - x^2 - c)", [("b", 5.0), ("c", 4.0)], 2.0, 3.0, 0.772589)
-expect rises_by("ln(-1 - a*x^2)", [("a", -1.0)], 2.0, 3.0, 1.63563)
-expect rises_by("(1 - a)^x + 1/(x^2 + a - 1)", [("a", -3.0)], 0.0, 1.0, 1.88939)
-
-fn positive_in(text: Str) -> Text {
-  answer = integrate(parse(text), "x")
-  expect answer.is_complete()
-  answer.conditions.filter(each => each is :positive(_)).map(each => "{each}").join(", ")
-}
-
-test positive_in {
-  "ln(1 - x^2/a^2 - y^2/b^2)"                      => "b^2 - y^2 > 0"
-  "ln(1 - 2^a)/(x^2 + a)"                          => "-a > 0"
-  "sqrt(1 - sqrt(a))/(x^2 + a - 1)"                => "-a + 1 > 0"
-  "ln(b*exp(x) - exp(2*x) - c)*exp(x)"             => "b^2 - 4*c > 0"
-  // Either usual form would do, but not both.
-  "sqrt(1 - a - b)/((x^2 + a - 1)*(x^2 + b))"      => "b > 0, -a + 1 > 0"
-  "sqrt(1 - a - b)/(x^2 + a - 1) + 1/(x^2 + b)"    => "b > 0, -a + 1 > 0"
-  // One quadratic's other form doesn't change the next one's usual form.
-  "sqrt(-a)/(x^2 + a) + 1/(x^2 + b*c - b^2 - c^2)" => "-a > 0, b^2 - b*c + c^2 > 0"
-  // The usual form has a value for a whole n, or just at a = 2.
-  "(1 - a)^n/(x^2 + a - 1)"                        => "a - 1 > 0"
-  "sqrt(a - 2)*sqrt(2 - a)/(x^2 + a - 1)"          => "a - 1 > 0"
-  // Neither form has a value.
-  "sqrt(1 - a)*sqrt(a - 2)/(x^2 + a - 1)"          => "a - 1 > 0"
-}
-
-test "a dead end's form isn't held against another term" {
-  answer = integrate(parse("ln(x)/(x^2 + b) + sqrt(1 - a - b)/(x^2 + a - 1)"), "x")
-  expect "{answer}".ends_with("if a - 1 > 0")
-}
-
-// Each is a quadratic, and the constant that its usual form needs to be positive.
-const usual_forms: List<(Text, Text)> = [
-  ("x^2 + a", "a"),
-  ("x^2 - a", "a"),
-  ("x^2 + a - 1000", "a - 1000"),
-  ("1 - x^2 - a^2", "a^2 - 1"),
-  ("x^2 + a - b", "a - b"),
-  ("a - b*x^2", "a*b"),
-  ("x^2 + ln(a)", "ln(a)"),
-  ("a*x^2 + b*x + c", "4*a*c - b^2"),
-]
-
-// Each only has a value if the _ isn't negative.
-const needing_a_sign: List<Text> = [
-  "sqrt(_)",
-  "ln(_)",
-  "1/sqrt(_)",
-  "(_)^(2/3)",
-  "(_)^x",
-  "ln((_)^3)",
-  "ln(2/(_))",
-  "sqrt(_)^2",
-  "sin(sqrt(_))",
-  "sqrt(_ - k^2)",
-  "ln(_ - x^4)",
-  "sqrt(_ - (x - k)^2)",
-  "ln(_ - exp(x))",
-  "sqrt(_ - x) + ln(x)",
-  "sqrt(_ - k)*sqrt(k)",
-]
-
-test "the usual form is kept just when it leaves the formula a value, however few" (seed: u64) {
-  var rng = random.new(seed)
-  (quadratic, constant) = usual_forms[rng.below(usual_forms.size)]
-  room = ["0", "0", "-1/2", "1/10^30", "10^6"][rng.below(5)]
-  other = needing_a_sign[rng.below(needing_a_sign.size)].replace(
-    "_",
-    "{room} - {1 + rng.below(3)}*({constant})",
-  )
-  top = ["1", "x^2", "x + 2"][rng.below(3)]
-  formula = parse("({top})/({quadratic})^{1 + rng.below(2)} + {other}")
-
-  answer = integrate(formula, "x")
-  usual = simplified(constant)
-  has_room = room.contains("10")
-  expect answer.conditions.has(:positive(usual)) == has_room
-  expect has_room or answer.conditions.has(:positive(algebra.negative(usual)))
-
-  var points = samples.points(edit rng)
-  for edit point in points {
-    for name in ["c", "k"] { point[name] = samples.parameter(edit rng) }
-  }
-
-  _ = check_answer(formula, answer, points)
-}
-
-test "a quotient with plain numbers is solved up to degree 12, with no conditions" (seed: u64) {
-  var rng = random.new(seed)
-  formula = samples.quotient(edit rng, has_parameters: false)
-  answer = integrate(formula, "x")
-  expect answer.is_complete() and answer.conditions.is_empty()
-  _ = check_answer(formula, answer, samples.points(edit rng).first_items(8))
-}
-
-test "a quotient with parameters is solved up to degree 6" (seed: u64) {
-  var rng = random.new(seed)
-  formula = samples.quotient(edit rng, has_parameters: true)
-  answer = integrate(formula, "x")
-  expect answer.is_complete()
-  _ = check_answer(formula, answer, samples.points(edit rng))
-
-  // Apart from the choice of a form, the conditions only rule out special values.
-  general = Point.of_pairs([("a", -1.2345), ("b", 2.7183)])
-  expect answer.conditions.all(each => each is :positive(_) or each.holds_at(general) == true)
-}
-
-test "a bottom of degree 6 is solved when every coefficient is a parameter" {
-  bottom = each(
-    "(a*x^2 + b*x + c)*(d*x^2 + e*x + f)*(g*x^2 + h*x + i)",
-    "(a*x^2 + b*x + c)^2*(d*x^2 + e*x + f)",
-    "(a*x^2 + b*x + c)^2*(d*x + e)^2",
-    "(a*x + b)^2*(c*x + d)^2*(e*x + f)*(g*x + h)",
-  )
-  top = each("1", List.filled_by(10, n => "p{n}*x^{n}").join(" + "))
-  expect integrate(parse("({top})/({bottom})"), "x").is_complete()
-}
-
-test "the step below partial fractions shows them" {
-  step = derivation_of("(x + 5)/(x^2 + x - 2)")
-  expect "{step.rule}" == "partial fractions"
-  expect step.steps.map(below => below.integrand) == [simplified("2/(x - 1) - 1/(x + 2)")]
-}
-
-// What the other rules solve gets no condition from partial fractions.
-test integrated {
-  "(2*x + a + b)/((x + a)*(x + b))^2"   => "-1/((a + x)*(b + x))"
-  "x*(x + 1)/(x^2 + a) - x^2/(x^2 + a)" => "ln|a + x^2|/2"
-  "x/(x + 1)^2000000"                   => "-1/(1999998*(x + 1)^1999998) + 1/(1999999*(x + 1)^1999999)"
-}
-
-test "a quotient that's too large for the budget is marked, having taken few steps" {
-  text = each(
-    "1/(x^1000000 - 1)",
-    "1/(x*(x + 1)^2000000)",
-    "(x^2 + 1)^2000000/(x^2 - a)",
-    "1/(x^(10^30) - 1)",
-    "1/(x^(2^70000) - 1)",
-  )
-  answer = integrate(parse(text), "x")
-  expect answer.derivation.rule == :unsolved(:out_of_steps) and answer.steps_used < 20
-}
-
-test "splitting takes steps, and more for a higher degree" {
-  expect integrate(parse("1/(x^2 - 1)"), "x", 0).derivation.rule == :unsolved(:out_of_steps)
-  expect steps_used("1/(x^2 - 1)") < steps_used("1/(x^4 - 5*x^2 + 4)") < steps_used("1/(x^8 - x^7)")
-}
-
-test "the other rules don't take the steps that splitting needs" {
-  top = List.filled_by(13, n => "{n + 2}*x^{n}").join(" + ")
-  quotient = "({top})/({List.filled_by(12, n => "(x + {n + 1})").join("*")})"
-  expect integrate(parse(each("{quotient}", "{quotient} + x*{quotient}/(x^2 - 4)")), "x")
-    .is_complete()
-  expect integrate(parse("1/(x^2 - 1) + x^2*sin(x + 1)^1000000000"), "x").unsolved().size == 1
-}
-
-test "a quotient is split when the other rules have used half of the steps on it" {
-  text = each(
-    "(sqrt(2)*x^2 - 2)^7/(a - 1 - 3*x)",
-    "(3*x^2 + 1)*(3 - 2*(x^3 + x))^6*(x^3 + x + 5)^12/(b + (a + b)*(x^3 + x))^5",
-  )
-  expect integrate(parse(text), "x").is_complete()
-}
-
-test "a high top over one base isn't split, even if it needs most of the budget" {
-  formula = parse("(x + 3)^40*(x - 1)^25/(x + 2)^3")
-  answer = integrate(formula, "x")
-  expect answer.is_complete() and answer.steps_used > default_max_steps / 2
-  expect not answer.derivation.has_step(step => step.rule == :partial_fractions)
-}
-
-test "a large quotient doesn't take the steps that another term needs" {
-  other = "(x + 1)^5*(x + 2)*(x + 3)*exp(x)"
-  answer = integrate(parse("1/(x^20 - x^19) + {other}"), "x", steps_used(other) + 100)
-  expect answer.unsolved().size == 1
-    and not answer.unsolved()[0].has_part(part => part is :call(_, _))
-}
-
-// A substitution or parts leads to a quotient.
-test integrated {
-  "1/(1 + exp(x))"                            => "x - ln(exp(x) + 1)"
-  "exp(x)/(exp(2*x) + 1)"                     => "atan(exp(x))"
-  "1/(exp(x + 1) + exp(1 - x))"               => "exp(-1)*atan(exp(x))"
-  "1/(1 + a^x)"                               => "x - ln|a^x + 1|/ln(a), if a > 0 and a - 1 != 0"
-  "1/(1 + exp(k*(a - x)))"                    => "ln(exp(k*(a - x)) + 1)/k + x, if k != 0"
-  "sqrt(x)/(x + 1)"                           => "2*x^(1/2) - 2*atan(x^(1/2))"
-  "1/(sqrt(x) + x^(1/3))"                     => "18*x^(1/6) + 2*(x^(1/6) + 1)^3 - 9*(x^(1/6) + 1)^2 - 6*ln(x^(1/6) + 1)"
-  "1/(x*sqrt(x + 1))"                         => "-ln((x + 1)^(1/2) + 1) + ln|(x + 1)^(1/2) - 1|"
-  "sqrt(exp(x) - 1)"                          => "2*(exp(x) - 1)^(1/2) - 2*atan((exp(x) - 1)^(1/2))"
-  "1/cos(x)^3"                                => "-1/(4*(sin(x) - 1)) - 1/(4*(sin(x) + 1)) - ln|sin(x) - 1|/4 + ln|sin(x) + 1|/4"
-  "cos(x)/(2 - cos(x)^2)"                     => "atan(sin(x))"
-  "x/(x^4 + 1)"                               => "atan(x^2)/2"
-  "x^2/(x^6 + 1)"                             => "atan(x^3)/3"
-  "1/(x*(x^1000 + 1))"                        => "-ln(x^1000 + 1)/1000 + ln|x|"
-  "(3*x^2 + 1)/((x^3 + x + 1)*(x^3 + x + 2))" => "-ln(x^2 - x + 2) + ln|x^3 + x + 1| - ln|x + 1|"
-  "ln(x)/(x + 1)^2"                           => "-ln(x)/(x + 1) + ln|x| - ln|x + 1|"
-  "atan(sqrt(x))"                             => "x*atan(x^(1/2)) - x^(1/2) + atan(x^(1/2))"
-}
-
-// This comes around as I = I, with a constant that splitting has multiplied out.
-expect not integrate(parse("sqrt(x)*ln((a + b)*x + 3)^2"), "x").is_complete()
-
-expect has_slope("1/cos(x)^3", [], x: 3.0, slope: F64(3).cos().powi(-3))
-
-// These have a value everywhere, but u = sin(x)/cos(x) or u = x - 1/x would give them an answer
-// with a jump.
-test "a formula stays marked rather than get an answer with a jump" {
-  text = each("1/(cos(x)^2 + 4*sin(x)^2)", "(x^2 + 1)/(x^4 - x^2 + 1)")
-  expect not integrate(parse(text), "x").is_complete()
-}
-
-test "an answer rises by the area under its formula" {
-  (text, from, to, area) = each(
-    ("(x^2 + 2)/(x^4 + 4)", -2.0, 2.0, F64(3).atan() + math.pi / 4.0),
-    ("(x^2 + 2)/(x^4 + 4)", -2.0, 0.0, F64(3).atan() / 2.0 + math.pi / 8.0),
-    ("cos(x)/(2 - cos(x)^2)", -math.pi / 2.0, 2.5 * math.pi, math.pi / 2.0),
-    ("cos(x)/(2 - cos(x)^2)", -math.pi / 2.0, 0.0, math.pi / 4.0),
-  )
-  expect rises_by(text, [], from, to, area, tolerance: 1e-12)
-}
-
-// Each is a function that x is replaced by, and its derivative, or what's left of that when the
-// rest is a quotient in the function.
-const changes_of_variable: List<(Text, Text)> = [
-  ("exp(x)", "1"),
-  ("exp(1 - 2*x)", "1"),
-  ("2^x", "1"),
-  ("sqrt(x)", "1"),
-  ("(2*x - 1)^(1/3)", "1"),
-  ("sin(x)", "cos(x)"),
-  ("cos(2*x)", "1/sin(2*x)"),
-  ("ln(x)", "1/x"),
-  ("atan(x)", "1/(x^2 + 1)"),
-]
-
-test "a quotient in a function is solved, where a substitution leads to a plain one" (seed: u64) {
-  var rng = random.new(seed)
-  (inner, factor) = changes_of_variable[rng.below(changes_of_variable.size)]
-  quotient = samples.small_quotient(edit rng)
-  formula = replaced(quotient, "x", parse(inner)).times(parse(factor))
   answer = integrate(formula, "x")
   expect answer.is_complete()
   _ = check_answer(formula, answer, samples.points(edit rng))
