@@ -1,14 +1,12 @@
 // The table, the simplest rules and marks, and that any answer differentiates back. Each other
 // subject has a file in tests/.
 
-import random { Rng }
+import random
 import ./formulas { simplified }
 import ./model { Point }
 import ./rules
 import ./samples
-import ./tests/answers {
-  check_answer, condition_holds, derivation_of, first_rule, integrated, steps_used,
-}
+import ./tests/answers { check_answer, condition_holds, derivation_of, first_rule, integrated }
 
 // Tables, sums and constant factors.
 test integrated {
@@ -351,48 +349,6 @@ test "the check of the rules refuses a true step with another rule, or other ste
   }
 }
 
-test "exactly the steps that an answer used are enough, and one fewer isn't" {
-  formula = parse("x^5*exp(x)")
-  expect integrate(formula, "x").steps_used == 5
-  expect integrate(formula, "x", max_steps: 5).is_complete()
-  expect integrate(formula, "x", max_steps: 4).derivation.rule == :unsolved(:out_of_steps)
-}
-
-// Each count starts with the step for taking on the integrand, and the substitutions that are
-// tried.
-expect steps_used("3*sin(x) + (x^2 + 1)^9") == 0
-expect steps_used("x^x") == 1
-expect steps_used("x*cos(x^2)") == 1 + 2
-expect steps_used("x*exp(x) + x*ln(x)") == 1 + (1 + 1)
-
-// The rest are for the identity.
-expect steps_used("cos(x)^4") == 1 + 2 + (1 + 1 + 2 + 2)
-
-// The rest are for squaring the sum, and for dividing its terms by x.
-expect steps_used("(x + 1)^2/x") == 1 + 1 + 7 + 3
-
-// The rest are for the product, and for multiplying out its derivative.
-expect steps_used("(2*x + 1)/(x*(x + 1))") == 1 + 1 + 1
-expect steps_used("exp((x + 1)*(x^2 + 1))*(3*x^2 + 2*x + 1)") == 1 + 4 + 1 + 2
-
-// No factor of these could be the derivative of the others, so looking for a product adds no steps.
-expect steps_used("x^(3/2)*(x + 1)^3*(x + 2)^2") == 36
-expect steps_used("x^2*(x + a)/(b*x - 2)") == 25
-expect steps_used("(x + 1)*(x - 1)^2*sin(x)") == 22
-
-// The last is for the look for a gap.
-expect steps_used("x/sqrt(x^2)") == 1 + 1 + 1
-
-test "a polynomial that a rule has made is charged for" {
-  answer = integrate(parse("ln(x)*(x^2 + 1)^300"), "x", max_steps: 200)
-  expect answer.derivation.rule == :unsolved(:out_of_steps)
-}
-
-test "a chain of rules ends before the stack does, whatever the budget" {
-  answer = integrate(parse("x^1000000*exp(x)"), "x", max_steps: 1_000_000_000)
-  expect answer.derivation.rule == :unsolved(:too_deep)
-}
-
 test "the limits on powers, nesting and steps are where NOTES.md and README.md put them" {
   expect derivation_of("x*(x + 1)^20").rule == :multiply_out
   expect derivation_of("x*(x + 1)^21").rule is :substitution(_, _)
@@ -402,152 +358,12 @@ test "the limits on powers, nesting and steps are where NOTES.md and README.md p
   expect default_max_steps == 2_000
 }
 
-test "a term only gets another try if what it left could lead to a quotient" {
-  expect steps_used("x^x*(x^2 + 1)^2") == 16
-  expect steps_used("(sin(x)^2 + x^x)*sin(x)^2") == 46
-}
-
-test "a dead end in one term isn't held against the next" {
-  expect steps_used("exp(x^2) + a*exp(x^2)") == 2 * steps_used("exp(x^2)")
-}
-
-// It leads to quotients, so it gets two tries.
-test "a dead end is only explored once in each try" {
-  answer = integrate(parse("x/sin(x)"), "x")
-  expect answer.derivation.rule == :unsolved(:no_rule) and answer.steps_used < 2 * 300
-}
-
-test "a large and hopeless term doesn't take the steps that a small one needs" {
-  answer = integrate(parse("x^2*ln(x)*ln(x + 3)^3 + x*exp(x)"), "x", max_steps: 50)
-  expect "{answer}" == "x*exp(x) - exp(x) + integral(x^2*ln(x)*ln(x + 3)^3, x)"
-}
-
-test "a formula that needs most of the budget as it's written isn't rewritten first" {
-  formula = parse(each("(x + 1)^4*(a - x)^2*ln(b*(x + 3))^3", "x^10*cos(sqrt(1 + b*(a - x)))"))
-  expect integrate(formula, "x").is_complete()
-}
-
-test "a second try doesn't take the steps that another term's first one needs" {
-  (line, other) = ("x*sqrt(b*(x + 3))", "(x + 1)^5*(x + 2)*exp(x)")
-  formula = parse("{line} + {other}")
-  answer = integrate(formula, "x", max_steps: steps_used(other) + 2)
-  expect answer.unsolved() == [simplified("integral({line}, x)")]
-  expect integrate(formula, "x", steps_used(other) + steps_used(line)).is_complete()
-}
-
-test "a deeply nested integrand is charged for its size" {
-  var formula = symbol("x")
-  for _ in 0..300 { formula = formula.plus(whole(2)).ln() }
-  expect integrate(formula, "x").derivation.rule == :unsolved(:out_of_steps)
-}
-
 test "a new variable isn't one of the caller's names" {
   answer = integrate(parse("u*cos(u^2 + w)"), "u")
   expect "{answer}" == "sin(u^2 + w)/2" and "{answer.derivation.rule}" == "substitute u2 = u^2 + w"
 }
 
 expect "{integrate(parse("x*(x^2 + 1)^u"), "x")}" == "(x^2 + 1)^(u + 1)/(2*(u + 1)), if u + 1 != 0"
-
-test "substitutions that only shuffle the integrand don't use up the budget" {
-  answer = integrate(parse(each("exp(x)/(x + 1)", "exp(x)*sin(1/x)")), "x")
-  expect answer.derivation.rule == :unsolved(:no_rule) and answer.steps_used < 20
-  expect first_rule("1/(x*(x + 1)*(x + 2))") == "partial fractions"
-  expect steps_used("1/(x*(x + 1)*(x + 2))") < 20
-}
-
-test "a part that the budget can't pay for is marked, and says why" {
-  answer = integrate(parse("(x^2 + 1)^99999/x + (x + 1)/x"), "x")
-  expect "{answer}" == "x + ln|x| + integral((x^2 + 1)^99999/x, x)"
-  expect answer.derivation.steps.any(step => step.rule == :unsolved(:out_of_steps))
-  expect integrate(parse("x^x"), "x").derivation.rule == :unsolved(:no_rule)
-}
-
-fn unsolved_steps(step: Derivation) -> List<Derivation> {
-  if step.rule is :unsolved(_) {
-    [step]
-  } else {
-    step.steps.flat_map(below => unsolved_steps(below))
-  }
-}
-
-fn reasons(text: Str, max_steps: Size = default_max_steps) -> Text {
-  unsolved_steps(integrate(parse(text), "x", max_steps).derivation)
-    .map(step => "{step.rule}".replace("unsolved, ", ""))
-    .join("; ")
-}
-
-test "a mark beside a solved term says so if it was left for want of steps" {
-  (text, max_steps, solved) = each(
-    ("(x + 2)/(x*(x + 1)^100)", 2_000, "-1/(99*(x + 1)^99)"),
-    ("(x + 1)/(x^2 - 5)^2000", 2_000, "-1/(3998*(x^2 - 5)^1999)"),
-    ("(x^99 + 1)/(x^100 - 1)", 2_000, "ln|x^100 - 1|/100"),
-    ("(x - 5)/(x^2 - 5)^2", 12, "-1/(2*(x^2 - 5))"),
-  )
-  expect reasons(text, max_steps) == "out of steps"
-  expect "{integrate(parse(text), "x", max_steps)}".starts_with(solved)
-}
-
-test reasons {
-  "(x + 2)/(x*(x + 1)^100) + exp(x^2)" => "no rule that was tried worked; out of steps"
-  "1/(x^3 + x + 1)"                    => "no rule that was tried worked"
-  "(x + 1)*exp(x^2)"                   => "no rule that was tried worked"
-}
-
-// Returns a formula that needs a later try, times a sum whose terms can be solved apart.
-fn exercise_in_parts(edit rng: Rng) -> Expression {
-  hard = [
-    "ln(x^2 + 1)",
-    "atan(x)",
-    "sqrt(x)/(x + 1)",
-    "sqrt(k*(a - x))",
-    "sqrt((k*(a - x))^3)",
-    "1/(x^2 + 1)^9",
-    "1/(x*(x + 1)^9)",
-    "x/(x^4 + 1)",
-  ]
-  if rng.below(2) == 0 {
-    return samples.small_quotient(edit rng).times(parse("x^{rng.below(3)} + 3"))
-  }
-
-  around = ["(x^2 + 1)*_", "(x^2 + 1)*(_ + x)", "x^2*(_ + exp(x))"][rng.below(3)]
-  parse(around.replace("_", hard[rng.below(hard.size)]))
-}
-
-test "if a larger budget solves a formula, each of its marks is out of steps" (seed: u64) {
-  var rng = random.new(seed)
-  formula = exercise_in_parts(edit rng)
-  ample = integrate(formula, "x")
-  if not ample.is_complete() { return }
-
-  for _ in 0..4 {
-    answer = integrate(formula, "x", rng.below(ample.steps_used + 1))
-    expect unsolved_steps(answer.derivation).all(step => step.rule == :unsolved(:out_of_steps))
-  }
-}
-
-test "a mark is out of steps if they ran out on another way to rewrite the whole term" {
-  formula = parse(each("sin(x)^2*(x + sin(x)^2/cos(x))", "(x + a)*atan(x)"))
-  for max_steps in 0..integrate(formula, "x").steps_used {
-    steps = unsolved_steps(integrate(formula, "x", max_steps).derivation)
-    expect steps.all(step => step.rule == :unsolved(:out_of_steps))
-  }
-}
-
-test "a mark that more steps wouldn't help keeps its reason, beside one that they would" {
-  hopeless = each("exp(x^2)", "1/(x^3 + x + 1)", "1/(a - x - x^3)")
-  large = each("1/(x*(x + 1)^100)", "(x + 2)/(x*(x + 1)^100)")
-  steps = unsolved_steps(derivation_of("(x*{hopeless} + x*{large} + x^2)/x"))
-  expect steps.size == 2
-  for step in steps {
-    is_hopeless = step.integrand == simplified(hopeless)
-    expect step.rule == :unsolved(if is_hopeless { :no_rule } else { :out_of_steps })
-  }
-}
-
-test "a hopeless mark that an identity has made keeps its reason when the steps run out" {
-  steps = unsolved_steps(derivation_of("sin(x)^2*(x^x + 1 + (x^2 + 1)^99999/x)"))
-  expect steps.any(step => "{step.integrand}" == "x^x" and step.rule == :unsolved(:no_rule))
-}
 
 test "an answer with a mark can be differentiated, or integrated again" {
   first = integrate(parse("x + exp(x^2)"), "x").formula
