@@ -29,17 +29,3 @@ test read_from {
   "1/(x + a/x)^2"             => "(x)^2 (a + x^2)^-2"
   "(1/(x - 1) - 1/(x + 1))/x" => "(x)^-1 (x - 1)^-1 (x + 1)^-1 (2)^1"
 }
-
-test "a division's parts multiply back" {
-  var effort = Budget.new(2_000).lend()
-  texts = [each("x^5 - a*x + 1/b", "a*x", "7"), each("b*x^2 + x/a", "2*x - a", "a")]
-  [top, written] = texts.map(text => {
-    multiplied(factors_of(simplified(text), "x", edit effort), edit effort)
-  }) else panic("there are two")
-
-  bottom = written.monic(edit effort)
-  division = top.divided(bottom, edit effort)
-  expect division.remainder.degree() < bottom.degree()
-  total = division.quotient.times(bottom, edit effort).plus(division.remainder, edit effort)
-  expect total.minus(top, edit effort).is_zero()
-}

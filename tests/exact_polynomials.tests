@@ -1,12 +1,12 @@
-// Checks polynomials exactly, against plain lists of coefficients.
+// Checks the answers to polynomials exactly, against plain lists of coefficients.
 
 import big { Integer }
 import random { Rng }
-import ./antiderivative {
+import ../antiderivative {
   Expression, TooLarge, differentiate, integrate, parse, ratio, symbol, whole,
 }
-import ./formulas { exact_value }
-import ./samples
+import ../formulas { exact_value }
+import ../samples
 
 // Each coefficient is over the same denominator, and the constant term comes first.
 data Dense { numerators: List<Integer>, denominator: Integer }
