@@ -2,7 +2,7 @@
 
 import ../antiderivative { integrate, symbol }
 import ../model { Point }
-import ./answers { condition_holds, integrated }
+import ./answers { answer_to, condition_holds, integrated }
 
 // Conditions are stated, unless they're plainly true.
 test integrated {
@@ -60,6 +60,12 @@ test "a condition doesn't hold at the value that it rules out" {
     ("exp(k*x - 0.35*x)", "k - 7/20 != 0", 0.35),
   )
   expect condition_holds(text, [("k", k)], condition) == false
+}
+
+test "a condition with no parameters doesn't hold if its formula is exactly 0" {
+  text = "exp(x*sin(4*atan(1)))"
+  expect "{answer_to(text).conditions}" == "[sin(4*atan(1)) != 0]"
+  expect condition_holds(text, [], "sin(4*atan(1)) != 0") == false
 }
 
 test "a condition holds where its value is small, but clearly not 0" {

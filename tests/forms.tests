@@ -109,6 +109,18 @@ test "a dead end's form isn't held against another term" {
   expect "{answer}".ends_with("if a - 1 > 0")
 }
 
+test "the form that was tried for a marked term isn't held against a later term" {
+  expect integrated("x^2*ln(x)/(x^2 + b) + sqrt(1 - a - b)/(x^2 + a - 1)")
+    == "(-a - b + 1)^(1/2)*atan(x/(a - 1)^(1/2))/(a - 1)^(1/2)"
+      + " + integral(x^2*ln(x)/(b + x^2), x), if a - 1 > 0"
+}
+
+test "a quadratic gets its other form when the variable isn't x" {
+  answer = integrate(parse("ln(1 - x^2 - y^2)"), "y")
+  expect answer.is_complete() and not "{answer}".contains("atan")
+  expect "{answer.conditions}" == "[-x^2 + 1 > 0]"
+}
+
 // Each is a quadratic, and the constant that its usual form needs to be positive.
 const usual_forms: List<(Text, Text)> = [
   ("x^2 + a", "a"),

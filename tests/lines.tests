@@ -5,7 +5,7 @@ import ../antiderivative { integrate, parse }
 import ../formulas { simplified }
 import ../model { Point }
 import ../samples
-import ./answers { check_answer, derivation_of, has_slope, integrated, rises_by }
+import ./answers { check_answer, derivation_of, has_slope, integrated, rises_by, steps_used }
 
 // A linear inner function with its factor outside.
 test integrated {
@@ -30,6 +30,23 @@ test integrated {
 }
 
 expect rises_by("sqrt((k*(a - x))^3)", [("k", -2.0), ("a", 1.0)], 2.0, 3.0, 5.26863)
+
+test "a line is put together again beside a line that's multiplied out" {
+  text = "x^2*sqrt((k*x)^3)*ln(k*a - k*x)"
+  expect integrated(text).ends_with(", if k != 0 and a*k > 0") and steps_used(text) == 207
+  expect rises_by(text, [("k", 1.0), ("a", 4.0)], 1.0, 2.0, 4.03006)
+}
+
+test "a root of a multiple of a cube is solved, whatever the multiple's sign" {
+  expect integrated("sqrt(k*x^3)").ends_with(", if k != 0")
+  expect rises_by("sqrt(k*x^3)", [("k", 4.0)], 1.0, 4.0, 24.8)
+  expect rises_by("sqrt(k*x^3)", [("k", -4.0)], -4.0, -1.0, 24.8)
+}
+
+test "a line is put together again when the variable isn't x" {
+  expect "{integrate(parse("sqrt((k*(x - t))^3)"), "t")}"
+    == "-2*(k*(-t + x))^(5/2)/(5*k), if k != 0"
+}
 
 test "a power of a power of a line is solved, whether the line rises or falls" {
   formula = parse(
@@ -82,6 +99,20 @@ test "how a line under several powers is written doesn't decide whether it's sol
     .has_part(part => { part is :power(:power(base, _), _) and base.mentions("x") })
 
   expect outcomes[0] == outcomes[1] or (outcomes[0] and has_lost_sign)
+}
+
+// This test and the next are the exceptions to rule 8 in NOTES.md.
+test "a line's form decides if simplifying takes a number out of its root" {
+  expect derivation_of("1/(1 + (2*k*(a - x))^(3/2))").rule == :unsolved(:no_rule)
+
+  multiplied_out = "1/(1 + (2*k*a - 2*k*x)^(3/2))"
+  expect integrated(multiplied_out).ends_with(", if k != 0")
+  expect rises_by(multiplied_out, [("k", 2.0), ("a", 1.0)], 0.0, 0.75, 0.175123)
+}
+
+test "a line's form decides if simplifying forgets that it isn't negative" {
+  expect integrated("sqrt(((k*(a - x))^3)^(2/3))") == "-k*(a - x)^2/2, if k != 0"
+  expect derivation_of("sqrt(((k*a - k*x)^3)^(2/3))").rule == :unsolved(:no_rule)
 }
 
 test "an even power of a line is solved beside the line, whatever its factor" {

@@ -66,6 +66,9 @@ test "an answer with nothing to tidy is left as it is, and has no step for that"
     ("(2*x + 1)/(x*(x + 1))", "ln|x*(x + 1)|"),
     ("(x + 1)/(a*x^2 + a)", "ln|a*x^2 + a|/(2*a) + atan(x)/a, if a != 0"),
     ("exp(x^2)*ln(x^3)", "integral(exp(x^2)*ln(x^3), x)"),
+    // Simplifying has made these powers into products.
+    ("x*ln(1/(2*x))", "x^2*ln(1/(2*x))/2 + x^2/4"),
+    ("x*ln((2*x)^3)", "x^2*ln(8*x^3)/2 - 3*x^2/4"),
   )
   expect integrated(text) == expected and count_tidying_steps(derivation_of(text)) == 0
 }

@@ -6,7 +6,9 @@ import ../antiderivative { default_max_steps, integrate, parse }
 import ../formulas { replaced, simplified }
 import ../model { Point }
 import ../samples
-import ./answers { check_answer, derivation_of, has_slope, integrated, rises_by, steps_used }
+import ./answers {
+  answer_to, check_answer, derivation_of, has_slope, integrated, rises_by, steps_used,
+}
 
 // Partial fractions over lines.
 test integrated {
@@ -82,6 +84,12 @@ test "a bottom of degree 6 is solved when every coefficient is a parameter" {
   expect integrate(parse("({top})/({bottom})"), "x").is_complete()
 }
 
+test "a bottom above degree 2 with a parameter is only split if it's written as a product" {
+  expect integrated("1/((x - a)*(x + a)*(x^2 + a^2))")
+    == "-ln|a + x|/(4*a^3) + ln|-a + x|/(4*a^3) - atan(x/a)/(2*a^3), if a != 0"
+  expect not answer_to("1/(x^4 - a^4)").is_complete()
+}
+
 test "the step below partial fractions shows them" {
   step = derivation_of("(x + 5)/(x^2 + x - 2)")
   expect "{step.rule}" == "partial fractions"
@@ -114,6 +122,11 @@ test integrated {
   "(3*x^2 + 1)/((x^3 + x + 1)*(x^3 + x + 2))" => "-ln(x^2 - x + 2) + ln|x^3 + x + 1| - ln|x + 1|"
   "ln(x)/(x + 1)^2"                           => "-ln(x)/(x + 1) + ln|x| - ln|x + 1|"
   "atan(sqrt(x))"                             => "x*atan(x^(1/2)) - x^(1/2) + atan(x^(1/2))"
+}
+
+test "a quotient in exponentials is only solved if they're written with one base" {
+  expect integrated("2^x/(1 + 2^(2*x))") == "atan(2^x)/ln(2)"
+  expect not answer_to("2^x/(1 + 4^x)").is_complete()
 }
 
 // This comes around as I = I, with a constant that splitting has multiplied out.

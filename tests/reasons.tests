@@ -99,3 +99,12 @@ test "a hopeless mark that an identity has made keeps its reason when the steps 
   steps = unsolved_steps(derivation_of("sin(x)^2*(x^x + 1 + (x^2 + 1)^99999/x)"))
   expect steps.any(step => "{step.integrand}" == "x^x" and step.rule == :unsolved(:no_rule))
 }
+
+test "terms are solved in the order of their tries, and the others are out of steps" {
+  terms: List<Text> = ["x*exp(x)", "x*sqrt(k*(a - x))", "ln(x^2 + 1)", "sqrt((k*(a - x))^3)"]
+  (max_steps, solved) = each((0, 0), (1, 1), (21, 1), (22, 2), (32, 2), (33, 3), (34, 3), (35, 4))
+  answer = integrate(parse(terms.join(" + ")), "x", max_steps)
+  expect Set.of(answer.unsolved())
+    == Set.of(terms[solved..].map(term => simplified("integral({term}, x)")))
+  expect unsolved_steps(answer.derivation).all(step => step.rule == :unsolved(:out_of_steps))
+}
