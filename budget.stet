@@ -64,6 +64,17 @@ pub fn Effort.spend(edit self, operations: i128) fails OutOfSteps {
 
 pub fn Effort.spend_steps(edit self, steps: Int) { @spend(i128(steps) * operations_per_step) }
 
+// Runs the work on the steps that are left, and then pays for what it used. Returns none if it
+// fails, as it does when they run out.
+pub fn Budget.spend_on<T, E>(edit self, work: fn(edit Effort) -> T? fails E) -> T? {
+  claim @used >= old @used and @limit == old @limit
+
+  var effort = @lend()
+  found = work(edit effort) catch _ { none }
+  @settle(effort)
+  found
+}
+
 pub fn Budget.lend(self) -> Effort { Effort { limit: i128(@left()) * operations_per_step } }
 
 pub fn Budget.settle(edit self, take effort: Effort) {

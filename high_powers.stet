@@ -47,9 +47,9 @@ fn substitutions_for(
     }
 
     // A derivative that's much longer once it's multiplied out can't be what was written.
-    var effort = Budget.new(derivative.estimated_size(polynomial))
+    var budget = Budget.new(derivative.estimated_size(polynomial))
     for inner in products.spread_over(factors_of(polynomial), variable) {
-      attempts.push(products.attempt(polynomial, variable, inner, u, edit effort))
+      attempts.push(products.attempt(polynomial, variable, inner, u, edit budget))
     }
   }
 

@@ -555,10 +555,7 @@ fn Search.try_methods(edit self, integrand: Expression, variable: Str) -> Deriva
 fn Search.may_have_canceled(edit self, divisor: Expression) -> Bool {
   if not @has_split or divisor is :number(_) { return false }
 
-  var effort = @budget.lend()
-  is_zero = Coefficient.of(divisor, edit effort).is_zero() catch _ { true }
-  @budget.settle(effort)
-  is_zero
+  @budget.spend_on(effort => Coefficient.of(divisor, edit effort).is_zero()) else true
 }
 
 // The other rules go first, since they need fewer conditions and can keep a high power whole.
@@ -632,10 +629,7 @@ fn Search.postpone(edit self, partial: Derivation?) {
 fn Search.by_partial_fractions(edit self, integrand: Expression, variable: Str) -> Derivation? {
   claim if succeeds and result is some(step) { answers(step, integrand, variable) }
 
-  var effort = @budget.lend()
-  found = partial_fractions.split(integrand, variable, edit effort) catch _ { none }
-  @budget.settle(effort)
-  split = try found
+  split = try @budget.spend_on(effort => partial_fractions.split(integrand, variable, edit effort))
   @has_split = true
   if split.fractions == integrand { return @over_quadratic(integrand, variable) }
 
@@ -654,9 +648,10 @@ fn Search.over_quadratic(edit self, integrand: Expression, variable: Str) -> Der
 
   if not @splits_quotients or not integrand.marks().is_empty() { return none }
 
-  var effort = @budget.lend()
-  found = quadratics.plan(integrand, variable, @assumed, @domain, edit effort) catch _ { none }
-  @budget.settle(effort)
+  found = @budget.spend_on(effort => {
+    quadratics.plan(integrand, variable, @assumed, @domain, edit effort)
+  })
+
   quadratics.Plan { way, known, rest, conditions, ruled_out } = take try found
   @has_split = true
   if ruled_out is some(constant) {
