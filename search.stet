@@ -739,45 +739,97 @@ fn Search.by_line(edit self, integrand: Expression, variable: Str) -> Derivation
   // The other rules would take the two forms for two functions, and might use up the steps on that.
   if not @tries_lines_and_corners and not linear.has_both_forms(integrand, variable) { return none }
 
-  @first_finished(integrand, variable, @line_substitutions(integrand, variable))
-}
-
-fn Search.line_substitutions(
-  edit self,
-  integrand: Expression,
-  variable: Str,
-) -> List<Substitution> {
-  claim if succeeds { linear.attempt.calls.size <= @budget.used - old @budget.used }
-
   var lines = Set<Expression>()
   if @regroups_lines { lines.extend(linear.taken_apart(integrand, variable)) }
   lines.extend(linear.candidates(integrand, variable))
+  candidates: List<Candidate> =
+    lines.map(line => if @regroups_lines { :regrouped_line(line) } else { :line(line) })
+  @first_finished(integrand, variable, @substitutions(integrand, variable, candidates))
+}
 
+fn Search.by_substitution(edit self, integrand: Expression, variable: Str) -> Derivation? {
+  claim if succeeds and result is some(step) { answers(step, integrand, variable) }
+
+  inners = substitution.candidates(integrand, variable)
+  found = @substitutions(integrand, variable, inners.map(inner => Candidate.inner(inner)))
+  changes = substitution.easiest_first(found, integrand, variable)
+
+  // A linear substitution would only move a product, and might use up the steps on it.
+  at = changes.find_where(change => derivative.is_linear(change.inner, variable)) else changes.size
+  @first_finished(integrand, variable, changes[..at])
+    else @by_inner_product(integrand, variable)
+    else @first_finished(integrand, variable, changes[at..])
+}
+
+fn Search.by_inner_product(edit self, integrand: Expression, variable: Str) -> Derivation? {
+  claim if succeeds and result is some(step) { answers(step, integrand, variable) }
+
+  // Parts makes many products that lead nowhere, as it does for x/sin(x).
+  if @parts_depth > 0 { return none }
+
+  inners = products.candidates(integrand, variable)
+  found = @substitutions(integrand, variable, inners.map(inner => Candidate.product(inner)))
+  changes = substitution.easiest_first(found, integrand, variable)
+
+  // If it has a gap, a linear substitution still gets its turn.
+  @without_gaps(try @first_finished(integrand, variable, changes))
+}
+
+fn Search.by_rationalizing(edit self, integrand: Expression, variable: Str) -> Derivation? {
+  claim if succeeds and result is some(step) { answers(step, integrand, variable) }
+
+  ways = rationalizing.candidates(integrand, variable)
+  changes = @substitutions(integrand, variable, ways.map(way => Candidate.rationalizing(way)))
+  @first_finished(integrand, variable, changes)
+}
+
+// What a new variable might stand for, by the kind of substitution that has proposed it.
+type Candidate =
+  | line(read Expression)
+  | regrouped_line(read Expression)
+  | inner(read Expression)
+  | product(read Expression)
+  | rationalizing(read rationalizing.Candidate)
+
+// Pays for each candidate while the steps last, and returns those that can be substituted.
+fn Search.substitutions(
+  edit self,
+  integrand: Expression,
+  variable: Str,
+  candidates: [Candidate],
+) -> List<Substitution> {
+  claim if succeeds { linear.attempt.calls.size <= @budget.used - old @budget.used }
+  claim if succeeds {
+    substitution.attempt.calls.size <= @budget.used - old @budget.used
+  }
+
+  claim if succeeds {
+    products.attempt.calls.size <= @budget.used - old @budget.used
+  }
+
+  claim if succeeds {
+    rationalizing.attempt.calls.size <= @budget.used - old @budget.used
+  }
+
+  if candidates.is_empty() { return [] }
+
+  u = @new_variable()
   var changes = List<Substitution>()
-  for inner in lines {
+  for candidate in candidates {
     if not @pay_for(integrand) { break }
 
-    change = if @regroups_lines {
-      linear.attempt_regrouped(integrand, variable, inner, @new_variable())
-    } else {
-      linear.attempt(integrand, variable, inner, @new_variable())
+    change = match candidate {
+      :line(line) => linear.attempt(integrand, variable, line, u)
+      :regrouped_line(line) => linear.attempt_regrouped(integrand, variable, line, u)
+      :inner(inner) => substitution.attempt(integrand, variable, inner, u)
+      :product(inner) => products.attempt(integrand, variable, inner, u, edit @budget)
+      :rationalizing(way) => rationalizing.attempt(integrand, variable, way, u)
     }
 
     changes.push(change else continue)
   }
 
   changes
-}
-
-fn Search.by_substitution(edit self, integrand: Expression, variable: Str) -> Derivation? {
-  claim if succeeds and result is some(step) { answers(step, integrand, variable) }
-
-  // A linear substitution would only move a product, and might use up the steps on it.
-  changes = @easier_substitutions(integrand, variable)
-  at = changes.find_where(change => derivative.is_linear(change.inner, variable)) else changes.size
-  @first_finished(integrand, variable, changes[..at])
-    else @by_inner_product(integrand, variable)
-    else @first_finished(integrand, variable, changes[at..])
 }
 
 fn Search.first_finished(
@@ -794,87 +846,6 @@ fn Search.first_finished(
   }
 
   none
-}
-
-fn Search.easier_substitutions(
-  edit self,
-  integrand: Expression,
-  variable: Str,
-) -> List<Substitution> {
-  claim if succeeds {
-    substitution.attempt.calls.size <= @budget.used - old @budget.used
-  }
-
-  new_variable = @new_variable()
-  var changes = List<Substitution>()
-  for inner in substitution.candidates(integrand, variable) {
-    if not @pay_for(integrand) { break }
-
-    changes.push(substitution.attempt(integrand, variable, inner, new_variable) else continue)
-  }
-
-  substitution.easiest_first(changes, integrand, variable)
-}
-
-fn Search.by_inner_product(edit self, integrand: Expression, variable: Str) -> Derivation? {
-  claim if succeeds and result is some(step) { answers(step, integrand, variable) }
-
-  // Parts makes many products that lead nowhere, as it does for x/sin(x).
-  if @parts_depth > 0 { return none }
-
-  // If it has a gap, a linear substitution still gets its turn.
-  @without_gaps(
-    try @first_finished(integrand, variable, @product_substitutions(integrand, variable))
-  )
-}
-
-fn Search.product_substitutions(
-  edit self,
-  integrand: Expression,
-  variable: Str,
-) -> List<Substitution> {
-  claim if succeeds {
-    products.attempt.calls.size <= @budget.used - old @budget.used
-  }
-
-  new_variable = @new_variable()
-  var changes = List<Substitution>()
-  for inner in products.candidates(integrand, variable) {
-    if not @pay_for(integrand) { break }
-
-    changes.push(
-      products.attempt(integrand, variable, inner, new_variable, edit @budget) else continue
-    )
-  }
-
-  substitution.easiest_first(changes, integrand, variable)
-}
-
-fn Search.by_rationalizing(edit self, integrand: Expression, variable: Str) -> Derivation? {
-  claim if succeeds and result is some(step) { answers(step, integrand, variable) }
-
-  @first_finished(integrand, variable, @rationalizing_substitutions(integrand, variable))
-}
-
-fn Search.rationalizing_substitutions(
-  edit self,
-  integrand: Expression,
-  variable: Str,
-) -> List<Substitution> {
-  claim if succeeds {
-    rationalizing.attempt.calls.size <= @budget.used - old @budget.used
-  }
-
-  var changes = List<Substitution>()
-  for candidate in rationalizing.candidates(integrand, variable) {
-    if not @pay_for(integrand) { break }
-
-    changes.push(
-      rationalizing.attempt(integrand, variable, candidate, @new_variable()) else continue
-    )
-  }
-
-  changes
 }
 
 fn Search.new_variable(self) -> Text {
