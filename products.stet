@@ -154,52 +154,73 @@ pub fn attempt(
 ) -> Substitution? {
   claim budget.used >= old budget.used
 
-  renaming = Renaming { inner, variable, symbol: :symbol(new_variable) }
-  var (outer, written) = renaming.separate(integrand)
-  slope = derivative.of(inner, variable)
-
-  // The derivative of sin(x)/cos(x) may be written in terms of it, too.
-  var below = factoring.split_each(if written == one { renaming.apply(slope) } else { slope })
-  if written == one { swap(edit outer, edit written) }
-
-  above = factoring.split_each(written)
+  named = NamedProduct { inner, variable, symbol: :symbol(new_variable) }
+  Division { outer, above, below } = take named.divide_by_slope(integrand)
   ratio = product(above + below.map(factor => power(factor, minus_one)))
+  (split, scale) = named.in_split_form()
+  (renamed, left) = named.separate(product(split.factors_of(ratio)))
 
-  // Splitting turns 1 - x into -1 and x - 1, so the product has to be looked for in that form.
-  (core, scale) = algebra.partition_factors(
-    product(factoring.split_each(inner)),
-    factor => factor.mentions(variable),
-  )
-  split_renaming = Renaming {
-    inner: core,
-    variable,
-    symbol: quotient(:symbol(new_variable), scale),
-  }
-
-  below.push(scale)
-
-  var (more, left) = renaming.separate(product(split_renaming.factors_of(ratio)))
-  if left != one {
-    // All that may be left is part of the derivative, below another way of writing it.
-    (divisor, top) = algebra.partition_factors(left, factor => is_denominator(factor))
-    found = power(divisor, minus_one)
-    for factor in factors_of(found) { _ = below.remove(try below.find(factor)) }
-    if not could_cancel(top, found, inner, variable) { return none }
-
-    bottom = try in_one_form(found, variable, edit budget)
-    left = factoring.quotient(try in_one_form(top, variable, edit budget), bottom)
-    if left.mentions(variable) { return none }
-
-    below += factoring.split(bottom).filter(factor => not factor.mentions(variable))
-  }
-
-  conditions = try substitution.to_cancel(below, above, [variable, new_variable])
+  var divisors = below + [scale]
+  constant = try canceled(left, inner, variable, edit divisors, edit budget)
   Substitution {
     variable: new_variable,
     inner,
-    integrand: product([outer, more, left]),
-    conditions,
+    integrand: product([outer, renamed, constant]),
+    conditions: try substitution.to_cancel(divisors, above, [variable, new_variable]),
   }
+}
+
+// It stands for `outer`, which is already written in the new variable, times the factors above,
+// over those below.
+data Division { outer: Expression, above: List<Expression>, below: List<Expression> }
+
+fn NamedProduct.divide_by_slope(self, integrand: Expression) -> Division {
+  (renamed, left) = @separate(integrand)
+  slope = derivative.of(@inner, @variable)
+  if left != one {
+    (above, below) = (factoring.split_each(left), factoring.split_each(slope))
+    return Division { outer: renamed, above, below }
+  }
+
+  // No factor is left to be the derivative. But that of sin(x)/cos(x) may be written in terms of
+  // it too, and then cancel.
+  (above, below) = (factoring.split_each(renamed), factoring.split_each(@apply(slope)))
+  Division { outer: one, above, below }
+}
+
+// Splitting turns 1 - x into -1 and x - 1, so the product has to be looked for in that form.
+// Returns it, and the constant that has come out.
+fn NamedProduct.in_split_form(self) -> (NamedProduct, Expression) {
+  split = product(factoring.split_each(@inner))
+  (core, scale) = algebra.partition_factors(split, factor => factor.mentions(@variable))
+  (NamedProduct { inner: core, variable: @variable, symbol: quotient(@symbol, scale) }, scale)
+}
+
+// All that a division may leave is part of the derivative, below another way of writing it. This
+// returns the constant that they cancel to, and replaces that part of the divisors by its constant
+// factors.
+fn canceled(
+  left: Expression,
+  inner: Expression,
+  variable: Str,
+  edit divisors: List<Expression>,
+  edit budget: Budget,
+) -> Expression? {
+  claim budget.used >= old budget.used
+
+  if left == one { return one }
+
+  (below, written) = algebra.partition_factors(left, factor => is_denominator(factor))
+  found = power(below, minus_one)
+  for factor in factors_of(found) { _ = divisors.remove(try divisors.find(factor)) }
+  if not could_cancel(written, found, inner, variable) { return none }
+
+  bottom = try in_one_form(found, variable, edit budget)
+  constant = factoring.quotient(try in_one_form(written, variable, edit budget), bottom)
+  if constant.mentions(variable) { return none }
+
+  divisors += factoring.split(bottom).filter(factor => not factor.mentions(variable))
+  constant
 }
 
 // It's only worth multiplying out if what's written is like what was found in the inner function's
@@ -225,11 +246,11 @@ fn in_one_form(formula: Expression, variable: Str, edit budget: Budget) -> Expre
   expansion.multiply_out(trigonometry.without_sine_squares(expanded), variable, edit budget)
 }
 
-// The symbol stands for the inner function.
-type Renaming { inner: Expression, variable: Text, symbol: Expression }
+// The symbol stands for the product, which is the inner function.
+type NamedProduct { inner: Expression, variable: Text, symbol: Expression }
 
 // Returns what can be written without the variable, and the other factors as they were.
-fn Renaming.separate(self, formula: Expression) -> (Expression, Expression) {
+fn NamedProduct.separate(self, formula: Expression) -> (Expression, Expression) {
   var done = List<Expression>(), left = List<Expression>()
   for factor in take @factors_of(formula) {
     renamed = @apply(factor)
@@ -240,7 +261,7 @@ fn Renaming.separate(self, formula: Expression) -> (Expression, Expression) {
 }
 
 // allow(may-not-terminate): it walks the tree, and taking out a power leaves no larger factor.
-fn Renaming.apply(self, formula: Expression) -> Expression {
+fn NamedProduct.apply(self, formula: Expression) -> Expression {
   if formula is :product(_) {
     return product(@factors_of(formula).map(factor => @apply(factor)))
   }
@@ -250,7 +271,7 @@ fn Renaming.apply(self, formula: Expression) -> Expression {
 
 // Returns the formula's factors, with a power of the symbol for any that are a whole power of the
 // inner function.
-fn Renaming.factors_of(self, formula: Expression) -> List<Expression> {
+fn NamedProduct.factors_of(self, formula: Expression) -> List<Expression> {
   factors = algebra.factors_of(formula)
   parts = algebra.factors_of(@inner)
   part = parts.first_where(each => each.mentions(@variable) and each is not :call(:exp, _))
