@@ -53,14 +53,6 @@ pub fn attempt(
   }
 }
 
-// The simplifier makes (k*(a - x))^3 a product, and then can't merge it with a power above it, as
-// it would for (k*a - k*x)^3. This returns the lines that have been taken apart like that.
-pub fn taken_apart(formula: Expression, variable: Str) -> List<Expression> {
-  var lines = Set<Expression>()
-  _ = regrouped(formula, variable, edit lines)
-  lines.keys()
-}
-
 // This is `attempt`, for a line that has been taken apart. Other constants may still stand between
 // the new variable's powers, as in sqrt(2^(1/3)*u^(1/3)), so those are merged too.
 pub fn attempt_regrouped(
@@ -70,46 +62,87 @@ pub fn attempt_regrouped(
   new_variable: Str,
 ) -> Substitution? {
   change = try attempt(integrand, variable, inner, new_variable)
-  var lines = Set<Expression>(), conditions = Set.of(change.conditions)
-  merged = regrouped(change.integrand, new_variable, edit lines)
+  Regrouped { formula, lines } = take regrouped(change.integrand, new_variable)
+  var conditions = Set.of(change.conditions)
   for line in lines {
     conditions.extend(try condition.to_divide_by(derivative.of(line, new_variable)))
   }
 
-  Substitution { ..change, integrand: merged, conditions: conditions.keys() }
+  Substitution { ..change, integrand: formula, conditions: conditions.keys() }
 }
 
-// Puts each such line together again, and merges its powers. That keeps the formula's value on an
-// open interval, if none of the lines has a slope of 0.
+// The simplifier makes (k*(a - x))^3 a product, and then can't merge it with a power above it, as
+// it would for (k*a - k*x)^3. This says whether a line outside any mark has been taken apart so.
 // allow(may-not-terminate): it walks the tree.
-fn regrouped(formula: Expression, variable: Str, edit lines: Set<Expression>) -> Expression {
+pub fn has_line_taken_apart(formula: Expression, variable: Str) -> Bool {
+  if formula is :integral(_, _) { return false }
+
+  TakenApart.of(formula, variable) is not none
+    or formula.parts().any(part => has_line_taken_apart(part, variable))
+}
+
+// The formula has its old value on an open interval, if none of the lines has a slope of 0.
+pub data Regrouped { formula: Expression, lines: List<Expression> }
+
+// Puts each line that has been taken apart together again, and merges its powers. The lines can't
+// be listed without doing that, since one may only show once those inside it are together.
+pub fn regrouped(formula: Expression, variable: Str) -> Regrouped {
+  var lines = Set<Expression>()
+  merged = regroup(formula, variable, edit lines)
+  Regrouped { formula: merged, lines: lines.keys() }
+}
+
+// allow(may-not-terminate): it walks the tree.
+fn regroup(formula: Expression, variable: Str, edit lines: Set<Expression>) -> Expression {
   if not formula.has_part(part => part is :power(:product(_), _)) { return formula }
 
-  rebuilt = algebra.rebuilt(formula, part => regrouped(part, variable, edit lines))
+  rebuilt = algebra.rebuilt(formula, part => regroup(part, variable, edit lines))
   product(algebra.factors_of(rebuilt).map(factor => {
-    :power(:product(inside), outer) = factor else return copy factor
-
-    // The exponent is copied, so a tower of such powers would double in size with each level.
-    if outer.mentions(variable) { return copy factor }
-
-    (varying, constants) = algebra.partition(inside, each => each.mentions(variable))
-    [:power(base, :number(inner))] = varying else return copy factor
-    written = line_under(base, variable) else return copy factor
-    scale = product(constants.map(each => share_of_line(each, inner)))
-    line = product([scale, written])
-    lines.add(line)
-
-    // A constant can come out from beside what's never negative, unless its root has no value.
-    if signs.is_never_negative(varying[0]) {
-      if signs.is_positive(negative(product(constants))) { return copy factor }
-
-      return product([power(product(constants), outer), power(varying[0], outer)])
-    }
-
-    // It's an odd power of the line itself, which takes the constants' sign and leaves the rest.
-    rest = algebra.quotient(product(constants), power(scale, :number(inner)))
-    product([power(rest, outer), power(line, product([:number(inner), outer]))])
+    found = TakenApart.of(factor, variable) else return copy factor
+    lines.add(found.line)
+    found.merged() else copy factor
   }))
+}
+
+// It stands for (constants*varying)^outer. What varies is a power of line/scale, and its outermost
+// exponent is `inner`.
+data TakenApart {
+  constants: List<Expression>,
+  varying: Expression,
+  inner: Expression,
+  outer: read Expression,
+  scale: Expression,
+  line: Expression,
+}
+
+fn TakenApart.of(formula: Expression, variable: Str) -> TakenApart? {
+  :power(:product(inside), outer) = formula else return none
+
+  // The exponent is copied, so a tower of such powers would double in size with each level.
+  if outer.mentions(variable) { return none }
+
+  (varying, constants) = algebra.partition(inside, each => each.mentions(variable))
+  [:power(base, :number(inner))] = varying else return none
+  written = try line_under(base, variable)
+  scale = product(constants.map(each => share_of_line(each, inner)))
+  line = product([scale, written])
+  TakenApart { constants, varying: varying[0], inner: :number(inner), outer, scale, line }
+}
+
+// Returns none if that would take a root of a negative constant.
+fn TakenApart.merged(self) -> Expression? {
+  constant = product(@constants)
+
+  // A constant can come out from beside what's never negative.
+  if signs.is_never_negative(@varying) {
+    if signs.is_positive(negative(constant)) { return none }
+
+    return product([power(constant, @outer), power(@varying, @outer)])
+  }
+
+  // It's an odd power of the line itself, which takes the constants' sign and leaves the rest.
+  rest = algebra.quotient(constant, power(@scale, @inner))
+  product([power(rest, @outer), power(@line, product([@inner, @outer]))])
 }
 
 // Returns none unless the formula is a line, under any number of powers.

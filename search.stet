@@ -240,7 +240,7 @@ fn has_line_or_corner(integrand: Expression, variable: Str, retry: Retry) -> Boo
         or corners.has_avoidable_corner(integrand, variable)
     }
     :quotients => false
-    :regrouped_lines => not linear.taken_apart(integrand, variable).is_empty()
+    :regrouped_lines => linear.has_line_taken_apart(integrand, variable)
   }
 }
 
@@ -740,7 +740,7 @@ fn Search.by_line(edit self, integrand: Expression, variable: Str) -> Derivation
   if not @tries_lines_and_corners and not linear.has_both_forms(integrand, variable) { return none }
 
   var lines = Set<Expression>()
-  if @regroups_lines { lines.extend(linear.taken_apart(integrand, variable)) }
+  if @regroups_lines { lines.extend(linear.regrouped(integrand, variable).lines) }
   lines.extend(linear.candidates(integrand, variable))
   candidates: List<Candidate> =
     lines.map(line => if @regroups_lines { :regrouped_line(line) } else { :line(line) })
