@@ -1,12 +1,12 @@
 // What a rule has to assume about the parameters.
 
-import random
 import ./algebra { minus_one, negative, sum }
 import ./bounds
 import ./exact/dual
 import ./exact/meaning { Point, has_value, have_values, product_of, value }
 import ./expression { Expression, whole }
 import ./signs
+import ./trial_points { TrialPoints }
 
 // A divisor is tried at this many points before it's taken to be 0 everywhere.
 const trials = 24
@@ -129,14 +129,8 @@ proof fn zero_comes_from_parts(formula: Expression, at: Point) {
 // by it would never apply. So this tries it at arbitrary points. Floats can't settle the matter,
 // but a wrong guess only costs a rule, or states a condition that's never met.
 fn seems_to_cancel(terms: [Expression]) -> Bool {
-  names = Set.of(terms.flat_map(term => term.names()))
-  var rng = random.new(1), has_canceled = false
-  for trial in 0..trials {
-    // The first point is all positive, since a root or a logarithm may have no value elsewhere.
-    lowest = if trial == 0 { 0.0 } else { -3.0 }
-    var values = Map<Text, F64>()
-    for name in names { values[name] = lowest + rng.float() * (3.0 - lowest) }
-
+  var has_canceled = false
+  for values in TrialPoints(terms.flat_map(term => term.names()), :positive_first, trials) {
     cancels = cancels_at(terms, values) else continue
     if not cancels { return false }
     has_canceled = true
@@ -180,16 +174,9 @@ pub fn suits_positive_parameters(formula: Expression, assumed: [Expression]) -> 
   if signs.is_never_negative(negative(formula)) { return false }
 
   terms = algebra.terms_of(formula)
-  names = Set.of(formula.names() + assumed.flat_map(each => each.names()))
-  var rng = random.new(1), was_positive = false
-  for trial in 0..sign_trials {
-    // Some points are all near 1, and in others one parameter far outweighs another.
-    spread = F64(1 << (trial % 9))
-    var values = Map<Text, F64>()
-    for name in names {
-      values[name] = F64(2).pow((2.0 * rng.float() - 1.0) * spread)
-    }
-
+  names = formula.names() + assumed.flat_map(each => each.names())
+  var was_positive = false
+  for values in TrialPoints(names, :positive, sign_trials) {
     if not assumed.all(each => each.value_at(values) is some(value) and value > 0.0) { continue }
     if cancels_at(terms, values) != false { continue }
     if formula.value_at(values) is some(value) and value < 0.0 { return false }

@@ -1,3 +1,4 @@
+import random
 import ./formulas { replaced, simplified }
 import ./model
 import ./parser { parse }

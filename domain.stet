@@ -1,7 +1,6 @@
 // What's known of the values at which an answer is of any use: the caller's formula has a value
 // there, and the conditions that have been stated hold.
 
-import random
 import ./algebra { one, simplify }
 import ./budget { Effort }
 import ./coefficient { Coefficient }
@@ -10,6 +9,7 @@ import ./expression { Expression, whole }
 import ./inequalities { Inequality }
 import ./multinomial { Multinomial }
 import ./signs
+import ./trial_points { TrialPoints }
 
 // A question is given up after this much arithmetic. It isn't taken from the budget, where it could
 // cost a formula the steps that solve it.
@@ -48,16 +48,9 @@ pub fn Domain.rules_out_positive(self, constant: Expression) -> Bool {
 
 // This only saves time. Finding no point shows nothing, since they may be met in a narrow range.
 fn are_met_somewhere(needs: [Need]) -> Bool {
-  names = Set.of(needs.flat_map(need => need.formula.names()))
   conditions = needs.map(need => Condition.positive(need.formula))
-  var rng = random.new(1)
-  for _ in 0..trials {
-    var values = Map<Text, F64>()
-    for name in names { values[name] = 6.0 * rng.float() - 3.0 }
-    if conditions.all(each => each.holds_at(values) == true) { return true }
-  }
-
-  false
+  TrialPoints(needs.flat_map(need => need.formula.names()), :either_sign, trials)
+    .any(values => conditions.all(each => each.holds_at(values) == true))
 }
 
 fn strict(formula: Expression) -> Need { Need { formula, is_strict: true } }
