@@ -11,9 +11,6 @@ import ./trial_points { TrialPoints }
 // A divisor is tried at this many points before it's taken to be 0 everywhere.
 const trials = 24
 
-// A constant is tried at this many points before it's taken to be positive at all of them.
-const sign_trials = 1_000
-
 // Each says that its formula has a value, and what kind. It never mentions the variable.
 pub type Condition = nonzero(Expression) | positive(Expression)
 
@@ -139,8 +136,8 @@ fn seems_to_cancel(terms: [Expression]) -> Bool {
   has_canceled
 }
 
-// Returns none if a term has no value there.
-fn cancels_at(terms: [Expression], values: Map<Text, F64>) -> Bool? {
+// Whether the terms add up to 0, as far as floats can tell. Returns none if one has no value there.
+pub fn cancels_at(terms: [Expression], values: Map<Text, F64>) -> Bool? {
   var total = 0.0, size = 0.0
   for term in terms {
     value = try term.value_at(values)
@@ -165,26 +162,6 @@ pub fn not_implied(conditions: [Condition], given: [Condition]) -> List<Conditio
   })
 
   conditions.filter(each => not given.has(each) and not implied.has(each))
-}
-
-// Whether the constant seems never to be negative while its parameters are positive, along with
-// what's assumed to be. A wrong guess only chooses a form whose condition is met less often.
-pub fn suits_positive_parameters(formula: Expression, assumed: [Expression]) -> Bool {
-  if signs.is_never_negative(formula) { return true }
-  if signs.is_never_negative(negative(formula)) { return false }
-
-  terms = algebra.terms_of(formula)
-  names = formula.names() + assumed.flat_map(each => each.names())
-  var was_positive = false
-  for values in TrialPoints(names, :positive, sign_trials) {
-    if not assumed.all(each => each.value_at(values) is some(value) and value > 0.0) { continue }
-    if cancels_at(terms, values) != false { continue }
-    if formula.value_at(values) is some(value) and value < 0.0 { return false }
-    was_positive = true
-  }
-
-  // Floats tell nothing if the numbers are too long for them.
-  was_positive or not terms.any(term => algebra.starts_negative(term))
 }
 
 // Returns the words that follow a formula, as in ", if a > 0 and a - 1 != 0".

@@ -1,5 +1,4 @@
-// What's known of the values at which an answer is of any use: the caller's formula has a value
-// there, and the conditions that have been stated hold.
+// What's known of the values at which the caller's formula has a value.
 
 import ./algebra { one, simplify }
 import ./budget { Effort }
@@ -24,18 +23,17 @@ pub data Domain {
   // It's as the caller wrote it, since simplifying may give it a value at more points.
   formula: Expression,
   variable: Text,
-  // The constants that other parts of the answer need to be positive.
-  positive: List<Expression> = [],
 }
 
 // It says that the formula has a value above 0, or if it isn't strict, one that's at least 0.
 data Need { formula: Expression, is_strict: Bool }
 
-// Whether the simplified constant is positive nowhere in the domain. False means "not known".
-pub fn Domain.rules_out_positive(self, constant: Expression) -> Bool {
+// Whether the simplified constant is positive nowhere in the domain while the others are. False
+// means "not known".
+pub fn Domain.rules_out_positive(self, constant: Expression, others: [Expression] = []) -> Bool {
   var effort = Effort.of(max_operations)
   {
-    needs = Set.of(needs_of(@formula, @variable, edit effort) + @positive.map(strict)).keys()
+    needs = Set.of(needs_of(@formula, @variable, edit effort) + others.map(strict)).keys()
     if needs.is_empty() or are_met_somewhere(needs + [strict(constant)]) { return false }
 
     // One is usually enough, and many together may take too long.

@@ -6,22 +6,14 @@ import ./budget { Effort }
 import ./coefficient { Coefficient, Square }
 import ./condition { Condition }
 import ./derivative
-import ./domain { Domain }
 import ./expansion
 import ./expression { Expression, whole }
+import ./forms { Form, Forms }
 import ./polynomial { Polynomial }
 import ./quotients
-import ./signs
 
 // The antiderivative is what's known plus the integral of the rest.
-pub data Plan {
-  way: Way,
-  known: Expression,
-  rest: Expression,
-  conditions: List<Condition>,
-  // If the quadratic didn't get its usual form, this is what that needs to be positive.
-  ruled_out: Expression? = none,
-}
+pub data Plan { way: Way, known: Expression, rest: Expression, conditions: List<Condition> }
 
 // An arctangent leaves no rest, and nothing is known yet of fractions.
 pub type Way = arctangent | fractions | reduction
@@ -35,24 +27,21 @@ data Term { top: Expression, written: Expression, times: Int }
 // Takes a simplified integrand with no constant factor. Returns none unless it's 1 or a line over a
 // power of a quadratic whose roots can't be written without a square root, or a sum that has
 // several powers of one.
-//
-// `assumed` has the constants that other fractions' usual forms need to be positive.
-pub fn plan(
-  integrand: Expression,
-  variable: Str,
-  assumed: [Expression],
-  domain: Domain,
-  edit effort: Effort,
-) -> Plan? {
-  if integrand is :sum(fractions) { return lowered_together(fractions, variable, edit effort) }
+pub fn plan(integrand: Expression, variable: Str, edit forms: Forms, edit effort: Effort) -> Plan? {
+  reduction = if integrand is :sum(fractions) {
+    try lowered_together(fractions, variable, edit effort)
+  } else {
+    term = try Term.of(integrand, variable)
+    quadratic = try Quadratic.of(term.written, variable, edit effort)
+    if term.top == algebra.one and term.times == 1 {
+      return quadratic.by_roots(variable, edit forms, edit effort)
+    }
 
-  term = try Term.of(integrand, variable)
-  quadratic = try Quadratic.of(term.written, variable, edit effort)
-  if term.top == algebra.one and term.times == 1 {
-    return quadratic.by_roots(variable, assumed, domain, edit effort)
+    try quadratic.lowered([term], variable, edit effort)
   }
 
-  quadratic.lowered([term], variable, edit effort)
+  forms.assume(reduction.conditions)
+  reduction
 }
 
 fn Term.of(formula: Expression, variable: Str) -> Term? {
@@ -160,27 +149,20 @@ fn Quadratic.integral_of_slope(self, times: Int) -> Expression {
 }
 
 // 1 over the quadratic is two fractions if its roots are real, and an arctangent's slope if not.
-fn Quadratic.by_roots(
-  self,
-  variable: Str,
-  assumed: [Expression],
-  domain: Domain,
-  edit effort: Effort,
-) -> Plan? {
+fn Quadratic.by_roots(self, variable: Str, edit forms: Forms, edit effort: Effort) -> Plan? {
   discriminant = @square.inside.expression()
   _ = try condition.to_divide_by(discriminant)
-  var has_real_roots = condition.suits_positive_parameters(discriminant, assumed)
-  var inside = if has_real_roots { discriminant } else { negative(discriminant) }
-  var ruled_out: Expression? = none
-  if needs_other_sign(inside, domain) {
-    has_real_roots = not has_real_roots
-    ruled_out = replace(edit inside, negative(inside))
-  }
+  form = forms.choose(discriminant)
+  found = try @in_form(form, variable, edit effort)
+  forms.note_form(form, found.conditions)
+  found
+}
 
+fn Quadratic.in_form(self, form: Form, variable: Str, edit effort: Effort) -> Plan? {
   half = algebra.quotient(algebra.one, whole(2))
-  root = product([power(:number(@square.number), half), power(inside, half)])
+  root = product([power(:number(@square.number), half), power(form.radicand, half)])
   scale = @leading.times(@square.outside, edit effort).pow(-1, edit effort)
-  sign = try condition.to_be_positive(inside)
+  sign = try condition.to_be_positive(form.radicand)
   divisors = try coefficient.to_have_values([scale, @shift, @square.outside])
   conditions = sign + condition.not_implied(divisors, sign)
 
@@ -188,10 +170,10 @@ fn Quadratic.by_roots(
   (_, cleared) = Polynomial([@square.outside, @shift, Coefficient.whole(1)]).cleared(edit effort)
   line = Polynomial([cleared.at(1), cleared.at(2)]).expression(variable)
   radius = product([cleared.at(0).expression(), root])
-  if not has_real_roots {
+  if not form.has_real_roots {
     angle = call(:atan, algebra.quotient(line, radius))
     known = product([scale.expression(), power(root, minus_one), angle])
-    return Plan { way: :arctangent, known, rest: zero, conditions, ruled_out }
+    return Plan { way: :arctangent, known, rest: zero, conditions }
   }
 
   share = scale.times(cleared.at(2), edit effort).over(Coefficient.whole(2), edit effort)
@@ -200,13 +182,5 @@ fn Quadratic.by_roots(
     negative(power(sum([line, radius]), minus_one)),
   ])
   rest = algebra.distribute(algebra.quotient(share.expression(), root), fractions)
-  Plan { way: :fractions, known: zero, rest, conditions, ruled_out }
-}
-
-// Whether the caller's formula has no value while the constant is positive, but may have one while
-// it's negative.
-fn needs_other_sign(constant: Expression, domain: Domain) -> Bool {
-  not signs.is_never_negative(constant)
-    and domain.rules_out_positive(constant)
-    and not domain.rules_out_positive(negative(constant))
+  Plan { way: :fractions, known: zero, rest, conditions }
 }

@@ -16,6 +16,7 @@ import ./exact/meaning { Point, has_value, have_values, is_slope, sum_of, value 
 import ./exact/ratio
 import ./expansion
 import ./expression { Expression }
+import ./forms { Forms }
 import ./high_powers
 import ./linear
 import ./lookup
@@ -78,10 +79,7 @@ pub type Search {
   waiting: Set<Expression> = Set(),
   // The marks that were kept when the steps ran out for a rule that could have replaced them.
   cut_short: Set<Expression> = Set(),
-  // The constants that have been taken to be positive, in guessing a quadratic's usual form.
-  assumed: List<Expression> = [],
-  // Its constants come from the terms beside the current one, and never from a dead end.
-  domain: Domain,
+  forms: Forms,
   // The lowest degree that a pending quotient's bottom has.
   lowest_bottom: Int = Int.max_value(),
 }
@@ -97,7 +95,7 @@ pub fn Search.new(max_steps: Size, input: Expression, variable: Str) -> Search {
     budget: Budget.new(max_steps),
     pending: [],
     input_names: Set.of(input.names() + [variable]),
-    domain: Domain { formula: input, variable },
+    forms: Forms.new(input, variable),
   }
 }
 
@@ -139,6 +137,7 @@ fn Search.solve_in_tries(edit self, integrand: Expression, variable: Str) -> Der
 
   if not integrand.mentions(variable) { return of_constant(integrand, variable) }
 
+  @forms.begin_sum()
   var steps = @solve_each(terms, variable)
   for retry in Retry.all {
     if steps.all(step => @is_solved(step)) { break }
@@ -149,6 +148,7 @@ fn Search.solve_in_tries(edit self, integrand: Expression, variable: Str) -> Der
     steps = @each_tried_again(steps, variable, retry)
   }
 
+  @forms.end_sum()
   summed(integrand, variable, steps)
 }
 
@@ -170,7 +170,7 @@ fn Search.each_tried_again(
   var steps = List<Derivation>()
   for first in take earlier {
     step = @tried_again(first, retry)
-    @narrow_domain(step)
+    @forms.note_term(step)
     steps.push(step)
   }
 
@@ -256,9 +256,9 @@ fn Search.solve(edit self, integrand: Expression, variable: Str) -> Derivation {
 
   if not integrand.mentions(variable) { return of_constant(integrand, variable) }
   if integrand is :sum(terms) {
-    outer = @domain.positive.size
+    @forms.begin_sum()
     steps = @solve_each(terms, variable)
-    @domain.positive.truncate(outer)
+    @forms.end_sum()
     return summed(integrand, variable, steps)
   }
 
@@ -311,20 +311,11 @@ fn Search.solve_each(edit self, terms: [Expression], variable: Str) -> List<Deri
     invariant steps.map(step => step.integrand) == by_size[..at]
 
     step = @solve(term, variable)
-    @narrow_domain(step)
+    @forms.note_term(step)
     steps.push(step)
   }
 
   steps
-}
-
-// The terms that come after this one have to suit the forms that its quadratics got.
-fn Search.narrow_domain(edit self, term: Derivation) {
-  if @assumed.is_empty() { return }
-
-  for each in term.all_conditions() {
-    if each is :positive(constant) { @domain.positive.push_unique(constant) }
-  }
 }
 
 fn summed(integrand: Expression, variable: Str, take steps: List<Derivation>) -> Derivation {
@@ -648,20 +639,9 @@ fn Search.over_quadratic(edit self, integrand: Expression, variable: Str) -> Der
 
   if not @splits_quotients or not integrand.marks().is_empty() { return none }
 
-  found = @budget.spend_on(effort => {
-    quadratics.plan(integrand, variable, @assumed, @domain, edit effort)
-  })
-
-  quadratics.Plan { way, known, rest, conditions, ruled_out } = take try found
+  found = @budget.spend_on(effort => quadratics.plan(integrand, variable, edit @forms, edit effort))
+  quadratics.Plan { way, known, rest, conditions } = take try found
   @has_split = true
-  if ruled_out is some(constant) {
-    @assumed.push_unique(constant)
-  } else {
-    for each in conditions {
-      if each is :positive(constant) { @assumed.push_unique(constant) }
-    }
-  }
-
   if way == :fractions {
     return in_fractions(integrand, conditions, @solve(rest, variable))
   }
