@@ -27,6 +27,7 @@ import ./quotients { Degrees }
 import ./rationalizing
 import ./reasons
 import ./substitution { Substitution }
+import ./tries { Try }
 import ./trigonometry
 
 // Taking on an integrand takes a step, and so does each substitution that's tried on it. Each takes
@@ -63,25 +64,15 @@ pub type Search {
   depth_refusals: Int = 0,
   // How many of the pending integrals are being tried by parts.
   parts_depth: Int = 0,
-  // Whether a line is substituted, and a corner is ruled out by a condition.
-  tries_lines_and_corners: Bool = false,
-  // Whether a line that simplifying has taken apart is substituted.
-  regroups_lines: Bool = false,
-  // Whether any quotient that the other rules leave is split into partial fractions.
-  splits_quotients: Bool = false,
-  // Whether any has been.
-  has_split: Bool = false,
-  // The outermost integrands that have led to a quotient which wasn't split, or could lead to one.
-  postponed: Set<Expression> = Set(),
-  // How many times that has happened.
+  current_try: Try = :as_written,
+  splitting: Splitting = Splitting {},
+  // How many times a quotient has been put off.
   postponements: Int = 0,
   // The marks of all the integrands that it has happened in, and of the parts that those left.
   waiting: Set<Expression> = Set(),
   // The marks that were kept when the steps ran out for a rule that could have replaced them.
   cut_short: Set<Expression> = Set(),
   forms: Forms,
-  // The lowest degree that a pending quotient's bottom has.
-  lowest_bottom: Int = Int.max_value(),
 }
   // Each integrand that the rules are tried on has been paid for, even if it's a dead end.
   claim every method except [try_on_quotient] {
@@ -103,14 +94,6 @@ spec fn answers(step: Derivation, integrand: Expression, variable: Str) -> Bool 
   step.derives(integrand, variable) and step.is_exact_if_algebraic()
 }
 
-// The terms that are left marked are tried again in these ways, in this order.
-table Retry         | tries_lines_and_corners: Bool | splits_quotients: Bool {
-  lines_and_corners | true                          | false
-  quotients         | false                         | true
-  both              | true                          | true
-  regrouped_lines   | true                          | true
-}
-
 // Takes a simplified integrand.
 pub fn Search.solve_input(edit self, integrand: Expression, variable: Str) -> Derivation {
   // Only a polynomial's work is left out of the count.
@@ -124,14 +107,12 @@ pub fn Search.solve_input(edit self, integrand: Expression, variable: Str) -> De
   if @cut_short.is_empty() { step } else { reasons.corrected(step, @cut_short) }
 }
 
-// Each term is first tried as it's written, so that a later try never takes the steps that an
-// earlier one needs, or adds a condition to what that solves.
 fn Search.solve_in_tries(edit self, integrand: Expression, variable: Str) -> Derivation {
   claim if succeeds { answers(result, integrand, variable) }
 
   :sum(terms) = integrand else {
     var step = @solve(integrand, variable)
-    for retry in Retry.all { step = @tried_again(step, retry) }
+    for retry in tries.later { step = @tried_again(step, retry) }
     return step
   }
 
@@ -139,7 +120,7 @@ fn Search.solve_in_tries(edit self, integrand: Expression, variable: Str) -> Der
 
   @forms.begin_sum()
   var steps = @solve_each(terms, variable)
-  for retry in Retry.all {
+  for retry in tries.later {
     if steps.all(step => @is_solved(step)) { break }
 
     // The marks in different terms may have canceled.
@@ -156,7 +137,7 @@ fn Search.each_tried_again(
   edit self,
   take earlier: List<Derivation>,
   variable: Str,
-  retry: Retry,
+  retry: Try,
 ) -> List<Derivation> {
   proved require every step in earlier { answers(step, step.integrand, variable) }
   claim if succeeds {
@@ -177,15 +158,13 @@ fn Search.each_tried_again(
   steps
 }
 
-fn Search.tried_again(edit self, take first: Derivation, retry: Retry) -> Derivation {
+fn Search.tried_again(edit self, take first: Derivation, retry: Try) -> Derivation {
   proved require answers(first, first.integrand, first.variable)
   claim if succeeds { answers(result, first.integrand, first.variable) }
 
-  if @is_solved(first) or not @could_help(retry, first) { return first }
+  if @is_solved(first) or not retry.could_help(first, @splitting.put_off) { return first }
 
-  @tries_lines_and_corners = retry.tries_lines_and_corners
-  @splits_quotients = retry.splits_quotients
-  @regroups_lines = retry == :regrouped_lines
+  @current_try = retry
   refusals = @budget.refusals
   second = @solve(first.integrand, first.variable)
 
@@ -203,14 +182,14 @@ fn Search.tried_again(edit self, take first: Derivation, retry: Retry) -> Deriva
 }
 
 // Takes a try that ran out of steps, and notes the kept marks that it might have solved with more.
-fn Search.note_cut_short(edit self, kept: Derivation, tried: Derivation, retry: Retry) {
+fn Search.note_cut_short(edit self, kept: Derivation, tried: Derivation, retry: Try) {
   given_up = @given_up(tried)
   for mark in kept.result.marks() {
     :integral(integrand, variable) = mark else panic("it's a mark")
     still_waits = retry.splits_quotients and @waiting.has(mark) and not given_up.has(mark)
 
     // A line is only substituted in the whole term, so a part of that has had no try of its own.
-    if still_waits or has_line_or_corner(integrand, variable, retry) { @cut_short.add(mark) }
+    if still_waits or retry.is_for_shape_of(integrand, variable) { @cut_short.add(mark) }
   }
 }
 
@@ -219,29 +198,6 @@ fn Search.note_cut_short(edit self, kept: Derivation, tried: Derivation, retry: 
 fn Search.given_up(self, step: Derivation) -> List<Expression> {
   if step.rule == :unsolved(:no_rule) and not @cut_short.has(step.result) { return [step.result] }
   step.steps.flat_map(below => @given_up(below))
-}
-
-fn Search.could_help(self, retry: Retry, first: Derivation) -> Bool {
-  is_postponed =
-    not @postponed.is_empty() and first.has_step(step => @postponed.has(step.integrand))
-  match retry {
-    :lines_and_corners | :regrouped_lines =>
-      has_line_or_corner(first.integrand, first.variable, retry)
-    :quotients => is_postponed
-    :both => is_postponed and has_line_or_corner(first.integrand, first.variable, retry)
-  }
-}
-
-// Whether it has one of the kind that this try is for.
-fn has_line_or_corner(integrand: Expression, variable: Str, retry: Retry) -> Bool {
-  match retry {
-    :lines_and_corners | :both => {
-      not linear.candidates(integrand, variable).is_empty()
-        or corners.has_avoidable_corner(integrand, variable)
-    }
-    :quotients => false
-    :regrouped_lines => linear.has_line_taken_apart(integrand, variable)
-  }
 }
 
 fn total_of(steps: [Derivation]) -> Expression { sum(steps.map(step => step.result)) }
@@ -414,7 +370,7 @@ fn Search.search(edit self, integrand: Expression, variable: Str) -> Derivation 
   mark = Expression.integral(integrand, variable)
   if @pending.has(mark) { return came_around(integrand, variable) }
   if @as_multiple_of_pending(integrand, variable) is some(step) { return step }
-  if @dead_ends.has((mark, @splits_quotients)) {
+  if @dead_ends.has((mark, @splits_quotients())) {
     if @waiting.has(mark) { @postponements += 1 }
     return unsolved(integrand, variable, :no_rule)
   }
@@ -431,13 +387,8 @@ fn Search.search(edit self, integrand: Expression, variable: Str) -> Derivation 
   postponements = @postponements
   @pending.push(mark)
 
-  // Shifting a quotient or multiplying out its top leaves its bottom as hard as it was.
-  found = if quotients.degrees(integrand, variable) is some(degrees)
-      and degrees.bottom < @lowest_bottom {
-    outer = replace(edit @lowest_bottom, degrees.bottom)
-    step = @try_on_quotient(integrand, variable, degrees)
-    @lowest_bottom = outer
-    step
+  found = if quotients.degrees(integrand, variable) is some(degrees) and @is_new_quotient(degrees) {
+    @try_on_quotient(integrand, variable, degrees)
   } else {
     @try_methods(integrand, variable)
   }
@@ -454,7 +405,7 @@ fn Search.search(edit self, integrand: Expression, variable: Str) -> Derivation 
   }
 
   step = found else unsolved(integrand, variable, reason)
-  if reason == :no_rule and not @is_solved(step) { @dead_ends.add((mark, @splits_quotients)) }
+  if reason == :no_rule and not @is_solved(step) { @dead_ends.add((mark, @splits_quotients())) }
   if @pending.is_empty() { @dead_ends.clear() }
   step
 }
@@ -498,7 +449,7 @@ fn Search.try_methods(edit self, integrand: Expression, variable: Str) -> Deriva
     attempt = match method {
       :line => @by_line(integrand, variable)
       :substitution => @by_substitution(integrand, variable)
-      :rationalizing if may_rationalize and @splits_quotients =>
+      :rationalizing if may_rationalize and @splits_quotients() =>
         @by_rationalizing(integrand, variable)
       :rationalizing => none
       :pythagoras => @by_pythagoras(integrand, variable)
@@ -527,7 +478,7 @@ fn Search.try_methods(edit self, integrand: Expression, variable: Str) -> Deriva
   }
 
   if may_rationalize and not rationalizing.candidates(integrand, variable).is_empty() {
-    @postpone(partial)
+    @put_off(partial)
   }
 
   if is_cut_short and partial is some(step) {
@@ -544,9 +495,33 @@ fn Search.try_methods(edit self, integrand: Expression, variable: Str) -> Deriva
 // can't be trusted to see that, and dividing by 1 less than it would give a condition that's never
 // met.
 fn Search.may_have_canceled(edit self, divisor: Expression) -> Bool {
-  if not @has_split or divisor is :number(_) { return false }
+  if not @splitting.has_split or divisor is :number(_) { return false }
 
   @budget.spend_on(effort => Coefficient.of(divisor, edit effort).is_zero()) else true
+}
+
+// Where the search stands with partial fractions.
+data Splitting {
+  // The innermost of the quotients that `try_on_quotient` is working on.
+  quotient: PendingQuotient? = none,
+  // The outermost integrands that have led to a quotient which wasn't split, or could lead to one.
+  put_off: Set<Expression> = Set(),
+  // Whether any quotient has been split.
+  has_split: Bool = false,
+}
+
+// Until it's being split, the other rules are having their turn on it.
+data PendingQuotient { bottom_degree: Int, is_being_split: Bool }
+
+// Whether any quotient that the other rules leave is split. That's up to the try, unless this is
+// the work on another quotient.
+fn Search.splits_quotients(self) -> Bool {
+  @splitting.quotient?.is_being_split else @current_try.splits_quotients
+}
+
+// Shifting a quotient or multiplying out its top leaves its bottom as hard as it was.
+fn Search.is_new_quotient(self, degrees: Degrees) -> Bool {
+  @splitting.quotient is not some(outer) or degrees.bottom < outer.bottom_degree
 }
 
 // The other rules go first, since they need fewer conditions and can keep a high power whole.
@@ -563,25 +538,43 @@ fn Search.try_on_quotient(
     Search.try_methods.calls.size <= 1 + @budget.used - old @budget.used
   }
 
+  was_splitting = @splits_quotients()
+  quotient = PendingQuotient { bottom_degree: degrees.bottom, is_being_split: false }
+  outer = replace(edit @splitting.quotient, quotient)
+
   held = steps_to_hold(degrees, @budget.left())
   refusals = @budget.refusals
-  was_splitting = replace(edit @splits_quotients, false)
   @budget.hold(held)
-  other = @try_methods(integrand, variable)
+  var best = @try_methods(integrand, variable)
   @budget.release(held)
-  @splits_quotients = was_splitting
-  if other is some(step) and @is_solved(step) { return other }
 
-  is_due = was_splitting
-    or (held > 0 and @budget.refusals > refusals)
-    or (@pending.size == 1 and is_small_and_plain(integrand, variable, degrees))
-  if not is_due {
-    @postpone(other)
-    return other
+  if best is not some(step) or not @is_solved(step) {
+    is_due = was_splitting
+      or (held > 0 and @budget.refusals > refusals)
+      or (@pending.size == 1 and is_small_and_plain(integrand, variable, degrees))
+    if is_due {
+      @splitting.quotient = PendingQuotient { ..quotient, is_being_split: true }
+      best = @split_quotient(integrand, variable, best)
+    } else {
+      @put_off(best)
+    }
   }
 
-  @splits_quotients = true
-  earlier_refusals = @budget.refusals
+  @splitting.quotient = outer
+  best
+}
+
+// Takes what the other rules have made of the quotient, and keeps that if splitting solves no term.
+fn Search.split_quotient(
+  edit self,
+  integrand: Expression,
+  variable: Str,
+  take partial: Derivation?,
+) -> Derivation? {
+  proved require if partial is some(step) { answers(step, integrand, variable) }
+  claim if succeeds and result is some(step) { answers(step, integrand, variable) }
+
+  refusals = @budget.refusals
   var found = @by_partial_fractions(integrand, variable)
 
   // A bottom that doesn't split may be one that does in a new variable, as x^4 + 1 is in x^2.
@@ -589,9 +582,8 @@ fn Search.try_on_quotient(
     found = @by_rationalizing(integrand, variable) else found
   }
 
-  @splits_quotients = was_splitting
-  best = try if found is some(step) and count_solved_terms(step) > 0 { found } else { other }
-  if @budget.refusals > earlier_refusals { @cut_short.extend(best.result.marks()) }
+  best = try if found is some(step) and count_solved_terms(step) > 0 { found } else { partial }
+  if @budget.refusals > refusals { @cut_short.extend(best.result.marks()) }
   best
 }
 
@@ -609,10 +601,10 @@ fn is_small_and_plain(quotient: Expression, variable: Str, degrees: Degrees) -> 
     and not quotient.has_part(part => part is not :number(_) and not part.mentions(variable))
 }
 
-// Takes what the other rules have made of the integrand.
-fn Search.postpone(edit self, partial: Derivation?) {
+// Leaves a quotient for a later try. Takes what the other rules have made of the integrand.
+fn Search.put_off(edit self, partial: Derivation?) {
   :integral(outermost, _) = @pending[0] else panic("what's pending is a mark")
-  @postponed.add(outermost)
+  @splitting.put_off.add(outermost)
   @postponements += 1
   if partial is some(step) { @waiting.extend(step.result.marks()) }
 }
@@ -621,7 +613,7 @@ fn Search.by_partial_fractions(edit self, integrand: Expression, variable: Str) 
   claim if succeeds and result is some(step) { answers(step, integrand, variable) }
 
   split = try @budget.spend_on(effort => partial_fractions.split(integrand, variable, edit effort))
-  @has_split = true
+  @splitting.has_split = true
   if split.fractions == integrand { return @over_quadratic(integrand, variable) }
 
   together = if split.fractions is :sum(_) {
@@ -637,11 +629,11 @@ fn Search.by_partial_fractions(edit self, integrand: Expression, variable: Str) 
 fn Search.over_quadratic(edit self, integrand: Expression, variable: Str) -> Derivation? {
   claim if succeeds and result is some(step) { answers(step, integrand, variable) }
 
-  if not @splits_quotients or not integrand.marks().is_empty() { return none }
+  if not @splits_quotients() or not integrand.marks().is_empty() { return none }
 
   found = @budget.spend_on(effort => quadratics.plan(integrand, variable, edit @forms, edit effort))
   quadratics.Plan { way, known, rest, conditions } = take try found
-  @has_split = true
+  @splitting.has_split = true
   if way == :fractions {
     return in_fractions(integrand, conditions, @solve(rest, variable))
   }
@@ -694,7 +686,7 @@ fn Search.without_gaps(edit self, take step: Derivation) -> Derivation? {
 
   var conditions = Set<Condition>()
   for base in corners.gaps(step.result, step.integrand, step.variable) {
-    if not @tries_lines_and_corners { return none }
+    if not @current_try.tries_lines_and_corners { return none }
 
     conditions.extend(try corners.to_avoid_corner(base, step.variable))
   }
@@ -717,13 +709,15 @@ fn Search.by_line(edit self, integrand: Expression, variable: Str) -> Derivation
   if @pending.size > 1 { return none }
 
   // The other rules would take the two forms for two functions, and might use up the steps on that.
-  if not @tries_lines_and_corners and not linear.has_both_forms(integrand, variable) { return none }
+  if not @current_try.tries_lines_and_corners and not linear.has_both_forms(integrand, variable) {
+    return none
+  }
 
   var lines = Set<Expression>()
-  if @regroups_lines { lines.extend(linear.regrouped(integrand, variable).lines) }
+  if @current_try.regroups_lines { lines.extend(linear.regrouped(integrand, variable).lines) }
   lines.extend(linear.candidates(integrand, variable))
   candidates: List<Candidate> =
-    lines.map(line => if @regroups_lines { :regrouped_line(line) } else { :line(line) })
+    lines.map(line => if @current_try.regroups_lines { :regrouped_line(line) } else { :line(line) })
   @first_finished(integrand, variable, @substitutions(integrand, variable, candidates))
 }
 
