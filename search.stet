@@ -21,6 +21,7 @@ import ./high_powers
 import ./linear
 import ./lookup
 import ./partial_fractions
+import ./pending { Pending }
 import ./products
 import ./quadratics
 import ./quotients { Degrees }
@@ -34,9 +35,6 @@ import ./trigonometry
 // one more for every this many nodes that its derivative could have, so the budget still bounds
 // the work when formulas are large.
 const nodes_per_step = 250
-
-// Rules call each other by recursion, so the stack limits how deeply they nest.
-const max_pending = 500
 
 // Up to this degree, splitting a quotient with plain numbers takes so few steps that it needn't
 // wait for the other terms.
@@ -54,12 +52,7 @@ pub TooLarge is Shown {
 
 pub type Search {
   pub readonly budget: Budget,
-  // The integrals that rules are being tried on, as marks, with the outermost first.
-  pending: List<Expression>,
-  // The integrals that no rule finished. Whether one does can depend on what's pending, so these
-  // are forgotten when nothing is. Each is kept with whether quotients were being split.
-  dead_ends: Set<(Expression, Bool)> = Set(),
-  input_names: Set<Text>,
+  pending: Pending,
   // How many times `pending` has been full.
   depth_refusals: Int = 0,
   // How many of the pending integrals are being tried by parts.
@@ -84,8 +77,7 @@ pub type Search {
 pub fn Search.new(max_steps: Size, input: Expression, variable: Str) -> Search {
   Search {
     budget: Budget.new(max_steps),
-    pending: [],
-    input_names: Set.of(input.names() + [variable]),
+    pending: Pending.new(input, variable),
     forms: Forms.new(input, variable),
   }
 }
@@ -206,7 +198,7 @@ fn count_solved_terms(step: Derivation) -> Int {
   algebra.terms_of(step.result).count(term => term.marks().is_empty())
 }
 
-// allow(may-not-terminate): rules nest at most `max_pending` deep, and all else shrinks the tree.
+// allow(may-not-terminate): `pending` limits how deeply rules nest, and all else shrinks the tree.
 fn Search.solve(edit self, integrand: Expression, variable: Str) -> Derivation {
   claim if succeeds { answers(result, integrand, variable) }
 
@@ -325,7 +317,7 @@ fn Search.solve_polynomial(edit self, integrand: Expression, variable: Str) -> D
     return @solve_rewritten(:multiply_out, integrand, terms, variable)
   }
 
-  change = high_powers.best_substitution(integrand, variable, @new_variable())
+  change = high_powers.best_substitution(integrand, variable, @pending.new_variable())
     else return @solve_multiplied_out(integrand, variable)
 
   step = if expansion.has_sum(change.integrand, change.variable) {
@@ -370,12 +362,12 @@ fn Search.search(edit self, integrand: Expression, variable: Str) -> Derivation 
   mark = Expression.integral(integrand, variable)
   if @pending.has(mark) { return came_around(integrand, variable) }
   if @as_multiple_of_pending(integrand, variable) is some(step) { return step }
-  if @dead_ends.has((mark, @splits_quotients())) {
+  if @pending.is_dead_end(mark, @splits_quotients()) {
     if @waiting.has(mark) { @postponements += 1 }
     return unsolved(integrand, variable, :no_rule)
   }
 
-  if @pending.size == max_pending {
+  if @pending.is_full() {
     @depth_refusals += 1
     return unsolved(integrand, variable, :too_deep)
   }
@@ -393,7 +385,7 @@ fn Search.search(edit self, integrand: Expression, variable: Str) -> Derivation 
     @try_methods(integrand, variable)
   }
 
-  _ = @pending.pop()
+  @pending.pop()
   if @postponements > postponements { @waiting.add(mark) }
 
   reason: Reason = if @budget.refusals > step_refusals {
@@ -405,8 +397,10 @@ fn Search.search(edit self, integrand: Expression, variable: Str) -> Derivation 
   }
 
   step = found else unsolved(integrand, variable, reason)
-  if reason == :no_rule and not @is_solved(step) { @dead_ends.add((mark, @splits_quotients())) }
-  if @pending.is_empty() { @dead_ends.clear() }
+  if reason == :no_rule and not @is_solved(step) {
+    @pending.add_dead_end(mark, @splits_quotients())
+  }
+
   step
 }
 
@@ -415,8 +409,7 @@ fn Search.search(edit self, integrand: Expression, variable: Str) -> Derivation 
 fn Search.as_multiple_of_pending(self, integrand: Expression, variable: Str) -> Derivation? {
   claim if result is some(step) { answers(step, integrand, variable) }
 
-  mark = try @pending.get(@pending.size - 2)
-  :integral(earlier, name) = mark else panic("what's pending is a mark")
+  (earlier, name) = try @pending.integral(@pending.depth() - 2)
   if name != variable { return none }
 
   factor = algebra.quotient(integrand, earlier)
@@ -551,7 +544,7 @@ fn Search.try_on_quotient(
   if best is not some(step) or not @is_solved(step) {
     is_due = was_splitting
       or (held > 0 and @budget.refusals > refusals)
-      or (@pending.size == 1 and is_small_and_plain(integrand, variable, degrees))
+      or (@pending.depth() == 1 and is_small_and_plain(integrand, variable, degrees))
     if is_due {
       @splitting.quotient = PendingQuotient { ..quotient, is_being_split: true }
       best = @split_quotient(integrand, variable, best)
@@ -603,7 +596,7 @@ fn is_small_and_plain(quotient: Expression, variable: Str, degrees: Degrees) -> 
 
 // Leaves a quotient for a later try. Takes what the other rules have made of the integrand.
 fn Search.put_off(edit self, partial: Derivation?) {
-  :integral(outermost, _) = @pending[0] else panic("what's pending is a mark")
+  (outermost, _) = @pending.integral(0) else panic("rules are being tried on it")
   @splitting.put_off.add(outermost)
   @postponements += 1
   if partial is some(step) { @waiting.extend(step.result.marks()) }
@@ -706,7 +699,7 @@ fn Search.pay_for(edit self, formula: Expression) -> Bool {
 fn Search.by_line(edit self, integrand: Expression, variable: Str) -> Derivation? {
   claim if succeeds and result is some(step) { answers(step, integrand, variable) }
 
-  if @pending.size > 1 { return none }
+  if @pending.depth() > 1 { return none }
 
   // The other rules would take the two forms for two functions, and might use up the steps on that.
   if not @current_try.tries_lines_and_corners and not linear.has_both_forms(integrand, variable) {
@@ -787,7 +780,7 @@ fn Search.substitutions(
 
   if candidates.is_empty() { return [] }
 
-  u = @new_variable()
+  u = @pending.new_variable()
   var changes = List<Substitution>()
   for candidate in candidates {
     if not @pay_for(integrand) { break }
@@ -820,22 +813,6 @@ fn Search.first_finished(
   }
 
   none
-}
-
-fn Search.new_variable(self) -> Text {
-  var number = 0
-  loop {
-    name = match number {
-      0 => "u"
-      1 => "w"
-      else => "u{number}"
-    }
-
-    is_taken =
-      @input_names.has(name) or @pending.any(mark => mark is :integral(_, used) and used == name)
-    if not is_taken { return name }
-    number += 1
-  }
 }
 
 fn substituted(
