@@ -42,6 +42,14 @@ pub fn Budget.spend(edit self, steps: Size) -> Bool {
   true
 }
 
+// A point in the search, to ask later whether the steps have run out since.
+pub type Checkpoint { refusals: Int }
+
+pub fn Budget.checkpoint(self) -> Checkpoint { Checkpoint { refusals: @refusals } }
+
+// Whether anything has been refused. There may still be steps left for something smaller.
+pub fn Budget.ran_out_since(self, start: Checkpoint) -> Bool { @refusals > start.refusals }
+
 // A step pays for this many sums or products of two terms, in the arithmetic of partial fractions.
 const operations_per_step = 1_000
 

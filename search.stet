@@ -26,7 +26,7 @@ import ./products
 import ./quadratics
 import ./quotients { Degrees }
 import ./rationalizing
-import ./reasons
+import ./reasons { Reasons }
 import ./substitution { Substitution }
 import ./tries { Try }
 import ./trigonometry
@@ -52,20 +52,13 @@ pub TooLarge is Shown {
 
 pub type Search {
   pub readonly budget: Budget,
+  current_try: Try = :as_written,
   pending: Pending,
-  // How many times `pending` has been full.
-  depth_refusals: Int = 0,
   // How many of the pending integrals are being tried by parts.
   parts_depth: Int = 0,
-  current_try: Try = :as_written,
   splitting: Splitting = Splitting {},
-  // How many times a quotient has been put off.
-  postponements: Int = 0,
-  // The marks of all the integrands that it has happened in, and of the parts that those left.
-  waiting: Set<Expression> = Set(),
-  // The marks that were kept when the steps ran out for a rule that could have replaced them.
-  cut_short: Set<Expression> = Set(),
   forms: Forms,
+  reasons: Reasons = Reasons.new(),
 }
   // Each integrand that the rules are tried on has been paid for, even if it's a dead end.
   claim every method except [try_on_quotient] {
@@ -95,8 +88,8 @@ pub fn Search.solve_input(edit self, integrand: Expression, variable: Str) -> De
   claim never uses budget.Effort.of except [Domain.rules_out_positive, reasons.corrected]
   claim if succeeds { answers(result, integrand, variable) }
 
-  step = @solve_in_tries(integrand, variable)
-  if @cut_short.is_empty() { step } else { reasons.corrected(step, @cut_short) }
+  root = @solve_in_tries(integrand, variable)
+  @reasons.finish(root)
 }
 
 fn Search.solve_in_tries(edit self, integrand: Expression, variable: Str) -> Derivation {
@@ -157,7 +150,7 @@ fn Search.tried_again(edit self, take first: Derivation, retry: Try) -> Derivati
   if @is_solved(first) or not retry.could_help(first, @splitting.put_off) { return first }
 
   @current_try = retry
-  refusals = @budget.refusals
+  start = @budget.checkpoint()
   second = @solve(first.integrand, first.variable)
 
   // If neither solved a term, the second one says best why. Partial fractions leave the least.
@@ -166,30 +159,11 @@ fn Search.tried_again(edit self, take first: Derivation, retry: Try) -> Derivati
     or count_solved_terms(second) > solved_at_first
     or (count_solved_terms(second) > 0 and second.rule == :partial_fractions)
   keeps_first = not is_better and solved_at_first > 0
-  if @budget.refusals > refusals {
-    @note_cut_short(if keeps_first { first } else { second }, second, retry)
+  if @budget.ran_out_since(start) {
+    @reasons.note_try_ran_out(retry, second, kept: if keeps_first { first } else { second })
   }
 
   if keeps_first { first } else { second }
-}
-
-// Takes a try that ran out of steps, and notes the kept marks that it might have solved with more.
-fn Search.note_cut_short(edit self, kept: Derivation, tried: Derivation, retry: Try) {
-  given_up = @given_up(tried)
-  for mark in kept.result.marks() {
-    :integral(integrand, variable) = mark else panic("it's a mark")
-    still_waits = retry.splits_quotients and @waiting.has(mark) and not given_up.has(mark)
-
-    // A line is only substituted in the whole term, so a part of that has had no try of its own.
-    if still_waits or retry.is_for_shape_of(integrand, variable) { @cut_short.add(mark) }
-  }
-}
-
-// Returns the marks that it had the steps to try all the rules on.
-// allow(may-not-terminate): it walks the tree.
-fn Search.given_up(self, step: Derivation) -> List<Expression> {
-  if step.rule == :unsolved(:no_rule) and not @cut_short.has(step.result) { return [step.result] }
-  step.steps.flat_map(below => @given_up(below))
 }
 
 fn total_of(steps: [Derivation]) -> Expression { sum(steps.map(step => step.result)) }
@@ -363,38 +337,27 @@ fn Search.search(edit self, integrand: Expression, variable: Str) -> Derivation 
   if @pending.has(mark) { return came_around(integrand, variable) }
   if @as_multiple_of_pending(integrand, variable) is some(step) { return step }
   if @pending.is_dead_end(mark, @splits_quotients()) {
-    if @waiting.has(mark) { @postponements += 1 }
+    @reasons.note_dead_end(mark)
     return unsolved(integrand, variable, :no_rule)
   }
 
   if @pending.is_full() {
-    @depth_refusals += 1
+    @reasons.note_too_deep()
     return unsolved(integrand, variable, :too_deep)
   }
 
   if not @pay_for(integrand) { return unsolved(integrand, variable, :out_of_steps) }
 
-  step_refusals = @budget.refusals
-  depth_refusals = @depth_refusals
-  postponements = @postponements
   @pending.push(mark)
-
+  @reasons.begin_attempt(@budget)
   found = if quotients.degrees(integrand, variable) is some(degrees) and @is_new_quotient(degrees) {
     @try_on_quotient(integrand, variable, degrees)
   } else {
     @try_methods(integrand, variable)
   }
 
+  reason = @reasons.end_attempt(mark, @budget)
   @pending.pop()
-  if @postponements > postponements { @waiting.add(mark) }
-
-  reason: Reason = if @budget.refusals > step_refusals {
-    :out_of_steps
-  } else if @depth_refusals > depth_refusals {
-    :too_deep
-  } else {
-    :no_rule
-  }
 
   step = found else unsolved(integrand, variable, reason)
   if reason == :no_rule and not @is_solved(step) {
@@ -436,9 +399,9 @@ fn Search.try_methods(edit self, integrand: Expression, variable: Str) -> Deriva
 
   // A quotient has its turn at rationalizing once it has been split.
   may_rationalize = quotients.degrees(integrand, variable) is none
-  var partial: Derivation? = none, is_cut_short = false
+  var partial: Derivation? = none
   for method in Method.all {
-    refusals = @budget.refusals
+    start = @budget.checkpoint()
     attempt = match method {
       :line => @by_line(integrand, variable)
       :substitution => @by_substitution(integrand, variable)
@@ -456,10 +419,12 @@ fn Search.try_methods(edit self, integrand: Expression, variable: Str) -> Deriva
       :multiply_out => @by_multiplying_out(integrand, variable)
     }
 
-    // With more steps, it might have finished what another method only solves in part.
-    if @budget.refusals > refusals and (partial is not none or method == :rationalizing) {
-      is_hopeless = attempt is some(tried) and not @given_up(tried).is_empty()
-      if not is_hopeless { is_cut_short = true }
+    if @budget.ran_out_since(start) {
+      @reasons.note_method_ran_out(
+        attempt,
+        is_after_partial: partial is not none,
+        is_rationalizing: method == :rationalizing,
+      )
     }
 
     solved = by_parts.solve_for_integral(attempt else continue) else continue
@@ -474,13 +439,7 @@ fn Search.try_methods(edit self, integrand: Expression, variable: Str) -> Deriva
     @put_off(partial)
   }
 
-  if is_cut_short and partial is some(step) {
-    // A mark with no sine or cosine owes nothing to an identity, and has had its own try.
-    @cut_short.extend(step.result.marks().filter(mark => {
-      @waiting.has(mark) or mark.has_part(part => part is :call(:sin | :cos, _))
-    }))
-  }
-
+  if partial is some(step) { @reasons.note_partial(step) }
   partial
 }
 
@@ -536,14 +495,14 @@ fn Search.try_on_quotient(
   outer = replace(edit @splitting.quotient, quotient)
 
   held = steps_to_hold(degrees, @budget.left())
-  refusals = @budget.refusals
+  start = @budget.checkpoint()
   @budget.hold(held)
   var best = @try_methods(integrand, variable)
   @budget.release(held)
 
   if best is not some(step) or not @is_solved(step) {
     is_due = was_splitting
-      or (held > 0 and @budget.refusals > refusals)
+      or (held > 0 and @budget.ran_out_since(start))
       or (@pending.depth() == 1 and is_small_and_plain(integrand, variable, degrees))
     if is_due {
       @splitting.quotient = PendingQuotient { ..quotient, is_being_split: true }
@@ -567,7 +526,7 @@ fn Search.split_quotient(
   proved require if partial is some(step) { answers(step, integrand, variable) }
   claim if succeeds and result is some(step) { answers(step, integrand, variable) }
 
-  refusals = @budget.refusals
+  start = @budget.checkpoint()
   var found = @by_partial_fractions(integrand, variable)
 
   // A bottom that doesn't split may be one that does in a new variable, as x^4 + 1 is in x^2.
@@ -576,7 +535,7 @@ fn Search.split_quotient(
   }
 
   best = try if found is some(step) and count_solved_terms(step) > 0 { found } else { partial }
-  if @budget.refusals > refusals { @cut_short.extend(best.result.marks()) }
+  if @budget.ran_out_since(start) { @reasons.note_splitting_ran_out(best) }
   best
 }
 
@@ -598,8 +557,7 @@ fn is_small_and_plain(quotient: Expression, variable: Str, degrees: Degrees) -> 
 fn Search.put_off(edit self, partial: Derivation?) {
   (outermost, _) = @pending.integral(0) else panic("rules are being tried on it")
   @splitting.put_off.add(outermost)
-  @postponements += 1
-  if partial is some(step) { @waiting.extend(step.result.marks()) }
+  @reasons.note_put_off(partial)
 }
 
 fn Search.by_partial_fractions(edit self, integrand: Expression, variable: Str) -> Derivation? {
