@@ -8,9 +8,9 @@ const max_pending = 500
 pub type Pending {
   // Each integral is kept as its mark, with the outermost first.
   marks: List<Expression> = [],
-  // The integrals that no rule finished, each with whether quotients were being split. Whether one
-  // does can depend on what's pending, so these are forgotten when nothing is.
-  dead_ends: Set<(Expression, Bool)> = Set(),
+  // The integrals that no rule finished, by whether quotients were being split. Whether one does
+  // can depend on what's pending, so these are forgotten when nothing is.
+  dead_ends: Map<Bool, Set<Expression>> = Map(),
   input_names: Set<Text>,
 }
 
@@ -37,11 +37,11 @@ pub fn Pending.pop(edit self) {
 }
 
 pub fn Pending.is_dead_end(self, mark: Expression, splits_quotients: Bool) -> Bool {
-  @dead_ends.has((mark, splits_quotients))
+  @dead_ends.get(splits_quotients) is some(marks) and marks.has(mark)
 }
 
 pub fn Pending.add_dead_end(edit self, take mark: Expression, splits_quotients: Bool) {
-  if not @is_empty() { @dead_ends.add((mark, splits_quotients)) }
+  if not @is_empty() { @dead_ends.get_or_insert(splits_quotients, Set()).add(mark) }
 }
 
 // Returns a name that neither the input nor a pending integral uses.
