@@ -1,6 +1,6 @@
 // Chooses the rules for an integrand, and puts their results together.
 
-part proofs/search
+part search/steps, search/polynomials, proofs/search
 
 import ./algebra { distribute, product, sum }
 import ./budget { Budget }
@@ -39,16 +39,6 @@ const nodes_per_step = 250
 // Up to this degree, splitting a quotient with plain numbers takes so few steps that it needn't
 // wait for the other terms.
 const max_small_degree = 12
-
-// A polynomial's answer wouldn't fit in memory, or it has an exponent that's too long to work out.
-pub data TooLarge {}
-
-pub TooLarge is Shown {
-  fn text(self) -> Text {
-    "the polynomial needs a sum multiplied out to a power above {expansion.max_exponent}, "
-      + "or has an exponent that's too long to work out"
-  }
-}
 
 pub type Search {
   pub readonly budget: Budget,
@@ -166,12 +156,6 @@ fn Search.tried_again(edit self, take first: Derivation, retry: Try) -> Derivati
   if keeps_first { first } else { second }
 }
 
-fn total_of(steps: [Derivation]) -> Expression { sum(steps.map(step => step.result)) }
-
-fn count_solved_terms(step: Derivation) -> Int {
-  algebra.terms_of(step.result).count(term => term.marks().is_empty())
-}
-
 // allow(may-not-terminate): `pending` limits how deeply rules nest, and all else shrinks the tree.
 fn Search.solve(edit self, integrand: Expression, variable: Str) -> Derivation {
   claim if succeeds { answers(result, integrand, variable) }
@@ -205,19 +189,6 @@ fn Search.solve(edit self, integrand: Expression, variable: Str) -> Derivation {
   step
 }
 
-fn of_constant(integrand: Expression, variable: Str) -> Derivation {
-  proved require not meaning.depends_on(integrand, variable)
-  claim answers(result, integrand, variable)
-
-  proof constant_rule(integrand, variable)
-  Derivation {
-    rule: :constant,
-    integrand,
-    variable,
-    result: product([integrand, :symbol(variable)]),
-  }
-}
-
 spec fn answers_each(steps: [Derivation], terms: [Expression], variable: Str) -> Bool {
   is_permutation(steps.map(step => step.integrand), terms)
     and every step in steps { answers(step, step.integrand, variable) }
@@ -238,78 +209,6 @@ fn Search.solve_each(edit self, terms: [Expression], variable: Str) -> List<Deri
   }
 
   steps
-}
-
-fn summed(integrand: Expression, variable: Str, take steps: List<Derivation>) -> Derivation {
-  proved require integrand is :sum(terms) and answers_each(steps, terms, variable)
-  claim answers(result, integrand, variable)
-
-  :sum(terms) = integrand else panic("it's a sum")
-  result = total_of(steps)
-  total = Derivation { rule: :sum, integrand, variable, result, steps }
-  proof sum_rule(total, terms)
-  total
-}
-
-// Returns the factors that don't mention the variable, and the rest.
-fn split_constant(integrand: Expression, variable: Str) -> (Expression, Expression) {
-  claim is_constant_times(result.0, result.1, integrand, variable)
-
-  factors = algebra.factors_of(integrand)
-  spec all = factors
-  (constants, others) = algebra.partition(factors, factor => not factor.mentions(variable))
-  proof meaning.product_splits(all, constants, others)
-  proof constants_multiply(constants, variable)
-  (product(constants), product(others))
-}
-
-fn scaled(
-  integrand: Expression,
-  variable: Str,
-  factor: Expression,
-  take step: Derivation,
-) -> Derivation {
-  proved require answers(step, step.integrand, variable)
-  proved require is_constant_times(factor, step.integrand, integrand, variable)
-  claim answers(result, integrand, variable)
-
-  proof constant_factor_rule(factor, step)
-  result = distribute(factor, step.result)
-  Derivation { rule: :constant_factor(factor), integrand, variable, result, steps: [step] }
-}
-
-// This takes none of the budget, and states no conditions.
-fn Search.solve_polynomial(edit self, integrand: Expression, variable: Str) -> Derivation {
-  proved require @pending.is_empty()
-  claim if succeeds { answers(result, integrand, variable) }
-
-  if lookup.integrate(integrand, variable) is some(step) and step.conditions.is_empty() {
-    return step
-  }
-
-  if high_powers.brought_out(integrand, variable) is some(terms) {
-    return @solve_rewritten(:multiply_out, integrand, terms, variable)
-  }
-
-  change = high_powers.best_substitution(integrand, variable, @pending.new_variable())
-    else return @solve_multiplied_out(integrand, variable)
-
-  step = if expansion.has_sum(change.integrand, change.variable) {
-    @solve_multiplied_out(change.integrand, change.variable)
-  } else {
-    @solve(change.integrand, change.variable)
-  }
-
-  substituted(integrand, variable, change, step)
-}
-
-fn Search.solve_multiplied_out(edit self, integrand: Expression, variable: Str) -> Derivation {
-  proved require @pending.is_empty()
-  claim if succeeds { answers(result, integrand, variable) }
-
-  var unlimited = Budget.new(Size.max_items())
-  expanded = expansion.multiply_out(integrand, variable, edit unlimited) else fail TooLarge {}
-  @solve_rewritten(:multiply_out, integrand, expanded, variable)
 }
 
 fn Search.solve_rewritten(
@@ -605,21 +504,6 @@ fn Search.over_quadratic(edit self, integrand: Expression, variable: Str) -> Der
   }
 }
 
-fn in_fractions(
-  quotient: Expression,
-  take conditions: List<Condition>,
-  take step: Derivation,
-) -> Derivation {
-  Derivation {
-    rule: :partial_fractions,
-    integrand: quotient,
-    variable: step.variable,
-    result: step.result,
-    conditions,
-    steps: [step],
-  }
-}
-
 // An integral that came around counts as solved, since the step that began it will solve for it.
 fn Search.is_solved(self, step: Derivation) -> Bool {
   step.result.marks().all(mark => @pending.has(mark))
@@ -773,22 +657,6 @@ fn Search.first_finished(
   none
 }
 
-fn substituted(
-  integrand: Expression,
-  variable: Str,
-  change: Substitution,
-  take step: Derivation,
-) -> Derivation {
-  Derivation {
-    rule: :substitution(change.variable, change.inner),
-    integrand,
-    variable,
-    result: change.undo(step.result),
-    conditions: change.conditions,
-    steps: [step],
-  }
-}
-
 fn Search.by_pythagoras(edit self, integrand: Expression, variable: Str) -> Derivation? {
   claim if succeeds and result is some(step) { answers(step, integrand, variable) }
 
@@ -832,14 +700,4 @@ fn Search.by_multiplying_out(edit self, integrand: Expression, variable: Str) ->
 
   expanded = try expansion.multiply_out(integrand, variable, edit @budget)
   @solve_rewritten(:multiply_out, integrand, expanded, variable)
-}
-
-fn came_around(integrand: Expression, variable: Str) -> Derivation {
-  result = Expression.integral(integrand, variable)
-  Derivation { rule: :came_around, integrand, variable, result }
-}
-
-fn unsolved(integrand: Expression, variable: Str, reason: Reason) -> Derivation {
-  result = Expression.integral(integrand, variable)
-  Derivation { rule: :unsolved(reason), integrand, variable, result }
 }
