@@ -1,6 +1,16 @@
 // Chooses the rules for an integrand, and puts their results together.
+//
+// `solve` takes an integrand apart into terms and constant factors, and looks each up in the table.
+// What isn't there goes to `search`, which pays for it and tries the methods. Those call `solve` on
+// the integrals that they lead to. Each other job is in a part, in search/.
 
-part search/steps, search/polynomials, search/retries, search/splitting, proofs/search
+part search/steps
+part search/polynomials
+part search/retries
+part search/splitting
+part search/methods
+part search/substitutions
+part proofs/search
 
 import ./algebra { distribute, product, sum }
 import ./budget { Budget }
@@ -204,90 +214,9 @@ fn Search.as_multiple_of_pending(self, integrand: Expression, variable: Str) -> 
   Derivation { rule: :constant_factor(factor), integrand, variable, result, steps: [step] }
 }
 
-// They're tried in this order.
-type Method =
-  | line
-  | substitution
-  | rationalizing
-  | pythagoras
-  | product_to_sum
-  | by_parts
-  | multiply_out
-
-// Returns the first derivation that leaves nothing unsolved, or else one that solves some terms.
-fn Search.try_methods(edit self, integrand: Expression, variable: Str) -> Derivation? {
-  claim if succeeds and result is some(step) { answers(step, integrand, variable) }
-
-  // A quotient has its turn at rationalizing once it has been split.
-  may_rationalize = quotients.degrees(integrand, variable) is none
-  var partial: Derivation? = none
-  for method in Method.all {
-    start = @budget.checkpoint()
-    attempt = match method {
-      :line => @by_line(integrand, variable)
-      :substitution => @by_substitution(integrand, variable)
-      :rationalizing if may_rationalize and @splits_quotients() =>
-        @by_rationalizing(integrand, variable)
-      :rationalizing => none
-      :pythagoras => @by_pythagoras(integrand, variable)
-      :product_to_sum => @by_product_to_sum(integrand, variable)
-      :by_parts => {
-        @parts_depth += 1
-        found = @by_parts(integrand, variable)
-        @parts_depth -= 1
-        found
-      }
-      :multiply_out => @by_multiplying_out(integrand, variable)
-    }
-
-    if @budget.ran_out_since(start) {
-      @reasons.note_method_ran_out(
-        attempt,
-        is_after_partial: partial is not none,
-        is_rationalizing: method == :rationalizing,
-      )
-    }
-
-    solved = by_parts.solve_for_integral(attempt else continue) else continue
-    if solved.rule is :solve_for_integral(divisor) and @may_have_canceled(divisor) { continue }
-
-    step = @without_gaps(solved) else continue
-    if @is_solved(step) { return step }
-    if partial is none and count_solved_terms(step) > 0 { partial = step }
-  }
-
-  if may_rationalize and not rationalizing.candidates(integrand, variable).is_empty() {
-    @put_off(partial)
-  }
-
-  if partial is some(step) { @reasons.note_partial(step) }
-  partial
-}
-
 // An integral that came around counts as solved, since the step that began it will solve for it.
 fn Search.is_solved(self, step: Derivation) -> Bool {
   step.result.marks().all(mark => @pending.has(mark))
-}
-
-// An answer isn't kept unless its derivative has a value wherever the integrand has one. On a
-// later try, it may be given a condition to that end.
-fn Search.without_gaps(edit self, take step: Derivation) -> Derivation? {
-  proved require answers(step, step.integrand, step.variable)
-  claim if succeeds and result is some(kept) { answers(kept, step.integrand, step.variable) }
-  claim if succeeds { corners.gaps.calls.size <= @budget.used - old @budget.used }
-
-  if not corners.may_have_corner(step.result, step.variable) { return step }
-  if not @pay_for(step.result) { return none }
-
-  var conditions = Set<Condition>()
-  for base in corners.gaps(step.result, step.integrand, step.variable) {
-    if not @current_try.tries_lines_and_corners { return none }
-
-    conditions.extend(try corners.to_avoid_corner(base, step.variable))
-  }
-
-  added = conditions.difference(Set.of(step.all_conditions())).keys()
-  Derivation { ..step, conditions: step.conditions + added }
 }
 
 // Pays for differentiating the formula.
@@ -295,169 +224,4 @@ fn Search.pay_for(edit self, formula: Expression) -> Bool {
   claim if result { @budget.used > old @budget.used }
 
   @budget.spend(1 + derivative.estimated_size(formula) / nodes_per_step)
-}
-
-// The caller's lines are rewritten once, before any other rule has made more of them.
-fn Search.by_line(edit self, integrand: Expression, variable: Str) -> Derivation? {
-  claim if succeeds and result is some(step) { answers(step, integrand, variable) }
-
-  if @pending.depth() > 1 { return none }
-
-  // The other rules would take the two forms for two functions, and might use up the steps on that.
-  if not @current_try.tries_lines_and_corners and not linear.has_both_forms(integrand, variable) {
-    return none
-  }
-
-  var lines = Set<Expression>()
-  if @current_try.regroups_lines { lines.extend(linear.regrouped(integrand, variable).lines) }
-  lines.extend(linear.candidates(integrand, variable))
-  candidates: List<Candidate> =
-    lines.map(line => if @current_try.regroups_lines { :regrouped_line(line) } else { :line(line) })
-  @first_finished(integrand, variable, @substitutions(integrand, variable, candidates))
-}
-
-fn Search.by_substitution(edit self, integrand: Expression, variable: Str) -> Derivation? {
-  claim if succeeds and result is some(step) { answers(step, integrand, variable) }
-
-  inners = substitution.candidates(integrand, variable)
-  found = @substitutions(integrand, variable, inners.map(inner => Candidate.inner(inner)))
-  changes = substitution.easiest_first(found, integrand, variable)
-
-  // A linear substitution would only move a product, and might use up the steps on it.
-  at = changes.find_where(change => derivative.is_linear(change.inner, variable)) else changes.size
-  @first_finished(integrand, variable, changes[..at])
-    else @by_inner_product(integrand, variable)
-    else @first_finished(integrand, variable, changes[at..])
-}
-
-fn Search.by_inner_product(edit self, integrand: Expression, variable: Str) -> Derivation? {
-  claim if succeeds and result is some(step) { answers(step, integrand, variable) }
-
-  // Parts makes many products that lead nowhere, as it does for x/sin(x).
-  if @parts_depth > 0 { return none }
-
-  inners = products.candidates(integrand, variable)
-  found = @substitutions(integrand, variable, inners.map(inner => Candidate.product(inner)))
-  changes = substitution.easiest_first(found, integrand, variable)
-
-  // If it has a gap, a linear substitution still gets its turn.
-  @without_gaps(try @first_finished(integrand, variable, changes))
-}
-
-fn Search.by_rationalizing(edit self, integrand: Expression, variable: Str) -> Derivation? {
-  claim if succeeds and result is some(step) { answers(step, integrand, variable) }
-
-  ways = rationalizing.candidates(integrand, variable)
-  changes = @substitutions(integrand, variable, ways.map(way => Candidate.rationalizing(way)))
-  @first_finished(integrand, variable, changes)
-}
-
-// What a new variable might stand for, by the kind of substitution that has proposed it.
-type Candidate =
-  | line(read Expression)
-  | regrouped_line(read Expression)
-  | inner(read Expression)
-  | product(read Expression)
-  | rationalizing(read rationalizing.Candidate)
-
-// Pays for each candidate while the steps last, and returns those that can be substituted.
-fn Search.substitutions(
-  edit self,
-  integrand: Expression,
-  variable: Str,
-  candidates: [Candidate],
-) -> List<Substitution> {
-  claim if succeeds { linear.attempt.calls.size <= @budget.used - old @budget.used }
-  claim if succeeds {
-    substitution.attempt.calls.size <= @budget.used - old @budget.used
-  }
-
-  claim if succeeds {
-    products.attempt.calls.size <= @budget.used - old @budget.used
-  }
-
-  claim if succeeds {
-    rationalizing.attempt.calls.size <= @budget.used - old @budget.used
-  }
-
-  if candidates.is_empty() { return [] }
-
-  u = @pending.new_variable()
-  var changes = List<Substitution>()
-  for candidate in candidates {
-    if not @pay_for(integrand) { break }
-
-    change = match candidate {
-      :line(line) => linear.attempt(integrand, variable, line, u)
-      :regrouped_line(line) => linear.attempt_regrouped(integrand, variable, line, u)
-      :inner(inner) => substitution.attempt(integrand, variable, inner, u)
-      :product(inner) => products.attempt(integrand, variable, inner, u, edit @budget)
-      :rationalizing(way) => rationalizing.attempt(integrand, variable, way, u)
-    }
-
-    changes.push(change else continue)
-  }
-
-  changes
-}
-
-fn Search.first_finished(
-  edit self,
-  integrand: Expression,
-  variable: Str,
-  changes: [Substitution],
-) -> Derivation? {
-  claim if succeeds and result is some(step) { answers(step, integrand, variable) }
-
-  for change in changes {
-    step = @solve(change.integrand, change.variable)
-    if step.result.marks().is_empty() { return substituted(integrand, variable, change, step) }
-  }
-
-  none
-}
-
-fn Search.by_pythagoras(edit self, integrand: Expression, variable: Str) -> Derivation? {
-  claim if succeeds and result is some(step) { answers(step, integrand, variable) }
-
-  rewritten = try trigonometry.by_pythagoras(integrand)
-  @solve_rewritten(:pythagoras, integrand, rewritten, variable)
-}
-
-fn Search.by_product_to_sum(edit self, integrand: Expression, variable: Str) -> Derivation? {
-  claim if succeeds and result is some(step) { answers(step, integrand, variable) }
-
-  rewritten = try trigonometry.product_to_sum(integrand, edit @budget)
-  @solve_rewritten(:product_to_sum, integrand, rewritten, variable)
-}
-
-fn Search.by_parts(edit self, integrand: Expression, variable: Str) -> Derivation? {
-  claim if succeeds and result is some(step) { answers(step, integrand, variable) }
-
-  split = try by_parts.choose(integrand, variable)
-  first = @solve(split.dv, variable)
-  if not first.result.marks().is_empty() { return none }
-
-  // Differentiating a product of sums over and over would make a term for each subset of them.
-  var du = derivative.of(split.u, variable)
-  is_linear_power = derivative.linear_slope(algebra.base_of(split.u), variable) is not none
-  if expansion.is_polynomial(split.u, variable) and not is_linear_power {
-    du = try expansion.multiply_out(du, variable, edit @budget)
-  }
-
-  second = @solve(product([first.result, du]), variable)
-  if not @is_solved(second) { return none }
-
-  result = sum([distribute(split.u, first.result), algebra.negative(second.result)])
-  rule = Rule.by_parts(split.u, split.dv)
-  Derivation { rule, integrand, variable, result, steps: [first, second] }
-}
-
-fn Search.by_multiplying_out(edit self, integrand: Expression, variable: Str) -> Derivation? {
-  claim if succeeds and result is some(step) { answers(step, integrand, variable) }
-
-  if not expansion.has_sum(integrand, variable) { return none }
-
-  expanded = try expansion.multiply_out(integrand, variable, edit @budget)
-  @solve_rewritten(:multiply_out, integrand, expanded, variable)
 }
