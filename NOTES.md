@@ -33,10 +33,10 @@
 
 ### The order of tries
 - The terms of a sum share the budget, and the smallest go first. The derivation lists them in that order. Every term has one try before any has the next, and only a term that's left marked goes on:
-  1. It's tried as it's written. A term that has both forms of one line has that line substituted here, and a quotient with plain numbers and degrees up to 12 is split here.
+  1. It's tried as it's written. A term that has both forms of one line has that line substituted here, and one that's a quotient with plain numbers and degrees up to 12 is split here.
   2. A line such as `k*(a - x)` or `k*a - k*x` is substituted, on the condition that its slope isn't 0. A corner that's only there when a constant is 0, as in `sqrt(x^2 + a^2)` or `sqrt(a - x^2)`, is ruled out by the condition that it isn't.
   3. Any quotient that the term leads to is split.
-  4. The last two are tried together.
+  4. Tries 2 and 3 are made together.
   5. Simplifying makes `(k*(a - x))^3` a product. If that's under another power, the line is put together again and substituted, on the condition that its slope isn't 0. That also solves `sqrt(k*x^3)`.
 - If the first try uses up the budget, a line's form may decide: `x^3*(x + 1)^2*cos(1 + sqrt(k*(a - x)))` is solved within the default budget, and its multiplied-out form isn't.
 - In any try, the other rules go first on a quotient, so `(2*x + 1)/(x*(x + 1))` is a substitution. They get half of the steps that are left, and it's split if they run out. They get all of them if starting to split would take over a quarter, or the top's degree is above 12 times one more than the number of factors that are written below.
